@@ -1,0 +1,105 @@
+// Puts one bike's trips in order, and finds the ones that overlap.
+import ./trips { Trip, Window }
+
+// One trip, or several that are linked by overlaps, so that their order isn't known.
+pub type Run {
+  pub readonly trips: List<Trip>,
+  pub readonly start: Window,
+  pub readonly end: Window,
+}
+  claim @trips.size > 0
+  claim @start.earliest <= @end.earliest and @start.latest <= @end.latest
+  claim every trip in @trips { @start.covers(trip.start) and @end.covers(trip.end) }
+
+fn Run.new(trip: Trip) -> Run { Run { trips: [trip], start: trip.start, end: trip.end } }
+
+fn Run.add(edit self, trip: Trip) {
+  @trips.push(trip)
+  @start = @start.joined(trip.start)
+  @end = @end.joined(trip.end)
+}
+
+fn Run.precedes(self, trip: Trip) -> Bool {
+  @end.latest <= trip.start.earliest and @start.latest < trip.end.latest
+}
+
+pub fn Run.has_overlap(self) -> Bool { @trips.size > 1 }
+
+pub data Overlap { first: Trip, second: Trip }
+
+// Pairs each trip after the first with the earlier one that ended last. That names every trip in
+// the run, without listing all the pairs.
+pub fn Run.overlaps(self) -> List<Overlap> {
+  claim if @trips.size > 1 {
+    every trip in @trips {
+      any pair in result { pair.first == trip or pair.second == trip }
+    }
+  }
+
+  var pairs = List<Overlap>(), longest = @trips[0]
+  for at in 1..@trips.size {
+    invariant pairs.size == at - 1 and every i in 1..at { pairs[i - 1].second == @trips[i] }
+    invariant if at == 1 { longest == @trips[0] } else { pairs[0].first == @trips[0] }
+
+    trip = @trips[at]
+    pairs.push(Overlap { first: longest, second: trip })
+    if (trip.end.latest, trip.start.latest) > (longest.end.latest, longest.start.latest) {
+      longest = trip
+    }
+  }
+
+  pairs
+}
+
+// A bike's runs, each of which was over before the next began.
+pub type Chain { pub readonly runs: List<Run> }
+  claim every later in 0..@runs.size {
+    every earlier in 0..later { @runs[earlier].end.latest <= @runs[later].start.earliest }
+  }
+
+fn comes_first(a: Trip, b: Trip) -> Bool {
+  a.start.earliest < b.start.earliest
+    or (a.start.earliest == b.start.earliest and a.end.latest < b.end.latest)
+}
+
+pub fn Chain.new(trips: [Trip]) -> Chain {
+  // No trip is lost, and trips that overlap are never in different runs.
+  claim every trip in trips {
+    any run in result.runs { run.trips.has(trip) }
+  }
+
+  claim every later in 0..result.runs.size {
+    every earlier in 0..later {
+      every trip in result.runs[later].trips { result.runs[earlier].precedes(trip) }
+    }
+  }
+
+  var in_order = copy trips, runs = List<Run>()
+  in_order.sort_with(comes_first)
+  for at, trip in in_order {
+    invariant every i in 0..at {
+      any run in runs { run.trips.has(in_order[i]) }
+    }
+
+    invariant every earlier in 0..runs.size - 1 {
+      every i in at..in_order.size { runs[earlier].precedes(in_order[i]) }
+    }
+
+    invariant every later in 0..runs.size {
+      every earlier in 0..later {
+        runs[earlier].end.latest <= runs[later].start.earliest
+          and every each in runs[later].trips { runs[earlier].precedes(each) }
+      }
+    }
+
+    if runs.is_empty() or runs[runs.size - 1].precedes(trip) {
+      runs.push(Run(trip))
+    } else {
+      runs[runs.size - 1].add(trip)
+    }
+  }
+
+  Chain { runs }
+}
+
+pub fn Chain.overlaps(self) -> List<Overlap> { @runs.flat_map(run => run.overlaps()) }
