@@ -10,6 +10,7 @@ pub type Run {
   claim @trips.size > 0
   claim @start.earliest <= @end.earliest and @start.latest <= @end.latest
   claim every trip in @trips { @start.covers(trip.start) and @end.covers(trip.end) }
+  claim if @trips.size == 1 { @start == @trips[0].start and @end == @trips[0].end }
 
 fn Run.new(trip: Trip) -> Run { Run { trips: [trip], start: trip.start, end: trip.end } }
 

@@ -1,0 +1,35 @@
+import ./samples { between, harbor, museum, park, ride }
+
+fn moves_of(trips: [Trip]) -> List<(Station, Station, Window, Bool)> {
+  find(Chain(trips)).map(move => (move.from, move.to, move.window, move.is_doubtful))
+}
+
+test "a bike that starts somewhere else was moved" {
+  expect moves_of([ride(harbor, 0, park, 10), ride(museum, 500, harbor, 510)])
+    == [(park, museum, between(10, 500), false)]
+}
+
+test "a bike that starts where it ended wasn't" {
+  expect moves_of([ride(harbor, 0, park, 10), ride(park, 500, harbor, 510)]).is_empty()
+}
+
+test "no move is implied to or from an unknown place" {
+  expect moves_of([ride(harbor, 0, none, 10), ride(park, 20, harbor, 30), ride(none, 40, park, 50)])
+    .is_empty()
+}
+
+test "a window takes in both readings of an unclear time" {
+  before = Trip { ..ride(harbor, 0, park, 10), end: between(10, 70) }
+  after = Trip { ..ride(museum, 500, harbor, 600), start: between(500, 560) }
+  expect moves_of([before, after]) == [(park, museum, between(10, 560), false)]
+}
+
+test "beside an overlap, a move is only implied if none of the trips explains the next" {
+  long = ride(park, 0, harbor, 100)
+  short = ride(harbor, 10, park, 20)
+  expect moves_of([long, short]).is_empty()
+  expect moves_of([long, short, ride(park, 200, park, 210)]).is_empty()
+  expect moves_of([long, short, ride(harbor, 200, park, 210)]).is_empty()
+  expect moves_of([long, short, ride(museum, 200, park, 210)])
+    == [(harbor, museum, between(20, 200), true)]
+}
