@@ -1,0 +1,86 @@
+// Reads and writes times as an operator's clocks show them.
+import zone { Zone }
+import ./trips { Window }
+
+// Without a zone, times are taken as they're written, as if the clocks never changed.
+pub data Calendar { zone: Zone? = none, is_day_first: Bool = false }
+
+pub table BadTime | message: Str {
+  unreadable      | "isn't a date and time"
+  out_of_range    | "is too far in the past or the future"
+  needs_zone      | "has an offset from UTC, so --zone is needed"
+}
+
+const iso_patterns: [Str; 3] = ["%F %T%.f", "%F %R", "%F %T%.f %Z"]
+
+const month_first: [Str; 4] = [
+  "%m/%d/%Y %T%.f",
+  "%m/%d/%Y %R",
+  "%m/%d/%Y %I:%M:%S %p",
+  "%m/%d/%Y %I:%M %p",
+]
+
+const day_first: [Str; 4] = [
+  "%d/%m/%Y %T%.f",
+  "%d/%m/%Y %R",
+  "%d/%m/%Y %I:%M:%S %p",
+  "%d/%m/%Y %I:%M %p",
+]
+
+fn parse_any(patterns: [Str], text: Str) -> zone.ParsedTime? {
+  for pattern in patterns {
+    if zone.parse(pattern, text) is some(parsed) { return parsed }
+  }
+
+  none
+}
+
+fn Calendar.parse(self, text: Str) -> zone.ParsedTime? {
+  if not text.has(':') { return none }  // ISO 8601 would take a date alone for its midnight.
+  if not text.has('/') {
+    return zone.parse_iso8601(text) else parse_any(iso_patterns, text)
+  }
+
+  parse_any(if @is_day_first { day_first } else { month_first }, text)
+}
+
+// Returns the moments that `text` could mean, which are two if it's inside a change of the clocks.
+pub fn Calendar.read(self, text: Str) -> Window {
+  parsed = @parse(text) else fail BadTime.unreadable
+
+  // An offset could push these two years past the range of dates that can be written.
+  wall = parsed.local_time()
+  if wall.date.year is 0 | 9999 { fail BadTime.out_of_range }
+
+  if @zone is some(local) {
+    return match parsed.moment_in(local) {
+      :unique(moment) => Window.at(moment)
+      :ambiguous(a, b) | :skipped(a, b) => Window.at(a).joined(Window.at(b))
+    }
+  }
+
+  if parsed.offset is not none { fail BadTime.needs_zone }
+  Window.at(wall.date.at(wall.time))
+}
+
+pub fn Calendar.show(self, moment: Moment) -> Text {
+  if @zone is some(local) {
+    local.format("%F %T%.f%:z", moment)
+  } else {
+    zone.format("%F %T%.f", moment)
+  }
+}
+
+// Takes a trip's start and end as `read` returned them, and drops any reading by which it would end
+// before it starts. Returns none if no reading is left.
+pub fn in_order(start: Window, end: Window) -> (Window, Window)? {
+  claim (result is none) == (end.latest < start.earliest)
+  claim if result is some((a, b)) { a.earliest <= b.earliest and a.latest <= b.latest }
+  claim if result is some((a, b)) { start.covers(a) and end.covers(b) }
+
+  if end.latest < start.earliest { return none }
+  (
+    if start.latest > end.latest { Window.at(start.earliest) } else { start },
+    if end.earliest < start.earliest { Window.at(end.latest) } else { end },
+  )
+}
