@@ -1,0 +1,99 @@
+// Reads a CSV file a row at a time, and finds its columns under any of their names.
+import csv
+import io
+import unicode
+import ./times { Calendar }
+import ./trips { Window }
+
+// `aliases` are the headings that the column may have, best first.
+pub data Column { name: Text, aliases: List<Text>, is_optional: Bool = false }
+
+// What's wrong with a row.
+pub data Flaw { message: Text }
+
+// A flaw that stopped the reading of a file.
+pub data BadInput { file: Text, line: Size, message: Text }
+
+fn heading_key(heading: Str) -> Text {
+  var key = ""
+  for c in unicode.lower(heading).chars {
+    if c.is_digit() or unicode.is_letter(c) { key.push_char(c) }
+  }
+
+  key
+}
+
+// Returns the column's position. Case, spaces and punctuation don't matter.
+fn Column.find(self, headings: [Text]) -> Size? {
+  keys = headings.map(heading => heading_key(heading))
+  for alias in @aliases {
+    key = heading_key(alias)
+    if keys.count(each => each == key) > 1 {
+      fail Flaw { message: "two columns are called {alias}" }
+    }
+
+    if keys.find(key) is some(position) { return position }
+  }
+
+  if not @is_optional {
+    fail Flaw { message: "no {@name} column among: {headings.join(", ")}" }
+  }
+
+  none
+}
+
+type Layout { columns: List<Column>, positions: List<Size?>, width: Size }
+
+pub type Row { pub readonly line: Size, cells: [Text], layout: read Layout, damage: Text? }
+
+// Returns the cell for the column at this position in the list that `each_row` was given. It's
+// empty if the file lacks that column. This fails if the row is damaged.
+pub fn Row.cell(self, column: Size) -> Str {
+  if @damage is some(message) { fail Flaw { message } }
+  if @cells.size != @layout.width {
+    fail Flaw { message: "expected {@layout.width} cells, but found {@cells.size}" }
+  }
+
+  position = @layout.positions[column] else return ""
+  @cells[position].trim()
+}
+
+pub fn Row.time(self, column: Size, calendar: Calendar) -> Window {
+  text = @cell(column)
+  calendar.read(text) catch reason {
+    fail Flaw { message: "{@layout.columns[column].name} \"{text}\" {reason.message}" }
+  }
+}
+
+// Calls `handle` with each row after the header, apart from empty ones. A row that isn't valid CSV
+// is passed too, so that the caller can choose to carry on.
+pub fn each_row(path: Path, name: Str, columns: [Column], handle: fn(Row) fails Flaw) {
+  var input = io.reader(path)
+  header = input.read_line()
+    else fail BadInput { file: name, line: 1, message: "the file is empty" }
+  var rows = csv.line_reader(csv.guess_separator(header.utf8_lossy()))
+  {
+    if rows.add_line(header) is not :row { fail Flaw { message: "the first line isn't a header" } }
+    positions = columns.map(column => column.find(rows.row))
+    layout = Layout { columns, positions, width: rows.row.size }
+    var line_count = 1
+    input.each_line(line => {
+      line_count += 1
+      match rows.add_line(line) {
+        :need_input => {}
+        :row => if rows.row.any(cell => not cell.is_blank()) {
+          handle(Row { line: rows.line, cells: rows.row, layout, damage: none })
+        }
+        :invalid(kind) => {
+          // A stray quote may have swallowed good rows, so there's no carrying on after that.
+          if rows.line < line_count { fail Flaw { message: "{kind.message()}" } }
+          handle(Row { line: rows.line, cells: [], layout, damage: "{kind.message()}" })
+        }
+      }
+    })
+
+    if rows.end() is :invalid(kind) { fail Flaw { message: "{kind.message()}" } }
+  } catch Flaw(flaw) {
+    fail BadInput { file: name, line: max(rows.line, 1), message: flaw.message }
+  }
+}
