@@ -1,0 +1,114 @@
+// Reads monthly trip files, and gathers their trips by bike.
+import ./ids
+import ./sheets { Column, Flaw, Row }
+import ./stations { Stations }
+import ./times { Calendar }
+import ./trips { Source, Station, Trip }
+
+pub type Field = bike | start_time | end_time | start_station | end_station
+
+// The headings that operators have used, best first. A bare "start station" comes last, since it's
+// the station's name in files that also have its number.
+fn Field.aliases(self) -> List<Text> {
+  match self {
+    :bike => [
+      "bike id",
+      "bike number",
+      "bike no",
+      "bicycle id",
+      "vehicle id",
+      "01 rental details bike id",
+      "bike",
+    ]
+    :start_time => [
+      "start time",
+      "started at",
+      "trip start time",
+      "01 rental details local start time",
+      "start datetime",
+      "start date",
+      "start",
+    ]
+    :end_time => [
+      "end time",
+      "stop time",
+      "ended at",
+      "trip end time",
+      "trip stop time",
+      "01 rental details local end time",
+      "end datetime",
+      "end date",
+      "stop date",
+      "end",
+    ]
+    :start_station => [
+      "start station id",
+      "start station number",
+      "start station code",
+      "from station id",
+      "strt statn",
+      "start terminal",
+      "03 rental start station id",
+      "start station",
+      "from station",
+      "from",
+    ]
+    :end_station => [
+      "end station id",
+      "end station number",
+      "end station code",
+      "to station id",
+      "end statn",
+      "end terminal",
+      "02 rental end station id",
+      "end station",
+      "to station",
+      "to",
+    ]
+  }
+}
+
+// A heading that the user gave for a field. It's tried before the known ones.
+pub data Heading { field: Field, text: Text }
+
+pub fn columns(headings: [Heading]) -> List<Column> {
+  Field.all.map(field => {
+    own = headings.filter(heading => heading.field == field).map(heading => heading.text)
+    Column { name: field.name, aliases: own + field.aliases() }
+  })
+}
+
+pub data Fleet {
+  files: List<Text> = [],
+  stations: Stations,
+  trips_by_bike: Map<Text, List<Trip>> = Map(),
+}
+
+fn Fleet.station(edit self, row: Row, field: Field) -> Station? {
+  @stations.identify(try ids.parse(row.cell(Int(field))))
+}
+
+fn Fleet.add_row(edit self, row: Row, source: Source, calendar: Calendar) {
+  bike = ids.parse(row.cell(Int(Field.bike))) else fail Flaw { message: "the trip has no bike" }
+  written_start = row.time(Int(Field.start_time), calendar)
+  written_end = row.time(Int(Field.end_time), calendar)
+  (start, end) = times.in_order(written_start, written_end) else {
+    hint = if calendar.zone is none { " (if the clocks went back, give --zone)" } else { "" }
+    fail Flaw { message: "the trip ends before it starts{hint}" }
+  }
+
+  from = @station(row, :start_station)
+  to = @station(row, :end_station)
+  @trips_by_bike.get_or_insert(bike, []).push(Trip { from, to, start, end, source })
+}
+
+pub fn Fleet.read_file(edit self, path: Path, name: Str, columns: [Column], calendar: Calendar) {
+  file = @files.size
+  @files.push(name)
+  sheets.each_row(
+    path,
+    name,
+    columns,
+    row => @add_row(row, Source { file, line: row.line }, calendar),
+  )
+}
