@@ -1,0 +1,92 @@
+// These tests run the real command on a simulated machine.
+import server/scenarios { CommandResult, read_file, run_command, write_file }
+
+fn with_tool(scene: fn()) { scenarios.run(main, autostart: false, scene) }
+
+fn write_lines(path: Str, lines: [Str]) { write_file(path, lines.join("\n")) }
+
+fn write_trips(path: Str, rows: [Str]) {
+  write_file(path, "bike,start,end,from,to\n{rows.join("\n")}")
+}
+
+// Returns a report's rows, without its header.
+fn rows_of(report: Report) -> List<Text> {
+  text = read_file("out/{report.name}.csv") else panic("the report is missing")
+  expect text.lines()[0] == report.header
+  text.lines()[1..].map(line => Text(line))
+}
+
+fn succeed(arguments: Str) -> Text {
+  result = run_command("{arguments} -o out")
+  expect result.stderr == "" and result.exit_code == 0
+  result.stdout
+}
+
+fn refusal(exit_code: Int, message: Str) -> CommandResult {
+  CommandResult { exit_code, stderr: "bikemoves: {message}\n" }
+}
+
+test "a move is found between two months with different columns" with scenarios {
+  with_tool(() => {
+    write_trips("may.csv", ["7,2024-05-31 20:00,2024-05-31 20:10,1,2"])
+    write_lines("june.csv", [
+      "Start Time,Stop Time,Start Station ID,End Station ID,Velo",
+      "1/6/2024 8:00,1/6/2024 8:10,3,1,7",
+    ])
+    expect succeed("june.csv may.csv --day-first --column bike=Velo")
+      == "2 trips by 1 bike: 1 move, 0 overlaps\n"
+    expect rows_of(:moves)
+      == ["7,2,3,2024-05-31 20:10:00,2024-06-01 08:00:00,no,may.csv:2,june.csv:2"]
+  })
+}
+
+test "overlapping trips are reported" with scenarios {
+  with_tool(() => {
+    write_trips("t", [
+      "7,2024-05-01 08:00,2024-05-01 09:00,1,2",
+      "7,2024-05-01 08:30,2024-05-01 08:40,3,",
+    ])
+    _ = succeed("t")
+    expect rows_of(:overlaps) == [
+      "7,t:2,2024-05-01 08:00:00,2024-05-01 09:00:00,1,2,t:3,2024-05-01 08:30:00,2024-05-01 08:40:00,3,",
+    ]
+    expect rows_of(:moves).is_empty()
+  })
+}
+
+test "a window keeps the hour that the clocks repeated" with scenarios {
+  with_tool(() => {
+    write_trips("t", [
+      "7,2024-11-03 00:50,2024-11-03 01:20,1,2",
+      "7,2024-11-03 08:00,2024-11-03 08:10,3,1",
+    ])
+    _ = succeed("t --zone America/New_York")
+    expect rows_of(:moves)
+      == ["7,2,3,2024-11-03 01:20:00-04:00,2024-11-03 08:00:00-05:00,no,t:2,t:3"]
+  })
+}
+
+test "each kind of failure has its exit code, and bad input saves nothing" with scenarios {
+  with_tool(() => {
+    write_trips("good", [])
+    write_trips("bad", ["7,soon,later,1,2"])
+    expect run_command("bad -o out")
+      == refusal(1, "bad:2: start_time \"soon\" isn't a date and time")
+    expect run_command("none -o out") == refusal(2, "\"none\": no such file or folder")
+    expect run_command("good -o out --zone Mars")
+      == refusal(2, "--zone: no time zone is called Mars")
+    expect run_command("good -o out --column wheel=x").exit_code == 2
+    expect run_command("-o out").exit_code == 2
+    expect read_file("out/moves.csv") is none
+
+    scenarios.set_disk_fault(:full, checks_next_run: false)
+    expect run_command("good -o out").exit_code == 3
+  })
+}
+
+test "an input is never overwritten" with scenarios {
+  with_tool(() => {
+    write_trips("moves.csv", [])
+    expect run_command("moves.csv -o .") == refusal(2, "moves.csv would be overwritten by a report")
+  })
+}

@@ -1,0 +1,58 @@
+// Turns findings into the rows of the output files.
+import ./findings { Findings }
+import ./times { Calendar }
+import ./trip_files { Fleet }
+import ./trips { Source, Station, Trip }
+
+pub table Report | header: Str {
+  moves          | "bike,from_station,to_station,earliest,latest,doubtful,trip_before,trip_after"
+  overlaps       | "bike,trip,start,end,from_station,to_station,other_trip,other_start,other_end,other_from_station,other_to_station"
+}
+
+pub data Reporter { fleet: read Fleet, findings: read Findings, calendar: read Calendar }
+
+fn Reporter.station(self, station: Station?) -> Text {
+  @fleet.stations.number(station else return "")
+}
+
+fn Reporter.place(self, source: Source) -> Text { "{@fleet.files[source.file]}:{source.line}" }
+
+fn Reporter.trip(self, trip: Trip) -> List<Text> {
+  [
+    @place(trip.source),
+    @calendar.show(trip.start.earliest),
+    @calendar.show(trip.end.latest),
+    @station(trip.from),
+    @station(trip.to),
+  ]
+}
+
+pub fn Reporter.each_row<E>(self, report: Report, emit: fn([Text]) fails E) {
+  match report {
+    :moves => for (bike, move) in @findings.moves {
+      emit([
+        bike,
+        @station(move.from),
+        @station(move.to),
+        @calendar.show(move.window.earliest),
+        @calendar.show(move.window.latest),
+        if move.is_doubtful { "yes" } else { "no" },
+        @place(move.before.source),
+        @place(move.after.source),
+      ])
+    }
+    :overlaps => for (bike, overlap) in @findings.overlaps {
+      emit([bike] + @trip(overlap.first) + @trip(overlap.second))
+    }
+  }
+}
+
+pub fn Reporter.summary(self) -> Text {
+  trips = @fleet.trips_by_bike.map((_, trips) => trips.size).sum()
+  bikes = @fleet.trips_by_bike.size
+  counts = [
+    @findings.moves.size.with_noun("move", "moves"),
+    @findings.overlaps.size.with_noun("overlap", "overlaps"),
+  ]
+  "{trips.with_noun("trip", "trips")} by {bikes.with_noun("bike", "bikes")}: {counts.join(", ")}"
+}
