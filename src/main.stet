@@ -12,14 +12,16 @@ import ./times { Calendar }
 import ./trip_files { Field, Fleet, Heading }
 
 type TripFiles = List<cli.File> where it.size > 0
+type TripLength = Duration where it >= 0s
 
 // Chains bike share trips to find unrecorded moves.
 data Options {
   trips: TripFiles,
-  out: cli.File,        // the folder for the reports
-  zone: Text?,          // the time zone of the clocks, such as America/New_York
-  day_first: Bool,      // read 3/5/2024 as 3 May, and not as March 5
-  columns: List<Text>,  // a heading in the trip files, as in bike=Velo
+  out: cli.File,                  // the folder for the reports
+  false_start: TripLength = 60s,  // set aside shorter trips that end where they began
+  zone: Text?,                    // the time zone of the clocks, such as America/New_York
+  day_first: Bool,                // read 3/5/2024 as 3 May, and not as March 5
+  columns: List<Text>,            // a heading in the trip files, as in bike=Velo
 }
 
 Options is cli.Cli {
@@ -82,7 +84,7 @@ fn run(options: Options) {
   var fleet = Fleet { stations: Stations() }
   for file in options.trips { fleet.read_file(file.path(), file.text(), columns, calendar) }
 
-  found = findings.examine(fleet)
+  found = findings.examine(fleet, options.false_start)
   reporter = Reporter { fleet, findings: found, calendar }
   save_reports(options.out.path(), reporter) catch e { fail NotSaved { message: "{e}" } }
   Console.print(reporter.summary())

@@ -34,7 +34,7 @@ test "a move is found between two months with different columns" with scenarios 
       "1/6/2024 8:00,1/6/2024 8:10,3,1,7",
     ])
     expect succeed("june.csv may.csv --day-first --column bike=Velo")
-      == "2 trips by 1 bike: 1 move, 0 overlaps\n"
+      == "2 trips by 1 bike: 1 move, 0 overlaps, 0 false starts, 0 duplicates\n"
     expect rows_of(:moves)
       == ["7,2,3,2024-05-31 20:10:00,2024-06-01 08:00:00,no,may.csv:2,june.csv:2"]
   })
@@ -51,6 +51,36 @@ test "overlapping trips are reported" with scenarios {
       "7,t:2,2024-05-01 08:00:00,2024-05-01 09:00:00,1,2,t:3,2024-05-01 08:30:00,2024-05-01 08:40:00,3,",
     ]
     expect rows_of(:moves).is_empty()
+  })
+}
+
+test "a false start is set aside, and doesn't narrow a window" with scenarios {
+  with_tool(() => {
+    write_trips("t", [
+      "7,2024-05-01 08:00:00,2024-05-01 08:10:00,1,2",
+      "7,2024-05-01 12:00:00,2024-05-01 12:00:59,3,3",
+      "7,2024-05-01 18:00:00,2024-05-01 18:10:00,3,1",
+    ])
+    _ = succeed("t")
+    expect rows_of(:moves) == ["7,2,3,2024-05-01 08:10:00,2024-05-01 18:00:00,no,t:2,t:4"]
+    expect rows_of(:set_aside) == ["false_start,7,t:3,2024-05-01 12:00:00,2024-05-01 12:00:59,3,3,"]
+
+    _ = succeed("t --false-start 30s")
+    expect rows_of(:moves) == ["7,2,3,2024-05-01 08:10:00,2024-05-01 12:00:00,no,t:2,t:3"]
+    expect rows_of(:set_aside).is_empty()
+  })
+}
+
+test "a trip that's in two months' files counts once" with scenarios {
+  with_tool(() => {
+    for name in ["may", "june"] {
+      write_trips(name, ["7,2024-05-31 23:55,2024-06-01 00:05,1,2"])
+    }
+
+    expect succeed("may june")
+      == "2 trips by 1 bike: 0 moves, 0 overlaps, 0 false starts, 1 duplicate\n"
+    expect rows_of(:set_aside)
+      == ["duplicate,7,june:2,2024-05-31 23:55:00,2024-06-01 00:05:00,1,2,repeats may:2"]
   })
 }
 

@@ -7,6 +7,7 @@ import ./trips { Source, Station, Trip }
 pub table Report | header: Str {
   moves          | "bike,from_station,to_station,earliest,latest,doubtful,trip_before,trip_after"
   overlaps       | "bike,trip,start,end,from_station,to_station,other_trip,other_start,other_end,other_from_station,other_to_station"
+  set_aside      | "reason,bike,trip,start,end,from_station,to_station,detail"
 }
 
 pub data Reporter { fleet: read Fleet, findings: read Findings, calendar: read Calendar }
@@ -27,6 +28,13 @@ fn Reporter.trip(self, trip: Trip) -> List<Text> {
   ]
 }
 
+fn Reporter.each_set_aside<E>(self, emit: fn([Text]) fails E) {
+  for (bike, trip) in @findings.false_starts { emit(["false_start", bike] + @trip(trip) + [""]) }
+  for (bike, duplicate) in @findings.duplicates {
+    emit(["duplicate", bike] + @trip(duplicate.trip) + ["repeats {@place(duplicate.original)}"])
+  }
+}
+
 pub fn Reporter.each_row<E>(self, report: Report, emit: fn([Text]) fails E) {
   match report {
     :moves => for (bike, move) in @findings.moves {
@@ -44,6 +52,7 @@ pub fn Reporter.each_row<E>(self, report: Report, emit: fn([Text]) fails E) {
     :overlaps => for (bike, overlap) in @findings.overlaps {
       emit([bike] + @trip(overlap.first) + @trip(overlap.second))
     }
+    :set_aside => @each_set_aside(emit)
   }
 }
 
@@ -53,6 +62,8 @@ pub fn Reporter.summary(self) -> Text {
   counts = [
     @findings.moves.size.with_noun("move", "moves"),
     @findings.overlaps.size.with_noun("overlap", "overlaps"),
+    @findings.false_starts.size.with_noun("false start", "false starts"),
+    @findings.duplicates.size.with_noun("duplicate", "duplicates"),
   ]
   "{trips.with_noun("trip", "trips")} by {bikes.with_noun("bike", "bikes")}: {counts.join(", ")}"
 }
