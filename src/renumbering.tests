@@ -1,0 +1,89 @@
+import ./samples { minute }
+
+fn table_of(rows: [(Str?, Str, Int?)]) -> Renumbering {
+  Renumbering(List.filled_by(rows.size, line => {
+    (from, to, at) = rows[line]
+    Change { from: from.map(number => Text(number)), to, at: at.map(n => minute(n)), line }
+  }))
+}
+
+// Returns what each of the one-letter numbers meant at that time.
+fn Renumbering.meanings(self, numbers: Str, at: Int) -> Text {
+  numbers.char_list().map(number => Text(@last_number("{number}", minute(at)))).join("")
+}
+
+test "changes are followed to the end, in whatever order they're listed" {
+  table = table_of([("B", "C", none), ("A", "B", none), ("A", "B", none), ("D", "D", none)])
+  expect table.meanings("ABCDE", 0) == "CCCDE"
+}
+
+test "files may switch to a new number early or late" {
+  expect table_of([("A", "B", 10)]).meanings("AB", each(0, 10, 20)) == "BB"
+}
+
+test "two stations may swap numbers" {
+  table = table_of([("A", "B", 10), ("B", "A", 10)])
+  expect table.meanings("AB", 9) == "BA" and table.meanings("AB", 10) == "AB"
+}
+
+test "a new station may take a retired number" {
+  table = table_of([("A", "B", 10), (none, "A", 20)])
+  expect table.meanings("AB", 19) == "BB" and table.meanings("AB", 20) == "AB"
+}
+
+test "a table that could mean two things is refused" {
+  expect table_of([("A", "B", none), ("A", "C", none)]) fails Contradiction { line: 1, .. }
+  expect table_of([("A", "B", 10), ("A", "C", 20)]) fails Contradiction { line: 1, .. }
+  expect table_of([("A", "B", none), ("B", "A", each(none, 10))]) fails Contradiction { .. }
+  expect table_of([("A", "B", none), (none, "A", 10)]) fails Contradiction { line: 1, .. }
+  expect table_of([("A", "B", 10), ("C", "A", 20), ("D", "A", none)]) fails Contradiction {
+    line: 2,
+    ..,
+  }
+}
+
+type Number = a | b | c | d | e
+type Site = Int where 0 <= it < 3
+
+// A station takes a number. If another station has it, they swap.
+data Step { site: Site, number: Number }
+
+test "a station is the same through any history, and is never taken for another" (
+  steps: List<Step>,
+) {
+  var numbers: List<Number> = [:a, :b, :c], rows = List<(Str?, Str, Int?)>()
+  var history: List<List<Number>> = [numbers]
+  for index, step in steps {
+    if numbers.find(step.number) is some(other) {
+      rows.push((step.number.name, numbers[step.site].name, index + 1))
+      rows.push((numbers[step.site].name, step.number.name, index + 1))
+      numbers.swap(other, step.site)
+    } else {
+      rows.push((numbers[step.site].name, step.number.name, index + 1))
+      numbers[step.site] = step.number
+    }
+
+    history.push(numbers)
+  }
+
+  table = table_of(rows.reversed())
+  for at, then in history {
+    for site, number in then {
+      expect table.last_number(number.name, minute(at)) == numbers[site].name
+    }
+  }
+}
+
+type Date = Int where 0 <= it <= 3
+
+test "any table that's accepted gives every number a meaning" (
+  rows: List<(Number?, Number, Date?)>,
+) {
+  table = table_of(
+    rows.map(((from, to, at)) => (from?.name, to.name, at.map(n => Int(n))))
+  ) catch Contradiction(_) {
+    return
+  }
+
+  for at in -1..5 { expect table.meanings("abcde", at).size == 5 }
+}
