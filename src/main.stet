@@ -5,8 +5,10 @@ import io
 import system
 import tzdata
 import ./findings
+import ./renumbering { Renumbering }
 import ./reports { Report, Reporter }
 import ./sheets { BadInput }
+import ./station_table
 import ./stations { Stations }
 import ./times { Calendar }
 import ./trip_files { Field, Fleet, Heading }
@@ -18,6 +20,7 @@ type TripLength = Duration where it >= 0s
 data Options {
   trips: TripFiles,
   out: cli.File,                  // the folder for the reports
+  renumbered: cli.File?,          // the table of renumbered stations
   false_start: TripLength = 60s,  // set aside shorter trips that end where they began
   zone: Text?,                    // the time zone of the clocks, such as America/New_York
   day_first: Bool,                // read 3/5/2024 as 3 May, and not as March 5
@@ -53,7 +56,9 @@ fn parse_heading(option: Str) -> Heading {
 fn report_path(folder: Path, report: Report) -> Path { "{folder}/{report.name}.csv" }
 
 fn Options.refuse_to_overwrite_input(self) {
-  for input in @trips {
+  var inputs = copy @trips[..]
+  if @renumbered is some(file) { inputs.push(file) }
+  for input in inputs {
     for report in Report.all {
       if io.is_same_file(input.path(), report_path(@out.path(), report)) {
         fail BadUsage { message: "{input.text()} would be overwritten by a report" }
@@ -81,7 +86,13 @@ fn run(options: Options) {
   columns = trip_files.columns(options.columns.map(option => parse_heading(option)))
   options.refuse_to_overwrite_input()
 
-  var fleet = Fleet { stations: Stations() }
+  renumbering = if options.renumbered is some(file) {
+    station_table.read(file.path(), file.text(), calendar)
+  } else {
+    Renumbering.empty()
+  }
+
+  var fleet = Fleet { stations: Stations(renumbering) }
   for file in options.trips { fleet.read_file(file.path(), file.text(), columns, calendar) }
 
   found = findings.examine(fleet, options.false_start)

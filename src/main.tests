@@ -40,6 +40,53 @@ test "a move is found between two months with different columns" with scenarios 
   })
 }
 
+test "a station that only changed its number creates no move" with scenarios {
+  with_tool(() => {
+    write_trips("t", [
+      "7,2024-05-31 20:00,2024-05-31 20:10,1,2",
+      "7,2024-06-01 08:00,2024-06-01 08:10,20,1",
+    ])
+    write_file(
+      "r",
+      each(
+        "old,new\n2,20",
+        "Old ID,New ID\n9,20\n02,9",
+        "old,new,date\n2,20,2024-05-01",
+        "old,new,date\n2,20,6/1/2024",
+        "old,new,date\n2,20,2024-07-01 12:00",
+      ),
+    )
+    _ = succeed("t --renumbered r")
+    expect rows_of(:moves).is_empty()
+  })
+}
+
+test "a move to a station that took over a number is still found" with scenarios {
+  with_tool(() => {
+    write_trips("t", [
+      "7,2024-05-31 20:00,2024-05-31 20:10,1,2",
+      "7,2024-06-01 08:00,2024-06-01 08:10,2,1",
+    ])
+    write_lines("r", ["old,new,date", "2,20,2024-06-01", ",2,2024-06-01"])
+    _ = succeed("t --renumbered r")
+    expect rows_of(:moves) == ["7,20,2,2024-05-31 20:10:00,2024-06-01 08:00:00,no,t:2,t:3"]
+  })
+}
+
+test "a bad table of numbers is refused" with scenarios {
+  with_tool(() => {
+    write_trips("t", [])
+    (rows, message) = each(
+      ("2,,", "r:2: the new number is missing"),
+      (",2,", "r:2: a row with no old number needs a date"),
+      ("2,3,June", "r:2: date \"June\" isn't a date and time"),
+      ("2,3,\n3,2,", "r:3: the changes from 2 go in a circle, so they need dates"),
+    )
+    write_lines("r", ["old,new,date", rows])
+    expect run_command("t --renumbered r -o out") == refusal(1, message)
+  })
+}
+
 test "overlapping trips are reported" with scenarios {
   with_tool(() => {
     write_trips("t", [

@@ -1,17 +1,22 @@
-// Gives each station one identity.
+// Gives each station one identity, whatever numbers it has had.
+import ./renumbering { Renumbering }
 import ./trips { Station }
 
-pub type Stations { numbers: List<Text>, by_number: Map<Text, Station> }
+pub type Stations { renumbering: Renumbering, numbers: List<Text>, by_number: Map<Text, Station> }
 
-pub fn Stations.new() -> Stations { Stations { numbers: [], by_number: Map() } }
+pub fn Stations.new(take renumbering: Renumbering) -> Stations {
+  Stations { renumbering, numbers: [], by_number: Map() }
+}
 
-// Returns the station that has this number, and adds it if it's new.
-pub fn Stations.identify(edit self, number: Str) -> Station {
-  if @by_number.get(number) is some(known) { return known }
+// Returns the station that `number` meant at that moment, and adds it if it's new.
+pub fn Stations.identify(edit self, number: Str, at: Moment) -> Station {
+  last_number = @renumbering.last_number(number, at)
+  if @by_number.get(last_number) is some(known) { return known }
   station = Station(u32(@numbers.size))
-  @numbers.push(number)
-  @by_number[number] = station
+  @numbers.push(last_number)
+  @by_number[last_number] = station
   station
 }
 
+// Returns the last number that the station had.
 pub fn Stations.number(self, station: Station) -> Str { @numbers[Int(station)] }

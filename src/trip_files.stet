@@ -84,8 +84,8 @@ pub data Fleet {
   trips_by_bike: Map<Text, List<Trip>> = Map(),
 }
 
-fn Fleet.station(edit self, row: Row, field: Field) -> Station? {
-  @stations.identify(try ids.parse(row.cell(Int(field))))
+fn Fleet.station(edit self, row: Row, field: Field, at: Moment) -> Station? {
+  @stations.identify(try ids.parse(row.cell(Int(field))), at)
 }
 
 fn Fleet.add_row(edit self, row: Row, source: Source, calendar: Calendar) {
@@ -97,8 +97,8 @@ fn Fleet.add_row(edit self, row: Row, source: Source, calendar: Calendar) {
     fail Flaw { message: "the trip ends before it starts{hint}" }
   }
 
-  from = @station(row, :start_station)
-  to = @station(row, :end_station)
+  from = @station(row, :start_station, start.earliest)
+  to = @station(row, :end_station, end.earliest)
   @trips_by_bike.get_or_insert(bike, []).push(Trip { from, to, start, end, source })
 }
 

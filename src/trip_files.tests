@@ -1,12 +1,13 @@
 import io
 import system { FakeDisk }
+import ./renumbering { Renumbering }
 import ./sheets { BadInput }
 
 with Fs, Disk, FileInfo, FileControl = FakeDisk.new()
 
 fn trips_in(text: Str, headings: [Heading] = []) -> List<Text> {
   io.save("in.csv", text)
-  var fleet = Fleet { stations: Stations() }, found = List<Text>()
+  var fleet = Fleet { stations: Stations(Renumbering.empty()) }, found = List<Text>()
   fleet.read_file("in.csv", "in.csv", columns(headings), Calendar {})
   for bike, trips in fleet.trips_by_bike {
     for trip in trips {

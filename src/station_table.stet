@@ -1,0 +1,50 @@
+// Reads the table of renumbered stations.
+import ./ids
+import ./renumbering { Change, Contradiction, Renumbering }
+import ./sheets { BadInput, Column, Flaw, Row }
+import ./times { Calendar }
+
+type Field = old_number | new_number | date
+
+fn Field.column(self) -> Column {
+  aliases: List<Text> = match self {
+    :old_number => ["old station id", "old id", "old number", "old station", "old", "from"]
+    :new_number => ["new station id", "new id", "new number", "new station", "new", "to"]
+    :date => [
+      "effective date", "effective from", "effective", "changed at", "changed on", "date", "time",
+    ]
+  }
+
+  Column { name: @name, aliases, is_optional: self == :date }
+}
+
+// A date alone means the start of that day.
+fn parse_date(cell: Str, calendar: Calendar) -> Moment? {
+  if cell.is_empty() { return none }
+  window = calendar.read(if cell.has(':') { cell } else { "{cell} 00:00" }) catch reason {
+    fail Flaw { message: "date \"{cell}\" {reason.message}" }
+  }
+
+  window.earliest
+}
+
+fn parse_change(row: Row, calendar: Calendar) -> Change {
+  from = ids.parse(row.cell(Int(Field.old_number)))
+  to = ids.parse(row.cell(Int(Field.new_number)))
+    else fail Flaw { message: "the new number is missing" }
+  at = parse_date(row.cell(Int(Field.date)), calendar)
+  if from is none and at is none {
+    fail Flaw { message: "a row with no old number needs a date" }
+  }
+
+  Change { from, to, at, line: row.line }
+}
+
+pub fn read(path: Path, name: Str, calendar: Calendar) -> Renumbering {
+  var changes = List<Change>()
+  columns = Field.all.map(field => field.column())
+  sheets.each_row(path, name, columns, row => changes.push(parse_change(row, calendar)))
+  Renumbering(changes) catch Contradiction(found) {
+    fail BadInput { file: name, line: found.line, message: found.message }
+  }
+}
