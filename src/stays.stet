@@ -1,0 +1,177 @@
+// Works out where a bike stood, or could have stood, between its rides.
+import ./chain { Chain, Run }
+import ./trips { Station, Trip, Window }
+
+// A bike is at the station from the moment that it arrives until just before it departs. If the two
+// windows overlap, it may not have been there at all.
+pub data Stay { station: Station, arrival: Window, departure: Window }
+  where arrival.earliest <= departure.earliest, arrival.latest <= departure.latest
+
+pub fn Stay.is_certain(self, at: Moment) -> Bool { @arrival.latest <= at < @departure.earliest }
+
+pub fn Stay.is_possible(self, at: Moment) -> Bool { @arrival.earliest <= at < @departure.latest }
+
+// These are beyond the years 0 to 9999, so they're before and after anything in a file.
+const distant_past = Moment.from_seconds(-500_000_000_000)
+const distant_future = Moment.from_seconds(500_000_000_000)
+
+// The time between two runs, or before a bike's first or after its last.
+type Gap { before: [Trip], after: [Trip], window: Window }
+
+fn gap_before(chain: Chain, at: Size) -> Gap {
+  require at <= chain.runs.size
+
+  is_first = at == 0
+  is_last = at == chain.runs.size
+  Gap {
+    before: if is_first { [] } else { chain.runs[at - 1].trips },
+    after: if is_last { [] } else { chain.runs[at].trips },
+    window: Window {
+      earliest: if is_first { distant_past } else { chain.runs[at - 1].end.earliest },
+      latest: if is_last { distant_future } else { chain.runs[at].start.latest },
+    },
+  }
+}
+
+// Returns the false starts that don't fit a bike that stayed put or made one move.
+fn Gap.strays(self, false_starts: [Trip]) -> List<Trip> {
+  var strays = List<Trip>(), has_moved = false
+  for trip in false_starts {
+    is_in_gap = @window.earliest <= trip.start.latest and trip.end.earliest <= @window.latest
+    is_where_left = @before.any(ride => ride.to == trip.from)
+    is_where_taken = @after.any(ride => ride.from == trip.from)
+    if not is_in_gap or not (is_where_taken or (is_where_left and not has_moved)) {
+      strays.push(trip)
+    } else if not is_where_left {
+      has_moved = true
+    }
+  }
+
+  strays
+}
+
+// Returns the stay of a bike that was taken from the station where it was left.
+fn Gap.stay_in_place(self) -> Stay? {
+  [before] = @before else return none
+  [after] = @after else return none
+  if before.to != after.from { return none }
+  Stay { station: try before.to, arrival: before.end, departure: after.start }
+}
+
+// Returns the stays of a bike that went away or turned up at an unknown moment of the gap.
+fn Gap.stays_around_move(self) -> List<Stay> {
+  claim every stay in result { stay.departure.earliest <= stay.arrival.latest }
+
+  var stays = List<Stay>()
+  if @before is [trip] and trip.to is some(station) {
+    stays.push(Stay {
+      station,
+      arrival: trip.end,
+      departure: Window { ..@window, earliest: trip.end.earliest },
+    })
+  }
+
+  if @after is [trip] and trip.from is some(station) {
+    stays.push(Stay {
+      station,
+      arrival: Window { ..@window, latest: trip.start.latest },
+      departure: trip.start,
+    })
+  }
+
+  stays
+}
+
+// A station at which a bike may have been at any moment of the window, because its records
+// disagree.
+data Doubt { station: Station, window: Window }
+
+fn Gap.doubts(self, false_starts: [Trip]) -> List<Doubt> {
+  named = @before.map(trip => trip.to)
+    + @after.map(trip => trip.from)
+    + false_starts.map(trip => trip.from)
+  named.filter_map(station => Doubt { station: try station, window: @window })
+}
+
+// Joins the doubts that overlap at a station, so that the bike counts only once there.
+fn doubtful_stays(take doubts: List<Doubt>) -> List<Stay> {
+  claim every stay in result { stay.departure.earliest <= stay.arrival.latest }
+
+  doubts.sort_by(doubt => (Int(doubt.station), doubt.window.earliest))
+  var joined = List<Doubt>()
+  for doubt in doubts {
+    if edit joined.last() is some(last)
+        and last.station == doubt.station
+        and doubt.window.earliest < last.window.latest {
+      last.window = last.window.joined(doubt.window)
+    } else {
+      joined.push(doubt)
+    }
+  }
+
+  joined.map(doubt => Stay {
+    station: doubt.station,
+    arrival: doubt.window,
+    departure: doubt.window,
+  })
+}
+
+pub data Whereabouts { stays: List<Stay>, strays: List<Trip> }
+
+pub fn find(chain: Chain, false_starts: [Trip]) -> Whereabouts {
+  // The bike is never certainly in two places at once, or counted twice in one.
+  claim every at: Moment {
+    every j in 0..result.stays.size {
+      every i in 0..j {
+        not (result.stays[i].is_certain(at) and result.stays[j].is_certain(at))
+      }
+    }
+  }
+
+  // Nor is it certainly at a station while someone may be riding it.
+  claim every at: Moment {
+    every stay in result.stays {
+      every run in chain.runs {
+        not (stay.is_certain(at) and run.start.earliest <= at < run.end.latest)
+      }
+    }
+  }
+
+  in_order = false_starts.sorted_by(trip => trip.start.earliest)
+  var settled = List<Stay>()
+  var unsettled = List<Stay>()
+  var doubts = List<Doubt>()
+  var strays = List<Trip>()
+  var placed = 0
+  for at in 0..chain.runs.size + 1 {
+    invariant every j in 0..settled.size {
+      every i in 0..j { settled[i].departure.earliest <= settled[j].arrival.latest }
+    }
+
+    invariant every stay in settled {
+      at > 0
+        and (at > chain.runs.size or stay.departure.earliest <= chain.runs[at - 1].start.earliest)
+    }
+
+    invariant every stay in unsettled { stay.departure.earliest <= stay.arrival.latest }
+
+    gap = gap_before(chain, at)
+    count = in_order[placed..].partition_point(
+      trip => gap.after.is_empty() or trip.start.earliest <= gap.after[0].start.earliest
+    )
+    in_gap = in_order[placed..placed + count]
+    placed += count
+
+    astray = gap.strays(in_gap)
+    if gap.before.size > 1 or gap.after.size > 1 or not astray.is_empty() {
+      doubts.append(gap.doubts(in_gap))
+      strays.append(astray)
+    } else if gap.stay_in_place() is some(stay) {
+      settled.push(stay)
+    } else {
+      unsettled.append(gap.stays_around_move())
+    }
+  }
+
+  Whereabouts { stays: settled + unsettled + doubtful_stays(doubts), strays }
+}
