@@ -1,4 +1,5 @@
 // Reads and writes times as an operator's clocks show them.
+import time { Date }
 import zone { Zone }
 import ./trips { Window }
 
@@ -69,6 +70,14 @@ pub fn Calendar.show(self, moment: Moment) -> Text {
   } else {
     zone.format("%F %T%.f", moment)
   }
+}
+
+pub fn Calendar.date(self, moment: Moment) -> Date {
+  if @zone is some(local) { local.to_local(moment).date } else { time.date(moment) }
+}
+
+pub fn Calendar.start_of_day(self, day: Date) -> Moment {
+  if @zone is some(local) { local.start_of_day(day) } else { day.start_of_day() }
 }
 
 // Takes a trip's start and end as `read` returned them, and drops any reading by which it would end

@@ -1,0 +1,48 @@
+// The hours that the trip files cover.
+import time { Date, YearMonth }
+import ./times { Calendar }
+
+// The time from `start` until just before `end`.
+pub data Span { start: Moment, end: Moment } where start < end
+
+// Months in which no trip starts, between two that have trips.
+pub data Break { first: YearMonth, last: YearMonth }
+
+// Whole days, from the first trip's to the last one's, without the breaks. Nothing is known about
+// those, and one mistyped year would otherwise add centuries of hours.
+pub data Period { hours: List<Span> = [], breaks: List<Break> = [] }
+
+fn hours_of(day: Date, calendar: Calendar) -> List<Span> {
+  next_day = day.plus_days(1) else panic("the year 9999 is refused")
+  midnight = calendar.start_of_day(next_day)
+  var hours = List<Span>(), start = calendar.start_of_day(day)
+  while start < midnight {
+    end = min(start + 1h, midnight)  // Some clocks change by half an hour.
+    hours.push(Span { start, end })
+    start = end
+  }
+
+  hours
+}
+
+fn break_between(earlier: YearMonth, later: YearMonth) -> Break? {
+  if earlier.months_until(later) == 1 { return none }
+  Break { first: try earlier.plus_months(1), last: try later.plus_months(-1) }
+}
+
+// `days` are those on which a trip starts.
+pub fn Period.new(days: Set<Date>, calendar: Calendar) -> Period {
+  in_order = days.keys().sorted()
+  first = in_order.first() else return Period {}
+  last = in_order[in_order.size - 1]
+  var months = in_order.map(day => day.year_month()), period = Period {}
+  months.dedup()
+  for at, month in months {
+    if at > 0 and break_between(months[at - 1], month) is some(found) { period.breaks.push(found) }
+    for day in month.first_day().through(month.last_day()) {
+      if first <= day <= last { period.hours.append(hours_of(day, calendar)) }
+    }
+  }
+
+  period
+}
