@@ -16,7 +16,7 @@ import ./trip_files { Field, Fleet, Heading }
 type TripFiles = List<cli.File> where it.size > 0
 type TripLength = Duration where it >= 0s
 
-// Chains bike share trips to find unrecorded moves.
+// Chains bike share trips to find unrecorded moves, and bounds each station's stock by hour.
 data Options {
   trips: TripFiles,
   out: cli.File,                  // the folder for the reports
@@ -95,7 +95,7 @@ fn run(options: Options) {
   var fleet = Fleet { stations: Stations(renumbering) }
   for file in options.trips { fleet.read_file(file.path(), file.text(), columns, calendar) }
 
-  found = findings.examine(fleet, options.false_start)
+  found = findings.examine(fleet, calendar, options.false_start)
   reporter = Reporter { fleet, findings: found, calendar }
   save_reports(options.out.path(), reporter) catch e { fail NotSaved { message: "{e}" } }
   Console.print(reporter.summary())

@@ -16,6 +16,12 @@ fn rows_of(report: Report) -> List<Text> {
   text.lines()[1..].map(line => Text(line))
 }
 
+// Returns a station's bounds for these hours of the period, as in "0-1 1-1".
+fn stock_of(station: Str, first_hour: Size, last_hour: Size) -> Text {
+  rows = rows_of(:stock).filter(row => row.starts_with("{station},"))
+  rows[first_hour..last_hour + 1].map(row => row.split(',').list()[2..].join("-")).join(" ")
+}
+
 fn succeed(arguments: Str) -> Text {
   result = run_command("{arguments} -o out")
   expect result.stderr == "" and result.exit_code == 0
@@ -34,7 +40,7 @@ test "a move is found between two months with different columns" with scenarios 
       "1/6/2024 8:00,1/6/2024 8:10,3,1,7",
     ])
     expect succeed("june.csv may.csv --day-first --column bike=Velo")
-      == "2 trips by 1 bike: 1 move, 0 overlaps, 0 false starts, 0 duplicates\n"
+      == "2 trips by 1 bike: 1 move, 0 overlaps, 0 false starts, 0 duplicates, 0 warnings\n"
     expect rows_of(:moves)
       == ["7,2,3,2024-05-31 20:10:00,2024-06-01 08:00:00,no,may.csv:2,june.csv:2"]
   })
@@ -125,7 +131,7 @@ test "a trip that's in two months' files counts once" with scenarios {
     }
 
     expect succeed("may june")
-      == "2 trips by 1 bike: 0 moves, 0 overlaps, 0 false starts, 1 duplicate\n"
+      == "2 trips by 1 bike: 0 moves, 0 overlaps, 0 false starts, 1 duplicate, 0 warnings\n"
     expect rows_of(:set_aside)
       == ["duplicate,7,june:2,2024-05-31 23:55:00,2024-06-01 00:05:00,1,2,repeats may:2"]
   })
@@ -140,6 +146,36 @@ test "a window keeps the hour that the clocks repeated" with scenarios {
     _ = succeed("t --zone America/New_York")
     expect rows_of(:moves)
       == ["7,2,3,2024-11-03 01:20:00-04:00,2024-11-03 08:00:00-05:00,no,t:2,t:3"]
+  })
+}
+
+test "a moved bike may be at either station, and is certain at neither" with scenarios {
+  with_tool(() => {
+    write_trips("t", [
+      "7,2024-05-01 01:30,2024-05-01 01:40,9,10",
+      "7,2024-05-01 03:00,2024-05-01 03:10,10,9",
+      "7,2024-05-01 05:30,2024-05-01 06:10,10,9",
+    ])
+    _ = succeed("t")
+    expect rows_of(:stock).size == 48 and rows_of(:stock)[0] == "9,2024-05-01 00:00:00,0,1"
+    expect stock_of("9", 0, 7) == "0-1 0-1 0-0 0-1 0-1 0-1 0-1 0-1"
+    expect stock_of("10", 0, 7) == "0-0 0-1 1-1 0-1 0-1 0-1 0-0 0-0"
+  })
+}
+
+test "a missing month and a stray false start get warnings" with scenarios {
+  with_tool(() => {
+    write_trips("t", [
+      "7,2024-05-31 08:00,2024-05-31 08:10,1,2",
+      "7,2024-05-31 09:00,2024-05-31 09:00,3,3",
+      "7,2024-07-01 08:00,2024-07-01 08:10,2,1",
+    ])
+    _ = succeed("t")
+    expect rows_of(:warnings) == [
+      "months_without_trips,2024-06 to 2024-06,\"if a file is missing, its rides look like moves\"",
+      "stray_false_start,t:3,the trips of bike 7 don't put it at station 3 then",
+    ]
+    expect rows_of(:moves).is_empty() and stock_of("2", 12, 12) == "0-1"
   })
 }
 

@@ -3,7 +3,7 @@ import ./chain { Chain, Run }
 import ./trips { Station, Trip, Window }
 
 // Somebody took the bike from where `before` ended to where `after` started. A move is doubtful if
-// the records around it disagree, so that its stations may be wrong.
+// either trip overlaps another, so that its stations may be wrong.
 pub data Move {
   from: Station,
   to: Station,

@@ -8,6 +8,8 @@ pub table Report | header: Str {
   moves          | "bike,from_station,to_station,earliest,latest,doubtful,trip_before,trip_after"
   overlaps       | "bike,trip,start,end,from_station,to_station,other_trip,other_start,other_end,other_from_station,other_to_station"
   set_aside      | "reason,bike,trip,start,end,from_station,to_station,detail"
+  stock          | "station,hour,lowest,highest"
+  warnings       | "kind,where,message"
 }
 
 pub data Reporter { fleet: read Fleet, findings: read Findings, calendar: read Calendar }
@@ -35,6 +37,35 @@ fn Reporter.each_set_aside<E>(self, emit: fn([Text]) fails E) {
   }
 }
 
+// A year has millions of these rows, so they're worked out a station at a time, as they're written.
+fn Reporter.each_stock<E>(self, emit: fn([Text]) fails E) {
+  hours = @findings.period.hours
+  labels = hours.map(hour => @calendar.show(hour.start))
+  for station in @fleet.stations.in_order() {
+    for at, bounds in @findings.histories[Int(station)].by_hour(hours) {
+      emit([@station(station), labels[at], "{bounds.lowest}", "{bounds.highest}"])
+    }
+  }
+}
+
+data Warning { kind: Text, place: Text, message: Text }
+
+fn Reporter.warnings(self) -> List<Warning> {
+  breaks = @findings.period.breaks.map(months => Warning {
+    kind: "months_without_trips",
+    place: "{months.first} to {months.last}",
+    message: "if a file is missing, its rides look like moves",
+  })
+
+  strays = @findings.strays.map(((bike, trip)) => Warning {
+    kind: "stray_false_start",
+    place: @place(trip.source),
+    message: "the trips of bike {bike} don't put it at station {@station(trip.from)} then",
+  })
+
+  breaks + strays
+}
+
 pub fn Reporter.each_row<E>(self, report: Report, emit: fn([Text]) fails E) {
   match report {
     :moves => for (bike, move) in @findings.moves {
@@ -53,6 +84,8 @@ pub fn Reporter.each_row<E>(self, report: Report, emit: fn([Text]) fails E) {
       emit([bike] + @trip(overlap.first) + @trip(overlap.second))
     }
     :set_aside => @each_set_aside(emit)
+    :stock => @each_stock(emit)
+    :warnings => for warning in @warnings() { emit([warning.kind, warning.place, warning.message]) }
   }
 }
 
@@ -64,6 +97,7 @@ pub fn Reporter.summary(self) -> Text {
     @findings.overlaps.size.with_noun("overlap", "overlaps"),
     @findings.false_starts.size.with_noun("false start", "false starts"),
     @findings.duplicates.size.with_noun("duplicate", "duplicates"),
+    @warnings().size.with_noun("warning", "warnings"),
   ]
   "{trips.with_noun("trip", "trips")} by {bikes.with_noun("bike", "bikes")}: {counts.join(", ")}"
 }

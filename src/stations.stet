@@ -1,4 +1,5 @@
 // Gives each station one identity, whatever numbers it has had.
+import ./ids
 import ./renumbering { Renumbering }
 import ./trips { Station }
 
@@ -20,3 +21,11 @@ pub fn Stations.identify(edit self, number: Str, at: Moment) -> Station {
 
 // Returns the last number that the station had.
 pub fn Stations.number(self, station: Station) -> Str { @numbers[Int(station)] }
+
+pub fn Stations.count(self) -> Size { @numbers.size }
+
+pub fn Stations.in_order(self) -> List<Station> {
+  List
+    .filled_by(@count(), at => Station(u32(at)))
+    .sorted_by(station => ids.sort_key(@number(station)))
+}
