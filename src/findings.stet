@@ -63,6 +63,6 @@ pub fn examine(fleet: Fleet, calendar: Calendar, false_start_limit: Duration) ->
   }
 
   found.moves.sort_by_int(((_, move)) => move.window.earliest.micros())
-  for station_stays in take stays_by_station { found.histories.push(History(station_stays)) }
+  for station_stays in take stays_by_station { found.histories.push(History(station_stays, [])) }
   found
 }

@@ -1,5 +1,5 @@
 // Follows one station through the hours, and bounds its stock in each.
-import ./bounds { Bounds }
+import ./bounds { Anchor, Bounds }
 import ./period { Span }
 import ./stays { Stay }
 
@@ -31,31 +31,143 @@ fn turning_points(stays: [Stay], span: Span) -> List<(Moment, Size)> {
   points
 }
 
-// Returns bounds that hold at every moment of the span.
-fn bounds_through(stays: [Stay], span: Span) -> Bounds {
-  var shares = stays.map(stay => bounds.share(stay, span.start)), total = Bounds {}
+// The stock's bounds by the trips alone, by the count before, and by the count after.
+data Tally { by_trips: Bounds, by_earlier: Bounds, by_later: Bounds }
+
+fn Tally.plus(self, other: Tally) -> Tally {
+  Tally {
+    by_trips: @by_trips.plus(other.by_trips),
+    by_earlier: @by_earlier.plus(other.by_earlier),
+    by_later: @by_later.plus(other.by_later),
+  }
+}
+
+fn Tally.minus(self, other: Tally) -> Tally {
+  Tally {
+    by_trips: @by_trips.minus(other.by_trips),
+    by_earlier: @by_earlier.minus(other.by_earlier),
+    by_later: @by_later.minus(other.by_later),
+  }
+}
+
+// What the counts on either side say about the time between them. If they fit the trips and each
+// other, they're anchors. If not, `slack` widens the bounds by the bikes that nothing explains.
+data Stretch { earlier: Anchor? = none, later: Anchor? = none, slack: Bounds = Bounds {} }
+
+fn Stretch.offsets(self) -> Tally {
+  Tally {
+    by_trips: Bounds {},
+    by_earlier: @earlier?.offset else Bounds {},
+    by_later: @later?.offset else Bounds {},
+  }
+}
+
+fn Stretch.share(self, stay: Stay, at: Moment) -> Tally {
+  by_trips = bounds.share(stay, at)
+  Tally {
+    by_trips,
+    by_earlier: @earlier?.share(stay, at) else by_trips,
+    by_later: @later?.share(stay, at) else by_trips,
+  }
+}
+
+fn Stretch.bounds_of(self, tally: Tally) -> Bounds {
+  stock = tally.by_trips.narrowed(tally.by_earlier).narrowed(tally.by_later).plus(@slack)
+
+  // The bikes that were missed may have left since.
+  Bounds { ..stock, lowest: max(stock.lowest, 0) }
+}
+
+fn Stretch.bounds_at(self, stays: [Stay], at: Moment) -> Bounds {
+  var total = @offsets()
+  for stay in stays { total = total.plus(@share(stay, at)) }
+  @bounds_of(total)
+}
+
+// Returns bounds that hold at every moment of a span, which has to be inside the stretch.
+fn Stretch.bounds_through(self, stays: [Stay], span: Span) -> Bounds {
+  var shares = stays.map(stay => @share(stay, span.start)), total = @offsets()
   for share in shares { total = total.plus(share) }
 
-  var widest = total
+  var widest = @bounds_of(total)
   for together in turning_points(stays, span).chunks_by(point => point.0) {
     for (at, index) in together {
-      share = bounds.share(stays[index], at)
+      share = @share(stays[index], at)
       total = total.plus(share).minus(shares[index])
       shares[index] = share
     }
 
-    widest = widest.joined(total)
+    widest = widest.joined(@bounds_of(total))
   }
 
   widest
 }
 
-// All that's known about one station.
-pub type History { stays: List<Stay> }
+// The bikes that someone saw at a station, after any trips of that very moment.
+pub data Count { at: Moment, bikes: u32, line: Size }
 
-pub fn History.new(take stays: List<Stay>) -> History {
+// A count that's outside what the trips allow, or what they and the count before it allow.
+pub data Conflict { count: Count, expected: Bounds, earlier: Count? }
+
+// All that's known about one station. Each count ends the stretch that has the same position.
+pub type History {
+  stays: List<Stay>,
+  counts: List<Count>,
+  stretches: List<Stretch>,
+  pub readonly conflicts: List<Conflict>,
+}
+
+// No two counts may be at the same moment.
+pub fn History.new(take stays: List<Stay>, take counts: List<Count>) -> History {
   stays.sort_by_int(stay => stay.arrival.earliest.micros())
-  History { stays }
+  counts.sort_by(count => count.at)
+
+  var cursor = Cursor { waiting: stays }, stretches = List<Stretch>(), conflicts = List<Conflict>()
+  var open = Stretch {}
+  for index, count in counts {
+    cursor.advance(Span { start: count.at, end: count.at + 1us })
+    by_trips = Stretch {}.bounds_at(cursor.current, count.at)
+    if not by_trips.has(count.bikes) {
+      conflicts.push(Conflict { count, expected: by_trips, earlier: none })
+      slack = Bounds {
+        lowest: min(count.bikes - by_trips.lowest, 0),
+        highest: max(count.bikes - by_trips.highest, 0),
+      }
+
+      stretches.push(Stretch { slack: slack.joined(open.slack) })
+      open = Stretch { slack }
+      continue
+    }
+
+    anchor = Anchor(count.at, count.bikes, by_trips)
+    expected = open.bounds_at(cursor.current, count.at)
+    if not expected.has(count.bikes) {
+      conflicts.push(Conflict { count, expected, earlier: counts[index - 1] })
+      open = Stretch {}
+    } else if open.slack == Bounds {} {
+      open.later = anchor
+    }
+
+    stretches.push(open)
+    open = Stretch { earlier: anchor }
+  }
+
+  stretches.push(open)
+  History { stays, counts, stretches, conflicts }
+}
+
+// Splits an hour at its counts, and returns each part with its stretch.
+fn History.parts_of(self, hour: Span) -> List<(Span, Stretch)> {
+  var parts = List<(Span, Stretch)>(), start = hour.start
+  var next = @counts.partition_point(count => count.at <= hour.start)
+  while @counts.get(next) is some(count) and count.at < hour.end {
+    parts.push((Span { start, end: count.at }, @stretches[next]))
+    start = count.at
+    next += 1
+  }
+
+  parts.push((Span { start, end: hour.end }, @stretches[next]))
+  parts
 }
 
 // Returns the bounds for each of the hours, which are in order.
@@ -63,6 +175,9 @@ pub fn History.by_hour(self, hours: [Span]) -> List<Bounds> {
   var cursor = Cursor { waiting: @stays }
   hours.map(hour => {
     cursor.advance(hour)
-    bounds_through(cursor.current, hour)
+    parts = @parts_of(hour).map(((span, stretch)) => stretch.bounds_through(cursor.current, span))
+    var widest = parts[0]
+    for part in parts { widest = widest.joined(part) }
+    widest
   })
 }

@@ -62,12 +62,84 @@ type FewStays = List<DrawnStay> where it.size <= 3
 
 test "the bounds are the extremes of all that could have happened" (drawn: FewStays) {
   stays = drawn.map(each => each.stay())
-  expect History(stays).by_hour(short_hours()) == extremes(possible_histories(stays))
+  expect History(stays, []).by_hour(short_hours()) == extremes(possible_histories(stays))
 }
 
 test "a bike that leaves as another arrives doesn't change the stock" {
   leaving = Stay { station: park, arrival: between(0, 0), departure: between(6, 6) }
   arriving = Stay { station: park, arrival: between(6, 6), departure: between(12, 12) }
-  expect History([arriving, leaving]).by_hour(short_hours())
+  expect History([arriving, leaving], []).by_hour(short_hours())
     == List.filled(3, Bounds { lowest: 1, highest: 1 })
+}
+
+fn count_at(minutes: Int, bikes: Int) -> Count {
+  Count { at: minute(minutes), bikes: u32(bikes), line: 0 }
+}
+
+fn History.text(self) -> Text {
+  @by_hour(short_hours()).map(hour => "{hour.lowest}-{hour.highest}").join(" ")
+}
+
+test "a count shows that a bike has gone, but not when it went" {
+  leaving = Stay { station: park, arrival: between(0, 0), departure: between(0, 12) }
+  expect History([leaving], [count_at(5, 0)]).text() == "0-1 0-1 0-0"
+  expect History([leaving], [count_at(5, 1)]).text() == "1-1 0-1 0-1"
+}
+
+test "a count that the trips can't explain widens the bounds as far as the counts around it" {
+  parked = Stay { station: park, arrival: between(0, 0), departure: between(12, 12) }
+  surplus = History([parked], [count_at(4, 1), count_at(6, 3), count_at(8, 1)])
+  expect surplus.text() == "1-1 1-3 1-1"
+  expect surplus.conflicts == [
+    Conflict { count: count_at(6, 3), expected: Bounds { lowest: 1, highest: 1 }, earlier: none },
+  ]
+  expect History([parked], [count_at(4, 1), count_at(6, 0)]).text() == "1-1 0-1 0-1"
+}
+
+test "a bike that has gone can't be counted again" {
+  leaving = Stay { station: park, arrival: between(0, 0), departure: between(0, 12) }
+  history = History([leaving], [count_at(2, 0), count_at(10, 1)])
+  expect history.conflicts
+    == [Conflict { count: count_at(10, 1), expected: Bounds {}, earlier: count_at(2, 0) }]
+  expect history.text() == "0-1 0-1 0-1"
+}
+
+type CountedMinute = Int where 0 <= it < 12
+type Bikes = Int where 0 <= it <= 3
+
+test "true counts rule out nothing that could have happened" (
+  drawn: FewStays,
+  pick: u16,
+  minutes: List<CountedMinute>,
+) {
+  stays = drawn.map(each => each.stay())
+  histories = possible_histories(stays)
+  truth = histories[Int(pick) % histories.size]
+  counted = Set.of(minutes).keys()
+  history = History(stays, counted.map(at => count_at(at, truth[at])))
+  expect history.conflicts.is_empty()
+
+  found = history.by_hour(short_hours())
+  real = extremes(histories.filter(other => counted.all(at => other[at] == truth[at])))
+  for hour, by_trips in extremes(histories) {
+    expect found[hour].has(real[hour].lowest) and found[hour].has(real[hour].highest)
+    expect by_trips.has(found[hour].lowest) and by_trips.has(found[hour].highest)
+
+    // With one count they're exact, except that the model has no moments between its minutes, at
+    // which a bike could move just beside the count.
+    if counted is [at] and not hour * hour_length <= at <= (hour + 1) * hour_length {
+      expect found[hour] == real[hour]
+    }
+  }
+}
+
+test "whatever is counted, the bounds include it and make sense" (
+  drawn: List<DrawnStay>,
+  seen: List<(CountedMinute, Bikes)>,
+) {
+  counts = Map.of_pairs(seen)
+  found = History(drawn.map(each => each.stay()), counts.map((at, bikes) => count_at(at, bikes)))
+    .by_hour(short_hours())
+  expect found.all(hour => 0 <= hour.lowest <= hour.highest)
+  for at, bikes in counts { expect found[at / hour_length].has(bikes) }
 }
