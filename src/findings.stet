@@ -1,12 +1,13 @@
 // Goes through the fleet bike by bike, and gathers what their trips show.
 import time { Date }
 import ./chain { Chain, Overlap }
+import ./dock_counts { DockCounts }
 import ./ids
 import ./moves { Move }
 import ./period { Period }
 import ./screening { Duplicate }
 import ./stays { Stay }
-import ./stock { History }
+import ./stock { Count, History }
 import ./times { Calendar }
 import ./trip_files { Fleet }
 import ./trips { Trip }
@@ -20,7 +21,8 @@ pub data Findings {
   strays: List<(Text, Trip)> = [],
   duplicates: List<(Text, Duplicate)> = [],
   period: Period,
-  histories: List<History> = [],  // one for each station
+  unused_counts: List<Count> = [],  // those outside the period
+  histories: List<History> = [],    // one for each station
 }
 
 fn period_of(fleet: Fleet, calendar: Calendar) -> Period {
@@ -52,7 +54,12 @@ fn Findings.add_bike(
   whereabouts.stays
 }
 
-pub fn examine(fleet: Fleet, calendar: Calendar, false_start_limit: Duration) -> Findings {
+pub fn examine(
+  fleet: Fleet,
+  dock_counts: DockCounts,
+  calendar: Calendar,
+  false_start_limit: Duration,
+) -> Findings {
   var found = Findings { period: period_of(fleet, calendar) }
   var stays_by_station = List.filled(fleet.stations.count(), List<Stay>())
   for bike in fleet.trips_by_bike.keys().sorted_by(bike => ids.sort_key(bike)) {
@@ -63,6 +70,19 @@ pub fn examine(fleet: Fleet, calendar: Calendar, false_start_limit: Duration) ->
   }
 
   found.moves.sort_by_int(((_, move)) => move.window.earliest.micros())
-  for station_stays in take stays_by_station { found.histories.push(History(station_stays, [])) }
+
+  var counts_by_station = List.filled(fleet.stations.count(), List<Count>())
+  for (station, at), count in dock_counts.counts {
+    if found.period.has(at) {
+      counts_by_station[Int(station)].push(count)
+    } else {
+      found.unused_counts.push(count)
+    }
+  }
+
+  for station, station_stays in take stays_by_station {
+    found.histories.push(History(station_stays, counts_by_station[station]))
+  }
+
   found
 }

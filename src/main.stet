@@ -4,6 +4,7 @@ import csv
 import io
 import system
 import tzdata
+import ./dock_counts { DockCounts }
 import ./findings
 import ./renumbering { Renumbering }
 import ./reports { Report, Reporter }
@@ -21,6 +22,7 @@ data Options {
   trips: TripFiles,
   out: cli.File,                  // the folder for the reports
   renumbered: cli.File?,          // the table of renumbered stations
+  counts: cli.File?,              // the dock counts
   false_start: TripLength = 60s,  // set aside shorter trips that end where they began
   zone: Text?,                    // the time zone of the clocks, such as America/New_York
   day_first: Bool,                // read 3/5/2024 as 3 May, and not as March 5
@@ -58,6 +60,7 @@ fn report_path(folder: Path, report: Report) -> Path { "{folder}/{report.name}.c
 fn Options.refuse_to_overwrite_input(self) {
   var inputs = copy @trips[..]
   if @renumbered is some(file) { inputs.push(file) }
+  if @counts is some(file) { inputs.push(file) }
   for input in inputs {
     for report in Report.all {
       if io.is_same_file(input.path(), report_path(@out.path(), report)) {
@@ -93,10 +96,16 @@ fn run(options: Options) {
   }
 
   var fleet = Fleet { stations: Stations(renumbering) }
+  counts = if options.counts is some(file) {
+    dock_counts.read(file.path(), file.text(), calendar, edit fleet.stations)
+  } else {
+    DockCounts {}
+  }
+
   for file in options.trips { fleet.read_file(file.path(), file.text(), columns, calendar) }
 
-  found = findings.examine(fleet, calendar, options.false_start)
-  reporter = Reporter { fleet, findings: found, calendar }
+  found = findings.examine(fleet, counts, calendar, options.false_start)
+  reporter = Reporter { fleet, counts_file: counts.file, findings: found, calendar }
   save_reports(options.out.path(), reporter) catch e { fail NotSaved { message: "{e}" } }
   Console.print(reporter.summary())
 }

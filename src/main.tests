@@ -179,6 +179,48 @@ test "a missing month and a stray false start get warnings" with scenarios {
   })
 }
 
+test "counts narrow the stock, and those that can't be used get warnings" with scenarios {
+  with_tool(() => {
+    write_trips("t", [
+      "7,2024-05-01 00:00,2024-05-01 00:10,1,2",
+      "7,2024-05-01 05:30,2024-05-01 06:10,3,1",
+    ])
+    write_lines("r", ["old,new", "30,3"])
+    write_lines("c", [
+      "station,time,bikes",
+      "30,2024-05-01 02:30,1",
+      "2,2024-05-01 02:30,0",
+      "2,2024-05-01 02:30,0",
+      "2,2024-05-01 04:30,1",
+      "4,2024-05-01 02:30,5",
+      "2,2024-04-30 23:59,0",
+    ])
+    _ = succeed("t --counts c --renumbered r")
+    expect stock_of("3", 1, 6) == "0-1 0-1 1-1 1-1 0-1 0-0"
+    expect stock_of("4", 2, 2) == "0-5"
+    expect rows_of(:warnings) == [
+      "unexplained_count,c:5,the count is 1 where the trips and line 3 allow 0 to 0",
+      "unexplained_count,c:6,the count is 5 where the trips allow 0 to 0",
+      "unused_count,c:7,the trips don't cover that day",
+    ]
+  })
+}
+
+test "a bad count is refused" with scenarios {
+  with_tool(() => {
+    write_trips("t", [])
+    (row, message) = each(
+      (",2024-05-01 02:30,1", "the count has no station"),
+      ("2,2024-05-01 02:30,-1", "\"-1\" isn't a number of bikes"),
+      ("2,2024-05-01 02:30,4294967296", "\"4294967296\" isn't a number of bikes"),
+      ("1,2024-05-01 02:30,2", "line 2 has another count for that station and time"),
+      ("2,2024-11-03 01:30,1", "the clocks changed at that time, so it needs an offset from UTC"),
+    )
+    write_lines("c", ["station,time,bikes", "1,2024-05-01 02:30,1", row])
+    expect run_command("t --counts c --zone America/Chicago -o out") == refusal(1, "c:3: {message}")
+  })
+}
+
 test "each kind of failure has its exit code, and bad input saves nothing" with scenarios {
   with_tool(() => {
     write_trips("good", [])

@@ -12,6 +12,10 @@ pub data Break { first: YearMonth, last: YearMonth }
 // those, and one mistyped year would otherwise add centuries of hours.
 pub data Period { hours: List<Span> = [], breaks: List<Break> = [] }
 
+pub fn Period.has(self, at: Moment) -> Bool {
+  @hours.get(@hours.partition_point(hour => hour.end <= at)) is some(hour) and hour.start <= at
+}
+
 fn hours_of(day: Date, calendar: Calendar) -> List<Span> {
   next_day = day.plus_days(1) else panic("the year 9999 is refused")
   midnight = calendar.start_of_day(next_day)

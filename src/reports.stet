@@ -1,5 +1,6 @@
 // Turns findings into the rows of the output files.
 import ./findings { Findings }
+import ./stock { Conflict }
 import ./times { Calendar }
 import ./trip_files { Fleet }
 import ./trips { Source, Station, Trip }
@@ -12,7 +13,12 @@ pub table Report | header: Str {
   warnings       | "kind,where,message"
 }
 
-pub data Reporter { fleet: read Fleet, findings: read Findings, calendar: read Calendar }
+pub data Reporter {
+  fleet: read Fleet,
+  counts_file: Str,
+  findings: read Findings,
+  calendar: read Calendar,
+}
 
 fn Reporter.station(self, station: Station?) -> Text {
   @fleet.stations.number(station else return "")
@@ -50,6 +56,20 @@ fn Reporter.each_stock<E>(self, emit: fn([Text]) fails E) {
 
 data Warning { kind: Text, place: Text, message: Text }
 
+fn Reporter.conflict_warning(self, conflict: Conflict) -> Warning {
+  evidence = if conflict.earlier is some(count) {
+    "the trips and line {count.line}"
+  } else {
+    "the trips"
+  }
+
+  Warning {
+    kind: "unexplained_count",
+    place: "{@counts_file}:{conflict.count.line}",
+    message: "the count is {conflict.count.bikes} where {evidence} allow {conflict.expected.lowest} to {conflict.expected.highest}",
+  }
+}
+
 fn Reporter.warnings(self) -> List<Warning> {
   breaks = @findings.period.breaks.map(months => Warning {
     kind: "months_without_trips",
@@ -63,7 +83,16 @@ fn Reporter.warnings(self) -> List<Warning> {
     message: "the trips of bike {bike} don't put it at station {@station(trip.from)} then",
   })
 
-  breaks + strays
+  conflicts = @findings.histories
+    .flat_map(history => history.conflicts)
+    .sorted_by(conflict => conflict.count.line)
+  unused = @findings.unused_counts.map(count => Warning {
+    kind: "unused_count",
+    place: "{@counts_file}:{count.line}",
+    message: "the trips don't cover that day",
+  })
+
+  breaks + strays + conflicts.map(conflict => @conflict_warning(conflict)) + unused
 }
 
 pub fn Reporter.each_row<E>(self, report: Report, emit: fn([Text]) fails E) {
