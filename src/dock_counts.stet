@@ -2,23 +2,42 @@
 import ./ids
 import ./sheets { Column, Flaw, Row }
 import ./stations { Stations }
-import ./stock { Count }
+import ./stock { Capacity, Count }
 import ./times { Calendar }
 import ./trips { Station }
 
-type Field = station | time | bikes
+type Field = station | time | bikes | docks
 
 fn Field.column(self) -> Column {
   aliases: List<Text> = match self {
     :station => ["station id", "station number", "station"]
     :time => ["counted at", "timestamp", "datetime", "time", "last reported", "date"]
     :bikes => ["bikes", "bike count", "bikes available", "num bikes available", "count"]
+    :docks => ["total docks", "capacity", "dock count", "docks"]
   }
 
-  Column { name: @name, aliases }
+  Column { name: @name, aliases, is_optional: self is :bikes | :docks }
 }
 
-pub data DockCounts { file: Text = "", counts: Map<(Station, Moment), Count> = Map() }
+pub data DockCounts {
+  file: Text = "",
+  counts: Map<(Station, Moment), Count> = Map(),
+  capacities: Map<(Station, Moment), Capacity> = Map(),
+}
+
+fn parse_amount(row: Row, field: Field) -> u32? {
+  cell = row.cell(Int(field))
+  if cell.is_empty() { return none }
+  if cell.trim_suffix(".0").to_u64() is some(number) and u32.of(number) is some(amount) {
+    return amount
+  }
+
+  fail Flaw { message: "\"{cell}\" isn't a number of {field.name}" }
+}
+
+fn disagreement(line: Size) -> Flaw {
+  Flaw { message: "line {line} has another count for that station and time" }
+}
 
 fn DockCounts.add_row(edit self, row: Row, calendar: Calendar, edit stations: Stations) {
   number = ids.parse(row.cell(Int(Field.station)))
@@ -28,17 +47,23 @@ fn DockCounts.add_row(edit self, row: Row, calendar: Calendar, edit stations: St
     fail Flaw { message: "the clocks changed at that time, so it needs an offset from UTC" }
   }
 
-  cell = row.cell(Int(Field.bikes))
-  bikes = parse_amount(cell) else fail Flaw { message: "\"{cell}\" isn't a number of bikes" }
   at = window.earliest
-  first =
-    @counts.get_or_insert((stations.identify(number, at), at), Count { at, bikes, line: row.line })
-  if first.bikes != bikes {
-    fail Flaw { message: "line {first.line} has another count for that station and time" }
+  key = (stations.identify(number, at), at)
+  amounts = (parse_amount(row, :bikes), parse_amount(row, :docks))
+  if amounts is (none, none) {
+    fail Flaw { message: "the count has neither bikes nor docks" }
+  }
+
+  if amounts.0 is some(bikes) {
+    first = @counts.get_or_insert(key, Count { at, bikes, line: row.line })
+    if first.bikes != bikes { fail disagreement(first.line) }
+  }
+
+  if amounts.1 is some(docks) {
+    first = @capacities.get_or_insert(key, Capacity { at, docks, line: row.line })
+    if first.docks != docks { fail disagreement(first.line) }
   }
 }
-
-fn parse_amount(cell: Str) -> u32? { u32.of(try cell.trim_suffix(".0").to_u64()) }
 
 pub fn read(path: Path, name: Str, calendar: Calendar, edit stations: Stations) -> DockCounts {
   var found = DockCounts { file: name }

@@ -7,7 +7,7 @@ import ./moves { Move }
 import ./period { Period }
 import ./screening { Duplicate }
 import ./stays { Stay }
-import ./stock { Count, History }
+import ./stock { Capacity, Count, History }
 import ./times { Calendar }
 import ./trip_files { Fleet }
 import ./trips { Trip }
@@ -80,8 +80,11 @@ pub fn examine(
     }
   }
 
+  var capacities = List.filled(fleet.stations.count(), List<Capacity>())
+  for (station, _), capacity in dock_counts.capacities { capacities[Int(station)].push(capacity) }
+
   for station, station_stays in take stays_by_station {
-    found.histories.push(History(station_stays, counts_by_station[station]))
+    found.histories.push(History(station_stays, counts_by_station[station], capacities[station]))
   }
 
   found

@@ -206,11 +206,24 @@ test "counts narrow the stock, and those that can't be used get warnings" with s
   })
 }
 
+test "a count of docks limits the highest stock" with scenarios {
+  with_tool(() => {
+    write_trips("t", [
+      "7,2024-05-01 08:00,2024-05-01 08:10,1,2",
+      "8,2024-05-01 09:00,2024-05-01 09:10,1,2",
+    ])
+    write_lines("c", ["Station ID,Counted at,Capacity", "1,2023-01-01 00:00,1"])
+    _ = succeed("t --counts c")
+    expect stock_of("1", 0, 0) == "0-1" and stock_of("2", 23, 23) == "0-2"
+  })
+}
+
 test "a bad count is refused" with scenarios {
   with_tool(() => {
     write_trips("t", [])
     (row, message) = each(
       (",2024-05-01 02:30,1", "the count has no station"),
+      ("2,2024-05-01 02:30,", "the count has neither bikes nor docks"),
       ("2,2024-05-01 02:30,-1", "\"-1\" isn't a number of bikes"),
       ("2,2024-05-01 02:30,4294967296", "\"4294967296\" isn't a number of bikes"),
       ("1,2024-05-01 02:30,2", "line 2 has another count for that station and time"),

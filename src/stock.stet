@@ -84,12 +84,22 @@ fn Stretch.bounds_at(self, stays: [Stay], at: Moment) -> Bounds {
   @bounds_of(total)
 }
 
-// Returns bounds that hold at every moment of a span, which has to be inside the stretch.
-fn Stretch.bounds_through(self, stays: [Stay], span: Span) -> Bounds {
+// The bounds that hold at every moment of some time, and the most bikes that were surely there at
+// once.
+data Extent { widest: Bounds, surely_held: Int }
+
+fn Extent.new(stock: Bounds) -> Extent { Extent { widest: stock, surely_held: stock.lowest } }
+
+fn Extent.joined(self, other: Extent) -> Extent {
+  Extent { widest: @widest.joined(other.widest), surely_held: max(@surely_held, other.surely_held) }
+}
+
+// The span has to be inside the stretch.
+fn Stretch.extent(self, stays: [Stay], span: Span) -> Extent {
   var shares = stays.map(stay => @share(stay, span.start)), total = @offsets()
   for share in shares { total = total.plus(share) }
 
-  var widest = @bounds_of(total)
+  var extent = Extent(@bounds_of(total))
   for together in turning_points(stays, span).chunks_by(point => point.0) {
     for (at, index) in together {
       share = @share(stays[index], at)
@@ -97,14 +107,17 @@ fn Stretch.bounds_through(self, stays: [Stay], span: Span) -> Bounds {
       shares[index] = share
     }
 
-    widest = widest.joined(@bounds_of(total))
+    extent = extent.joined(Extent(@bounds_of(total)))
   }
 
-  widest
+  extent
 }
 
 // The bikes that someone saw at a station, after any trips of that very moment.
 pub data Count { at: Moment, bikes: u32, line: Size }
+
+// How many docks a station had in all.
+pub data Capacity { at: Moment, docks: u32, line: Size }
 
 // A count that's outside what the trips allow, or what they and the count before it allow.
 pub data Conflict { count: Count, expected: Bounds, earlier: Count? }
@@ -114,13 +127,19 @@ pub type History {
   stays: List<Stay>,
   counts: List<Count>,
   stretches: List<Stretch>,
+  capacities: List<Capacity>,
   pub readonly conflicts: List<Conflict>,
 }
 
 // No two counts may be at the same moment.
-pub fn History.new(take stays: List<Stay>, take counts: List<Count>) -> History {
+pub fn History.new(
+  take stays: List<Stay>,
+  take counts: List<Count>,
+  take capacities: List<Capacity> = [],
+) -> History {
   stays.sort_by_int(stay => stay.arrival.earliest.micros())
   counts.sort_by(count => count.at)
+  capacities.sort_by(capacity => capacity.at)
 
   var cursor = Cursor { waiting: stays }, stretches = List<Stretch>(), conflicts = List<Conflict>()
   var open = Stretch {}
@@ -153,7 +172,7 @@ pub fn History.new(take stays: List<Stay>, take counts: List<Count>) -> History 
   }
 
   stretches.push(open)
-  History { stays, counts, stretches, conflicts }
+  History { stays, counts, stretches, capacities, conflicts }
 }
 
 // Splits an hour at its counts, and returns each part with its stretch.
@@ -170,14 +189,35 @@ fn History.parts_of(self, hour: Span) -> List<(Span, Stretch)> {
   parts
 }
 
+// Returns the items in the span, and the nearest one on each side of it. The items are in order.
+fn around<T>(items: [T], span: Span, time_of: fn(T) -> Moment) -> [T] {
+  first = max(items.partition_point(item => time_of(item) <= span.start) - 1, 0)
+  end = min(items.partition_point(item => time_of(item) < span.end) + 1, items.size)
+  items[first..end]
+}
+
+// Limits an hour's highest stock to the station's docks, unless it's known to have overflowed them.
+// Docks may have been added or removed at any time between two counts, so the larger one applies.
+fn History.within_docks(self, extent: Extent, hour: Span) -> Bounds {
+  nearby = around(@capacities, hour, capacity => capacity.at)
+  if not nearby.any(capacity => capacity.at <= hour.start) { return extent.widest }
+  docks = nearby.map(capacity => capacity.docks).max() else panic("one was just found")
+  if extent.surely_held > docks
+      or around(@counts, hour, count => count.at).any(count => count.bikes > docks) {
+    return extent.widest
+  }
+
+  Bounds { ..extent.widest, highest: min(extent.widest.highest, docks) }
+}
+
 // Returns the bounds for each of the hours, which are in order.
 pub fn History.by_hour(self, hours: [Span]) -> List<Bounds> {
   var cursor = Cursor { waiting: @stays }
   hours.map(hour => {
     cursor.advance(hour)
-    parts = @parts_of(hour).map(((span, stretch)) => stretch.bounds_through(cursor.current, span))
-    var widest = parts[0]
-    for part in parts { widest = widest.joined(part) }
-    widest
+    parts = @parts_of(hour).map(((span, stretch)) => stretch.extent(cursor.current, span))
+    var extent = parts[0]
+    for part in parts[1..] { extent = extent.joined(part) }
+    @within_docks(extent, hour)
   })
 }

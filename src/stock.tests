@@ -136,10 +136,32 @@ test "true counts rule out nothing that could have happened" (
 test "whatever is counted, the bounds include it and make sense" (
   drawn: List<DrawnStay>,
   seen: List<(CountedMinute, Bikes)>,
+  docks: List<(CountedMinute, Bikes)>,
 ) {
   counts = Map.of_pairs(seen)
-  found = History(drawn.map(each => each.stay()), counts.map((at, bikes) => count_at(at, bikes)))
-    .by_hour(short_hours())
+  found = History(
+    drawn.map(each => each.stay()),
+    counts.map((at, bikes) => count_at(at, bikes)),
+    docks.map(((at, size)) => docks_at(at, size)),
+  ).by_hour(short_hours())
   expect found.all(hour => 0 <= hour.lowest <= hour.highest)
   for at, bikes in counts { expect found[at / hour_length].has(bikes) }
+}
+
+fn docks_at(minutes: Int, docks: Int) -> Capacity {
+  Capacity { at: minute(minutes), docks: u32(docks), line: 0 }
+}
+
+test "docks limit the stock once they've been counted" {
+  maybe = List.filled(5, Stay { station: park, arrival: between(0, 12), departure: between(0, 12) })
+  expect History(maybe, [], [docks_at(4, 2)]).text() == "0-5 0-2 0-2"
+  expect History(maybe, [], [docks_at(8, 3), docks_at(0, 2)]).text() == "0-3 0-3 0-3"
+  expect History(maybe, [], [docks_at(8, 2), docks_at(0, 3)]).text() == "0-3 0-3 0-2"
+}
+
+test "docks don't limit a station that's known to have overflowed" {
+  maybe = List.filled(5, Stay { station: park, arrival: between(0, 12), departure: between(0, 12) })
+  parked = List.filled(3, Stay { station: park, arrival: between(5, 5), departure: between(6, 6) })
+  expect History(maybe + parked, [], [docks_at(0, 2)]).text() == "0-2 0-8 0-2"
+  expect History(maybe, [count_at(1, 3), count_at(8, 1)], [docks_at(0, 2)]).text() == "0-5 0-5 0-2"
 }
