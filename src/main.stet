@@ -26,6 +26,7 @@ data Options {
   false_start: TripLength = 60s,  // set aside shorter trips that end where they began
   zone: Text?,                    // the time zone of the clocks, such as America/New_York
   day_first: Bool,                // read 3/5/2024 as 3 May, and not as March 5
+  skip_bad_rows: Bool,            // set aside trips that can't be read, and carry on
   columns: List<Text>,            // a heading in the trip files, as in bike=Velo
 }
 
@@ -102,7 +103,9 @@ fn run(options: Options) {
     DockCounts {}
   }
 
-  for file in options.trips { fleet.read_file(file.path(), file.text(), columns, calendar) }
+  for file in options.trips {
+    fleet.read_file(file.path(), file.text(), columns, calendar, options.skip_bad_rows)
+  }
 
   found = findings.examine(fleet, counts, calendar, options.false_start)
   reporter = Reporter { fleet, counts_file: counts.file, findings: found, calendar }

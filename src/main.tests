@@ -40,7 +40,7 @@ test "a move is found between two months with different columns" with scenarios 
       "1/6/2024 8:00,1/6/2024 8:10,3,1,7",
     ])
     expect succeed("june.csv may.csv --day-first --column bike=Velo")
-      == "2 trips by 1 bike: 1 move, 0 overlaps, 0 false starts, 0 duplicates, 0 warnings\n"
+      == "2 trips by 1 bike: 1 move, 0 overlaps, 0 false starts, 0 duplicates, 0 bad rows, 0 warnings\n"
     expect rows_of(:moves)
       == ["7,2,3,2024-05-31 20:10:00,2024-06-01 08:00:00,no,may.csv:2,june.csv:2"]
   })
@@ -131,7 +131,7 @@ test "a trip that's in two months' files counts once" with scenarios {
     }
 
     expect succeed("may june")
-      == "2 trips by 1 bike: 0 moves, 0 overlaps, 0 false starts, 1 duplicate, 0 warnings\n"
+      == "2 trips by 1 bike: 0 moves, 0 overlaps, 0 false starts, 1 duplicate, 0 bad rows, 0 warnings\n"
     expect rows_of(:set_aside)
       == ["duplicate,7,june:2,2024-05-31 23:55:00,2024-06-01 00:05:00,1,2,repeats may:2"]
   })
@@ -249,6 +249,31 @@ test "each kind of failure has its exit code, and bad input saves nothing" with 
 
     scenarios.set_disk_fault(:full, checks_next_run: false)
     expect run_command("good -o out").exit_code == 3
+  })
+}
+
+test "bad rows can be set aside" with scenarios {
+  with_tool(() => {
+    write_trips("t", [
+      "7,2024-05-01 08:00,2024-05-01 08:10,1,2",
+      ",2024-05-01 08:00,2024-05-01 08:10,1,2",
+      "7,x\"y",
+      "7",
+      "7,2024-05-01 09:00,2024-05-01 09:10,3,1",
+    ])
+    expect succeed("t --skip-bad-rows").contains("3 bad rows")
+    expect rows_of(:set_aside).map(row => Text(row.split(',').list()[2])) == ["t:3", "t:4", "t:5"]
+    expect rows_of(:set_aside)[0] == "bad_row,,t:3,,,,,the trip has no bike"
+    expect rows_of(:moves).size == 1
+  })
+}
+
+test "a stray quote that swallows other rows can't be skipped" with scenarios {
+  with_tool(() => {
+    good = "7,2024-05-01 08:00,2024-05-01 08:10,1,2"
+    write_trips("t", ["7,\"x", good, each("7,\"y", "7,y\"", good)])
+    result = run_command("t --skip-bad-rows -o out")
+    expect result.exit_code == 1 and result.stderr.starts_with("bikemoves: t:2: ")
   })
 }
 

@@ -37,6 +37,10 @@ fn Reporter.trip(self, trip: Trip) -> List<Text> {
 }
 
 fn Reporter.each_set_aside<E>(self, emit: fn([Text]) fails E) {
+  for (source, flaw) in @fleet.bad_rows {
+    emit(["bad_row", "", @place(source), "", "", "", "", flaw.message])
+  }
+
   for (bike, trip) in @findings.false_starts { emit(["false_start", bike] + @trip(trip) + [""]) }
   for (bike, duplicate) in @findings.duplicates {
     emit(["duplicate", bike] + @trip(duplicate.trip) + ["repeats {@place(duplicate.original)}"])
@@ -126,6 +130,7 @@ pub fn Reporter.summary(self) -> Text {
     @findings.overlaps.size.with_noun("overlap", "overlaps"),
     @findings.false_starts.size.with_noun("false start", "false starts"),
     @findings.duplicates.size.with_noun("duplicate", "duplicates"),
+    @fleet.bad_rows.size.with_noun("bad row", "bad rows"),
     @warnings().size.with_noun("warning", "warnings"),
   ]
   "{trips.with_noun("trip", "trips")} by {bikes.with_noun("bike", "bikes")}: {counts.join(", ")}"

@@ -44,7 +44,13 @@ fn Column.find(self, headings: [Text]) -> Size? {
 
 type Layout { columns: List<Column>, positions: List<Size?>, width: Size }
 
-pub type Row { pub readonly line: Size, cells: [Text], layout: read Layout, damage: Text? }
+pub type Row {
+  pub readonly line: Size,
+  pub readonly last_line: Size,
+  cells: [Text],
+  layout: read Layout,
+  damage: Text?,
+}
 
 // Returns the cell for the column at this position in the list that `each_row` was given. It's
 // empty if the file lacks that column. This fails if the row is damaged.
@@ -76,20 +82,17 @@ pub fn each_row(path: Path, name: Str, columns: [Column], handle: fn(Row) fails 
     if rows.add_line(header) is not :row { fail Flaw { message: "the first line isn't a header" } }
     positions = columns.map(column => column.find(rows.row))
     layout = Layout { columns, positions, width: rows.row.size }
-    var line_count = 1
+    var last_line = 1
     input.each_line(line => {
-      line_count += 1
-      match rows.add_line(line) {
-        :need_input => {}
-        :row => if rows.row.any(cell => not cell.is_blank()) {
-          handle(Row { line: rows.line, cells: rows.row, layout, damage: none })
-        }
-        :invalid(kind) => {
-          // A stray quote may have swallowed good rows, so there's no carrying on after that.
-          if rows.line < line_count { fail Flaw { message: "{kind.message()}" } }
-          handle(Row { line: rows.line, cells: [], layout, damage: "{kind.message()}" })
-        }
+      last_line += 1
+      damage: Text? = match rows.add_line(line) {
+        :need_input => return
+        :row if rows.row.all(cell => cell.is_blank()) => return
+        :row => none
+        :invalid(kind) => "{kind.message()}"
       }
+
+      handle(Row { line: rows.line, last_line, cells: rows.row, layout, damage })
     })
 
     if rows.end() is :invalid(kind) { fail Flaw { message: "{kind.message()}" } }

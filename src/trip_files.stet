@@ -82,6 +82,7 @@ pub data Fleet {
   files: List<Text> = [],
   stations: Stations,
   trips_by_bike: Map<Text, List<Trip>> = Map(),
+  bad_rows: List<(Source, Flaw)> = [],
 }
 
 fn Fleet.station(edit self, row: Row, field: Field, at: Moment) -> Station? {
@@ -102,13 +103,22 @@ fn Fleet.add_row(edit self, row: Row, source: Source, calendar: Calendar) {
   @trips_by_bike.get_or_insert(bike, []).push(Trip { from, to, start, end, source })
 }
 
-pub fn Fleet.read_file(edit self, path: Path, name: Str, columns: [Column], calendar: Calendar) {
+pub fn Fleet.read_file(
+  edit self,
+  path: Path,
+  name: Str,
+  columns: [Column],
+  calendar: Calendar,
+  skips_bad_rows: Bool = false,
+) {
   file = @files.size
   @files.push(name)
-  sheets.each_row(
-    path,
-    name,
-    columns,
-    row => @add_row(row, Source { file, line: row.line }, calendar),
-  )
+  sheets.each_row(path, name, columns, row => {
+    source = Source { file, line: row.line }
+    @add_row(row, source, calendar) catch flaw {
+      // A row of several lines may be good rows that a stray quote has swallowed.
+      if not skips_bad_rows or row.last_line > row.line { fail flaw }
+      @bad_rows.push((source, flaw))
+    }
+  })
 }
