@@ -1,5 +1,6 @@
 // These tests run the real command on a simulated machine.
 import server/scenarios { CommandResult, read_file, run_command, write_file }
+import ./city { City, Step, clock }
 
 fn with_tool(scene: fn()) { scenarios.run(main, autostart: false, scene) }
 
@@ -281,5 +282,63 @@ test "an input is never overwritten" with scenarios {
   with_tool(() => {
     write_trips("moves.csv", [])
     expect run_command("moves.csv -o .") == refusal(2, "moves.csv would be overwritten by a report")
+  })
+}
+
+// A day has room for 72 steps, and the city adds three.
+type Day = List<Step> where it.size <= 69
+
+test "a made-up city's moves are all found, and its real stock is within the bounds" (steps: Day)
+    with scenarios {
+  city = City.after(steps)
+  with_tool(() => {
+    half = city.trips.size / 2
+    write_trips("early", city.trips[..half].map(row => row[..]))
+    write_trips("late", city.trips[half..].reversed().map(row => row[..]))
+    write_file("r", city.changes)
+    write_file("c", city.counts)
+    _ = succeed("late early --renumbered r --counts c")
+    expect rows_of(:overlaps).is_empty() and rows_of(:warnings).is_empty()
+
+    found = rows_of(:moves).map(row => row.split(',').list()[..6].join(","))
+    expect found == city.moves.sorted_by(move => move.earliest).map(move => {
+      stations = "{city.numbers[move.from]},{city.numbers[move.to]}"
+      "{move.bike},{stations},{clock(move.earliest)},{clock(move.latest)},no"
+    })
+
+    for site, number in city.numbers {
+      hours =
+        stock_of("{number}", 0, 23).words().map(hour => hour.split('-').filter_map(n => n.to_int()))
+      for minute, stock in city.stock_by_minute {
+        expect hours[minute / 60][0] <= stock[site] <= hours[minute / 60][1]
+      }
+    }
+  })
+}
+
+type InputFile = Int where 0 <= it < 3
+
+test "a damaged file is read or refused, and never crashes the command" (
+  file: InputFile,
+  position: u16,
+  new_byte: u8?,
+) with scenarios {
+  city = City.after([
+    :ride(0, 1),
+    :van(0, 2),
+    :count(2),
+    :swap_numbers(0, 2),
+    :false_start(0),
+    :renumber(1),
+  ])
+  var inputs = ["bike,start,end,from,to\n{city.trips.join("\n")}", city.changes, city.counts].map(
+    text => copy text.bytes
+  )
+  edit damaged = inputs[file]
+  index = Int(position) % damaged.size
+  if new_byte is some(byte) { damaged[index] = byte } else { damaged.truncate(index) }
+  with_tool(() => {
+    for at, name in ["t", "r", "c"] { write_file(name, inputs[at]) }
+    expect run_command("t --renumbered r --counts c -o out").exit_code is 0 | 1
   })
 }
