@@ -1,0 +1,41 @@
+#!/bin/sh
+# Runs a large system's month through the built program, $PROGRAM, in an empty folder.
+set -eu
+
+bikes=${BIKES:-10000}
+rides=${RIDES:-100}
+stations=${STATIONS:-1000}
+
+# Each bike's rides are spread over May. It's moved before every tenth, and the even stations get new
+# numbers on the 16th. The counts are made up, so some fit the trips and most don't.
+awk -v bikes="$bikes" -v rides="$rides" -v stations="$stations" '
+function clock(s) {
+  return sprintf("2024-05-%02d %02d:%02d:%02d", 1 + s / 86400, s / 3600 % 24, s / 60 % 60, s % 60)
+}
+function number(site, s) { return site % 2 == 0 && s >= 15 * 86400 ? site + 100000 : site }
+BEGIN {
+  print "bikeid,starttime,stoptime,start station id,end station id" > "trips.csv"
+  slot = int(31 * 86400 / rides)
+  for (ride = 0; ride < rides; ride++) for (bike = 0; bike < bikes; bike++) {
+    from = ride == 0 ? bike % stations : at[bike]
+    if (ride % 10 == 9) from = (from + 1) % stations
+    at[bike] = int(rand() * stations)
+    start = ride * slot + int(rand() * (slot - 601))
+    end = start + 600
+    print bike "," clock(start) "," clock(end) "," number(from, start) "," number(at[bike], end) > "trips.csv"
+  }
+
+  print "old,new" > "renumbered.csv"
+  print "station,time,bikes" > "counts.csv"
+  for (site = 0; site < stations; site++) {
+    if (site % 2 == 0) print site "," site + 100000 > "renumbered.csv"
+    for (day = 0; day < 31; day++) print site "," clock(day * 86400 + 45000) "," int(bikes / stations) > "counts.csv"
+  }
+}'
+
+"$PROGRAM" trips.csv --renumbered renumbered.csv --counts counts.csv --zone America/New_York -o out > summary
+cat summary
+tr -d , < summary |
+  grep -qF "$((bikes * rides)) trips by $bikes bikes: $((bikes * (rides / 10))) moves 0 overlaps"
+test "$(wc -l < out/stock.csv)" -eq $((stations * 31 * 24 + 1))
+awk -F, 'NR > 1 && !(0 <= $3 && $3 <= $4) { print "bad bounds: " $0; exit 1 }' out/stock.csv
