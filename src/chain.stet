@@ -104,3 +104,9 @@ pub fn Chain.new(trips: [Trip]) -> Chain {
 }
 
 pub fn Chain.overlaps(self) -> List<Overlap> { @runs.flat_map(run => run.overlaps()) }
+
+pub proof fn every_overlap_is_reported(trips: [Trip], trip: Trip, other: Trip) {
+  require trips.has(trip), trips.has(other), trip != other, trip.overlaps(other)
+
+  claim any pair in Chain(trips).overlaps() { pair.first == trip or pair.second == trip }
+}
