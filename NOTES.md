@@ -20,3 +20,34 @@
 5. A station's real stock is never below its lowest or above its highest, as long as bikes only made
    the moves that the records imply.
 6. No row of a trip file is dropped in silence.
+
+## Other rules that a user would notice
+- Station and bike numbers 72, 072 and 72.0 are the same. Other ids are compared as they're written.
+  An empty cell, NULL, \N, NA, N/A, NaN and none all mean that there's no id.
+- Cells may be separated by commas, semicolons, tabs or bars. Case, spaces and punctuation in headings
+  don't matter.
+- A trip with no bike, with no start or end time, or that ends before it starts is a bad row. So is a
+  time in the year 0 or 9999.
+- `--skip-bad-rows` applies only to trip files, and never to a row of several lines, which may be good
+  rows behind a stray quote.
+- No move is implied to or from a trip's end that names no station.
+- Records with the same bike, stations and times count as one trip.
+- A trip may start at the moment when the last one ends. Two trips that both start and end at one
+  moment overlap, since their order is unknown.
+- No move is implied inside a group of overlapping trips, and the bike is certain nowhere from the trip
+  before the group to the trip after it.
+- With `--zone`, a time that the clocks repeated or skipped keeps both readings, unless one would make
+  the trip end before it starts. So windows widen, and two trips in that hour may be reported as
+  overlapping. A count at such a time needs an offset.
+- A renumbering table that could mean two things, or that goes in a circle without dates, is refused.
+  Two old numbers may share a new one.
+- stock.csv covers whole days, from the day of the first trip's start to that of the last, apart from
+  calendar months in which no trip starts. A count of bikes outside those days isn't used.
+- A count comes after any trip at the same moment. Two different counts for one station and moment are
+  refused.
+- Counts narrow the time between them only if both fit the trips and each other. One that the trips
+  can't explain widens the bounds by the difference, as far as the counts on either side.
+- Docks apply from their first count on, and between two counts the larger applies. They don't limit an
+  hour in which the trips, or the counts in and around it, show more bikes than docks.
+- Reports are replaced one at a time, each of them whole, and only after all the input has been read.
+  An input is never overwritten. A cell that a spreadsheet would run as a formula gets a ' in front.

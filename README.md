@@ -1,4 +1,86 @@
 # Hidden Bike Move Finder
 
-`bikemoves` chains bike share trips bike by bike, to uncover unrecorded van moves and to put bounds on
-how many bikes each station held.
+If a bike ends one trip at the park and starts the next at the station, somebody moved it.
+`bikemoves` chains a bike share's trips bike by bike, writes those unrecorded moves with their time
+windows, and gives each station's lowest and highest possible stock by hour.
+
+## Running it
+
+    stet build -o tmp/bikemoves
+    tmp/bikemoves example/2024-05.csv example/2024-06.csv \
+      --renumbered example/renumbered.csv --counts example/counts.csv --out tmp/reports
+
+That prints `8 trips by 3 bikes: 1 move, 1 overlap, 1 false start, …`, and tmp/reports/moves.csv has:
+
+    bike,from_station,to_station,earliest,latest,doubtful,trip_before,trip_after
+    501,7,31,2024-05-31 18:05:00,2024-06-01 07:45:00,no,example/2024-05.csv:5,example/2024-06.csv:2
+
+| Option | What it does |
+|-|-|
+| `-o`, `--out FOLDER` | Says where the reports go. It's required. |
+| `--renumbered FILE`, `--counts FILE` | Name the table of renumbered stations and the dock counts. |
+| `--zone America/New_York` | Names the clocks' time zone. Give it if the clocks change during your files, or if times have offsets. |
+| `--day-first` | Reads 3/5/2024 as 3 May, and not as March 5. |
+| `--false-start 90s` | Sets aside shorter trips that end where they began. The default is 60s, and 0s keeps them all. |
+| `--column bike=Velo` | Adds a heading for `bike`, `start_time`, `end_time`, `start_station` or `end_station`. It can be repeated. |
+| `--skip-bad-rows` | Lists the trips that can't be read, and carries on. A skipped ride can look like a move. |
+
+It exits with 1 for bad data, naming the file and line, with 2 for a wrong option or an unreadable
+file, and with 3 if a report couldn't be saved. It holds all the trips in memory: 4.5 million took 4
+seconds and 1 GB, and 31 million took 31 seconds and 6 GB.
+
+## What it reads
+Every input is UTF-8 CSV with a header. Times look like `2024-05-31 18:05:00` or `5/31/2024 18:05`.
+
+**Trip files** can come in any order, each with its own headings. The usual ones are known (`bikeid`,
+`Bike number`, `starttime`, `started_at`, `from_station_id` and so on). A trip's station may be empty.
+
+**The renumbering table** has the columns `old`, `new` and, optionally, `date`. An old number keeps
+meaning its station until a dated row gives it to another, so trip files may switch early or late.
+Dates are only needed where a number is reused. Reports call a station by its last number.
+
+    old,new,date
+    12,112,               12 and 112 are one station
+    4,5,2024-06-01        4 and 5 swapped numbers at the start of that day
+    5,4,2024-06-01
+    8,108,2024-06-01      8 became 108,
+    ,8,2024-07-15 09:00   and later a new station opened as 8
+
+**Dock counts** have the columns `station`, `time`, and one or both of `bikes` (how many stood there)
+and `docks` (how many docks it has in all).
+
+## What it writes
+| File | One row for each |
+|-|-|
+| moves.csv | implied move, with its window and the file and line of the trips on either side. It's `doubtful` if one of those overlaps another trip. |
+| stock.csv | station and hour, with bounds that hold at every moment of that hour |
+| overlaps.csv | trip that starts before an earlier trip of the same bike has ended, with that trip |
+| set_aside.csv | false start, repeated record or skipped row |
+| warnings.csv | stretch of months with no trips, false start in an unexpected place, or count that doesn't fit the trips or is outside their days |
+
+A bike counts toward `lowest` between two trips at the same station. During a move it counts toward
+`highest` at both ends, and so it does before its first trip and after its last. Counts narrow the
+bounds before and after them, and docks limit `highest`.
+
+**The bounds assume that bikes only made the moves that the records imply.** No record shows a van that
+brings a bike back to where it was, a stop at a third station, or a bike that's never ridden. If a
+count reveals such a thing, it gets a warning, and the bounds around it widen to include it.
+
+## What's proved, and what's tested
+These are proved, for any one bike's trips once they've been read and the false starts set aside:
+- Every trip that overlaps another is in the list of overlaps.
+- A move is found between consecutive trips just when both name a station and the stations differ.
+  Beside an overlap, that has to be so for every trip involved. A move never goes from a station to
+  itself.
+- A move's window runs from the earliest that the trip before could have ended to the latest that
+  the trip after could have started. Beside an overlap, it covers that for every trip involved.
+- The bike is never certainly present in two places at once, or during one of its rides.
+
+It's also proved that only a trip back to the same station is taken for a false start. And at any one
+moment, the formulas for a station's bounds include its real stock, with or without a true count, as
+long as each bike came and went within the windows that were worked out for it.
+
+The rest is only tested: reading files and times, telling which station a number meant (so also the
+rule that renumbering creates no move), working out those windows, following the bounds through each
+hour, docks, and writing the reports. The tests compare the bounds with every possible history of
+small stations, and run the command on generated cities where each bike's real place is known.
