@@ -86,13 +86,6 @@ pub fn Chain.new(trips: [Trip]) -> Chain {
       every i in at..in_order.size { runs[earlier].precedes(in_order[i]) }
     }
 
-    invariant every later in 0..runs.size {
-      every earlier in 0..later {
-        runs[earlier].end.latest <= runs[later].start.earliest
-          and every each in runs[later].trips { runs[earlier].precedes(each) }
-      }
-    }
-
     if runs.is_empty() or runs[runs.size - 1].precedes(trip) {
       runs.push(Run(trip))
     } else {

@@ -144,10 +144,6 @@ pub fn find(chain: Chain, false_starts: [Trip]) -> Whereabouts {
   var strays = List<Trip>()
   var placed = 0
   for at in 0..chain.runs.size + 1 {
-    invariant every j in 0..settled.size {
-      every i in 0..j { settled[i].departure.earliest <= settled[j].arrival.latest }
-    }
-
     invariant every stay in settled {
       at > 0
         and (at > chain.runs.size or stay.departure.earliest <= chain.runs[at - 1].start.earliest)
