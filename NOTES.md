@@ -15,7 +15,8 @@
 1. A station that only changed its number never creates a move.
 2. No bike is counted as certainly present in two places at once, or while someone is riding it.
 3. If a bike ends one trip at one station and starts its next at another, that move is written, and
-   its window has every moment at which it could have happened.
+   its window has every moment at which it could have happened. Overlapping trips have no known
+   order, so a move beside them is only written if none of them explains it.
 4. Every trip that overlaps another trip of the same bike is reported.
 5. A station's real stock is never below its lowest or above its highest, as long as bikes only made
    the moves that the records imply.

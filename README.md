@@ -40,11 +40,14 @@ meaning its station until a dated row gives it to another, so trip files may swi
 Dates are only needed where a number is reused. Reports call a station by its last number.
 
     old,new,date
-    12,112,               12 and 112 are one station
-    4,5,2024-06-01        4 and 5 swapped numbers at the start of that day
+    12,112,
+    4,5,2024-06-01
     5,4,2024-06-01
-    8,108,2024-06-01      8 became 108,
-    ,8,2024-07-15 09:00   and later a new station opened as 8
+    8,108,2024-06-01
+    ,8,2024-07-15 09:00
+
+Here 12 and 112 are one station, 4 and 5 swapped numbers at the start of June 1, and 8 became 108
+before a new station opened as 8.
 
 **Dock counts** have the columns `station`, `time`, and one or both of `bikes` (how many stood there)
 and `docks` (how many docks it has in all).

@@ -74,6 +74,10 @@ pub fn find(chain: Chain) -> List<Move> {
     if move_between(chain.runs[at - 1], chain.runs[at]) is some(move) { result.has(move) }
   }
 
+  claim every move in result {
+    any at in 1..chain.runs.size { move_between(chain.runs[at - 1], chain.runs[at]) == move }
+  }
+
   claim every move in result { move.from != move.to }
 
   var found = List<Move>()
