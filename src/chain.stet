@@ -1,6 +1,8 @@
 // Puts one bike's trips in order, and finds the ones that overlap.
 import ./trips { Trip, Window }
 
+part proofs/chain
+
 // One trip, or several that are linked by overlaps, so that their order isn't known.
 pub type Run {
   pub readonly trips: List<Trip>,
@@ -11,10 +13,26 @@ pub type Run {
   claim @start.earliest <= @end.earliest and @start.latest <= @end.latest
   claim every trip in @trips { @start.covers(trip.start) and @end.covers(trip.end) }
   claim if @trips.size == 1 { @start == @trips[0].start and @end == @trips[0].end }
+  // Its windows are no wider than its trips make them.
+  claim any trip in @trips { trip.end.earliest == @end.earliest }
+  claim any trip in @trips { trip.start.latest == @start.latest }
+  claim any trip in @trips { trip.end.latest == @end.latest }
+  claim @trips[0].start.earliest == @start.earliest
+  // A trip only joins a run if it overlaps one that's there.
+  claim every later in 1..@trips.size {
+    any earlier in 0..later { @trips[earlier].overlaps(@trips[later]) }
+  }
+  // They're in order.
+  claim every later in 0..@trips.size {
+    every earlier in 0..later { not @trips[later].precedes(@trips[earlier]) }
+  }
 
 fn Run.new(trip: Trip) -> Run { Run { trips: [trip], start: trip.start, end: trip.end } }
 
 fn Run.add(edit self, trip: Trip) {
+  proved require not @precedes(trip)
+  proved require every earlier in @trips { not comes_first(trip, earlier) }
+
   @trips.push(trip)
   @start = @start.joined(trip.start)
   @end = @end.joined(trip.end)
@@ -37,10 +55,21 @@ pub fn Run.overlaps(self) -> List<Overlap> {
     }
   }
 
+  claim result.size == @trips.size - 1
+  claim every i, pair in result {
+    pair.second == @trips[i + 1]
+      and pair.first.overlaps(pair.second)
+      and any earlier in 0..i + 1 { pair.first == @trips[earlier] }
+  }
+
   var pairs = List<Overlap>(), longest = @trips[0]
   for at in 1..@trips.size {
     invariant pairs.size == at - 1 and every i in 1..at { pairs[i - 1].second == @trips[i] }
     invariant if at == 1 { longest == @trips[0] } else { pairs[0].first == @trips[0] }
+    invariant any earlier in 0..at { longest == @trips[earlier] }
+    invariant every i in 0..at {
+      (@trips[i].end.latest, @trips[i].start.latest) <= (longest.end.latest, longest.start.latest)
+    }
 
     trip = @trips[at]
     pairs.push(Overlap { first: longest, second: trip })
@@ -75,6 +104,12 @@ pub fn Chain.new(trips: [Trip]) -> Chain {
     }
   }
 
+  // None is made up or repeated.
+  claim is_permutation(result.runs.flat_map(run => run.trips), trips)
+  claim every run in result.runs {
+    every trip in run.trips { trips.has(trip) }
+  }
+
   var in_order = copy trips, runs = List<Run>()
   in_order.sort_with(comes_first)
   for at, trip in in_order {
@@ -82,6 +117,7 @@ pub fn Chain.new(trips: [Trip]) -> Chain {
       any run in runs { run.trips.has(in_order[i]) }
     }
 
+    invariant runs.flat_map(run => run.trips) == in_order[..at]
     invariant every earlier in 0..runs.size - 1 {
       every i in at..in_order.size { runs[earlier].precedes(in_order[i]) }
     }
@@ -96,10 +132,24 @@ pub fn Chain.new(trips: [Trip]) -> Chain {
   Chain { runs }
 }
 
-pub fn Chain.overlaps(self) -> List<Overlap> { @runs.flat_map(run => run.overlaps()) }
+pub fn Chain.overlaps(self) -> List<Overlap> {
+  claim every run in @runs {
+    every pair in run.overlaps() { result.has(pair) }
+  }
 
-pub proof fn every_overlap_is_reported(trips: [Trip], trip: Trip, other: Trip) {
-  require trips.has(trip), trips.has(other), trip != other, trip.overlaps(other)
+  claim every pair in result {
+    any run in @runs { run.overlaps().has(pair) }
+  }
 
-  claim any pair in Chain(trips).overlaps() { pair.first == trip or pair.second == trip }
+  @runs.flat_map(run => run.overlaps())
+}
+
+// True if `after` is the bike's next trip after `before`, and neither overlaps another record.
+pub spec fn are_consecutive(trips: [Trip], before: Trip, after: Trip) -> Bool {
+  trips.count_of(before) == 1
+    and trips.count_of(after) == 1
+    and before.precedes(after)
+    and every other in trips {
+      other == before or other == after or other.precedes(before) or after.precedes(other)
+    }
 }

@@ -31,3 +31,9 @@ test "a trip is reported just if it overlaps another" (drawn: List<Drawn>) {
       == trips.any(other => other != trip and other.overlaps(trip))
   }
 }
+
+test "a bike's trips stay apart however many it has" {
+  trips = List.filled_by(3_000, day => ride(park, day * 1440, harbor, day * 1440 + 10))
+  chain = Chain(trips.reversed())
+  expect chain.runs.map(run => run.trips[0]) == trips and chain.overlaps().is_empty()
+}
