@@ -1,5 +1,5 @@
 // Finds the moves that a bike's trips imply.
-import ./chain { Chain, Run }
+import ./chain { Chain, Run, are_consecutive }
 import ./trips { Station, Trip, Window }
 
 // Somebody took the bike from where `before` ended to where `after` started. A move is doubtful if
@@ -50,10 +50,19 @@ pub fn move_between(before: Run, after: Run) -> Move? {
       and every b in after.trips { move.window.has(b.start.latest) }
   }
 
-  // Without overlaps, it has no other moments.
+  // It has no other moments.
+  claim if result is some(move) {
+    any a in before.trips { move.window.earliest == a.end.earliest }
+      and any b in after.trips { move.window.latest == b.start.latest }
+  }
+
   claim if result is some(move) and before.trips.size == 1 and after.trips.size == 1 {
     move.window.earliest == move.before.end.earliest
       and move.window.latest == move.after.start.latest
+  }
+
+  claim if result is some(move) {
+    move.is_doubtful == (before.trips.size + after.trips.size > 2)
   }
 
   if not must_have_moved(before, after) { return none }
@@ -71,6 +80,10 @@ pub fn move_between(before: Run, after: Run) -> Move? {
 
 pub fn find(chain: Chain) -> List<Move> {
   claim every at in 1..chain.runs.size {
+    move_between(chain.runs[at - 1], chain.runs[at]) returns _
+  }
+
+  claim every at in 1..chain.runs.size {
     if move_between(chain.runs[at - 1], chain.runs[at]) is some(move) { result.has(move) }
   }
 
@@ -86,4 +99,47 @@ pub fn find(chain: Chain) -> List<Move> {
   }
 
   found
+}
+
+// True if the move goes from where one of its trips ended to where the other started.
+spec fn joins_its_trips(move: Move) -> Bool {
+  move.before.to == move.from and move.after.from == move.to
+}
+
+spec fn has_whole_window(move: Move) -> Bool {
+  move.window.earliest == move.before.end.earliest and move.window.latest == move.after.start.latest
+}
+
+// If a bike ends one trip at one station and starts the next at another, that move is found.
+pub proof fn no_move_is_missed(trips: [Trip], before: Trip, after: Trip) {
+  require are_consecutive(trips, before, after), is_apart(before, after)
+
+  claim any move in find(Chain(trips)) {
+    move.before == before
+      and move.after == after
+      and not move.is_doubtful
+      and joins_its_trips(move)
+      and has_whole_window(move)
+  }
+
+  chain.consecutive_trips_are_neighbors(trips, before, after)
+}
+
+// Each move is between two of the bike's trips. Unless it's doubtful, they're consecutive.
+pub proof fn no_move_is_made_up(trips: [Trip], move: Move) {
+  require find(Chain(trips)).has(move)
+
+  claim trips.has(move.before) and trips.has(move.after) and move.before.precedes(move.after)
+  claim joins_its_trips(move) and move.from != move.to
+  claim move.is_doubtful
+    or (are_consecutive(trips, move.before, move.after) and has_whole_window(move))
+
+  runs = Chain(trips).runs
+  prove every at in 1..runs.size {
+    if runs[at - 1].trips == [move.before] and runs[at].trips == [move.after] {
+      are_consecutive(trips, move.before, move.after)
+    }
+  } by {
+    chain.neighbors_are_consecutive(trips, at, move.before, move.after)
+  }
 }

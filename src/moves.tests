@@ -33,3 +33,9 @@ test "beside an overlap, a move is only implied if none of the trips explains th
   expect moves_of([long, short, ride(museum, 200, park, 210)])
     == [(harbor, museum, between(20, 200), true)]
 }
+
+test "every move is found in a bike's long life" {
+  trips = List.filled_by(3_000, hour => ride(park, hour * 60, harbor, hour * 60 + 10))
+  expect moves_of(trips)
+    == List.filled_by(2_999, hour => (harbor, park, between(hour * 60 + 10, hour * 60 + 60), false))
+}

@@ -34,5 +34,10 @@ pub fn Trip.precedes(self, later: Trip) -> Bool {
 }
 
 pub fn Trip.overlaps(self, other: Trip) -> Bool {
+  // Each may have started before the other ended, or both may have taken no time at one moment.
+  spec may_cross = @start.earliest < other.end.latest and other.start.earliest < @end.latest
+  spec may_coincide = @start.latest == @end.latest == other.start.latest == other.end.latest
+  claim result == (may_cross or may_coincide)
+
   not @precedes(other) and not other.precedes(self)
 }

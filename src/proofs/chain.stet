@@ -80,10 +80,21 @@ proof fn has_its_own_run(trips: [Trip], at: Int, trip: Trip) {
   claim runs[at].trips == [trip]
 
   run_has_every_copy(trips, at, trip)
-  if runs[at].trips.size > 1 {
-    prove every pair in runs[at].overlaps() { pair.first != trip and pair.second != trip } by {
-      no_overlap_is_made_up(trips, pair)
-    }
+  is_alone(runs[at], trip)
+}
+
+proof fn is_alone(run: Run, trip: Trip) {
+  require run.trips.count_of(trip) == 1
+  require every other in run.trips { other == trip or not other.overlaps(trip) }
+
+  claim run.trips == [trip]
+
+  if run.trips.find(trip) is some(at) {
+    prove run.trips[..at + 1].has(trip)
+    count_of_concat(run.trips[..at + 1], run.trips[at + 1..], trip)
+    prove at == 0
+    prove not run.trips[1..].has(trip)
+    prove if run.trips.size > 1 { run.trips[0].overlaps(run.trips[1]) }
   }
 }
 
