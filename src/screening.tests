@@ -16,3 +16,24 @@ test "a repeated record is kept once" {
     duplicates: [Duplicate { trip: again, original: first.source }],
   }
 }
+
+test "records that differ in one station or one time are all kept" {
+  first = ride(park, 0, harbor, 10)
+  other = each(
+    ride(harbor, 0, harbor, 10),
+    ride(none, 0, harbor, 10),
+    ride(park, 1, harbor, 10),
+    ride(park, 0, harbor, 11),
+    Trip { ..first, end: between(10, 70) },
+  )
+  expect screen([first, other], 60s) == Screened { rides: [first, other] }
+}
+
+test "a repeated false start is one false start and one duplicate" {
+  first = ride(park, 0, park, 0)
+  again = Trip { ..first, source: Source { file: 1, line: 2 } }
+  expect screen([first, again], 60s) == Screened {
+    false_starts: [first],
+    duplicates: [Duplicate { trip: again, original: first.source }],
+  }
+}
