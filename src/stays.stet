@@ -1,6 +1,9 @@
 // Works out where a bike stood, or could have stood, between its rides.
-import ./chain { Chain, Run }
+import ./chain { Chain, are_consecutive, consecutive_trips_are_neighbors }
+import ./moves { Move }
 import ./trips { Station, Trip, Window }
+
+part proofs/stays
 
 // A bike is at the station from the moment that it arrives until just before it departs. If the two
 // windows overlap, it may not have been there at all.
@@ -35,6 +38,15 @@ fn gap_before(chain: Chain, at: Size) -> Gap {
 
 // Returns the false starts that don't fit a bike that stayed put or made one move.
 fn Gap.strays(self, false_starts: [Trip]) -> List<Trip> {
+  claim every trip in result { false_starts.has(trip) }
+  claim if @before is [left] and @after is [taken] and left.to == taken.from {
+    result.is_empty() == every trip in false_starts {
+      trip.from == left.to
+        and @window.earliest <= trip.start.latest
+        and trip.end.earliest <= @window.latest
+    }
+  }
+
   var strays = List<Trip>(), has_moved = false
   for trip in false_starts {
     is_in_gap = @window.earliest <= trip.start.latest and trip.end.earliest <= @window.latest
@@ -87,6 +99,14 @@ fn Gap.stays_around_move(self) -> List<Stay> {
 data Doubt { station: Station, window: Window }
 
 fn Gap.doubts(self, false_starts: [Trip]) -> List<Doubt> {
+  claim every trip in @before {
+    if trip.to is some(station) { result.has(Doubt { station, window: @window }) }
+  }
+
+  claim every trip in @after {
+    if trip.from is some(station) { result.has(Doubt { station, window: @window }) }
+  }
+
   named = @before.map(trip => trip.to)
     + @after.map(trip => trip.from)
     + false_starts.map(trip => trip.from)
@@ -96,10 +116,19 @@ fn Gap.doubts(self, false_starts: [Trip]) -> List<Doubt> {
 // Joins the doubts that overlap at a station, so that the bike counts only once there.
 fn doubtful_stays(take doubts: List<Doubt>) -> List<Stay> {
   claim every stay in result { stay.departure.earliest <= stay.arrival.latest }
+  claim every doubt in old doubts {
+    may_be_at(result, doubt.station, doubt.window.earliest, doubt.window.latest)
+  }
 
   doubts.sort_by(doubt => (Int(doubt.station), doubt.window.earliest))
   var joined = List<Doubt>()
-  for doubt in doubts {
+  for at, doubt in doubts {
+    invariant every i in 0..at {
+      any wider in joined {
+        wider.station == doubts[i].station and wider.window.covers(doubts[i].window)
+      }
+    }
+
     if edit joined.last() is some(last)
         and last.station == doubt.station
         and doubt.window.earliest < last.window.latest {
@@ -114,6 +143,54 @@ fn doubtful_stays(take doubts: List<Doubt>) -> List<Stay> {
     arrival: doubt.window,
     departure: doubt.window,
   })
+}
+
+spec fn trips_of(chain: Chain, at: Int) -> [Trip] { chain.runs.get(at)?.trips else [] }
+
+spec fn gap_start(chain: Chain, at: Int) -> Moment {
+  chain.runs.get(at - 1)?.end.earliest else distant_past
+}
+
+spec fn gap_end(chain: Chain, at: Int) -> Moment {
+  chain.runs.get(at)?.start.latest else distant_future
+}
+
+// True if the bike may be at the station for all of that time, or no station is named.
+spec fn may_be_at(stays: [Stay], station: Station?, from: Moment, until: Moment) -> Bool {
+  station is none or any stay in stays {
+    stay.station == station and stay.arrival.earliest <= from and until <= stay.departure.latest
+  }
+}
+
+spec fn cover_gap(stays: [Stay], chain: Chain, at: Int) -> Bool {
+  (from, until) = (gap_start(chain, at), gap_end(chain, at))
+  every trip in trips_of(chain, at - 1) { may_be_at(stays, trip.to, from, until) }
+    and every trip in trips_of(chain, at) { may_be_at(stays, trip.from, from, until) }
+}
+
+// True if no false start between the two trips suggests that the bike left the first one's station.
+spec fn is_undisturbed(before: Trip, after: Trip, false_starts: [Trip]) -> Bool {
+  every trip in false_starts {
+    if before.start.earliest < trip.start.earliest <= after.start.earliest {
+      trip.from == before.to
+        and before.end.earliest <= trip.start.latest
+        and trip.end.earliest <= after.start.latest
+    }
+  }
+}
+
+// The stay before the run at this position, if all the records agree that the bike stayed put.
+spec fn parked_before(chain: Chain, at: Int, false_starts: [Trip]) -> Stay? {
+  if 1 <= at < chain.runs.size
+      and chain.runs[at - 1].trips is [before]
+      and chain.runs[at].trips is [after]
+      and before.to is some(station)
+      and after.from == station
+      and is_undisturbed(before, after, false_starts) {
+    return Stay { station, arrival: before.end, departure: after.start }
+  }
+
+  none
 }
 
 pub data Whereabouts { stays: List<Stay>, strays: List<Trip> }
@@ -137,6 +214,20 @@ pub fn find(chain: Chain, false_starts: [Trip]) -> Whereabouts {
     }
   }
 
+  // It's certainly at a station wherever it stayed put, and nowhere else.
+  claim every at in 1..chain.runs.size {
+    if parked_before(chain, at, false_starts) is some(stay) { result.stays.has(stay) }
+  }
+
+  claim every stay in result.stays {
+    if stay.arrival.latest < stay.departure.earliest {
+      any at in 1..chain.runs.size { parked_before(chain, at, false_starts) == stay }
+    }
+  }
+
+  // For the whole of each gap, it may be wherever the trips on either side say.
+  claim every at in 0..chain.runs.size + 1 { cover_gap(result.stays, chain, at) }
+
   in_order = false_starts.sorted_by(trip => trip.start.earliest)
   var settled = List<Stay>()
   var unsettled = List<Stay>()
@@ -150,6 +241,21 @@ pub fn find(chain: Chain, false_starts: [Trip]) -> Whereabouts {
     }
 
     invariant every stay in unsettled { stay.departure.earliest <= stay.arrival.latest }
+    invariant every i in 0..at {
+      if parked_before(chain, i, false_starts) is some(stay) { settled.has(stay) }
+    }
+
+    invariant every stay in settled {
+      any i in 0..at { parked_before(chain, i, false_starts) == stay }
+    }
+
+    invariant every i in 0..at { gap_is_allowed_for(chain, i, settled, unsettled, doubts) }
+    invariant 0 <= placed <= in_order.size
+    invariant if at <= chain.runs.size {
+      every i, trip in in_order {
+        (i < placed) == (at > 0 and trip.start.earliest <= chain.runs[at - 1].start.earliest)
+      }
+    }
 
     gap = gap_before(chain, at)
     count = in_order[placed..].partition_point(
@@ -169,5 +275,14 @@ pub fn find(chain: Chain, false_starts: [Trip]) -> Whereabouts {
     }
   }
 
-  Whereabouts { stays: settled + unsettled + doubtful_stays(doubts), strays }
+  spec all_doubts = doubts
+  doubtful = doubtful_stays(doubts)
+  proof all_are_allowed_for(settled, unsettled, all_doubts, doubtful)
+  prove every stay in settled {
+    every run in chain.runs {
+      run.end.latest <= stay.arrival.latest or stay.departure.earliest <= run.start.earliest
+    }
+  }
+
+  Whereabouts { stays: settled + unsettled + doubtful, strays }
 }

@@ -1,4 +1,4 @@
-import ./samples { Drawn, drawn_trips, harbor, minute, museum, park, ride }
+import ./samples { Drawn, between, drawn_trips, harbor, minute, museum, park, ride }
 
 // Names the stations where the bike may be at that minute, in capitals if it's certainly there.
 fn Whereabouts.at(self, minutes: Int) -> Text {
@@ -66,4 +66,12 @@ test "a bike that's certainly somewhere can't be anywhere else" (
       expect found.stays.count(stay => stay.is_possible(minute(at))) == 1
     }
   }
+}
+
+test "a bike is certain only for the time that both readings of an unclear clock agree on" {
+  left = Trip { ..ride(park, 0, harbor, 10), end: between(10, 70) }
+  taken = Trip { ..ride(harbor, 100, park, 200), start: between(100, 160) }
+  found = find(Chain([left, taken]), [])
+  expect [9, 10, 69, 70, 99, 100, 159, 160].map(at => found.at(at))
+    == ["", "harbor", "harbor", "HARBOR", "HARBOR", "harbor", "harbor", ""]
 }

@@ -1,0 +1,99 @@
+// What a bike's stays mean for its trips and its moves.
+part of stays
+
+// A bike is certainly at a station from when one trip leaves it there until the next takes it.
+pub proof fn a_parked_bike_is_certain(
+  trips: [Trip],
+  false_starts: [Trip],
+  before: Trip,
+  after: Trip,
+  at: Moment,
+) {
+  require find(Chain(trips), false_starts) returns _
+  require are_consecutive(trips, before, after), before.to is not none, before.to == after.from
+  require is_undisturbed(before, after, false_starts)
+  require before.end.latest <= at < after.start.earliest
+
+  spec stays = find(Chain(trips), false_starts).stays
+  claim any stay in stays { stay.station == before.to and stay.is_certain(at) }
+
+  consecutive_trips_are_neighbors(trips, before, after)
+}
+
+// For the whole of a move's window, the bike may be at either end, and it's certain nowhere.
+pub proof fn a_moved_bike_may_be_at_either_end(
+  chain: Chain,
+  false_starts: [Trip],
+  move: Move,
+  at: Moment,
+) {
+  require find(chain, false_starts) returns _
+  require moves.find(chain) returns _, moves.find(chain).has(move)
+  require move.window.earliest <= at < move.window.latest
+
+  spec stays = find(chain, false_starts).stays
+  claim any stay in stays { stay.station == move.from and stay.is_possible(at) }
+  claim any stay in stays { stay.station == move.to and stay.is_possible(at) }
+  claim every stay in stays { not stay.is_certain(at) }
+
+  prove any i in 1..chain.runs.size {
+    chain.runs[i - 1].trips.has(move.before)
+      and chain.runs[i].trips.has(move.after)
+      and move.window.earliest == gap_start(chain, i)
+      and move.window.latest == gap_end(chain, i)
+      and parked_before(chain, i, false_starts) is none
+  }
+}
+
+// What `may_be_at` will say, while the stays are still being gathered.
+spec fn is_allowed_for(
+  settled: [Stay],
+  unsettled: [Stay],
+  doubts: [Doubt],
+  station: Station?,
+  from: Moment,
+  until: Moment,
+) -> Bool {
+  may_be_at(settled, station, from, until)
+    or may_be_at(unsettled, station, from, until)
+    or any doubt in doubts {
+      doubt.station == station and doubt.window.earliest == from and doubt.window.latest == until
+    }
+}
+
+spec fn gap_is_allowed_for(
+  chain: Chain,
+  at: Int,
+  settled: [Stay],
+  unsettled: [Stay],
+  doubts: [Doubt],
+) -> Bool {
+  (from, until) = (gap_start(chain, at), gap_end(chain, at))
+  every trip in trips_of(chain, at - 1) {
+    is_allowed_for(settled, unsettled, doubts, trip.to, from, until)
+  }
+    and every trip in trips_of(chain, at) {
+      is_allowed_for(settled, unsettled, doubts, trip.from, from, until)
+    }
+}
+
+proof fn all_are_allowed_for(
+  settled: [Stay],
+  unsettled: [Stay],
+  doubts: [Doubt],
+  doubtful: [Stay],
+) {
+  require every doubt in doubts {
+    may_be_at(doubtful, doubt.station, doubt.window.earliest, doubt.window.latest)
+  }
+
+  claim every station: Station? {
+    every from: Moment {
+      every until: Moment {
+        if is_allowed_for(settled, unsettled, doubts, station, from, until) {
+          may_be_at(settled + unsettled + doubtful, station, from, until)
+        }
+      }
+    }
+  }
+}
