@@ -31,6 +31,16 @@ test "a new station may take a retired number" {
   expect table.meanings("AB", 19) == "BB" and table.meanings("AB", 20) == "AB"
 }
 
+test "two old numbers may share a new one" {
+  expect table_of([("A", "C", none), ("B", "C", each(none, 10))]).meanings("ABCD", each(0, 20))
+    == "CCCD"
+}
+
+test "a station is followed through hundreds of changes" {
+  rows = List.filled_by(300, line => Change { from: "{line}", to: "{line + 1}", at: none, line })
+  expect Renumbering(rows).last_number("0", minute(0)) == "300"
+}
+
 test "a table that could mean two things is refused" {
   expect table_of([("A", "B", none), ("A", "C", none)]) fails Contradiction { line: 1, .. }
   expect table_of([("A", "B", 10), ("A", "C", 20)]) fails Contradiction { line: 1, .. }
