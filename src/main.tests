@@ -80,6 +80,20 @@ test "a move to a station that took over a number is still found" with scenarios
   })
 }
 
+test "numbers may be swapped during a ride" with scenarios {
+  with_tool(() => {
+    write_trips("t", [
+      "7,2024-05-31 20:00,2024-05-31 20:10,3,1",
+      "7,2024-05-31 23:55,2024-06-01 00:05,1,1",
+      "7,2024-06-01 08:00,2024-06-01 08:10,1,3",
+    ])
+    write_lines("r", ["old,new,date", "1,2,2024-06-01", "2,1,2024-06-01"])
+    _ = succeed("t --renumbered r{each("", " --zone America/New_York")}")
+    expect rows_of(:moves).is_empty()
+    expect stock_of("2", 22, 25) == "1-1 0-1 0-0 0-0" and stock_of("1", 22, 25) == "0-0 0-0 0-1 1-1"
+  })
+}
+
 test "a bad table of numbers is refused" with scenarios {
   with_tool(() => {
     write_trips("t", [])

@@ -85,11 +85,30 @@ pub data Fleet {
   bad_rows: List<(Source, Flaw)> = [],
 }
 
+// True if the station is the one that the number meant at that moment, or neither is given.
+spec fn Fleet.names(self, number: Str?, at: Moment, station: Station?) -> Bool {
+  written = number else return station is none
+  station is some(known) and @stations.identifies(written, at, known)
+}
+
+spec fn Fleet.trips_of(self, bike: Str) -> [Trip] { @trips_by_bike.get(bike) else [] }
+
 fn Fleet.station(edit self, row: Row, field: Field, at: Moment) -> Station? {
   @stations.identify(try ids.parse(row.cell(Int(field))), at)
 }
 
 fn Fleet.add_row(edit self, row: Row, source: Source, calendar: Calendar) {
+  // The row adds one trip to its bike. Each of its stations is looked up for the time when the bike
+  // was there.
+  claim if succeeds {
+    ids.parse(row.cell(Int(Field.bike))) is some(id)
+      and @trips_of(id).last() is some(trip)
+      and @trips_of(id) == (old self).trips_of(id) + [trip]
+      and trip.source == source
+      and @names(ids.parse(row.cell(Int(Field.start_station))), trip.start.earliest, trip.from)
+      and @names(ids.parse(row.cell(Int(Field.end_station))), trip.end.earliest, trip.to)
+  }
+
   bike = ids.parse(row.cell(Int(Field.bike))) else fail Flaw { message: "the trip has no bike" }
   written_start = row.time(Int(Field.start_time), calendar)
   written_end = row.time(Int(Field.end_time), calendar)
