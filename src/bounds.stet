@@ -59,6 +59,17 @@ pub fn Anchor.share(self, stay: Stay, at: Moment) -> Bounds {
   }
 }
 
+// A station's bounds at one moment, by a count, or by the trips alone if there's no anchor.
+pub spec fn lowest_by(anchor: Anchor?, stays: [Stay], at: Moment) -> Int {
+  count = anchor else return stays.sum(stay => share(stay, at).lowest)
+  count.offset.lowest + stays.sum(stay => count.share(stay, at).lowest)
+}
+
+pub spec fn highest_by(anchor: Anchor?, stays: [Stay], at: Moment) -> Int {
+  count = anchor else return stays.sum(stay => share(stay, at).highest)
+  count.offset.highest + stays.sum(stay => count.share(stay, at).highest)
+}
+
 // A stay, with the moments at which the bike really came and went. Only proofs know those.
 pub data Visit { stay: Stay, arrived: Moment, departed: Moment }
   where stay.arrival.has(arrived), stay.departure.has(departed)

@@ -5,6 +5,8 @@ import ./times { Calendar }
 // The time from `start` until just before `end`.
 pub data Span { start: Moment, end: Moment } where start < end
 
+pub spec fn Span.has(self, at: Moment) -> Bool { @start <= at < @end }
+
 // Months in which no trip starts, between two that have trips.
 pub data Break { first: YearMonth, last: YearMonth }
 

@@ -1,7 +1,9 @@
 // Follows one station through the hours, and bounds its stock in each.
-import ./bounds { Anchor, Bounds }
+import ./bounds { Anchor, Bounds, highest_by, lowest_by }
 import ./period { Span }
 import ./stays { Stay }
+
+part proofs/sweep
 
 // Goes forward through a station's stays, and keeps just those that matter to the span at hand.
 type Cursor { waiting: [Stay], current: List<Stay> = [] }
@@ -15,8 +17,16 @@ fn Cursor.advance(edit self, span: Span) {
 
 // Lists the moments inside the span at which a stay's share may change, with that stay's position.
 fn turning_points(stays: [Stay], span: Span) -> List<(Moment, Size)> {
+  claim every point in result { span.start < point.0 < span.end and point.1 < stays.size }
+  claim every index, stay in stays { lists_turns(result, index, stay, span) }
+  claim every j in 0..result.size {
+    every i in 0..j { result[i].0 <= result[j].0 }
+  }
+
   var points = List<(Moment, Size)>()
   for index, stay in stays {
+    invariant every i in 0..index { lists_turns(points, i, stays[i], span) }
+
     for at in [
       stay.arrival.earliest,
       stay.arrival.latest,
@@ -54,6 +64,22 @@ fn Tally.minus(self, other: Tally) -> Tally {
 // other, they're anchors. If not, `slack` widens the bounds by the bikes that nothing explains.
 data Stretch { earlier: Anchor? = none, later: Anchor? = none, slack: Bounds = Bounds {} }
 
+spec fn Stretch.contains(self, span: Span) -> Bool {
+  (@earlier is not some(first) or first.counted_at <= span.start)
+    and (@later is not some(last) or span.end <= last.counted_at)
+}
+
+// The plain way to work out the bounds at one moment, which the code below has to agree with.
+spec fn Stretch.lowest_at(self, stays: [Stay], at: Moment) -> Int {
+  by_counts = max(lowest_by(@earlier, stays, at), lowest_by(@later, stays, at))
+  max(max(lowest_by(none, stays, at), by_counts) + @slack.lowest, 0)
+}
+
+spec fn Stretch.highest_at(self, stays: [Stay], at: Moment) -> Int {
+  by_counts = min(highest_by(@earlier, stays, at), highest_by(@later, stays, at))
+  min(highest_by(none, stays, at), by_counts) + @slack.highest
+}
+
 fn Stretch.offsets(self) -> Tally {
   Tally {
     by_trips: Bounds {},
@@ -79,8 +105,15 @@ fn Stretch.bounds_of(self, tally: Tally) -> Bounds {
 }
 
 fn Stretch.bounds_at(self, stays: [Stay], at: Moment) -> Bounds {
+  claim result.lowest == @lowest_at(stays, at) and result.highest == @highest_at(stays, at)
+
   var total = @offsets()
-  for stay in stays { total = total.plus(@share(stay, at)) }
+  for done, stay in stays {
+    invariant @has_tally(total, stays[..done], at)
+
+    total = total.plus(@share(stay, at))
+  }
+
   @bounds_of(total)
 }
 
@@ -94,20 +127,43 @@ fn Extent.joined(self, other: Extent) -> Extent {
   Extent { widest: @widest.joined(other.widest), surely_held: max(@surely_held, other.surely_held) }
 }
 
-// The span has to be inside the stretch.
 fn Stretch.extent(self, stays: [Stay], span: Span) -> Extent {
+  proved require @contains(span)
+
+  claim @stays_within(result, stays, span.start, span.end)
+  claim @reaches(result, stays, span)
+
   var shares = stays.map(stay => @share(stay, span.start)), total = @offsets()
-  for share in shares { total = total.plus(share) }
+  for done, share in shares {
+    invariant adds_up(total, @offsets(), shares[..done])
 
+    total = total.plus(share)
+  }
+
+  proof shares_add_up(self, total, shares, stays, span.start)
   var extent = Extent(@bounds_of(total))
-  for together in turning_points(stays, span).chunks_by(point => point.0) {
-    for (at, index) in together {
-      share = @share(stays[index], at)
-      total = total.plus(share).minus(shares[index])
-      shares[index] = share
-    }
+  points = turning_points(stays, span)
+  proof first_shares_hold(self, shares, stays, points, span)
+  proof bounds_hold_until(self, total, shares, stays, points, 0, span.start, span.end)
+  for done, point in points {
+    spec now = if done == 0 { span.start } else { points[done - 1].0 }
 
-    extent = extent.joined(Extent(@bounds_of(total)))
+    invariant shares.size == stays.size and adds_up(total, @offsets(), shares)
+    invariant @shares_hold(shares, stays, points, done, now, span.end)
+    invariant @stays_within(extent, stays, span.start, next_turn(points, done, span.end))
+    invariant @reaches(extent, stays, span)
+
+    (at, index) = point
+    share = @share(stays[index], at)
+    proof next_shares_hold(self, shares, stays, points, done, now, span)
+    total = total.plus(share).minus(shares[index])
+    shares[index] = share
+
+    // What happens at one moment happens all at once.
+    if done + 1 == points.size or points[done + 1].0 != at {
+      proof bounds_hold_until(self, total, shares, stays, points, done + 1, at, span.end)
+      extent = extent.joined(Extent(@bounds_of(total)))
+    }
   }
 
   extent
@@ -130,6 +186,19 @@ pub type History {
   capacities: List<Capacity>,
   pub readonly conflicts: List<Conflict>,
 }
+  claim @counts.sorted((a, b) => a.at < b.at)
+  claim @stretches.size == @counts.size + 1
+  claim every index, stretch in @stretches { stretch.lies_before(@counts, index) }
+
+// True if any anchors that the stretch has are at the count at this position, and the one before.
+spec fn Stretch.lies_before(self, counts: [Count], index: Int) -> Bool {
+  (@earlier is not some(first) or counts.get(index - 1)?.at == first.counted_at)
+    and (@later is not some(last) or counts.get(index)?.at == last.counted_at)
+}
+
+spec fn History.stretch_at(self, at: Moment) -> Stretch {
+  @stretches[@counts.find_where(count => at < count.at) else @counts.size]
+}
 
 // No two counts may be at the same moment.
 pub fn History.new(
@@ -144,6 +213,9 @@ pub fn History.new(
   var cursor = Cursor { waiting: stays }, stretches = List<Stretch>(), conflicts = List<Conflict>()
   var open = Stretch {}
   for index, count in counts {
+    invariant stretches.size == index and open.later is none and open.lies_before(counts, index)
+    invariant every i, stretch in stretches { stretch.lies_before(counts, i) }
+
     cursor.advance(Span { start: count.at, end: count.at + 1us })
     by_trips = Stretch {}.bounds_at(cursor.current, count.at)
     if not by_trips.has(count.bikes) {
@@ -177,9 +249,32 @@ pub fn History.new(
 
 // Splits an hour at its counts, and returns each part with its stretch.
 fn History.parts_of(self, hour: Span) -> List<(Span, Stretch)> {
+  claim every part in result {
+    hour.start <= part.0.start
+      and part.0.end <= hour.end
+      and part.1.contains(part.0)
+      and every at: Moment {
+        if part.0.has(at) { part.1 == @stretch_at(at) }
+      }
+  }
+
+  claim every at: Moment {
+    if hour.has(at) {
+      any part in result { part.0.has(at) }
+    }
+  }
+
   var parts = List<(Span, Stretch)>(), start = hour.start
   var next = @counts.partition_point(count => count.at <= hour.start)
   while @counts.get(next) is some(count) and count.at < hour.end {
+    invariant 0 <= next <= @counts.size and hour.start <= start < hour.end
+    invariant every i in 0..next { @counts[i].at <= start }
+    invariant every at: Moment {
+      if hour.start <= at < start {
+        any part in parts { part.0.has(at) }
+      }
+    }
+
     parts.push((Span { start, end: count.at }, @stretches[next]))
     start = count.at
     next += 1

@@ -1,0 +1,165 @@
+// Why it's enough to work out a station's bounds at the turning points of its stays.
+part of stock
+
+spec fn Stretch.stays_within(
+  self,
+  extent: Extent,
+  stays: [Stay],
+  from: Moment,
+  until: Moment,
+) -> Bool {
+  every at: Moment {
+    if from <= at < until {
+      extent.widest.lowest <= @lowest_at(stays, at)
+        and @highest_at(stays, at) <= extent.widest.highest
+    }
+  }
+}
+
+spec fn Stretch.reaches(self, extent: Extent, stays: [Stay], span: Span) -> Bool {
+  any at: Moment {
+    span.has(at) and @lowest_at(stays, at) == extent.widest.lowest
+  }
+    and any at: Moment {
+      span.has(at) and @highest_at(stays, at) == extent.widest.highest
+    }
+}
+
+spec fn is_bounds_by(bounds: Bounds, anchor: Anchor?, stays: [Stay], at: Moment) -> Bool {
+  bounds.lowest == lowest_by(anchor, stays, at) and bounds.highest == highest_by(anchor, stays, at)
+}
+
+spec fn Stretch.has_tally(self, total: Tally, stays: [Stay], at: Moment) -> Bool {
+  is_bounds_by(total.by_trips, none, stays, at)
+    and is_bounds_by(total.by_earlier, @earlier, stays, at)
+    and is_bounds_by(total.by_later, @later, stays, at)
+}
+
+spec fn adds_up(total: Tally, start: Tally, shares: [Tally]) -> Bool {
+  total.by_trips.lowest == start.by_trips.lowest + shares.sum(each => each.by_trips.lowest)
+    and total.by_trips.highest == start.by_trips.highest + shares.sum(each => each.by_trips.highest)
+    and total.by_earlier.lowest
+      == start.by_earlier.lowest + shares.sum(each => each.by_earlier.lowest)
+    and total.by_earlier.highest
+      == start.by_earlier.highest + shares.sum(each => each.by_earlier.highest)
+    and total.by_later.lowest == start.by_later.lowest + shares.sum(each => each.by_later.lowest)
+    and total.by_later.highest == start.by_later.highest + shares.sum(each => each.by_later.highest)
+}
+
+spec fn lists_turn(points: [(Moment, Size)], index: Size, at: Moment, span: Span) -> Bool {
+  at <= span.start or span.end <= at or points.has((at, index))
+}
+
+spec fn lists_turns(points: [(Moment, Size)], index: Size, stay: Stay, span: Span) -> Bool {
+  lists_turn(points, index, stay.arrival.earliest, span)
+    and lists_turn(points, index, stay.arrival.latest, span)
+    and lists_turn(points, index, stay.departure.earliest, span)
+    and lists_turn(points, index, stay.departure.latest, span)
+}
+
+spec fn next_turn(points: [(Moment, Size)], done: Int, end: Moment) -> Moment {
+  if points.get(done) is some(point) { point.0 } else { end }
+}
+
+// True if each share is right from `now` until its stay's first point that isn't done.
+spec fn Stretch.shares_hold(
+  self,
+  shares: [Tally],
+  stays: [Stay],
+  points: [(Moment, Size)],
+  done: Size,
+  now: Moment,
+  end: Moment,
+) -> Bool {
+  opaque
+
+  shares.size == stays.size and every index, stay in stays {
+    every at: Moment {
+      if now <= at < end and shares[index] != @share(stay, at) {
+        any i in done..points.size { points[i].1 == index and points[i].0 <= at }
+      }
+    }
+  }
+}
+
+proof fn first_shares_hold(
+  stretch: Stretch,
+  shares: [Tally],
+  stays: [Stay],
+  points: [(Moment, Size)],
+  span: Span,
+) {
+  require stretch.contains(span), shares == stays.map(stay => stretch.share(stay, span.start))
+  require every index, stay in stays { lists_turns(points, index, stay, span) }
+
+  claim stretch.shares_hold(shares, stays, points, 0, span.start, span.end)
+}
+
+proof fn next_shares_hold(
+  stretch: Stretch,
+  shares: [Tally],
+  stays: [Stay],
+  points: [(Moment, Size)],
+  done: Size,
+  now: Moment,
+  span: Span,
+) {
+  require done < points.size, points[done].1 < stays.size, shares.size == stays.size
+  require stretch.contains(span), span.start <= now <= points[done].0
+  require every index, stay in stays { lists_turns(points, index, stay, span) }
+  require every i in 0..done { points[i].0 <= points[done].0 }
+  require stretch.shares_hold(shares, stays, points, done, now, span.end)
+
+  spec point = points[done]
+  spec next = shares.with_item_at(point.1, stretch.share(stays[point.1], point.0))
+  claim stretch.shares_hold(next, stays, points, done + 1, point.0, span.end)
+}
+
+proof fn shares_add_up(stretch: Stretch, total: Tally, shares: [Tally], stays: [Stay], at: Moment) {
+  require adds_up(total, stretch.offsets(), shares)
+  require shares == stays.map(stay => stretch.share(stay, at))
+
+  claim stretch.has_tally(total, stays, at)
+
+  prove shares.sum(each => each.by_trips.lowest) == lowest_by(none, stays, at)
+  prove shares.sum(each => each.by_trips.highest) == highest_by(none, stays, at)
+
+  one_part_adds_up(stretch.earlier, shares.map(each => each.by_earlier), stays, at)
+  one_part_adds_up(stretch.later, shares.map(each => each.by_later), stays, at)
+}
+
+proof fn one_part_adds_up(anchor: Anchor?, shares: [Bounds], stays: [Stay], at: Moment) {
+  require shares.size == stays.size
+  require every i, stay in stays {
+    shares[i] == (anchor?.share(stay, at) else bounds.share(stay, at))
+  }
+
+  spec offset = anchor?.offset else Bounds {}
+  claim offset.lowest + shares.sum(each => each.lowest) == lowest_by(anchor, stays, at)
+  claim offset.highest + shares.sum(each => each.highest) == highest_by(anchor, stays, at)
+
+  if stays.size > 0 {
+    one_part_adds_up(anchor, shares[..stays.size - 1], stays[..stays.size - 1], at)
+  }
+}
+
+proof fn bounds_hold_until(
+  stretch: Stretch,
+  total: Tally,
+  shares: [Tally],
+  stays: [Stay],
+  points: [(Moment, Size)],
+  done: Size,
+  now: Moment,
+  end: Moment,
+) {
+  require adds_up(total, stretch.offsets(), shares)
+  require stretch.shares_hold(shares, stays, points, done, now, end)
+  require every i in done..points.size { points[done].0 <= points[i].0 < end }
+
+  claim every at: Moment {
+    if now <= at < next_turn(points, done, end) { stretch.has_tally(total, stays, at) }
+  } by {
+    shares_add_up(stretch, total, shares, stays, at)
+  }
+}
