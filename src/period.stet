@@ -7,6 +7,10 @@ pub data Span { start: Moment, end: Moment } where start < end
 
 pub spec fn Span.has(self, at: Moment) -> Bool { @start <= at < @end }
 
+pub fn are_in_order(spans: [Span]) -> Bool {
+  every i in 1..spans.size { spans[i - 1].end <= spans[i].start }
+}
+
 // Months in which no trip starts, between two that have trips.
 pub data Break { first: YearMonth, last: YearMonth }
 

@@ -23,3 +23,16 @@ test "months without trips are left out" {
   expect period.has(period.hours[0].start) and not period.has(period.hours[23].end)
   expect period.breaks.map(each => "{each.first} {each.last}") == ["1970-02 2024-04"]
 }
+
+test "hours follow one another, even where the clocks changed at midnight or by a whole day" {
+  (zone, first, last) = each(
+    ("America/Sao_Paulo", "2018-02-16", "2018-02-19"),
+    ("America/Sao_Paulo", "2018-11-03", "2018-11-05"),
+    ("America/St_Johns", "2010-11-06", "2010-11-08"),
+    ("America/Juneau", "1867-10-17", "1867-10-20"),
+    ("Pacific/Apia", "2011-12-29", "2011-12-31"),
+  )
+  hours = period_of([first, last], zone).hours
+  expect hours.size >= 48
+  for at in 1..hours.size { expect hours[at - 1].end == hours[at].start }
+}

@@ -1,18 +1,34 @@
 // Follows one station through the hours, and bounds its stock in each.
 import ./bounds { Anchor, Bounds, highest_by, lowest_by }
-import ./period { Span }
+import ./period { Span, are_in_order }
 import ./stays { Stay }
 
-part proofs/sweep
+part proofs/stock, proofs/sweep
 
 // Goes forward through a station's stays, and keeps just those that matter to the span at hand.
 type Cursor { waiting: [Stay], current: List<Stay> = [] }
+  claim arrive_in_order(@waiting)
 
 fn Cursor.advance(edit self, span: Span) {
+  claim every at: Moment {
+    if span.start <= at { @possible_at(at) == (old self).possible_at(at) }
+  }
+
+  claim every at: Moment {
+    if at < span.end { @possible_at(at) == possible_at(@current, at) }
+  }
+
+  spec before = self
   begun = @waiting.partition_point(stay => stay.arrival.earliest < span.end)
   @current.extend(@waiting[..begun])
   @waiting = @waiting[begun..]
   @current.retain(stay => stay.departure.latest > span.start)
+  prove every stay in @waiting { span.end <= stay.arrival.earliest }
+  prove every at: Moment {
+    if span.start <= at { @possible_at(at) == before.possible_at(at) }
+  } by {
+    only_the_past_is_dropped(before.current, before.waiting, begun, span.start, at)
+  }
 }
 
 // Lists the moments inside the span at which a stay's share may change, with that stay's position.
@@ -186,6 +202,8 @@ pub type History {
   capacities: List<Capacity>,
   pub readonly conflicts: List<Conflict>,
 }
+  claim arrive_in_order(@stays)
+  claim @capacities.sorted((a, b) => a.at < b.at)
   claim @counts.sorted((a, b) => a.at < b.at)
   claim @stretches.size == @counts.size + 1
   claim every index, stretch in @stretches { stretch.lies_before(@counts, index) }
@@ -199,6 +217,10 @@ spec fn Stretch.lies_before(self, counts: [Count], index: Int) -> Bool {
 spec fn History.stretch_at(self, at: Moment) -> Stretch {
   @stretches[@counts.find_where(count => at < count.at) else @counts.size]
 }
+
+spec fn History.lowest_at(self, at: Moment) -> Int { @stretch_at(at).lowest_at(@stays, at) }
+
+spec fn History.highest_at(self, at: Moment) -> Int { @stretch_at(at).highest_at(@stays, at) }
 
 // No two counts may be at the same moment.
 pub fn History.new(
@@ -291,9 +313,30 @@ fn around<T>(items: [T], span: Span, time_of: fn(T) -> Moment) -> [T] {
   items[first..end]
 }
 
+// True if no other count of docks comes between this one and that moment.
+spec fn Capacity.is_nearest(self, capacities: [Capacity], at: Moment) -> Bool {
+  every other in capacities {
+    other == self or not (@at <= other.at <= at or at < other.at <= @at)
+  }
+}
+
+// True if docks hadn't been counted by that moment, or the count before or after it has room.
+pub spec fn has_room(capacities: [Capacity], at: Moment, bikes: Int) -> Bool {
+  every capacity in capacities { at < capacity.at } or any capacity in capacities {
+    capacity.is_nearest(capacities, at) and bikes <= capacity.docks
+  }
+}
+
 // Limits an hour's highest stock to the station's docks, unless it's known to have overflowed them.
 // Docks may have been added or removed at any time between two counts, so the larger one applies.
 fn History.within_docks(self, extent: Extent, hour: Span) -> Bounds {
+  claim result.lowest == extent.widest.lowest and result.highest <= extent.widest.highest
+  claim if result != extent.widest {
+    every at: Moment {
+      not (hour.has(at) and has_room(@capacities, at, result.highest + 1))
+    }
+  }
+
   nearby = around(@capacities, hour, capacity => capacity.at)
   if not nearby.any(capacity => capacity.at <= hour.start) { return extent.widest }
   docks = nearby.map(capacity => capacity.docks).max() else panic("one was just found")
@@ -305,14 +348,86 @@ fn History.within_docks(self, extent: Extent, hour: Span) -> Bounds {
   Bounds { ..extent.widest, highest: min(extent.widest.highest, docks) }
 }
 
-// Returns the bounds for each of the hours, which are in order.
+// `stays` has all of the station's that are possible during the hour.
+fn History.extent(self, stays: [Stay], hour: Span) -> Extent {
+  proved require every at: Moment {
+    if hour.has(at) { possible_at(stays, at) == possible_at(@stays, at) }
+  }
+
+  claim every at: Moment {
+    if hour.has(at) { @is_within(result.widest, at) }
+  }
+
+  claim any at: Moment { hour.has(at) and @lowest_at(at) == result.widest.lowest }
+  claim any at: Moment { hour.has(at) and @highest_at(at) == result.widest.highest }
+
+  parts = @parts_of(hour)
+  extents = parts.map(((span, stretch)) => stretch.extent(stays, span))
+  prove every at: Moment {
+    if hour.has(at) {
+      @stretch_at(at).lowest_at(stays, at) == @lowest_at(at)
+        and @stretch_at(at).highest_at(stays, at) == @highest_at(at)
+    }
+  } by {
+    only_possible_stays_count(@stretch_at(at), stays, @stays, at)
+  }
+
+  prove every i, part in parts {
+    part.1.stays_within(extents[i], stays, part.0.start, part.0.end)
+      and part.1.reaches(extents[i], stays, part.0)
+  }
+
+  var extent = extents[0]
+  for index in 1..extents.size {
+    invariant every i in 0..index {
+      extent.widest.lowest <= extents[i].widest.lowest
+        and extents[i].widest.highest <= extent.widest.highest
+    }
+
+    invariant any i in 0..index { extent.widest.lowest == extents[i].widest.lowest }
+    invariant any i in 0..index { extent.widest.highest == extents[i].widest.highest }
+
+    extent = extent.joined(extents[index])
+  }
+
+  extent
+}
+
+spec fn History.is_within(self, bounds: Bounds, at: Moment) -> Bool {
+  bounds.lowest <= @lowest_at(at) and @highest_at(at) <= bounds.highest
+}
+
+// True if `bounds` has the extremes of the hour's moments, apart from what the docks have no room
+// for.
+spec fn History.has_extremes(self, bounds: Bounds, hour: Span) -> Bool {
+  every at: Moment {
+    if hour.has(at) {
+      bounds.lowest <= @lowest_at(at)
+        and (@highest_at(at) <= bounds.highest or not has_room(@capacities, at, bounds.highest + 1))
+    }
+  }
+    and any at: Moment { hour.has(at) and bounds.lowest == @lowest_at(at) }
+    and any at: Moment { hour.has(at) and bounds.highest <= @highest_at(at) }
+}
+
+// Returns the bounds for each of the hours.
 pub fn History.by_hour(self, hours: [Span]) -> List<Bounds> {
-  var cursor = Cursor { waiting: @stays }
-  hours.map(hour => {
+  require are_in_order(hours)
+
+  claim result.size == hours.size and every i, hour in hours { @has_extremes(result[i], hour) }
+
+  var cursor = Cursor { waiting: @stays }, found = List<Bounds>()
+  for done, hour in hours {
+    invariant found.size == done and every i in 0..done { @has_extremes(found[i], hours[i]) }
+    invariant every at: Moment {
+      if done == 0 or hours[done - 1].start <= at {
+        cursor.possible_at(at) == possible_at(@stays, at)
+      }
+    }
+
     cursor.advance(hour)
-    parts = @parts_of(hour).map(((span, stretch)) => stretch.extent(cursor.current, span))
-    var extent = parts[0]
-    for part in parts[1..] { extent = extent.joined(part) }
-    @within_docks(extent, hour)
-  })
+    found.push(@within_docks(@extent(cursor.current, hour), hour))
+  }
+
+  found
 }
