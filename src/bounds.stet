@@ -78,7 +78,9 @@ spec fn presence(visit: Visit, at: Moment) -> Int {
   if visit.arrived <= at < visit.departed { 1 } else { 0 }
 }
 
-spec fn real_stock(visits: [Visit], at: Moment) -> Int { visits.sum(visit => presence(visit, at)) }
+pub spec fn real_stock(visits: [Visit], at: Moment) -> Int {
+  visits.sum(visit => presence(visit, at))
+}
 
 // Whenever the bikes really came and went, the stock is between the sums of their shares.
 pub proof fn shares_bound_the_stock(visits: [Visit], at: Moment) {

@@ -1,9 +1,9 @@
 // Follows one station through the hours, and bounds its stock in each.
-import ./bounds { Anchor, Bounds, highest_by, lowest_by }
+import ./bounds { Anchor, Bounds, Visit, highest_by, lowest_by, real_stock }
 import ./period { Span, are_in_order }
 import ./stays { Stay }
 
-part proofs/stock, proofs/sweep
+part proofs/cursor, proofs/stock, proofs/sweep
 
 // Goes forward through a station's stays, and keeps just those that matter to the span at hand.
 type Cursor { waiting: [Stay], current: List<Stay> = [] }
@@ -222,24 +222,90 @@ spec fn History.lowest_at(self, at: Moment) -> Int { @stretch_at(at).lowest_at(@
 
 spec fn History.highest_at(self, at: Moment) -> Int { @stretch_at(at).highest_at(@stays, at) }
 
+spec fn Count.has_anchor(self, anchor: Anchor, stays: [Stay]) -> Bool {
+  anchor.counted_at == @at
+    and anchor.offset.lowest == @bikes - highest_by(none, stays, @at)
+    and anchor.offset.highest == @bikes - lowest_by(none, stays, @at)
+}
+
+spec fn Count.fits(self, anchor: Anchor?, stays: [Stay]) -> Bool {
+  lowest_by(anchor, stays, @at) <= @bikes <= highest_by(anchor, stays, @at)
+}
+
+// True if the counts fit the trips and each other.
+spec fn all_fit(counts: [Count], stays: [Stay]) -> Bool {
+  every count in counts {
+    count.fits(none, stays) and every other in counts {
+      every anchor: Anchor {
+        if other.has_anchor(anchor, stays) { count.fits(anchor, stays) }
+      }
+    }
+  }
+}
+
+// True if the stretch is narrowed by the count at this position and the one before, and not
+// widened.
+spec fn Stretch.is_anchored(self, counts: [Count], index: Int, stays: [Stay]) -> Bool {
+  @slack == Bounds {}
+    and (counts.get(index - 1) is not some(before)
+      or (@earlier is some(first) and before.has_anchor(first, stays)))
+    and (counts.get(index) is not some(after)
+      or (@later is some(last) and after.has_anchor(last, stays)))
+}
+
 // No two counts may be at the same moment.
 pub fn History.new(
   take stays: List<Stay>,
   take counts: List<Count>,
   take capacities: List<Capacity> = [],
 ) -> History {
+  claim is_permutation(result.stays, old stays) and is_permutation(result.counts, old counts)
+  claim is_permutation(result.capacities, old capacities)
+
+  // Counts that fit are all used, and a count that the trips rule out is reported.
+  claim if all_fit(result.counts, result.stays) {
+    result.conflicts.is_empty() and every i, stretch in result.stretches {
+      stretch.is_anchored(result.counts, i, result.stays)
+    }
+  }
+
+  claim every count in result.counts {
+    count.fits(none, result.stays) or any conflict in result.conflicts { conflict.count == count }
+  }
+
   stays.sort_by_int(stay => stay.arrival.earliest.micros())
   counts.sort_by(count => count.at)
   capacities.sort_by(capacity => capacity.at)
 
   var cursor = Cursor { waiting: stays }, stretches = List<Stretch>(), conflicts = List<Conflict>()
   var open = Stretch {}
+  spec do_all_fit = all_fit(counts, stays)
   for index, count in counts {
     invariant stretches.size == index and open.later is none and open.lies_before(counts, index)
     invariant every i, stretch in stretches { stretch.lies_before(counts, i) }
+    invariant every at: Moment {
+      if index == 0 or counts[index - 1].at <= at {
+        cursor.possible_at(at) == possible_at(stays, at)
+      }
+    }
+
+    invariant if do_all_fit {
+      conflicts.is_empty() and open.is_anchored(counts[..index], index, stays)
+    }
+
+    invariant if do_all_fit {
+      every i, stretch in stretches { stretch.is_anchored(counts, i, stays) }
+    }
+
+    invariant every i in 0..index {
+      counts[i].fits(none, stays) or any conflict in conflicts { conflict.count == counts[i] }
+    }
 
     cursor.advance(Span { start: count.at, end: count.at + 1us })
     by_trips = Stretch {}.bounds_at(cursor.current, count.at)
+    proof only_possible_stays_count(Stretch {}, cursor.current, stays, count.at)
+    proof only_possible_stays_count(open, cursor.current, stays, count.at)
+    prove is_bounds_by(by_trips, none, stays, count.at)
     if not by_trips.has(count.bikes) {
       conflicts.push(Conflict { count, expected: by_trips, earlier: none })
       slack = Bounds {

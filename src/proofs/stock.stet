@@ -1,62 +1,132 @@
 // What a station's hourly bounds mean for its real stock.
 part of stock
 
-spec fn arrive_in_order(stays: [Stay]) -> Bool {
-  stays.sorted((a, b) => a.arrival.earliest < b.arrival.earliest)
-}
-
-spec fn possible_at(stays: [Stay], at: Moment) -> [Stay] {
-  stays.filter(stay => stay.is_possible(at))
-}
-
-spec fn Cursor.possible_at(self, at: Moment) -> [Stay] {
-  possible_at(@current, at) + possible_at(@waiting, at)
-}
-
-proof fn only_the_past_is_dropped(
-  current: [Stay],
-  waiting: [Stay],
-  begun: Int,
-  now: Moment,
+// Whenever the bikes really came and went, the stock is within its hour's bounds at every moment,
+// as long as the counts are true and the docks have room.
+pub proof fn the_hours_bound_the_real_stock(
+  visits: [Visit],
+  stays: [Stay],
+  counts: [Count],
+  capacities: [Capacity],
+  hours: [Span],
+  hour: Size,
   at: Moment,
 ) {
-  require 0 <= begun <= waiting.size, now <= at
+  require stays == visits.map(visit => visit.stay)
+  require every count in counts { count.bikes == real_stock(visits, count.at) }
+  require has_room(capacities, at, real_stock(visits, at))
+  require are_in_order(hours), hour < hours.size, hours[hour].has(at)
+  require History(stays, counts, capacities).by_hour(hours) returns _
 
-  spec kept = (current + waiting[..begun]).filter(stay => stay.departure.latest > now)
-  claim possible_at(kept, at) + possible_at(waiting[begun..], at)
-    == possible_at(current, at) + possible_at(waiting, at)
+  spec history = History(stays, counts, capacities)
+  spec found = history.by_hour(hours)[hour]
+  claim found.lowest <= real_stock(visits, at) <= found.highest
 
-  past_stays_are_not_possible(current + waiting[..begun], now, at)
-  prove possible_at(waiting, at)
-    == possible_at(waiting[..begun], at) + possible_at(waiting[begun..], at)
-}
-
-proof fn past_stays_are_not_possible(stays: [Stay], now: Moment, at: Moment) {
-  require now <= at
-
-  claim possible_at(stays.filter(stay => stay.departure.latest > now), at) == possible_at(stays, at)
-
-  if stays.size > 0 {
-    past_stays_are_not_possible(stays[..stays.size - 1], now, at)
+  // The bounds are no wider than the trips make them, and no true count gets a warning.
+  claim any moment: Moment {
+    hours[hour].has(moment) and lowest_by(none, stays, moment) <= found.lowest
   }
-}
 
-proof fn others_have_no_share(anchor: Anchor?, stays: [Stay], at: Moment) {
-  claim lowest_by(anchor, stays, at) == lowest_by(anchor, possible_at(stays, at), at)
-  claim highest_by(anchor, stays, at) == highest_by(anchor, possible_at(stays, at), at)
-}
+  claim any moment: Moment {
+    hours[hour].has(moment) and found.highest <= highest_by(none, stays, moment)
+  }
 
-proof fn only_possible_stays_count(stretch: Stretch, few: [Stay], all: [Stay], at: Moment) {
-  require possible_at(few, at) == possible_at(all, at)
+  claim history.conflicts.is_empty()
 
-  claim stretch.lowest_at(few, at) == stretch.lowest_at(all, at)
-  claim stretch.highest_at(few, at) == stretch.highest_at(all, at)
-
-  prove every anchor: Anchor? {
-    lowest_by(anchor, few, at) == lowest_by(anchor, all, at)
-      and highest_by(anchor, few, at) == highest_by(anchor, all, at)
+  true_counts_fit(visits, history.stays, history.counts)
+  each_moment_is_bounded(visits, history, at)
+  room_is_kept(capacities, history.capacities, at, real_stock(visits, at), found.highest + 1)
+  prove history.has_extremes(found, hours[hour])
+  prove every moment: Moment {
+    lowest_by(none, stays, moment) <= history.lowest_at(moment)
+      and history.highest_at(moment) <= highest_by(none, stays, moment)
   } by {
-    others_have_no_share(anchor, few, at)
-    others_have_no_share(anchor, all, at)
+    each_moment_is_bounded(visits, history, moment)
+    order_is_ignored(none, history.stays, stays, moment)
   }
+}
+
+spec fn are_stays_of(stays: [Stay], visits: [Visit]) -> Bool {
+  is_permutation(stays, visits.map(visit => visit.stay))
+}
+
+proof fn order_is_ignored(anchor: Anchor?, a: [Stay], b: [Stay], at: Moment) {
+  require is_permutation(a, b)
+
+  claim lowest_by(anchor, a, at) == lowest_by(anchor, b, at)
+  claim highest_by(anchor, a, at) == highest_by(anchor, b, at)
+}
+
+proof fn the_trips_bound(visits: [Visit], stays: [Stay], at: Moment) {
+  require are_stays_of(stays, visits)
+
+  claim 0 <= lowest_by(none, stays, at) <= real_stock(visits, at) <= highest_by(none, stays, at)
+
+  order_is_ignored(none, stays, visits.map(visit => visit.stay), at)
+  bounds.shares_bound_the_stock(visits, at)
+}
+
+proof fn a_true_count_bounds(
+  visits: [Visit],
+  stays: [Stay],
+  count: Count,
+  anchor: Anchor,
+  at: Moment,
+) {
+  require are_stays_of(stays, visits)
+  require count.bikes == real_stock(visits, count.at), count.has_anchor(anchor, stays)
+
+  claim lowest_by(anchor, stays, at) <= real_stock(visits, at) <= highest_by(anchor, stays, at)
+
+  order_is_ignored(none, stays, visits.map(visit => visit.stay), count.at)
+  order_is_ignored(anchor, stays, visits.map(visit => visit.stay), at)
+  the_trips_bound(visits, stays, count.at)
+}
+
+proof fn true_counts_fit(visits: [Visit], stays: [Stay], counts: [Count]) {
+  require are_stays_of(stays, visits)
+  require every count in counts { count.bikes == real_stock(visits, count.at) }
+
+  claim all_fit(counts, stays)
+
+  prove every count in counts { count.fits(none, stays) } by {
+    the_trips_bound(visits, stays, count.at)
+  }
+
+  prove every count in counts {
+    every other in counts {
+      every anchor: Anchor {
+        if other.has_anchor(anchor, stays) { count.fits(anchor, stays) }
+      }
+    }
+  } by {
+    a_true_count_bounds(visits, stays, other, anchor, count.at)
+  }
+}
+
+proof fn each_moment_is_bounded(visits: [Visit], history: History, at: Moment) {
+  require are_stays_of(history.stays, visits)
+  require every count in history.counts { count.bikes == real_stock(visits, count.at) }
+  require every i, stretch in history.stretches {
+    stretch.is_anchored(history.counts, i, history.stays)
+  }
+
+  claim lowest_by(none, history.stays, at) <= history.lowest_at(at) <= real_stock(visits, at)
+  claim real_stock(visits, at) <= history.highest_at(at) <= highest_by(none, history.stays, at)
+
+  next = history.counts.find_where(count => at < count.at) else history.counts.size
+  the_trips_bound(visits, history.stays, at)
+  if history.stretches[next].earlier is some(anchor) {
+    a_true_count_bounds(visits, history.stays, history.counts[next - 1], anchor, at)
+  }
+
+  if history.stretches[next].later is some(anchor) {
+    a_true_count_bounds(visits, history.stays, history.counts[next], anchor, at)
+  }
+}
+
+proof fn room_is_kept(a: [Capacity], b: [Capacity], at: Moment, bikes: Int, fewer: Int) {
+  require is_permutation(b, a), has_room(a, at, bikes)
+
+  claim if fewer <= bikes { has_room(b, at, fewer) }
 }
