@@ -10,7 +10,7 @@ import ./stays { Stay }
 import ./stock { Capacity, Count, History }
 import ./times { Calendar }
 import ./trip_files { Fleet }
-import ./trips { Trip }
+import ./trips { Station, Trip }
 
 // What was found about each bike, with its number. Moves are in order of time, and the rest by
 // bike.
@@ -34,6 +34,15 @@ fn period_of(fleet: Fleet, calendar: Calendar) -> Period {
   Period(days, calendar)
 }
 
+spec fn is_added<T: Exact + Equal>(
+  now: [(Text, T)],
+  before: [(Text, T)],
+  bike: Text,
+  items: [T],
+) -> Bool {
+  now == before + items.map(item => (bike, item))
+}
+
 // Returns the bike's stays.
 fn Findings.add_bike(
   edit self,
@@ -41,6 +50,16 @@ fn Findings.add_bike(
   records: [Trip],
   false_start_limit: Duration,
 ) -> List<Stay> {
+  spec kinds = screening.screen(records, false_start_limit)
+  spec rides = Chain(kinds.rides)
+  spec places = stays.find(rides, kinds.false_starts)
+  claim is_added(@false_starts, old @false_starts, bike, kinds.false_starts)
+  claim is_added(@duplicates, old @duplicates, bike, kinds.duplicates)
+  claim is_added(@moves, old @moves, bike, moves.find(rides))
+  claim is_added(@overlaps, old @overlaps, bike, rides.overlaps())
+  claim is_added(@strays, old @strays, bike, places.strays)
+  claim result == places.stays
+
   screened = screening.screen(records, false_start_limit)
   for trip in screened.false_starts { @false_starts.push((bike, trip)) }
   for duplicate in screened.duplicates { @duplicates.push((bike, duplicate)) }
@@ -54,38 +73,165 @@ fn Findings.add_bike(
   whereabouts.stays
 }
 
+// Returns each station's stays.
+fn Findings.add_bikes(
+  edit self,
+  fleet: Fleet,
+  bikes: [Text],
+  false_start_limit: Duration,
+) -> List<List<Stay>> {
+  claim @moves == old @moves + all_moves(fleet, bikes, false_start_limit)
+  claim @overlaps == old @overlaps + all_overlaps(fleet, bikes, false_start_limit)
+  claim result.size == fleet.stations.count()
+  claim every station, found in result {
+    found == at_station(all_stays(fleet, bikes, false_start_limit), station)
+  }
+
+  var stays_by_station = List.filled(fleet.stations.count(), List<Stay>())
+  for done, bike in bikes {
+    spec earlier = all_stays(fleet, bikes[..done], false_start_limit)
+
+    invariant @moves == old @moves + all_moves(fleet, bikes[..done], false_start_limit)
+    invariant @overlaps == old @overlaps + all_overlaps(fleet, bikes[..done], false_start_limit)
+    invariant every station, found in stays_by_station { found == at_station(earlier, station) }
+
+    records = fleet.trips_by_bike.get(bike) else panic("the bike is one of the keys")
+    bike_stays = @add_bike(bike, records, false_start_limit)
+    prove stays_of(records, false_start_limit) == bike_stays
+    for at, stay in bike_stays {
+      invariant every station, found in stays_by_station {
+        found == at_station(earlier + bike_stays[..at], station)
+      }
+
+      stays_by_station[Int(stay.station)].push(stay)
+    }
+  }
+
+  stays_by_station
+}
+
+fn bikes_in_order(fleet: Fleet) -> List<Text> {
+  claim is_permutation(result, fleet.trips_by_bike.keys())
+
+  fleet.trips_by_bike.keys().sorted_by(bike => ids.sort_key(bike))
+}
+
+// Returns each station's counts in the period, and those that are outside it.
+fn counts_by_station(
+  dock_counts: DockCounts,
+  stations: Size,
+  period: Period,
+) -> (List<List<Count>>, List<Count>) {
+  spec entries = dock_counts.counts.entry_list()
+  claim every station, found in result.0 { found == counts_at(entries, station, period) }
+
+  var by_station = List.filled(stations, List<Count>()), unused = List<Count>()
+  for (station, at), count in dock_counts.counts {
+    spec done = entries.size - _rest.size()
+
+    invariant every i, found in by_station { found == counts_at(entries[..done], i, period) }
+
+    if period.has(at) { by_station[Int(station)].push(count) } else { unused.push(count) }
+  }
+
+  (by_station, unused)
+}
+
+fn capacities_by_station(dock_counts: DockCounts, stations: Size) -> List<List<Capacity>> {
+  spec entries = dock_counts.capacities.entry_list()
+  claim every station, found in result { found == capacities_at(entries, station) }
+
+  var by_station = List.filled(stations, List<Capacity>())
+  for (station, _), capacity in dock_counts.capacities {
+    spec done = entries.size - _rest.size()
+
+    invariant every i, found in by_station { found == capacities_at(entries[..done], i) }
+
+    by_station[Int(station)].push(capacity)
+  }
+
+  by_station
+}
+
 pub fn examine(
   fleet: Fleet,
   dock_counts: DockCounts,
   calendar: Calendar,
   false_start_limit: Duration,
 ) -> Findings {
-  var found = Findings { period: period_of(fleet, calendar) }
-  var stays_by_station = List.filled(fleet.stations.count(), List<Stay>())
-  for bike in fleet.trips_by_bike.keys().sorted_by(bike => ids.sort_key(bike)) {
-    records = fleet.trips_by_bike.get(bike) else panic("the bike is one of the keys")
-    for stay in found.add_bike(bike, records, false_start_limit) {
-      stays_by_station[Int(stay.station)].push(stay)
-    }
+  // Every bike's moves, overlaps and stays are gathered just once.
+  spec bikes = bikes_in_order(fleet)
+  claim is_permutation(result.moves, all_moves(fleet, bikes, false_start_limit))
+  claim result.overlaps == all_overlaps(fleet, bikes, false_start_limit)
+  claim result.histories.size == fleet.stations.count()
+  claim every station, history in result.histories {
+    history.is_made_of(
+      at_station(all_stays(fleet, bikes, false_start_limit), station),
+      counts_at(dock_counts.counts.entry_list(), station, result.period),
+      capacities_at(dock_counts.capacities.entry_list(), station),
+    )
   }
 
+  var found = Findings { period: period_of(fleet, calendar) }
+  stays_by_station = found.add_bikes(fleet, bikes_in_order(fleet), false_start_limit)
   found.moves.sort_by_int(((_, move)) => move.window.earliest.micros())
 
-  var counts_by_station = List.filled(fleet.stations.count(), List<Count>())
-  for (station, at), count in dock_counts.counts {
-    if found.period.has(at) {
-      counts_by_station[Int(station)].push(count)
-    } else {
-      found.unused_counts.push(count)
-    }
-  }
-
-  var capacities = List.filled(fleet.stations.count(), List<Capacity>())
-  for (station, _), capacity in dock_counts.capacities { capacities[Int(station)].push(capacity) }
-
+  (counts, unused) = counts_by_station(dock_counts, fleet.stations.count(), found.period)
+  found.unused_counts = unused
+  capacities = capacities_by_station(dock_counts, fleet.stations.count())
   for station, station_stays in take stays_by_station {
-    found.histories.push(History(station_stays, counts_by_station[station], capacities[station]))
+    found.histories.push(History(station_stays, counts[station], capacities[station]))
   }
 
   found
+}
+
+// The rest is for claims. These three are optional because a claim can only use code on each item
+// of a list if it has a value for a call that doesn't return.
+fn moves_of(records: [Trip], limit: Duration) -> List<Move>? {
+  moves.find(Chain(screening.screen(records, limit).rides))
+}
+
+fn overlaps_of(records: [Trip], limit: Duration) -> List<Overlap>? {
+  Chain(screening.screen(records, limit).rides).overlaps()
+}
+
+fn stays_of(records: [Trip], limit: Duration) -> List<Stay>? {
+  screened = screening.screen(records, limit)
+  stays.find(Chain(screened.rides), screened.false_starts).stays
+}
+
+spec fn all_moves(fleet: Fleet, bikes: [Text], limit: Duration) -> [(Text, Move)] {
+  bikes.flat_map(bike => (moves_of(fleet.trips_of(bike), limit) else []).map(move => (bike, move)))
+}
+
+spec fn all_overlaps(fleet: Fleet, bikes: [Text], limit: Duration) -> [(Text, Overlap)] {
+  bikes.flat_map(
+    bike => (overlaps_of(fleet.trips_of(bike), limit) else []).map(pair => (bike, pair))
+  )
+}
+
+spec fn all_stays(fleet: Fleet, bikes: [Text], limit: Duration) -> [Stay] {
+  bikes.flat_map(bike => stays_of(fleet.trips_of(bike), limit) else [])
+}
+
+spec fn at_station(all: [Stay], station: Int) -> [Stay] {
+  all.filter(stay => Int(stay.station) == station)
+}
+
+spec fn counts_at(
+  entries: [MapEntry<(Station, Moment), Count>],
+  station: Int,
+  period: Period,
+) -> [Count] {
+  entries
+    .filter(entry => Int(entry.key.0) == station and period.has(entry.key.1))
+    .map(entry => entry.value)
+}
+
+spec fn capacities_at(
+  entries: [MapEntry<(Station, Moment), Capacity>],
+  station: Int,
+) -> [Capacity] {
+  entries.filter(entry => Int(entry.key.0) == station).map(entry => entry.value)
 }

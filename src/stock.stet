@@ -207,11 +207,30 @@ pub type History {
   claim @counts.sorted((a, b) => a.at < b.at)
   claim @stretches.size == @counts.size + 1
   claim every index, stretch in @stretches { stretch.lies_before(@counts, index) }
+  // Counts that fit are all used, and a count that the trips rule out is reported.
+  claim if all_fit(@counts, @stays) {
+    @conflicts.is_empty()
+      and every i, stretch in @stretches { stretch.is_anchored(@counts, i, @stays) }
+  }
+  claim every count in @counts {
+    count.fits(none, @stays) or any conflict in @conflicts { conflict.count == count }
+  }
 
 // True if any anchors that the stretch has are at the count at this position, and the one before.
 spec fn Stretch.lies_before(self, counts: [Count], index: Int) -> Bool {
   (@earlier is not some(first) or counts.get(index - 1)?.at == first.counted_at)
     and (@later is not some(last) or counts.get(index)?.at == last.counted_at)
+}
+
+pub spec fn History.is_made_of(
+  self,
+  stays: [Stay],
+  counts: [Count],
+  capacities: [Capacity],
+) -> Bool {
+  is_permutation(@stays, stays)
+    and is_permutation(@counts, counts)
+    and is_permutation(@capacities, capacities)
 }
 
 spec fn History.stretch_at(self, at: Moment) -> Stretch {
@@ -259,19 +278,7 @@ pub fn History.new(
   take counts: List<Count>,
   take capacities: List<Capacity> = [],
 ) -> History {
-  claim is_permutation(result.stays, old stays) and is_permutation(result.counts, old counts)
-  claim is_permutation(result.capacities, old capacities)
-
-  // Counts that fit are all used, and a count that the trips rule out is reported.
-  claim if all_fit(result.counts, result.stays) {
-    result.conflicts.is_empty() and every i, stretch in result.stretches {
-      stretch.is_anchored(result.counts, i, result.stays)
-    }
-  }
-
-  claim every count in result.counts {
-    count.fits(none, result.stays) or any conflict in result.conflicts { conflict.count == count }
-  }
+  claim result.is_made_of(old stays, old counts, old capacities)
 
   stays.sort_by_int(stay => stay.arrival.earliest.micros())
   counts.sort_by(count => count.at)

@@ -91,7 +91,7 @@ spec fn Fleet.names(self, number: Str?, at: Moment, station: Station?) -> Bool {
   station is some(known) and @stations.identifies(written, at, known)
 }
 
-spec fn Fleet.trips_of(self, bike: Str) -> [Trip] { @trips_by_bike.get(bike) else [] }
+pub spec fn Fleet.trips_of(self, bike: Str) -> [Trip] { @trips_by_bike.get(bike) else [] }
 
 fn Fleet.station(edit self, row: Row, field: Field, at: Moment) -> Station? {
   @stations.identify(try ids.parse(row.cell(Int(field))), at)

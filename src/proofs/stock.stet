@@ -8,6 +8,7 @@ pub proof fn the_hours_bound_the_real_stock(
   stays: [Stay],
   counts: [Count],
   capacities: [Capacity],
+  history: History,
   hours: [Span],
   hour: Size,
   at: Moment,
@@ -16,9 +17,8 @@ pub proof fn the_hours_bound_the_real_stock(
   require every count in counts { count.bikes == real_stock(visits, count.at) }
   require has_room(capacities, at, real_stock(visits, at))
   require are_in_order(hours), hour < hours.size, hours[hour].has(at)
-  require History(stays, counts, capacities).by_hour(hours) returns _
+  require history.is_made_of(stays, counts, capacities), history.by_hour(hours) returns _
 
-  spec history = History(stays, counts, capacities)
   spec found = history.by_hour(hours)[hour]
   claim found.lowest <= real_stock(visits, at) <= found.highest
 
