@@ -42,6 +42,8 @@
   overlapping. A count at such a time needs an offset.
 - A renumbering table that could mean two things, or that goes in a circle without dates, is refused.
   Two old numbers may share a new one.
+- A reused number changes hands when the clocks first show the row's date, or jump past it. A trip at
+  that very moment has the new meaning. In a repeated hour, only offsets can tell the two passes apart.
 - stock.csv covers whole days, from the day of the first trip's start to that of the last, apart from
   calendar months in which no trip starts. A count of bikes outside those days isn't used.
 - A count comes after any trip at the same moment. Two different counts for one station and moment are

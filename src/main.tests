@@ -94,6 +94,16 @@ test "numbers may be swapped during a ride" with scenarios {
   })
 }
 
+test "a swap on a day whose midnight was skipped creates no move" with scenarios {
+  with_tool(() => {
+    arrival = each("2024-09-07 23:30,3,1", "2024-09-08 00:30,3,2", "2024-09-08 01:00,3,2")
+    write_trips("t", ["7,2024-09-07 22:20,{arrival}", "7,2024-09-08 09:00,2024-09-08 09:10,2,3"])
+    write_lines("r", ["old,new,date", "1,2,2024-09-08", "2,1,2024-09-08"])
+    _ = succeed("t --renumbered r --zone America/Santiago")
+    expect rows_of(:moves).is_empty()
+  })
+}
+
 test "a bad table of numbers is refused" with scenarios {
   with_tool(() => {
     write_trips("t", [])

@@ -64,6 +64,22 @@ pub fn Calendar.read(self, text: Str) -> Window {
   Window.at(wall.date.at(wall.time))
 }
 
+// Takes a time as `read` returned it, and returns when the clocks first showed it or jumped past
+// it. Unlike the earliest readings, these moments are in the order of the times as they're written.
+pub fn Calendar.first_reached(self, readings: Window) -> Moment {
+  claim readings.has(result)
+
+  if readings.earliest < readings.latest
+      and @zone is some(local)
+      and local.offset_at(readings.earliest).seconds < local.offset_at(readings.latest).seconds
+      and local.next_change(readings.earliest) is some(jump)
+      and readings.has(jump) {
+    return jump
+  }
+
+  readings.earliest
+}
+
 pub fn Calendar.show(self, moment: Moment) -> Text {
   if @zone is some(local) {
     local.format("%F %T%.f%:z", moment)

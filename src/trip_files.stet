@@ -105,8 +105,16 @@ fn Fleet.add_row(edit self, row: Row, source: Source, calendar: Calendar) {
       and @trips_of(id).last() is some(trip)
       and @trips_of(id) == (old self).trips_of(id) + [trip]
       and trip.source == source
-      and @names(ids.parse(row.cell(Int(Field.start_station))), trip.start.earliest, trip.from)
-      and @names(ids.parse(row.cell(Int(Field.end_station))), trip.end.earliest, trip.to)
+      and @names(
+        ids.parse(row.cell(Int(Field.start_station))),
+        calendar.first_reached(trip.start),
+        trip.from,
+      )
+      and @names(
+        ids.parse(row.cell(Int(Field.end_station))),
+        calendar.first_reached(trip.end),
+        trip.to,
+      )
   }
 
   bike = ids.parse(row.cell(Int(Field.bike))) else fail Flaw { message: "the trip has no bike" }
@@ -117,8 +125,8 @@ fn Fleet.add_row(edit self, row: Row, source: Source, calendar: Calendar) {
     fail Flaw { message: "the trip ends before it starts{hint}" }
   }
 
-  from = @station(row, :start_station, start.earliest)
-  to = @station(row, :end_station, end.earliest)
+  from = @station(row, :start_station, calendar.first_reached(start))
+  to = @station(row, :end_station, calendar.first_reached(end))
   @trips_by_bike.get_or_insert(bike, []).push(Trip { from, to, start, end, source })
 }
 
