@@ -302,6 +302,29 @@ test "a stray quote that swallows other rows can't be skipped" with scenarios {
   })
 }
 
+test "two stray quotes in one column don't hide the trips between them" with scenarios {
+  with_tool(() => {
+    text = [
+      "bike,start,end,note,from,to",
+      "7,2024-05-01 08:00,2024-05-01 08:10,\",1,2",
+      "7,2024-05-01 09:00,2024-05-01 09:10,\",2,3",
+    ].join("\n")
+    write_file("t", text.replace(",", each(",", ";")))
+    expect run_command("t -o out{each("", " --skip-bad-rows")}")
+      == refusal(1, "t:2: a quote swallows the rows as far as line 3")
+  })
+}
+
+test "a trip may have a note of several lines" with scenarios {
+  with_tool(() => {
+    write_lines("t", [
+      "bike,start,end,note,from,to",
+      "7,2024-05-01 08:00,2024-05-01 08:10,\"bell, lamp,\nchain, seat, brake\",1,2",
+    ])
+    expect succeed("t").starts_with("1 trip by 1 bike")
+  })
+}
+
 test "an input is never overwritten" with scenarios {
   with_tool(() => {
     write_trips("moves.csv", [])

@@ -42,7 +42,7 @@ fn Column.find(self, headings: [Text]) -> Size? {
   none
 }
 
-type Layout { columns: List<Column>, positions: List<Size?>, width: Size }
+type Layout { columns: List<Column>, positions: List<Size?>, width: Size, separator: csv.Separator }
 
 pub type Row {
   pub readonly line: Size,
@@ -64,6 +64,16 @@ pub fn Row.cell(self, column: Size) -> Str {
   @cells[position].trim()
 }
 
+// Returns true if a cell of several lines has room for a whole row. Two stray quotes in one column
+// make such a cell of the rows between them, and that's valid CSV.
+pub fn Row.hides_other_rows(self) -> Bool {
+  @last_line > @line
+    and @cells.any(
+      cell => cell.has('\n')
+        and cell.bytes.count(byte => byte == @layout.separator) >= @layout.width - 1
+    )
+}
+
 pub fn Row.time(self, column: Size, calendar: Calendar) -> Window {
   text = @cell(column)
   calendar.read(text) catch reason {
@@ -77,11 +87,12 @@ pub fn each_row(path: Path, name: Str, columns: [Column], handle: fn(Row) fails 
   var input = io.reader(path)
   header = input.read_line()
     else fail BadInput { file: name, line: 1, message: "the file is empty" }
-  var rows = csv.line_reader(csv.guess_separator(header.utf8_lossy()))
+  separator = csv.guess_separator(header.utf8_lossy())
+  var rows = csv.line_reader(separator)
   {
     if rows.add_line(header) is not :row { fail Flaw { message: "the first line isn't a header" } }
     positions = columns.map(column => column.find(rows.row))
-    layout = Layout { columns, positions, width: rows.row.size }
+    layout = Layout { columns, positions, width: rows.row.size, separator }
     var last_line = 1
     input.each_line(line => {
       last_line += 1
