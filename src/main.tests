@@ -1,6 +1,8 @@
 // These tests run the real command on a simulated machine.
+import random
 import server/scenarios { CommandResult, read_file, run_command, write_file }
 import ./city { City, Step, clock }
+import ./plain { Morning, Record }
 
 fn with_tool(scene: fn()) { scenarios.run(main, autostart: false, scene) }
 
@@ -361,6 +363,46 @@ test "a made-up city's moves are all found, and its real stock is within the bou
       }
     }
   })
+}
+
+fn cells_of(report: Report) -> List<List<Text>> {
+  rows_of(report).map(row => row.split(',').map(cell => Text(cell)))
+}
+
+fn expect_plain_reports(records: [Record]) {
+  morning = Morning(records)
+  rows = records.map(record => record.row())
+  with_tool(() => {
+    write_trips("t", rows.map(row => row[..]))
+    _ = succeed("t")
+    expect rows_of(:moves) == morning.moves()
+    expect rows_of(:stock) == morning.stock()
+    expect cells_of(:warnings).map(row => row[1]) == morning.strays()
+    expect cells_of(:set_aside).map(row => "{row[0]},{row[2]},{row[7]}").sorted()
+      == morning.set_aside().sorted()
+
+    real = morning.overlaps()
+    reported = cells_of(:overlaps).map(row => (row[1], row[6]))
+    expect reported.all(pair => real.has(pair))
+    expect real.all(((place, _)) => reported.any(pair => pair.0 == place or pair.1 == place))
+  })
+}
+
+test "messy records give the plain model's reports" (records: List<Record>) with scenarios {
+  expect_plain_reports(records)
+}
+
+test "so does a busy morning, with some rows repeated" (seed: u16) with scenarios {
+  var rng = random.new(seed)
+  records = List.filled_by(30, _ => Record {
+    bike: 1 + rng.below(3),
+    from: rng.below(4),
+    to: rng.below(4),
+    start: rng.below(30),
+    length: rng.below(1 + rng.below(5)),
+  })
+
+  expect_plain_reports(records + records[..3])
 }
 
 type InputFile = Int where 0 <= it < 3

@@ -1,0 +1,156 @@
+// A slow, plain way to work out the reports for one morning's records, however messy they are. It
+// uses none of the program's code.
+import ./city { clock }
+
+// Station 0 stands for an empty cell. Times are in ticks of 20 minutes, so that trips often tie.
+pub type Bike = Int where 1 <= it <= 3
+pub type Site = Int where 0 <= it <= 3
+pub type Tick = Int where 0 <= it < 30
+pub type Length = Int where 0 <= it <= 4
+pub data Record { bike: Bike, from: Site, to: Site, start: Tick, length: Length }
+
+fn cell(site: Site) -> Text {
+  if site == 0 { "" } else { "{site}" }
+}
+
+pub fn Record.row(self) -> Text {
+  "{@bike},{clock(@start * 20)},{clock(@end() * 20)},{cell(@from)},{cell(@to)}"
+}
+
+fn Record.end(self) -> Int { @start + @length }
+
+fn Record.is_false_start(self) -> Bool { @from != 0 and @from == @to and @length == 0 }
+
+fn Record.overlaps(self, other: Record) -> Bool {
+  is_tied = @start == other.start and @length == other.length
+  @bike == other.bike
+    and self != other
+    and (is_tied or (@start < other.end() and other.start < @end()))
+}
+
+// The time between two groups of a bike's rides. The rides in a group are linked by overlaps.
+data Gap { before: List<Record>, after: List<Record>, false_starts: List<Record> }
+
+fn Gap.start(self) -> Int { @before.map(ride => ride.end()).min() else -999 }
+
+fn Gap.end(self) -> Int { @after.map(ride => Int(ride.start)).max() else 999 }
+
+fn Gap.was_left_at(self, site: Int) -> Bool { @before.any(ride => ride.to == site) }
+
+fn Gap.was_taken_from(self, site: Int) -> Bool { @after.any(ride => ride.from == site) }
+
+fn Gap.is_stray(self, attempt: Record) -> Bool {
+  seen = @false_starts.filter(each => @start() <= each.start <= @end())
+  position = seen.find(attempt) else return true
+  has_moved =
+    seen[..position].any(each => @was_taken_from(each.from) and not @was_left_at(each.from))
+  not @was_taken_from(attempt.from) and (has_moved or not @was_left_at(attempt.from))
+}
+
+fn Gap.is_possible(self, site: Int, tick: Int) -> Bool {
+  @start() <= tick < @end()
+    and (@was_left_at(site)
+      or @was_taken_from(site)
+      or @false_starts.any(each => each.from == site))
+}
+
+fn Gap.is_certain(self, site: Int, tick: Int) -> Bool {
+  @start() <= tick < @end()
+    and @before.size == 1
+    and @after.size == 1
+    and @was_left_at(site)
+    and @was_taken_from(site)
+    and not @false_starts.any(each => @is_stray(each))
+}
+
+fn gaps_of(records: [Record]) -> List<Gap> {
+  in_order = records.sorted_by(record => (record.start, record.length))
+  var gaps: List<Gap> = [Gap { before: [], after: [], false_starts: [] }]
+  for ride in in_order.filter(record => not record.is_false_start()) {
+    if not gaps[gaps.size - 1].before.any(other => other.overlaps(ride)) {
+      gaps.push(Gap { before: [], after: [], false_starts: [] })
+    }
+
+    gaps[gaps.size - 2].after.push(ride)
+    gaps[gaps.size - 1].before.push(ride)
+  }
+
+  for attempt in in_order.filter(record => record.is_false_start()) {
+    passed = gaps.count(gap => gap.after.any(ride => ride.start < attempt.start))
+    gaps[passed].false_starts.push(attempt)
+  }
+
+  gaps
+}
+
+// The records of a file called t, which has a header.
+pub type Morning { records: List<Record>, gaps: List<Gap> }
+
+pub fn Morning.new(records: [Record]) -> Morning {
+  kept = Set.of(records).keys()
+  Morning {
+    records,
+    gaps: [1, 2, 3].flat_map(bike => gaps_of(kept.filter(record => record.bike == bike))),
+  }
+}
+
+fn Morning.place(self, record: Record) -> Text {
+  "t:{(@records.find(record) else panic("it's one of the records")) + 2}"
+}
+
+pub fn Morning.moves(self) -> List<Text> {
+  @gaps.sorted_by(gap => gap.start()).filter_map(gap => {
+    last = try gap.before.max_by(ride => ride.end())
+    next = try gap.after.first()
+    if gap.was_left_at(0) or gap.after.any(ride => ride.from == 0 or gap.was_left_at(ride.from)) {
+      return none
+    }
+
+    window = "{clock(gap.start() * 20)},{clock(gap.end() * 20)}"
+    doubtful = if gap.before.size + gap.after.size > 2 { "yes" } else { "no" }
+    "{last.bike},{last.to},{next.from},{window},{doubtful},{@place(last)},{@place(next)}"
+  })
+}
+
+pub fn Morning.stock(self) -> List<Text> {
+  sites = [1, 2, 3].filter(site => @records.any(record => record.from == site or record.to == site))
+  sites.flat_map(site => List.filled_by(24, hour => {
+    var lowest = 999, highest = 0
+    for tick in hour * 3..hour * 3 + 3 {
+      lowest = min(lowest, @gaps.count(gap => gap.is_certain(site, tick)))
+      possible = @gaps.filter(gap => gap.is_possible(site, tick))
+      bikes = Set.of(possible.map(gap => (gap.before + gap.after + gap.false_starts)[0].bike))
+      highest = max(highest, bikes.size)
+    }
+
+    "{site},{clock(hour * 60)},{lowest},{highest}"
+  }))
+}
+
+// Returns the places of every two rides that overlap, each way round.
+pub fn Morning.overlaps(self) -> List<(Text, Text)> {
+  rides = @gaps.flat_map(gap => gap.after)
+  rides.flat_map(
+    ride => rides.filter(other => other.overlaps(ride)).map(other => (@place(ride), @place(other)))
+  )
+}
+
+// Returns the reason, place and detail of each record that's set aside.
+pub fn Morning.set_aside(self) -> List<Text> {
+  var rows = List<Text>()
+  for at, record in @records {
+    if @records[..at].has(record) {
+      rows.push("duplicate,t:{at + 2},repeats {@place(record)}")
+    } else if record.is_false_start() {
+      rows.push("false_start,t:{at + 2},")
+    }
+  }
+
+  rows
+}
+
+pub fn Morning.strays(self) -> List<Text> {
+  @gaps.flat_map(
+    gap => gap.false_starts.filter(each => gap.is_stray(each)).map(each => @place(each))
+  )
+}
