@@ -21,5 +21,5 @@ pub fn sort_key(id: Str) -> (Bool, Size, Text) {
 
 expect parse(each("72", "072", "72.0")) == "72"
 expect parse("000") == "0" and parse("5329.10") == "5329.10" and parse("W01.0") == "W01.0"
-expect parse(each("", "NULL", "\\N")) is none
+expect parse(each("", "NULL", "\\N", "NA", "N/A", "NaN", "none")) is none
 expect ["A1", "10", "9"].sorted_by(id => sort_key(id)) == ["9", "10", "A1"]

@@ -86,6 +86,14 @@ fn save_reports(folder: Path, reporter: Reporter) {
 }
 
 fn run(options: Options) {
+  // Nothing is written before the inputs have been protected and read, or by any other route.
+  claim before save_reports(_, _) {
+    Options.refuse_to_overwrite_input returned _ and findings.examine returned _
+  }
+
+  claim before sheets.each_row(_, _, _, _) { not save_reports called }
+  claim never uses files except [files.read, save_reports]
+
   calendar = options.calendar()
   columns = trip_files.columns(options.columns.map(option => parse_heading(option)))
   options.refuse_to_overwrite_input()

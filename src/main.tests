@@ -261,6 +261,16 @@ test "a bad count is refused" with scenarios {
   })
 }
 
+test "two different counts of docks are refused, even when bad trips are skipped" with scenarios {
+  with_tool(() => {
+    write_trips("t", [])
+    write_lines("r", ["old,new", "1,10"])
+    write_lines("c", ["station,time,docks", "1,2024-05-01 02:30,9", "10,2024-05-01 02:30,8"])
+    expect run_command("t --counts c --renumbered r --skip-bad-rows -o out")
+      == refusal(1, "c:3: line 2 has another count for that station and time")
+  })
+}
+
 test "each kind of failure has its exit code, and bad input saves nothing" with scenarios {
   with_tool(() => {
     write_trips("good", [])
@@ -331,6 +341,46 @@ test "an input is never overwritten" with scenarios {
   with_tool(() => {
     write_trips("moves.csv", [])
     expect run_command("moves.csv -o .") == refusal(2, "moves.csv would be overwritten by a report")
+  })
+}
+
+test "nor is the table or the file of counts, by any report" with scenarios {
+  with_tool(() => {
+    name = "{each(Report.all).name}.csv"
+    write_trips("t", [])
+    write_file(name, "old,new,station,time")
+    expect run_command("t {each("--renumbered", "--counts")} {name} -o .")
+      == refusal(2, "{name} would be overwritten by a report")
+    expect read_file(name) == "old,new,station,time"
+  })
+}
+
+test "a cell that looks like a formula is made harmless" with scenarios {
+  with_tool(() => {
+    write_trips("t", ["7,2024-05-01 08:00,2024-05-01 08:10,=A1,=A1"])
+    _ = succeed("t")
+    expect rows_of(:stock)[0] == `"'=A1","2024-05-01 00:00:00","0","1"`
+  })
+}
+
+fn saved_reports() -> List<Text?> { Report.all.map(report => read_file("out/{report.name}.csv")) }
+
+test "each report is the old one or the new one, whatever goes wrong" with scenarios {
+  with_tool(() => {
+    write_trips("old", [])
+    write_trips("new", [
+      "7,2024-05-01 08:00,2024-05-01 08:10,1,2",
+      "7,2024-05-01 09:00,2024-05-01 09:10,1,2",
+    ])
+    _ = succeed("new")
+    after = saved_reports()
+    _ = succeed("old")
+    before = saved_reports()
+
+    result = simulate(() => run_command("new -o out"))
+    for at, text in saved_reports() {
+      expect text == after[at] or (text == before[at] and result.exit_code != 0)
+    }
   })
 }
 

@@ -26,6 +26,11 @@ test "two stations may swap numbers" {
   expect table.meanings("AB", 9) == "BA" and table.meanings("AB", 10) == "AB"
 }
 
+test "rows with one date happen at once" {
+  table = table_of([("A", "B", 10), ("B", "C", 10)])
+  expect table.meanings("AB", 9) == "BC" and table.meanings("BC", 10) == "BC"
+}
+
 test "a new station may take a retired number" {
   table = table_of([("A", "B", 10), (none, "A", 20)])
   expect table.meanings("AB", 19) == "BB" and table.meanings("AB", 20) == "AB"

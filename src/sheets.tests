@@ -25,6 +25,11 @@ test "spreadsheets' habits are accepted" {
   expect rows_of("\u{feff}note;bike\r\n\"a;\nb\";7\r\n\r\n;\r\n;8") == ["2:7:a;\nb", "6:8:"]
 }
 
+test "cells may be separated in four ways" {
+  separator = each(",", ";", "\t", "|")
+  expect rows_of("bike{separator}note\n7{separator}a\n") == ["2:7:a"]
+}
+
 test "a file that can't be understood is refused, with the line" {
   expect rows_of("") fails BadInput { line: 1, message: "the file is empty", .. }
   expect rows_of("a,b\n") fails BadInput { line: 1, message: "no bike column among: a, b", .. }

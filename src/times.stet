@@ -103,6 +103,13 @@ pub fn in_order(start: Window, end: Window) -> (Window, Window)? {
   claim if result is some((a, b)) { a.earliest <= b.earliest and a.latest <= b.latest }
   claim if result is some((a, b)) { start.covers(a) and end.covers(b) }
 
+  // No reading that could be true is dropped.
+  claim every started in [start.earliest, start.latest] {
+    every ended in [end.earliest, end.latest] {
+      if started <= ended { result is some((a, b)) and a.has(started) and b.has(ended) }
+    }
+  }
+
   if end.latest < start.earliest { return none }
   (
     if start.latest > end.latest { Window.at(start.earliest) } else { start },

@@ -32,7 +32,7 @@ test "what isn't a date and a time is refused" {
   expect Calendar {}.read(text) fails :unreadable
 }
 
-expect Calendar {}.read("9999-12-31 23:59:59") fails :out_of_range
+expect Calendar {}.read(each("0000-01-01 00:00", "9999-12-31 23:59:59")) fails :out_of_range
 
 test "an offset needs a zone" {
   text = each("2024-05-03T18:07:00Z", "2024-05-03 20:07:00+02:00", "2024-05-03 18:07:00 UTC")

@@ -117,6 +117,18 @@ fn Fleet.add_row(edit self, row: Row, source: Source, calendar: Calendar) {
       )
   }
 
+  claim if succeeds
+      and ids.parse(row.cell(Int(Field.bike))) is some(id)
+      and @trips_of(id).last() is some(trip) {
+    times.in_order(
+      row.time(Int(Field.start_time), calendar),
+      row.time(Int(Field.end_time), calendar),
+    ) == (trip.start, trip.end)
+      and every other: Text {
+        other == id or @trips_of(other) == (old self).trips_of(other)
+      }
+  }
+
   if row.hides_other_rows() {
     fail Flaw { message: "a quote swallows the rows as far as line {row.last_line}" }
   }
