@@ -13,15 +13,22 @@ function clock(s) {
   return sprintf("2024-05-%02d %02d:%02d:%02d", 1 + s / 86400, s / 3600 % 24, s / 60 % 60, s % 60)
 }
 function number(site, s) { return site % 2 == 0 && s >= 15 * 86400 ? site + 100000 : site }
+function last_number(site) { return number(site, 31 * 86400) }
 BEGIN {
   print "bikeid,starttime,stoptime,start station id,end station id" > "trips.csv"
   slot = int(31 * 86400 / rides)
   for (ride = 0; ride < rides; ride++) for (bike = 0; bike < bikes; bike++) {
     from = ride == 0 ? bike % stations : at[bike]
+    left_at = from
     if (ride % 10 == 9) from = (from + 1) % stations
     at[bike] = int(rand() * stations)
     start = ride * slot + int(rand() * (slot - 601))
-    end = start + 600
+    if (from != left_at) {
+      print bike "," last_number(left_at) "," last_number(from) "," \
+        clock(ended[bike]) "-04:00," clock(start) "-04:00,no" > "real_moves"
+    }
+
+    end = ended[bike] = start + 600
     print bike "," clock(start) "," clock(end) "," number(from, start) "," number(at[bike], end) > "trips.csv"
   }
 
@@ -37,5 +44,7 @@ BEGIN {
 cat summary
 tr -d , < summary |
   grep -qF "$((bikes * rides)) trips by $bikes bikes: $((bikes * (rides / 10))) moves 0 overlaps"
+sort -o real_moves real_moves
+tail -n +2 out/moves.csv | cut -d, -f1-6 | sort | cmp - real_moves
 test "$(wc -l < out/stock.csv)" -eq $((stations * 31 * 24 + 1))
 awk -F, 'NR > 1 && !(0 <= $3 && $3 <= $4) { print "bad bounds: " $0; exit 1 }' out/stock.csv
