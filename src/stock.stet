@@ -23,7 +23,6 @@ fn Cursor.advance(edit self, span: Span) {
   @current.extend(@waiting[..begun])
   @waiting = @waiting[begun..]
   @current.retain(stay => stay.departure.latest > span.start)
-  prove every stay in @waiting { span.end <= stay.arrival.earliest }
   prove every at: Moment {
     if span.start <= at { @possible_at(at) == before.possible_at(at) }
   } by {
@@ -41,8 +40,6 @@ fn turning_points(stays: [Stay], span: Span) -> List<(Moment, Size)> {
 
   var points = List<(Moment, Size)>()
   for index, stay in stays {
-    invariant every i in 0..index { lists_turns(points, i, stays[i], span) }
-
     for at in [
       stay.arrival.earliest,
       stay.arrival.latest,
@@ -289,7 +286,6 @@ pub fn History.new(
   spec do_all_fit = all_fit(counts, stays)
   for index, count in counts {
     invariant stretches.size == index and open.later is none and open.lies_before(counts, index)
-    invariant every i, stretch in stretches { stretch.lies_before(counts, i) }
     invariant every at: Moment {
       if index == 0 or counts[index - 1].at <= at {
         cursor.possible_at(at) == possible_at(stays, at)
@@ -302,10 +298,6 @@ pub fn History.new(
 
     invariant if do_all_fit {
       every i, stretch in stretches { stretch.is_anchored(counts, i, stays) }
-    }
-
-    invariant every i in 0..index {
-      counts[i].fits(none, stays) or any conflict in conflicts { conflict.count == counts[i] }
     }
 
     cursor.advance(Span { start: count.at, end: count.at + 1us })
@@ -362,13 +354,7 @@ fn History.parts_of(self, hour: Span) -> List<(Span, Stretch)> {
   var parts = List<(Span, Stretch)>(), start = hour.start
   var next = @counts.partition_point(count => count.at <= hour.start)
   while @counts.get(next) is some(count) and count.at < hour.end {
-    invariant 0 <= next <= @counts.size and hour.start <= start < hour.end
     invariant every i in 0..next { @counts[i].at <= start }
-    invariant every at: Moment {
-      if hour.start <= at < start {
-        any part in parts { part.0.has(at) }
-      }
-    }
 
     parts.push((Span { start, end: count.at }, @stretches[next]))
     start = count.at

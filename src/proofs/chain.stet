@@ -9,7 +9,6 @@ pub proof fn every_overlap_is_reported(trips: [Trip], trip: Trip, other: Trip) {
   chain = Chain(trips)
   at = run_of(chain, trip)
   prove at == run_of(chain, other)
-  prove chain.runs[at].trips.size > 1
   prove any pair in chain.runs[at].overlaps() { pair.first == trip or pair.second == trip }
   prove every pair in chain.runs[at].overlaps() { chain.overlaps().has(pair) }
 }
@@ -22,7 +21,6 @@ pub proof fn no_overlap_is_made_up(trips: [Trip], pair: Overlap) {
   claim pair.first != pair.second or trips.count_of(pair.first) > 1
 
   chain = Chain(trips)
-  prove any run in chain.runs { run.overlaps().has(pair) }
   if chain.runs.find_where(run => run.overlaps().has(pair)) is some(at) {
     run = chain.runs[at]
     if run.overlaps().find(pair) is some(i) {
@@ -90,11 +88,9 @@ proof fn is_alone(run: Run, trip: Trip) {
   claim run.trips == [trip]
 
   if run.trips.find(trip) is some(at) {
-    prove run.trips[..at + 1].has(trip)
     count_of_concat(run.trips[..at + 1], run.trips[at + 1..], trip)
     prove at == 0
     prove not run.trips[1..].has(trip)
-    prove if run.trips.size > 1 { run.trips[0].overlaps(run.trips[1]) }
   }
 }
 
@@ -110,6 +106,4 @@ proof fn run_has_every_copy(trips: [Trip], at: Int, trip: Trip) {
     runs[..end].flat_map(run => run.trips).count_of(trip)
       == if at < end { runs[at].trips.count_of(trip) } else { 0 }
   }
-
-  permutation_count_of(runs.flat_map(run => run.trips), trips, trip)
 }

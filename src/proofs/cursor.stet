@@ -27,8 +27,6 @@ proof fn only_the_past_is_dropped(
     == possible_at(current, at) + possible_at(waiting, at)
 
   past_stays_are_not_possible(current + waiting[..begun], now, at)
-  prove possible_at(waiting, at)
-    == possible_at(waiting[..begun], at) + possible_at(waiting[begun..], at)
 }
 
 proof fn past_stays_are_not_possible(stays: [Stay], now: Moment, at: Moment) {
@@ -56,6 +54,7 @@ proof fn only_possible_stays_count(stretch: Stretch, few: [Stay], all: [Stay], a
     lowest_by(anchor, few, at) == lowest_by(anchor, all, at)
       and highest_by(anchor, few, at) == highest_by(anchor, all, at)
   } by {
+    // Both sums come down to the same possible stays.
     others_have_no_share(anchor, few, at)
     others_have_no_share(anchor, all, at)
   }

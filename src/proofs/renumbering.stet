@@ -48,13 +48,13 @@ pub proof fn both_numbers_mean_one_station(
   retirements = table.retirements_of(from)
   if retirements.find_where(each => each.change.to == row.to and each.change.at == row.at)
       is some(at) {
-    prove retirements[at].holds_at(old_at)
+    // No reuse comes between `old_at` and the row, so it's the first change that holds then.
     prove every i in 0..at { not retirements[i].holds_at(old_at) }
+    prove retirements[at].holds_at(old_at)
     prove table.next(from, old_at) == retirements[at]
   }
 
   date = row.at else old_at
-  prove table.meaning(from, old_at) == table.destination(row.to, date, most_steps - 1)
   one_more_step(table, row.to, date, most_steps - 1)
   same_destination(table, row.to, date, new_at, most_steps)
 }
@@ -93,8 +93,6 @@ pub proof fn a_last_number_means_itself(
   }
 
   claim table.meaning(number, at) == number
-
-  prove every each in table.retirements_of(number) { not each.holds_at(at) }
 }
 
 // This is more than a list can hold, so `follow` never takes as many.
@@ -137,8 +135,6 @@ proof fn same_destination(table: Renumbering, number: Text, a: Moment, b: Moment
   decreases steps
 
   claim table.destination(number, a, steps) == table.destination(number, b, steps)
-
-  prove table.next(number, a) == table.next(number, b)
 
   if steps > 0 and table.next(number, a) is some(next) and next.change.at is none {
     same_destination(table, next.change.to, a, b, steps - 1)

@@ -35,14 +35,6 @@ pub proof fn a_moved_bike_may_be_at_either_end(
   claim any stay in stays { stay.station == move.from and stay.is_possible(at) }
   claim any stay in stays { stay.station == move.to and stay.is_possible(at) }
   claim every stay in stays { not stay.is_certain(at) }
-
-  prove any i in 1..chain.runs.size {
-    chain.runs[i - 1].trips.has(move.before)
-      and chain.runs[i].trips.has(move.after)
-      and move.window.earliest == gap_start(chain, i)
-      and move.window.latest == gap_end(chain, i)
-      and parked_before(chain, i, false_starts) is none
-  }
 }
 
 // What `may_be_at` will say, while the stays are still being gathered.

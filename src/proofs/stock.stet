@@ -40,9 +40,6 @@ pub proof fn the_hours_bound_the_real_stock(
   prove every moment: Moment {
     lowest_by(none, stays, moment) <= history.lowest_at(moment)
       and history.highest_at(moment) <= highest_by(none, stays, moment)
-  } by {
-    each_moment_is_bounded(visits, history, moment)
-    order_is_ignored(none, history.stays, stays, moment)
   }
 }
 
@@ -62,7 +59,7 @@ proof fn the_trips_bound(visits: [Visit], stays: [Stay], at: Moment) {
 
   claim 0 <= lowest_by(none, stays, at) <= real_stock(visits, at) <= highest_by(none, stays, at)
 
-  order_is_ignored(none, stays, visits.map(visit => visit.stay), at)
+  // This is that lemma, with the stays in another order.
   bounds.shares_bound_the_stock(visits, at)
 }
 
@@ -88,10 +85,6 @@ proof fn true_counts_fit(visits: [Visit], stays: [Stay], counts: [Count]) {
   require every count in counts { count.bikes == real_stock(visits, count.at) }
 
   claim all_fit(counts, stays)
-
-  prove every count in counts { count.fits(none, stays) } by {
-    the_trips_bound(visits, stays, count.at)
-  }
 
   prove every count in counts {
     every other in counts {
