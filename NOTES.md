@@ -10,6 +10,9 @@
    the bike isn't counted as certain anywhere between the trips on either side.
 4. **How short is a false start?** Under 60 seconds, back to the same station, unless the user gives
    another length.
+5. **Do renumbering rows with one date happen at once?** Yes. So 1 to 9 and 9 to 2 on the same date are
+   two stations, one of which takes the other's number. A station that changed twice in a day needs
+   times in its rows, or no dates, or else it looks like a move.
 
 ## Rules that must always hold
 1. A station that only changed its number never creates a move.

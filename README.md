@@ -70,20 +70,46 @@ brings a bike back to where it was, a stop at a third station, or a bike that's 
 count reveals such a thing, it gets a warning, and the bounds around it widen to include it.
 
 ## What's proved, and what's tested
-These are proved, for any one bike's trips once they've been read and the false starts set aside:
-- Every trip that overlaps another is in the list of overlaps.
-- A move is found between consecutive trips just when both name a station and the stations differ.
-  Beside an overlap, that has to be so for every trip involved. A move never goes from a station to
-  itself.
-- A move's window runs from the earliest that the trip before could have ended to the latest that
-  the trip after could have started. Beside an overlap, it covers that for every trip involved.
-- The bike is never certainly present in two places at once, or during one of its rides.
+The proofs start from the cells that have been read, and stop before the reports are written. They
+cover runs that finish: that the command never crashes is only tested.
 
-It's also proved that only a trip back to the same station is taken for a false start. And at any one
-moment, the formulas for a station's bounds include its real stock, with or without a true count, as
-long as each bike came and went within the windows that were worked out for it.
+**Renumbering.** For any table that's accepted, a row's old and new numbers mean one station, so no
+move joins them. That holds whether the trip files switch early or late, unless a reuse of that number
+comes in between. A number means itself if no row changes it, or once it's been given out again. Which
+tables are accepted is only tested.
 
-The rest is only tested: reading files and times, telling which station a number meant (so also the
-rule that renumbering creates no move), working out those windows, following the bounds through each
-hour, docks, and writing the reports. The tests compare the bounds with every possible history of
-small stations, and run the command on generated cities where each bike's real place is known.
+**Setting aside.** Each of a bike's records is just one of a ride, a false start and a duplicate. A
+duplicate repeats the record that it names, which is kept, and no repeat is kept. A false start ends
+where it began. Such a trip is one if it was surely under the limit, and isn't if it surely wasn't.
+
+**Overlaps and moves.**
+- Every ride that overlaps another is listed, and each pair that's listed does overlap.
+- Between consecutive rides that overlap nothing, a move is found just when both name a station and
+  the stations differ. Beside an overlap, that has to be so for every ride involved, and the move is
+  doubtful. A move never goes from a station to itself.
+- A move's window runs from the earliest that a ride just before it could have ended to the latest
+  that one just after it could have started.
+
+**Where a bike was.**
+- It's never certain in two places at once, or during one of its rides.
+- It's certain between two rides at one station, unless one of them overlaps another or a false start
+  disagrees, and it's certain nowhere else.
+- For the whole of a move's window, it's possible at both ends. It's also possible where its first
+  ride starts until then, and where its last one ends from then on.
+
+That it's possible nowhere else, and counts only once at a station, is only tested. So is which false
+starts get a warning.
+
+**Stock.** Each bike's stays go to their stations, just once. A station's real stock is within its
+hour's bounds at every moment, as long as each bike came and went within its stay's windows, the counts
+are true, and the count of docks before or after that moment had room. The bounds are then no wider
+than the trips alone make them, every count in the period is used, and none is called unexplained. One
+that the trips rule out always is. These are only tested: that real bikes keep to those windows, how
+a count that doesn't fit widens the bounds, that docks do lower `highest`, and which hours the period
+has. That those hours are in order is checked as the command runs.
+
+It's also proved that nothing is written until the inputs have been read. Reading files and times,
+handing what was read to the proved code, and writing the reports are only tested. The tests compare
+all five reports with a plain model on messy records, and the bounds with every possible history of
+small stations. They also run the command on generated cities where each bike's real place is known,
+on a failing disk, on a million trips, and on ten years of three bikes.
