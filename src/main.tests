@@ -233,6 +233,22 @@ test "counts narrow the stock, and those that can't be used get warnings" with s
   })
 }
 
+test "counts at both ends of a move don't make its bike certain at both" with scenarios {
+  with_tool(() => {
+    write_trips("t", [
+      "7,2024-05-01 00:00,2024-05-01 00:10,1,2",
+      "7,2024-05-01 06:30,2024-05-01 06:40,3,1",
+    ])
+    write_lines("c", ["station,time,bikes", "3,2024-05-01 02:00,1", "2,2024-05-01 04:00,1"])
+    _ = succeed("t --counts c")
+    expect stock_of("2", 1, 5) == "1-1 0-1 0-1 0-1 0-1"
+    expect stock_of("3", 1, 5) == "0-1 0-1 0-1 1-1 1-1"
+    expect rows_of(:warnings) == [2, 3].map(
+      station => "contested_bikes,station {station},its counts and another station's need the same bikes from 2024-05-01 02:00:00 until 2024-05-01 04:00:00"
+    )
+  })
+}
+
 test "a count of docks limits the highest stock" with scenarios {
   with_tool(() => {
     write_trips("t", [
