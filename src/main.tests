@@ -471,6 +471,48 @@ test "so does a busy morning, with some rows repeated" (seed: u16) with scenario
   expect_plain_reports(records + records[..3])
 }
 
+const groups_of_sites: List<List<Int>> = [[1], [2], [3], [1, 2], [1, 3], [2, 3], [1, 2, 3]]
+
+test "whatever is counted, no stations' lowest stocks need more bikes than could be there" (
+  seed: u16,
+) with scenarios {
+  var rng = random.new(seed)
+  records = List.filled_by(7, _ => Record {
+    bike: 1 + rng.below(3),
+    from: 1 + rng.below(3),
+    to: 1 + rng.below(3),
+    start: rng.below(30),
+    length: rng.below(3),
+  })
+
+  morning = Morning(records)
+  rows = records.map(record => record.row())
+  var counts = "station,time,bikes\n"
+  for site in 1..=3 {
+    for tick in 0..30 {
+      bikes = max(morning.possible_bikes([site], tick) + [-1, 0, 0, 1][rng.below(4)], 0)
+      if rng.below(5) == 0 { counts.add("{site},{clock(tick * 20)},{bikes}\n") }
+    }
+  }
+
+  with_tool(() => {
+    write_trips("t", rows.map(row => row[..]))
+    write_file("c", counts)
+    _ = succeed("t --counts c")
+    stock = cells_of(:stock)
+    for tick in 0..36 {
+      hour = clock(tick / 3 * 60)
+      in_hour = stock.filter(row => row[1] == hour)
+      for sites in groups_of_sites {
+        lowest = in_hour
+          .filter(row => sites.any(site => row[0] == "{site}"))
+          .filter_map(row => row[2].to_int())
+        expect lowest.sum() <= morning.possible_bikes(sites, tick)
+      }
+    }
+  })
+}
+
 type InputFile = Int where 0 <= it < 3
 
 test "a damaged file is read or refused, and never crashes the command" (

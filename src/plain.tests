@@ -112,15 +112,19 @@ pub fn Morning.moves(self) -> List<Text> {
   })
 }
 
+// Returns how many bikes may be at one of the sites.
+pub fn Morning.possible_bikes(self, sites: [Int], tick: Int) -> Size {
+  possible = @gaps.filter(gap => sites.any(site => gap.is_possible(site, tick)))
+  Set.of(possible.map(gap => (gap.before + gap.after + gap.false_starts)[0].bike)).size
+}
+
 pub fn Morning.stock(self) -> List<Text> {
   sites = [1, 2, 3].filter(site => @records.any(record => record.from == site or record.to == site))
   sites.flat_map(site => List.filled_by(24, hour => {
     var lowest = 999, highest = 0
     for tick in hour * 3..hour * 3 + 3 {
       lowest = min(lowest, @gaps.count(gap => gap.is_certain(site, tick)))
-      possible = @gaps.filter(gap => gap.is_possible(site, tick))
-      bikes = Set.of(possible.map(gap => (gap.before + gap.after + gap.false_starts)[0].bike))
-      highest = max(highest, bikes.size)
+      highest = max(highest, @possible_bikes([site], tick))
     }
 
     "{site},{clock(hour * 60)},{lowest},{highest}"
