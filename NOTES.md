@@ -54,6 +54,8 @@
   refused.
 - Counts narrow the time between them only if both fit the trips and each other. One that the trips
   can't explain widens the bounds by the difference, as far as the counts on either side.
+- If counts would make the lowest stocks of some stations need more bikes than could be at them, each of
+  them gets a warning, and its lowest for that hour is what the trips alone give.
 - Docks apply from their first count on, and between two counts the larger applies. They don't limit an
   hour in which the trips, or the counts in and around it, show more bikes than docks.
 - Reports are replaced one at a time, each of them whole, and only after all the input has been read.

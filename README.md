@@ -59,7 +59,7 @@ and `docks` (how many docks it has in all).
 | stock.csv | station and hour, with bounds that hold at every moment of that hour |
 | overlaps.csv | trip that starts before an earlier trip of the same bike has ended, with that trip |
 | set_aside.csv | false start, repeated record or skipped row |
-| warnings.csv | stretch of months with no trips, false start in an unexpected place, or count that doesn't fit the trips or is outside their days |
+| warnings.csv | stretch of months with no trips, false start in an unexpected place, count that doesn't fit the trips or isn't used, or stretch of hours in which a station's counts need the same bikes as another's |
 
 A bike counts toward `lowest` between two trips at the same station. During a move it counts toward
 `highest` at both ends, and so it does before its first trip and after its last. Counts narrow the

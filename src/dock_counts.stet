@@ -25,6 +25,8 @@ pub data DockCounts {
   capacities: Map<(Station, Moment), Capacity> = Map(),
 }
 
+pub fn DockCounts.counted_stations(self) -> Set<Station> { Set.of(@counts.map((key, _) => key.0)) }
+
 fn parse_amount(row: Row, field: Field) -> u32? {
   cell = row.cell(Int(field))
   if cell.is_empty() { return none }

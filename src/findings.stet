@@ -1,6 +1,8 @@
 // Goes through the fleet bike by bike, and gathers what their trips show.
 import time { Date }
+import ./bounds { Bounds }
 import ./chain { Chain, Overlap }
+import ./contests { Chance, Demand }
 import ./dock_counts { DockCounts }
 import ./ids
 import ./moves { Move }
@@ -21,8 +23,9 @@ pub data Findings {
   strays: List<(Text, Trip)> = [],
   duplicates: List<(Text, Duplicate)> = [],
   period: Period,
-  unused_counts: List<Count> = [],  // those outside the period
-  histories: List<History> = [],    // one for each station
+  unused_counts: List<Count> = [],                    // those outside the period
+  histories: List<History> = [],                      // one for each station
+  contested_hours: Map<Station, List<Size>> = Map(),  // as positions in the period
 }
 
 fn period_of(fleet: Fleet, calendar: Calendar) -> Period {
@@ -73,12 +76,14 @@ fn Findings.add_bike(
   whereabouts.stays
 }
 
-// Returns each station's stays.
+// Returns each station's stays. Those at the `counted` stations are also added to `chances`.
 fn Findings.add_bikes(
   edit self,
   fleet: Fleet,
   bikes: [Text],
   false_start_limit: Duration,
+  counted: Set<Station>,
+  edit chances: List<Chance>,
 ) -> List<List<Stay>> {
   claim @moves == old @moves + all_moves(fleet, bikes, false_start_limit)
   claim @overlaps == old @overlaps + all_overlaps(fleet, bikes, false_start_limit)
@@ -104,6 +109,7 @@ fn Findings.add_bikes(
       }
 
       stays_by_station[Int(stay.station)].push(stay)
+      if counted.has(stay.station) { chances.push(Chance(done, stay)) }
     }
   }
 
@@ -172,8 +178,14 @@ pub fn examine(
     )
   }
 
-  var found = Findings { period: period_of(fleet, calendar) }
-  stays_by_station = found.add_bikes(fleet, bikes_in_order(fleet), false_start_limit)
+  var found = Findings { period: period_of(fleet, calendar) }, chances = List<Chance>()
+  stays_by_station = found.add_bikes(
+    fleet,
+    bikes_in_order(fleet),
+    false_start_limit,
+    dock_counts.counted_stations(),
+    edit chances,
+  )
   found.moves.sort_by_int(((_, move)) => move.window.earliest.micros())
 
   (counts, unused) = counts_by_station(dock_counts, fleet.stations.count(), found.period)
@@ -181,6 +193,45 @@ pub fn examine(
   capacities = capacities_by_station(dock_counts, fleet.stations.count())
   for station, station_stays in take stays_by_station {
     found.histories.push(History(station_stays, counts[station], capacities[station]))
+  }
+
+  found.contested_hours = contests.find(chances, found.period.hours, found.demands())
+  found
+}
+
+// Returns each hour's lowest stocks that counts have raised. The others are made of bikes that
+// can't be anywhere else.
+fn Findings.demands(self) -> List<List<Demand>> {
+  var demands = List.filled(@period.hours.size, List<Demand>())
+  for station, history in @histories {
+    if not history.has_counts() { continue }
+    by_trips = history.by_trips_alone(@period.hours)
+    for hour, stock in history.by_hour(@period.hours) {
+      if stock.lowest > by_trips[hour].lowest {
+        demands[hour].push(Demand { station: Station(u32(station)), bikes: stock.lowest })
+      }
+    }
+  }
+
+  demands
+}
+
+// Returns the station's bounds for each hour. Counts don't raise the lowest of a contested one.
+pub fn Findings.stock_at(self, station: Station) -> List<Bounds> {
+  spec alone = @histories[Int(station)].by_hour(@period.hours)
+  claim result.size == alone.size
+  claim every hour, stock in result {
+    stock.highest == alone[hour].highest
+      and stock.lowest <= alone[hour].lowest
+      and (stock == alone[hour] or (@contested_hours.get(station) else []).has(hour))
+  }
+
+  history = @histories[Int(station)]
+  var found = history.by_hour(@period.hours)
+  contested = @contested_hours.get(station) else return found
+  by_trips = history.by_trips_alone(@period.hours)
+  for hour in contested {
+    found[hour].lowest = min(found[hour].lowest, by_trips[hour].lowest)
   }
 
   found

@@ -22,6 +22,21 @@ pub fn Period.has(self, at: Moment) -> Bool {
   @hours.get(@hours.partition_point(hour => hour.end <= at)) is some(hour) and hour.start <= at
 }
 
+// Takes the positions of some hours, in order, and joins those that touch.
+pub fn Period.spans_of(self, positions: [Size]) -> List<Span> {
+  var spans = List<Span>()
+  for position in positions {
+    hour = @hours[position]
+    if edit spans.last() is some(last) and last.end == hour.start {
+      last.end = hour.end
+    } else {
+      spans.push(hour)
+    }
+  }
+
+  spans
+}
+
 fn hours_of(day: Date, calendar: Calendar) -> List<Span> {
   next_day = day.plus_days(1) else panic("the year 9999 is refused")
   midnight = calendar.start_of_day(next_day)

@@ -49,10 +49,9 @@ fn Reporter.each_set_aside<E>(self, emit: fn([Text]) fails E) {
 
 // A year has millions of these rows, so they're worked out a station at a time, as they're written.
 fn Reporter.each_stock<E>(self, emit: fn([Text]) fails E) {
-  hours = @findings.period.hours
-  labels = hours.map(hour => @calendar.show(hour.start))
+  labels = @findings.period.hours.map(hour => @calendar.show(hour.start))
   for station in @fleet.stations.in_order() {
-    for at, bounds in @findings.histories[Int(station)].by_hour(hours) {
+    for at, bounds in @findings.stock_at(station) {
       emit([@station(station), labels[at], "{bounds.lowest}", "{bounds.highest}"])
     }
   }
@@ -72,6 +71,15 @@ fn Reporter.conflict_warning(self, conflict: Conflict) -> Warning {
     place: "{@counts_file}:{conflict.count.line}",
     message: "the count is {conflict.count.bikes} where {evidence} allow {conflict.expected.lowest} to {conflict.expected.highest}",
   }
+}
+
+fn Reporter.contest_warnings(self, station: Station) -> List<Warning> {
+  hours = @findings.contested_hours.get(station) else return []
+  @findings.period.spans_of(hours).map(span => Warning {
+    kind: "contested_bikes",
+    place: "station {@station(station)}",
+    message: "its counts and another station's need the same bikes from {@calendar.show(span.start)} until {@calendar.show(span.end)}",
+  })
 }
 
 fn Reporter.warnings(self) -> List<Warning> {
@@ -96,7 +104,8 @@ fn Reporter.warnings(self) -> List<Warning> {
     message: "the trips don't cover that day",
   })
 
-  breaks + strays + conflicts.map(conflict => @conflict_warning(conflict)) + unused
+  contests = @fleet.stations.in_order().flat_map(station => @contest_warnings(station))
+  breaks + strays + conflicts.map(conflict => @conflict_warning(conflict)) + contests + unused
 }
 
 pub fn Reporter.each_row<E>(self, report: Report, emit: fn([Text]) fails E) {

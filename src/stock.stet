@@ -490,3 +490,9 @@ pub fn History.by_hour(self, hours: [Span]) -> List<Bounds> {
 
   found
 }
+
+pub fn History.has_counts(self) -> Bool { not @counts.is_empty() }
+
+pub fn History.by_trips_alone(self, hours: [Span]) -> List<Bounds> {
+  History(@stays, []).by_hour(hours)
+}
