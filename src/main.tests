@@ -249,6 +249,21 @@ test "counts at both ends of a move don't make its bike certain at both" with sc
   })
 }
 
+test "a count during a false start doesn't rule out another bike" with scenarios {
+  with_tool(() => {
+    write_trips("t", [
+      "7,2024-05-01 08:00:00,2024-05-01 08:10:00,1,2",
+      "8,2024-05-01 08:00:00,2024-05-01 08:10:00,1,2",
+      "7,2024-05-01 11:59:40,2024-05-01 12:00:20,2,2",
+      "7,2024-05-01 20:00:00,2024-05-01 20:10:00,2,1",
+    ])
+    write_lines("c", ["station,time,bikes", "2,2024-05-01 12:00,1"])
+    _ = succeed("t --counts c")
+    expect stock_of("2", 13, 14) == "1-2 1-2"
+    expect rows_of(:warnings) == ["unused_count,c:2,a bike was out on a false start just then"]
+  })
+}
+
 test "a count of docks limits the highest stock" with scenarios {
   with_tool(() => {
     write_trips("t", [
