@@ -9,7 +9,7 @@ pub type Site = Int where 0 <= it < 3
 pub type Step =
   | ride(Bike, Site)
   | van(Bike, Site)
-  | false_start(Bike)
+  | false_start(Bike, counted: Site?)  // with a count while the bike is out
   | renumber(Site)
   | swap_numbers(Site, Site)
   | count(Site)
@@ -27,6 +27,7 @@ pub data City {
   trips: List<Text> = [],
   changes: Text = "old,new,date\n",
   counts: Text = "station,time,bikes\n",
+  short_counts: Int = 0,  // those that missed a bike on a false start
   moves: List<RealMove> = [],
   stock_by_minute: List<List<Int>> = [],
 }
@@ -66,6 +67,24 @@ fn City.ride(edit self, bike: Bike, to: Site) {
   @record(bike, start, from, to)
 }
 
+fn City.count(edit self, site: Site) {
+  @counts.add("{@numbers[site]},{clock(@minute)},{@stock(site)}\n")
+}
+
+// The bike is out for a minute. A count misses it, but it stays part of the station's stock.
+fn City.false_start(edit self, bike: Bike, counted: Site?) {
+  here = @site_of(bike)
+  @sites[bike] = none
+  if counted is some(site) {
+    @count(site)
+    if site == here { @short_counts += 1 }
+  }
+
+  @sites[bike] = here
+  @wait(1)
+  @record(bike, @minute - 1, here, here)
+}
+
 fn City.renumber(edit self, site: Site, number: Int) {
   @changes.add("{@numbers[site]},{number},{clock(@minute)}\n")
   @numbers[site] = number
@@ -79,14 +98,14 @@ fn City.play(edit self, step: Step) {
     :van(bike, to) => if @arrivals[bike] is some(last) and @sites[bike] == last.site {
       @sites[bike] = to
     }
-    :false_start(bike) => @record(bike, @minute, @site_of(bike), @site_of(bike))
+    :false_start(bike, counted) => @false_start(bike, counted)
     :renumber(site) => @renumber(site, 100 + @minute)
     :swap_numbers(a, b) => {
       number = @numbers[a]
       @renumber(a, @numbers[b])
       @renumber(b, number)
     }
-    :count(site) => @counts.add("{@numbers[site]},{clock(@minute)},{@stock(site)}\n")
+    :count(site) => @count(site)
   }
 
   @wait(20 - @minute % 20)

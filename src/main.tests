@@ -427,8 +427,10 @@ test "a made-up city's moves are all found, and its real stock is within the bou
     write_trips("late", city.trips[half..].reversed().map(row => row[..]))
     write_file("r", city.changes)
     write_file("c", city.counts)
-    _ = succeed("late early --renumbered r --counts c")
-    expect rows_of(:overlaps).is_empty() and rows_of(:warnings).is_empty()
+    _ = succeed("late early --renumbered r --counts c --false-start 2m")
+    expect rows_of(:overlaps).is_empty()
+    expect cells_of(:warnings).map(row => row[0])
+      == List.filled(city.short_counts, Text("unused_count"))
 
     found = rows_of(:moves).map(row => row.split(',').list()[..6].join(","))
     expect found == city.moves.sorted_by(move => move.earliest).map(move => {
@@ -540,7 +542,7 @@ test "a damaged file is read or refused, and never crashes the command" (
     :van(0, 2),
     :count(2),
     :swap_numbers(0, 2),
-    :false_start(0),
+    :false_start(0, 1),
     :renumber(1),
   ])
   var inputs = ["bike,start,end,from,to\n{city.trips.join("\n")}", city.changes, city.counts].map(
@@ -551,6 +553,6 @@ test "a damaged file is read or refused, and never crashes the command" (
   if new_byte is some(byte) { damaged[index] = byte } else { damaged.truncate(index) }
   with_tool(() => {
     for at, name in ["t", "r", "c"] { write_file(name, inputs[at]) }
-    expect run_command("t --renumbered r --counts c -o out").exit_code is 0 | 1
+    expect run_command("t --renumbered r --counts c --false-start 2m -o out").exit_code is 0 | 1
   })
 }
