@@ -50,6 +50,8 @@
   that very moment has the new meaning. In a repeated hour, only offsets can tell the two passes apart.
 - stock.csv covers whole days, from the day of the first trip's start to that of the last, apart from
   calendar months in which no trip starts. A count of bikes outside those days isn't used.
+- A bike that's out on a false start is still part of its station's stock. A count of bikes there at
+  that moment would miss it, so it isn't used, and gets a warning.
 - A count comes after any trip at the same moment. Two different counts for one station and moment are
   refused.
 - Counts narrow the time between them only if both fit the trips and each other. One that the trips

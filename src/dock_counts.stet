@@ -4,7 +4,7 @@ import ./sheets { Column, Flaw, Row }
 import ./stations { Stations }
 import ./stock { Capacity, Count }
 import ./times { Calendar }
-import ./trips { Station }
+import ./trips { Station, Trip }
 
 type Field = station | time | bikes | docks
 
@@ -26,6 +26,32 @@ pub data DockCounts {
 }
 
 pub fn DockCounts.counted_stations(self) -> Set<Station> { Set.of(@counts.map((key, _) => key.0)) }
+
+spec fn is_out(trip: Trip, key: (Station, Moment)) -> Bool {
+  trip.from == key.0 and trip.start.earliest <= key.1 < trip.end.latest
+}
+
+fn comes_first(a: (Station, Moment), b: (Station, Moment)) -> Bool {
+  Int(a.0) < Int(b.0) or (a.0 == b.0 and a.1 < b.1)
+}
+
+// Returns the keys of the counts that may have missed a bike that was out on a false start.
+pub fn DockCounts.interrupted_by(self, false_starts: [(Text, Trip)]) -> Set<(Station, Moment)> {
+  claim every key in @counts.keys() {
+    result.has(key) == any each in false_starts { is_out(each.1, key) }
+  }
+
+  var keys = @counts.keys(), found = Set<(Station, Moment)>()
+  keys.sort_with(comes_first)
+  for (_, trip) in false_starts {
+    station = trip.from else panic("a false start is at a station")
+    first = keys.partition_point(key => comes_first(key, (station, trip.start.earliest)))
+    end = keys.partition_point(key => comes_first(key, (station, trip.end.latest)))
+    found.extend(keys[first..end])
+  }
+
+  found
+}
 
 fn parse_amount(row: Row, field: Field) -> u32? {
   cell = row.cell(Int(field))

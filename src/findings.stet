@@ -23,7 +23,7 @@ pub data Findings {
   strays: List<(Text, Trip)> = [],
   duplicates: List<(Text, Duplicate)> = [],
   period: Period,
-  unused_counts: List<Count> = [],                    // those outside the period
+  unused_counts: List<Count> = [],                    // outside the period, or during a false start
   histories: List<History> = [],                      // one for each station
   contested_hours: Map<Station, List<Size>> = Map(),  // as positions in the period
 }
@@ -122,22 +122,31 @@ fn bikes_in_order(fleet: Fleet) -> List<Text> {
   fleet.trips_by_bike.keys().sorted_by(bike => ids.sort_key(bike))
 }
 
-// Returns each station's counts in the period, and those that are outside it.
+// Returns each station's counts, and apart from them those that can't be used.
 fn counts_by_station(
   dock_counts: DockCounts,
   stations: Size,
   period: Period,
+  interrupted: Set<(Station, Moment)>,
 ) -> (List<List<Count>>, List<Count>) {
   spec entries = dock_counts.counts.entry_list()
-  claim every station, found in result.0 { found == counts_at(entries, station, period) }
+  claim every station, found in result.0 {
+    found == counts_at(entries, station, period, interrupted)
+  }
 
   var by_station = List.filled(stations, List<Count>()), unused = List<Count>()
   for (station, at), count in dock_counts.counts {
     spec done = entries.size - _rest.size()
 
-    invariant every i, found in by_station { found == counts_at(entries[..done], i, period) }
+    invariant every i, found in by_station {
+      found == counts_at(entries[..done], i, period, interrupted)
+    }
 
-    if period.has(at) { by_station[Int(station)].push(count) } else { unused.push(count) }
+    if period.has(at) and not interrupted.has((station, at)) {
+      by_station[Int(station)].push(count)
+    } else {
+      unused.push(count)
+    }
   }
 
   (by_station, unused)
@@ -173,7 +182,12 @@ pub fn examine(
   claim every station, history in result.histories {
     history.is_made_of(
       at_station(all_stays(fleet, bikes, false_start_limit), station),
-      counts_at(dock_counts.counts.entry_list(), station, result.period),
+      counts_at(
+        dock_counts.counts.entry_list(),
+        station,
+        result.period,
+        dock_counts.interrupted_by(result.false_starts),
+      ),
       capacities_at(dock_counts.capacities.entry_list(), station),
     )
   }
@@ -188,7 +202,9 @@ pub fn examine(
   )
   found.moves.sort_by_int(((_, move)) => move.window.earliest.micros())
 
-  (counts, unused) = counts_by_station(dock_counts, fleet.stations.count(), found.period)
+  interrupted = dock_counts.interrupted_by(found.false_starts)
+  (counts, unused) =
+    counts_by_station(dock_counts, fleet.stations.count(), found.period, interrupted)
   found.unused_counts = unused
   capacities = capacities_by_station(dock_counts, fleet.stations.count())
   for station, station_stays in take stays_by_station {
@@ -274,9 +290,14 @@ spec fn counts_at(
   entries: [MapEntry<(Station, Moment), Count>],
   station: Int,
   period: Period,
+  interrupted: Set<(Station, Moment)>,
 ) -> [Count] {
   entries
-    .filter(entry => Int(entry.key.0) == station and period.has(entry.key.1))
+    .filter(
+      entry => Int(entry.key.0) == station
+        and period.has(entry.key.1)
+        and not interrupted.has(entry.key)
+    )
     .map(entry => entry.value)
 }
 

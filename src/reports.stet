@@ -101,7 +101,11 @@ fn Reporter.warnings(self) -> List<Warning> {
   unused = @findings.unused_counts.map(count => Warning {
     kind: "unused_count",
     place: "{@counts_file}:{count.line}",
-    message: "the trips don't cover that day",
+    message: if @findings.period.has(count.at) {
+      "a bike was out on a false start just then"
+    } else {
+      "the trips don't cover that day"
+    },
   })
 
   contests = @fleet.stations.in_order().flat_map(station => @contest_warnings(station))
