@@ -358,6 +358,17 @@ test "two stray quotes in one column don't hide the trips between them" with sce
   })
 }
 
+test "nor do two ditto marks hide a renumbering or a count" with scenarios {
+  with_tool(() => {
+    write_trips("t", [])
+    write_lines("r", ["old,new,note", `2,102,"`, `3,103,"`])
+    write_lines("c", ["station,time,bikes,by", `1,2024-05-31 10:00,1,"`, `3,2024-05-31 10:00,9,"`])
+    (option, file) = each(("--renumbered", "r"), ("--counts", "c"))
+    expect run_command("t {option} {file} -o out")
+      == refusal(1, "{file}:2: a quote swallows the rows as far as line 3")
+  })
+}
+
 test "a trip may have a note of several lines" with scenarios {
   with_tool(() => {
     write_lines("t", [
