@@ -43,3 +43,25 @@ test "a file that can't be understood is refused, with the line" {
   expect rows_of("bike,note\n7,\"a\n8,b\n") fails BadInput { line: 2, .. }
   expect rows_of("bike,note\n7,a\"b\n8,b\n") fails BadInput { line: 2, .. }
 }
+
+table Note | text: Str {
+  blank    | ""
+  word     | "a"
+  ditto    | `"`
+  opening  | `"a`
+  closing  | `a"`
+  quoted   | `"a,b"`
+}
+
+test "whatever quotes its notes have, every row of a sheet is read or the sheet is refused" (
+  notes: List<(Note, Note)>,
+) {
+  var text = "before,bike,after\n"
+  for bike, pair in notes { text.add("{pair.0.text},{bike},{pair.1.text}\n") }
+  found = rows_of(text) catch BadInput(_) {
+    expect notes.any(((a, b)) => [a, b].any(note => note is :ditto | :opening | :closing))
+    return
+  }
+
+  expect found == List.filled_by(notes.size, bike => "{bike + 2}:{bike}:")
+}
