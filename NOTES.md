@@ -33,8 +33,8 @@
 - A trip with no bike, with no start or end time, or that ends before it starts is a bad row. So is a
   time in the year 0 or 9999.
 - `--skip-bad-rows` applies only to trip files, and never to a row of several lines, which may be good
-  rows behind a stray quote. For that reason, a trip is also refused if a cell of several lines has as
-  many separators as a whole row.
+  rows behind a stray quote. For that reason, a row of any file is also refused if a cell of several
+  lines has as many separators as a whole row.
 - No move is implied to or from a trip's end that names no station.
 - Records with the same bike, stations and times count as one trip.
 - A trip may start at the moment when the last one ends. Two trips that both start and end at one

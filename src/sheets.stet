@@ -44,6 +44,12 @@ fn Column.find(self, headings: [Text]) -> Size? {
 
 type Layout { columns: List<Column>, positions: List<Size?>, width: Size, separator: csv.Separator }
 
+// Returns true if the cell has several lines and room for a whole row. Two stray quotes in one
+// column make such a cell of the rows between them, and that's valid CSV.
+fn Layout.hides_rows(self, cell: Str) -> Bool {
+  cell.has('\n') and cell.bytes.count(byte => byte == @separator) >= @width - 1
+}
+
 pub type Row {
   pub readonly line: Size,
   pub readonly last_line: Size,
@@ -62,16 +68,6 @@ pub fn Row.cell(self, column: Size) -> Str {
 
   position = @layout.positions[column] else return ""
   @cells[position].trim()
-}
-
-// Returns true if a cell of several lines has room for a whole row. Two stray quotes in one column
-// make such a cell of the rows between them, and that's valid CSV.
-pub fn Row.hides_other_rows(self) -> Bool {
-  @last_line > @line
-    and @cells.any(
-      cell => cell.has('\n')
-        and cell.bytes.count(byte => byte == @layout.separator) >= @layout.width - 1
-    )
 }
 
 pub fn Row.time(self, column: Size, calendar: Calendar) -> Window {
@@ -99,6 +95,8 @@ pub fn each_row(path: Path, name: Str, columns: [Column], handle: fn(Row) fails 
       damage: Text? = match rows.add_line(line) {
         :need_input => return
         :row if rows.row.all(cell => cell.is_blank()) => return
+        :row if last_line > rows.line and rows.row.any(cell => layout.hides_rows(cell)) =>
+          "a quote swallows the rows as far as line {last_line}"
         :row => none
         :invalid(kind) => "{kind.message()}"
       }

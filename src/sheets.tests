@@ -22,7 +22,7 @@ test "a column is found under any of its names, however they're spelled" {
 test "the best name wins" { expect rows_of("bike,bike id\nred,7\n") == ["2:7:"] }
 
 test "spreadsheets' habits are accepted" {
-  expect rows_of("\u{feff}note;bike\r\n\"a;\nb\";7\r\n\r\n;\r\n;8") == ["2:7:a;\nb", "6:8:"]
+  expect rows_of("\u{feff}note;bike;x\r\n\"a;\nb\";7;\r\n\r\n;\r\n;8;") == ["2:7:a;\nb", "6:8:"]
 }
 
 test "cells may be separated in four ways" {

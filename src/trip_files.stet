@@ -129,10 +129,6 @@ fn Fleet.add_row(edit self, row: Row, source: Source, calendar: Calendar) {
       }
   }
 
-  if row.hides_other_rows() {
-    fail Flaw { message: "a quote swallows the rows as far as line {row.last_line}" }
-  }
-
   bike = ids.parse(row.cell(Int(Field.bike))) else fail Flaw { message: "the trip has no bike" }
   written_start = row.time(Int(Field.start_time), calendar)
   written_end = row.time(Int(Field.end_time), calendar)
