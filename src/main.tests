@@ -106,6 +106,45 @@ test "a swap on a day whose midnight was skipped creates no move" with scenarios
   })
 }
 
+test "a swap in an hour that the clocks repeated needs offsets, and then creates no move"
+    with scenarios {
+  with_tool(() => {
+    (swap_offset, trip_offset, problem) = each(
+      (
+        "-04:00",
+        "",
+        "t:2: 2 meant another station when the clocks showed that time again, so it needs an offset from UTC",
+      ),
+      ("", "-05:00", "r:2: the clocks showed that time twice, so it needs an offset from UTC"),
+      ("-04:00", "-05:00", ""),
+    )
+    write_trips("t", [
+      "7,2024-11-03 00:50,2024-11-03 01:10{trip_offset},3,2",
+      "7,2024-11-03 08:00,2024-11-03 08:10,2,3",
+    ])
+    swapped = "2024-11-03 01:30{swap_offset}"
+    write_lines("r", ["old,new,date", "1,2,{swapped}", "2,1,{swapped}"])
+    result = run_command("t --renumbered r --zone America/New_York -o out")
+    if problem == "" {
+      expect result.exit_code == 0 and rows_of(:moves).is_empty()
+    } else {
+      expect result == refusal(1, problem)
+    }
+  })
+}
+
+test "a swap on a day whose first hour was repeated needs none" with scenarios {
+  with_tool(() => {
+    write_trips("t", [
+      "7,2024-11-02 23:00,2024-11-02 23:10,3,1",
+      "7,2024-11-03 00:00,2024-11-03 00:10,2,3",
+    ])
+    write_lines("r", ["old,new,date", "1,2,2024-11-03", "2,1,2024-11-03"])
+    _ = succeed("t --renumbered r --zone America/Havana")
+    expect rows_of(:moves).is_empty()
+  })
+}
+
 test "a bad table of numbers is refused" with scenarios {
   with_tool(() => {
     write_trips("t", [])
