@@ -25,7 +25,7 @@ fn parse_date(cell: Str, calendar: Calendar) -> Moment? {
     fail Flaw { message: "date \"{cell}\" {reason.message}" }
   }
 
-  calendar.first_reached(window)
+  calendar.reached(window).earliest
 }
 
 fn parse_change(row: Row, calendar: Calendar) -> Change {

@@ -64,20 +64,20 @@ pub fn Calendar.read(self, text: Str) -> Window {
   Window.at(wall.date.at(wall.time))
 }
 
-// Takes a time as `read` returned it, and returns when the clocks first showed it or jumped past
-// it. Unlike the earliest readings, these moments are in the order of the times as they're written.
-pub fn Calendar.first_reached(self, readings: Window) -> Moment {
-  claim readings.has(result)
+// Takes a time as `read` returned it, and returns when the clocks first and last showed it. If they
+// skipped it, both are the moment of the jump.
+pub fn Calendar.reached(self, readings: Window) -> Window {
+  claim readings.covers(result)
 
   if readings.earliest < readings.latest
       and @zone is some(local)
       and local.offset_at(readings.earliest).seconds < local.offset_at(readings.latest).seconds
       and local.next_change(readings.earliest) is some(jump)
       and readings.has(jump) {
-    return jump
+    return Window.at(jump)
   }
 
-  readings.earliest
+  readings
 }
 
 pub fn Calendar.show(self, moment: Moment) -> Text {

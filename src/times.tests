@@ -47,15 +47,15 @@ test "a time inside a change of the clocks has two readings" {
     == "2024-03-10 01:30:00-05:00 to 2024-03-10 03:30:00-04:00"
 }
 
-test "a skipped time is reached when the clocks jump, and a repeated one when it's first shown" {
+test "a skipped time is reached when the clocks jump, and a repeated one whenever it's shown" {
   (text, reached) = each(
     ("2024-03-10 01:59", "2024-03-10 01:59:00-05:00"),
     ("2024-03-10 02:00", "2024-03-10 03:00:00-04:00"),
     ("2024-03-10 02:59", "2024-03-10 03:00:00-04:00"),
-    ("2024-11-03 01:30", "2024-11-03 01:30:00-04:00"),
+    ("2024-11-03 01:30", "2024-11-03 01:30:00-04:00 to 2024-11-03 01:30:00-05:00"),
   )
   calendar = new_york()
-  expect calendar.show(calendar.first_reached(calendar.read(text))) == reached
+  expect calendar.describe(calendar.reached(calendar.read(text))) == reached
 }
 
 test "a trip that seems to end before it starts spans the change" {

@@ -3,7 +3,7 @@ import ./ids
 import ./sheets { Column, Flaw, Row }
 import ./stations { Stations }
 import ./times { Calendar }
-import ./trips { Source, Station, Trip }
+import ./trips { Source, Station, Trip, Window }
 
 pub type Field = bike | start_time | end_time | start_station | end_station
 
@@ -85,10 +85,13 @@ pub data Fleet {
   bad_rows: List<(Source, Flaw)> = [],
 }
 
-// True if the station is the one that the number meant at that moment, or neither is given.
-spec fn Fleet.names(self, number: Str?, at: Moment, station: Station?) -> Bool {
+// True if the station is the one that the number meant at both of those moments, or neither is
+// given.
+spec fn Fleet.names(self, number: Str?, at: Window, station: Station?) -> Bool {
   written = number else return station is none
-  station is some(known) and @stations.identifies(written, at, known)
+  station is some(known)
+    and @stations.identifies(written, at.earliest, known)
+    and @stations.identifies(written, at.latest, known)
 }
 
 pub spec fn Fleet.trips_of(self, bike: Str) -> [Trip] { @trips_by_bike.get(bike) else [] }
@@ -107,14 +110,10 @@ fn Fleet.add_row(edit self, row: Row, source: Source, calendar: Calendar) {
       and trip.source == source
       and @names(
         ids.parse(row.cell(Int(Field.start_station))),
-        calendar.first_reached(trip.start),
+        calendar.reached(trip.start),
         trip.from,
       )
-      and @names(
-        ids.parse(row.cell(Int(Field.end_station))),
-        calendar.first_reached(trip.end),
-        trip.to,
-      )
+      and @names(ids.parse(row.cell(Int(Field.end_station))), calendar.reached(trip.end), trip.to)
   }
 
   claim if succeeds
@@ -137,8 +136,8 @@ fn Fleet.add_row(edit self, row: Row, source: Source, calendar: Calendar) {
     fail Flaw { message: "the trip ends before it starts{hint}" }
   }
 
-  from = @station(row, :start_station, calendar.first_reached(start))
-  to = @station(row, :end_station, calendar.first_reached(end))
+  from = @station(row, :start_station, calendar.reached(start).earliest)
+  to = @station(row, :end_station, calendar.reached(end).earliest)
   @trips_by_bike.get_or_insert(bike, []).push(Trip { from, to, start, end, source })
 }
 
