@@ -47,7 +47,8 @@
 - A renumbering table that could mean two things, or that goes in a circle without dates, is refused.
   Two old numbers may share a new one.
 - A reused number changes hands when the clocks first show the row's date, or jump past it. A trip at
-  that very moment has the new meaning. In a repeated hour, only offsets can tell the two passes apart.
+  that very moment has the new meaning. In a repeated hour, the row's time needs an offset, and a trip
+  with no offset is a bad row if its number changed hands between the two passes.
 - stock.csv covers whole days, from the day of the first trip's start to that of the last, apart from
   calendar months in which no trip starts. A count of bikes outside those days isn't used.
 - A bike that's out on a false start is still part of its station's stock. A count of bikes there at

@@ -25,7 +25,12 @@ fn parse_date(cell: Str, calendar: Calendar) -> Moment? {
     fail Flaw { message: "date \"{cell}\" {reason.message}" }
   }
 
-  calendar.reached(window).earliest
+  reached = calendar.reached(window)
+  if cell.has(':') and reached.earliest < reached.latest {
+    fail Flaw { message: "the clocks showed that time twice, so it needs an offset from UTC" }
+  }
+
+  reached.earliest
 }
 
 fn parse_change(row: Row, calendar: Calendar) -> Change {

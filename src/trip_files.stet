@@ -96,8 +96,18 @@ spec fn Fleet.names(self, number: Str?, at: Window, station: Station?) -> Bool {
 
 pub spec fn Fleet.trips_of(self, bike: Str) -> [Trip] { @trips_by_bike.get(bike) else [] }
 
-fn Fleet.station(edit self, row: Row, field: Field, at: Moment) -> Station? {
-  @stations.identify(try ids.parse(row.cell(Int(field))), at)
+fn Fleet.station(edit self, row: Row, field: Field, at: Window) -> Station? {
+  claim if succeeds { @names(ids.parse(row.cell(Int(field))), at, result) }
+
+  number = try ids.parse(row.cell(Int(field)))
+  station = @stations.identify(number, at.earliest)
+  if at.earliest < at.latest and @stations.identify(number, at.latest) != station {
+    fail Flaw {
+      message: "{number} meant another station when the clocks showed that time again, so it needs an offset from UTC",
+    }
+  }
+
+  station
 }
 
 fn Fleet.add_row(edit self, row: Row, source: Source, calendar: Calendar) {
@@ -136,8 +146,8 @@ fn Fleet.add_row(edit self, row: Row, source: Source, calendar: Calendar) {
     fail Flaw { message: "the trip ends before it starts{hint}" }
   }
 
-  from = @station(row, :start_station, calendar.reached(start).earliest)
-  to = @station(row, :end_station, calendar.reached(end).earliest)
+  from = @station(row, :start_station, calendar.reached(start))
+  to = @station(row, :end_station, calendar.reached(end))
   @trips_by_bike.get_or_insert(bike, []).push(Trip { from, to, start, end, source })
 }
 
