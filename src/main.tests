@@ -82,6 +82,24 @@ test "a move to a station that took over a number is still found" with scenarios
   })
 }
 
+test "a new station isn't taken for the closed one whose number it has" with scenarios {
+  with_tool(() => {
+    write_trips("t", [
+      "7,2024-05-31 20:00,2024-05-31 20:10,1,8",
+      "7,2024-06-02 08:00,2024-06-02 08:10,8,1",
+    ])
+    write_lines("r", ["old,new,date", ",8,2024-06-01"])
+    expect run_command("t --renumbered r -o out") == refusal(
+      1,
+      "r:2: 8 isn't free then, so give the station that had it another number, or drop this row if none did",
+    )
+
+    write_lines("r", ["old,new,date", ",8,2024-06-01", "8,8-closed,2024-06-01"])
+    _ = succeed("t --renumbered r")
+    expect rows_of(:moves) == ["7,8-closed,8,2024-05-31 20:10:00,2024-06-02 08:00:00,no,t:2,t:3"]
+  })
+}
+
 test "numbers may be swapped during a ride" with scenarios {
   with_tool(() => {
     write_trips("t", [
