@@ -89,6 +89,45 @@ test "a station is the same through any history, and is never taken for another"
   }
 }
 
+// A site's station gets an unused number, or it closes and another opens with one that the site has
+// had.
+type Event = renumber(Site) | replace(Site, pick: u8)
+
+test "a table is refused just when it can't tell a new station from a closed one" (
+  events: List<Event>,
+) {
+  var numbers: List<List<Text>> = [["a"], ["b"], ["c"]], stations: List<Int> = [-1, -2, -3]
+  var rows = List<Change>(), freed = Set<Text>(), is_complete = true
+  var sightings = List.filled_by(3, site => (stations[site], numbers[site][0], minute(-1)))
+  for line, event in events {
+    (:renumber(site) | :replace(site, _)) = event
+    var from: Text? = none, to = "{line}"
+    if event is :replace(_, pick) {
+      to = numbers[site][Int(pick) % numbers[site].size]
+      if not freed.swap_remove(to) { is_complete = false }
+      stations[site] = line
+    } else {
+      from = numbers[site][0]
+      freed.add(numbers[site][0])
+    }
+
+    numbers[site].insert(0, to)
+    rows.push(Change { from, to, at: minute(line), line })
+    sightings.push((stations[site], to, minute(line)))
+  }
+
+  table = Renumbering(rows) catch Contradiction(_) {
+    expect not is_complete
+    return
+  }
+
+  for a in sightings {
+    for b in sightings {
+      expect (table.last_number(a.1, a.2) == table.last_number(b.1, b.2)) == (a.0 == b.0)
+    }
+  }
+}
+
 type Date = Int where 0 <= it <= 3
 
 test "any table that's accepted gives every number a meaning" (
