@@ -47,7 +47,8 @@ Dates are only needed where a number is reused. Reports call a station by its la
     ,8,2024-07-15 09:00
 
 Here 12 and 112 are one station, 4 and 5 swapped numbers at the start of June 1, and 8 became 108
-before a new station opened as 8.
+before a new station opened as 8. If a station closes and its number is reused, give it a row too, as in
+`8,8-closed,2024-06-01`.
 
 **Dock counts** have the columns `station`, `time`, and one or both of `bikes` (how many stood there)
 and `docks` (how many docks it has in all).

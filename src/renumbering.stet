@@ -107,6 +107,14 @@ fn Renumbering.check(self, change: Change) {
     }
   }
 
+  if change.from is none
+      and not (@retirements.get(change.to) else []).any(each => each.reused_at == change.at) {
+    fail Contradiction {
+      line,
+      message: "{change.to} isn't free then, so give the station that had it another number, or drop this row if none did",
+    }
+  }
+
   if @follow(change.to, change.at else Moment.epoch()) is none {
     fail Contradiction {
       line,
