@@ -163,6 +163,27 @@ test "a swap on a day whose first hour was repeated needs none" with scenarios {
   })
 }
 
+test "dates under an unknown heading aren't ignored if they could matter" with scenarios {
+  with_tool(() => {
+    write_trips("t", [])
+    write_lines("r", ["old,new,Valid from", "8,9,2024-06-01", "7,8,2024-06-01"])
+    expect run_command("t --renumbered r -o out") == refusal(
+      1,
+      `r:1: "Valid from" has dates, so call it "date" if they're those of the changes, or else remove it`,
+    )
+
+    write_file(
+      "r",
+      each(
+        "old,new,Valid from\n8,9,2024-06-01",
+        "old,new,name\n8,9,Pier 4\n7,8,Pier 4",
+        "old,new,date,built\n8,9,,2020-01-01\n7,8,,2020-01-01",
+      ),
+    )
+    _ = succeed("t --renumbered r")
+  })
+}
+
 test "a bad table of numbers is refused" with scenarios {
   with_tool(() => {
     write_trips("t", [])
