@@ -537,6 +537,28 @@ test "a made-up city's moves are all found, and its real stock is within the bou
   })
 }
 
+test "the heading of a city's dates may get its table refused, but never changes a report" (
+  steps: Day,
+) with scenarios {
+  city = City.after(steps)
+  with_tool(() => {
+    write_trips("t", city.trips.map(row => row[..]))
+
+    // After the last trip, every station takes the next one's number.
+    last = city.numbers + [9999]
+    shift = List.filled_by(3, site => "{last[site]},{last[site + 1]},2024-06-01\n").join("")
+    write_file("r", city.changes + shift)
+    _ = succeed("t --renumbered r")
+    expected = saved_reports()
+
+    (heading, exit_code) = each(("Effective", 0), ("since", 1), ("", 1))
+    write_file("r", city.changes.replace("date", heading) + shift)
+    result = run_command("t --renumbered r -o out")
+    expect saved_reports() == expected
+    expect result.exit_code == exit_code
+  })
+}
+
 fn cells_of(report: Report) -> List<List<Text>> {
   rows_of(report).map(row => row.split(',').map(cell => Text(cell)))
 }
