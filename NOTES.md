@@ -46,6 +46,8 @@
   overlapping. A count at such a time needs an offset.
 - A renumbering table that could mean two things, or that goes in a circle without dates, is refused.
   Two old numbers may share a new one.
+- Columns with unknown headings are ignored. But a renumbering table is refused if its only dates are in
+  one, and some number is both an old and a new one.
 - A reused number changes hands when the clocks first show the row's date, or jump past it. A trip at
   that very moment has the new meaning. In a repeated hour, the row's time needs an offset, and a trip
   with no offset is a bad row if its number changed hands between the two passes.

@@ -42,12 +42,17 @@ fn Column.find(self, headings: [Text]) -> Size? {
   none
 }
 
-type Layout { columns: List<Column>, positions: List<Size?>, width: Size, separator: csv.Separator }
+type Layout {
+  columns: List<Column>,
+  positions: List<Size?>,
+  headings: List<Text>,
+  separator: csv.Separator,
+}
 
 // Returns true if the cell has several lines and room for a whole row. Two stray quotes in one
 // column make such a cell of the rows between them, and that's valid CSV.
 fn Layout.hides_rows(self, cell: Str) -> Bool {
-  cell.has('\n') and cell.bytes.count(byte => byte == @separator) >= @width - 1
+  cell.has('\n') and cell.bytes.count(byte => byte == @separator) >= @headings.size - 1
 }
 
 pub type Row {
@@ -62,12 +67,24 @@ pub type Row {
 // empty if the file lacks that column. This fails if the row is damaged.
 pub fn Row.cell(self, column: Size) -> Str {
   if @damage is some(message) { fail Flaw { message } }
-  if @cells.size != @layout.width {
-    fail Flaw { message: "expected {@layout.width} cells, but found {@cells.size}" }
+  if @cells.size != @layout.headings.size {
+    fail Flaw { message: "expected {@layout.headings.size} cells, but found {@cells.size}" }
   }
 
   position = @layout.positions[column] else return ""
   @cells[position].trim()
+}
+
+// If the file lacks the column, returns the heading of an unread cell that looks like it.
+pub fn Row.stand_in(self, column: Size, looks_right: fn(Str) -> Bool) -> Text? {
+  if @layout.positions[column] is not none { return none }
+  for position, cell in @cells {
+    if not @layout.positions.has(position) and looks_right(cell.trim()) {
+      return @layout.headings.get(position)
+    }
+  }
+
+  none
 }
 
 pub fn Row.time(self, column: Size, calendar: Calendar) -> Window {
@@ -88,7 +105,7 @@ pub fn each_row(path: Path, name: Str, columns: [Column], handle: fn(Row) fails 
   {
     if rows.add_line(header) is not :row { fail Flaw { message: "the first line isn't a header" } }
     positions = columns.map(column => column.find(rows.row))
-    layout = Layout { columns, positions, width: rows.row.size, separator }
+    layout = Layout { columns, positions, headings: rows.row, separator }
     var last_line = 1
     input.each_line(line => {
       last_line += 1

@@ -33,6 +33,11 @@ fn parse_date(cell: Str, calendar: Calendar) -> Moment? {
   reached.earliest
 }
 
+fn is_date(cell: Str, calendar: Calendar) -> Bool {
+  date = parse_date(cell, calendar) catch Flaw(_) { return false }
+  date is not none
+}
+
 fn parse_change(row: Row, calendar: Calendar) -> Change {
   from = ids.parse(row.cell(Int(Field.old_number)))
   to = ids.parse(row.cell(Int(Field.new_number)))
@@ -45,10 +50,32 @@ fn parse_change(row: Row, calendar: Calendar) -> Change {
   Change { from, to, at, line: row.line }
 }
 
+// Dates make no difference unless a number is both given up and given out.
+fn may_reuse_a_number(changes: [Change]) -> Bool {
+  real = changes.filter(change => change.from != change.to)
+  given_up = Set.of(real.filter_map(change => change.from))
+  real.any(change => given_up.has(change.to))
+}
+
 pub fn read(path: Path, name: Str, calendar: Calendar) -> Renumbering {
   var changes = List<Change>()
+  var unread_dates: Text? = none
   columns = Field.all.map(field => field.column())
-  sheets.each_row(path, name, columns, row => changes.push(parse_change(row, calendar)))
+  sheets.each_row(path, name, columns, row => {
+    changes.push(parse_change(row, calendar))
+    if row.stand_in(Int(Field.date), cell => is_date(cell, calendar)) is some(heading) {
+      unread_dates = heading
+    }
+  })
+
+  if unread_dates is some(heading) and may_reuse_a_number(changes) {
+    fail BadInput {
+      file: name,
+      line: 1,
+      message: "\"{heading}\" has dates, so call it \"date\" if they're those of the changes, or else remove it",
+    }
+  }
+
   Renumbering(changes) catch Contradiction(found) {
     fail BadInput { file: name, line: found.line, message: found.message }
   }
