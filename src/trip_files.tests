@@ -35,6 +35,19 @@ test "the user can name a column" {
   expect trips_in(text, [Heading { field: :bike, text: "fiets" }]) == ["7: 1 to ? in 600"]
 }
 
+test "a heading of signs alone doesn't match a column with no name" {
+  sign = each("#", "№", "?")
+  text = ",bike,start,end,from,to\n0,7,2024-05-01 08:00,2024-05-01 08:10,1,2"
+  expect trips_in(text, [Heading { field: :bike, text: sign }]) == ["7: 1 to 2 in 600"]
+}
+
+test "a number sign tells a station's number from its name" {
+  text = "Bike #,start,end,Start Station,Start Station #,to\n7,2024-05-01 08:00,2024-05-01 08:10,Park,1,2"
+  expect trips_in(text, [Heading { field: :start_station, text: "Start Station #" }])
+    == ["7: 1 to 2 in 600"]
+  expect trips_in(text) == ["7: 1 to 2 in 600"]
+}
+
 test "a row that isn't a trip is refused" {
   (row, message) = each(
     (",2024-05-01 08:00,2024-05-01 08:10,1,2", "the trip has no bike"),
