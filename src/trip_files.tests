@@ -63,3 +63,13 @@ test "a row that isn't a trip is refused" {
     message,
   }
 }
+
+test "a heading with a sign names its own column, whatever is beside it" {
+  headings: List<Text> = ["#", "?", "🚲", "Velo #", "№ Velo", "Velo 2"]
+  wanted = headings[each(0..headings.size)]
+  for other in headings + ["", "Velo"] {
+    if other == wanted { continue }
+    text = "{other},{wanted},start,end,from,to\nred,7,2024-05-01 08:00,2024-05-01 08:10,1,2"
+    expect trips_in(text, [Heading { field: :bike, text: wanted }]) == ["7: 1 to 2 in 600"]
+  }
+}
