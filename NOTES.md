@@ -29,7 +29,7 @@
 - Station and bike numbers 72, 072 and 72.0 are the same. Other ids are compared as they're written.
   An empty cell, NULL, \N, NA, N/A, NaN and none all mean that there's no id.
 - Cells may be separated by commas, semicolons, tabs or bars. Case, spaces and punctuation in headings
-  don't matter.
+  don't matter, but # and № can also stand for "number".
 - A trip with no bike, with no start or end time, or that ends before it starts is a bad row. So is a
   time in the year 0 or 9999.
 - `--skip-bad-rows` applies only to trip files, and never to a row of several lines, which may be good

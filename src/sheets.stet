@@ -14,25 +14,38 @@ pub data Flaw { message: Text }
 // A flaw that stopped the reading of a file.
 pub data BadInput { file: Text, line: Size, message: Text }
 
-fn heading_key(heading: Str) -> Text {
+fn is_number_sign(c: Char) -> Bool { c is '#' | '№' }
+
+// Drops case, spaces and punctuation, unless that would leave nothing.
+fn heading_key(heading: Str, for_number_sign: Str) -> Text {
   var key = ""
   for c in unicode.lower(heading).chars {
-    if c.is_digit() or unicode.is_letter(c) { key.push_char(c) }
+    if is_number_sign(c) {
+      key.add(for_number_sign)
+    } else if c.is_digit() or unicode.is_letter(c) {
+      key.push_char(c)
+    }
   }
 
-  key
+  if key.is_empty() { heading.trim() } else { key }
 }
 
-// Returns the column's position. Case, spaces and punctuation don't matter.
+// "Bike #" is called both "bike number" and "bike".
+fn is_called(heading: Str, alias: Str) -> Bool {
+  key = heading_key(alias, "number")
+  heading_key(heading, "number") == key or heading_key(heading, "") == key
+}
+
+// Returns the column's position.
 fn Column.find(self, headings: [Text]) -> Size? {
-  keys = headings.map(heading => heading_key(heading))
   for alias in @aliases {
-    key = heading_key(alias)
-    if keys.count(each => each == key) > 1 {
+    if headings.count(heading => is_called(heading, alias)) > 1 {
       fail Flaw { message: "two columns are called {alias}" }
     }
 
-    if keys.find(key) is some(position) { return position }
+    if headings.find_where(heading => is_called(heading, alias)) is some(position) {
+      return position
+    }
   }
 
   if not @is_optional {
