@@ -25,6 +25,7 @@ test "times are read as operators write them" {
 expect Calendar {}.reread("2024-05-03 8:07") == "2024-05-03 08:07:00"
 expect Calendar {}.reread("5/3/2024 12:07 AM") == "2024-05-03 00:07:00"
 expect Calendar {}.reread("2024-05-03 14:07:09.4340") == "2024-05-03 14:07:09.434"
+expect Calendar {}.reread("2024-05-03 14:07:09.434987") == "2024-05-03 14:07:09.434987"
 expect Calendar { is_day_first: true }.reread("5/3/2024 14:07") == "2024-03-05 14:07:00"
 
 test "what isn't a date and a time is refused" {
