@@ -61,7 +61,7 @@ pub fn Calendar.read(self, text: Str) -> Window {
   }
 
   if parsed.offset is not none { fail BadTime.needs_zone }
-  Window.at(wall.date.at(wall.time))
+  Window.at(wall.date.at(wall.time) + 1us * (parsed.extra_nanos / 1000))
 }
 
 // Takes a time as `read` returned it, and returns when the clocks first and last showed it. If they
