@@ -354,6 +354,18 @@ test "a count of docks limits the highest stock" with scenarios {
   })
 }
 
+test "but not below the bikes that were taken or left at one moment" with scenarios {
+  with_tool(() => {
+    write_trips("t", [
+      "7,2024-05-01 08:20,2024-05-01 08:30,1,2",
+      "8,2024-05-01 08:20,2024-05-01 08:30,1,2",
+    ])
+    write_lines("c", ["station,time,docks", "1,2024-01-01 12:00,0", "2,2024-01-01 12:00,1"])
+    _ = succeed("t --counts c")
+    expect stock_of("1", 7, 9) == "0-0 0-2 0-0" and stock_of("2", 7, 9) == "0-0 0-2 0-1"
+  })
+}
+
 test "a bad count is refused" with scenarios {
   with_tool(() => {
     write_trips("t", [])
