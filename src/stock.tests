@@ -165,3 +165,26 @@ test "docks don't limit a station that's known to have overflowed" {
   expect History(maybe + parked, [], [docks_at(0, 2)]).text() == "0-2 0-8 0-2"
   expect History(maybe, [count_at(1, 3), count_at(8, 1)], [docks_at(0, 2)]).text() == "0-5 0-5 0-2"
 }
+
+// A bike that's taken was there just before, and one that's left was there just after.
+test "docks limit just the hours that they could have had room for" (
+  drawn: List<DrawnStay>,
+  docks: Bikes,
+) {
+  stays = drawn.map(each => each.stay())
+  unlimited = History(stays, []).by_hour(short_hours())
+  found = History(stays, [], [docks_at(-1, docks)]).by_hour(short_hours())
+  for index, hour in short_hours() {
+    var most = 0
+    for minutes in index * hour_length..(index + 1) * hour_length {
+      (start, end) = (between(minutes, minutes), between(minutes + 1, minutes + 1))
+      possible = stays.filter(stay => stay.is_possible(minute(minutes)))
+      early = possible.count(stay => stay.is_certain(minute(minutes)) or stay.arrival == start)
+      late = possible.count(stay => stay.is_certain(minute(minutes)) or stay.departure == end)
+      most = max(most, max(early, late))
+    }
+
+    expect found[index].highest
+      == if most > docks { unlimited[index].highest } else { min(unlimited[index].highest, docks) }
+  }
+}
