@@ -5,7 +5,7 @@ import ./times { Calendar }
 // The time from `start` until just before `end`.
 pub data Span { start: Moment, end: Moment } where start < end
 
-pub spec fn Span.has(self, at: Moment) -> Bool { @start <= at < @end }
+pub fn Span.has(self, at: Moment) -> Bool { @start <= at < @end }
 
 pub fn are_in_order(spans: [Span]) -> Bool {
   every i in 1..spans.size { spans[i - 1].end <= spans[i].start }

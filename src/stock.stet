@@ -2,6 +2,7 @@
 import ./bounds { Anchor, Bounds, Visit, highest_by, lowest_by, real_stock }
 import ./period { Span, are_in_order }
 import ./stays { Stay }
+import ./trips { Window }
 
 part proofs/cursor, proofs/stock, proofs/sweep
 
@@ -386,9 +387,27 @@ pub spec fn has_room(capacities: [Capacity], at: Moment, bikes: Int) -> Bool {
   }
 }
 
+// Even a bike that a van moved was there just as a rider left it, or just before one took it.
+fn is_shown(stay: Stay, at: Moment) -> Bool {
+  is_in_hand = stay.arrival == Window.at(at) or stay.departure == Window.at(at + 1us)
+  stay.is_certain(at) or (is_in_hand and stay.is_possible(at))
+}
+
+// Returns true if the trips show more than that many bikes as one is left or taken during the hour.
+fn trips_show_more(stays: [Stay], hour: Span, bikes: Int) -> Bool {
+  var moments = Set<Moment>()
+  for stay in stays {
+    for at in [stay.arrival.earliest, stay.departure.latest - 1us] {
+      if hour.has(at) { moments.add(at) }
+    }
+  }
+
+  moments.any(at => stays.count(stay => is_shown(stay, at)) > bikes)
+}
+
 // Limits an hour's highest stock to the station's docks, unless it's known to have overflowed them.
 // Docks may have been added or removed at any time between two counts, so the larger one applies.
-fn History.within_docks(self, extent: Extent, hour: Span) -> Bounds {
+fn History.within_docks(self, stays: [Stay], extent: Extent, hour: Span) -> Bounds {
   claim result.lowest == extent.widest.lowest and result.highest <= extent.widest.highest
   claim if result != extent.widest {
     every at: Moment {
@@ -399,12 +418,14 @@ fn History.within_docks(self, extent: Extent, hour: Span) -> Bounds {
   nearby = around(@capacities, hour, capacity => capacity.at)
   if not nearby.any(capacity => capacity.at <= hour.start) { return extent.widest }
   docks = nearby.map(capacity => capacity.docks).max() else panic("one was just found")
-  if extent.surely_held > docks
+  if extent.widest.highest <= docks
+      or extent.surely_held > docks
+      or trips_show_more(stays, hour, docks)
       or around(@counts, hour, count => count.at).any(count => count.bikes > docks) {
     return extent.widest
   }
 
-  Bounds { ..extent.widest, highest: min(extent.widest.highest, docks) }
+  Bounds { ..extent.widest, highest: docks }
 }
 
 // `stays` has all of the station's that are possible during the hour.
@@ -485,7 +506,7 @@ pub fn History.by_hour(self, hours: [Span]) -> List<Bounds> {
     }
 
     cursor.advance(hour)
-    found.push(@within_docks(@extent(cursor.current, hour), hour))
+    found.push(@within_docks(cursor.current, @extent(cursor.current, hour), hour))
   }
 
   found
