@@ -47,11 +47,14 @@ fn Gap.strays(self, false_starts: [Trip]) -> List<Trip> {
     }
   }
 
+  if false_starts.is_empty() { return [] }
+  left_at = Set.of(@before.map(ride => ride.to))
+  taken_from = Set.of(@after.map(ride => ride.from))
   var strays = List<Trip>(), has_moved = false
   for trip in false_starts {
     is_in_gap = @window.earliest <= trip.start.latest and trip.end.earliest <= @window.latest
-    is_where_left = @before.any(ride => ride.to == trip.from)
-    is_where_taken = @after.any(ride => ride.from == trip.from)
+    is_where_left = left_at.has(trip.from)
+    is_where_taken = taken_from.has(trip.from)
     if not is_in_gap or not (is_where_taken or (is_where_left and not has_moved)) {
       strays.push(trip)
     } else if not is_where_left {
