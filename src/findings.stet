@@ -7,7 +7,7 @@ import ./dock_counts { DockCounts }
 import ./ids
 import ./moves { Move }
 import ./period { Period }
-import ./screening { Duplicate }
+import ./screening { Duplicate, Screened }
 import ./stays { Stay }
 import ./stock { Capacity, Count, History }
 import ./times { Calendar }
@@ -87,6 +87,8 @@ fn Findings.add_bikes(
 ) -> List<List<Stay>> {
   claim @moves == old @moves + all_moves(fleet, bikes, false_start_limit)
   claim @overlaps == old @overlaps + all_overlaps(fleet, bikes, false_start_limit)
+  claim @false_starts == old @false_starts + all_false_starts(fleet, bikes, false_start_limit)
+  claim @duplicates == old @duplicates + all_duplicates(fleet, bikes, false_start_limit)
   claim result.size == fleet.stations.count()
   claim every station, found in result {
     found == at_station(all_stays(fleet, bikes, false_start_limit), station)
@@ -98,6 +100,10 @@ fn Findings.add_bikes(
 
     invariant @moves == old @moves + all_moves(fleet, bikes[..done], false_start_limit)
     invariant @overlaps == old @overlaps + all_overlaps(fleet, bikes[..done], false_start_limit)
+    invariant @false_starts
+      == old @false_starts + all_false_starts(fleet, bikes[..done], false_start_limit)
+    invariant @duplicates
+      == old @duplicates + all_duplicates(fleet, bikes[..done], false_start_limit)
     invariant every station, found in stays_by_station { found == at_station(earlier, station) }
 
     records = fleet.trips_by_bike.get(bike) else panic("the bike is one of the keys")
@@ -134,6 +140,8 @@ fn counts_by_station(
     found == counts_at(entries, station, period, interrupted)
   }
 
+  claim result.1 == left_out(entries, period, interrupted)
+
   var by_station = List.filled(stations, List<Count>()), unused = List<Count>()
   for (station, at), count in dock_counts.counts {
     spec done = entries.size - _rest.size()
@@ -141,6 +149,8 @@ fn counts_by_station(
     invariant every i, found in by_station {
       found == counts_at(entries[..done], i, period, interrupted)
     }
+
+    invariant unused == left_out(entries[..done], period, interrupted)
 
     if period.has(at) and not interrupted.has((station, at)) {
       by_station[Int(station)].push(count)
@@ -174,10 +184,12 @@ pub fn examine(
   calendar: Calendar,
   false_start_limit: Duration,
 ) -> Findings {
-  // Every bike's moves, overlaps and stays are gathered just once.
+  // Every bike's moves, overlaps, false starts, duplicates and stays are gathered just once.
   spec bikes = bikes_in_order(fleet)
   claim is_permutation(result.moves, all_moves(fleet, bikes, false_start_limit))
   claim result.overlaps == all_overlaps(fleet, bikes, false_start_limit)
+  claim result.false_starts == all_false_starts(fleet, bikes, false_start_limit)
+  claim result.duplicates == all_duplicates(fleet, bikes, false_start_limit)
   claim result.histories.size == fleet.stations.count()
   claim every station, history in result.histories {
     history.is_made_of(
@@ -191,6 +203,13 @@ pub fn examine(
       capacities_at(dock_counts.capacities.entry_list(), station),
     )
   }
+
+  // A count that isn't in its station's history is listed.
+  claim result.unused_counts == left_out(
+    dock_counts.counts.entry_list(),
+    result.period,
+    dock_counts.interrupted_by(result.false_starts),
+  )
 
   var found = Findings { period: period_of(fleet, calendar) }, chances = List<Chance>()
   stays_by_station = found.add_bikes(
@@ -242,6 +261,12 @@ pub fn Findings.stock_at(self, station: Station) -> List<Bounds> {
       and (stock == alone[hour] or (@contested_hours.get(station) else []).has(hour))
   }
 
+  // Nor does a contest take away a bike that the trips make certain.
+  claim every hour, stock in result {
+    stock == alone[hour]
+      or stock.lowest == @histories[Int(station)].by_trips_alone(@period.hours)[hour].lowest
+  }
+
   history = @histories[Int(station)]
   var found = history.by_hour(@period.hours)
   contested = @contested_hours.get(station) else return found
@@ -253,7 +278,7 @@ pub fn Findings.stock_at(self, station: Station) -> List<Bounds> {
   found
 }
 
-// The rest is for claims. These three are optional because a claim can only use code on each item
+// The rest is for claims. These are optional because a claim can only use code on each item
 // of a list if it has a value for a call that doesn't return.
 fn moves_of(records: [Trip], limit: Duration) -> List<Move>? {
   moves.find(Chain(screening.screen(records, limit).rides))
@@ -262,6 +287,8 @@ fn moves_of(records: [Trip], limit: Duration) -> List<Move>? {
 fn overlaps_of(records: [Trip], limit: Duration) -> List<Overlap>? {
   Chain(screening.screen(records, limit).rides).overlaps()
 }
+
+fn screened_of(records: [Trip], limit: Duration) -> Screened? { screening.screen(records, limit) }
 
 fn stays_of(records: [Trip], limit: Duration) -> List<Stay>? {
   screened = screening.screen(records, limit)
@@ -275,6 +302,20 @@ spec fn all_moves(fleet: Fleet, bikes: [Text], limit: Duration) -> [(Text, Move)
 spec fn all_overlaps(fleet: Fleet, bikes: [Text], limit: Duration) -> [(Text, Overlap)] {
   bikes.flat_map(
     bike => (overlaps_of(fleet.trips_of(bike), limit) else []).map(pair => (bike, pair))
+  )
+}
+
+spec fn all_false_starts(fleet: Fleet, bikes: [Text], limit: Duration) -> [(Text, Trip)] {
+  bikes.flat_map(
+    bike => (screened_of(fleet.trips_of(bike), limit)?.false_starts else []).map(
+      trip => (bike, trip)
+    )
+  )
+}
+
+spec fn all_duplicates(fleet: Fleet, bikes: [Text], limit: Duration) -> [(Text, Duplicate)] {
+  bikes.flat_map(
+    bike => (screened_of(fleet.trips_of(bike), limit)?.duplicates else []).map(each => (bike, each))
   )
 }
 
@@ -298,6 +339,16 @@ spec fn counts_at(
         and period.has(entry.key.1)
         and not interrupted.has(entry.key)
     )
+    .map(entry => entry.value)
+}
+
+spec fn left_out(
+  entries: [MapEntry<(Station, Moment), Count>],
+  period: Period,
+  interrupted: Set<(Station, Moment)>,
+) -> [Count] {
+  entries
+    .filter(entry => not period.has(entry.key.1) or interrupted.has(entry.key))
     .map(entry => entry.value)
 }
 

@@ -19,6 +19,10 @@ pub data Break { first: YearMonth, last: YearMonth }
 pub data Period { hours: List<Span> = [], breaks: List<Break> = [] }
 
 pub fn Period.has(self, at: Moment) -> Bool {
+  claim if are_in_order(@hours) {
+    result == any hour in @hours { hour.has(at) }
+  }
+
   @hours.get(@hours.partition_point(hour => hour.end <= at)) is some(hour) and hour.start <= at
 }
 
