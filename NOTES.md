@@ -7,22 +7,43 @@
    of the hour, so they hold on the hour too.
 3. **Is a false start evidence of where a bike was?** The spec says to set it aside, so it never makes
    a move or narrows a window. One at a station where the bike shouldn't have been is reported, and
-   the bike isn't counted as certain anywhere between the trips on either side.
+   the bike isn't counted as certain anywhere between the trips on either side. Nor does a false start
+   take its bike out of the stock, so the docks can briefly hold fewer than `lowest`. Otherwise each
+   one would lower its hour's `lowest` by one.
 4. **How short is a false start?** Under 60 seconds, back to the same station, unless the user gives
    another length.
 5. **Do renumbering rows with one date happen at once?** Yes. So 1 to 9 and 9 to 2 on the same date are
    two stations, one of which takes the other's number. A station that changed twice in a day needs
    times in its rows, or no dates, or else it looks like a move.
+6. **Are two old numbers with one new number one station?** Yes, even before the date, since trip files
+   may switch early. So if two stations merged, earlier moves between them are missed. The same goes
+   for a station that's renumbered to the number of a closed one that has no row. They could be kept
+   apart until the date, but then a file that switched early would show false moves.
+7. **Should moves be found under one very long record?** They aren't. A trip that was left open for a
+   month overlaps all of the bike's rides in it. Those are reported, and the moves between them aren't.
+   Trips over some length could be set aside.
+8. **Is a time that's written to the minute exact?** Yes, 8:10 is 8:10:00. If a file has dropped its
+   seconds, a move's window can end up to 59 seconds early, the stock can be outside its bounds for as
+   long, and a false start from 8:10 to 8:11 is a ride. Taking it as the whole minute would make trips
+   that follow each other within a minute overlap.
+9. **Is a bike certain across a skipped row or a missing month?** Yes, if the trips on either side agree,
+   and a move there isn't marked doubtful. A missing month gets no warning if even one trip of another
+   file starts in it. Such gaps could count as doubtful, as overlaps do.
+10. **Which numbers does a trip have if they're swapped during it?** Its start has the old and its end
+    the new. If the whole row has the old ones, it can look like a move.
+11. **Is a station's name, or another spelling of its number, the same station?** Only if the renumbering
+    table says so. A month that has just names, or 5329.1 for 5329.10, otherwise shows false moves.
 
 ## Rules that must always hold
 1. A station that only changed its number never creates a move.
-2. No bike is counted as certainly present in two places at once, or while someone is riding it.
+2. No bike is counted as certainly present in two places at once, even by way of counts, or during one
+   of its rides.
 3. If a bike ends one trip at one station and starts its next at another, that move is written, and
    its window has every moment at which it could have happened. Overlapping trips have no known
    order, so a move beside them is only written if none of them explains it.
 4. Every trip that overlaps another trip of the same bike is reported.
 5. A station's real stock is never below its lowest or above its highest, as long as bikes only made
-   the moves that the records imply.
+   the moves that the records imply, the times and counts are exact, and its docks had room.
 6. No row of a trip file is dropped in silence.
 
 ## Other rules that a user would notice
@@ -36,7 +57,7 @@
   rows behind a stray quote. For that reason, a row of any file is also refused if a cell of several
   lines has as many separators as a whole row.
 - No move is implied to or from a trip's end that names no station.
-- Records with the same bike, stations and times count as one trip.
+- Records with the same bike, stations and times count as one trip, even in a repeated hour.
 - A trip may start at the moment when the last one ends. Two trips that both start and end at one
   moment overlap, since their order is unknown.
 - No move is implied inside a group of overlapping trips, and the bike is certain nowhere from the trip
@@ -45,7 +66,7 @@
   the trip end before it starts. So windows widen, and two trips in that hour may be reported as
   overlapping. A count at such a time needs an offset.
 - A renumbering table that could mean two things, or that goes in a circle without dates, is refused.
-  Two old numbers may share a new one.
+  So is a row with no old number, unless another row has freed its new one.
 - Columns with unknown headings are ignored. But a renumbering table is refused if its only dates are in
   one, and some number is both an old and a new one.
 - A reused number changes hands when the clocks first show the row's date, or jump past it. A trip at
@@ -53,8 +74,7 @@
   with no offset is a bad row if its number changed hands between the two passes.
 - stock.csv covers whole days, from the day of the first trip's start to that of the last, apart from
   calendar months in which no trip starts. A count of bikes outside those days isn't used.
-- A bike that's out on a false start is still part of its station's stock. A count of bikes there at
-  that moment would miss it, so it isn't used, and gets a warning.
+- A count of bikes during a false start at that station isn't used, and gets a warning.
 - A count comes after any trip at the same moment. Two different counts for one station and moment are
   refused.
 - Counts narrow the time between them only if both fit the trips and each other. One that the trips

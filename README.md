@@ -68,7 +68,8 @@ bounds before and after them, and docks limit `highest`.
 
 **The bounds assume that bikes only made the moves that the records imply.** No record shows a van that
 brings a bike back to where it was, a stop at a third station, or a bike that's never ridden. If a
-count reveals such a thing, it gets a warning, and the bounds around it widen to include it.
+count reveals such a thing, it gets a warning, and the bounds around it widen to include it. The
+bounds also take times as exact, and count a bike that's out on a false start as still at its station.
 
 ## What's proved, and what's tested
 The proofs start from the cells that have been read, and stop before the reports are written. They
@@ -76,7 +77,8 @@ cover runs that finish: that the command never crashes is only tested.
 
 **Renumbering.** For any table that's accepted, a row's old and new numbers mean one station, so no
 move joins them. That holds whether the trip files switch early or late, unless a reuse of that number
-comes in between. A number means itself if no row changes it, or once it's been given out again. Which
+comes in between. A number means itself if no row changes it, or once it's been given out again. A
+trip that's kept has the same stations on both passes of an hour that the clocks repeated. Which
 tables are accepted is only tested.
 
 **Setting aside.** Each of a bike's records is just one of a ride, a false start and a duplicate. A
@@ -92,22 +94,25 @@ where it began. Such a trip is one if it was surely under the limit, and isn't i
   that one just after it could have started.
 
 **Where a bike was.**
-- It's never certain in two places at once, or during one of its rides.
+- Its trips never make it certain in two places at once, or during one of its rides.
 - It's certain between two rides at one station, unless one of them overlaps another or a false start
   disagrees, and it's certain nowhere else.
 - For the whole of a move's window, it's possible at both ends. It's also possible where its first
   ride starts until then, and where its last one ends from then on.
 
 That it's possible nowhere else, and counts only once at a station, is only tested. So is which false
-starts get a warning.
+starts get a warning, and that counts never put one bike in the `lowest` of two stations.
 
 **Stock.** Each bike's stays go to their stations, just once. A station's real stock is within its
 hour's bounds at every moment, as long as each bike came and went within its stay's windows, the counts
-are true, and the count of docks before or after that moment had room. The bounds are then no wider
-than the trips alone make them, every count in the period is used, and none is called unexplained. One
-that the trips rule out always is. These are only tested: that real bikes keep to those windows, how
-a count that doesn't fit widens the bounds, that docks do lower `highest`, and which hours the period
-has. That those hours are in order is checked as the command runs.
+are true, and the count of docks before or after that moment had room. The bounds that its own trips and
+counts give are then no wider than the trips alone make them, and no count is called unexplained. Every
+count of bikes is used unless it's outside the period or during a false start there, and then it's
+listed as unused. One that's used, and that the trips rule out, is always called unexplained.
+
+These are only tested: that real bikes keep to those windows, how a count that doesn't fit widens the
+bounds, which stations' counts need the same bikes, when docks lower `highest`, and which hours the
+period has. That those hours are in order is checked as the command runs.
 
 It's also proved that nothing is written until the inputs have been read. Reading files and times,
 handing what was read to the proved code, and writing the reports are only tested. The tests compare
