@@ -27,7 +27,8 @@ That prints `8 trips by 3 bikes: 1 move, 1 overlap, 1 false start, …`, and tmp
 
 It exits with 1 for bad data, naming the file and line, with 2 for a wrong option or an unreadable
 file, and with 3 if a report couldn't be saved. It holds all the trips in memory: 4.5 million took 4
-seconds and 1 GB, and 31 million took 31 seconds and 6 GB.
+seconds and 1 GB, and 31 million took 31 seconds and 6 GB. Counts of bikes at every station add about a
+third to both.
 
 ## What it reads
 Every input is UTF-8 CSV with a header. Times look like `2024-05-31 18:05:00` or `5/31/2024 18:05`.

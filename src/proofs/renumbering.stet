@@ -51,6 +51,8 @@ pub proof fn both_numbers_mean_one_station(
     // No reuse comes between `old_at` and the row, so it's the first change that holds then.
     prove every i in 0..at { not retirements[i].holds_at(old_at) }
     prove retirements[at].holds_at(old_at)
+
+    // So the old number's first step is this row.
     prove table.next(from, old_at) == retirements[at]
   }
 
