@@ -268,6 +268,34 @@ test "a moved bike may be at either station, and is certain at neither" with sce
   })
 }
 
+test "a trip's time without seconds is any moment of that minute" with scenarios {
+  with_tool(() => {
+    write_trips("t", [
+      "1,5/1/2024 7:00,5/1/2024 7:10,9,1",
+      "1,5/1/2024 8:10,5/1/2024 8:20,1,2",
+      "1,5/1/2024 8:20,5/1/2024 8:30,3,4",
+      "2,5/1/2024 8:00,5/1/2024 8:10,9,1",
+      "2,5/1/2024 9:30,5/1/2024 9:40,1,2",
+    ])
+    expect succeed("t")
+      == "5 trips by 2 bikes: 1 move, 0 overlaps, 0 false starts, 0 duplicates, 0 bad rows, 0 warnings\n"
+    expect stock_of("1", 8, 8) == "0-2"
+    expect rows_of(:moves) == ["1,2,3,2024-05-01 08:20:00,2024-05-01 08:21:00,no,t:3,t:4"]
+  })
+}
+
+test "so a count in that minute may come before the bike arrives" with scenarios {
+  with_tool(() => {
+    write_trips("t", [
+      "1,2024-05-01 08:00,2024-05-01 08:10,1,2",
+      "1,2024-05-01 09:00,2024-05-01 09:10,2,3",
+    ])
+    write_lines("c", ["station,time,bikes", "2,2024-05-01 08:10:30,0"])
+    expect succeed("t --counts c")
+      == "2 trips by 1 bike: 0 moves, 0 overlaps, 0 false starts, 0 duplicates, 0 bad rows, 0 warnings\n"
+  })
+}
+
 test "a missing month and a stray false start get warnings" with scenarios {
   with_tool(() => {
     write_trips("t", [
