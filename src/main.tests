@@ -2,7 +2,8 @@
 import random
 import server/scenarios { CommandResult, read_file, run_command, write_file }
 import ./city { City, Step, clock }
-import ./plain { Morning, Record }
+import ./plain { Morning, Record, telling_minutes }
+import ./rush { Rush, Seconds }
 
 fn with_tool(scene: fn()) { scenarios.run(main, autostart: false, scene) }
 
@@ -577,6 +578,42 @@ test "a made-up city's moves are all found, and its real stock is within the bou
   })
 }
 
+test "whatever the seconds were, windows are whole, true counts fit and the bounds hold" (
+  seed: u16,
+  seconds: Seconds,
+  has_false_starts: Bool,
+  has_counts: Bool,
+) with scenarios {
+  var rng = random.new(seed)
+  limit = if has_false_starts { 60 } else { 0 }
+  rush = Rush(seconds, limit, edit rng)
+  counts = rush.counts(edit rng)
+  with_tool(() => {
+    write_trips("t", rush.trips.map(row => row[..]))
+    write_file("c", counts)
+    _ = succeed("t --false-start {limit}s{if has_counts { " --counts c" } else { "" }}")
+    expect cells_of(:warnings).all(row => row[0] is "unused_count" | "stray_false_start")
+
+    for row in cells_of(:stock) {
+      (some(site), some(hour)) = (row[0].to_int(), row[1][11..13].to_int()) else panic("numbers")
+      (some(lowest), some(highest)) = (row[2].to_int(), row[3].to_int()) else panic("numbers")
+      if hour is 1 | 2 {
+        expect rush.stocks(site, hour).all(stock => lowest <= stock <= highest)
+      }
+    }
+
+    // Trips that overlap as they're written have no order, so they may explain a move.
+    for real in rush.moves {
+      expect cells_of(:overlaps).any(row => row[0] == real.bike)
+        or cells_of(:moves).any(
+          row => row[..3] == [real.bike, real.from, real.to]
+            and row[3] <= real.earliest
+            and real.latest <= row[4]
+        )
+    }
+  })
+}
+
 test "the heading of a city's dates may get its table refused, but never changes a report" (
   steps: Day,
 ) with scenarios {
@@ -603,9 +640,9 @@ fn cells_of(report: Report) -> List<List<Text>> {
   rows_of(report).map(row => row.split(',').map(cell => Text(cell)))
 }
 
-fn expect_plain_reports(records: [Record]) {
-  morning = Morning(records)
-  rows = records.map(record => record.row())
+fn expect_plain_reports(records: [Record], has_seconds: Bool) {
+  morning = Morning(records, has_seconds)
+  rows = morning.rows()
   with_tool(() => {
     write_trips("t", rows.map(row => row[..]))
     _ = succeed("t")
@@ -623,7 +660,7 @@ fn expect_plain_reports(records: [Record]) {
 }
 
 test "messy records give the plain model's reports" (records: List<Record>) with scenarios {
-  expect_plain_reports(records)
+  expect_plain_reports(records, has_seconds: each(true, false))
 }
 
 test "so does a busy morning, with some rows repeated" (seed: u16) with scenarios {
@@ -636,7 +673,7 @@ test "so does a busy morning, with some rows repeated" (seed: u16) with scenario
     length: rng.below(1 + rng.below(5)),
   })
 
-  expect_plain_reports(records + records[..3])
+  expect_plain_reports(records + records[..3], has_seconds: each(true, false))
 }
 
 const groups_of_sites: List<List<Int>> = [[1], [2], [3], [1, 2], [1, 3], [2, 3], [1, 2, 3]]
@@ -653,12 +690,12 @@ test "whatever is counted, no stations' lowest stocks need more bikes than could
     length: rng.below(3),
   })
 
-  morning = Morning(records)
-  rows = records.map(record => record.row())
+  morning = Morning(records, has_seconds: each(true, false))
+  rows = morning.rows()
   var counts = "station,time,bikes\n"
   for site in 1..=3 {
     for tick in 0..30 {
-      bikes = max(morning.possible_bikes([site], tick) + [-1, 0, 0, 1][rng.below(4)], 0)
+      bikes = max(morning.possible_bikes([site], tick * 20) + [-1, 0, 0, 1][rng.below(4)], 0)
       if rng.below(5) == 0 { counts.add("{site},{clock(tick * 20)},{bikes}\n") }
     }
   }
@@ -668,14 +705,14 @@ test "whatever is counted, no stations' lowest stocks need more bikes than could
     write_file("c", counts)
     _ = succeed("t --counts c")
     stock = cells_of(:stock)
-    for tick in 0..36 {
-      hour = clock(tick / 3 * 60)
+    for minute in telling_minutes(0, 12) {
+      hour = clock(minute / 60 * 60)
       in_hour = stock.filter(row => row[1] == hour)
       for sites in groups_of_sites {
         lowest = in_hour
           .filter(row => sites.any(site => row[0] == "{site}"))
           .filter_map(row => row[2].to_int())
-        expect lowest.sum() <= morning.possible_bikes(sites, tick)
+        expect lowest.sum() <= morning.possible_bikes(sites, minute)
       }
     }
   })

@@ -13,8 +13,14 @@ fn cell(site: Site) -> Text {
   if site == 0 { "" } else { "{site}" }
 }
 
-pub fn Record.row(self) -> Text {
-  "{@bike},{clock(@start * 20)},{clock(@end() * 20)},{cell(@from)},{cell(@to)}"
+// Nothing changes but in a tick's first minute, so that and the next stand for the whole tick.
+pub fn telling_minutes(first_hour: Int, hours: Int) -> List<Int> {
+  List.filled_by(hours * 6, at => first_hour * 60 + at / 2 * 20 + at % 2)
+}
+
+fn Record.row(self, has_seconds: Bool) -> Text {
+  times = [@start, @end()].map(tick => Text(clock(tick * 20)[..if has_seconds { 19 } else { 16 }]))
+  "{@bike},{times.join(",")},{cell(@from)},{cell(@to)}"
 }
 
 fn Record.end(self) -> Int { @start + @length }
@@ -47,15 +53,16 @@ fn Gap.is_stray(self, attempt: Record) -> Bool {
   not @was_taken_from(attempt.from) and (has_moved or not @was_left_at(attempt.from))
 }
 
-fn Gap.is_possible(self, site: Int, tick: Int) -> Bool {
-  @start() <= tick < @end()
+// `blur` is how many minutes after its written time a trip may really have started or ended.
+fn Gap.is_possible(self, site: Int, minute: Int, blur: Int) -> Bool {
+  @start() * 20 <= minute < @end() * 20 + blur
     and (@was_left_at(site)
       or @was_taken_from(site)
       or @false_starts.any(each => each.from == site))
 }
 
-fn Gap.is_certain(self, site: Int, tick: Int) -> Bool {
-  @start() <= tick < @end()
+fn Gap.is_certain(self, site: Int, minute: Int, blur: Int) -> Bool {
+  @start() * 20 + blur <= minute < @end() * 20
     and @before.size == 1
     and @after.size == 1
     and @was_left_at(site)
@@ -84,15 +91,20 @@ fn gaps_of(records: [Record]) -> List<Gap> {
 }
 
 // The records of a file called t, which has a header.
-pub type Morning { records: List<Record>, gaps: List<Gap> }
+pub type Morning { records: List<Record>, has_seconds: Bool, gaps: List<Gap> }
 
-pub fn Morning.new(records: [Record]) -> Morning {
+pub fn Morning.new(records: [Record], has_seconds: Bool) -> Morning {
   kept = Set.of(records).keys()
   Morning {
     records,
+    has_seconds,
     gaps: [1, 2, 3].flat_map(bike => gaps_of(kept.filter(record => record.bike == bike))),
   }
 }
+
+pub fn Morning.rows(self) -> List<Text> { @records.map(record => record.row(@has_seconds)) }
+
+fn Morning.blur(self) -> Int { if @has_seconds { 0 } else { 1 } }
 
 fn Morning.place(self, record: Record) -> Text {
   "t:{(@records.find(record) else panic("it's one of the records")) + 2}"
@@ -106,15 +118,15 @@ pub fn Morning.moves(self) -> List<Text> {
       return none
     }
 
-    window = "{clock(gap.start() * 20)},{clock(gap.end() * 20)}"
+    window = "{clock(gap.start() * 20)},{clock(gap.end() * 20 + @blur())}"
     doubtful = if gap.before.size + gap.after.size > 2 { "yes" } else { "no" }
     "{last.bike},{last.to},{next.from},{window},{doubtful},{@place(last)},{@place(next)}"
   })
 }
 
 // Returns how many bikes may be at one of the sites.
-pub fn Morning.possible_bikes(self, sites: [Int], tick: Int) -> Size {
-  possible = @gaps.filter(gap => sites.any(site => gap.is_possible(site, tick)))
+pub fn Morning.possible_bikes(self, sites: [Int], minute: Int) -> Size {
+  possible = @gaps.filter(gap => sites.any(site => gap.is_possible(site, minute, @blur())))
   Set.of(possible.map(gap => (gap.before + gap.after + gap.false_starts)[0].bike)).size
 }
 
@@ -122,9 +134,9 @@ pub fn Morning.stock(self) -> List<Text> {
   sites = [1, 2, 3].filter(site => @records.any(record => record.from == site or record.to == site))
   sites.flat_map(site => List.filled_by(24, hour => {
     var lowest = 999, highest = 0
-    for tick in hour * 3..hour * 3 + 3 {
-      lowest = min(lowest, @gaps.count(gap => gap.is_certain(site, tick)))
-      highest = max(highest, @possible_bikes([site], tick))
+    for minute in telling_minutes(hour, 1) {
+      lowest = min(lowest, @gaps.count(gap => gap.is_certain(site, minute, @blur())))
+      highest = max(highest, @possible_bikes([site], minute))
     }
 
     "{site},{clock(hour * 60)},{lowest},{highest}"
