@@ -22,10 +22,6 @@
 7. **Should moves be found under one very long record?** They aren't. A trip that was left open for a
    month overlaps all of the bike's rides in it. Those are reported, and the moves between them aren't.
    Trips over some length could be set aside.
-8. **Is a time that's written to the minute exact?** Yes, 8:10 is 8:10:00. If a file has dropped its
-   seconds, a move's window can end up to 59 seconds early, the stock can be outside its bounds for as
-   long, and a false start from 8:10 to 8:11 is a ride. Taking it as the whole minute would make trips
-   that follow each other within a minute overlap.
 9. **Is a bike certain across a skipped row or a missing month?** Yes, if the trips on either side agree,
    and a move there isn't marked doubtful. A missing month gets no warning if even one trip of another
    file starts in it. Such gaps could count as doubtful, as overlaps do.
@@ -39,11 +35,12 @@
 2. No bike is counted as certainly present in two places at once, even by way of counts, or during one
    of its rides.
 3. If a bike ends one trip at one station and starts its next at another, that move is written, and
-   its window has every moment at which it could have happened. Overlapping trips have no known
+   its window has every moment at which it could have happened, whatever the seconds were. Overlapping trips have no known
    order, so a move beside them is only written if none of them explains it.
 4. Every trip that overlaps another trip of the same bike is reported.
 5. A station's real stock is never below its lowest or above its highest, as long as bikes only made
-   the moves that the records imply, the times and counts are exact, and its docks had room.
+   the moves that the records imply, the counts are true, and its docks had room. That holds even if
+   the trip files drop their seconds.
 6. No row of a trip file is dropped in silence.
 
 ## Other rules that a user would notice
@@ -57,7 +54,10 @@
   rows behind a stray quote. For that reason, a row of any file is also refused if a cell of several
   lines has as many separators as a whole row.
 - No move is implied to or from a trip's end that names no station.
-- Records with the same bike, stations and times count as one trip, even in a repeated hour.
+- Order, overlaps, duplicates, false starts and station numbers go by a trip's times as they're written,
+  with or without seconds. Times of counts and renumberings are always exact.
+- Records with the same bike, stations and times count as one trip, even in a repeated hour. The
+  one that's read first says whether its times have seconds.
 - A trip may start at the moment when the last one ends. Two trips that both start and end at one
   moment overlap, since their order is unknown.
 - No move is implied inside a group of overlapping trips, and the bike is certain nowhere from the trip
@@ -74,7 +74,8 @@
   with no offset is a bad row if its number changed hands between the two passes.
 - stock.csv covers whole days, from the day of the first trip's start to that of the last, apart from
   calendar months in which no trip starts. A count of bikes outside those days isn't used.
-- A count of bikes during a false start at that station isn't used, and gets a warning.
+- A count of bikes during a false start at that station isn't used, and gets a warning. If the false
+  start's end has no seconds, that goes for the whole of its last minute.
 - A count comes after any trip at the same moment. Two different counts for one station and moment are
   refused.
 - Counts narrow the time between them only if both fit the trips and each other. One that the trips
@@ -82,6 +83,6 @@
 - If counts would make the lowest stocks of some stations need more bikes than could be at them, each of
   them gets a warning, and its lowest for that hour is what the trips alone give.
 - Docks apply from their first count on, and between two counts the larger applies. They don't limit an
-  hour in which the trips, or the counts in and around it, show more bikes than docks.
+  hour in which the trips as they're written, or the counts in and around it, show more bikes than docks.
 - Reports are replaced one at a time, each of them whole, and only after all the input has been read.
   An input is never overwritten. A cell that a spreadsheet would run as a formula gets a ' in front.

@@ -13,7 +13,7 @@ windows, and gives each station's lowest and highest possible stock by hour.
 That prints `8 trips by 3 bikes: 1 move, 1 overlap, 1 false start, …`, and tmp/reports/moves.csv has:
 
     bike,from_station,to_station,earliest,latest,doubtful,trip_before,trip_after
-    501,7,31,2024-05-31 18:05:00,2024-06-01 07:45:00,no,example/2024-05.csv:5,example/2024-06.csv:2
+    501,7,31,2024-05-31 18:05:00,2024-06-01 07:46:00,no,example/2024-05.csv:5,example/2024-06.csv:2
 
 | Option | What it does |
 |-|-|
@@ -32,6 +32,8 @@ third to both.
 
 ## What it reads
 Every input is UTF-8 CSV with a header. Times look like `2024-05-31 18:05:00` or `5/31/2024 18:05`.
+A trip's time without seconds means any moment of that minute, so a move before it runs to the minute's
+end.
 
 **Trip files** can come in any order, each with its own headings. The usual ones are known (`bikeid`,
 `Bike number`, `starttime`, `started_at`, `from_station_id` and so on). A trip's station may be empty.
@@ -70,7 +72,7 @@ bounds before and after them, and docks limit `highest`.
 **The bounds assume that bikes only made the moves that the records imply.** No record shows a van that
 brings a bike back to where it was, a stop at a third station, or a bike that's never ridden. If a
 count reveals such a thing, it gets a warning, and the bounds around it widen to include it. The
-bounds also take times as exact, and count a bike that's out on a false start as still at its station.
+bounds also count a bike that's out on a false start as still at its station.
 
 ## What's proved, and what's tested
 The proofs start from the cells that have been read, and stop before the reports are written. They

@@ -44,6 +44,15 @@ fn Run.precedes(self, trip: Trip) -> Bool {
 
 pub fn Run.has_overlap(self) -> Bool { @trips.size > 1 }
 
+// Returns the moment by which all of its trips had really started.
+pub fn Run.last_departure(self) -> Moment {
+  claim every trip in @trips { trip.departure().latest <= result }
+  claim any trip in @trips { trip.departure().latest == result }
+
+  last = @trips.max_by(trip => trip.departure().latest) else panic("a run has a trip")
+  last.departure().latest
+}
+
 pub data Overlap { first: Trip, second: Trip }
 
 // Pairs each trip after the first with the earlier one that ended last. That names every trip in

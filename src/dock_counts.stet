@@ -28,7 +28,7 @@ pub data DockCounts {
 pub fn DockCounts.counted_stations(self) -> Set<Station> { Set.of(@counts.map((key, _) => key.0)) }
 
 spec fn is_out(trip: Trip, key: (Station, Moment)) -> Bool {
-  trip.from == key.0 and trip.start.earliest <= key.1 < trip.end.latest
+  trip.from == key.0 and trip.start.earliest <= key.1 < trip.arrival().latest
 }
 
 fn comes_first(a: (Station, Moment), b: (Station, Moment)) -> Bool {
@@ -46,7 +46,7 @@ pub fn DockCounts.interrupted_by(self, false_starts: [(Text, Trip)]) -> Set<(Sta
   for (_, trip) in false_starts {
     station = trip.from else panic("a false start is at a station")
     first = keys.partition_point(key => comes_first(key, (station, trip.start.earliest)))
-    end = keys.partition_point(key => comes_first(key, (station, trip.end.latest)))
+    end = keys.partition_point(key => comes_first(key, (station, trip.arrival().latest)))
     found.extend(keys[first..end])
   }
 

@@ -61,7 +61,7 @@ fn Findings.add_bike(
   claim is_added(@moves, old @moves, bike, moves.find(rides))
   claim is_added(@overlaps, old @overlaps, bike, rides.overlaps())
   claim is_added(@strays, old @strays, bike, places.strays)
-  claim result == places.stays
+  claim result == stays.counted_once(places.stays, kinds.rides)
 
   screened = screening.screen(records, false_start_limit)
   for trip in screened.false_starts { @false_starts.push((bike, trip)) }
@@ -73,7 +73,7 @@ fn Findings.add_bike(
 
   whereabouts = stays.find(chain, screened.false_starts)
   for trip in whereabouts.strays { @strays.push((bike, trip)) }
-  whereabouts.stays
+  stays.counted_once(whereabouts.stays, screened.rides)
 }
 
 // Returns each station's stays. Those at the `counted` stations are also added to `chances`.
@@ -292,7 +292,7 @@ fn screened_of(records: [Trip], limit: Duration) -> Screened? { screening.screen
 
 fn stays_of(records: [Trip], limit: Duration) -> List<Stay>? {
   screened = screening.screen(records, limit)
-  stays.find(Chain(screened.rides), screened.false_starts).stays
+  stays.counted_once(stays.find(Chain(screened.rides), screened.false_starts).stays, screened.rides)
 }
 
 spec fn all_moves(fleet: Fleet, bikes: [Text], limit: Duration) -> [(Text, Move)] {

@@ -46,7 +46,7 @@ test "a move is found between two months with different columns" with scenarios 
     expect succeed("june.csv may.csv --day-first --column bike=Velo")
       == "2 trips by 1 bike: 1 move, 0 overlaps, 0 false starts, 0 duplicates, 0 bad rows, 0 warnings\n"
     expect rows_of(:moves)
-      == ["7,2,3,2024-05-31 20:10:00,2024-06-01 08:00:00,no,may.csv:2,june.csv:2"]
+      == ["7,2,3,2024-05-31 20:10:00,2024-06-01 08:01:00,no,may.csv:2,june.csv:2"]
   })
 }
 
@@ -79,7 +79,7 @@ test "a move to a station that took over a number is still found" with scenarios
     ])
     write_lines("r", ["old,new,date", "2,20,2024-06-01", ",2,2024-06-01"])
     _ = succeed("t --renumbered r")
-    expect rows_of(:moves) == ["7,20,2,2024-05-31 20:10:00,2024-06-01 08:00:00,no,t:2,t:3"]
+    expect rows_of(:moves) == ["7,20,2,2024-05-31 20:10:00,2024-06-01 08:01:00,no,t:2,t:3"]
   })
 }
 
@@ -97,7 +97,7 @@ test "a new station isn't taken for the closed one whose number it has" with sce
 
     write_lines("r", ["old,new,date", ",8,2024-06-01", "8,8-closed,2024-06-01"])
     _ = succeed("t --renumbered r")
-    expect rows_of(:moves) == ["7,8-closed,8,2024-05-31 20:10:00,2024-06-02 08:00:00,no,t:2,t:3"]
+    expect rows_of(:moves) == ["7,8-closed,8,2024-05-31 20:10:00,2024-06-02 08:01:00,no,t:2,t:3"]
   })
 }
 
@@ -251,7 +251,7 @@ test "a window keeps the hour that the clocks repeated" with scenarios {
     ])
     _ = succeed("t --zone America/New_York")
     expect rows_of(:moves)
-      == ["7,2,3,2024-11-03 01:20:00-04:00,2024-11-03 08:00:00-05:00,no,t:2,t:3"]
+      == ["7,2,3,2024-11-03 01:20:00-04:00,2024-11-03 08:01:00-05:00,no,t:2,t:3"]
   })
 }
 
@@ -294,6 +294,48 @@ test "so a count in that minute may come before the bike arrives" with scenarios
     write_lines("c", ["station,time,bikes", "2,2024-05-01 08:10:30,0"])
     expect succeed("t --counts c")
       == "2 trips by 1 bike: 0 moves, 0 overlaps, 0 false starts, 0 duplicates, 0 bad rows, 0 warnings\n"
+  })
+}
+
+test "or while the bike is out on a false start" with scenarios {
+  with_tool(() => {
+    write_trips("t", [
+      "7,2024-05-01 08:00,2024-05-01 08:10,1,2",
+      "7,2024-05-01 12:00,2024-05-01 12:00,2,2",
+      "7,2024-05-01 20:00,2024-05-01 20:10,2,1",
+    ])
+    write_lines("c", ["station,time,bikes", "2,2024-05-01 12:00:59,0", "2,2024-05-01 12:01,1"])
+    _ = succeed("t --counts c")
+    expect rows_of(:warnings) == ["unused_count,c:2,a bike was out on a false start just then"]
+  })
+}
+
+test "overlaps, duplicates and false starts go by the times as they're written" with scenarios {
+  with_tool(() => {
+    write_trips("t", [
+      "7,2024-05-01 08:00,2024-05-01 08:10,1,2",
+      "7,2024-05-01 08:00:00,2024-05-01 08:10:00,1,2",
+      "7,2024-05-01 08:10:20,2024-05-01 08:20,2,2",
+      "7,2024-05-01 08:20,2024-05-01 08:21,2,2",
+      "7,2024-05-01 09:00,2024-05-01 09:00,2,2",
+    ])
+    expect succeed("t")
+      == "5 trips by 1 bike: 0 moves, 0 overlaps, 1 false start, 1 duplicate, 0 bad rows, 0 warnings\n"
+    expect rows_of(:set_aside)[0]
+      == "false_start,7,t:6,2024-05-01 09:00:00,2024-05-01 09:00:00,2,2,"
+  })
+}
+
+test "a bike that's back within the minute counts once, and may have been out" with scenarios {
+  with_tool(() => {
+    write_trips("t", [
+      "7,2024-05-01 07:00,2024-05-01 07:10,1,2",
+      "7,2024-05-01 09:00,2024-05-01 09:00{each("", ":20")},2,2",
+      "7,2024-05-01 11:00,2024-05-01 11:10,2,1",
+    ])
+    write_lines("c", ["station,time,bikes", "2,2024-05-01 09:00,1"])
+    _ = succeed("t --false-start 0s{each("", " --counts c")}")
+    expect stock_of("2", 8, 10) == "1-1 0-1 1-1"
   })
 }
 
@@ -392,6 +434,16 @@ test "but not below the bikes that were taken or left at one moment" with scenar
     write_lines("c", ["station,time,docks", "1,2024-01-01 12:00,0", "2,2024-01-01 12:00,1"])
     _ = succeed("t --counts c")
     expect stock_of("1", 7, 9) == "0-0 0-2 0-0" and stock_of("2", 7, 9) == "0-0 0-2 0-1"
+  })
+}
+
+test "a bike that's taken in an hour's first minute may have been there in that hour"
+    with scenarios {
+  with_tool(() => {
+    write_trips("t", ["7,2024-05-01 09:00,2024-05-01 09:59,1,2"])
+    write_lines("c", ["station,time,docks", "1,2024-01-01 12:00,0", "2,2024-01-01 12:00,0"])
+    _ = succeed("t --counts c")
+    expect stock_of("1", 7, 10) == "0-0 0-1 0-1 0-0" and stock_of("2", 8, 10) == "0-0 0-1 0-0"
   })
 }
 
@@ -602,8 +654,11 @@ test "whatever the seconds were, windows are whole, true counts fit and the boun
       }
     }
 
-    // Trips that overlap as they're written have no order, so they may explain a move.
+    // Trips that overlap as they're written have no order, so they may explain a move. Two that are
+    // written alike are one trip, with no move between them.
+    repeats = cells_of(:set_aside).filter(row => row[0] == "duplicate")
     for real in rush.moves {
+      if repeats.any(row => row[1] == real.bike and row[3][..16] == real.latest[..16]) { continue }
       expect cells_of(:overlaps).any(row => row[0] == real.bike)
         or cells_of(:moves).any(
           row => row[..3] == [real.bike, real.from, real.to]
@@ -674,6 +729,26 @@ test "so does a busy morning, with some rows repeated" (seed: u16) with scenario
   })
 
   expect_plain_reports(records + records[..3], has_seconds: each(true, false))
+}
+
+// Returns the rows of stock.csv for sites that each have this many docks.
+fn stock_with_docks(morning: Morning, docks: Int) -> List<List<Text>> {
+  rows = morning.rows()
+  write_trips("t", rows.map(row => row[..]))
+  counts = [1, 2, 3].map(site => "{site},{clock(0)},{docks}\n")
+  write_file("c", "station,time,docks\n{counts.join("")}")
+  _ = succeed("t --counts c")
+  cells_of(:stock)
+}
+
+test "docks never hide a bike because the seconds were dropped" (records: List<Record>)
+    with scenarios {
+  docks = each(0..3)
+  with_tool(() => {
+    exact = stock_with_docks(Morning(records, has_seconds: true), docks)
+    rounded = stock_with_docks(Morning(records, has_seconds: false), docks)
+    for at, row in exact { expect row[3] <= rounded[at][3] }
+  })
 }
 
 const groups_of_sites: List<List<Int>> = [[1], [2], [3], [1, 2], [1, 3], [2, 3], [1, 2, 3]]

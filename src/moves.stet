@@ -47,18 +47,18 @@ pub fn move_between(before: Run, after: Run) -> Move? {
   // The window leaves out no moment at which the bike could have been standing between two trips.
   claim if result is some(move) {
     every a in before.trips { move.window.has(a.end.earliest) }
-      and every b in after.trips { move.window.has(b.start.latest) }
+      and every b in after.trips { move.window.has(b.departure().latest) }
   }
 
   // It has no other moments.
   claim if result is some(move) {
     any a in before.trips { move.window.earliest == a.end.earliest }
-      and any b in after.trips { move.window.latest == b.start.latest }
+      and any b in after.trips { move.window.latest == b.departure().latest }
   }
 
   claim if result is some(move) and before.trips.size == 1 and after.trips.size == 1 {
     move.window.earliest == move.before.end.earliest
-      and move.window.latest == move.after.start.latest
+      and move.window.latest == move.after.departure().latest
   }
 
   claim if result is some(move) {
@@ -71,7 +71,7 @@ pub fn move_between(before: Run, after: Run) -> Move? {
   Move {
     from: last.to else panic("every trip before a move ends at a station"),
     to: first.from else panic("every trip after a move starts at a station"),
-    window: Window { earliest: before.end.earliest, latest: after.start.latest },
+    window: Window { earliest: before.end.earliest, latest: after.last_departure() },
     before: last,
     after: first,
     is_doubtful: before.has_overlap() or after.has_overlap(),
@@ -107,7 +107,8 @@ spec fn joins_its_trips(move: Move) -> Bool {
 }
 
 spec fn has_whole_window(move: Move) -> Bool {
-  move.window.earliest == move.before.end.earliest and move.window.latest == move.after.start.latest
+  move.window.earliest == move.before.end.earliest
+    and move.window.latest == move.after.departure().latest
 }
 
 // If a bike ends one trip at one station and starts the next at another, that move is found.

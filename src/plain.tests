@@ -104,7 +104,9 @@ pub fn Morning.new(records: [Record], has_seconds: Bool) -> Morning {
 
 pub fn Morning.rows(self) -> List<Text> { @records.map(record => record.row(@has_seconds)) }
 
-fn Morning.blur(self) -> Int { if @has_seconds { 0 } else { 1 } }
+fn Morning.blur(self) -> Int {
+  if @has_seconds { 0 } else { 1 }
+}
 
 fn Morning.place(self, record: Record) -> Text {
   "t:{(@records.find(record) else panic("it's one of the records")) + 2}"

@@ -31,9 +31,10 @@ fn Rush.stand(edit self, site: Int, from: Int, until: Int, is_docked: Bool = tru
   }
 }
 
-// Each bike is also ridden long before the rush and long after, so that its hours' bounds are tight.
+// Each bike is also ridden long before the rush and long after, so that its hours' bounds are
+// tight.
 fn Rush.add_bike(edit self, bike: Int, seconds: Seconds, limit: Int, edit rng: random.Rng) {
-  var site = 1 + rng.below(2), now = 40, left_at = site, left = now
+  var site = 1 + rng.below(2), now = 40, left_at = site, left = now, last_exact_start = 0
   @trips.push("{bike},{show(0)},{show(now)},3,{site}")
   while now < 180 * 4 {
     var start = max(now, rush_start) + rng.below(1 + rng.below(24))
@@ -48,7 +49,11 @@ fn Rush.add_bike(edit self, bike: Int, seconds: Seconds, limit: Int, edit rng: r
     @stand(site, now, start)
     now = start + 1 + rng.below(6)
     to = if start >= rush_end { 3 } else { 1 + rng.below(2) }
-    is_cut = seconds == :dropped or (seconds == :dropped_in_some_rows and rng.below(2) == 0)
+
+    // Order goes by the times as they're written, so no row is put before an earlier one.
+    may_be_cut = seconds == :dropped_in_some_rows and last_exact_start / 4 < now / 4
+    is_cut = seconds == :dropped or (may_be_cut and rng.below(2) == 0)
+    if not is_cut { last_exact_start = start }
     pattern = if is_cut { "%F %R" } else { "%F %T" }
     @trips.push("{bike},{show(start, pattern)},{show(now, pattern)},{site},{to}")
     written_length = if is_cut { (now / 4 - start / 4) * 60 } else { (now - start) * tick_seconds }
@@ -85,7 +90,9 @@ pub fn Rush.counts(self, edit rng: random.Rng) -> Text {
   var text = "station,time,bikes\n"
   for tick in rush_start..rush_end {
     for site in 1..=2 {
-      if rng.below(8) == 0 { text.add("{site},{show(tick)},{@docked.get((tick, site)) else 0}\n") }
+      if rng.below(8) == 0 {
+        text.add("{site},{show(tick)},{@docked.get((tick, site)) else 0}\n")
+      }
     }
   }
 

@@ -27,7 +27,9 @@ pub fn is_false_start(trip: Trip, limit: Duration) -> Bool {
   trip.from is not none and trip.from == trip.to and length < limit
 }
 
-spec fn is_same_trip(a: Trip, b: Trip) -> Bool { Trip { ..a, source: b.source } == b }
+spec fn is_same_trip(a: Trip, b: Trip) -> Bool {
+  a.from == b.from and a.to == b.to and a.start == b.start and a.end == b.end
+}
 
 spec fn has_no_repeats(trips: [Trip]) -> Bool {
   every j in 0..trips.size {
@@ -48,7 +50,9 @@ pub fn screen(trips: [Trip], false_start_limit: Duration) -> Screened {
   // A record is a duplicate only if the one that it's said to repeat is kept, and no repeat is
   // kept.
   claim every duplicate in result.duplicates {
-    (result.rides + result.false_starts).has(Trip { ..duplicate.trip, source: duplicate.original })
+    any kept in result.rides + result.false_starts {
+      is_same_trip(kept, duplicate.trip) and kept.source == duplicate.original
+    }
   }
 
   claim has_no_repeats(result.rides) and has_no_repeats(result.false_starts)

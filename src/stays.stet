@@ -7,8 +7,13 @@ part proofs/stays
 
 // A bike is at the station from the moment that it arrives until just before it departs. If the two
 // windows overlap, it may not have been there at all.
-pub data Stay { station: Station, arrival: Window, departure: Window }
-  where arrival.earliest <= departure.earliest, arrival.latest <= departure.latest
+pub data Stay {
+  station: Station,
+  arrival: Window,
+  departure: Window,
+  left_at: Moment? = none,   // when a rider left it there, as that's written
+  taken_at: Moment? = none,  // when one took it
+} where arrival.earliest <= departure.earliest, arrival.latest <= departure.latest
 
 pub fn Stay.is_certain(self, at: Moment) -> Bool { @arrival.latest <= at < @departure.earliest }
 
@@ -18,19 +23,25 @@ pub fn Stay.is_possible(self, at: Moment) -> Bool { @arrival.earliest <= at < @d
 const distant_past = Moment.from_seconds(-500_000_000_000)
 const distant_future = Moment.from_seconds(500_000_000_000)
 
-// The time between two runs, or before a bike's first or after its last.
-type Gap { before: [Trip], after: [Trip], window: Window }
+// The time between two runs, or before a bike's first or after its last. `window` is all that it
+// could really have been, and `written` goes by the times as they're written.
+type Gap { before: [Trip], after: [Trip], window: Window, written: Window }
 
 fn gap_before(chain: Chain, at: Size) -> Gap {
   require at <= chain.runs.size
 
   is_first = at == 0
   is_last = at == chain.runs.size
+  earliest = if is_first { distant_past } else { chain.runs[at - 1].end.earliest }
   Gap {
     before: if is_first { [] } else { chain.runs[at - 1].trips },
     after: if is_last { [] } else { chain.runs[at].trips },
     window: Window {
-      earliest: if is_first { distant_past } else { chain.runs[at - 1].end.earliest },
+      earliest,
+      latest: if is_last { distant_future } else { chain.runs[at].last_departure() },
+    },
+    written: Window {
+      earliest,
       latest: if is_last { distant_future } else { chain.runs[at].start.latest },
     },
   }
@@ -42,8 +53,8 @@ fn Gap.strays(self, false_starts: [Trip]) -> List<Trip> {
   claim if @before is [left] and @after is [taken] and left.to == taken.from {
     result.is_empty() == every trip in false_starts {
       trip.from == left.to
-        and @window.earliest <= trip.start.latest
-        and trip.end.earliest <= @window.latest
+        and @written.earliest <= trip.start.latest
+        and trip.end.earliest <= @written.latest
     }
   }
 
@@ -52,7 +63,7 @@ fn Gap.strays(self, false_starts: [Trip]) -> List<Trip> {
   taken_from = Set.of(@after.map(ride => ride.from))
   var strays = List<Trip>(), has_moved = false
   for trip in false_starts {
-    is_in_gap = @window.earliest <= trip.start.latest and trip.end.earliest <= @window.latest
+    is_in_gap = @written.earliest <= trip.start.latest and trip.end.earliest <= @written.latest
     is_where_left = left_at.has(trip.from)
     is_where_taken = taken_from.has(trip.from)
     if not is_in_gap or not (is_where_taken or (is_where_left and not has_moved)) {
@@ -70,7 +81,13 @@ fn Gap.stay_in_place(self) -> Stay? {
   [before] = @before else return none
   [after] = @after else return none
   if before.to != after.from { return none }
-  Stay { station: try before.to, arrival: before.end, departure: after.start }
+  Stay {
+    station: try before.to,
+    arrival: before.arrival().until(@window.latest),
+    departure: after.departure(),
+    left_at: before.end.only_moment(),
+    taken_at: after.start.only_moment(),
+  }
 }
 
 // Returns the stays of a bike that went away or turned up at an unknown moment of the gap.
@@ -81,16 +98,18 @@ fn Gap.stays_around_move(self) -> List<Stay> {
   if @before is [trip] and trip.to is some(station) {
     stays.push(Stay {
       station,
-      arrival: trip.end,
+      arrival: trip.arrival().until(@window.latest),
       departure: Window { ..@window, earliest: trip.end.earliest },
+      left_at: trip.end.only_moment(),
     })
   }
 
   if @after is [trip] and trip.from is some(station) {
     stays.push(Stay {
       station,
-      arrival: Window { ..@window, latest: trip.start.latest },
-      departure: trip.start,
+      arrival: Window { ..@window, latest: trip.departure().latest },
+      departure: trip.departure(),
+      taken_at: trip.start.only_moment(),
     })
   }
 
@@ -155,7 +174,7 @@ spec fn gap_start(chain: Chain, at: Int) -> Moment {
 }
 
 spec fn gap_end(chain: Chain, at: Int) -> Moment {
-  chain.runs.get(at)?.start.latest else distant_future
+  chain.runs.get(at)?.last_departure() else distant_future
 }
 
 // True if the bike may be at the station for all of that time, or no station is named.
@@ -190,7 +209,13 @@ spec fn parked_before(chain: Chain, at: Int, false_starts: [Trip]) -> Stay? {
       and before.to is some(station)
       and after.from == station
       and is_undisturbed(before, after, false_starts) {
-    return Stay { station, arrival: before.end, departure: after.start }
+    return Stay {
+      station,
+      arrival: before.arrival().until(after.departure().latest),
+      departure: after.departure(),
+      left_at: before.end.only_moment(),
+      taken_at: after.start.only_moment(),
+    }
   }
 
   none
@@ -288,4 +313,44 @@ pub fn find(chain: Chain, false_starts: [Trip]) -> Whereabouts {
   }
 
   Whereabouts { stays: settled + unsettled + doubtful, strays }
+}
+
+fn Stay.until(self, at: Moment) -> Stay {
+  Stay { ..self, arrival: @arrival.until(at), departure: @departure.until(at) }
+}
+
+fn Stay.since(self, at: Moment) -> Stay {
+  Stay { ..self, arrival: @arrival.since(at), departure: @departure.since(at) }
+}
+
+// After a ride that ends in the minute when it starts, the bike may be back at a station before it
+// has surely left. This makes one doubtful stay of the time that two share, so that it counts once.
+// Joining the two would hide from the counts that the bike may have been out in between.
+pub fn counted_once(take stays: List<Stay>, rides: [Trip]) -> List<Stay> {
+  if not rides.any(
+    ride => ride.start_precision == :to_the_minute and ride.end.earliest < ride.departure().latest
+  ) {
+    return stays
+  }
+
+  stays.sort_by(stay => (Int(stay.station), stay.arrival.earliest, stay.departure.latest))
+  var apart = List<Stay>()
+  for stay in stays {
+    if apart.last() is some(last)
+        and last.station == stay.station
+        and stay.arrival.earliest < last.departure.latest {
+      shared = Window {
+        earliest: max(last.arrival.earliest, stay.arrival.earliest),
+        latest: last.departure.latest,
+      }
+
+      apart[apart.size - 1] = last.until(shared.earliest)
+      apart.push(Stay { station: stay.station, arrival: shared, departure: shared })
+      apart.push(stay.since(shared.latest))
+    } else {
+      apart.push(stay)
+    }
+  }
+
+  apart
 }

@@ -2,7 +2,6 @@
 import ./bounds { Anchor, Bounds, Visit, highest_by, lowest_by, real_stock }
 import ./period { Span, are_in_order }
 import ./stays { Stay }
-import ./trips { Window }
 
 part proofs/cursor, proofs/stock, proofs/sweep
 
@@ -387,19 +386,23 @@ pub spec fn has_room(capacities: [Capacity], at: Moment, bikes: Int) -> Bool {
   }
 }
 
-// Even a bike that a van moved was there just as a rider left it, or just before one took it.
+// Even a bike that a van moved was there just as a rider left it, or just before one took it. This
+// goes by the times as they're written, so that a file without seconds shows as many bikes.
 fn is_shown(stay: Stay, at: Moment) -> Bool {
-  is_in_hand = stay.arrival == Window.at(at) or stay.departure == Window.at(at + 1us)
-  stay.is_certain(at) or (is_in_hand and stay.is_possible(at))
+  is_parked = (stay.left_at else stay.arrival.latest) <= at < stay.departure.earliest
+  is_in_hand = stay.left_at == at or stay.taken_at == at + 1us
+  is_parked or (is_in_hand and stay.arrival.earliest < stay.departure.latest)
 }
 
 // Returns true if the trips show more than that many bikes as one is left or taken during the hour.
 fn trips_show_more(stays: [Stay], hour: Span, bikes: Int) -> Bool {
   var moments = Set<Moment>()
   for stay in stays {
-    for at in [stay.arrival.earliest, stay.departure.latest - 1us] {
-      if hour.has(at) { moments.add(at) }
-    }
+    if hour.has(stay.arrival.earliest) { moments.add(stay.arrival.earliest) }
+
+    // A bike that's taken at 9:00, with no seconds, may have been last there in either hour.
+    last = (stay.taken_at else stay.departure.latest) - 1us
+    if hour.has(last) or hour.has(stay.departure.latest - 1us) { moments.add(last) }
   }
 
   moments.any(at => stays.count(stay => is_shown(stay, at)) > bikes)

@@ -16,11 +16,14 @@ data DrawnStay { a: Minute, b: Minute, c: Minute, d: Minute, do_windows_cross: B
 
 fn DrawnStay.stay(self) -> Stay {
   t = [@a, @b, @c, @d].sorted()
-  if @do_windows_cross {
-    Stay { station: park, arrival: between(t[0], t[2]), departure: between(t[1], t[3]) }
+  (arrival, departure) = if @do_windows_cross {
+    (between(t[0], t[2]), between(t[1], t[3]))
   } else {
-    Stay { station: park, arrival: between(t[0], t[1]), departure: between(t[2], t[3]) }
+    (between(t[0], t[1]), between(t[2], t[3]))
   }
+
+  (left_at, taken_at) = (arrival.only_moment(), departure.only_moment())
+  Stay { station: park, arrival, departure, left_at, taken_at }
 }
 
 // Lists every way that the stock could have gone, minute by minute.

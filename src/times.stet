@@ -1,7 +1,7 @@
 // Reads and writes times as an operator's clocks show them.
 import time { Date }
 import zone { Zone }
-import ./trips { Window }
+import ./trips { Precision, Window }
 
 // Without a zone, times are taken as they're written, as if the clocks never changed.
 pub data Calendar { zone: Zone? = none, is_day_first: Bool = false }
@@ -62,6 +62,17 @@ pub fn Calendar.read(self, text: Str) -> Window {
 
   if parsed.offset is not none { fail BadTime.needs_zone }
   Window.at(wall.date.at(wall.time) + 1us * (parsed.extra_nanos / 1000))
+}
+
+const digits = ascii_set("0123456789")
+
+// Takes a time that `read` accepts, and says whether it has seconds. An offset has a colon too, and
+// ISO 8601 allows a time to have none, as in 20240503T140700+02:00.
+pub fn precision(text: Str) -> Precision {
+  minutes = text.cut(':').1 else ""
+  if minutes.get(minutes.bytes.skip(0, digits)) == ':' { return :exact }
+  clock = text.cut('T').1 else text.cut('t').1 else ""
+  if clock.bytes.skip(0, digits) == "hhmmss".size { :exact } else { :to_the_minute }
 }
 
 // Takes a time as `read` returned it, and returns when the clocks first and last showed it. If they

@@ -28,6 +28,20 @@ expect Calendar {}.reread("2024-05-03 14:07:09.4340") == "2024-05-03 14:07:09.43
 expect Calendar {}.reread("2024-05-03 14:07:09.434987") == "2024-05-03 14:07:09.434987"
 expect Calendar { is_day_first: true }.reread("5/3/2024 14:07") == "2024-03-05 14:07:00"
 
+test "a time is exact just if it has seconds, however it's written" {
+  (exact, rounded) = each(
+    ("2024-05-03 14:07:00", "2024-05-03 14:07"),
+    ("2024-05-03 8:7:0.0", "2024-05-03 8:7"),
+    ("5/3/2024 2:07:00 PM", "5/3/2024 2:07 PM"),
+    ("2024-05-03T14:07:00-04:00", "2024-05-03T14:07-04:00"),
+    ("2024-05-03 18:07:00 UTC", "2024-05-03T18:07Z"),
+    ("20240503T140700+02:00", "20240503T1407+02:00"),
+    ("20240503t140700+02:00", "20240503t1407+02:00"),
+  )
+  expect new_york().read(exact) == new_york().read(rounded)
+  expect precision(exact) == :exact and precision(rounded) == :to_the_minute
+}
+
 test "what isn't a date and a time is refused" {
   text = each("", "2024-05-03", "14:07", "2024-02-30 14:07", "13/5/2024 14:07", "5/3/24 14:07")
   expect Calendar {}.read(text) fails :unreadable

@@ -118,6 +118,8 @@ fn Fleet.add_row(edit self, row: Row, source: Source, calendar: Calendar) {
       and @trips_of(id).last() is some(trip)
       and @trips_of(id) == (old self).trips_of(id) + [trip]
       and trip.source == source
+      and trip.start_precision == times.precision(row.cell(Int(Field.start_time)))
+      and trip.end_precision == times.precision(row.cell(Int(Field.end_time)))
       and @names(
         ids.parse(row.cell(Int(Field.start_station))),
         calendar.reached(trip.start),
@@ -148,7 +150,15 @@ fn Fleet.add_row(edit self, row: Row, source: Source, calendar: Calendar) {
 
   from = @station(row, :start_station, calendar.reached(start))
   to = @station(row, :end_station, calendar.reached(end))
-  @trips_by_bike.get_or_insert(bike, []).push(Trip { from, to, start, end, source })
+  @trips_by_bike.get_or_insert(bike, []).push(Trip {
+    from,
+    to,
+    start,
+    end,
+    source,
+    start_precision: times.precision(row.cell(Int(Field.start_time))),
+    end_precision: times.precision(row.cell(Int(Field.end_time))),
+  })
 }
 
 pub fn Fleet.read_file(

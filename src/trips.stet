@@ -20,12 +20,50 @@ pub fn Window.joined(self, other: Window) -> Window {
   Window { earliest: min(@earliest, other.earliest), latest: max(@latest, other.latest) }
 }
 
+// These move any part of the window that's after `at`, or before it, to `at`.
+pub fn Window.until(self, at: Moment) -> Window {
+  Window { earliest: min(@earliest, at), latest: min(@latest, at) }
+}
+
+pub fn Window.since(self, at: Moment) -> Window {
+  Window { earliest: max(@earliest, at), latest: max(@latest, at) }
+}
+
+// Returns the moment, if the window has just one.
+pub fn Window.only_moment(self) -> Moment? {
+  if @earliest == @latest { @earliest } else { none }
+}
+
+// A trip's time that has no seconds means any moment of that minute.
+pub type Precision = exact | to_the_minute
+
+// Widens a time as it's written to the end of all that it could mean.
+pub fn Precision.widen(self, written: Window) -> Window {
+  match self {
+    :exact => written
+    :to_the_minute => Window { ..written, latest: written.latest + 1m }
+  }
+}
+
 // Where a row was read. `file` is a position in the list of trip files.
 pub data Source { file: Size, line: Size }
 
 // A station is none if the record doesn't name one, as when a bike is left away from any dock.
-pub data Trip { from: Station?, to: Station?, start: Window, end: Window, source: Source }
-  where start.earliest <= end.earliest, start.latest <= end.latest
+// `start` and `end` are the times as they're written, which decide the trips' order.
+pub data Trip {
+  from: Station?,
+  to: Station?,
+  start: Window,
+  end: Window,
+  source: Source,
+  start_precision: Precision = :exact,
+  end_precision: Precision = :exact,
+} where start.earliest <= end.earliest, start.latest <= end.latest
+
+// These are when the bike could really have been taken, and left.
+pub fn Trip.departure(self) -> Window { @start_precision.widen(@start) }
+
+pub fn Trip.arrival(self) -> Window { @end_precision.widen(@end) }
 
 // Returns true if this trip was surely over by the time `later` began. Two trips that both took no
 // time at the same moment have no known order, so neither precedes the other.

@@ -12,6 +12,6 @@ expect_line() {
 
 expect_line summary '8 trips by 3 bikes: 1 move, 1 overlap, 1 false start, 0 duplicates, 0 bad rows, 0 warnings'
 expect_line reports/moves.csv \
-  '501,7,31,2024-05-31 18:05:00,2024-06-01 07:45:00,no,example/2024-05.csv:5,example/2024-06.csv:2'
+  '501,7,31,2024-05-31 18:05:00,2024-06-01 07:46:00,no,example/2024-05.csv:5,example/2024-06.csv:2'
 expect_line reports/stock.csv '31,2024-06-01 03:00:00,1,2'
 expect_line reports/stock.csv '112,2024-06-01 03:00:00,1,1'

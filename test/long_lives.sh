@@ -6,7 +6,7 @@ set -eu
 # Every day, bike 1 is ridden from A to B and back, and then has a false start, whose row is
 # repeated. Bike 2 is ridden from C to D, and taken back by van. Bike 3 has two trips at once.
 awk '
-function trip(bike, start, end, from, to) { print bike "," day " " start "," day " " end "," from "," to }
+function trip(bike, start, end, from, to) { print bike "," day " " start ":00," day " " end ":00," from "," to }
 BEGIN {
   print "bike,start,end,from,to"
   split("31 28 31 30 31 30 31 31 30 31 30 31", days)

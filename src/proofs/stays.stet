@@ -12,7 +12,7 @@ pub proof fn a_parked_bike_is_certain(
   require find(Chain(trips), false_starts) returns _
   require are_consecutive(trips, before, after), before.to is not none, before.to == after.from
   require is_undisturbed(before, after, false_starts)
-  require before.end.latest <= at < after.start.earliest
+  require before.arrival().latest <= at < after.start.earliest
 
   spec stays = find(Chain(trips), false_starts).stays
   claim any stay in stays { stay.station == before.to and stay.is_certain(at) }
@@ -34,7 +34,7 @@ pub proof fn a_moved_bike_may_be_at_either_end(
   spec stays = find(chain, false_starts).stays
   claim any stay in stays { stay.station == move.from and stay.is_possible(at) }
   claim any stay in stays { stay.station == move.to and stay.is_possible(at) }
-  claim every stay in stays { not stay.is_certain(at) }
+  claim every stay in stays { not stay.is_certain(at) } or move.after.start.latest <= at
 }
 
 // What `may_be_at` will say, while the stays are still being gathered.
