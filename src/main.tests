@@ -213,6 +213,36 @@ test "overlapping trips are reported" with scenarios {
   })
 }
 
+test "a ride that's left open doesn't hide the moves under it" with scenarios {
+  with_tool(() => {
+    write_trips("t", [
+      "1,2024-05-01 08:00:00,2024-05-20 08:00:00,1,2",
+      "1,2024-05-02 08:00:00,2024-05-02 08:20:00,3,4",
+      "1,2024-05-03 08:00:00,2024-05-03 08:20:00,5,6",
+      "1,2024-05-04 08:00:00,2024-05-04 08:20:00,6,7",
+      "1,2024-05-21 08:00:00,2024-05-21 08:20:00,8,9",
+    ])
+    expect succeed("t")
+      == "5 trips by 1 bike: 2 moves, 3 overlaps, 0 false starts, 0 duplicates, 0 bad rows, 0 warnings\n"
+    expect rows_of(:moves) == [
+      "1,4,5,2024-05-02 08:20:00,2024-05-03 08:00:00,yes,t:3,t:4",
+      "1,7,8,2024-05-04 08:20:00,2024-05-21 08:00:00,yes,t:5,t:6",
+    ]
+  })
+}
+
+test "a ride of just 24 hours isn't left open" with scenarios {
+  with_tool(() => {
+    write_trips("t", [
+      "1,2024-05-01 08:00:00,2024-05-02 08:00{each(":00", "")},1,2",
+      "1,2024-05-01 10:00:00,2024-05-01 10:20:00,3,4",
+      "1,2024-05-01 12:00:00,2024-05-01 12:20:00,5,6",
+    ])
+    expect succeed("t")
+      == "3 trips by 1 bike: 0 moves, 2 overlaps, 0 false starts, 0 duplicates, 0 bad rows, 0 warnings\n"
+  })
+}
+
 test "a false start is set aside, and doesn't narrow a window" with scenarios {
   with_tool(() => {
     write_trips("t", [
