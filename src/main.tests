@@ -1,7 +1,7 @@
 // These tests run the real command on a simulated machine.
 import random
 import server/scenarios { CommandResult, read_file, run_command, write_file }
-import ./city { City, Step, clock }
+import ./city { Bike, City, Step, clock }
 import ./plain { Morning, Record, telling_minutes }
 import ./rush { Rush, Seconds }
 
@@ -660,6 +660,24 @@ test "a made-up city's moves are all found, and its real stock is within the bou
   })
 }
 
+test "a record that's left open all day makes a city's moves doubtful, and hides none" (
+  steps: Day,
+  bike: Bike,
+) with scenarios {
+  city = City.after(steps)
+  with_tool(() => {
+    open = "{bike},2024-04-30 23:00:00,2024-05-02 08:00:00,1,2"
+    write_trips("t", (city.trips + [open]).map(row => row[..]))
+    write_file("r", city.changes)
+    _ = succeed("t --renumbered r --false-start 2m")
+    found = cells_of(:moves).map(row => [row[0], row[3], row[4], row[5]].join(","))
+    expect found == city.moves.sorted_by(move => move.earliest).map(move => {
+      doubtful = if move.bike == bike { "yes" } else { "no" }
+      "{move.bike},{clock(move.earliest)},{clock(move.latest)},{doubtful}"
+    })
+  })
+}
+
 test "whatever the seconds were, windows are whole, true counts fit and the bounds hold" (
   seed: u16,
   seconds: Seconds,
@@ -756,6 +774,7 @@ test "so does a busy morning, with some rows repeated" (seed: u16) with scenario
     to: rng.below(4),
     start: rng.below(30),
     length: rng.below(1 + rng.below(5)),
+    oddity: if rng.below(24) == 0 { 1 } else { 0 },
   })
 
   expect_plain_reports(records + records[..3], has_seconds: each(true, false))

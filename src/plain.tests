@@ -7,7 +7,22 @@ pub type Bike = Int where 1 <= it <= 3
 pub type Site = Int where 0 <= it <= 3
 pub type Tick = Int where 0 <= it < 30
 pub type Length = Int where 0 <= it <= 4
-pub data Record { bike: Bike, from: Site, to: Site, start: Tick, length: Length }
+
+// Most records are ordinary, with an oddity of 0 or less.
+pub type Oddity = Int where -6 <= it <= 1
+
+const ends_a_day_later = 1
+
+pub data Record {
+  bike: Bike,
+  from: Site,
+  to: Site,
+  start: Tick,
+  length: Length,
+  oddity: Oddity = 0,
+}
+
+const ticks_in_a_day = 72
 
 fn cell(site: Site) -> Text {
   if site == 0 { "" } else { "{site}" }
@@ -23,12 +38,12 @@ fn Record.row(self, has_seconds: Bool) -> Text {
   "{@bike},{times.join(",")},{cell(@from)},{cell(@to)}"
 }
 
-fn Record.end(self) -> Int { @start + @length }
+fn Record.end(self) -> Int { @start + @length + if @oddity == ends_a_day_later { ticks_in_a_day } else { 0 } }
 
-fn Record.is_false_start(self) -> Bool { @from != 0 and @from == @to and @length == 0 }
+fn Record.is_false_start(self) -> Bool { @from != 0 and @from == @to and @start == @end() }
 
 fn Record.overlaps(self, other: Record) -> Bool {
-  is_tied = @start == other.start and @length == other.length
+  is_tied = @start == other.start and @end() == other.end()
   @bike == other.bike
     and self != other
     and (is_tied or (@start < other.end() and other.start < @end()))
@@ -71,7 +86,7 @@ fn Gap.is_certain(self, site: Int, minute: Int, blur: Int) -> Bool {
 }
 
 fn gaps_of(records: [Record]) -> List<Gap> {
-  in_order = records.sorted_by(record => (record.start, record.length))
+  in_order = records.sorted_by(record => (record.start, record.end()))
   var gaps: List<Gap> = [Gap { before: [], after: [], false_starts: [] }]
   for ride in in_order.filter(record => not record.is_false_start()) {
     if not gaps[gaps.size - 1].before.any(other => other.overlaps(ride)) {
@@ -93,7 +108,8 @@ fn gaps_of(records: [Record]) -> List<Gap> {
 // The records of a file called t, which has a header.
 pub type Morning { records: List<Record>, has_seconds: Bool, gaps: List<Gap> }
 
-pub fn Morning.new(records: [Record], has_seconds: Bool) -> Morning {
+pub fn Morning.new(drawn: [Record], has_seconds: Bool) -> Morning {
+  records = drawn.map(record => Record { ..record, oddity: max(record.oddity, 0) })
   kept = Set.of(records).keys()
   Morning {
     records,
@@ -112,18 +128,62 @@ fn Morning.place(self, record: Record) -> Text {
   "t:{(@records.find(record) else panic("it's one of the records")) + 2}"
 }
 
-pub fn Morning.moves(self) -> List<Text> {
-  @gaps.sorted_by(gap => gap.start()).filter_map(gap => {
-    last = try gap.before.max_by(ride => ride.end())
-    next = try gap.after.first()
-    if gap.was_left_at(0) or gap.after.any(ride => ride.from == 0 or gap.was_left_at(ride.from)) {
-      return none
+fn Morning.rides(self) -> List<Record> { @gaps.flat_map(gap => gap.after) }
+
+// A ride as it's taken for finding moves.
+data Leg { ride: Record, end: Int, to: Site }
+
+fn Morning.leg(self, ride: Record) -> Leg {
+  is_left_open = ride.end() - ride.start > ticks_in_a_day
+    and @rides().any(other => other.bike == ride.bike and ride.start < other.start < ride.end())
+  if is_left_open { Leg { ride, end: ride.start, to: 0 } } else { Leg { ride, end: ride.end(), to: ride.to } }
+}
+
+fn Leg.overlaps(self, other: Leg) -> Bool {
+  is_tied = @ride.start == other.ride.start and @end == other.end
+  is_tied or (@ride.start < other.end and other.ride.start < @end)
+}
+
+// Returns the groups of legs that are linked by overlaps, bike by bike and in order.
+fn Morning.groups_of_legs(self) -> List<List<Leg>> {
+  @gaps.flat_map(gap => {
+    var groups = List<List<Leg>>()
+    for leg in gap.after.map(ride => @leg(ride)).sorted_by(leg => (leg.ride.start, leg.end)) {
+      if not (groups.last() else []).any(other => other.overlaps(leg)) { groups.push([]) }
+      groups[groups.size - 1].push(leg)
     }
 
-    window = "{clock(gap.start() * 20)},{clock(gap.end() * 20 + @blur())}"
-    doubtful = if gap.before.size + gap.after.size > 2 { "yes" } else { "no" }
-    "{last.bike},{last.to},{next.from},{window},{doubtful},{@place(last)},{@place(next)}"
+    groups
   })
+}
+
+// Returns the move's first tick, and its row.
+fn Morning.move_between(self, before: [Leg], after: [Leg]) -> (Int, Text)? {
+  (last, next) = (try before.max_by(leg => leg.end), after[0].ride)
+  if last.ride.bike != next.bike
+      or before.any(a => after.any(b => a.to == 0 or b.ride.from == 0 or a.to == b.ride.from)) {
+    return none
+  }
+
+  earliest = try before.map(leg => leg.end).min()
+  latest = try after.map(leg => Int(leg.ride.start)).max()
+  window = "{clock(earliest * 20)},{clock(latest * 20 + @blur())}"
+  is_doubtful = (before + after).any(leg => @rides().any(other => other.overlaps(leg.ride)))
+  doubtful = if is_doubtful { "yes" } else { "no" }
+  (
+    earliest,
+    "{next.bike},{last.to},{next.from},{window},{doubtful},{@place(last.ride)},{@place(next)}",
+  )
+}
+
+pub fn Morning.moves(self) -> List<Text> {
+  groups = @groups_of_legs()
+  var moves = List<(Int, Text)>()
+  for at in 1..groups.size {
+    if @move_between(groups[at - 1], groups[at]) is some(move) { moves.push(move) }
+  }
+
+  moves.sorted_by(move => move.0).map(move => move.1)
 }
 
 // Returns how many bikes may be at one of the sites.
@@ -147,7 +207,7 @@ pub fn Morning.stock(self) -> List<Text> {
 
 // Returns the places of every two rides that overlap, each way round.
 pub fn Morning.overlaps(self) -> List<(Text, Text)> {
-  rides = @gaps.flat_map(gap => gap.after)
+  rides = @rides()
   rides.flat_map(
     ride => rides.filter(other => other.overlaps(ride)).map(other => (@place(ride), @place(other)))
   )
