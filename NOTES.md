@@ -19,9 +19,6 @@
    may switch early. So if two stations merged, earlier moves between them are missed. The same goes
    for a station that's renumbered to the number of a closed one that has no row. They could be kept
    apart until the date, but then a file that switched early would show false moves.
-7. **Should moves be found under one very long record?** They aren't. A trip that was left open for a
-   month overlaps all of the bike's rides in it. Those are reported, and the moves between them aren't.
-   Trips over some length could be set aside.
 9. **Is a bike certain across a skipped row or a missing month?** Yes, if the trips on either side agree,
    and a move there isn't marked doubtful. A missing month gets no warning if even one trip of another
    file starts in it. Such gaps could count as doubtful, as overlaps do.
@@ -60,8 +57,11 @@
   one that's read first says whether its times have seconds.
 - A trip may start at the moment when the last one ends. Two trips that both start and end at one
   moment overlap, since their order is unknown.
-- No move is implied inside a group of overlapping trips, and the bike is certain nowhere from the trip
-  before the group to the trip after it.
+- No move is implied inside a group of trips that overlap even with open rides closed. The bike is
+  certain nowhere from the trip before any overlapping group to the trip after it.
+- Whether a ride is left open goes by its times as they're written, and by the time that really passed
+  if the clocks changed. A false start or a skipped row under it doesn't make it open. It still comes
+  after a trip that took no time at the moment when it began, unless a third trip overlaps that one.
 - With `--zone`, a time that the clocks repeated or skipped keeps both readings, unless one would make
   the trip end before it starts. So windows widen, and two trips in that hour may be reported as
   overlapping. A count at such a time needs an offset.

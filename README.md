@@ -65,6 +65,10 @@ and `docks` (how many docks it has in all).
 | set_aside.csv | false start, repeated record or skipped row |
 | warnings.csv | stretch of months with no trips, false start in an unexpected place, count that doesn't fit the trips or isn't used, or stretch of hours in which a station's counts need the same bikes as another's |
 
+A ride was **left open** if it lasts over 24 hours, and another of the bike's rides starts after it does
+and before it ends. For finding moves alone, it's taken as ending when it began, at no station. It still
+overlaps those rides, so the moves beside them are doubtful.
+
 A bike counts toward `lowest` between two trips at the same station. During a move it counts toward
 `highest` at both ends, and so it does before its first trip and after its last. Counts narrow the
 bounds before and after them, and docks limit `highest`.

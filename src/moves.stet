@@ -1,5 +1,6 @@
 // Finds the moves that a bike's trips imply.
 import ./chain { Chain, Run, are_consecutive }
+import ./open_rides
 import ./trips { Station, Trip, Window }
 
 // Somebody took the bike from where `before` ended to where `after` started. A move is doubtful if
@@ -78,24 +79,58 @@ pub fn move_between(before: Run, after: Run) -> Move? {
   }
 }
 
-pub fn find(chain: Chain) -> List<Move> {
-  claim every at in 1..chain.runs.size {
-    move_between(chain.runs[at - 1], chain.runs[at]) returns _
+// Returns the move from the last part of one run to the first part of the next.
+fn move_across(before: Run, after: Run) -> Move? {
+  require before.end.latest <= after.start.earliest
+
+  claim if open_rides.close(before.trips) == before.trips
+      and open_rides.close(after.trips) == after.trips {
+    result == move_between(before, after)
   }
 
+  if not before.has_overlap() and not after.has_overlap() { return move_between(before, after) }
+  last = open_rides.split(before).last() else panic("a run has a trip")
+  move = try move_between(last, open_rides.split(after)[0])
+  Move { ..move, is_doubtful: true }
+}
+
+// Returns the moves between the parts of a run, which has several only if a ride was left open.
+fn moves_within(run: Run) -> List<Move> {
+  parts = open_rides.split(run)
+  var found = List<Move>()
+  for at in 1..parts.size {
+    if move_between(parts[at - 1], parts[at]) is some(move) {
+      found.push(Move { ..move, is_doubtful: true })
+    }
+  }
+
+  found
+}
+
+pub fn find(chain: Chain) -> List<Move> {
+  claim every at in 1..chain.runs.size { move_across(chain.runs[at - 1], chain.runs[at]) returns _ }
+
   claim every at in 1..chain.runs.size {
-    if move_between(chain.runs[at - 1], chain.runs[at]) is some(move) { result.has(move) }
+    if move_across(chain.runs[at - 1], chain.runs[at]) is some(move) { result.has(move) }
+  }
+
+  claim every run in chain.runs {
+    if run.has_overlap() {
+      every move in moves_within(run) { result.has(move) }
+    }
   }
 
   claim every move in result {
-    any at in 1..chain.runs.size { move_between(chain.runs[at - 1], chain.runs[at]) == move }
+    any at in 1..chain.runs.size { move_across(chain.runs[at - 1], chain.runs[at]) == move }
+      or any run in chain.runs { run.has_overlap() and moves_within(run).has(move) }
   }
 
   claim every move in result { move.from != move.to }
 
   var found = List<Move>()
-  for at in 1..chain.runs.size {
-    if move_between(chain.runs[at - 1], chain.runs[at]) is some(move) { found.push(move) }
+  for at, run in chain.runs {
+    if at > 0 and move_across(chain.runs[at - 1], run) is some(move) { found.push(move) }
+    if run.has_overlap() { found.append(moves_within(run)) }
   }
 
   found
@@ -130,7 +165,11 @@ pub proof fn no_move_is_missed(trips: [Trip], before: Trip, after: Trip) {
 pub proof fn no_move_is_made_up(trips: [Trip], move: Move) {
   require find(Chain(trips)).has(move)
 
-  claim trips.has(move.before) and trips.has(move.after) and move.before.precedes(move.after)
+  claim trips.has(move.before) and move.before.precedes(move.after)
+  claim trips.has(move.after) or any trip in trips {
+    open_rides.is_left_open(trip, trips) and move.after == trip.closed()
+  }
+
   claim joins_its_trips(move) and move.from != move.to
   claim move.is_doubtful
     or (are_consecutive(trips, move.before, move.after) and has_whole_window(move))

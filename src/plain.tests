@@ -38,7 +38,9 @@ fn Record.row(self, has_seconds: Bool) -> Text {
   "{@bike},{times.join(",")},{cell(@from)},{cell(@to)}"
 }
 
-fn Record.end(self) -> Int { @start + @length + if @oddity == ends_a_day_later { ticks_in_a_day } else { 0 } }
+fn Record.end(self) -> Int {
+  @start + @length + if @oddity == ends_a_day_later { ticks_in_a_day } else { 0 }
+}
 
 fn Record.is_false_start(self) -> Bool { @from != 0 and @from == @to and @start == @end() }
 
@@ -136,7 +138,11 @@ data Leg { ride: Record, end: Int, to: Site }
 fn Morning.leg(self, ride: Record) -> Leg {
   is_left_open = ride.end() - ride.start > ticks_in_a_day
     and @rides().any(other => other.bike == ride.bike and ride.start < other.start < ride.end())
-  if is_left_open { Leg { ride, end: ride.start, to: 0 } } else { Leg { ride, end: ride.end(), to: ride.to } }
+  if is_left_open {
+    Leg { ride, end: ride.start, to: 0 }
+  } else {
+    Leg { ride, end: ride.end(), to: ride.to }
+  }
 }
 
 fn Leg.overlaps(self, other: Leg) -> Bool {

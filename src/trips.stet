@@ -65,6 +65,11 @@ pub fn Trip.departure(self) -> Window { @start_precision.widen(@start) }
 
 pub fn Trip.arrival(self) -> Window { @end_precision.widen(@end) }
 
+// Returns the trip as if it had ended when it began, at no station.
+pub fn Trip.closed(self) -> Trip {
+  Trip { ..self, to: none, end: @start, end_precision: @start_precision }
+}
+
 // Returns true if this trip was surely over by the time `later` began. Two trips that both took no
 // time at the same moment have no known order, so neither precedes the other.
 pub fn Trip.precedes(self, later: Trip) -> Bool {
