@@ -537,6 +537,44 @@ test "bad rows can be set aside" with scenarios {
   })
 }
 
+test "a move across a skipped row is doubtful, and the bike isn't certain across one"
+    with scenarios {
+  with_tool(() => {
+    write_trips("t", [
+      "1,2024-05-01 08:00:00,2024-05-01 08:10:00,1,2",
+      "1,2024-05-01 10:00:00,,2,3",
+      "1,2024-05-01 12:00:00,2024-05-01 12:10:00,3,2",
+      "1,2024-05-01 14:00:00,,2,2",
+      "1,2024-05-01 16:00:00,2024-05-01 16:10:00,2,4",
+    ])
+    expect succeed("t --skip-bad-rows")
+      == "3 trips by 1 bike: 1 move, 0 overlaps, 0 false starts, 0 duplicates, 2 bad rows, 0 warnings\n"
+    expect rows_of(:moves) == ["1,2,3,2024-05-01 08:10:00,2024-05-01 12:00:00,yes,t:2,t:4"]
+    expect stock_of("2", 13, 13) == "0-1"
+  })
+}
+
+test "a move across 21 days without trips is doubtful, and those days get a warning"
+    with scenarios {
+  with_tool(() => {
+    write_trips("t", [
+      "1,2024-05-01 08:00:00,2024-05-01 08:10:00,1,2",
+      "1,2024-05-23 08:00:00,2024-05-23 08:10:00,3,4",
+      "1,2024-06-13 08:00:00,2024-06-13 08:10:00,5,6",
+    ])
+    expect succeed("t")
+      == "3 trips by 1 bike: 2 moves, 0 overlaps, 0 false starts, 0 duplicates, 0 bad rows, 1 warning\n"
+    expect rows_of(:moves) == [
+      "1,2,3,2024-05-01 08:10:00,2024-05-23 08:00:00,yes,t:2,t:3",
+      "1,4,5,2024-05-23 08:10:00,2024-06-13 08:00:00,no,t:3,t:4",
+    ]
+    expect rows_of(:warnings) == [
+      "days_without_trips,2024-05-02 to 2024-05-22,\"if a file is missing, its rides look like moves\"",
+    ]
+    expect rows_of(:stock).size == 6 * 44 * 24
+  })
+}
+
 test "a stray quote that swallows other rows can't be skipped" with scenarios {
   with_tool(() => {
     good = "7,2024-05-01 08:00,2024-05-01 08:10,1,2"
