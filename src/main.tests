@@ -1,5 +1,6 @@
 // These tests run the real command on a simulated machine.
 import random
+import time { Date }
 import server/scenarios { CommandResult, read_file, run_command, write_file }
 import ./city { Bike, City, Step, clock }
 import ./plain { Morning, Record, telling_minutes }
@@ -786,7 +787,7 @@ fn expect_plain_reports(records: [Record], has_seconds: Bool) {
   rows = morning.rows()
   with_tool(() => {
     write_trips("t", rows.map(row => row[..]))
-    _ = succeed("t")
+    _ = succeed("t --skip-bad-rows")
     expect rows_of(:moves) == morning.moves()
     expect rows_of(:stock) == morning.stock()
     expect cells_of(:warnings).map(row => row[1]) == morning.strays()
@@ -812,7 +813,7 @@ test "so does a busy morning, with some rows repeated" (seed: u16) with scenario
     to: rng.below(4),
     start: rng.below(30),
     length: rng.below(1 + rng.below(5)),
-    oddity: if rng.below(24) == 0 { 1 } else { 0 },
+    oddity: if rng.below(12) == 0 { 1 + rng.below(2) } else { 0 },
   })
 
   expect_plain_reports(records + records[..3], has_seconds: each(true, false))
@@ -824,7 +825,7 @@ fn stock_with_docks(morning: Morning, docks: Int) -> List<List<Text>> {
   write_trips("t", rows.map(row => row[..]))
   counts = [1, 2, 3].map(site => "{site},{clock(0)},{docks}\n")
   write_file("c", "station,time,docks\n{counts.join("")}")
-  _ = succeed("t --counts c")
+  _ = succeed("t --counts c --skip-bad-rows")
   cells_of(:stock)
 }
 
@@ -835,6 +836,69 @@ test "docks never hide a bike because the seconds were dropped" (records: List<R
     exact = stock_with_docks(Morning(records, has_seconds: true), docks)
     rounded = stock_with_docks(Morning(records, has_seconds: false), docks)
     for at, row in exact { expect row[3] <= rounded[at][3] }
+  })
+}
+
+// How many days after the ride before it a ride is.
+table Wait    | days: Int {
+  next_day    | 1
+  just_short  | 21
+  just_enough | 22
+  a_month     | 32
+  longer      | 45
+}
+
+data DailyRide { wait: Wait, is_first_bike: Bool, is_moved: Bool }
+type DailyRides = List<DailyRide> where it.size <= 4
+
+fn day(number: Int) -> Date { Date.from_day_number(19_723 + number) }  // Day 0 is 2024-01-01.
+
+test "nothing is sure across 21 days without trips, and each such stretch gets one warning" (
+  rides: DailyRides,
+) with scenarios {
+  var rows = List<Text>(), moves = List<Text>(), warnings = List<Text>()
+  var today = 0, last_seen = Map<Int, Int>(), last_quiet_day = -1, parked = List<(Int, Int, Bool)>()
+  for at, ride in rides {
+    quiet = List.filled_by(ride.wait.days - 1, days => day(today + 1 + days))
+    today += ride.wait.days
+    if at > 0 and quiet.size >= 21 {
+      last_quiet_day = today - 1
+      has_month = quiet.any(first => first.day == 1 and quiet.has(first.year_month().last_day()))
+      warnings.push(if has_month { "months" } else { "days {quiet[0]} to {day(today - 1)}" })
+    }
+
+    // Each bike ends its rides at the station with its own number.
+    bike = if ride.is_first_bike { 1 } else { 2 }
+    from = if ride.is_moved { 3 } else { bike }
+    rows.push("{bike},{day(today)} 08:00:00,{day(today)} 08:10:00,{from},{bike}")
+    if last_seen.get(bike) is some(seen) {
+      is_sure = last_quiet_day < seen
+      if ride.is_moved {
+        moves.push("{day(seen)} {day(today)} {if is_sure { "no" } else { "yes" }}")
+      }
+
+      parked.push((bike, seen, is_sure and not ride.is_moved))
+    }
+
+    last_seen[bike] = today
+  }
+
+  with_tool(() => {
+    write_trips("t", rows.map(row => row[..]))
+    _ = succeed("t")
+    expect cells_of(:moves).map(row => "{row[3][..10]} {row[4][..10]} {row[5]}") == moves.sorted()
+    expect cells_of(:warnings)
+        .map(row => match row[0][..] {
+          "months_without_trips" => Text("months")
+          else => "{row[0].trim_suffix("_without_trips")} {row[1]}"
+        })
+        .sorted()
+      == warnings.sorted()
+
+    stock = rows_of(:stock)
+    for (bike, seen, is_certain) in parked {
+      expect stock.has("{bike},{day(seen)} 12:00:00,{Int(is_certain)},1")
+    }
   })
 }
 

@@ -9,9 +9,10 @@ pub type Tick = Int where 0 <= it < 30
 pub type Length = Int where 0 <= it <= 4
 
 // Most records are ordinary, with an oddity of 0 or less.
-pub type Oddity = Int where -6 <= it <= 1
+pub type Oddity = Int where -6 <= it <= 2
 
 const ends_a_day_later = 1
+const has_no_end = 2
 
 pub data Record {
   bike: Bike,
@@ -35,12 +36,14 @@ pub fn telling_minutes(first_hour: Int, hours: Int) -> List<Int> {
 
 fn Record.row(self, has_seconds: Bool) -> Text {
   times = [@start, @end()].map(tick => Text(clock(tick * 20)[..if has_seconds { 19 } else { 16 }]))
-  "{@bike},{times.join(",")},{cell(@from)},{cell(@to)}"
+  "{@bike},{times[0]},{if @is_skipped() { "" } else { times[1] }},{cell(@from)},{cell(@to)}"
 }
 
 fn Record.end(self) -> Int {
   @start + @length + if @oddity == ends_a_day_later { ticks_in_a_day } else { 0 }
 }
+
+fn Record.is_skipped(self) -> Bool { @oddity == has_no_end }
 
 fn Record.is_false_start(self) -> Bool { @from != 0 and @from == @to and @start == @end() }
 
@@ -52,7 +55,12 @@ fn Record.overlaps(self, other: Record) -> Bool {
 }
 
 // The time between two groups of a bike's rides. The rides in a group are linked by overlaps.
-data Gap { before: List<Record>, after: List<Record>, false_starts: List<Record> }
+data Gap {
+  before: List<Record>,
+  after: List<Record>,
+  false_starts: List<Record>,
+  has_hole: Bool = false,
+}
 
 fn Gap.start(self) -> Int { @before.map(ride => ride.end()).min() else -999 }
 
@@ -85,10 +93,11 @@ fn Gap.is_certain(self, site: Int, minute: Int, blur: Int) -> Bool {
     and @was_left_at(site)
     and @was_taken_from(site)
     and not @false_starts.any(each => @is_stray(each))
+    and not @has_hole
 }
 
 fn gaps_of(records: [Record]) -> List<Gap> {
-  in_order = records.sorted_by(record => (record.start, record.end()))
+  in_order = records.filter(record => not record.is_skipped()).sorted_by(record => (record.start, record.end()))
   var gaps: List<Gap> = [Gap { before: [], after: [], false_starts: [] }]
   for ride in in_order.filter(record => not record.is_false_start()) {
     if not gaps[gaps.size - 1].before.any(other => other.overlaps(ride)) {
@@ -102,6 +111,10 @@ fn gaps_of(records: [Record]) -> List<Gap> {
   for attempt in in_order.filter(record => record.is_false_start()) {
     passed = gaps.count(gap => gap.after.any(ride => ride.start < attempt.start))
     gaps[passed].false_starts.push(attempt)
+  }
+
+  for edit gap in gaps {
+    gap.has_hole = records.any(row => row.is_skipped() and gap.start() <= row.start <= gap.end())
   }
 
   gaps
@@ -175,6 +188,7 @@ fn Morning.move_between(self, before: [Leg], after: [Leg]) -> (Int, Text)? {
   latest = try after.map(leg => Int(leg.ride.start)).max()
   window = "{clock(earliest * 20)},{clock(latest * 20 + @blur())}"
   is_doubtful = (before + after).any(leg => @rides().any(other => other.overlaps(leg.ride)))
+    or @records.any(row => row.is_skipped() and row.bike == next.bike and earliest <= row.start <= latest)
   doubtful = if is_doubtful { "yes" } else { "no" }
   (
     earliest,
@@ -199,7 +213,8 @@ pub fn Morning.possible_bikes(self, sites: [Int], minute: Int) -> Size {
 }
 
 pub fn Morning.stock(self) -> List<Text> {
-  sites = [1, 2, 3].filter(site => @records.any(record => record.from == site or record.to == site))
+  trips = @records.filter(record => not record.is_skipped())
+  sites = [1, 2, 3].filter(site => trips.any(record => record.from == site or record.to == site))
   sites.flat_map(site => List.filled_by(24, hour => {
     var lowest = 999, highest = 0
     for minute in telling_minutes(hour, 1) {
@@ -223,7 +238,9 @@ pub fn Morning.overlaps(self) -> List<(Text, Text)> {
 pub fn Morning.set_aside(self) -> List<Text> {
   var rows = List<Text>()
   for at, record in @records {
-    if @records[..at].has(record) {
+    if record.is_skipped() {
+      rows.push("bad_row,t:{at + 2},\"end_time \"\"\"\" isn't a date and time\"")
+    } else if @records[..at].has(record) {
       rows.push("duplicate,t:{at + 2},repeats {@place(record)}")
     } else if record.is_false_start() {
       rows.push("false_start,t:{at + 2},")
