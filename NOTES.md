@@ -19,9 +19,6 @@
    may switch early. So if two stations merged, earlier moves between them are missed. The same goes
    for a station that's renumbered to the number of a closed one that has no row. They could be kept
    apart until the date, but then a file that switched early would show false moves.
-9. **Is a bike certain across a skipped row or a missing month?** Yes, if the trips on either side agree,
-   and a move there isn't marked doubtful. A missing month gets no warning if even one trip of another
-   file starts in it. Such gaps could count as doubtful, as overlaps do.
 10. **Which numbers does a trip have if they're swapped during it?** Its start has the old and its end
     the new. If the whole row has the old ones, it can look like a move.
 11. **Is a station's name, or another spelling of its number, the same station?** Only if the renumbering
@@ -39,6 +36,8 @@
    the moves that the records imply, the counts are true, and its docks had room. That holds even if
    the trip files drop their seconds.
 6. No row of a trip file is dropped in silence.
+7. No move across a hole or beside an overlap is presented as sure, and the trips don't make a bike
+   certain across a hole.
 
 ## Other rules that a user would notice
 - Station and bike numbers 72, 072 and 72.0 are the same. Other ids are compared as they're written.
@@ -50,6 +49,9 @@
 - `--skip-bad-rows` applies only to trip files, and never to a row of several lines, which may be good
   rows behind a stray quote. For that reason, a row of any file is also refused if a cell of several
   lines has as many separators as a whole row.
+- A skipped row's bike and start are read from their columns' places, even if it has too few or too many
+  cells, or a stray quote. It makes a hole if any moment that its start could mean could be between the
+  two rides. It isn't a trip, so it doesn't end a stretch of days without trips. A false start does.
 - No move is implied to or from a trip's end that names no station.
 - Order, overlaps, duplicates, false starts and station numbers go by a trip's times as they're written,
   with or without seconds. Times of counts and renumberings are always exact.

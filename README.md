@@ -23,7 +23,7 @@ That prints `8 trips by 3 bikes: 1 move, 1 overlap, 1 false start, …`, and tmp
 | `--day-first` | Reads 3/5/2024 as 3 May, and not as March 5. |
 | `--false-start 90s` | Sets aside shorter trips that end where they began. The default is 60s, and 0s keeps them all. |
 | `--column bike=Velo` | Adds a heading for `bike`, `start_time`, `end_time`, `start_station` or `end_station`. It can be repeated. |
-| `--skip-bad-rows` | Lists the trips that can't be read, and carries on. A skipped ride can look like a move. |
+| `--skip-bad-rows` | Lists the trips that can't be read, and carries on. A skipped ride can look like a doubtful move. |
 
 It exits with 1 for bad data, naming the file and line, with 2 for a wrong option or an unreadable
 file, and with 3 if a report couldn't be saved. It holds all the trips in memory: 4.5 million took 4
@@ -59,17 +59,21 @@ and `docks` (how many docks it has in all).
 ## What it writes
 | File | One row for each |
 |-|-|
-| moves.csv | implied move, with its window and the file and line of the trips on either side. It's `doubtful` if one of those overlaps another trip. |
+| moves.csv | implied move, with its window and the file and line of the trips on either side. It's `doubtful` if one of those overlaps another trip, or there's a hole between them. |
 | stock.csv | station and hour, with bounds that hold at every moment of that hour |
 | overlaps.csv | trip that starts before an earlier trip of the same bike has ended, with that trip |
 | set_aside.csv | false start, repeated record or skipped row |
-| warnings.csv | stretch of months with no trips, false start in an unexpected place, count that doesn't fit the trips or isn't used, or stretch of hours in which a station's counts need the same bikes as another's |
+| warnings.csv | stretch of whole months, or else of 21 or more days, with no trips, false start in an unexpected place, count that doesn't fit the trips or isn't used, or stretch of hours in which a station's counts need the same bikes as another's |
 
 A ride was **left open** if it lasts over 24 hours, and another of the bike's rides starts after it does
 and before it ends. For finding moves alone, it's taken as ending when it began, at no station. It still
 overlaps those rides, so the moves beside them are doubtful.
 
-A bike counts toward `lowest` between two trips at the same station. During a move it counts toward
+There's a **hole** between two of a bike's rides if that time, with both ends, has the start of a skipped
+row of that bike, or any part of 21 or more whole days in a row on which no trip of any bike starts.
+
+A bike counts toward `lowest` between two trips at the same station, unless there's a hole between
+them. During a move or a hole it counts toward
 `highest` at both ends, and so it does before its first trip and after its last. Counts narrow the
 bounds before and after them, and docks limit `highest`.
 

@@ -4,9 +4,10 @@ import ./bounds { Bounds }
 import ./chain { Chain, Overlap }
 import ./contests { Chance, Demand }
 import ./dock_counts { DockCounts }
+import ./holes { Holes }
 import ./ids
 import ./moves { Move }
-import ./period { Period }
+import ./period { Lull, Period }
 import ./screening { Duplicate, Screened }
 import ./stays { Stay }
 import ./stock { Capacity, Count, History }
@@ -37,6 +38,10 @@ fn period_of(fleet: Fleet, calendar: Calendar) -> Period {
   Period(days, calendar)
 }
 
+fn holes_of(fleet: Fleet, bike: Str, lulls: [Lull]) -> Holes {
+  Holes(lulls.map(lull => lull.window) + (fleet.skipped_starts.get(bike) else []))
+}
+
 spec fn is_added<T: Exact + Equal>(
   now: [(Text, T)],
   before: [(Text, T)],
@@ -51,14 +56,15 @@ fn Findings.add_bike(
   edit self,
   bike: Str,
   records: [Trip],
+  holes: Holes,
   false_start_limit: Duration,
 ) -> List<Stay> {
   spec kinds = screening.screen(records, false_start_limit)
   spec rides = Chain(kinds.rides)
-  spec places = stays.find(rides, kinds.false_starts)
+  spec places = stays.find(rides, kinds.false_starts, holes)
   claim is_added(@false_starts, old @false_starts, bike, kinds.false_starts)
   claim is_added(@duplicates, old @duplicates, bike, kinds.duplicates)
-  claim is_added(@moves, old @moves, bike, moves.find(rides))
+  claim is_added(@moves, old @moves, bike, moves.find(rides, holes))
   claim is_added(@overlaps, old @overlaps, bike, rides.overlaps())
   claim is_added(@strays, old @strays, bike, places.strays)
   claim result == stays.counted_once(places.stays, kinds.rides)
@@ -68,10 +74,10 @@ fn Findings.add_bike(
   for duplicate in screened.duplicates { @duplicates.push((bike, duplicate)) }
 
   chain = Chain(screened.rides)
-  for move in moves.find(chain) { @moves.push((bike, move)) }
+  for move in moves.find(chain, holes) { @moves.push((bike, move)) }
   for overlap in chain.overlaps() { @overlaps.push((bike, overlap)) }
 
-  whereabouts = stays.find(chain, screened.false_starts)
+  whereabouts = stays.find(chain, screened.false_starts, holes)
   for trip in whereabouts.strays { @strays.push((bike, trip)) }
   stays.counted_once(whereabouts.stays, screened.rides)
 }
@@ -81,24 +87,25 @@ fn Findings.add_bikes(
   edit self,
   fleet: Fleet,
   bikes: [Text],
+  lulls: [Lull],
   false_start_limit: Duration,
   counted: Set<Station>,
   edit chances: List<Chance>,
 ) -> List<List<Stay>> {
-  claim @moves == old @moves + all_moves(fleet, bikes, false_start_limit)
+  claim @moves == old @moves + all_moves(fleet, bikes, lulls, false_start_limit)
   claim @overlaps == old @overlaps + all_overlaps(fleet, bikes, false_start_limit)
   claim @false_starts == old @false_starts + all_false_starts(fleet, bikes, false_start_limit)
   claim @duplicates == old @duplicates + all_duplicates(fleet, bikes, false_start_limit)
   claim result.size == fleet.stations.count()
   claim every station, found in result {
-    found == at_station(all_stays(fleet, bikes, false_start_limit), station)
+    found == at_station(all_stays(fleet, bikes, lulls, false_start_limit), station)
   }
 
   var stays_by_station = List.filled(fleet.stations.count(), List<Stay>())
   for done, bike in bikes {
-    spec earlier = all_stays(fleet, bikes[..done], false_start_limit)
+    spec earlier = all_stays(fleet, bikes[..done], lulls, false_start_limit)
 
-    invariant @moves == old @moves + all_moves(fleet, bikes[..done], false_start_limit)
+    invariant @moves == old @moves + all_moves(fleet, bikes[..done], lulls, false_start_limit)
     invariant @overlaps == old @overlaps + all_overlaps(fleet, bikes[..done], false_start_limit)
     invariant @false_starts
       == old @false_starts + all_false_starts(fleet, bikes[..done], false_start_limit)
@@ -107,8 +114,8 @@ fn Findings.add_bikes(
     invariant every station, found in stays_by_station { found == at_station(earlier, station) }
 
     records = fleet.trips_by_bike.get(bike) else panic("the bike is one of the keys")
-    bike_stays = @add_bike(bike, records, false_start_limit)
-    prove stays_of(records, false_start_limit) == bike_stays
+    bike_stays = @add_bike(bike, records, holes_of(fleet, bike, lulls), false_start_limit)
+    prove stays_of(fleet, bike, lulls, false_start_limit) == bike_stays
     for at, stay in bike_stays {
       invariant every station, found in stays_by_station {
         found == at_station(earlier + bike_stays[..at], station)
@@ -186,14 +193,17 @@ pub fn examine(
 ) -> Findings {
   // Every bike's moves, overlaps, false starts, duplicates and stays are gathered just once.
   spec bikes = bikes_in_order(fleet)
-  claim is_permutation(result.moves, all_moves(fleet, bikes, false_start_limit))
+  claim is_permutation(
+    result.moves,
+    all_moves(fleet, bikes, result.period.lulls, false_start_limit),
+  )
   claim result.overlaps == all_overlaps(fleet, bikes, false_start_limit)
   claim result.false_starts == all_false_starts(fleet, bikes, false_start_limit)
   claim result.duplicates == all_duplicates(fleet, bikes, false_start_limit)
   claim result.histories.size == fleet.stations.count()
   claim every station, history in result.histories {
     history.is_made_of(
-      at_station(all_stays(fleet, bikes, false_start_limit), station),
+      at_station(all_stays(fleet, bikes, result.period.lulls, false_start_limit), station),
       counts_at(
         dock_counts.counts.entry_list(),
         station,
@@ -215,6 +225,7 @@ pub fn examine(
   stays_by_station = found.add_bikes(
     fleet,
     bikes_in_order(fleet),
+    copy found.period.lulls,
     false_start_limit,
     dock_counts.counted_stations(),
     edit chances,
@@ -280,8 +291,9 @@ pub fn Findings.stock_at(self, station: Station) -> List<Bounds> {
 
 // The rest is for claims. These are optional because a claim can only use code on each item
 // of a list if it has a value for a call that doesn't return.
-fn moves_of(records: [Trip], limit: Duration) -> List<Move>? {
-  moves.find(Chain(screening.screen(records, limit).rides))
+fn moves_of(fleet: Fleet, bike: Str, lulls: [Lull], limit: Duration) -> List<Move>? {
+  rides = screening.screen(try fleet.trips_by_bike.get(bike), limit).rides
+  moves.find(Chain(rides), holes_of(fleet, bike, lulls))
 }
 
 fn overlaps_of(records: [Trip], limit: Duration) -> List<Overlap>? {
@@ -290,13 +302,14 @@ fn overlaps_of(records: [Trip], limit: Duration) -> List<Overlap>? {
 
 fn screened_of(records: [Trip], limit: Duration) -> Screened? { screening.screen(records, limit) }
 
-fn stays_of(records: [Trip], limit: Duration) -> List<Stay>? {
-  screened = screening.screen(records, limit)
-  stays.counted_once(stays.find(Chain(screened.rides), screened.false_starts).stays, screened.rides)
+fn stays_of(fleet: Fleet, bike: Str, lulls: [Lull], limit: Duration) -> List<Stay>? {
+  screened = screening.screen(try fleet.trips_by_bike.get(bike), limit)
+  places = stays.find(Chain(screened.rides), screened.false_starts, holes_of(fleet, bike, lulls))
+  stays.counted_once(places.stays, screened.rides)
 }
 
-spec fn all_moves(fleet: Fleet, bikes: [Text], limit: Duration) -> [(Text, Move)] {
-  bikes.flat_map(bike => (moves_of(fleet.trips_of(bike), limit) else []).map(move => (bike, move)))
+spec fn all_moves(fleet: Fleet, bikes: [Text], lulls: [Lull], limit: Duration) -> [(Text, Move)] {
+  bikes.flat_map(bike => (moves_of(fleet, bike, lulls, limit) else []).map(move => (bike, move)))
 }
 
 spec fn all_overlaps(fleet: Fleet, bikes: [Text], limit: Duration) -> [(Text, Overlap)] {
@@ -319,8 +332,8 @@ spec fn all_duplicates(fleet: Fleet, bikes: [Text], limit: Duration) -> [(Text, 
   )
 }
 
-spec fn all_stays(fleet: Fleet, bikes: [Text], limit: Duration) -> [Stay] {
-  bikes.flat_map(bike => stays_of(fleet.trips_of(bike), limit) else [])
+spec fn all_stays(fleet: Fleet, bikes: [Text], lulls: [Lull], limit: Duration) -> [Stay] {
+  bikes.flat_map(bike => stays_of(fleet, bike, lulls, limit) else [])
 }
 
 spec fn at_station(all: [Stay], station: Int) -> [Stay] {

@@ -555,6 +555,71 @@ test "a move across a skipped row is doubtful, and the bike isn't certain across
   })
 }
 
+test "a skipped row makes a hole if its bike is the same, and it may start between the rides"
+    with scenarios {
+  with_tool(() => {
+    (row, doubtful) = each(
+      ("07,2024-05-01 08:10:30,,2,3", "yes"),
+      ("7,2024-05-01 08:10,,2,3", "yes"),
+      ("7,2024-05-01 12:00:59,,2,3", "yes"),
+      ("7,2024-05-01 10:00,2024-05-01 09:00,2,3", "yes"),
+      ("7,2024-05-01 10:00", "yes"),
+      ("7,2024-05-01 10:00,2024-05-01 10:10,Pier, north,3", "yes"),
+      (`"7",2024-05-01 10:00,2024-05-01 10:10,The "Pier",3`, "yes"),
+      ("7,2024-05-01 08:10:29,,2,3", "no"),
+      ("7,2024-05-01 08:09,,2,3", "no"),
+      ("7,2024-05-01 12:01,,2,3", "no"),
+      ("8,2024-05-01 10:00,,2,3", "no"),
+      (",2024-05-01 10:00,2024-05-01 10:10,2,3", "no"),
+      ("7,soon,2024-05-01 10:10,2,3", "no"),
+    )
+    write_trips("t", [
+      "7,2024-05-01 08:00,2024-05-01 08:10:30,1,2",
+      "7,2024-05-01 12:00,2024-05-01 12:10,3,1",
+    ])
+    write_trips("other", [row])
+    expect succeed("other t --skip-bad-rows").starts_with("2 trips by 1 bike: 1 move")
+    expect cells_of(:moves)[0][5] == doubtful
+  })
+}
+
+test "across a hole, a count doesn't show that a bike has gone for good" with scenarios {
+  with_tool(() => {
+    write_trips("t", [
+      "7,2024-05-01 08:00,2024-05-01 08:10,1,2",
+      "7,2024-05-01 09:00,,2,1",
+      "7,2024-05-01 16:00,2024-05-01 16:10,{each(2, 3)},1",
+    ])
+    write_lines("c", ["station,time,bikes", "2,2024-05-01 10:00,0", "2,2024-05-01 13:00,1"])
+    _ = succeed("t --skip-bad-rows --counts c")
+    expect rows_of(:warnings).is_empty() and stock_of("2", 11, 14) == "0-1 0-1 0-1 0-1"
+  })
+}
+
+test "but the bike was still there as a rider left it or took it, whatever the docks"
+    with scenarios {
+  with_tool(() => {
+    write_trips("t", [
+      "7,2024-05-01 08:00,2024-05-01 08:10,1,2",
+      "7,2024-05-01 09:00,,2,1",
+      "7,2024-05-01 10:30,2024-05-01 10:40,2,1",
+    ])
+    write_lines("c", ["station,time,docks", "2,2024-01-01 12:00,0"])
+    _ = succeed("t --skip-bad-rows --counts c")
+    expect stock_of("2", 8, 10) == "0-1 0-0 0-1"
+  })
+}
+
+test "days without trips are a hole only if the bike wasn't on a ride for all of them"
+    with scenarios {
+  with_tool(() => {
+    (end, doubtful) = each(("2024-05-22 23:59:59", "yes"), ("2024-05-23 00:00:00", "no"))
+    write_trips("t", ["7,2024-05-01 08:00,{end},1,2", "7,2024-05-23 08:00,2024-05-23 08:10,3,1"])
+    _ = succeed("t{each("", " --zone America/New_York", " --zone Asia/Tokyo")}")
+    expect cells_of(:moves)[0][5] == doubtful and rows_of(:warnings).size == 1
+  })
+}
+
 test "a move across 21 days without trips is doubtful, and those days get a warning"
     with scenarios {
   with_tool(() => {

@@ -1,10 +1,11 @@
 // Finds the moves that a bike's trips imply.
 import ./chain { Chain, Run, are_consecutive }
+import ./holes { Holes }
 import ./open_rides
 import ./trips { Station, Trip, Window }
 
 // Somebody took the bike from where `before` ended to where `after` started. A move is doubtful if
-// either trip overlaps another, so that its stations may be wrong.
+// either trip overlaps another, so that its stations may be wrong, or if it may be a missing ride.
 pub data Move {
   from: Station,
   to: Station,
@@ -28,7 +29,7 @@ fn must_have_moved(before: Run, after: Run) -> Bool {
   not ends.has(none) and after.trips.all(trip => trip.from is not none and not ends.has(trip.from))
 }
 
-pub fn move_between(before: Run, after: Run) -> Move? {
+pub fn move_between(before: Run, after: Run, holes: Holes) -> Move? {
   require before.end.latest <= after.start.earliest
 
   claim (result is not none) == every a in before.trips {
@@ -63,7 +64,9 @@ pub fn move_between(before: Run, after: Run) -> Move? {
   }
 
   claim if result is some(move) {
-    move.is_doubtful == (before.trips.size + after.trips.size > 2)
+    move.is_doubtful
+      == (before.trips.size + after.trips.size > 2
+        or holes.has_one_between(move.before, move.after))
   }
 
   if not must_have_moved(before, after) { return none }
@@ -75,31 +78,34 @@ pub fn move_between(before: Run, after: Run) -> Move? {
     window: Window { earliest: before.end.earliest, latest: after.last_departure() },
     before: last,
     after: first,
-    is_doubtful: before.has_overlap() or after.has_overlap(),
+    is_doubtful: before.has_overlap() or after.has_overlap() or holes.lie_between(last, first),
   }
 }
 
 // Returns the move from the last part of one run to the first part of the next.
-fn move_across(before: Run, after: Run) -> Move? {
+fn move_across(before: Run, after: Run, holes: Holes) -> Move? {
   require before.end.latest <= after.start.earliest
 
   claim if open_rides.close(before.trips) == before.trips
       and open_rides.close(after.trips) == after.trips {
-    result == move_between(before, after)
+    result == move_between(before, after, holes)
   }
 
-  if not before.has_overlap() and not after.has_overlap() { return move_between(before, after) }
+  if not before.has_overlap() and not after.has_overlap() {
+    return move_between(before, after, holes)
+  }
+
   last = open_rides.split(before).last() else panic("a run has a trip")
-  move = try move_between(last, open_rides.split(after)[0])
+  move = try move_between(last, open_rides.split(after)[0], holes)
   Move { ..move, is_doubtful: true }
 }
 
 // Returns the moves between the parts of a run, which has several only if a ride was left open.
-fn moves_within(run: Run) -> List<Move> {
+fn moves_within(run: Run, holes: Holes) -> List<Move> {
   parts = open_rides.split(run)
   var found = List<Move>()
   for at in 1..parts.size {
-    if move_between(parts[at - 1], parts[at]) is some(move) {
+    if move_between(parts[at - 1], parts[at], holes) is some(move) {
       found.push(Move { ..move, is_doubtful: true })
     }
   }
@@ -107,30 +113,33 @@ fn moves_within(run: Run) -> List<Move> {
   found
 }
 
-pub fn find(chain: Chain) -> List<Move> {
-  claim every at in 1..chain.runs.size { move_across(chain.runs[at - 1], chain.runs[at]) returns _ }
+pub fn find(chain: Chain, holes: Holes) -> List<Move> {
+  claim every at in 1..chain.runs.size {
+    move_across(chain.runs[at - 1], chain.runs[at], holes) returns _
+  }
 
   claim every at in 1..chain.runs.size {
-    if move_across(chain.runs[at - 1], chain.runs[at]) is some(move) { result.has(move) }
+    if move_across(chain.runs[at - 1], chain.runs[at], holes) is some(move) { result.has(move) }
   }
 
   claim every run in chain.runs {
     if run.has_overlap() {
-      every move in moves_within(run) { result.has(move) }
+      every move in moves_within(run, holes) { result.has(move) }
     }
   }
 
   claim every move in result {
-    any at in 1..chain.runs.size { move_across(chain.runs[at - 1], chain.runs[at]) == move }
-      or any run in chain.runs { run.has_overlap() and moves_within(run).has(move) }
+    any at in 1..chain.runs.size {
+      move_across(chain.runs[at - 1], chain.runs[at], holes) == move
+    } or any run in chain.runs { run.has_overlap() and moves_within(run, holes).has(move) }
   }
 
   claim every move in result { move.from != move.to }
 
   var found = List<Move>()
   for at, run in chain.runs {
-    if at > 0 and move_across(chain.runs[at - 1], run) is some(move) { found.push(move) }
-    if run.has_overlap() { found.append(moves_within(run)) }
+    if at > 0 and move_across(chain.runs[at - 1], run, holes) is some(move) { found.push(move) }
+    if run.has_overlap() { found.append(moves_within(run, holes)) }
   }
 
   found
@@ -147,13 +156,13 @@ spec fn has_whole_window(move: Move) -> Bool {
 }
 
 // If a bike ends one trip at one station and starts the next at another, that move is found.
-pub proof fn no_move_is_missed(trips: [Trip], before: Trip, after: Trip) {
+pub proof fn no_move_is_missed(trips: [Trip], holes: Holes, before: Trip, after: Trip) {
   require are_consecutive(trips, before, after), is_apart(before, after)
 
-  claim any move in find(Chain(trips)) {
+  claim any move in find(Chain(trips), holes) {
     move.before == before
       and move.after == after
-      and not move.is_doubtful
+      and move.is_doubtful == holes.has_one_between(before, after)
       and joins_its_trips(move)
       and has_whole_window(move)
   }
@@ -161,9 +170,10 @@ pub proof fn no_move_is_missed(trips: [Trip], before: Trip, after: Trip) {
   chain.consecutive_trips_are_neighbors(trips, before, after)
 }
 
-// Each move is between two of the bike's trips. Unless it's doubtful, they're consecutive.
-pub proof fn no_move_is_made_up(trips: [Trip], move: Move) {
-  require find(Chain(trips)).has(move)
+// Each move is between two of the bike's trips. Unless it's doubtful, they're consecutive, neither
+// overlaps another, and there's no hole between them.
+pub proof fn no_move_is_made_up(trips: [Trip], holes: Holes, move: Move) {
+  require find(Chain(trips), holes).has(move)
 
   claim trips.has(move.before) and move.before.precedes(move.after)
   claim trips.has(move.after) or any trip in trips {
@@ -172,7 +182,9 @@ pub proof fn no_move_is_made_up(trips: [Trip], move: Move) {
 
   claim joins_its_trips(move) and move.from != move.to
   claim move.is_doubtful
-    or (are_consecutive(trips, move.before, move.after) and has_whole_window(move))
+    or (are_consecutive(trips, move.before, move.after)
+      and not holes.has_one_between(move.before, move.after)
+      and has_whole_window(move))
 
   runs = Chain(trips).runs
   prove every at in 1..runs.size {

@@ -1,7 +1,7 @@
 import ./samples { between, harbor, museum, park, ride }
 
 fn moves_of(trips: [Trip]) -> List<(Station, Station, Window, Bool)> {
-  find(Chain(trips)).map(move => (move.from, move.to, move.window, move.is_doubtful))
+  find(Chain(trips), Holes()).map(move => (move.from, move.to, move.window, move.is_doubtful))
 }
 
 test "a bike that starts somewhere else was moved" {

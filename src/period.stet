@@ -1,6 +1,7 @@
 // The hours that the trip files cover.
 import time { Date, YearMonth }
 import ./times { Calendar }
+import ./trips { Window }
 
 // The time from `start` until just before `end`.
 pub data Span { start: Moment, end: Moment } where start < end
@@ -14,9 +15,14 @@ pub fn are_in_order(spans: [Span]) -> Bool {
 // Months in which no trip starts, between two that have trips.
 pub data Break { first: YearMonth, last: YearMonth }
 
+const shortest_lull_days = 21
+
+// So many days without a trip, between two that have trips, that a file may be missing.
+pub data Lull { first: Date, last: Date, window: Window, has_break: Bool }
+
 // Whole days, from the first trip's to the last one's, without the breaks. Nothing is known about
 // those, and one mistyped year would otherwise add centuries of hours.
-pub data Period { hours: List<Span> = [], breaks: List<Break> = [] }
+pub data Period { hours: List<Span> = [], breaks: List<Break> = [], lulls: List<Lull> = [] }
 
 pub fn Period.has(self, at: Moment) -> Bool {
   claim if are_in_order(@hours) {
@@ -55,8 +61,22 @@ fn hours_of(day: Date, calendar: Calendar) -> List<Span> {
 }
 
 fn break_between(earlier: YearMonth, later: YearMonth) -> Break? {
-  if earlier.months_until(later) == 1 { return none }
+  if earlier.months_until(later) <= 1 { return none }
   Break { first: try earlier.plus_months(1), last: try later.plus_months(-1) }
+}
+
+fn lull_between(earlier: Date, later: Date, calendar: Calendar) -> Lull? {
+  if later.day_number() - earlier.day_number() - 1 < shortest_lull_days { return none }
+  first = try earlier.plus_days(1)
+  Lull {
+    first,
+    last: try later.plus_days(-1),
+    window: Window {
+      earliest: calendar.start_of_day(first),
+      latest: calendar.start_of_day(later) - 1us,
+    },
+    has_break: break_between(earlier.year_month(), later.year_month()) is not none,
+  }
 }
 
 // `days` are those on which a trip starts.
@@ -70,6 +90,12 @@ pub fn Period.new(days: Set<Date>, calendar: Calendar) -> Period {
     if at > 0 and break_between(months[at - 1], month) is some(found) { period.breaks.push(found) }
     for day in month.first_day().through(month.last_day()) {
       if first <= day <= last { period.hours.append(hours_of(day, calendar)) }
+    }
+  }
+
+  for at in 1..in_order.size {
+    if lull_between(in_order[at - 1], in_order[at], calendar) is some(lull) {
+      period.lulls.push(lull)
     }
   }
 

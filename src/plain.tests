@@ -97,7 +97,9 @@ fn Gap.is_certain(self, site: Int, minute: Int, blur: Int) -> Bool {
 }
 
 fn gaps_of(records: [Record]) -> List<Gap> {
-  in_order = records.filter(record => not record.is_skipped()).sorted_by(record => (record.start, record.end()))
+  in_order = records
+    .filter(record => not record.is_skipped())
+    .sorted_by(record => (record.start, record.end()))
   var gaps: List<Gap> = [Gap { before: [], after: [], false_starts: [] }]
   for ride in in_order.filter(record => not record.is_false_start()) {
     if not gaps[gaps.size - 1].before.any(other => other.overlaps(ride)) {
@@ -188,7 +190,9 @@ fn Morning.move_between(self, before: [Leg], after: [Leg]) -> (Int, Text)? {
   latest = try after.map(leg => Int(leg.ride.start)).max()
   window = "{clock(earliest * 20)},{clock(latest * 20 + @blur())}"
   is_doubtful = (before + after).any(leg => @rides().any(other => other.overlaps(leg.ride)))
-    or @records.any(row => row.is_skipped() and row.bike == next.bike and earliest <= row.start <= latest)
+    or @records.any(
+      row => row.is_skipped() and row.bike == next.bike and earliest <= row.start <= latest
+    )
   doubtful = if is_doubtful { "yes" } else { "no" }
   (
     earliest,

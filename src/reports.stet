@@ -59,6 +59,8 @@ fn Reporter.each_stock<E>(self, emit: fn([Text]) fails E) {
 
 data Warning { kind: Text, place: Text, message: Text }
 
+const missing_file = "if a file is missing, its rides look like moves"
+
 fn Reporter.conflict_warning(self, conflict: Conflict) -> Warning {
   evidence = if conflict.earlier is some(count) {
     "the trips and line {count.line}"
@@ -86,7 +88,13 @@ fn Reporter.warnings(self) -> List<Warning> {
   breaks = @findings.period.breaks.map(months => Warning {
     kind: "months_without_trips",
     place: "{months.first} to {months.last}",
-    message: "if a file is missing, its rides look like moves",
+    message: missing_file,
+  })
+
+  lulls = @findings.period.lulls.filter(lull => not lull.has_break).map(days => Warning {
+    kind: "days_without_trips",
+    place: "{days.first} to {days.last}",
+    message: missing_file,
   })
 
   strays = @findings.strays.map(((bike, trip)) => Warning {
@@ -109,7 +117,12 @@ fn Reporter.warnings(self) -> List<Warning> {
   })
 
   contests = @fleet.stations.in_order().flat_map(station => @contest_warnings(station))
-  breaks + strays + conflicts.map(conflict => @conflict_warning(conflict)) + contests + unused
+  breaks
+    + lulls
+    + strays
+    + conflicts.map(conflict => @conflict_warning(conflict))
+    + contests
+    + unused
 }
 
 pub fn Reporter.each_row<E>(self, report: Report, emit: fn([Text]) fails E) {

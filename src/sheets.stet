@@ -71,6 +71,7 @@ fn Layout.hides_rows(self, cell: Str) -> Bool {
 pub type Row {
   pub readonly line: Size,
   pub readonly last_line: Size,
+  text: [u8],  // that of the last line
   cells: [Text],
   layout: read Layout,
   damage: Text?,
@@ -86,6 +87,14 @@ pub fn Row.cell(self, column: Size) -> Str {
 
   position = @layout.positions[column] else return ""
   @cells[position].trim()
+}
+
+// Returns what's in the column's place in a row of one line, even if the row is damaged.
+pub fn Row.salvaged_cell(self, column: Size) -> Text? {
+  leniency = csv.Leniency { quotes: :allow_stray, allow_lone_cr: true }
+  repaired = csv.repair(@text.utf8_lossy(), @layout.separator, leniency)
+  rows = csv.rows(repaired, @layout.separator) catch _ { return none }
+  rows.first()?.get(try @layout.positions[column])?.trim()
 }
 
 // If the file lacks the column, returns the heading of an unread cell that looks like it.
@@ -131,7 +140,7 @@ pub fn each_row(path: Path, name: Str, columns: [Column], handle: fn(Row) fails 
         :invalid(kind) => "{kind.message()}"
       }
 
-      handle(Row { line: rows.line, last_line, cells: rows.row, layout, damage })
+      handle(Row { line: rows.line, last_line, text: line, cells: rows.row, layout, damage })
     })
 
     if rows.end() is :invalid(kind) { fail Flaw { message: "{kind.message()}" } }

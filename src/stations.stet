@@ -1,5 +1,6 @@
 // Gives each station one identity, whatever numbers it has had.
 import ./chain { Chain }
+import ./holes { Holes }
 import ./ids
 import ./moves
 import ./renumbering { Change, Renumbering }
@@ -60,6 +61,7 @@ pub proof fn renumbering_creates_no_move(
   by_old: Station,
   by_new: Station,
   chain: Chain,
+  holes: Holes,
 ) {
   require stations.renumbering.is_table_of(rows), rows.has(row), row.from != row.to
   require renumbering.applies(rows, row, old_at, new_at)
@@ -67,7 +69,7 @@ pub proof fn renumbering_creates_no_move(
   require stations.identifies(row.to, new_at, by_new)
 
   claim by_old == by_new
-  claim every move in moves.find(chain) {
+  claim every move in moves.find(chain, holes) {
     not (move.before.to == by_old and move.after.from == by_new)
       and not (move.before.to == by_new and move.after.from == by_old)
   }

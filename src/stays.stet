@@ -1,5 +1,6 @@
 // Works out where a bike stood, or could have stood, between its rides.
 import ./chain { Chain, are_consecutive, consecutive_trips_are_neighbors }
+import ./holes { Holes }
 import ./moves { Move }
 import ./trips { Station, Trip, Window }
 
@@ -116,6 +117,14 @@ fn Gap.stays_around_move(self) -> List<Stay> {
   stays
 }
 
+// Returns the stays of a bike whose missing rides may have taken it away and back at any time.
+fn Gap.stays_across_hole(self) -> List<Stay> {
+  claim every stay in result { stay.departure.earliest <= stay.arrival.latest }
+
+  stays = if @stay_in_place() is some(stay) { [stay] } else { @stays_around_move() }
+  stays.map(stay => Stay { ..stay, arrival: @window, departure: @window })
+}
+
 // A station at which a bike may have been at any moment of the window, because its records
 // disagree.
 data Doubt { station: Station, window: Window }
@@ -201,14 +210,16 @@ spec fn is_undisturbed(before: Trip, after: Trip, false_starts: [Trip]) -> Bool 
   }
 }
 
-// The stay before the run at this position, if all the records agree that the bike stayed put.
-spec fn parked_before(chain: Chain, at: Int, false_starts: [Trip]) -> Stay? {
+// The stay before the run at this position, if all the records agree that the bike stayed put, and
+// none may be missing.
+spec fn parked_before(chain: Chain, at: Int, false_starts: [Trip], holes: Holes) -> Stay? {
   if 1 <= at < chain.runs.size
       and chain.runs[at - 1].trips is [before]
       and chain.runs[at].trips is [after]
       and before.to is some(station)
       and after.from == station
-      and is_undisturbed(before, after, false_starts) {
+      and is_undisturbed(before, after, false_starts)
+      and not holes.has_one_between(before, after) {
     return Stay {
       station,
       arrival: before.arrival().until(after.departure().latest),
@@ -223,7 +234,7 @@ spec fn parked_before(chain: Chain, at: Int, false_starts: [Trip]) -> Stay? {
 
 pub data Whereabouts { stays: List<Stay>, strays: List<Trip> }
 
-pub fn find(chain: Chain, false_starts: [Trip]) -> Whereabouts {
+pub fn find(chain: Chain, false_starts: [Trip], holes: Holes) -> Whereabouts {
   // The bike is never certainly in two places at once, or counted twice in one.
   claim every at: Moment {
     every j in 0..result.stays.size {
@@ -244,12 +255,12 @@ pub fn find(chain: Chain, false_starts: [Trip]) -> Whereabouts {
 
   // It's certainly at a station wherever it stayed put, and nowhere else.
   claim every at in 1..chain.runs.size {
-    if parked_before(chain, at, false_starts) is some(stay) { result.stays.has(stay) }
+    if parked_before(chain, at, false_starts, holes) is some(stay) { result.stays.has(stay) }
   }
 
   claim every stay in result.stays {
     if stay.arrival.latest < stay.departure.earliest {
-      any at in 1..chain.runs.size { parked_before(chain, at, false_starts) == stay }
+      any at in 1..chain.runs.size { parked_before(chain, at, false_starts, holes) == stay }
     }
   }
 
@@ -270,11 +281,11 @@ pub fn find(chain: Chain, false_starts: [Trip]) -> Whereabouts {
 
     invariant every stay in unsettled { stay.departure.earliest <= stay.arrival.latest }
     invariant every i in 0..at {
-      if parked_before(chain, i, false_starts) is some(stay) { settled.has(stay) }
+      if parked_before(chain, i, false_starts, holes) is some(stay) { settled.has(stay) }
     }
 
     invariant every stay in settled {
-      any i in 0..at { parked_before(chain, i, false_starts) == stay }
+      any i in 0..at { parked_before(chain, i, false_starts, holes) == stay }
     }
 
     invariant every i in 0..at { gap_is_allowed_for(chain, i, settled, unsettled, doubts) }
@@ -296,6 +307,8 @@ pub fn find(chain: Chain, false_starts: [Trip]) -> Whereabouts {
     if gap.before.size > 1 or gap.after.size > 1 or not astray.is_empty() {
       doubts.append(gap.doubts(in_gap))
       strays.append(astray)
+    } else if gap.before is [before] and gap.after is [after] and holes.lie_between(before, after) {
+      unsettled.append(gap.stays_across_hole())
     } else if gap.stay_in_place() is some(stay) {
       settled.push(stay)
     } else {

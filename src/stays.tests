@@ -1,5 +1,9 @@
 import ./samples { Drawn, between, drawn_trips, harbor, minute, museum, park, ride }
 
+fn whereabouts(chain: Chain, false_starts: [Trip]) -> Whereabouts {
+  find(chain, false_starts, Holes())
+}
+
 // Names the stations where the bike may be at that minute, in capitals if it's certainly there.
 fn Whereabouts.at(self, minutes: Int) -> Text {
   now = minute(minutes)
@@ -12,7 +16,7 @@ fn Whereabouts.at(self, minutes: Int) -> Text {
 }
 
 test "a bike is certain only between two trips at one station" {
-  found = find(
+  found = whereabouts(
     Chain([ride(park, 0, harbor, 10), ride(harbor, 20, park, 30), ride(museum, 40, harbor, 50)]),
     [],
   )
@@ -21,7 +25,8 @@ test "a bike is certain only between two trips at one station" {
 }
 
 test "a bike that's left away from the docks may be where it's next taken" {
-  expect find(Chain([ride(park, 0, none, 10), ride(harbor, 20, park, 30)]), []).at(15) == "harbor"
+  expect whereabouts(Chain([ride(park, 0, none, 10), ride(harbor, 20, park, 30)]), []).at(15)
+    == "harbor"
 }
 
 test "around an overlap, a bike is nowhere for certain, and counts once at each station" {
@@ -31,36 +36,37 @@ test "around an overlap, a bike is nowhere for certain, and counts once at each 
     ride(museum, 30, harbor, 40),
     ride(harbor, 200, park, 210),
   ]
-  found = find(Chain(rides), [])
+  found = whereabouts(Chain(rides), [])
   expect found.at(25) == "harbor museum park" and found.at(150) == "harbor museum"
 }
 
 test "a false start only matters if it's somewhere that the bike shouldn't be" {
   chain = Chain([ride(park, 0, harbor, 10), ride(harbor, 20, park, 30)])
-  fitting = find(chain, [ride(harbor, 15, harbor, 15), ride(park, 40, park, 40)])
+  fitting = whereabouts(chain, [ride(harbor, 15, harbor, 15), ride(park, 40, park, 40)])
   expect fitting.at(12) == "HARBOR" and fitting.strays.is_empty()
 
   stray = ride(museum, 15, museum, 15)
-  expect find(chain, [stray]).at(12) == "harbor museum" and find(chain, [stray]).strays == [stray]
+  expect whereabouts(chain, [stray]).at(12) == "harbor museum"
+    and whereabouts(chain, [stray]).strays == [stray]
 }
 
 test "a false start is a stray during a ride, or back where the bike was moved from" {
   chain = Chain([ride(park, 0, harbor, 10), ride(museum, 20, park, 30)])
   left = ride(harbor, 15, harbor, 15)
-  expect find(chain, [left, ride(museum, 18, museum, 18)]).strays.is_empty()
-  expect find(chain, [left, ride(museum, 12, museum, 12)]).strays == [left]
-  expect find(chain, [ride(harbor, 5, harbor, 5)]).strays.size == 1
+  expect whereabouts(chain, [left, ride(museum, 18, museum, 18)]).strays.is_empty()
+  expect whereabouts(chain, [left, ride(museum, 12, museum, 12)]).strays == [left]
+  expect whereabouts(chain, [ride(harbor, 5, harbor, 5)]).strays.size == 1
 }
 
 test "a bike with only a false start may be there all along" {
-  expect find(Chain([]), [ride(park, 5, park, 5)]).at(each(-99, 99)) == "park"
+  expect whereabouts(Chain([]), [ride(park, 5, park, 5)]).at(each(-99, 99)) == "park"
 }
 
 test "a bike that's certainly somewhere can't be anywhere else" (
   rides: List<Drawn>,
   false_starts: List<Drawn>,
 ) {
-  found = find(Chain(drawn_trips(rides)), drawn_trips(false_starts))
+  found = whereabouts(Chain(drawn_trips(rides)), drawn_trips(false_starts))
   for at in -3..40 {
     if found.stays.any(stay => stay.is_certain(minute(at))) {
       expect found.stays.count(stay => stay.is_possible(minute(at))) == 1
@@ -71,7 +77,7 @@ test "a bike that's certainly somewhere can't be anywhere else" (
 test "a bike is certain only for the time that both readings of an unclear clock agree on" {
   left = Trip { ..ride(park, 0, harbor, 10), end: between(10, 70) }
   taken = Trip { ..ride(harbor, 100, park, 200), start: between(100, 160) }
-  found = find(Chain([left, taken]), [])
+  found = whereabouts(Chain([left, taken]), [])
   expect [9, 10, 69, 70, 99, 100, 159, 160].map(at => found.at(at))
     == ["", "harbor", "harbor", "HARBOR", "HARBOR", "harbor", "harbor", ""]
 }

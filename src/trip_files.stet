@@ -83,6 +83,7 @@ pub data Fleet {
   stations: Stations,
   trips_by_bike: Map<Text, List<Trip>> = Map(),
   bad_rows: List<(Source, Flaw)> = [],
+  skipped_starts: Map<Text, List<Window>> = Map(),  // by bike, where both can be read
 }
 
 // True if the station is the one that the number meant at both of those moments, or neither is
@@ -161,6 +162,14 @@ fn Fleet.add_row(edit self, row: Row, source: Source, calendar: Calendar) {
   })
 }
 
+fn Fleet.add_skipped_start(edit self, row: Row, calendar: Calendar) {
+  bike_cell = row.salvaged_cell(Int(Field.bike)) else return
+  bike = ids.parse(bike_cell) else return
+  text = row.salvaged_cell(Int(Field.start_time)) else return
+  written = calendar.read(text) catch _ { return }
+  @skipped_starts.get_or_insert(bike, []).push(times.precision(text).moments(written))
+}
+
 pub fn Fleet.read_file(
   edit self,
   path: Path,
@@ -177,6 +186,7 @@ pub fn Fleet.read_file(
       // A row of several lines may be good rows that a stray quote has swallowed.
       if not skips_bad_rows or row.last_line > row.line { fail flaw }
       @bad_rows.push((source, flaw))
+      @add_skipped_start(row, calendar)
     }
   })
 }

@@ -45,6 +45,14 @@ pub fn Precision.widen(self, written: Window) -> Window {
   }
 }
 
+// The same, without the minute's end, which is the next one's first moment.
+pub fn Precision.moments(self, written: Window) -> Window {
+  match self {
+    :exact => written
+    :to_the_minute => Window { ..written, latest: written.latest + (1m - 1us) }
+  }
+}
+
 // Where a row was read. `file` is a position in the list of trip files.
 pub data Source { file: Size, line: Size }
 

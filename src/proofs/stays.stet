@@ -5,16 +5,17 @@ part of stays
 pub proof fn a_parked_bike_is_certain(
   trips: [Trip],
   false_starts: [Trip],
+  holes: Holes,
   before: Trip,
   after: Trip,
   at: Moment,
 ) {
-  require find(Chain(trips), false_starts) returns _
+  require find(Chain(trips), false_starts, holes) returns _
   require are_consecutive(trips, before, after), before.to is not none, before.to == after.from
-  require is_undisturbed(before, after, false_starts)
+  require is_undisturbed(before, after, false_starts), not holes.has_one_between(before, after)
   require before.arrival().latest <= at < after.start.earliest
 
-  spec stays = find(Chain(trips), false_starts).stays
+  spec stays = find(Chain(trips), false_starts, holes).stays
   claim any stay in stays { stay.station == before.to and stay.is_certain(at) }
 
   consecutive_trips_are_neighbors(trips, before, after)
@@ -24,14 +25,15 @@ pub proof fn a_parked_bike_is_certain(
 pub proof fn a_moved_bike_may_be_at_either_end(
   chain: Chain,
   false_starts: [Trip],
+  holes: Holes,
   move: Move,
   at: Moment,
 ) {
-  require find(chain, false_starts) returns _
-  require moves.find(chain) returns _, moves.find(chain).has(move)
+  require find(chain, false_starts, holes) returns _
+  require moves.find(chain, holes) returns _, moves.find(chain, holes).has(move)
   require move.window.earliest <= at < move.window.latest
 
-  spec stays = find(chain, false_starts).stays
+  spec stays = find(chain, false_starts, holes).stays
   claim any stay in stays { stay.station == move.from and stay.is_possible(at) }
   claim any stay in stays { stay.station == move.to and stay.is_possible(at) }
   claim every stay in stays { not stay.is_certain(at) } or move.after.start.latest <= at
