@@ -165,6 +165,11 @@ test "a swap on a day whose first hour was repeated needs none" with scenarios {
   })
 }
 
+fn unread_refusal(headings: Str) -> CommandResult {
+  advice = `Call the column of dates "date", or if there's none, add an empty date column to get the table accepted`
+  refusal(1, "r:1: a number is both old and new, and there may be dates under {headings}. {advice}")
+}
+
 test "dates under an unknown heading aren't ignored if they could matter" with scenarios {
   with_tool(() => {
     write_trips("t", [])
@@ -183,6 +188,17 @@ test "dates under an unknown heading aren't ignored if they could matter" with s
       ),
     )
     _ = succeed("t --renumbered r")
+  })
+}
+
+test "nor are dates that can't be read" with scenarios {
+  with_tool(() => {
+    write_trips("t", [
+      "1,2024-05-01 08:00:00,2024-05-01 08:10:00,9,1",
+      "1,2024-05-01 12:00:00,2024-05-01 12:10:00,2,9",
+    ])
+    write_lines("r", ["old,new,Valid from", "1,2,01.06.2024", "2,3,01.06.2024"])
+    expect run_command("t --renumbered r -o out") == unread_refusal(`"Valid from"`)
   })
 }
 
@@ -475,6 +491,26 @@ test "a bike that's taken in an hour's first minute may have been there in that 
     write_lines("c", ["station,time,docks", "1,2024-01-01 12:00,0", "2,2024-01-01 12:00,0"])
     _ = succeed("t --counts c")
     expect stock_of("1", 7, 10) == "0-0 0-1 0-1 0-0" and stock_of("2", 8, 10) == "0-0 0-1 0-0"
+  })
+}
+
+test "a column that may have the missing bikes or docks gets a warning" with scenarios {
+  with_tool(() => {
+    write_trips("t", ["1,2024-05-01 08:00:00,2024-05-01 08:10:00,1,2"])
+    write_lines("c", ["station,time,velos,docks,note", "2,2024-05-01 09:00:00,5,10,"])
+    expect succeed("t --counts c")
+      == "1 trip by 1 bike: 0 moves, 0 overlaps, 0 false starts, 0 duplicates, 0 bad rows, 1 warning\n"
+    expect rows_of(:warnings)
+      == [`ignored_column,c:1,"""velos"" isn't read, and the file lacks a bikes or a docks column"`]
+  })
+}
+
+test "available bikes are bikes" with scenarios {
+  with_tool(() => {
+    write_trips("t", ["1,2024-05-01 08:00:00,2024-05-01 08:10:00,1,2"])
+    write_lines("c", ["station,time,Available Bikes,docks", "2,2024-05-01 12:00:00,1,10"])
+    _ = succeed("t --counts c")
+    expect rows_of(:warnings).is_empty() and stock_of("2", 10, 10) == "1-1"
   })
 }
 
