@@ -879,6 +879,68 @@ test "the heading of a city's dates may get its table refused, but never changes
   })
 }
 
+// What a column that the program doesn't know has in one of its two rows.
+table Filling | first: Str   | second: Str {
+  nothing     | ""           | ""
+  spaces      | " "          | ""
+  a_date      | "2024-06-01" | ""
+  odd_date    | ""           | "01.06.2024"
+  numbers     | "5"          | "0"
+  a_word      | "NULL"       | ""
+}
+
+type Fillings = List<Filling> where it.size <= 4
+
+// Writes the three lines with the extra columns in front, and returns the headings of those that
+// have anything in them.
+fn write_with_extras(path: Str, lines: [Str; 3], extras: [Filling]) -> List<Text> {
+  headings = List.filled_by(extras.size, at => "extra {at}")
+  cells = [headings, extras.map(each => Text(each.first)), extras.map(each => Text(each.second))]
+  write_file(path, List.filled_by(3, at => (cells[at] + [Text(lines[at])]).join(",")).join("\n"))
+  List
+    .filled_by(extras.size, at => at)
+    .filter(at => extras[at] is not :nothing | :spaces)
+    .map(at => "\"{headings[at]}\"")
+}
+
+test "a table is refused just if anything unread could be dates that matter" (extras: Fillings)
+    with scenarios {
+  with_tool(() => {
+    write_trips("t", [])
+    (lines, could_matter) = each(
+      (["old,new", "1,2", "2,3"], true),
+      (["old,new", "1,2", "3,4"], false),
+      (["old,new", "1,2", "3,3"], false),
+      (["old,new,date", "1,2,", "2,3,"], false),
+    )
+    filled = write_with_extras("r", lines, extras)
+    if could_matter and not filled.is_empty() {
+      expect run_command("t --renumbered r -o out") == unread_refusal(filled.join(" or "))
+    } else {
+      _ = succeed("t --renumbered r")
+    }
+  })
+}
+
+test "each unread column that could be a count's bikes or docks gets one warning" (extras: Fillings)
+    with scenarios {
+  with_tool(() => {
+    write_trips("t", ["7,2024-05-01 08:00,2024-05-01 08:10,1,2"])
+    (known, cells) = each(("bikes", "0"), ("docks", "9"), ("bikes,docks", "0,"))
+    (first, second) = ("3,2024-05-01 09:00,{cells}", "4,2024-05-01 09:00,{cells}")
+    filled = write_with_extras("c", ["station,time,{known}", first, second], extras)
+    _ = succeed("t --counts c")
+    expect rows_of(:warnings)
+      == if known == "bikes,docks" {
+        []
+      } else {
+        filled.map(
+          heading => "ignored_column,c:1,\"\"{heading}\" isn't read, and the file lacks a bikes or a docks column\""
+        )
+      }
+  })
+}
+
 fn cells_of(report: Report) -> List<List<Text>> {
   rows_of(report).map(row => row.split(',').map(cell => Text(cell)))
 }
