@@ -69,8 +69,9 @@
   overlapping. A count at such a time needs an offset.
 - A renumbering table that could mean two things, or that goes in a circle without dates, is refused.
   So is a row with no old number, unless another row has freed its new one.
-- Columns with unknown headings are ignored. But a renumbering table is refused if its only dates are in
-  one, and some number is both an old and a new one.
+- Columns with unknown headings are ignored, except as README.md says for the table and the counts. There,
+  any cell but a blank one counts, even NULL. A row that leaves its number as it was doesn't make it both
+  an old and a new one.
 - A reused number changes hands when the clocks first show the row's date, or jump past it. A trip at
   that very moment has the new meaning. In a repeated hour, the row's time needs an offset, and a trip
   with no offset is a bad row if its number changed hands between the two passes.

@@ -53,8 +53,12 @@ Here 12 and 112 are one station, 4 and 5 swapped numbers at the start of June 1,
 before a new station opened as 8. If a station closes and its number is reused, give it a row too, as in
 `8,8-closed,2024-06-01`.
 
+A table with no date column is refused if some number is both an old and a new one, and an unread column
+has anything in it. If that column isn't the dates, add an empty `date` column.
+
 **Dock counts** have the columns `station`, `time`, and one or both of `bikes` (how many stood there)
-and `docks` (how many docks it has in all).
+and `docks` (how many docks it has in all). If one of those two is missing, each unread column that has
+anything in it gets a warning.
 
 ## What it writes
 | File | One row for each |
@@ -63,7 +67,7 @@ and `docks` (how many docks it has in all).
 | stock.csv | station and hour, with bounds that hold at every moment of that hour |
 | overlaps.csv | trip that starts before an earlier trip of the same bike has ended, with that trip |
 | set_aside.csv | false start, repeated record or skipped row |
-| warnings.csv | stretch of whole months, or else of 21 or more days, with no trips, false start in an unexpected place, count that doesn't fit the trips or isn't used, or stretch of hours in which a station's counts need the same bikes as another's |
+| warnings.csv | stretch of whole months, or else of 21 or more days, with no trips, false start in an unexpected place, ignored column of the counts, count that doesn't fit the trips or isn't used, or stretch of hours in which a station's counts need the same bikes as another's |
 
 A ride was **left open** if it lasts over 24 hours, and another of the bike's rides starts after it does
 and before it ends. For finding moves alone, it's taken as ending when it began, at no station. It still

@@ -12,7 +12,14 @@ fn Field.column(self) -> Column {
   aliases: List<Text> = match self {
     :station => ["station id", "station number", "station"]
     :time => ["counted at", "timestamp", "datetime", "time", "last reported", "date"]
-    :bikes => ["bikes", "bike count", "bikes available", "num bikes available", "count"]
+    :bikes => [
+      "bikes",
+      "bike count",
+      "bikes available",
+      "num bikes available",
+      "count",
+      "available bikes",
+    ]
     :docks => ["total docks", "capacity", "dock count", "docks"]
   }
 
@@ -23,6 +30,7 @@ pub data DockCounts {
   file: Text = "",
   counts: Map<(Station, Moment), Count> = Map(),
   capacities: Map<(Station, Moment), Capacity> = Map(),
+  ignored_headings: List<Text> = [],  // of columns that may be the missing bikes or docks
 }
 
 pub fn DockCounts.counted_stations(self) -> Set<Station> { Set.of(@counts.map((key, _) => key.0)) }
@@ -96,6 +104,7 @@ fn DockCounts.add_row(edit self, row: Row, calendar: Calendar, edit stations: St
 pub fn read(path: Path, name: Str, calendar: Calendar, edit stations: Stations) -> DockCounts {
   var found = DockCounts { file: name }
   columns = Field.all.map(field => field.column())
-  sheets.each_row(path, name, columns, row => found.add_row(row, calendar, edit stations))
+  found.ignored_headings =
+    sheets.each_row(path, name, columns, row => found.add_row(row, calendar, edit stations))
   found
 }

@@ -116,7 +116,7 @@ fn run(options: Options) {
   }
 
   found = findings.examine(fleet, counts, calendar, options.false_start)
-  reporter = Reporter { fleet, counts_file: counts.file, findings: found, calendar }
+  reporter = Reporter { fleet, counts, findings: found, calendar }
   save_reports(options.out.path(), reporter) catch e { fail NotSaved { message: "{e}" } }
   Console.print(reporter.summary())
 }

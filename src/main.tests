@@ -174,16 +174,16 @@ test "dates under an unknown heading aren't ignored if they could matter" with s
   with_tool(() => {
     write_trips("t", [])
     write_lines("r", ["old,new,Valid from", "8,9,2024-06-01", "7,8,2024-06-01"])
-    expect run_command("t --renumbered r -o out") == refusal(
-      1,
-      `r:1: "Valid from" has dates, so call it "date" if they're those of the changes, or else remove it`,
-    )
+    expect run_command("t --renumbered r -o out") == unread_refusal(`"Valid from"`)
+
+    write_lines("r", ["old,new,name", "8,9,Pier 4", "7,8,Pier 4"])
+    expect run_command("t --renumbered r -o out") == unread_refusal(`"name"`)
 
     write_file(
       "r",
       each(
         "old,new,Valid from\n8,9,2024-06-01",
-        "old,new,name\n8,9,Pier 4\n7,8,Pier 4",
+        "old,new,name,date\n8,9,Pier 4,\n7,8,Pier 4,",
         "old,new,date,built\n8,9,,2020-01-01\n7,8,,2020-01-01",
       ),
     )
@@ -500,8 +500,9 @@ test "a column that may have the missing bikes or docks gets a warning" with sce
     write_lines("c", ["station,time,velos,docks,note", "2,2024-05-01 09:00:00,5,10,"])
     expect succeed("t --counts c")
       == "1 trip by 1 bike: 0 moves, 0 overlaps, 0 false starts, 0 duplicates, 0 bad rows, 1 warning\n"
-    expect rows_of(:warnings)
-      == [`ignored_column,c:1,"""velos"" isn't read, and the file lacks a bikes or a docks column"`]
+    expect rows_of(:warnings) == [
+      `ignored_column,c:1,"the column ""velos"" isn't read, and the file lacks a bikes or a docks column"`,
+    ]
   })
 }
 
@@ -935,7 +936,7 @@ test "each unread column that could be a count's bikes or docks gets one warning
         []
       } else {
         filled.map(
-          heading => "ignored_column,c:1,\"\"{heading}\" isn't read, and the file lacks a bikes or a docks column\""
+          heading => "ignored_column,c:1,\"the column \"{heading}\" isn't read, and the file lacks a bikes or a docks column\""
         )
       }
   })

@@ -1,4 +1,5 @@
 // Turns findings into the rows of the output files.
+import ./dock_counts { DockCounts }
 import ./findings { Findings }
 import ./stock { Conflict }
 import ./times { Calendar }
@@ -15,7 +16,7 @@ pub table Report | header: Str {
 
 pub data Reporter {
   fleet: read Fleet,
-  counts_file: Str,
+  counts: read DockCounts,
   findings: read Findings,
   calendar: read Calendar,
 }
@@ -70,7 +71,7 @@ fn Reporter.conflict_warning(self, conflict: Conflict) -> Warning {
 
   Warning {
     kind: "unexplained_count",
-    place: "{@counts_file}:{conflict.count.line}",
+    place: "{@counts.file}:{conflict.count.line}",
     message: "the count is {conflict.count.bikes} where {evidence} allow {conflict.expected.lowest} to {conflict.expected.highest}",
   }
 }
@@ -103,12 +104,18 @@ fn Reporter.warnings(self) -> List<Warning> {
     message: "the trips of bike {bike} don't put it at station {@station(trip.from)} then",
   })
 
+  ignored = @counts.ignored_headings.map(heading => Warning {
+    kind: "ignored_column",
+    place: "{@counts.file}:1",
+    message: "the column \"{heading}\" isn't read, and the file lacks a bikes or a docks column",
+  })
+
   conflicts = @findings.histories
     .flat_map(history => history.conflicts)
     .sorted_by(conflict => conflict.count.line)
   unused = @findings.unused_counts.map(count => Warning {
     kind: "unused_count",
-    place: "{@counts_file}:{count.line}",
+    place: "{@counts.file}:{count.line}",
     message: if @findings.period.has(count.at) {
       "a bike was out on a false start just then"
     } else {
@@ -120,6 +127,7 @@ fn Reporter.warnings(self) -> List<Warning> {
   breaks
     + lulls
     + strays
+    + ignored
     + conflicts.map(conflict => @conflict_warning(conflict))
     + contests
     + unused

@@ -68,6 +68,17 @@ fn Layout.hides_rows(self, cell: Str) -> Bool {
   cell.has('\n') and cell.bytes.count(byte => byte == @separator) >= @headings.size - 1
 }
 
+// Returns the positions of the unread cells that have anything in them, if a column is missing.
+fn Layout.stand_ins(self, cells: [Text]) -> List<Size> {
+  var found = List<Size>()
+  if not @positions.has(none) { return found }
+  for position, cell in cells {
+    if not @positions.has(position) and not cell.is_blank() { found.push(position) }
+  }
+
+  found
+}
+
 pub type Row {
   pub readonly line: Size,
   pub readonly last_line: Size,
@@ -97,18 +108,6 @@ pub fn Row.salvaged_cell(self, column: Size) -> Text? {
   rows.first()?.get(try @layout.positions[column])?.trim()
 }
 
-// If the file lacks the column, returns the heading of an unread cell that looks like it.
-pub fn Row.stand_in(self, column: Size, looks_right: fn(Str) -> Bool) -> Text? {
-  if @layout.positions[column] is not none { return none }
-  for position, cell in @cells {
-    if not @layout.positions.has(position) and looks_right(cell.trim()) {
-      return @layout.headings.get(position)
-    }
-  }
-
-  none
-}
-
 pub fn Row.time(self, column: Size, calendar: Calendar) -> Window {
   text = @cell(column)
   calendar.read(text) catch reason {
@@ -118,7 +117,15 @@ pub fn Row.time(self, column: Size, calendar: Calendar) -> Window {
 
 // Calls `handle` with each row after the header, apart from empty ones. A row that isn't valid CSV
 // is passed too, so that the caller can choose to carry on.
-pub fn each_row(path: Path, name: Str, columns: [Column], handle: fn(Row) fails Flaw) {
+//
+// If the file lacks an optional column, this returns the headings that it may be under instead:
+// those of the unread columns that have anything in them.
+pub fn each_row(
+  path: Path,
+  name: Str,
+  columns: [Column],
+  handle: fn(Row) fails Flaw,
+) -> List<Text> {
   var input = io.reader(path)
   header = input.read_line()
     else fail BadInput { file: name, line: 1, message: "the file is empty" }
@@ -128,7 +135,7 @@ pub fn each_row(path: Path, name: Str, columns: [Column], handle: fn(Row) fails 
     if rows.add_line(header) is not :row { fail Flaw { message: "the first line isn't a header" } }
     positions = columns.map(column => column.find(rows.row))
     layout = Layout { columns, positions, headings: rows.row, separator }
-    var last_line = 1
+    var last_line = 1, stand_ins = Set<Size>()
     input.each_line(line => {
       last_line += 1
       damage: Text? = match rows.add_line(line) {
@@ -141,9 +148,11 @@ pub fn each_row(path: Path, name: Str, columns: [Column], handle: fn(Row) fails 
       }
 
       handle(Row { line: rows.line, last_line, text: line, cells: rows.row, layout, damage })
+      for position in layout.stand_ins(rows.row) { stand_ins.add(position) }
     })
 
     if rows.end() is :invalid(kind) { fail Flaw { message: "{kind.message()}" } }
+    stand_ins.keys().sorted().filter_map(position => layout.headings.get(position))
   } catch Flaw(flaw) {
     fail BadInput { file: name, line: max(rows.line, 1), message: flaw.message }
   }

@@ -10,7 +10,12 @@ fn rows_of(text: [u8]) -> List<Text> {
     Column { name: "note", aliases: ["note"], is_optional: true },
   ]
   var found = List<Text>()
-  each_row("in.csv", "in.csv", columns, row => found.push("{row.line}:{row.cell(0)}:{row.cell(1)}"))
+  _ = each_row(
+    "in.csv",
+    "in.csv",
+    columns,
+    row => found.push("{row.line}:{row.cell(0)}:{row.cell(1)}"),
+  )
   found
 }
 

@@ -33,11 +33,6 @@ fn parse_date(cell: Str, calendar: Calendar) -> Moment? {
   reached.earliest
 }
 
-fn is_date(cell: Str, calendar: Calendar) -> Bool {
-  date = parse_date(cell, calendar) catch Flaw(_) { return false }
-  date is not none
-}
-
 fn parse_change(row: Row, calendar: Calendar) -> Change {
   from = ids.parse(row.cell(Int(Field.old_number)))
   to = ids.parse(row.cell(Int(Field.new_number)))
@@ -59,20 +54,14 @@ fn may_reuse_a_number(changes: [Change]) -> Bool {
 
 pub fn read(path: Path, name: Str, calendar: Calendar) -> Renumbering {
   var changes = List<Change>()
-  var unread_dates: Text? = none
   columns = Field.all.map(field => field.column())
-  sheets.each_row(path, name, columns, row => {
-    changes.push(parse_change(row, calendar))
-    if row.stand_in(Int(Field.date), cell => is_date(cell, calendar)) is some(heading) {
-      unread_dates = heading
-    }
-  })
-
-  if unread_dates is some(heading) and may_reuse_a_number(changes) {
+  unread = sheets.each_row(path, name, columns, row => changes.push(parse_change(row, calendar)))
+  if not unread.is_empty() and may_reuse_a_number(changes) {
+    headings = unread.map(heading => "\"{heading}\"").join(" or ")
     fail BadInput {
       file: name,
       line: 1,
-      message: "\"{heading}\" has dates, so call it \"date\" if they're those of the changes, or else remove it",
+      message: "a number is both old and new, and there may be dates under {headings}. Call the column of dates \"date\", or if there's none, add an empty date column to get the table accepted",
     }
   }
 

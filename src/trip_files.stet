@@ -180,7 +180,7 @@ pub fn Fleet.read_file(
 ) {
   file = @files.size
   @files.push(name)
-  sheets.each_row(path, name, columns, row => {
+  _ = sheets.each_row(path, name, columns, row => {
     source = Source { file, line: row.line }
     @add_row(row, source, calendar) catch flaw {
       // A row of several lines may be good rows that a stray quote has swallowed.
