@@ -30,7 +30,12 @@ pub fn Holes.new(take windows: List<Window> = []) -> Holes {
 
   windows.sort_by_int(window => window.earliest.micros())
   var kept = List<Window>()
-  for window in windows {
+  for at, window in windows {
+    invariant every each in kept { windows[..at].has(each) }
+    invariant every i in 0..at {
+      any each in kept { each.covers(windows[i]) }
+    }
+
     if kept.last() is not some(last) or last.latest < window.latest { kept.push(window) }
   }
 

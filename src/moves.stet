@@ -82,13 +82,37 @@ pub fn move_between(before: Run, after: Run, holes: Holes) -> Move? {
   }
 }
 
+// True if the move goes from where one of its trips ended to where the other started.
+spec fn joins_its_trips(move: Move) -> Bool {
+  move.before.to == move.from and move.after.from == move.to
+}
+
+// True if the move joins a trip of each run, in the time that the runs leave for it.
+pub spec fn lies_between(move: Move, before: Run, after: Run) -> Bool {
+  before.trips.has(move.before)
+    and any trip in after.trips { move.after == trip or move.after == trip.closed() }
+    and joins_its_trips(move)
+    and move.from != move.to
+    and before.end.earliest <= move.window.earliest
+    and move.window.latest <= after.last_departure()
+}
+
+pub spec fn lies_in(move: Move, chain: Chain) -> Bool {
+  any at in 1..chain.runs.size { lies_between(move, chain.runs[at - 1], chain.runs[at]) }
+    or any run in chain.runs { run.has_overlap() and lies_between(move, run, run) }
+}
+
 // Returns the move from the last part of one run to the first part of the next.
 fn move_across(before: Run, after: Run, holes: Holes) -> Move? {
   require before.end.latest <= after.start.earliest
 
-  claim if open_rides.close(before.trips) == before.trips
-      and open_rides.close(after.trips) == after.trips {
+  claim if not open_rides.has_one(before) and not open_rides.has_one(after) {
     result == move_between(before, after, holes)
+  }
+
+  claim if result is some(move) { lies_between(move, before, after) }
+  claim if result is some(move) and (before.has_overlap() or after.has_overlap()) {
+    move.is_doubtful
   }
 
   if not before.has_overlap() and not after.has_overlap() {
@@ -102,9 +126,33 @@ fn move_across(before: Run, after: Run, holes: Holes) -> Move? {
 
 // Returns the moves between the parts of a run, which has several only if a ride was left open.
 fn moves_within(run: Run, holes: Holes) -> List<Move> {
+  spec pieces = open_rides.split(run)
+  claim every at in 1..pieces.size { move_between(pieces[at - 1], pieces[at], holes) returns _ }
+
+  claim every at in 1..pieces.size {
+    if move_between(pieces[at - 1], pieces[at], holes) is some(move) {
+      result.has(Move { ..move, is_doubtful: true })
+    }
+  }
+
+  claim every move in result {
+    move.is_doubtful and lies_between(move, run, run) and move.before.precedes(move.after)
+  }
+
   parts = open_rides.split(run)
   var found = List<Move>()
   for at in 1..parts.size {
+    invariant every i in 1..at { move_between(parts[i - 1], parts[i], holes) returns _ }
+    invariant every i in 1..at {
+      if move_between(parts[i - 1], parts[i], holes) is some(move) {
+        found.has(Move { ..move, is_doubtful: true })
+      }
+    }
+
+    invariant every move in found {
+      move.is_doubtful and lies_between(move, run, run) and move.before.precedes(move.after)
+    }
+
     if move_between(parts[at - 1], parts[at], holes) is some(move) {
       found.push(Move { ..move, is_doubtful: true })
     }
@@ -134,7 +182,8 @@ pub fn find(chain: Chain, holes: Holes) -> List<Move> {
     } or any run in chain.runs { run.has_overlap() and moves_within(run, holes).has(move) }
   }
 
-  claim every move in result { move.from != move.to }
+  claim every move in result { joins_its_trips(move) and move.from != move.to }
+  claim every move in result { lies_in(move, chain) }
 
   var found = List<Move>()
   for at, run in chain.runs {
@@ -143,11 +192,6 @@ pub fn find(chain: Chain, holes: Holes) -> List<Move> {
   }
 
   found
-}
-
-// True if the move goes from where one of its trips ended to where the other started.
-spec fn joins_its_trips(move: Move) -> Bool {
-  move.before.to == move.from and move.after.from == move.to
 }
 
 spec fn has_whole_window(move: Move) -> Bool {
@@ -175,9 +219,8 @@ pub proof fn no_move_is_missed(trips: [Trip], holes: Holes, before: Trip, after:
 pub proof fn no_move_is_made_up(trips: [Trip], holes: Holes, move: Move) {
   require find(Chain(trips), holes).has(move)
 
-  claim trips.has(move.before) and move.before.precedes(move.after)
-  claim trips.has(move.after) or any trip in trips {
-    open_rides.is_left_open(trip, trips) and move.after == trip.closed()
+  claim trips.has(move.before) and any trip in trips {
+    move.before.precedes(trip) and (move.after == trip or move.after == trip.closed())
   }
 
   claim joins_its_trips(move) and move.from != move.to
@@ -187,6 +230,12 @@ pub proof fn no_move_is_made_up(trips: [Trip], holes: Holes, move: Move) {
       and has_whole_window(move))
 
   runs = Chain(trips).runs
+  prove every at in 1..runs.size {
+    every a in runs[at - 1].trips {
+      every b in runs[at].trips { a.precedes(b) }
+    }
+  }
+
   prove every at in 1..runs.size {
     if runs[at - 1].trips == [move.before] and runs[at].trips == [move.after] {
       are_consecutive(trips, move.before, move.after)

@@ -10,6 +10,10 @@ pub spec fn is_left_open(ride: Trip, rides: [Trip]) -> Bool {
     and any other in rides { ride.start.latest < other.start.earliest < ride.end.earliest }
 }
 
+pub spec fn has_one(run: Run) -> Bool {
+  any ride in run.trips { is_left_open(ride, run.trips) }
+}
+
 pub fn close(rides: [Trip]) -> List<Trip> {
   claim result.size == rides.size
   claim every at, ride in rides {
@@ -31,7 +35,18 @@ pub fn close(rides: [Trip]) -> List<Trip> {
 // Returns the runs that this one falls into when its open rides are closed. Whatever starts during
 // a ride is in its run, so the bike's other runs don't matter.
 pub fn split(run: Run) -> List<Run> {
-  claim result == if close(run.trips) == run.trips { [run] } else { Chain(close(run.trips)).runs }
+  claim result == if has_one(run) { Chain(close(run.trips)).runs } else { [run] }
+  claim every piece in result {
+    every trip in piece.trips {
+      any ride in run.trips { trip == ride or trip == ride.closed() }
+    }
+  }
+
+  claim every at in 1..result.size {
+    every trip in result[at - 1].trips {
+      every later in result[at].trips { trip.precedes(later) }
+    }
+  }
 
   rides = close(run.trips)
   if rides == run.trips { [run] } else { Chain(rides).runs }

@@ -120,6 +120,10 @@ fn Gap.stays_around_move(self) -> List<Stay> {
 // Returns the stays of a bike whose missing rides may have taken it away and back at any time.
 fn Gap.stays_across_hole(self) -> List<Stay> {
   claim every stay in result { stay.departure.earliest <= stay.arrival.latest }
+  claim if @before is [trip] { may_be_at(result, trip.to, @window.earliest, @window.latest) }
+  claim if @after is [trip] {
+    may_be_at(result, trip.from, @window.earliest, @window.latest)
+  }
 
   stays = if @stay_in_place() is some(stay) { [stay] } else { @stays_around_move() }
   stays.map(stay => Stay { ..stay, arrival: @window, departure: @window })
@@ -277,6 +281,10 @@ pub fn find(chain: Chain, false_starts: [Trip], holes: Holes) -> Whereabouts {
     invariant every stay in settled {
       at > 0
         and (at > chain.runs.size or stay.departure.earliest <= chain.runs[at - 1].start.earliest)
+    }
+
+    invariant every j in 0..settled.size {
+      every i in 0..j { settled[i].departure.earliest <= settled[j].arrival.latest }
     }
 
     invariant every stay in unsettled { stay.departure.earliest <= stay.arrival.latest }

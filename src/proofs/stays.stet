@@ -31,12 +31,66 @@ pub proof fn a_moved_bike_may_be_at_either_end(
 ) {
   require find(chain, false_starts, holes) returns _
   require moves.find(chain, holes) returns _, moves.find(chain, holes).has(move)
-  require move.window.earliest <= at < move.window.latest
+  require move.window.earliest <= at < move.window.latest, distant_past <= at < distant_future
 
   spec stays = find(chain, false_starts, holes).stays
-  claim any stay in stays { stay.station == move.from and stay.is_possible(at) }
   claim any stay in stays { stay.station == move.to and stay.is_possible(at) }
-  claim every stay in stays { not stay.is_certain(at) } or move.after.start.latest <= at
+
+  // Under an open ride, a window's last minute can outlast the next run's start, if that has
+  // seconds.
+  claim any stay in stays { stay.station == move.from and stay.is_possible(at) }
+    or any i in 1..chain.runs.size {
+      chain.runs[i - 1].trips.has(move.before) and chain.runs[i].last_departure() <= at
+    }
+
+  // In such a minute, an end that has seconds can also show that the bike has already come back.
+  claim every stay in stays { not stay.is_certain(at) } or any run in chain.runs {
+    any trip in run.trips { trip.start.latest <= at < trip.departure().latest }
+  }
+
+  both_ends_are_possible(chain, stays, move, at)
+  no_place_is_certain(chain, false_starts, holes, stays, move, at)
+}
+
+proof fn both_ends_are_possible(chain: Chain, stays: [Stay], move: Move, at: Moment) {
+  require moves.lies_in(move, chain), move.window.earliest <= at < move.window.latest
+  require distant_past <= at < distant_future
+  require every i in 0..chain.runs.size + 1 { cover_gap(stays, chain, i) }
+
+  claim any stay in stays { stay.station == move.to and stay.is_possible(at) }
+  claim any stay in stays { stay.station == move.from and stay.is_possible(at) }
+    or any i in 1..chain.runs.size {
+      chain.runs[i - 1].trips.has(move.before) and chain.runs[i].last_departure() <= at
+    }
+
+  prove every i, run in chain.runs {
+    if moves.lies_between(move, run, run) {
+      may_be_at(stays, move.to, gap_start(chain, i), run.last_departure())
+        and may_be_at(stays, move.from, run.end.earliest, gap_end(chain, i + 1))
+    }
+  } by {
+    prove cover_gap(stays, chain, i) and cover_gap(stays, chain, i + 1)
+  }
+}
+
+proof fn no_place_is_certain(
+  chain: Chain,
+  false_starts: [Trip],
+  holes: Holes,
+  stays: [Stay],
+  move: Move,
+  at: Moment,
+) {
+  require moves.lies_in(move, chain), move.window.earliest <= at < move.window.latest
+  require every stay in stays {
+    if stay.is_certain(at) {
+      any i in 1..chain.runs.size { parked_before(chain, i, false_starts, holes) == stay }
+    }
+  }
+
+  claim every stay in stays { not stay.is_certain(at) } or any run in chain.runs {
+    any trip in run.trips { trip.start.latest <= at < trip.departure().latest }
+  }
 }
 
 // What `may_be_at` will say, while the stays are still being gathered.
