@@ -1,5 +1,5 @@
 // Finds the moves that a bike's trips imply.
-import ./chain { Chain, Run, are_consecutive }
+import ./chain { Chain, Run, are_consecutive, consecutive_trips_are_neighbors }
 import ./holes { Holes }
 import ./open_rides
 import ./trips { Station, Trip, Window }
@@ -171,6 +171,10 @@ pub fn find(chain: Chain, holes: Holes) -> List<Move> {
   }
 
   claim every run in chain.runs {
+    if run.has_overlap() { moves_within(run, holes) returns _ }
+  }
+
+  claim every run in chain.runs {
     if run.has_overlap() {
       every move in moves_within(run, holes) { result.has(move) }
     }
@@ -211,7 +215,35 @@ pub proof fn no_move_is_missed(trips: [Trip], holes: Holes, before: Trip, after:
       and has_whole_window(move)
   }
 
-  chain.consecutive_trips_are_neighbors(trips, before, after)
+  consecutive_trips_are_neighbors(trips, before, after)
+}
+
+// Nor is one hidden by a ride that's left open, if its trips are consecutive once that's closed.
+pub proof fn no_move_is_hidden(chain: Chain, holes: Holes, run: Run, before: Trip, after: Trip) {
+  require chain.runs.has(run), open_rides.has_one(run), open_rides.close(run.trips) returns _
+  require are_consecutive(open_rides.close(run.trips), before, after), is_apart(before, after)
+
+  claim any move in find(chain, holes) {
+    move.before == before
+      and move.after == after
+      and move.is_doubtful
+      and joins_its_trips(move)
+      and has_whole_window(move)
+  }
+
+  prove run.has_overlap()
+
+  if find(chain, holes) returns _ {
+    pieces = open_rides.split(run)
+    consecutive_trips_are_neighbors(open_rides.close(run.trips), before, after)
+    prove any at in 1..pieces.size {
+      pieces[at - 1].trips == [before] and pieces[at].trips == [after]
+    }
+
+    prove any move in moves_within(run, holes) {
+      move.before == before and move.after == after and has_whole_window(move)
+    }
+  }
 }
 
 // Each move is between two of the bike's trips. Unless it's doubtful, they're consecutive, neither

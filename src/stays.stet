@@ -344,10 +344,33 @@ fn Stay.since(self, at: Moment) -> Stay {
   Stay { ..self, arrival: @arrival.since(at), departure: @departure.since(at) }
 }
 
+spec fn is_possible_at(stays: [Stay], station: Station, at: Moment) -> Bool {
+  any stay in stays { stay.station == station and stay.is_possible(at) }
+}
+
+spec fn certain_stays(stays: [Stay], station: Station, at: Moment) -> Int {
+  stays.count(stay => stay.station == station and stay.is_certain(at))
+}
+
 // After a ride that ends in the minute when it starts, the bike may be back at a station before it
 // has surely left. This makes one doubtful stay of the time that two share, so that it counts once.
 // Joining the two would hide from the counts that the bike may have been out in between.
 pub fn counted_once(take stays: List<Stay>, rides: [Trip]) -> List<Stay> {
+  claim if every ride in rides { ride.start_precision == :exact } { result == old stays }
+
+  // It leaves out no place where the bike may have been, and makes it no more certain anywhere.
+  claim every at: Moment {
+    every stay in old stays {
+      if stay.is_possible(at) { is_possible_at(result, stay.station, at) }
+    }
+  }
+
+  claim every at: Moment {
+    every station: Station {
+      certain_stays(result, station, at) <= certain_stays(old stays, station, at)
+    }
+  }
+
   if not rides.any(
     ride => ride.start_precision == :to_the_minute and ride.end.earliest < ride.departure().latest
   ) {
@@ -356,7 +379,27 @@ pub fn counted_once(take stays: List<Stay>, rides: [Trip]) -> List<Stay> {
 
   stays.sort_by(stay => (Int(stay.station), stay.arrival.earliest, stay.departure.latest))
   var apart = List<Stay>()
-  for stay in stays {
+  for done, stay in stays {
+    invariant every at: Moment {
+      every i in 0..done {
+        if stays[i].is_possible(at) { is_possible_at(apart, stays[i].station, at) }
+      }
+    }
+
+    invariant if apart.last() is some(last) {
+      done > 0 and last.station == stays[done - 1].station and every at: Moment {
+        if stays[done - 1].arrival.earliest <= at < last.departure.latest {
+          is_possible_at(apart, last.station, at)
+        }
+      }
+    }
+
+    invariant every at: Moment {
+      every station: Station {
+        certain_stays(apart, station, at) <= certain_stays(stays[..done], station, at)
+      }
+    }
+
     if apart.last() is some(last)
         and last.station == stay.station
         and stay.arrival.earliest < last.departure.latest {
