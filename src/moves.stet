@@ -246,6 +246,15 @@ pub proof fn no_move_is_hidden(chain: Chain, holes: Holes, run: Run, before: Tri
   }
 }
 
+// Whatever the seconds were, a sure move's window has all the time between its two rides.
+pub proof fn a_window_has_any_seconds(move: Move, left_at: Moment, taken_at: Moment) {
+  require has_whole_window(move)
+  require move.before.end_precision.could_mean(move.before.end, left_at)
+  require move.after.start_precision.could_mean(move.after.start, taken_at)
+
+  claim move.window.earliest <= left_at and taken_at <= move.window.latest
+}
+
 // Each move is between two of the bike's trips. Unless it's doubtful, they're consecutive, neither
 // overlaps another, and there's no hole between them.
 pub proof fn no_move_is_made_up(trips: [Trip], holes: Holes, move: Move) {

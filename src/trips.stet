@@ -37,6 +37,11 @@ pub fn Window.only_moment(self) -> Moment? {
 // A trip's time that has no seconds means any moment of that minute.
 pub type Precision = exact | to_the_minute
 
+// True if a time that's written so could stand for that moment.
+pub spec fn Precision.could_mean(self, written: Window, at: Moment) -> Bool {
+  written.has(at) or (self == :to_the_minute and 0s <= at - written.latest < 60s)
+}
+
 // Widens a time as it's written to the end of all that it could mean.
 pub fn Precision.widen(self, written: Window) -> Window {
   match self {
@@ -47,6 +52,8 @@ pub fn Precision.widen(self, written: Window) -> Window {
 
 // The same, without the minute's end, which is the next one's first moment.
 pub fn Precision.moments(self, written: Window) -> Window {
+  claim every at: Moment { result.has(at) == @could_mean(written, at) }
+
   match self {
     :exact => written
     :to_the_minute => Window { ..written, latest: written.latest + (1m - 1us) }

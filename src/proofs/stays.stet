@@ -21,6 +21,29 @@ pub proof fn a_parked_bike_is_certain(
   consecutive_trips_are_neighbors(trips, before, after)
 }
 
+// Whatever the seconds were, such a bike came and went within its stay's windows.
+pub proof fn a_stay_has_any_seconds(
+  trips: [Trip],
+  false_starts: [Trip],
+  holes: Holes,
+  before: Trip,
+  after: Trip,
+  left_at: Moment,
+  taken_at: Moment,
+) {
+  require find(Chain(trips), false_starts, holes) returns _
+  require are_consecutive(trips, before, after), before.to is not none, before.to == after.from
+  require is_undisturbed(before, after, false_starts), not holes.has_one_between(before, after)
+  require before.end_precision.could_mean(before.end, left_at)
+  require after.start_precision.could_mean(after.start, taken_at), left_at <= taken_at
+
+  claim any stay in find(Chain(trips), false_starts, holes).stays {
+    stay.station == before.to and stay.arrival.has(left_at) and stay.departure.has(taken_at)
+  }
+
+  consecutive_trips_are_neighbors(trips, before, after)
+}
+
 // For the whole of a move's window, the bike may be at either end, and it's certain nowhere.
 pub proof fn a_moved_bike_may_be_at_either_end(
   chain: Chain,
