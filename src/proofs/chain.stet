@@ -43,12 +43,12 @@ pub proof fn consecutive_trips_are_neighbors(trips: [Trip], before: Trip, after:
   second = run_of(Chain(trips), after)
   has_its_own_run(trips, first, before)
   has_its_own_run(trips, second, after)
-  prove first < second
   if first + 1 < second {
     between = runs[first + 1].trips[0]
     prove trips.has(between) and before.precedes(between) and between.precedes(after)
   }
 
+  // A run between them would have a trip between them.
   prove second == first + 1
 }
 

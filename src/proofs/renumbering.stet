@@ -50,7 +50,6 @@ pub proof fn both_numbers_mean_one_station(
       is some(at) {
     // No reuse comes between `old_at` and the row, so it's the first change that holds then.
     prove every i in 0..at { not retirements[i].holds_at(old_at) }
-    prove retirements[at].holds_at(old_at)
 
     // So the old number's first step is this row.
     prove table.next(from, old_at) == retirements[at]
