@@ -356,7 +356,9 @@ spec fn certain_stays(stays: [Stay], station: Station, at: Moment) -> Int {
 // has surely left. This makes one doubtful stay of the time that two share, so that it counts once.
 // Joining the two would hide from the counts that the bike may have been out in between.
 pub fn counted_once(take stays: List<Stay>, rides: [Trip]) -> List<Stay> {
-  claim if every ride in rides { ride.start_precision == :exact } { result == old stays }
+  claim result == old stays or any ride in rides {
+    ride.start_precision == :to_the_minute and ride.end.earliest < ride.start.latest + 1m
+  }
 
   // It leaves out no place where the bike may have been, and makes it no more certain anywhere.
   claim every at: Moment {
