@@ -1,37 +1,24 @@
 # Notes
 
 ## Open questions about the spec
-1. **What is a dock count?** It may be the bikes that someone counted in a station's docks, or the
-   number of its docks. The counts file takes either, or both.
-2. **Is stock "by hour" on the hour or through it?** It's through it: the bounds hold at every moment
-   of the hour, so they hold on the hour too.
-3. **Is a false start evidence of where a bike was?** The spec says to set it aside, so it never makes
-   a move or narrows a window. One at a station where the bike shouldn't have been is reported, and
-   the bike isn't counted as certain anywhere between the trips on either side. Nor does a false start
-   take its bike out of the stock, so the docks can briefly hold fewer than `lowest`. Otherwise each
-   one would lower its hour's `lowest` by one.
-4. **How short is a false start?** Under 60 seconds, back to the same station, unless the user gives
-   another length.
-5. **Do renumbering rows with one date happen at once?** Yes. So 1 to 9 and 9 to 2 on the same date are
-   two stations, one of which takes the other's number. A station that changed twice in a day needs
-   times in its rows, or no dates, or else it looks like a move.
-6. **Are two old numbers with one new number one station?** Yes, even before the date, since trip files
-   may switch early. So if two stations merged, earlier moves between them are missed. The same goes
-   for a station that's renumbered to the number of a closed one that has no row. They could be kept
-   apart until the date, but then a file that switched early would show false moves.
-10. **Which numbers does a trip have if they're swapped during it?** Its start has the old and its end
-    the new. If the whole row has the old ones, it can look like a move.
-11. **Is a station's name, or another spelling of its number, the same station?** Only if the renumbering
-    table says so. A month that has just names, or 5329.1 for 5329.10, otherwise shows false moves.
+1. **Should a skipped row's own stations count toward `highest`?** They don't: the ticket only makes the
+   bike uncertain across the hole. So if the row's ride stopped at a third station, or came before the
+   bike's first ride or after its last, the real stock can be outside the bounds.
+2. **Is a damaged row's bike or start "readable"?** It's read from its column's place, even if the row
+   has too few or too many cells, or a stray quote. If the cells have shifted, that can doubt another
+   bike's move, which seems safer than passing one as sure.
+3. **Does a row such as `3,3` make its number "both an old and a new one"?** No, since a date couldn't
+   change what that row means. So a table that also lists its unchanged stations isn't refused for that.
 
 ## Rules that must always hold
 1. A station that only changed its number never creates a move.
 2. No bike is counted as certainly present in two places at once, even by way of counts, or during one
    of its rides.
 3. If a bike ends one trip at one station and starts its next at another, that move is written, and
-   its window has every moment at which it could have happened, whatever the seconds were. Overlapping trips have no known
-   order, so a move beside them is only written if none of them explains it.
-4. Every trip that overlaps another trip of the same bike is reported.
+   its window has every moment at which it could have happened, even if the trip files drop their
+   seconds. Overlapping trips have no known order, so a move beside them is only written if none of
+   them explains it.
+4. Every trip that overlaps another trip of the same bike is reported, even one that was left open.
 5. A station's real stock is never below its lowest or above its highest, as long as bikes only made
    the moves that the records imply, the counts are true, and its docks had room. That holds even if
    the trip files drop their seconds.
@@ -49,9 +36,12 @@
 - `--skip-bad-rows` applies only to trip files, and never to a row of several lines, which may be good
   rows behind a stray quote. For that reason, a row of any file is also refused if a cell of several
   lines has as many separators as a whole row.
-- A skipped row's bike and start are read from their columns' places, even if it has too few or too many
-  cells, or a stray quote. It makes a hole if any moment that its start could mean could be between the
-  two rides. It isn't a trip, so it doesn't end a stretch of days without trips. A false start does.
+- A skipped row makes a hole if any moment that its start could mean could be between the two rides. It
+  isn't a trip, so it doesn't end a stretch of days without trips. A false start does.
+- A false start goes back to the same station in under 60 seconds, unless the user gives another length.
+- A false start never makes a move or narrows a window. One at a station where the bike shouldn't have
+  been is reported, and the bike isn't certain anywhere between the rides on either side. It doesn't
+  take its bike out of the stock, so the docks can briefly hold fewer than `lowest`.
 - No move is implied to or from a trip's end that names no station.
 - Order, overlaps, duplicates, false starts and station numbers go by a trip's times as they're written,
   with or without seconds. Times of counts and renumberings are always exact.
@@ -69,12 +59,21 @@
   overlapping. A count at such a time needs an offset.
 - A renumbering table that could mean two things, or that goes in a circle without dates, is refused.
   So is a row with no old number, unless another row has freed its new one.
-- Columns with unknown headings are ignored, except as README.md says for the table and the counts. There,
-  any cell but a blank one counts, even NULL. A row that leaves its number as it was doesn't make it both
-  an old and a new one.
+- Renumbering rows with one date happen at once. So 1 to 9 and 9 to 2 on the same date are two stations,
+  one of which takes the other's number.
+- Two old numbers with one new number are one station, even before the date, since trip files may switch
+  early. So are a closed station that has no row and one that's renumbered to its number.
+- If numbers are swapped during a trip, its start has the old ones and its end the new.
+- A station's name, or another spelling of its number, is the same station only if the renumbering table
+  says so.
+- Columns with unknown headings are ignored, except as README.md says for the table and the counts.
+  There, any cell but a blank one is "anything", even NULL.
 - A reused number changes hands when the clocks first show the row's date, or jump past it. A trip at
   that very moment has the new meaning. In a repeated hour, the row's time needs an offset, and a trip
   with no offset is a bad row if its number changed hands between the two passes.
+- A dock count may be of the bikes in a station's docks, or of the docks. The counts file takes either,
+  or both.
+- Stock is through the hour: the bounds hold at every moment of it, and so on the hour too.
 - stock.csv covers whole days, from the day of the first trip's start to that of the last, apart from
   calendar months in which no trip starts. A count of bikes outside those days isn't used.
 - A count of bikes during a false start at that station isn't used, and gets a warning. If the false

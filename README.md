@@ -26,14 +26,14 @@ That prints `8 trips by 3 bikes: 1 move, 1 overlap, 1 false start, …`, and tmp
 | `--skip-bad-rows` | Lists the trips that can't be read, and carries on. A skipped ride can look like a doubtful move. |
 
 It exits with 1 for bad data, naming the file and line, with 2 for a wrong option or an unreadable
-file, and with 3 if a report couldn't be saved. It holds all the trips in memory: 4.5 million took 4
-seconds and 1 GB, and 31 million took 31 seconds and 6 GB. Counts of bikes at every station add about a
-third to both.
+file, and with 3 if a report couldn't be saved. It holds all the trips in memory: 4.5 million took 5
+seconds and 1 GB, and 31 million took 38 seconds and 5 GB. Counts of bikes at every station add about half
+to the time and a third to the memory.
 
 ## What it reads
 Every input is UTF-8 CSV with a header. Times look like `2024-05-31 18:05:00` or `5/31/2024 18:05`.
-A trip's time without seconds means any moment of that minute, so a move before it runs to the minute's
-end.
+A trip's time without seconds means any moment of that minute, so the bounds allow for any seconds, and
+a move before it runs to the minute's end.
 
 **Trip files** can come in any order, each with its own headings. The usual ones are known (`bikeid`,
 `Bike number`, `starttime`, `started_at`, `from_station_id` and so on). A trip's station may be empty.
@@ -77,14 +77,35 @@ There's a **hole** between two of a bike's rides if that time, with both ends, h
 row of that bike, or any part of 21 or more whole days in a row on which no trip of any bike starts.
 
 A bike counts toward `lowest` between two trips at the same station, unless there's a hole between
-them. During a move or a hole it counts toward
-`highest` at both ends, and so it does before its first trip and after its last. Counts narrow the
-bounds before and after them, and docks limit `highest`.
+them. During a move or a hole it counts toward `highest` at both ends, and so it does before its first
+trip and after its last. Counts narrow the bounds before and after them, and docks limit `highest`.
 
+## Limits
 **The bounds assume that bikes only made the moves that the records imply.** No record shows a van that
 brings a bike back to where it was, a stop at a third station, or a bike that's never ridden. If a
 count reveals such a thing, it gets a warning, and the bounds around it widen to include it. The
 bounds also count a bike that's out on a false start as still at its station.
+
+**Some missing records make no hole,** so their rides can still pass as sure moves:
+- a skipped row whose bike or start time can't be read, which is only listed in set_aside.csv;
+- a row that was never in the files, or a missing file, if that leaves fewer than 21 whole days in a
+  row without trips.
+
+Even across a hole, the bike doesn't count toward `highest` at stations that only its missing rides went
+to. A skipped row before a bike's first ride, or after its last, changes nothing.
+
+**A wrong end time isn't always noticed.** A ride of 24 hours or less still hides the moves under it,
+though its overlaps are listed. A longer one with no ride under it is taken as real.
+
+**Order goes by the times as they're written.** So without seconds, two rides with the same stations in
+the same minutes count as one, a false start that crosses into the next minute counts as a ride, and
+an overlap of a few seconds can go unseen.
+
+**Stations are only as good as the table.**
+- If two stations merged, earlier moves between them are missed.
+- These can look like moves: a station that changed its number twice in a day, unless its rows have
+  times or no dates; a trip that has only the old numbers though they were swapped during it; and a
+  month that has just names, or 5329.1 for 5329.10, unless the table lists them.
 
 ## What's proved, and what's tested
 The proofs start from the cells that have been read, and stop before the reports are written. They
@@ -103,20 +124,31 @@ where it began. Such a trip is one if it was surely under the limit, and isn't i
 **Overlaps and moves.**
 - Every ride that overlaps another is listed, and each pair that's listed does overlap.
 - Between consecutive rides that overlap nothing, a move is found just when both name a station and
-  the stations differ. Beside an overlap, that has to be so for every ride involved, and the move is
-  doubtful. A move never goes from a station to itself.
-- A move's window runs from the earliest that a ride just before it could have ended to the latest
-  that one just after it could have started.
+  the stations differ. It's doubtful just when a hole is between them. Beside an overlap with no open
+  ride, the stations have to differ for every ride involved. No move beside an overlap is sure, and none
+  goes from a station to itself.
+- Just the rides that were left open are closed. Two of the rides that overlap one, or are linked to it
+  by overlaps, get their move if they're then consecutive and overlap nothing.
+- Away from open rides, a move's window runs from the earliest that a ride just before it could have
+  ended to the latest that one just after it could have started, whatever the seconds were.
+
+The other moves beside an open ride, and their windows, are only tested. So is finding the skipped rows'
+starts and the days without trips that make the holes.
 
 **Where a bike was.**
-- Its trips never make it certain in two places at once, or during one of its rides.
-- It's certain between two rides at one station, unless one of them overlaps another or a false start
-  disagrees, and it's certain nowhere else.
-- For the whole of a move's window, it's possible at both ends. It's also possible where its first
-  ride starts until then, and where its last one ends from then on.
+- Its trips never make it certain in two places at once, or during one of its rides as that's written.
+- It's certain between two rides at one station, unless one of them overlaps another, a false start
+  disagrees or there's a hole, and it's certain nowhere else. That stay allows for any seconds.
+- For the whole of a move's window, it's possible at both ends. (Under an open ride, it's possible at
+  the first only until a ride after all those overlaps has surely started.) It's also possible where its
+  first ride starts until then, and where its last one ends from then on.
 
-That it's possible nowhere else, and counts only once at a station, is only tested. So is which false
-starts get a warning, and that counts never put one bike in the `lowest` of two stations.
+If a ride without seconds ends in the minute when it starts, the bike's stays are then trimmed so that it
+counts once. It's proved that this adds no certainty, and leaves out no place where it could have been.
+That it takes away no more certainty than it must is only tested.
+
+That a bike is possible nowhere else, and counts only once at a station, is only tested. So is which
+false starts get a warning, and that counts never put one bike in the `lowest` of two stations.
 
 **Stock.** Each bike's stays go to their stations, just once. A station's real stock is within its
 hour's bounds at every moment, as long as each bike came and went within its stay's windows, the counts
@@ -130,7 +162,8 @@ bounds, which stations' counts need the same bikes, when docks lower `highest`, 
 period has. That those hours are in order is checked as the command runs.
 
 It's also proved that nothing is written until the inputs have been read. Reading files and times,
-handing what was read to the proved code, and writing the reports are only tested. The tests compare
-all five reports with a plain model on messy records, and the bounds with every possible history of
-small stations. They also run the command on generated cities where each bike's real place is known,
-on a failing disk, on a million trips, and on ten years of three bikes.
+telling which times have seconds, noticing unread columns, handing what was read to the proved code, and
+writing the reports are only tested. The tests compare all five reports with a plain model on messy
+records, and the bounds with every possible history of small stations, and with the real stock when the
+seconds are dropped. They also run the command on generated cities where each bike's real place is
+known, on a failing disk, on a million trips, and on ten years of three bikes.
