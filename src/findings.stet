@@ -121,6 +121,8 @@ fn Findings.add_bikes(
         found == at_station(earlier + bike_stays[..at], station)
       }
 
+      // This makes the proof quicker.
+      proof one_more_stay(earlier, bike_stays, at)
       stays_by_station[Int(stay.station)].push(stay)
       if counted.has(stay.station) { chances.push(Chance(done, stay)) }
     }
@@ -338,6 +340,16 @@ spec fn all_stays(fleet: Fleet, bikes: [Text], lulls: [Lull], limit: Duration) -
 
 spec fn at_station(all: [Stay], station: Int) -> [Stay] {
   all.filter(stay => Int(stay.station) == station)
+}
+
+proof fn one_more_stay(earlier: [Stay], next: [Stay], at: Size) {
+  require at < next.size
+
+  claim every station: Int {
+    at_station(earlier + next[..at + 1], station)
+      == at_station(earlier + next[..at], station)
+        + if Int(next[at].station) == station { [next[at]] } else { [] }
+  }
 }
 
 spec fn counts_at(
