@@ -1,14 +1,10 @@
 # Notes
 
 ## Open questions about the spec
-1. **Should a skipped row's own stations count toward `highest`?** They don't: the ticket only makes the
-   bike uncertain across the hole. So if the row's ride stopped at a third station, or came before the
-   bike's first ride or after its last, the real stock can be outside the bounds.
-2. **Is a damaged row's bike or start "readable"?** It's read from its column's place, even if the row
-   has too few or too many cells, or a stray quote. If the cells have shifted, that can doubt another
-   bike's move, which seems safer than passing one as sure.
-3. **Does a row such as `3,3` make its number "both an old and a new one"?** No, since a date couldn't
-   change what that row means. So a table that also lists its unchanged stations isn't refused for that.
+1. **What should `--service` say when two stations' counts need the same bike for part of an hour?**
+   stock.csv only looks for that in whole hours, so its rules alone could make both surely full with one
+   bike. That would break rule 2, so in that hour their counts raise neither above its `lowest` in
+   stock.csv. There's no warning, since the option leaves the other reports as they are.
 
 ## Rules that must always hold
 1. A station that only changed its number never creates a move.
@@ -25,6 +21,12 @@
 6. No row of a trip file is dropped in silence.
 7. No move across a hole or beside an overlap is presented as sure, and the trips don't make a bike
    certain across a hole.
+8. On the terms of rule 5, a station really was empty or full throughout a sure stretch. Whenever an open
+   station really was empty, or full once its docks were counted, a possible stretch says so.
+9. For an hour that stock.csv and outages.csv both cover, and a station that's open throughout, `lowest`
+   is 0 just when a `possibly_empty` stretch has part of it, and `highest` is 0 just when a
+   `surely_empty` stretch has all of it.
+10. However the moves fell within their windows, each day's totals are within its bounds.
 
 ## Other rules that a user would notice
 - Station and bike numbers 72, 072 and 72.0 are the same. Other ids are compared as they're written.
@@ -38,6 +40,10 @@
   lines has as many separators as a whole row.
 - A skipped row makes a hole if any moment that its start could mean could be between the two rides. It
   isn't a trip, so it doesn't end a stretch of days without trips. A false start does.
+- A skipped row's own stations don't count toward `highest`. So if its ride stopped at a third station,
+  or came before the bike's first ride or after its last, the real stock can be outside the bounds.
+- A damaged row's bike and start are read from their columns' places, even if the row has too few or too
+  many cells, or a stray quote. If the cells have shifted, that can doubt another bike's move.
 - A false start goes back to the same station in under 60 seconds, unless the user gives another length.
 - A false start never makes a move or narrows a window. One at a station where the bike shouldn't have
   been is reported, and the bike isn't certain anywhere between the rides on either side. It doesn't
@@ -59,6 +65,8 @@
   overlapping. A count at such a time needs an offset.
 - A renumbering table that could mean two things, or that goes in a circle without dates, is refused.
   So is a row with no old number, unless another row has freed its new one.
+- A row such as `3,3` doesn't make its number both an old and a new one, so a table that also lists its
+  unchanged stations isn't refused for that.
 - Renumbering rows with one date happen at once. So 1 to 9 and 9 to 2 on the same date are two stations,
   one of which takes the other's number.
 - Two old numbers with one new number are one station, even before the date, since trip files may switch
@@ -86,5 +94,16 @@
   them gets a warning, and its lowest for that hour is what the trips alone give.
 - Docks apply from their first count on, and between two counts the larger applies. They don't limit an
   hour in which the trips as they're written, or the counts in and around it, show more bikes than docks.
+- A station's states go by its bounds at each moment, counts included. In an hour with a warning of
+  contested bikes, counts don't raise its lowest at any moment.
+- Between two counts of docks, possibly full goes by the smaller and surely full by the larger. So from
+  a count of 0 to a larger one, a station is open and possibly full. After the last count, that one
+  applies.
+- 21 or more days without trips end a stretch, and are in neither outages.csv nor days.csv. A move whose
+  window reaches a day that days.csv leaves out still touches that day, so it adds to no lowest.
+- Minutes are time that really passed, and each cell or total is rounded once: down for sure, and up for
+  possible. So the rows may not add up to the total, which also has the full minutes of a day whose full
+  cells are blank.
+- Without `--service`, an earlier run's outages.csv and days.csv are left as they are.
 - Reports are replaced one at a time, each of them whole, and only after all the input has been read.
   An input is never overwritten. A cell that a spreadsheet would run as a formula gets a ' in front.
