@@ -130,6 +130,66 @@ fn Stretch.bounds_at(self, stays: [Stay], at: Moment) -> Bounds {
   @bounds_of(total)
 }
 
+// The counts of docks on either side of some time. After the last count, both are that one.
+pub data Docks { smaller: u32, larger: u32 } where smaller <= larger
+
+// What's known of a station at every moment of a span.
+pub data Level {
+  span: Span,
+  stock: Bounds,
+  certain: Int,   // the lowest stock by the trips alone
+  docks: Docks?,  // none until they've been counted
+}
+
+fn Stretch.level(self, tally: Tally, span: Span, docks: Docks?) -> Level {
+  Level { span, stock: @bounds_of(tally), certain: tally.by_trips.lowest, docks }
+}
+
+// Splits the span wherever the bounds may change.
+fn Stretch.levels(self, stays: [Stay], span: Span, docks: Docks? = none) -> List<Level> {
+  proved require @contains(span)
+
+  claim fill(result, span.start, span.end)
+  claim every level in result { @has_level(level, stays) and level.docks == docks }
+
+  var shares = stays.map(stay => @share(stay, span.start)), total = @offsets()
+  for done, share in shares {
+    invariant adds_up(total, @offsets(), shares[..done])
+
+    total = total.plus(share)
+  }
+
+  points = turning_points(stays, span)
+  var levels = List<Level>(), now = span.start
+  levels.reserve(points.size + 1)
+  proof first_shares_hold(self, shares, stays, points, span)
+  for done, point in points {
+    invariant now == if done == 0 { span.start } else { points[done - 1].0 }
+    invariant shares.size == stays.size and adds_up(total, @offsets(), shares)
+    invariant @shares_hold(shares, stays, points, done, now, span.end)
+    invariant fill(levels, span.start, now)
+    invariant every level in levels { @has_level(level, stays) and level.docks == docks }
+
+    (at, index) = point
+    proof bounds_hold_until(self, total, shares, stays, points, done, now, span.end)
+    proof next_shares_hold(self, shares, stays, points, done, now, span)
+
+    // What happens at one moment happens all at once.
+    if now < at {
+      levels.push(@level(total, Span { start: now, end: at }, docks))
+    }
+
+    share = @share(stays[index], at)
+    total = total.plus(share).minus(shares[index])
+    shares[index] = share
+    now = at
+  }
+
+  proof bounds_hold_until(self, total, shares, stays, points, points.size, now, span.end)
+  levels.push(@level(total, Span { start: now, end: span.end }, docks))
+  levels
+}
+
 // The bounds that hold at every moment of some time, and the most bikes that were surely there at
 // once.
 data Extent { widest: Bounds, surely_held: Int }
@@ -146,39 +206,9 @@ fn Stretch.extent(self, stays: [Stay], span: Span) -> Extent {
   claim @stays_within(result, stays, span.start, span.end)
   claim @reaches(result, stays, span)
 
-  var shares = stays.map(stay => @share(stay, span.start)), total = @offsets()
-  for done, share in shares {
-    invariant adds_up(total, @offsets(), shares[..done])
-
-    total = total.plus(share)
-  }
-
-  proof shares_add_up(self, total, shares, stays, span.start)
-  var extent = Extent(@bounds_of(total))
-  points = turning_points(stays, span)
-  proof first_shares_hold(self, shares, stays, points, span)
-  proof bounds_hold_until(self, total, shares, stays, points, 0, span.start, span.end)
-  for done, point in points {
-    spec now = if done == 0 { span.start } else { points[done - 1].0 }
-
-    invariant shares.size == stays.size and adds_up(total, @offsets(), shares)
-    invariant @shares_hold(shares, stays, points, done, now, span.end)
-    invariant @stays_within(extent, stays, span.start, next_turn(points, done, span.end))
-    invariant @reaches(extent, stays, span)
-
-    (at, index) = point
-    share = @share(stays[index], at)
-    proof next_shares_hold(self, shares, stays, points, done, now, span)
-    total = total.plus(share).minus(shares[index])
-    shares[index] = share
-
-    // What happens at one moment happens all at once.
-    if done + 1 == points.size or points[done + 1].0 != at {
-      proof bounds_hold_until(self, total, shares, stays, points, done + 1, at, span.end)
-      extent = extent.joined(Extent(@bounds_of(total)))
-    }
-  }
-
+  levels = @levels(stays, span)
+  var extent = Extent(levels[0].stock)
+  for level in levels[1..] { extent = extent.joined(Extent(level.stock)) }
   extent
 }
 
@@ -510,6 +540,46 @@ pub fn History.by_hour(self, hours: [Span]) -> List<Bounds> {
 
     cursor.advance(hour)
     found.push(@within_docks(cursor.current, @extent(cursor.current, hour), hour))
+  }
+
+  found
+}
+
+// Returns the docks at that moment, and when they're next counted.
+fn History.docks_at(self, at: Moment) -> (Docks?, Moment?) {
+  next = @capacities.partition_point(capacity => capacity.at <= at)
+  after = @capacities.get(next)
+  before = @capacities.get(next - 1) else return (none, after?.at)
+  other = after?.docks else before.docks
+  (Docks { smaller: min(before.docks, other), larger: max(before.docks, other) }, after?.at)
+}
+
+// `stays` has all of the station's that are possible during the hour.
+fn History.levels(self, stays: [Stay], hour: Span) -> List<Level> {
+  var levels = List<Level>(), start = hour.start
+  while start < hour.end {
+    (docks, next_count) = @docks_at(start)
+    end = min(next_count else hour.end, hour.end)
+    for (span, stretch) in @parts_of(Span { start, end }) {
+      levels.append(stretch.levels(stays, span, docks))
+    }
+
+    start = end
+  }
+
+  levels
+}
+
+// Returns the bounds at each moment of each of the hours. Docks don't limit these. That would only
+// lower a highest stock to the larger count or more, which leaves an open station as full as
+// before.
+pub fn History.levels_by_hour(self, hours: [Span]) -> List<List<Level>> {
+  require are_in_order(hours)
+
+  var cursor = Cursor { waiting: @stays }, found = List<List<Level>>()
+  for hour in hours {
+    cursor.advance(hour)
+    found.push(@levels(cursor.current, hour))
   }
 
   found

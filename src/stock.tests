@@ -191,3 +191,43 @@ test "docks limit just the hours that they could have had room for" (
       == if most > docks { unlimited[index].highest } else { min(unlimited[index].highest, docks) }
   }
 }
+
+// Returns the level that has each minute.
+fn History.level_by_minute(self) -> List<Level> {
+  levels = @levels_by_hour(short_hours()).join([])
+  expect are_in_order(levels.map(level => level.span))
+  List.filled_by(hour_count * hour_length, at => {
+    levels.first_where(level => level.span.has(minute(at))) else panic("a minute has no level")
+  })
+}
+
+test "a moment's bounds are the extremes of all that could have happened" (drawn: FewStays) {
+  stays = drawn.map(each => each.stay())
+  histories = possible_histories(stays)
+  for at, level in History(stays, []).level_by_minute() {
+    seen = histories.map(history => history[at])
+    expect level.stock.lowest == seen.min() and level.stock.highest == seen.max()
+    expect level.certain == level.stock.lowest
+  }
+}
+
+test "whatever is counted, a moment's bounds make sense, and add up to its hour's" (
+  drawn: List<DrawnStay>,
+  seen: List<(CountedMinute, Bikes)>,
+) {
+  counts = Map.of_pairs(seen).map((at, bikes) => count_at(at, bikes))
+  history = History(drawn.map(each => each.stay()), counts)
+  by_hour = history.by_hour(short_hours())
+  for hour, levels in history.levels_by_hour(short_hours()) {
+    expect levels.all(level => 0 <= level.stock.lowest <= level.stock.highest)
+    expect levels.map(level => level.stock.lowest).min() == by_hour[hour].lowest
+    expect levels.map(level => level.stock.highest).max() == by_hour[hour].highest
+  }
+}
+
+test "a moment's docks are those of the counts on either side" {
+  history = History([], [], [docks_at(9, 1), docks_at(2, 2), docks_at(5, 3)])
+  found = history.level_by_minute().map(level => level.docks.map(d => "{d.smaller}-{d.larger}"))
+  expect found.map(docks => docks else "?").join(" ")
+    == "? ? 2-3 2-3 2-3 1-3 1-3 1-3 1-3 1-1 1-1 1-1"
+}

@@ -25,6 +25,26 @@ spec fn Stretch.reaches(self, extent: Extent, stays: [Stay], span: Span) -> Bool
     }
 }
 
+// True if the levels have just the moments from `from` until `until`.
+pub spec fn fill(levels: [Level], from: Moment, until: Moment) -> Bool {
+  every level in levels { from <= level.span.start and level.span.end <= until }
+    and every at: Moment {
+      if from <= at < until {
+        any level in levels { level.span.has(at) }
+      }
+    }
+}
+
+spec fn Stretch.has_level(self, level: Level, stays: [Stay]) -> Bool {
+  every at: Moment {
+    if level.span.has(at) {
+      level.stock.lowest == @lowest_at(stays, at)
+        and level.stock.highest == @highest_at(stays, at)
+        and level.certain == lowest_by(none, stays, at)
+    }
+  }
+}
+
 spec fn is_bounds_by(bounds: Bounds, anchor: Anchor?, stays: [Stay], at: Moment) -> Bool {
   bounds.lowest == lowest_by(anchor, stays, at) and bounds.highest == highest_by(anchor, stays, at)
 }
