@@ -8,6 +8,7 @@ import ./dock_counts { DockCounts }
 import ./findings
 import ./renumbering { Renumbering }
 import ./reports { Report, Reporter }
+import ./service { Service }
 import ./sheets { BadInput }
 import ./station_table
 import ./stations { Stations }
@@ -27,6 +28,7 @@ data Options {
   zone: Text?,                    // the time zone of the clocks, such as America/New_York
   day_first: Bool,                // read 3/5/2024 as 3 May, and not as March 5
   skip_bad_rows: Bool,            // set aside trips that can't be read, and carry on
+  service: Bool,                  // also report when stations were empty or full
   columns: List<Text>,            // a heading in the trip files, as in bike=Velo
 }
 
@@ -56,6 +58,10 @@ fn parse_heading(option: Str) -> Heading {
   fail BadUsage { message: "--column needs FIELD=HEADING, where FIELD is one of {fields}" }
 }
 
+fn Options.reports(self) -> List<Report> {
+  Report.all.filter(report => @service or not report.needs_service)
+}
+
 fn report_path(folder: Path, report: Report) -> Path { "{folder}/{report.name}.csv" }
 
 fn Options.refuse_to_overwrite_input(self) {
@@ -63,7 +69,7 @@ fn Options.refuse_to_overwrite_input(self) {
   if @renumbered is some(file) { inputs.push(file) }
   if @counts is some(file) { inputs.push(file) }
   for input in inputs {
-    for report in Report.all {
+    for report in @reports() {
       if io.is_same_file(input.path(), report_path(@out.path(), report)) {
         fail BadUsage { message: "{input.text()} would be overwritten by a report" }
       }
@@ -71,9 +77,9 @@ fn Options.refuse_to_overwrite_input(self) {
   }
 }
 
-fn save_reports(folder: Path, reporter: Reporter) {
+fn save_reports(folder: Path, wanted: [Report], reporter: Reporter) {
   io.make_folders(folder)
-  for report in Report.all {
+  for report in wanted {
     io.save_with(report_path(folder, report), add => {
       add("{report.header}\n")
       var writer = csv.Writer.for_people(',', line_ending: :lf)
@@ -87,7 +93,7 @@ fn save_reports(folder: Path, reporter: Reporter) {
 
 fn run(options: Options) {
   // Nothing is written before the inputs have been protected and read, or by any other route.
-  claim before save_reports(_, _) {
+  claim before save_reports(_, _, _) {
     Options.refuse_to_overwrite_input returned _ and findings.examine returned _
   }
 
@@ -116,9 +122,14 @@ fn run(options: Options) {
   }
 
   found = findings.examine(fleet, counts, calendar, options.false_start)
-  reporter = Reporter { fleet, counts, findings: found, calendar }
-  save_reports(options.out.path(), reporter) catch e { fail NotSaved { message: "{e}" } }
+  extras: Service? = if options.service { Service(found) } else { none }
+  reporter = Reporter { fleet, counts, findings: found, service: extras, calendar }
+  save_reports(options.out.path(), options.reports(), reporter) catch e {
+    fail NotSaved { message: "{e}" }
+  }
+
   Console.print(reporter.summary())
+  if options.service { Console.print(reporter.service_summary()) }
 }
 
 fn report_error(exit_code: u8, message: Str) -> u8 {

@@ -733,7 +733,7 @@ test "nor is the table or the file of counts, by any report" with scenarios {
     name = "{each(Report.all).name}.csv"
     write_trips("t", [])
     write_file(name, "old,new,station,time")
-    expect run_command("t {each("--renumbered", "--counts")} {name} -o .")
+    expect run_command("t {each("--renumbered", "--counts")} {name} --service -o .")
       == refusal(2, "{name} would be overwritten by a report")
     expect read_file(name) == "old,new,station,time"
   })
@@ -756,12 +756,13 @@ test "each report is the old one or the new one, whatever goes wrong" with scena
       "7,2024-05-01 08:00,2024-05-01 08:10,1,2",
       "7,2024-05-01 09:00,2024-05-01 09:10,1,2",
     ])
-    _ = succeed("new")
+    option = each("", " --service")
+    _ = succeed("new{option}")
     after = saved_reports()
-    _ = succeed("old")
+    _ = succeed("old{option}")
     before = saved_reports()
 
-    result = simulate(() => run_command("new -o out"))
+    result = simulate(() => run_command("new{option} -o out"))
     for at, text in saved_reports() {
       expect text == after[at] or (text == before[at] and result.exit_code != 0)
     }
@@ -1132,5 +1133,153 @@ test "a damaged file is read or refused, and never crashes the command" (
   with_tool(() => {
     for at, name in ["t", "r", "c"] { write_file(name, inputs[at]) }
     expect run_command("t --renumbered r --counts c --false-start 2m -o out").exit_code is 0 | 1
+  })
+}
+
+// Returns the line that --service adds to the output.
+fn service_line(arguments: Str) -> Text {
+  output = succeed("{arguments} --service")
+  [_, line] = output.lines() else panic("there are two lines")
+  line
+}
+
+// Returns a station's outages without their dates, as in "surely_full 09:00:00 10:00:00 60".
+fn outages_of(station: Str) -> List<Text> {
+  cells_of(:outages)
+    .filter(row => row[0] == station)
+    .map(row => "{row[1]} {row[2][11..]} {row[3][11..]} {row[4]}")
+}
+
+fn write_there_and_back() {
+  write_trips("t", [
+    "1,2024-05-01 08:00:00,2024-05-01 08:10:00,1,2",
+    "1,2024-05-01 09:00:00,2024-05-01 09:20:00,2,1",
+  ])
+}
+
+test "--service says when each station was empty or full" with scenarios {
+  with_tool(() => {
+    write_there_and_back()
+    write_lines("c", ["station,time,docks", "2,2024-05-01 00:00:00,1"])
+    expect succeed("t --service --counts c")
+      == "2 trips by 1 bike: 0 moves, 0 overlaps, 0 false starts, 0 duplicates, 0 bad rows, 0 warnings\n"
+        + "minutes empty: 1,470 to 2,830; minutes full: 50 to 50\n"
+    expect rows_of(:outages) == [
+      "1,possibly_empty,2024-05-01 00:00:00,2024-05-02 00:00:00,1440",
+      "1,surely_empty,2024-05-01 08:00:00,2024-05-01 09:20:00,80",
+      "2,possibly_empty,2024-05-01 00:00:00,2024-05-01 08:10:00,490",
+      "2,surely_empty,2024-05-01 00:00:00,2024-05-01 08:10:00,490",
+      "2,possibly_full,2024-05-01 08:10:00,2024-05-01 09:00:00,50",
+      "2,surely_full,2024-05-01 08:10:00,2024-05-01 09:00:00,50",
+      "2,possibly_empty,2024-05-01 09:00:00,2024-05-02 00:00:00,900",
+      "2,surely_empty,2024-05-01 09:00:00,2024-05-02 00:00:00,900",
+    ]
+  })
+}
+
+test "without --service, its reports aren't written, and an input may have one's name"
+    with scenarios {
+  with_tool(() => {
+    name = "{each(Report.all.filter(report => report.needs_service)).name}.csv"
+    write_trips(name, [])
+    expect run_command("{name} -o .").exit_code == 0
+    expect read_file(name) == "bike,start,end,from,to\n"
+  })
+}
+
+test "midnight doesn't break an outage" with scenarios {
+  with_tool(() => {
+    write_trips("t", [
+      "1,2024-05-01 08:00:00,2024-05-01 08:10:00,1,2",
+      "1,2024-05-01 12:00:00,2024-05-01 12:10:00,1,2",
+      "1,2024-05-02 07:00:00,2024-05-02 07:10:00,1,2",
+      "1,2024-05-02 09:00:00,2024-05-02 09:10:00,20,1",
+    ])
+    write_lines("r", ["old,new", "2,20"])
+    expect service_line("t --renumbered r") == "minutes empty: 1,560 to 5,650"
+    expect rows_of(:outages).filter(row => row.starts_with("1,possibly"))
+      == ["1,possibly_empty,2024-05-01 00:00:00,2024-05-03 00:00:00,2880"]
+  })
+}
+
+test "counts of bikes narrow the outages" with scenarios {
+  with_tool(() => {
+    write_trips("t", [
+      "1,2024-05-01 07:00:00,2024-05-01 08:00:00,1,2",
+      "1,2024-05-01 12:00:00,2024-05-01 13:00:00,3,1",
+    ])
+    write_lines("c", [
+      "station,time,bikes,docks",
+      "2,2024-05-01 10:00:00,0,",
+      "3,2024-05-01 00:00:00,,1",
+      "3,2024-05-01 11:00:00,1,1",
+    ])
+    expect service_line("t --counts c") == "minutes empty: 2,880 to 4,260; minutes full: 60 to 240"
+  })
+}
+
+test "full goes by the docks on either side, and a station with none is closed" with scenarios {
+  with_tool(() => {
+    write_trips("t", [
+      "1,2024-05-01 08:00:00,2024-05-01 08:10:00,1,2",
+      "1,2024-05-01 16:00:00,2024-05-01 16:20:00,2,1",
+    ])
+    write_lines("c", [
+      "station,time,docks",
+      "2,2024-05-01 09:00:00,1",
+      "2,2024-05-01 10:00:00,1",
+      "2,2024-05-01 12:00:00,2",
+      "3,2024-05-01 06:00:00,0",
+    ])
+    expect service_line("t --counts c") == "minutes empty: 1,830 to 2,770; minutes full: 60 to 180"
+    expect outages_of("2").filter(row => row.contains("full"))
+      == ["possibly_full 09:00:00 12:00:00 180", "surely_full 09:00:00 10:00:00 60"]
+    expect outages_of("3")
+      == ["possibly_empty 00:00:00 06:00:00 360", "surely_empty 00:00:00 06:00:00 360"]
+  })
+}
+
+test "minutes allow for dropped seconds, are rounded once, and are those that really passed"
+    with scenarios {
+  with_tool(() => {
+    (day, there, back, options, minutes) = each(
+      ("2024-05-01", ["08:00", "08:10"], ["09:00", "09:20"], "", "1,468 to 2,831"),
+      ("2024-05-01", ["08:00:00", "08:10:20"], ["09:00:00", "09:20:20"], "", "1,470 to 2,831"),
+      ("2024-05-01", ["08:00:00", "08:10:40"], ["09:00:00", "09:20:40"], "", "1,471 to 2,831"),
+      (
+        "2024-03-10",
+        ["01:00:00", "01:30:00"],
+        ["03:30:00", "04:00:00"],
+        " --zone America/New_York",
+        "1,440 to 2,700",
+      ),
+    )
+    write_trips("t", [
+      "1,{day} {there[0]},{day} {there[1]},1,2",
+      "1,{day} {back[0]},{day} {back[1]},2,1",
+    ])
+    expect service_line("t{options}") == "minutes empty: {minutes}"
+  })
+}
+
+test "21 days without trips have no outages, and end those before them" with scenarios {
+  with_tool(() => {
+    later = each("2024-05-23", "2024-07-01")
+    write_trips("t", [
+      "1,2024-05-01 08:00:00,2024-05-01 08:10:00,1,2",
+      "1,{later} 08:00:00,{later} 08:10:00,1,2",
+    ])
+    expect service_line("t") == "minutes empty: 1,470 to 5,760"
+    expect outages_of("1").filter(row => row.starts_with("possibly"))
+      == List.filled(2, Text("possibly_empty 00:00:00 00:00:00 1440"))
+  })
+}
+
+test "with no trips there are no outages" with scenarios {
+  with_tool(() => {
+    write_trips("t", [])
+    write_lines("c", ["station,time,docks", "2,2024-05-01 00:00:00,1"])
+    expect service_line("t --counts c") == "minutes empty: 0 to 0; minutes full: 0 to 0"
+    expect rows_of(:outages).is_empty()
   })
 }

@@ -8,8 +8,26 @@ pub data Span { start: Moment, end: Moment } where start < end
 
 pub fn Span.has(self, at: Moment) -> Bool { @start <= at < @end }
 
+pub fn Span.micros(self) -> Int { (@end - @start).micros() }
+
 pub fn are_in_order(spans: [Span]) -> Bool {
   every i in 1..spans.size { spans[i - 1].end <= spans[i].start }
+}
+
+// Makes one span of those that touch.
+pub fn joined(spans: [Span]) -> List<Span> {
+  require are_in_order(spans)
+
+  var found = List<Span>()
+  for span in spans {
+    if edit found.last() is some(last) and last.end == span.start {
+      last.end = span.end
+    } else {
+      found.push(span)
+    }
+  }
+
+  found
 }
 
 // Months in which no trip starts, between two that have trips.
@@ -32,19 +50,14 @@ pub fn Period.has(self, at: Moment) -> Bool {
   @hours.get(@hours.partition_point(hour => hour.end <= at)) is some(hour) and hour.start <= at
 }
 
+pub fn Period.is_in_lull(self, at: Moment) -> Bool {
+  next = @lulls.get(@lulls.partition_point(lull => lull.window.latest < at))
+  next is some(lull) and lull.window.has(at)
+}
+
 // Takes the positions of some hours, in order, and joins those that touch.
 pub fn Period.spans_of(self, positions: [Size]) -> List<Span> {
-  var spans = List<Span>()
-  for position in positions {
-    hour = @hours[position]
-    if edit spans.last() is some(last) and last.end == hour.start {
-      last.end = hour.end
-    } else {
-      spans.push(hour)
-    }
-  }
-
-  spans
+  joined(positions.map(position => @hours[position]))
 }
 
 fn hours_of(day: Date, calendar: Calendar) -> List<Span> {

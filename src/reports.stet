@@ -1,23 +1,27 @@
 // Turns findings into the rows of the output files.
 import ./dock_counts { DockCounts }
 import ./findings { Findings }
+import ./outages { State }
+import ./service { Service }
 import ./stock { Conflict }
 import ./times { Calendar }
 import ./trip_files { Fleet }
 import ./trips { Source, Station, Trip }
 
-pub table Report | header: Str {
-  moves          | "bike,from_station,to_station,earliest,latest,doubtful,trip_before,trip_after"
-  overlaps       | "bike,trip,start,end,from_station,to_station,other_trip,other_start,other_end,other_from_station,other_to_station"
-  set_aside      | "reason,bike,trip,start,end,from_station,to_station,detail"
-  stock          | "station,hour,lowest,highest"
-  warnings       | "kind,where,message"
+pub table Report | needs_service: Bool | header: Str {
+  moves          | false               | "bike,from_station,to_station,earliest,latest,doubtful,trip_before,trip_after"
+  overlaps       | false               | "bike,trip,start,end,from_station,to_station,other_trip,other_start,other_end,other_from_station,other_to_station"
+  set_aside      | false               | "reason,bike,trip,start,end,from_station,to_station,detail"
+  stock          | false               | "station,hour,lowest,highest"
+  warnings       | false               | "kind,where,message"
+  outages        | true                | "station,state,from,until,minutes"
 }
 
 pub data Reporter {
   fleet: read Fleet,
   counts: read DockCounts,
   findings: read Findings,
+  service: read Service?,
   calendar: read Calendar,
 }
 
@@ -54,6 +58,24 @@ fn Reporter.each_stock<E>(self, emit: fn([Text]) fails E) {
   for station in @fleet.stations.in_order() {
     for at, bounds in @findings.stock_at(station) {
       emit([@station(station), labels[at], "{bounds.lowest}", "{bounds.highest}"])
+    }
+  }
+}
+
+fn Reporter.asked_service(self) -> read Service {
+  @service else panic("only --service asks for this")
+}
+
+fn Reporter.each_outage<E>(self, emit: fn([Text]) fails E) {
+  for station in @fleet.stations.in_order() {
+    for outage in @asked_service().outages[Int(station)] {
+      emit([
+        @station(station),
+        outage.state.name,
+        @calendar.show(outage.span.start),
+        @calendar.show(outage.span.end),
+        "{outage.state.minutes(outage.span.micros())}",
+      ])
     }
   }
 }
@@ -153,6 +175,7 @@ pub fn Reporter.each_row<E>(self, report: Report, emit: fn([Text]) fails E) {
     :set_aside => @each_set_aside(emit)
     :stock => @each_stock(emit)
     :warnings => for warning in @warnings() { emit([warning.kind, warning.place, warning.message]) }
+    :outages => @each_outage(emit)
   }
 }
 
@@ -168,4 +191,15 @@ pub fn Reporter.summary(self) -> Text {
     @warnings().size.with_noun("warning", "warnings"),
   ]
   "{trips.with_noun("trip", "trips")} by {bikes.with_noun("bike", "bikes")}: {counts.join(", ")}"
+}
+
+fn Reporter.minutes(self, sure: State, possible: State) -> Text {
+  totals = @asked_service()
+  "{totals.minutes(sure).with_commas()} to {totals.minutes(possible).with_commas()}"
+}
+
+pub fn Reporter.service_summary(self) -> Text {
+  empty = "minutes empty: {@minutes(:surely_empty, :possibly_empty)}"
+  if @counts.capacities.is_empty() { return empty }
+  "{empty}; minutes full: {@minutes(:surely_full, :possibly_full)}"
 }
