@@ -28,7 +28,7 @@ data Options {
   zone: Text?,                    // the time zone of the clocks, such as America/New_York
   day_first: Bool,                // read 3/5/2024 as 3 May, and not as March 5
   skip_bad_rows: Bool,            // set aside trips that can't be read, and carry on
-  service: Bool,                  // also report when stations were empty or full
+  service: Bool,                  // also write outages.csv and days.csv
   columns: List<Text>,            // a heading in the trip files, as in bike=Velo
 }
 

@@ -38,9 +38,16 @@ const shortest_lull_days = 21
 // So many days without a trip, between two that have trips, that a file may be missing.
 pub data Lull { first: Date, last: Date, window: Window, has_break: Bool }
 
+pub data Day { date: Date, span: Span }
+
 // Whole days, from the first trip's to the last one's, without the breaks. Nothing is known about
 // those, and one mistyped year would otherwise add centuries of hours.
-pub data Period { hours: List<Span> = [], breaks: List<Break> = [], lulls: List<Lull> = [] }
+pub data Period {
+  hours: List<Span> = [],
+  days: List<Day> = [],
+  breaks: List<Break> = [],
+  lulls: List<Lull> = [],
+}
 
 pub fn Period.has(self, at: Moment) -> Bool {
   claim if are_in_order(@hours) {
@@ -53,6 +60,10 @@ pub fn Period.has(self, at: Moment) -> Bool {
 pub fn Period.is_in_lull(self, at: Moment) -> Bool {
   next = @lulls.get(@lulls.partition_point(lull => lull.window.latest < at))
   next is some(lull) and lull.window.has(at)
+}
+
+pub fn Period.days_outside_lulls(self) -> List<Day> {
+  @days.filter(day => not @is_in_lull(day.span.start))
 }
 
 // Takes the positions of some hours, in order, and joins those that touch.
@@ -71,6 +82,13 @@ fn hours_of(day: Date, calendar: Calendar) -> List<Span> {
   }
 
   hours
+}
+
+fn Period.add_day(edit self, date: Date, calendar: Calendar) {
+  hours = hours_of(date, calendar)
+  last = hours.last() else return  // Some clocks have skipped a whole day.
+  @days.push(Day { date, span: Span { start: hours[0].start, end: last.end } })
+  @hours.extend(hours)
 }
 
 fn break_between(earlier: YearMonth, later: YearMonth) -> Break? {
@@ -102,7 +120,7 @@ pub fn Period.new(days: Set<Date>, calendar: Calendar) -> Period {
   for at, month in months {
     if at > 0 and break_between(months[at - 1], month) is some(found) { period.breaks.push(found) }
     for day in month.first_day().through(month.last_day()) {
-      if first <= day <= last { period.hours.append(hours_of(day, calendar)) }
+      if first <= day <= last { period.add_day(day, calendar) }
     }
   }
 

@@ -1,7 +1,8 @@
 // Turns findings into the rows of the output files.
+import ./days
 import ./dock_counts { DockCounts }
 import ./findings { Findings }
-import ./outages { State }
+import ./outages { Outage, State }
 import ./service { Service }
 import ./stock { Conflict }
 import ./times { Calendar }
@@ -15,6 +16,7 @@ pub table Report | needs_service: Bool | header: Str {
   stock          | false               | "station,hour,lowest,highest"
   warnings       | false               | "kind,where,message"
   outages        | true                | "station,state,from,until,minutes"
+  days           | true                | "station,day,empty_lowest,empty_highest,full_lowest,full_highest,in_lowest,in_highest,out_lowest,out_highest"
 }
 
 pub data Reporter {
@@ -78,6 +80,34 @@ fn Reporter.each_outage<E>(self, emit: fn([Text]) fails E) {
       ])
     }
   }
+}
+
+fn Reporter.each_day<E>(self, emit: fn([Text]) fails E) {
+  covered = @findings.period.days_outside_lulls()
+  labels = covered.map(day => "{day.date}")
+  for station in @fleet.stations.in_order() {
+    moves_in = days.count_moves(@asked_service().moves_in[Int(station)], covered)
+    moves_out = days.count_moves(@asked_service().moves_out[Int(station)], covered)
+    for at, parts in days.split_outages(@asked_service().outages[Int(station)], covered) {
+      has_docks = @findings.histories[Int(station)].has_docks_by(covered[at].span.start)
+      emit([
+        @station(station),
+        labels[at],
+        minutes_cell(:surely_empty, parts),
+        minutes_cell(:possibly_empty, parts),
+        if has_docks { minutes_cell(:surely_full, parts) } else { "" },
+        if has_docks { minutes_cell(:possibly_full, parts) } else { "" },
+        "{moves_in[at].lowest}",
+        "{moves_in[at].highest}",
+        "{moves_out[at].lowest}",
+        "{moves_out[at].highest}",
+      ])
+    }
+  }
+}
+
+fn minutes_cell(state: State, outages: [Outage]) -> Text {
+  "{state.minutes(state.micros(outages))}"
 }
 
 data Warning { kind: Text, place: Text, message: Text }
@@ -176,6 +206,7 @@ pub fn Reporter.each_row<E>(self, report: Report, emit: fn([Text]) fails E) {
     :stock => @each_stock(emit)
     :warnings => for warning in @warnings() { emit([warning.kind, warning.place, warning.message]) }
     :outages => @each_outage(emit)
+    :days => @each_day(emit)
   }
 }
 

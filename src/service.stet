@@ -1,12 +1,17 @@
 // Works out what --service reports for each station.
 import parallel
+import ./days { Passage }
 import ./findings { Findings }
 import ./outages { Outage, State }
 import ./stock { Level }
 import ./trips { Station }
 
-// Each station's outages.
-pub data Service { outages: List<List<Outage>> }
+// Each list has an item for each station.
+pub data Service {
+  outages: List<List<Outage>>,
+  moves_in: List<List<Passage>>,
+  moves_out: List<List<Passage>>,
+}
 
 // Returns the station's levels for each hour of the period. As in stock.csv, counts don't raise the
 // lowest of a contested one.
@@ -29,9 +34,20 @@ fn outages_at(found: Findings, station: Station) -> List<Outage> {
 }
 
 pub fn Service.new(found: Findings) -> Service {
-  Service {
-    outages: parallel.filled_by(found.histories.size, at => outages_at(found, Station(u32(at)))),
+  stations = found.histories.size
+  var service = Service {
+    outages: parallel.filled_by(stations, at => outages_at(found, Station(u32(at)))),
+    moves_in: List.filled(stations, List<Passage>()),
+    moves_out: List.filled(stations, List<Passage>()),
   }
+
+  for (_, move) in found.moves {
+    passage = Passage { window: move.window, is_doubtful: move.is_doubtful }
+    service.moves_in[Int(move.to)].push(passage)
+    service.moves_out[Int(move.from)].push(passage)
+  }
+
+  service
 }
 
 // Returns the minutes that all the stations spent in the state.

@@ -585,6 +585,8 @@ pub fn History.levels_by_hour(self, hours: [Span]) -> List<List<Level>> {
   found
 }
 
+pub fn History.has_docks_by(self, at: Moment) -> Bool { @docks_at(at).0 is not none }
+
 pub fn History.has_counts(self) -> Bool { not @counts.is_empty() }
 
 pub fn History.by_trips_alone(self, hours: [Span]) -> List<Bounds> {
