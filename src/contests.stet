@@ -15,26 +15,36 @@ pub fn Chance.new(bike: Size, stay: Stay) -> Chance {
 
 fn Chance.has(self, at: Moment) -> Bool { @from <= at < @until }
 
-// The station is said to hold this many bikes at every moment of an hour.
-pub data Demand { station: Station, bikes: Int }
+pub type Chances { in_order: List<Chance> }
 
-// `missing` is how many more bikes the station needs than it holds.
-data Claimant { chances: [Chance], missing: Int, is_contested: Bool = false }
+pub fn Chances.new(take chances: List<Chance> = []) -> Chances {
+  chances.sort_by_int(chance => chance.from.micros())
+  Chances { in_order: chances }
+}
+
+// The station is said to hold this many bikes at every moment of the span, which is within one
+// hour, on top of its other demands. Firm demands are known to fit each other, so they're never
+// given up.
+pub data Demand { station: Station, span: Span, bikes: Int, is_firm: Bool = false }
+
+// `missing` is how many more bikes the demand needs than it holds.
+data Claimant { demand: Demand, chances: [Chance], missing: Int, is_contested: Bool = false }
 
 // Shares the bikes out among the claimants. `holders` has the position of each bike's claimant.
 type Allotment { claimants: List<Claimant>, holders: Map<Size, Size> = Map() }
 
-// A contested station has given up its demand, so its bikes are free.
-fn Allotment.holder(self, bike: Size) -> Size? {
+// A demand's bikes are free once it has been given up, or is over.
+fn Allotment.holder(self, bike: Size, at: Moment) -> Size? {
   holder = try @holders.get(bike)
-  if @claimants[holder].is_contested { none } else { holder }
+  claimant = @claimants[holder]
+  if claimant.is_contested or claimant.demand.span.end <= at { none } else { holder }
 }
 
 fn Allotment.take_free_bikes(edit self, claimant: Size, at: Moment) {
   chances = @claimants[claimant].chances
   for chance in chances {
     if @claimants[claimant].missing == 0 { return }
-    if chance.has(at) and @holder(chance.bike) is none {
+    if chance.has(at) and @holder(chance.bike, at) is none {
       @holders[chance.bike] = claimant
       @claimants[claimant].missing -= 1
     }
@@ -53,7 +63,7 @@ fn Allotment.borrow(edit self, claimant: Size, at: Moment, edit rivals: Set<Size
     for chance in chances {
       if not chance.has(at) { continue }
       handover = Handover { bike: chance.bike, to: asker }
-      holder = @holder(chance.bike) else return @hand_over(handover, owed)
+      holder = @holder(chance.bike, at) else return @hand_over(handover, owed)
       if holder != claimant and not owed.has(holder) and not rivals.has(holder) {
         owed[holder] = handover
         asked.push(holder)
@@ -85,24 +95,40 @@ fn Allotment.settle(edit self, claimants: [Size], at: Moment) {
     }
   }
 
-  for rival in rivals { @claimants[rival].is_contested = true }
-}
-
-// After the start of the hour, a station can only run short when one of its chances ends.
-fn Allotment.follow(edit self, hour: Span) {
-  var endings = List<(Moment, Size, Size)>()
-  for position, claimant in @claimants {
-    for chance in claimant.chances {
-      if chance.until < hour.end { endings.push((chance.until, position, chance.bike)) }
+  var firm = List<Size>()
+  for rival in rivals {
+    if @claimants[rival].demand.is_firm {
+      firm.push(rival)
+    } else {
+      @claimants[rival].is_contested = true
     }
   }
 
-  endings.sort()
-  @settle(List.filled_by(@claimants.size, position => position), hour.start)
-  for together in endings.chunks_by(ending => ending.0) {
+  // These take the bikes that the others have given up.
+  if 0 < firm.size < rivals.size { @settle(firm, at) }
+}
+
+// A demand can only run short as it begins, or when one of its station's chances ends.
+fn Allotment.follow(edit self) {
+  var events = List<(Moment, Size, Size?)>()
+  for position, claimant in @claimants {
+    span = claimant.demand.span
+    events.push((span.start, position, none))
+    for chance in claimant.chances {
+      if span.start < chance.until < span.end { events.push((chance.until, position, chance.bike)) }
+    }
+  }
+
+  events.sort_by_int(event => event.0.micros())
+  for together in events.chunks_by(event => event.0) {
     var short = List<Size>()
-    for (_, claimant, bike) in together {
-      if @holder(bike) == claimant {
+    for (at, claimant, leaving) in together {
+      bike = leaving else {
+        short.push(claimant)
+        continue
+      }
+
+      if @holder(bike, at) == claimant {
         _ = @holders.swap_remove(bike)
         @claimants[claimant].missing += 1
         short.push(claimant)
@@ -114,16 +140,11 @@ fn Allotment.follow(edit self, hour: Span) {
 }
 
 // Takes each hour's demands. Returns, for each station, the positions of the hours in which it's
-// one of a group that demands more bikes than could be there.
-pub fn find(
-  take chances: List<Chance>,
-  hours: [Span],
-  demands: [List<Demand>],
-) -> Map<Station, List<Size>> {
-  chances.sort_by_int(chance => chance.from.micros())
+// one of a group that demands more bikes than could be there, and has to give a demand up.
+pub fn find(chances: Chances, hours: [Span], demands: [List<Demand>]) -> Map<Station, List<Size>> {
   var contested = Map<Station, List<Size>>(), current = Map<Station, List<Chance>>(), begun = 0
   for index, hour in hours {
-    while chances.get(begun) is some(chance) and chance.from < hour.end {
+    while chances.in_order.get(begun) is some(chance) and chance.from < hour.end {
       current.get_or_insert(chance.station, []).push(chance)
       begun += 1
     }
@@ -132,16 +153,17 @@ pub fn find(
 
     var allotment = Allotment {
       claimants: demands[index].map(demand => Claimant {
+        demand,
         chances: current.get(demand.station) else [],
         missing: demand.bikes,
       }),
     }
 
-    allotment.follow(hour)
+    allotment.follow()
     for position, demand in demands[index] {
-      if allotment.claimants[position].is_contested {
-        contested.get_or_insert(demand.station, []).push(index)
-      }
+      if not allotment.claimants[position].is_contested { continue }
+      edit listed = contested.get_or_insert(demand.station, [])
+      if listed.last() != index { listed.push(index) }
     }
   }
 

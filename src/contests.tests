@@ -8,8 +8,8 @@ fn chance_of(bike: Size, station: Station, from: Int = 0, until: Int = 60) -> Ch
 // Returns the stations that are contested in the first hour.
 fn contested_stations(chances: [Chance], wanted: [(Station, Int)]) -> List<Station> {
   hour = Span { start: minute(0), end: minute(60) }
-  demands = wanted.map(((station, bikes)) => Demand { station, bikes })
-  find(chances, [hour], [demands]).keys().sorted_by(station => Int(station))
+  demands = wanted.map(((station, bikes)) => Demand { station, span: hour, bikes })
+  find(Chances(chances), [hour], [demands]).keys().sorted_by(station => Int(station))
 }
 
 test "stations that could each have other bikes aren't contested" {
@@ -59,4 +59,54 @@ test "there's a contest just when bikes are too few, and the other stations have
   expect found.is_empty() == are_enough(chances, wanted)
   expect are_enough(chances, wanted.filter(each => not found.has(each.0)))
   expect contested_stations(chances.reversed(), wanted.reversed()) == found
+}
+
+// The same, for demands that may overlap and have any spans.
+fn can_all_be_met(chances: [Chance], demands: [Demand]) -> Bool {
+  List.filled_by(6, tens => tens * 10).all(at => {
+    there = chances
+      .filter(chance => chance.has(minute(at)))
+      .map(chance => chance_of(chance.bike, chance.station))
+    wanted = demands.filter(demand => demand.span.has(minute(at)))
+    are_enough(there, wanted.map(demand => (demand.station, demand.bikes)))
+  })
+}
+
+test "demands for parts of an hour give way to firm ones, and only if bikes are too few" (
+  seed: u16,
+) {
+  var rng = random.new(seed)
+  hour = Span { start: minute(0), end: minute(60) }
+  chances = List.filled_by(
+    24,
+    _ => chance_of(
+      rng.below(7),
+      Station(u32(rng.below(4))),
+      10 * rng.below(8) - 40,
+      30 + 10 * rng.below(8),
+    ),
+  )
+
+  var demands = List<Demand>()
+  for station in List.filled_by(4, at => Station(u32(at))) {
+    firm = Demand { station, span: hour, bikes: 1, is_firm: true }
+    if can_all_be_met(chances, demands.filter(demand => demand.is_firm) + [firm]) {
+      demands.push(firm)
+    }
+
+    for _ in 0..rng.below(3) {
+      start = 10 * rng.below(6)
+      span = Span { start: minute(start), end: minute(min(start + 10 + 10 * rng.below(3), 60)) }
+      demands.push(Demand { station, span, bikes: 1 })
+    }
+  }
+
+  found = find(Chances(chances), [hour], [demands])
+  expect found.is_empty() == can_all_be_met(chances, demands)
+  expect found.all((_, hours) => hours == [0])
+  expect can_all_be_met(
+    chances,
+    demands.filter(each => each.is_firm or not found.has(each.station)),
+  )
+  expect find(Chances(chances.reversed()), [hour], [demands.reversed()]) == found
 }

@@ -2,7 +2,7 @@
 import time { Date }
 import ./bounds { Bounds }
 import ./chain { Chain, Overlap }
-import ./contests { Chance, Demand }
+import ./contests { Chance, Chances, Demand }
 import ./dock_counts { DockCounts }
 import ./holes { Holes }
 import ./ids
@@ -26,6 +26,7 @@ pub data Findings {
   period: Period,
   unused_counts: List<Count> = [],                    // outside the period, or during a false start
   histories: List<History> = [],                      // one for each station
+  chances: Chances = Chances(),                       // at the stations that have counts of bikes
   contested_hours: Map<Station, List<Size>> = Map(),  // as positions in the period
 }
 
@@ -243,7 +244,8 @@ pub fn examine(
     found.histories.push(History(station_stays, counts[station], capacities[station]))
   }
 
-  found.contested_hours = contests.find(chances, found.period.hours, found.demands())
+  found.chances = Chances(chances)
+  found.contested_hours = contests.find(found.chances, found.period.hours, found.demands())
   found
 }
 
@@ -256,7 +258,8 @@ fn Findings.demands(self) -> List<List<Demand>> {
     by_trips = history.by_trips_alone(@period.hours)
     for hour, stock in history.by_hour(@period.hours) {
       if stock.lowest > by_trips[hour].lowest {
-        demands[hour].push(Demand { station: Station(u32(station)), bikes: stock.lowest })
+        span = @period.hours[hour]
+        demands[hour].push(Demand { station: Station(u32(station)), span, bikes: stock.lowest })
       }
     }
   }

@@ -1353,3 +1353,40 @@ test "a day has the minutes that its clocks give it" with scenarios {
     expect cells_of(:days)[..2].map(row => "{row[1][8..]}:{row[3]}").join(" ") == minutes
   })
 }
+
+// Bike 7 is moved from 2 to 3, which have one dock each, and is counted at both.
+fn write_counts_at_both_ends(at_new_station: Str, at_old_station: Str) {
+  write_trips("t", [
+    "7,2024-05-01 00:00:00,2024-05-01 00:10:00,1,2",
+    "7,2024-05-01 06:30:00,2024-05-01 06:40:00,3,1",
+  ])
+  write_lines("c", [
+    "station,time,bikes,docks",
+    "2,2024-05-01 00:00,,1",
+    "3,2024-05-01 00:00,,1",
+    "3,2024-05-01 {at_new_station},1,",
+    "2,2024-05-01 {at_old_station},1,",
+  ])
+}
+
+test "one bike never fills two stations, even if their counts clash for only part of an hour"
+    with scenarios {
+  with_tool(() => {
+    (at_new_station, at_old_station, until, from, warnings) = each(
+      ("02:00", "04:00", "02:00", "04:00", 2),
+      ("02:30", "04:30", "03:00", "04:00", 2),
+      ("02:30", "03:30", "03:00", "03:00", 0),
+      ("02:10", "02:40", "02:00", "03:00", 0),
+      ("02:40", "02:10", "02:10", "02:40", 0),  // These counts could both be true.
+    )
+    write_counts_at_both_ends(at_new_station, at_old_station)
+    _ = service_line("t --counts c")
+    expect rows_of(:warnings).size == warnings
+    expect cells_of(:outages)
+        .filter(row => row[1] == "surely_full")
+        .map(row => "{row[0]} {row[2][11..16]} {row[3][11..16]}")
+      == ["2 00:10 {until}", "3 {from} 06:30"]
+    expect outages_of("2").any(row => row.starts_with("possibly_empty {until}"))
+    expect outages_of("3").any(row => row.starts_with("possibly_empty 00:00:00 {from}"))
+  })
+}

@@ -10,14 +10,21 @@ pub table State  | is_sure: Bool {
   surely_full    | true
 }
 
+fn is_closed(level: Level) -> Bool { level.docks is some(docks) and docks.larger == 0 }
+
 pub fn State.holds(self, level: Level) -> Bool {
-  is_closed = level.docks is some(counted) and counted.larger == 0
-  not is_closed and match self {
+  not is_closed(level) and match self {
     :possibly_empty => level.stock.lowest == 0
     :surely_empty => level.stock.highest == 0
     :possibly_full => level.docks is some(docks) and level.stock.highest >= docks.smaller
     :surely_full => level.docks is some(docks) and level.stock.lowest >= docks.larger
   }
+}
+
+// Returns how many bikes the level's states show to be at the station.
+pub fn bikes_shown(level: Level) -> Int {
+  if State.surely_full.holds(level) and level.docks is some(docks) { return docks.larger }
+  if is_closed(level) or State.possibly_empty.holds(level) { 0 } else { 1 }
 }
 
 // One unbroken stretch of a state.
