@@ -34,7 +34,7 @@ pub data Outage { state: State, span: Span }
 pub fn find(levels: [Level]) -> List<Outage> {
   var found = List<Outage>()
   for state in State.all {
-    spans = levels.filter(level => state.holds(level)).map(level => level.span)
+    spans = levels.filter_map(level => if state.holds(level) { level.span } else { none })
     for span in period.joined(spans) { found.push(Outage { state, span }) }
   }
 

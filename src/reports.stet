@@ -1,4 +1,5 @@
 // Turns findings into the rows of the output files.
+import parallel
 import ./days
 import ./dock_counts { DockCounts }
 import ./findings { Findings }
@@ -68,17 +69,22 @@ fn Reporter.asked_service(self) -> read Service {
   @service else panic("only --service asks for this")
 }
 
+fn Reporter.outage(self, station: Station, outage: Outage) -> [Text; 5] {
+  [
+    @station(station),
+    outage.state.name,
+    @calendar.show(outage.span.start),
+    @calendar.show(outage.span.end),
+    "{outage.state.minutes(outage.span.micros())}",
+  ]
+}
+
+// Small stations can have more outages than trips, and showing their times is then most of the
+// work.
 fn Reporter.each_outage<E>(self, emit: fn([Text]) fails E) {
   for station in @fleet.stations.in_order() {
-    for outage in @asked_service().outages[Int(station)] {
-      emit([
-        @station(station),
-        outage.state.name,
-        @calendar.show(outage.span.start),
-        @calendar.show(outage.span.end),
-        "{outage.state.minutes(outage.span.micros())}",
-      ])
-    }
+    found = @asked_service().outages[Int(station)]
+    for row in parallel.map(found, outage => @outage(station, outage)) { emit(row) }
   }
 }
 
