@@ -970,9 +970,8 @@ test "messy records give the plain model's reports" (records: List<Record>) with
   expect_plain_reports(records, has_seconds: each(true, false))
 }
 
-test "so does a busy morning, with some rows repeated" (seed: u16) with scenarios {
-  var rng = random.new(seed)
-  records = List.filled_by(30, _ => Record {
+fn busy_morning(edit rng: random.Rng) -> List<Record> {
+  List.filled_by(30, _ => Record {
     bike: 1 + rng.below(3),
     from: rng.below(4),
     to: rng.below(4),
@@ -980,7 +979,11 @@ test "so does a busy morning, with some rows repeated" (seed: u16) with scenario
     length: rng.below(1 + rng.below(5)),
     oddity: if rng.below(12) == 0 { 1 + rng.below(2) } else { 0 },
   })
+}
 
+test "so does a busy morning, with some rows repeated" (seed: u16) with scenarios {
+  var rng = random.new(seed)
+  records = busy_morning(edit rng)
   expect_plain_reports(records + records[..3], has_seconds: each(true, false))
 }
 
@@ -1069,10 +1072,8 @@ test "nothing is sure across 21 days without trips, and each such stretch gets o
 
 const groups_of_sites: List<List<Int>> = [[1], [2], [3], [1, 2], [1, 3], [2, 3], [1, 2, 3]]
 
-test "whatever is counted, no stations' lowest stocks need more bikes than could be there" (
-  seed: u16,
-) with scenarios {
-  var rng = random.new(seed)
+// Returns a few rides, with counts of bikes that are near the most that could be there.
+fn greedy_counts(edit rng: random.Rng) -> (Morning, Text) {
   records = List.filled_by(7, _ => Record {
     bike: 1 + rng.below(3),
     from: 1 + rng.below(3),
@@ -1082,7 +1083,6 @@ test "whatever is counted, no stations' lowest stocks need more bikes than could
   })
 
   morning = Morning(records, has_seconds: each(true, false))
-  rows = morning.rows()
   var counts = "station,time,bikes\n"
   for site in 1..=3 {
     for tick in 0..30 {
@@ -1091,6 +1091,15 @@ test "whatever is counted, no stations' lowest stocks need more bikes than could
     }
   }
 
+  (morning, counts)
+}
+
+test "whatever is counted, no stations' lowest stocks need more bikes than could be there" (
+  seed: u16,
+) with scenarios {
+  var rng = random.new(seed)
+  (morning, counts) = greedy_counts(edit rng)
+  rows = morning.rows()
   with_tool(() => {
     write_trips("t", rows.map(row => row[..]))
     write_file("c", counts)
@@ -1388,5 +1397,149 @@ test "one bike never fills two stations, even if their counts clash for only par
       == ["2 00:10 {until}", "3 {from} 06:30"]
     expect outages_of("2").any(row => row.starts_with("possibly_empty {until}"))
     expect outages_of("3").any(row => row.starts_with("possibly_empty 00:00:00 {from}"))
+  })
+}
+
+test "messy records give the plain model's outages and days, and the other reports as before" (
+  seed: u16,
+  has_seconds: Bool,
+) with scenarios {
+  var rng = random.new(seed)
+  morning = Morning(busy_morning(edit rng)[..rng.below(31)], has_seconds)
+  rows = morning.rows()
+  docks = [-20, 0, 100, 180, 200, 400, 2000].filter_map(minute => if rng.below(3) == 0 {
+    (minute, rng.below(3))
+  } else {
+    none
+  })
+
+  counts = morning.sites()
+    .flat_map(site => docks.map(((minute, size)) => "{site},{clock(minute)},{size}\n"))
+  (expected_outages, expected_days) = morning.service(docks)
+  with_tool(() => {
+    write_trips("t", rows.map(row => row[..]))
+    write_file("c", "station,time,docks\n{counts.join("")}")
+    summary = succeed("t --counts c --skip-bad-rows")
+    before = saved_reports()
+    expect succeed("t --counts c --skip-bad-rows --service").starts_with(summary)
+    expect rows_of(:outages) == expected_outages
+    expect rows_of(:days) == expected_days
+    for at, text in saved_reports() { expect Report.all[at].needs_service or text == before[at] }
+  })
+}
+
+// The rows of outages.csv, with times as they're written.
+data Outages { rows: List<List<Text>> }
+
+fn Outages.read() -> Outages { Outages { rows: cells_of(:outages) } }
+
+fn Outages.has(self, station: Str, state: Str, at: Str) -> Bool {
+  @rows.any(row => row[0] == station and row[1] == state and row[2][..] <= at < row[3][..])
+}
+
+fn Outages.expect_truth(self, station: Str, at: Str, stock: Int, docks: Int) {
+  expect if stock == 0 {
+    @has(station, "possibly_empty", at)
+  } else {
+    not @has(station, "surely_empty", at)
+  }
+
+  expect if stock >= docks {
+    @has(station, "possibly_full", at)
+  } else {
+    not @has(station, "surely_full", at)
+  }
+}
+
+fn expect_within(row: [Text], column: Size, real: Int) {
+  (some(lowest), some(highest)) =
+    (row[column].to_int(), row[column + 1].to_int()) else panic("numbers")
+  expect lowest <= real <= highest
+}
+
+// Gives each of the stations this many docks, in a file of counts that has no column for them.
+fn with_docks(counts: Str, stations: [Int], docks: Int) -> Text {
+  rows = stations.map(station => "{station},2024-01-01 00:00,,{docks}\n")
+  counts.replace("\n", ",\n").replace("bikes,", "bikes,docks") + rows.join("")
+}
+
+test "a made-up city really was as its outages and days say" (steps: Day, has_two_docks: Bool)
+    with scenarios {
+  city = City.after(steps)
+  docks = if has_two_docks { 2 } else { 1 }
+  with_tool(() => {
+    write_trips("t", city.trips.map(row => row[..]))
+    write_file("r", city.changes)
+    write_file("c", with_docks(city.counts, [1, 2, 3], docks))
+    _ = service_line("t --renumbered r --counts c --false-start 2m")
+    found = Outages.read()
+    times = List.filled_by(24 * 60, minute => clock(minute))
+    for site, number in city.numbers {
+      // After the last step, the bikes stay where they are.
+      stocks = List.filled_by(24 * 60, at => city.stock_by_minute[min(at, city.minute - 1)][site])
+      for minute in 0..city.minute by 5 {
+        found.expect_truth("{number}", times[minute], stocks[minute], docks)
+      }
+
+      row = cells_of(:days).first_where(each => each[0] == "{number}") else panic("it has a day")
+      expect_within(row, 2, stocks.count(stock => stock == 0))
+      expect_within(row, 4, stocks.count(stock => stock >= docks))
+      expect_within(row, 6, city.moves.count(move => move.to == site))
+      expect_within(row, 8, city.moves.count(move => move.from == site))
+    }
+  })
+}
+
+test "so was a rush, whatever the seconds were" (seed: u16, seconds: Seconds, has_two_docks: Bool)
+    with scenarios {
+  var rng = random.new(seed)
+  rush = Rush(seconds, 60, edit rng)
+  docks = if has_two_docks { 2 } else { 1 }
+  counts = with_docks(rush.counts(edit rng), [1, 2], docks)
+  with_tool(() => {
+    write_trips("t", rush.trips.map(row => row[..]))
+    write_file("c", counts)
+    _ = service_line("t --counts c")
+    found = Outages.read()
+    for site in 1..=2 {
+      for (at, stock) in rush.timed_stocks(site) { found.expect_truth("{site}", at, stock, docks) }
+    }
+  })
+}
+
+test "whatever is counted, outages agree with stock.csv, and need no more bikes than there are" (
+  seed: u16,
+  has_two_docks: Bool,
+) with scenarios {
+  var rng = random.new(seed)
+  (morning, counts) = greedy_counts(edit rng)
+  rows = morning.rows()
+  docks = if has_two_docks { 2 } else { 1 }
+  with_tool(() => {
+    write_trips("t", rows.map(row => row[..]))
+    write_file("c", with_docks(counts, [1, 2, 3], docks))
+    _ = service_line("t --counts c")
+    (found, stock) = (Outages.read(), cells_of(:stock))
+    for at, row in stock {
+      (start, end) = (row[1], clock((at % 24 + 1) * 60))
+      here = found.rows.filter(each => each[0] == row[0])
+      expect (row[2] == "0")
+        == here.any(each => each[1] == "possibly_empty" and each[2] < end and start < each[3])
+      expect (row[3] == "0")
+        == here.any(each => each[1] == "surely_empty" and each[2] <= start and end <= each[3])
+    }
+
+    for minute in telling_minutes(0, 12) {
+      at = clock(minute)
+      shown = [1, 2, 3].map(site => {
+        lowest = stock[(site - 1) * 24 + minute / 60][2].to_int() else panic("a number")
+        if_not_empty = Int(not found.has("{site}", "possibly_empty", at))
+        max(lowest, if found.has("{site}", "surely_full", at) { docks } else { if_not_empty })
+      })
+
+      for sites in groups_of_sites {
+        expect sites.sum(site => shown[site - 1]) <= morning.possible_bikes(sites, minute)
+      }
+    }
   })
 }

@@ -216,10 +216,13 @@ pub fn Morning.possible_bikes(self, sites: [Int], minute: Int) -> Size {
   Set.of(possible.map(gap => (gap.before + gap.after + gap.false_starts)[0].bike)).size
 }
 
-pub fn Morning.stock(self) -> List<Text> {
+pub fn Morning.sites(self) -> List<Int> {
   trips = @records.filter(record => not record.is_skipped())
-  sites = [1, 2, 3].filter(site => trips.any(record => record.from == site or record.to == site))
-  sites.flat_map(site => List.filled_by(24, hour => {
+  [1, 2, 3].filter(site => trips.any(record => record.from == site or record.to == site))
+}
+
+pub fn Morning.stock(self) -> List<Text> {
+  @sites().flat_map(site => List.filled_by(24, hour => {
     var lowest = 999, highest = 0
     for minute in telling_minutes(hour, 1) {
       lowest = min(lowest, @gaps.count(gap => gap.is_certain(site, minute, @blur())))
@@ -258,4 +261,46 @@ pub fn Morning.strays(self) -> List<Text> {
   @gaps.flat_map(
     gap => gap.false_starts.filter(each => gap.is_stray(each)).map(each => @place(each))
   )
+}
+
+// Each count of docks has its minute and its number. They're in order, and the same at every site.
+fn Morning.states(self, site: Int, minute: Int, docks: [(Int, Int)]) -> [Bool; 4] {
+  lowest = @gaps.count(gap => gap.is_certain(site, minute, @blur()))
+  highest = @possible_bikes([site], minute)
+  (_, before) = docks.last_where(count => count.0 <= minute)
+    else return [lowest == 0, highest == 0, false, false]
+  after = docks.first_where(count => count.0 > minute)?.1 else before
+  if before == 0 and after == 0 { return [false; 4] }
+  [lowest == 0, highest == 0, highest >= min(before, after), lowest >= max(before, after)]
+}
+
+// Returns the rows of outages.csv, and those of days.csv.
+pub fn Morning.service(self, docks: [(Int, Int)]) -> (List<Text>, List<Text>) {
+  names = ["possibly_empty", "surely_empty", "possibly_full", "surely_full"]
+  minutes = telling_minutes(0, 24) + [24 * 60]
+  moves = @moves().map(row => row.split(',').map(each => Text(each)))
+  var outages = List<Text>(), days = List<Text>()
+  for site in @sites() {
+    states = minutes.map(at => if at < 24 * 60 { @states(site, at, docks) } else { [false; 4] })
+    var totals = [0; 4]
+    for at, from in minutes {
+      for state, name in names {
+        if not states[at][state] or (at > 0 and states[at - 1][state]) { continue }
+        until =
+          minutes[at + (states[at..].find_where(each => not each[state]) else panic("it ends"))]
+        outages.push("{site},{name},{clock(from)},{clock(until)},{until - from}")
+        totals[state] += until - from
+      }
+    }
+
+    full = if docks.any(count => count.0 <= 0) { "{totals[3]},{totals[2]}" } else { "," }
+    traffic = [2, 1].map(column => {
+      touching = moves.filter(row => row[column] == "{site}" and row[3] < clock(24 * 60))
+      "{touching.count(row => row[5] == "no" and row[4] < clock(24 * 60))},{touching.size}"
+    })
+
+    days.push("{site},2024-05-01,{totals[1]},{totals[0]},{full},{traffic.join(",")}")
+  }
+
+  (outages, days)
 }

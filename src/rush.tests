@@ -104,3 +104,10 @@ pub fn Rush.stocks(self, site: Int, hour: Int) -> List<Int> {
   first = if hour == 1 { rush_start } else { 120 * 4 }
   List.filled_by(16, ticks => @stock.get((first + ticks, site)) else 0)
 }
+
+// Returns each time of the rush, with the site's stock then.
+pub fn Rush.timed_stocks(self, site: Int) -> List<(Text, Int)> {
+  List.filled_by(rush_end - rush_start, ticks => {
+    (show(rush_start + ticks), @stock.get((rush_start + ticks, site)) else 0)
+  })
+}
