@@ -1400,6 +1400,28 @@ test "one bike never fills two stations, even if their counts clash for only par
   })
 }
 
+test "such a clash leaves a station the bikes that stock.csv gives it" with scenarios {
+  with_tool(() => {
+    write_trips("t", [
+      "7,2024-05-01 00:00:00,2024-05-01 00:10:00,1,2",
+      "8,2024-05-01 00:00:00,2024-05-01 00:10:00,1,2",
+      "7,2024-05-01 06:30:00,2024-05-01 06:40:00,3,1",
+      "8,2024-05-01 06:30:00,2024-05-01 06:40:00,3,1",
+    ])
+    write_lines("c", [
+      "station,time,bikes,docks",
+      "2,2024-05-01 00:00,,2",
+      "2,2024-05-01 02:40,2,",
+      "2,2024-05-01 04:00,1,",
+      "3,2024-05-01 02:10,1,",
+    ])
+    _ = service_line("t --counts c")
+    expect stock_of("2", 2, 2) == "1-2" and outages_of("2").has("surely_full 00:10:00 02:00:00 110")
+    expect outages_of("2").filter(row => row.starts_with("possibly_empty"))
+      == ["possibly_empty 00:00:00 00:10:00 10", "possibly_empty 04:00:00 00:00:00 1200"]
+  })
+}
+
 test "messy records give the plain model's outages and days, and the other reports as before" (
   seed: u16,
   has_seconds: Bool,
