@@ -14,12 +14,30 @@ pub fn are_in_order(spans: [Span]) -> Bool {
   every i in 1..spans.size { spans[i - 1].end <= spans[i].start }
 }
 
+pub spec fn have(spans: [Span], at: Moment) -> Bool {
+  any span in spans { span.has(at) }
+}
+
+// True if each span ends some time before any later one starts.
+pub spec fn are_apart(spans: [Span]) -> Bool {
+  every later in 0..spans.size {
+    every earlier in 0..later { spans[earlier].end < spans[later].start }
+  }
+}
+
 // Makes one span of those that touch.
 pub fn joined(spans: [Span]) -> List<Span> {
   require are_in_order(spans)
 
+  claim every at: Moment { have(result, at) == have(spans, at) }
+  claim are_apart(result)
+
   var found = List<Span>()
-  for span in spans {
+  for done, span in spans {
+    invariant every at: Moment { have(found, at) == have(spans[..done], at) }
+    invariant are_apart(found)
+    invariant if found.last() is some(last) { done > 0 and last.end == spans[done - 1].end }
+
     if edit found.last() is some(last) and last.end == span.start {
       last.end = span.end
     } else {

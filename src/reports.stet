@@ -91,11 +91,12 @@ fn Reporter.each_outage<E>(self, emit: fn([Text]) fails E) {
 fn Reporter.each_day<E>(self, emit: fn([Text]) fails E) {
   covered = @findings.period.days_outside_lulls()
   labels = covered.map(day => "{day.date}")
+  spans = covered.map(day => day.span)
   for station in @fleet.stations.in_order() {
-    moves_in = days.count_moves(@asked_service().moves_in[Int(station)], covered)
-    moves_out = days.count_moves(@asked_service().moves_out[Int(station)], covered)
-    for at, parts in days.split_outages(@asked_service().outages[Int(station)], covered) {
-      has_docks = @findings.histories[Int(station)].has_docks_by(covered[at].span.start)
+    moves_in = days.count_moves(@asked_service().moves_in[Int(station)], spans)
+    moves_out = days.count_moves(@asked_service().moves_out[Int(station)], spans)
+    for at, parts in days.split_outages(@asked_service().outages[Int(station)], spans) {
+      has_docks = @findings.histories[Int(station)].has_docks_by(spans[at].start)
       emit([
         @station(station),
         labels[at],

@@ -545,8 +545,35 @@ pub fn History.by_hour(self, hours: [Span]) -> List<Bounds> {
   found
 }
 
+// True if there are docks just when they'd been counted by that moment, and they include the counts
+// before and after it.
+pub spec fn allow_for(docks: Docks?, capacities: [Capacity], at: Moment) -> Bool {
+  range = docks else return every capacity in capacities { at < capacity.at }
+  any capacity in capacities { capacity.at <= at } and every capacity in capacities {
+    if capacity.is_nearest(capacities, at) { range.smaller <= capacity.docks <= range.larger }
+  }
+}
+
+pub spec fn History.has_level(self, level: Level) -> Bool {
+  every at: Moment {
+    if level.span.has(at) {
+      level.stock.lowest == @lowest_at(at)
+        and level.stock.highest == @highest_at(at)
+        and level.certain == lowest_by(none, @stays, at)
+        and allow_for(level.docks, @capacities, at)
+    }
+  }
+}
+
 // Returns the docks at that moment, and when they're next counted.
 fn History.docks_at(self, at: Moment) -> (Docks?, Moment?) {
+  claim result.1 is not some(next) or at < next
+  claim every later: Moment {
+    if at <= later and (result.1 is not some(next) or later < next) {
+      allow_for(result.0, @capacities, later)
+    }
+  }
+
   next = @capacities.partition_point(capacity => capacity.at <= at)
   after = @capacities.get(next)
   before = @capacities.get(next - 1) else return (none, after?.at)
@@ -556,11 +583,43 @@ fn History.docks_at(self, at: Moment) -> (Docks?, Moment?) {
 
 // `stays` has all of the station's that are possible during the hour.
 fn History.levels(self, stays: [Stay], hour: Span) -> List<Level> {
+  proved require every at: Moment {
+    if hour.has(at) { possible_at(stays, at) == possible_at(@stays, at) }
+  }
+
+  claim fill(result, hour.start, hour.end) and every level in result { @has_level(level) }
+
+  prove every at: Moment {
+    if hour.has(at) {
+      @stretch_at(at).lowest_at(stays, at) == @lowest_at(at)
+        and @stretch_at(at).highest_at(stays, at) == @highest_at(at)
+        and lowest_by(none, stays, at) == lowest_by(none, @stays, at)
+    }
+  } by {
+    only_possible_stays_count(@stretch_at(at), stays, @stays, at)
+    others_have_no_share(none, stays, at)
+    others_have_no_share(none, @stays, at)
+  }
+
   var levels = List<Level>(), start = hour.start
   while start < hour.end {
+    invariant hour.start <= start <= hour.end and fill(levels, hour.start, start)
+    invariant every level in levels { @has_level(level) }
+
     (docks, next_count) = @docks_at(start)
     end = min(next_count else hour.end, hour.end)
-    for (span, stretch) in @parts_of(Span { start, end }) {
+    parts = @parts_of(Span { start, end })
+    for done, (span, stretch) in parts {
+      invariant every level in levels {
+        hour.start <= level.span.start and level.span.end <= end and @has_level(level)
+      }
+
+      invariant every at: Moment {
+        if hour.start <= at < start or any i in 0..done { parts[i].0.has(at) } {
+          any level in levels { level.span.has(at) }
+        }
+      }
+
       levels.append(stretch.levels(stays, span, docks))
     }
 
@@ -576,8 +635,26 @@ fn History.levels(self, stays: [Stay], hour: Span) -> List<Level> {
 pub fn History.levels_by_hour(self, hours: [Span]) -> List<List<Level>> {
   require are_in_order(hours)
 
+  claim result.size == hours.size
+  claim every i, hour in hours { fill(result[i], hour.start, hour.end) }
+  claim every levels in result {
+    every level in levels { @has_level(level) }
+  }
+
   var cursor = Cursor { waiting: @stays }, found = List<List<Level>>()
-  for hour in hours {
+  for done, hour in hours {
+    invariant found.size == done
+    invariant every i in 0..done { fill(found[i], hours[i].start, hours[i].end) }
+    invariant every levels in found {
+      every level in levels { @has_level(level) }
+    }
+
+    invariant every at: Moment {
+      if done == 0 or hours[done - 1].start <= at {
+        cursor.possible_at(at) == possible_at(@stays, at)
+      }
+    }
+
     cursor.advance(hour)
     found.push(@levels(cursor.current, hour))
   }
