@@ -34,7 +34,7 @@ pub spec fn is_in(outages: [Outage], state: State, at: Moment) -> Bool {
   any outage in outages { outage.state == state and outage.span.has(at) }
 }
 
-spec fn holds_at(levels: [Level], state: State, at: Moment) -> Bool {
+pub spec fn holds_at(levels: [Level], state: State, at: Moment) -> Bool {
   any level in levels { state.holds(level) and level.span.has(at) }
 }
 

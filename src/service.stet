@@ -1,12 +1,17 @@
 // Works out what --service reports for each station.
 import parallel
+import ./bounds { Bounds, Visit, highest_by, lowest_by, real_stock }
 import ./contests { Demand }
 import ./days { Passage }
 import ./findings { Findings }
-import ./outages { Outage, State }
-import ./period { Span }
-import ./stock { Level }
+import ./moves { Move }
+import ./outages { Outage, State, is_in }
+import ./period { Period, Span }
+import ./stays { Stay }
+import ./stock { Capacity, Count, History, Level, fill }
 import ./trips { Station }
+
+part proofs/service
 
 // Each list has an item for each station.
 pub data Service {
@@ -16,17 +21,30 @@ pub data Service {
 }
 
 // Keeps counts from raising any of the lowest stocks above `limit`.
-fn limit_counts(edit levels: List<Level>, limit: Int) {
-  for edit level in levels {
-    level.stock.lowest = min(level.stock.lowest, max(level.certain, limit))
-  }
+fn limited(levels: [Level], limit: Int) -> List<Level> {
+  claim result.size == levels.size
+    and every i, level in levels { is_limited(result[i], level, limit) }
+
+  levels.map(level => {
+    lowest = min(level.stock.lowest, max(level.certain, limit))
+    Level { ..level, stock: Bounds { ..level.stock, lowest } }
+  })
 }
 
 // Returns the station's levels for each hour of the period. As in stock.csv, counts don't raise the
 // lowest of a contested one.
 fn levels_by_hour(found: Findings, station: Station) -> List<List<Level>> {
+  claim are_hours_of(result, found.histories[Int(station)], found.period.hours)
+
   var by_hour = found.histories[Int(station)].levels_by_hour(found.period.hours)
-  for hour in found.contested_hours.get(station) else [] { limit_counts(edit by_hour[hour], 0) }
+  for hour in found.contested_hours.get(station) else [] {
+    invariant are_hours_of(by_hour, found.histories[Int(station)], found.period.hours)
+
+    before = by_hour[hour]
+    proof limits_are_allowed(found.histories[Int(station)], before, found.period.hours[hour], 0)
+    by_hour[hour] = limited(before, 0)
+  }
+
   by_hour
 }
 
@@ -78,35 +96,81 @@ fn partly_contested_hours(found: Findings) -> Map<Station, List<Size>> {
   contests.find(found.chances, found.period.hours, by_hour)
 }
 
-fn outages_at(found: Findings, station: Station, partly_contested: [Size]) -> List<Outage> {
-  var by_hour = levels_by_hour(found, station), levels = List<Level>()
-  for hour in partly_contested { limit_counts(edit by_hour[hour], lowest_of(by_hour[hour])) }
-  for at, in_hour in by_hour {
-    if not found.period.is_in_lull(found.period.hours[at].start) { levels.extend(in_hour) }
+// Returns the station's levels for all the time that the reports cover.
+fn levels_at(found: Findings, station: Station, partly_contested: [Size]) -> List<Level> {
+  require Int(station) < found.histories.size
+
+  spec history = found.histories[Int(station)]
+  claim every level in result { history.allows(level) }
+  claim every at: Moment {
+    covers(found.period, found.period.hours, at) == any level in result { level.span.has(at) }
   }
 
-  outages.find(levels)
+  var by_hour = levels_by_hour(found, station), levels = List<Level>()
+  for hour in partly_contested {
+    invariant are_hours_of(by_hour, history, found.period.hours)
+
+    before = by_hour[hour]
+    lowest = lowest_of(before)
+    proof limits_are_allowed(history, before, found.period.hours[hour], lowest)
+    by_hour[hour] = limited(before, lowest)
+  }
+
+  for done, in_hour in by_hour {
+    invariant every level in levels { history.allows(level) }
+    invariant every at: Moment {
+      covers(found.period, found.period.hours[..done], at)
+        == any level in levels { level.span.has(at) }
+    }
+
+    if not found.period.is_in_lull(found.period.hours[done].start) { levels.extend(in_hour) }
+  }
+
+  levels
+}
+
+fn outages_at(found: Findings, station: Station, partly_contested: [Size]) -> List<Outage> {
+  require Int(station) < found.histories.size
+
+  claim follow_from(result, found.histories[Int(station)], found.period)
+
+  outages.find(levels_at(found, station, partly_contested))
+}
+
+fn passage_of(move: Move) -> Passage {
+  Passage { window: move.window, is_doubtful: move.is_doubtful }
 }
 
 pub fn Service.new(found: Findings) -> Service {
+  claim result.outages.size == found.histories.size
+  claim every at, history in found.histories {
+    follow_from(result.outages[at], history, found.period)
+  }
+
+  // Each move is counted once at each of its ends.
+  claim result.moves_in.size == result.moves_out.size == found.histories.size
+  claim every at, moves in result.moves_in { moves == arrivals(found.moves, at) }
+  claim every at, moves in result.moves_out { moves == departures(found.moves, at) }
+
   stations = found.histories.size
   contested = partly_contested_hours(found)
-  var service = Service {
+  var moves_in = List.filled(stations, List<Passage>()), moves_out = moves_in
+  for done, (_, move) in found.moves {
+    invariant every at, moves in moves_in { moves == arrivals(found.moves[..done], at) }
+    invariant every at, moves in moves_out { moves == departures(found.moves[..done], at) }
+
+    moves_in[Int(move.to)].push(passage_of(move))
+    moves_out[Int(move.from)].push(passage_of(move))
+  }
+
+  Service {
     outages: parallel.filled_by(stations, at => {
       station = Station(u32(at))
       outages_at(found, station, contested.get(station) else [])
     }),
-    moves_in: List.filled(stations, List<Passage>()),
-    moves_out: List.filled(stations, List<Passage>()),
+    moves_in,
+    moves_out,
   }
-
-  for (_, move) in found.moves {
-    passage = Passage { window: move.window, is_doubtful: move.is_doubtful }
-    service.moves_in[Int(move.to)].push(passage)
-    service.moves_out[Int(move.from)].push(passage)
-  }
-
-  service
 }
 
 // Returns the minutes that all the stations spent in the state.

@@ -403,7 +403,7 @@ fn around<T>(items: [T], span: Span, time_of: fn(T) -> Moment) -> [T] {
 }
 
 // True if no other count of docks comes between this one and that moment.
-spec fn Capacity.is_nearest(self, capacities: [Capacity], at: Moment) -> Bool {
+pub spec fn Capacity.is_nearest(self, capacities: [Capacity], at: Moment) -> Bool {
   every other in capacities {
     other == self or not (@at <= other.at <= at or at < other.at <= @at)
   }

@@ -1,4 +1,4 @@
-// What a station's hourly bounds mean for its real stock.
+// What a station's bounds mean for its real stock.
 part of stock
 
 // Whenever the bikes really came and went, the stock is within its hour's bounds at every moment,
@@ -41,6 +41,43 @@ pub proof fn the_hours_bound_the_real_stock(
     lowest_by(none, stays, moment) <= history.lowest_at(moment)
       and history.highest_at(moment) <= highest_by(none, stays, moment)
   }
+}
+
+// True if the level is one of the station's, though counts may have been kept from raising its
+// lowest.
+pub spec fn History.allows(self, level: Level) -> Bool {
+  0 <= level.stock.lowest and every at: Moment {
+    if level.span.has(at) {
+      min(@lowest_at(at), level.certain) <= level.stock.lowest <= @lowest_at(at)
+        and level.stock.highest == @highest_at(at)
+        and level.certain == lowest_by(none, @stays, at)
+        and allow_for(level.docks, @capacities, at)
+    }
+  }
+}
+
+// The stock is within each moment's bounds too, and those are no wider than the trips make them.
+pub proof fn a_level_bounds_the_real_stock(
+  visits: [Visit],
+  stays: [Stay],
+  counts: [Count],
+  capacities: [Capacity],
+  history: History,
+  level: Level,
+  at: Moment,
+) {
+  require stays == visits.map(visit => visit.stay)
+  require every count in counts { count.bikes == real_stock(visits, count.at) }
+  require history.is_made_of(stays, counts, capacities), history.allows(level), level.span.has(at)
+
+  claim 0 <= lowest_by(none, stays, at) <= level.stock.lowest <= real_stock(visits, at)
+  claim real_stock(visits, at) <= level.stock.highest <= highest_by(none, stays, at)
+  claim allow_for(level.docks, capacities, at)
+
+  true_counts_fit(visits, history.stays, history.counts)
+  each_moment_is_bounded(visits, history, at)
+  the_trips_bound(visits, history.stays, at)
+  order_is_ignored(none, history.stays, stays, at)
 }
 
 spec fn are_stays_of(stays: [Stay], visits: [Visit]) -> Bool {
