@@ -41,21 +41,9 @@ pub fn count_moves(passages: [Passage], days: [Span]) -> List<Bounds> {
   claim every at, day in days { is_tally(result[at], passages, day) }
 
   var counts = List.filled(days.size, Bounds {})
-  for done, passage in passages {
-    invariant counts.size == days.size
-    invariant every i, day in days { is_tally(counts[i], passages[..done], day) }
-
+  for passage in passages {
     (first, end) = touched(days, passage.window)
     for at in first..end {
-      invariant counts.size == days.size
-      invariant every i, day in days {
-        if i < at {
-          is_tally(counts[i], passages[..done + 1], day)
-        } else {
-          is_tally(counts[i], passages[..done], day)
-        }
-      }
-
       counts[at].highest += 1
       if passage.is_surely_in(days[at]) { counts[at].lowest += 1 }
     }
@@ -98,21 +86,11 @@ pub fn split_outages(outages: [Outage], days: [Span]) -> List<List<Outage>> {
 
   var parts = List.filled(days.size, List<Outage>())
   for done, outage in outages {
-    invariant parts.size == days.size
     invariant every i, day in days { are_parts(parts[i], outages[..done], day) }
 
     span = outage.span
     (first, end) = touched(days, Window { earliest: span.start, latest: span.end - 1us })
     for at in first..end {
-      invariant parts.size == days.size
-      invariant every i, day in days {
-        if i < at {
-          are_parts(parts[i], outages[..done + 1], day)
-        } else {
-          are_parts(parts[i], outages[..done], day)
-        }
-      }
-
       shared = Span { start: max(span.start, days[at].start), end: min(span.end, days[at].end) }
       parts[at].push(Outage { ..outage, span: shared })
     }

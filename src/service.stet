@@ -117,7 +117,6 @@ fn levels_at(found: Findings, station: Station, partly_contested: [Size]) -> Lis
   }
 
   for done, in_hour in by_hour {
-    invariant every level in levels { history.allows(level) }
     invariant every at: Moment {
       covers(found.period, found.period.hours[..done], at)
         == any level in levels { level.span.has(at) }

@@ -166,6 +166,8 @@ fn Stretch.levels(self, stays: [Stay], span: Span, docks: Docks? = none) -> List
   for done, point in points {
     invariant now == if done == 0 { span.start } else { points[done - 1].0 }
     invariant shares.size == stays.size and adds_up(total, @offsets(), shares)
+
+    // The shares are right until the next point, and the levels reach as far as this one.
     invariant @shares_hold(shares, stays, points, done, now, span.end)
     invariant fill(levels, span.start, now)
     invariant every level in levels { @has_level(level, stays) and level.docks == docks }
@@ -597,6 +599,8 @@ fn History.levels(self, stays: [Stay], hour: Span) -> List<Level> {
     }
   } by {
     only_possible_stays_count(@stretch_at(at), stays, @stays, at)
+
+    // Both sums come down to the same possible stays.
     others_have_no_share(none, stays, at)
     others_have_no_share(none, @stays, at)
   }
@@ -644,11 +648,6 @@ pub fn History.levels_by_hour(self, hours: [Span]) -> List<List<Level>> {
   var cursor = Cursor { waiting: @stays }, found = List<List<Level>>()
   for done, hour in hours {
     invariant found.size == done
-    invariant every i in 0..done { fill(found[i], hours[i].start, hours[i].end) }
-    invariant every levels in found {
-      every level in levels { @has_level(level) }
-    }
-
     invariant every at: Moment {
       if done == 0 or hours[done - 1].start <= at {
         cursor.possible_at(at) == possible_at(@stays, at)

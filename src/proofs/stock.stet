@@ -76,8 +76,6 @@ pub proof fn a_level_bounds_the_real_stock(
 
   true_counts_fit(visits, history.stays, history.counts)
   each_moment_is_bounded(visits, history, at)
-  the_trips_bound(visits, history.stays, at)
-  order_is_ignored(none, history.stays, stays, at)
 }
 
 spec fn are_stays_of(stays: [Stay], visits: [Visit]) -> Bool {
