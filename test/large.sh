@@ -48,3 +48,26 @@ sort -o real_moves real_moves
 tail -n +2 out/moves.csv | cut -d, -f1-6 | sort | cmp - real_moves
 test "$(wc -l < out/stock.csv)" -eq $((stations * 31 * 24 + 1))
 awk -F, 'NR > 1 && !(0 <= $3 && $3 <= $4) { print "bad bounds: " $0; exit 1 }' out/stock.csv
+
+# With --service the other reports are the same, and the outages agree with every hour's stock.
+"$PROGRAM" trips.csv --renumbered renumbered.csv --counts counts.csv --zone America/New_York \
+  -o service --service
+for report in out/*; do cmp "$report" "service/${report#out/}"; done
+test "$(wc -l < service/days.csv)" -eq $((stations * 31 + 1))
+awk -F, '
+function hours(t) {
+  return (substr(t, 6, 2) == "06" ? 31 : substr(t, 9, 2) - 1) * 24 \
+    + substr(t, 12, 2) + substr(t, 15, 2) / 60 + substr(t, 18, 2) / 3600
+}
+FNR == 1 { next }
+$2 == "possibly_empty" { for (h = int(hours($3)); h < hours($4); h++) may_be_empty[$1, h] }
+$2 == "surely_empty" {
+  for (h = int(hours($3)); h + 1 <= hours($4); h++) if (h >= hours($3)) is_empty[$1, h]
+}
+FILENAME ~ /stock/ {
+  h = hours($2)
+  if (($3 == 0) != (($1, h) in may_be_empty) || ($4 == 0) != (($1, h) in is_empty)) {
+    print "the outages disagree with: " $0
+    exit 1
+  }
+}' service/outages.csv service/stock.csv

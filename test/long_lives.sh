@@ -22,7 +22,7 @@ BEGIN {
 }' > trips.csv
 days=3653
 
-"$PROGRAM" trips.csv -o out
+"$PROGRAM" trips.csv -o out --service
 
 # Expects this many rows of the report to match the pattern.
 expect_rows() {
@@ -42,3 +42,9 @@ expect_rows $((days * 2)) stock '^[CD],.* 10:00:00,0,0$'
 expect_rows $((days * 23 - 13)) stock '^C,.*,0,1$'  # It isn't taken back after its last trip.
 expect_rows $((days * 23 - 10)) stock '^D,.*,0,1$'  # It isn't there before its first.
 expect_rows $((days * 24)) stock '^E,.*,0,1$'
+expect_rows $((days + 1)) outages '^B,surely_empty,'
+expect_rows $((days - 1)) outages '^B,surely_empty,.* 17:00:00,.* 09:00:00,960$'
+expect_rows 1 outages '^C,possibly_empty,2015-01-01 00:00:00,2025-01-01 00:00:00,'$((days * 1440))
+expect_rows $((days * 5)) days ''
+expect_rows $days days '^B,.*,960,960,,,0,0,0,0$'
+expect_rows $((days - 2)) days '^C,.*,60,1440,,,0,2,0,0$'
