@@ -5,6 +5,10 @@
    stock.csv only looks for that in whole hours, so its rules alone could make both surely full with one
    bike. That would break rule 2, so in that hour their counts raise neither above its `lowest` in
    stock.csv. There's no warning, since the option leaves the other reports as they are.
+2. **Should a ride's exact end narrow a start that has no seconds?** It doesn't. So after a ride from 9:00
+   to 9:00:20, its bike is certain at the second station while it's still possible at the first. A wrong
+   count in those 40 seconds can make both surely full, against rule 2. Narrowing the start would mend
+   that, but would change stock.csv, which the ticket for `--service` rules out.
 
 ## Rules that must always hold
 1. A station that only changed its number never creates a move.

@@ -2,7 +2,8 @@
 
 If a bike ends one trip at the park and starts the next at the station, somebody moved it.
 `bikemoves` chains a bike share's trips bike by bike, writes those unrecorded moves with their time
-windows, and gives each station's lowest and highest possible stock by hour.
+windows, and gives each station's lowest and highest possible stock by hour. It can also report when
+stations stood empty or full, and each day's moves.
 
 ## Running it
 
@@ -24,11 +25,13 @@ That prints `8 trips by 3 bikes: 1 move, 1 overlap, 1 false start, …`, and tmp
 | `--false-start 90s` | Sets aside shorter trips that end where they began. The default is 60s, and 0s keeps them all. |
 | `--column bike=Velo` | Adds a heading for `bike`, `start_time`, `end_time`, `start_station` or `end_station`. It can be repeated. |
 | `--skip-bad-rows` | Lists the trips that can't be read, and carries on. A skipped ride can look like a doubtful move. |
+| `--service` | Also writes outages.csv and days.csv, and prints the minutes that stations were empty or full. |
 
 It exits with 1 for bad data, naming the file and line, with 2 for a wrong option or an unreadable
 file, and with 3 if a report couldn't be saved. It holds all the trips in memory: 4.5 million took 5
 seconds and 1 GB, and 31 million took 38 seconds and 5 GB. Counts of bikes at every station add about half
-to the time and a third to the memory.
+to the time and a third to the memory. On two million trips and four cores, `--service` adds about a
+fifth to the time, or doubles it if stations are so small that most trips begin or end an outage.
 
 ## What it reads
 Every input is UTF-8 CSV with a header. Times look like `2024-05-31 18:05:00` or `5/31/2024 18:05`.
@@ -80,6 +83,51 @@ A bike counts toward `lowest` between two trips at the same station, unless ther
 them. During a move or a hole it counts toward `highest` at both ends, and so it does before its first
 trip and after its last. Counts narrow the bounds before and after them, and docks limit `highest`.
 
+## When stations were empty or full
+With `--service`, the command above also prints the sure and possible minutes of all the stations:
+
+    minutes empty: 85 to 6,170; minutes full: 0 to 0
+
+The second half is left out if there's no count of docks. Two more reports cover the stations and days of
+stock.csv, except stretches of 21 or more days without trips.
+
+**outages.csv** has a row for each unbroken stretch of a state, from `from` until just before `until`. A
+sure stretch is also within a possible one.
+
+    station,state,from,until,minutes
+    112,possibly_empty,2024-05-31 00:00:00,2024-05-31 09:25:00,565
+    112,surely_empty,2024-05-31 08:00:00,2024-05-31 09:25:00,85
+
+| State | The station's bounds at that moment, with counts |
+|-|-|
+| `possibly_empty` | Its lowest is 0. |
+| `surely_empty` | Its highest is 0. |
+| `possibly_full` | Its highest is at least its docks, by the smaller of the counts on either side. |
+| `surely_full` | Its lowest is at least its docks, by the larger of them. |
+
+A station is never full before its first count of docks. While the larger count is 0, it's closed, and in
+no state. Minutes are rounded down if they're sure, and up if they're possible.
+
+**days.csv** has each station's sure and possible minutes for each day, and its moves in and out.
+
+    station,day,empty_lowest,empty_highest,full_lowest,full_highest,in_lowest,in_highest,out_lowest,out_highest
+    31,2024-06-01,0,975,0,0,0,1,0,0
+    112,2024-05-31,85,565,,,0,0,0,0
+
+The full cells are blank unless the docks were counted by the day's start. A move counts toward the
+highest on every day that its window touches, so adding up that column can count it several times. It
+counts toward the lowest only if it isn't doubtful, and touches just one day.
+
+**A sure outage is only as sure as the stock bounds,** which have the limits below. It can be wrong if:
+- a van brought or took bikes in a way that no trip shows, as when it took one away and brought it back,
+  or left one that was moved again before its next ride;
+- a bike stood there that's never ridden in your files, or that a skipped or missing ride left there;
+- rides are missing, a trip's time or station is wrong, or the table lacks a renumbering;
+- a count of bikes is wrong, or the docks changed in a way that their counts don't show;
+- a bike was out on a false start, which frees a dock while the station still counts as full.
+
+Broken bikes and docks count like any others, so riders may have met longer outages than these.
+
 ## Limits
 **The bounds assume that bikes only made the moves that the records imply.** No record shows a van that
 brings a bike back to where it was, a stop at a third station, or a bike that's never ridden. If a
@@ -99,7 +147,8 @@ though its overlaps are listed. A longer one with no ride under it is taken as r
 
 **Order goes by the times as they're written.** So without seconds, two rides with the same stations in
 the same minutes count as one, a false start that crosses into the next minute counts as a ride, and
-an overlap of a few seconds can go unseen.
+an overlap of a few seconds can go unseen. If times with and without seconds are mixed within one minute
+of a bike's trips, a wrong count can make it fill two stations for the rest of that minute.
 
 **Stations are only as good as the table.**
 - If two stations merged, earlier moves between them are missed.
@@ -161,9 +210,23 @@ These are only tested: that real bikes keep to those windows, how a count that d
 bounds, which stations' counts need the same bikes, when docks lower `highest`, and which hours the
 period has. That those hours are in order is checked as the command runs.
 
+**Outages.** On the same terms, and if a station's docks were between their counts on either side, it
+really was empty or full throughout a sure stretch. Whenever an open station really was empty, or full
+once its docks were counted, at a time that the report covers, a possible stretch says so. An open
+station is surely empty whenever its trips alone show that, and one where they make a bike certain isn't
+possibly empty. Two stretches of one state never touch. Each day gets just its own parts of them, and
+rounding takes a length to the whole minute below or above.
+
+**Each day's moves.** Each move goes to its two stations, just once. However the moves fell within their
+windows, and whether or not the doubtful ones were made, each day's totals are within its bounds.
+
+These are only tested: that the outages agree with stock.csv, that full and closed go by just the two
+nearest counts of docks, that two stations' outages don't need the same bike, which days are covered,
+adding up the minutes, which way each state is rounded, the blank cells and the order of the rows.
+
 It's also proved that nothing is written until the inputs have been read. Reading files and times,
 telling which times have seconds, noticing unread columns, handing what was read to the proved code, and
-writing the reports are only tested. The tests compare all five reports with a plain model on messy
+writing the reports are only tested. The tests compare all seven reports with a plain model on messy
 records, and the bounds with every possible history of small stations, and with the real stock when the
 seconds are dropped. They also run the command on generated cities where each bike's real place is
 known, on a failing disk, on a million trips, and on ten years of three bikes.
