@@ -1,14 +1,16 @@
 # Notes
 
 ## Open questions about the spec
-1. **What should `--service` say when two stations' counts need the same bike for part of an hour?**
-   stock.csv only looks for that in whole hours, so its rules alone could make both surely full with one
-   bike. That would break rule 2, so in that hour their counts raise neither above its `lowest` in
-   stock.csv. There's no warning, since the option leaves the other reports as they are.
-2. **Should a ride's exact end narrow a start that has no seconds?** It doesn't. So after a ride from 9:00
-   to 9:00:20, its bike is certain at the second station while it's still possible at the first. A wrong
-   count in those 40 seconds can make both surely full, against rule 2. Narrowing the start would mend
-   that, but would change stock.csv, which the ticket for `--service` rules out.
+1. **Which days does a move or an overlap belong to, if it crosses midnight?** A move belongs to every day
+   that its window touches, as in days.csv, and keeps its whole window. An overlap belongs to the days on
+   which either trip starts, and those on which both are under way. So one row can be in two weeks'
+   reports, and their printed moves and overlaps can add up to more than the fortnight's.
+2. **Which days does a bad row belong to?** That of its start. If that can't be read, it may belong to any,
+   so it's listed and counted whatever days are chosen. Leaving it out would break rule 6.
+3. **Should a later ride's seconds narrow an earlier ride that has none?** They don't, since only a ride's own
+   end was agreed. After rides from 9:00 to 9:00 and from 9:00:20 to 9:00:40, the bike still counts toward
+   the first station's `highest` until 9:01. But for rule 11, a count there can't take it while it's certain
+   elsewhere. One that needs it is treated like any other clash of counts.
 
 ## Rules that must always hold
 1. A station that only changed its number never creates a move.
@@ -31,6 +33,9 @@
    is 0 just when a `possibly_empty` stretch has part of it, and `highest` is 0 just when a
    `surely_empty` stretch has all of it.
 10. However the moves fell within their windows, each day's totals are within its bounds.
+11. No count makes one bike fill two stations, even if only some times have seconds.
+12. stock.csv, outages.csv and days.csv cover no time outside the chosen days.
+13. Dates that take in every time in the input give the same reports as no dates.
 
 ## Other rules that a user would notice
 - Station and bike numbers 72, 072 and 72.0 are the same. Other ids are compared as they're written.
@@ -55,6 +60,8 @@
 - No move is implied to or from a trip's end that names no station.
 - Order, overlaps, duplicates, false starts and station numbers go by a trip's times as they're written,
   with or without seconds. Times of counts and renumberings are always exact.
+- A ride starts no later than its end, if that has seconds. So one from 9:00 to 9:00:20 has left by 9:00:20,
+  and the move or hole before it ends then.
 - Records with the same bike, stations and times count as one trip, even in a repeated hour. The
   one that's read first says whether its times have seconds.
 - A trip may start at the moment when the last one ends. Two trips that both start and end at one
@@ -100,6 +107,8 @@
   hour in which the trips as they're written, or the counts in and around it, show more bikes than docks.
 - A station's states go by its bounds at each moment, counts included. In an hour with a warning of
   contested bikes, counts don't raise its lowest at any moment.
+- If two stations' counts need the same bike for only part of an hour, they raise neither above its
+  `lowest` in stock.csv in that hour's outages. There's no warning.
 - Between two counts of docks, possibly full goes by the smaller and surely full by the larger. So from
   a count of 0 to a larger one, a station is open and possibly full. After the last count, that one
   applies.
@@ -108,6 +117,14 @@
 - Minutes are time that really passed, and each cell or total is rounded once: down for sure, and up for
   possible. So the rows may not add up to the total, which also has the full minutes of a day whose full
   cells are blank.
+- Choosing days never changes what's found on them. Every trip and count is still read, checked and used,
+  and every station keeps its rows.
+- A false start, a duplicate and a stray false start's warning belong to the day of their start, and a
+  count's warning to the day of that count. A start that the clocks left unclear belongs to the day of
+  either reading.
+- A warning about a stretch of months, days or hours is kept whole if the stretch that it names has any
+  part of the chosen days. So days without trips that are beside a whole such month get no warning alone.
+- Outages that are cut at the first day's start begin together, so they go by state.
 - Without `--service`, an earlier run's outages.csv and days.csv are left as they are.
 - Reports are replaced one at a time, each of them whole, and only after all the input has been read.
   An input is never overwritten. A cell that a spreadsheet would run as a formula gets a ' in front.
