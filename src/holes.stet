@@ -12,8 +12,7 @@ pub type Holes { windows: List<Window> }
 
 // True if the time between the two rides, with both ends, may have a part of the window.
 pub spec fn is_between(window: Window, before: Trip, after: Trip) -> Bool {
-  before.end.earliest <= window.latest
-    and window.earliest <= after.start_precision.moments(after.start).latest
+  before.end.earliest <= window.latest and window.earliest <= after.start_moments().latest
 }
 
 pub spec fn Holes.has_one_between(self, before: Trip, after: Trip) -> Bool {
@@ -46,5 +45,5 @@ pub fn Holes.lie_between(self, before: Trip, after: Trip) -> Bool {
   claim result == @has_one_between(before, after)
 
   next = @windows.get(@windows.partition_point(window => window.latest < before.end.earliest))
-  next is some(window) and window.earliest <= after.start_precision.moments(after.start).latest
+  next is some(window) and window.earliest <= after.start_moments().latest
 }

@@ -1565,3 +1565,30 @@ test "whatever is counted, outages agree with stock.csv, and need no more bikes 
     }
   })
 }
+
+test "a ride starts no later than its exact end" with scenarios {
+  with_tool(() => {
+    write_trips("t", ["1,2024-05-01 09:00,2024-05-01 09:00:20,1,2"])
+    expect succeed("t --service")
+      == "1 trip by 1 bike: 0 moves, 0 overlaps, 0 false starts, 0 duplicates, 0 bad rows, 0 warnings\n"
+        + "minutes empty: 1,440 to 2,880\n"
+    expect outages_of("1").has("surely_empty 09:00:20 00:00:00 899")
+  })
+}
+
+test "so the move before it ends then, and a later skipped row or count can't be before it"
+    with scenarios {
+  with_tool(() => {
+    (skipped, doubtful) = each(("09:00:20", "yes"), ("09:00:21", "no"))
+    write_trips("t", [
+      "1,2024-05-01 08:00,2024-05-01 08:10,2,3",
+      "1,2024-05-01 09:00,2024-05-01 09:00:20,1,2",
+      "1,2024-05-01 {skipped},,2,2",
+    ])
+    write_lines("c", ["station,time,bikes", "1,2024-05-01 09:00:40,1"])
+    _ = succeed("t --counts c --skip-bad-rows")
+    expect rows_of(:moves) == ["1,3,1,2024-05-01 08:10:00,2024-05-01 09:00:20,{doubtful},t:2,t:3"]
+    expect rows_of(:warnings)
+      == ["unexplained_count,c:2,the count is 1 where the trips allow 0 to 0"]
+  })
+}

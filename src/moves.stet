@@ -250,7 +250,7 @@ pub proof fn no_move_is_hidden(chain: Chain, holes: Holes, run: Run, before: Tri
 pub proof fn a_window_has_any_seconds(move: Move, left_at: Moment, taken_at: Moment) {
   require has_whole_window(move)
   require move.before.end_precision.could_mean(move.before.end, left_at)
-  require move.after.start_precision.could_mean(move.after.start, taken_at)
+  require move.after.could_start(taken_at)
 
   claim move.window.earliest <= left_at and taken_at <= move.window.latest
 }

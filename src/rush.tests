@@ -3,7 +3,7 @@
 import random
 import zone
 
-pub type Seconds = kept | dropped | dropped_in_some_rows
+pub type Seconds = kept | dropped | dropped_in_some_rows | dropped_in_some_cells
 
 const tick_seconds = 15
 const rush_start = 116 * 4
@@ -12,6 +12,11 @@ const rush_end = 124 * 4
 // Tick 0 is at midnight.
 fn show(tick: Int, pattern: Str = "%F %T") -> Text {
   zone.format(pattern, Moment.from_seconds(1_714_521_600 + tick * tick_seconds))
+}
+
+// Returns the tick that a time is written as, and its cell.
+fn written(tick: Int, is_cut: Bool) -> (Int, Text) {
+  if is_cut { (tick / 4 * 4, show(tick, "%F %R")) } else { (tick, show(tick)) }
 }
 
 // A van took the bike after one ride really ended, and before the next really began.
@@ -51,12 +56,15 @@ fn Rush.add_bike(edit self, bike: Int, seconds: Seconds, limit: Int, edit rng: r
     to = if start >= rush_end { 3 } else { 1 + rng.below(2) }
 
     // Order goes by the times as they're written, so no row is put before an earlier one.
-    may_be_cut = seconds == :dropped_in_some_rows and last_exact_start / 4 < now / 4
+    may_be_cut =
+      seconds is :dropped_in_some_rows | :dropped_in_some_cells and last_exact_start / 4 < now / 4
     is_cut = seconds == :dropped or (may_be_cut and rng.below(2) == 0)
     if not is_cut { last_exact_start = start }
-    pattern = if is_cut { "%F %R" } else { "%F %T" }
-    @trips.push("{bike},{show(start, pattern)},{show(now, pattern)},{site},{to}")
-    written_length = if is_cut { (now / 4 - start / 4) * 60 } else { (now - start) * tick_seconds }
+    is_start_cut = is_cut or (seconds == :dropped_in_some_cells and rng.below(2) == 0)
+    (written_start, start_cell) = written(start, is_start_cut)
+    (written_end, end_cell) = written(now, is_cut)
+    @trips.push("{bike},{start_cell},{end_cell},{site},{to}")
+    written_length = (written_end - written_start) * tick_seconds
     if to == site and written_length < limit {
       @stand(site, start, now, is_docked: false)
       continue

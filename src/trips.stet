@@ -75,8 +75,33 @@ pub data Trip {
   end_precision: Precision = :exact,
 } where start.earliest <= end.earliest, start.latest <= end.latest
 
+// True if the trip could really have started then. It started no later than an end that has
+// seconds.
+pub spec fn Trip.could_start(self, at: Moment) -> Bool {
+  @start_precision.could_mean(@start, at) and (@end_precision != :exact or at <= @end.latest)
+}
+
+fn Trip.until_exact_end(self, start: Window) -> Window {
+  if @end_precision == :exact { start.until(@end.latest) } else { start }
+}
+
+pub fn Trip.start_moments(self) -> Window {
+  claim every at: Moment { result.has(at) == @could_start(at) }
+
+  @until_exact_end(@start_precision.moments(@start))
+}
+
 // These are when the bike could really have been taken, and left.
-pub fn Trip.departure(self) -> Window { @start_precision.widen(@start) }
+pub fn Trip.departure(self) -> Window {
+  claim every at: Moment {
+    if @could_start(at) { result.has(at) }
+  }
+
+  // The bike has surely gone from one station by the time that it's surely at the next.
+  claim result.latest <= @arrival().latest
+
+  @until_exact_end(@start_precision.widen(@start))
+}
 
 pub fn Trip.arrival(self) -> Window { @end_precision.widen(@end) }
 

@@ -35,7 +35,7 @@ pub proof fn a_stay_has_any_seconds(
   require are_consecutive(trips, before, after), before.to is not none, before.to == after.from
   require is_undisturbed(before, after, false_starts), not holes.has_one_between(before, after)
   require before.end_precision.could_mean(before.end, left_at)
-  require after.start_precision.could_mean(after.start, taken_at), left_at <= taken_at
+  require after.could_start(taken_at), left_at <= taken_at
 
   claim any stay in find(Chain(trips), false_starts, holes).stays {
     stay.station == before.to and stay.arrival.has(left_at) and stay.departure.has(taken_at)
