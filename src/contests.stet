@@ -9,11 +9,45 @@ import ./trips { Station }
 // The bike may be at the station from `from` until just before `until`.
 pub data Chance { bike: Size, station: Station, from: Moment, until: Moment }
 
-pub fn Chance.new(bike: Size, stay: Stay) -> Chance {
-  Chance { bike, station: stay.station, from: stay.arrival.earliest, until: stay.departure.latest }
+fn Chance.has(self, at: Moment) -> Bool { @from <= at < @until }
+
+// Splits a stay around the times when the bike is certain elsewhere. After a ride without seconds,
+// a later one that has them can make it so while the stay is still possible. `parked` has the
+// bike's stays that are ever certain, in order.
+fn split_stay(bike: Size, stay: Stay, parked: [Stay]) -> List<Chance> {
+  var chances = List<Chance>()
+  var rest = Chance {
+    bike,
+    station: stay.station,
+    from: stay.arrival.earliest,
+    until: stay.departure.latest,
+  }
+
+  first = parked.partition_point(other => other.departure.earliest <= stay.arrival.earliest)
+  for other in parked[first..] {
+    if rest.until <= other.arrival.latest { break }
+    if other.station != stay.station {
+      chances.push(Chance { ..rest, until: other.arrival.latest })
+      rest.from = other.departure.earliest
+    }
+  }
+
+  chances.push(rest)
+  chances
 }
 
-fn Chance.has(self, at: Moment) -> Bool { @from <= at < @until }
+// Takes all of a bike's stays, and returns its chances at the `counted` stations.
+pub fn chances_of(bike: Size, stays: [Stay], counted: Set<Station>) -> List<Chance> {
+  if counted.is_empty() { return [] }
+  var parked = stays.filter(stay => stay.arrival.latest < stay.departure.earliest)
+  parked.sort_by_int(stay => stay.arrival.latest.micros())
+  var chances = List<Chance>()
+  for stay in stays {
+    if counted.has(stay.station) { chances.append(split_stay(bike, stay, parked)) }
+  }
+
+  chances
+}
 
 pub type Chances { in_order: List<Chance> }
 

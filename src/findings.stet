@@ -125,8 +125,9 @@ fn Findings.add_bikes(
       // This makes the proof quicker.
       proof one_more_stay(earlier, bike_stays, at)
       stays_by_station[Int(stay.station)].push(stay)
-      if counted.has(stay.station) { chances.push(Chance(done, stay)) }
     }
+
+    chances.append(contests.chances_of(done, bike_stays, counted))
   }
 
   stays_by_station

@@ -1592,3 +1592,74 @@ test "so the move before it ends then, and a later skipped row or count can't be
       == ["unexplained_count,c:2,the count is 1 where the trips allow 0 to 0"]
   })
 }
+
+test "a count can't take a bike that a later ride's seconds make certain elsewhere" with scenarios {
+  with_tool(() => {
+    write_trips("t", [
+      "1,2024-05-01 08:00:00,2024-05-01 08:10:00,2,1",
+      "1,2024-05-01 09:00,2024-05-01 09:00,1,2",
+      "1,2024-05-01 09:00:20,2024-05-01 09:00:40,2,3",
+      "1,2024-05-01 10:00,2024-05-01 10:10,3,2",
+    ])
+    (counted, at_first_station) = each(
+      ("09:00:50", "08:10:00 09:00:00"),
+      ("09:00:10", "08:10:00 09:00:10"),  // This count could be true.
+    )
+    write_lines("c", [
+      "station,time,bikes,docks",
+      "1,2024-05-01 00:00,,1",
+      "3,2024-05-01 00:00,,1",
+      "1,2024-05-01 {counted},1,",
+    ])
+    _ = service_line("t --counts c")
+    expect cells_of(:outages)
+        .filter(row => row[1] == "surely_full")
+        .map(row => "{row[0]} {row[2][11..]} {row[3][11..]}")
+      == ["1 {at_first_station}", "3 09:00:40 10:00:00"]
+  })
+}
+
+// Takes tens of seconds after 09:00.
+fn soon_after_nine(tens: Int, has_seconds: Bool = true) -> Text {
+  "2024-05-01 09:0{tens / 6}{if has_seconds { ":{tens % 6}0" } else { "" }}"
+}
+
+// Returns a bike's rides among its own three sites, most of them in the first minutes after 09:00.
+fn hurried_rides(bike: Int, sites: [Int], edit rng: random.Rng) -> List<Text> {
+  var rows: List<Text> = ["{bike},2024-05-01 08:00,2024-05-01 08:10,,{sites[0]}"]
+  var now = 0, site = sites[0]
+  for _ in 0..1 + rng.below(4) {
+    start = now + rng.below(2)
+    now = start + rng.below(3)
+    from = if rng.below(5) == 0 { sites[rng.below(3)] } else { site }
+    site = sites[rng.below(3)]
+    cells = [start, now].map(tens => soon_after_nine(tens, has_seconds: rng.below(2) == 0))
+    rows.push("{bike},{cells.join(",")},{from},{site}")
+  }
+
+  rows + ["{bike},2024-05-01 10:00,2024-05-01 10:10,{site},"]
+}
+
+test "no count makes one bike fill two stations, whichever times have seconds" (seed: u16)
+    with scenarios {
+  var rng = random.new(seed), rows = List<Text>(), counts = "station,time,bikes\n"
+  sites_by_bike = List.filled_by(20, bike => List.filled_by(3, at => bike * 3 + at))
+  for bike, sites in sites_by_bike {
+    rows.append(hurried_rides(bike, sites, edit rng))
+    for site in sites { counts.add("{site},{soon_after_nine(rng.below(8))},1\n") }
+  }
+
+  with_tool(() => {
+    write_trips("t", rows.map(row => row[..]))
+    write_file("c", with_docks(counts, sites_by_bike.flat_map(sites => sites), 1))
+    _ = service_line("t --counts c --skip-bad-rows --false-start {each(0, 60)}s")
+    found = Outages.read()
+    for tens in 0..18 {
+      at = soon_after_nine(tens)
+      for sites in sites_by_bike {
+        expect sites.count(site => found.has("{site}", "surely_full", at)) <= 1
+        expect sites.count(site => not found.has("{site}", "possibly_empty", at)) <= 1
+      }
+    }
+  })
+}
