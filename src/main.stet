@@ -3,7 +3,9 @@ import cli
 import csv
 import io
 import system
+import time { Date }
 import tzdata
+import ./chosen { Chosen }
 import ./dock_counts { DockCounts }
 import ./findings
 import ./renumbering { Renumbering }
@@ -29,6 +31,8 @@ data Options {
   day_first: Bool,                // read 3/5/2024 as 3 May, and not as March 5
   skip_bad_rows: Bool,            // set aside trips that can't be read, and carry on
   service: Bool,                  // also write outages.csv and days.csv
+  from: Date?,                    // the first day to report on, as in 2024-05-01
+  to: Date?,                      // the last day to report on, as in 2024-05-31
   columns: List<Text>,            // a heading in the trip files, as in bike=Velo
 }
 
@@ -36,6 +40,8 @@ Options is cli.Cli {
   trips as "TRIPS",
   out as "-o --out FOLDER",
   zone as "--zone NAME",
+  from as "--from DATE",
+  to as "--to DATE",
   columns as "--column FIELD=HEADING"
 }
 
@@ -46,6 +52,14 @@ fn Options.calendar(self) -> Calendar {
   name = @zone else return Calendar { is_day_first: @day_first }
   zone = tzdata.load(name) else fail BadUsage { message: "--zone: no time zone is called {name}" }
   Calendar { zone, is_day_first: @day_first }
+}
+
+fn Options.chosen(self, calendar: Calendar) -> Chosen {
+  if @from is some(first) and @to is some(last) and first > last {
+    fail BadUsage { message: "--from {first} is after --to {last}" }
+  }
+
+  Chosen(@from, @to, calendar)
 }
 
 fn parse_heading(option: Str) -> Heading {
@@ -101,6 +115,7 @@ fn run(options: Options) {
   claim never uses files except [files.read, save_reports]
 
   calendar = options.calendar()
+  chosen = options.chosen(calendar)
   columns = trip_files.columns(options.columns.map(option => parse_heading(option)))
   options.refuse_to_overwrite_input()
 
@@ -122,8 +137,8 @@ fn run(options: Options) {
   }
 
   found = findings.examine(fleet, counts, calendar, options.false_start)
-  extras: Service? = if options.service { Service(found) } else { none }
-  reporter = Reporter { fleet, counts, findings: found, service: extras, calendar }
+  extras: Service? = if options.service { Service(found, chosen) } else { none }
+  reporter = Reporter { fleet, counts, findings: found, service: extras, calendar, chosen }
   save_reports(options.out.path(), options.reports(), reporter) catch e {
     fail NotSaved { message: "{e}" }
   }

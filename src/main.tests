@@ -1663,3 +1663,59 @@ test "no count makes one bike fill two stations, whichever times have seconds" (
     }
   })
 }
+
+test "outages are cut at the chosen days, and the minutes total what's left" with scenarios {
+  with_tool(() => {
+    write_trips("t", [
+      "2,2024-05-01 08:00:00,2024-05-01 08:10:00,,",
+      "1,2024-05-02 08:00:00,2024-05-02 08:10:00,1,2",
+      "1,2024-05-02 09:00:00,2024-05-02 09:20:00,2,1",
+      "3,2024-05-03 08:00:00,2024-05-03 08:10:00,,",
+    ])
+    expect service_line("t --from 2024-05-02 --to 2024-05-02") == "minutes empty: 1,470 to 2,830"
+    expect rows_of(:outages)[0] == "1,possibly_empty,2024-05-02 00:00:00,2024-05-03 00:00:00,1440"
+    expect rows_of(:days) == ["1,2024-05-02,80,1440,,,0,0,0,0", "2,2024-05-02,1390,1390,,,0,0,0,0"]
+    expect rows_of(:stock).size == 2 * 24
+      and cells_of(:stock).all(row => row[1][..10] == "2024-05-02")
+  })
+}
+
+test "the chosen days go by the reports' clocks, and their stock by all the trips" with scenarios {
+  with_tool(() => {
+    (zone, before, chosen, after, hours) = each(
+      ("America/New_York", "2024-11-02", "2024-11-03", "2024-11-04", 25),
+      ("America/Santiago", "2024-09-07", "2024-09-08", "2024-09-09", 23),
+      ("America/Havana", "2024-11-02", "2024-11-03", "2024-11-04", 25),
+      ("Pacific/Apia", "2011-12-29", "2011-12-30", "2011-12-31", 0),
+    )
+    write_trips("t", ["1,{before} 08:00,{before} 08:10,,1", "1,{after} 08:00,{after} 08:10,1,"])
+    _ = succeed("t --zone {zone} --from {chosen} --to {chosen}")
+    expect cells_of(:stock).map(row => "{row[1][..10]} {row[2]}-{row[3]}")
+      == List.filled(hours, "{chosen} 1-1")
+  })
+}
+
+test "the reports gain no days, however wide the dates are" with scenarios {
+  with_tool(() => {
+    write_there_and_back()
+    output = succeed("t --service")
+    before = saved_reports()
+    dates = each("--from 0000-01-01", "--to 9999-12-31", "--from 2024-05-01 --to 2024-05-01")
+    expect succeed("t --service {dates}") == output and saved_reports() == before
+  })
+}
+
+test "a wrong date is refused, and nothing is written" with scenarios {
+  with_tool(() => {
+    write_there_and_back()
+    expect run_command("t -o out --from 2024-05-02 --to 2024-05-01")
+      == refusal(2, "--from 2024-05-02 is after --to 2024-05-01")
+
+    option = each("--from", "--to")
+    date = each("5/2/2024", "2024-5-2", "20240502", "2024-02-30", "2024-05-02T00:00", "2024-05", "")
+    result = run_command("t -o out {option}={date}{each("", " --day-first")}")
+    expect result.exit_code == 2 and result.stdout == ""
+    expect result.stderr.lines()[0].contains(option)
+    expect saved_reports().all(text => text is none)
+  })
+}

@@ -1,5 +1,6 @@
 // Turns findings into the rows of the output files.
 import parallel
+import ./chosen { Chosen }
 import ./days
 import ./dock_counts { DockCounts }
 import ./findings { Findings }
@@ -26,6 +27,7 @@ pub data Reporter {
   findings: read Findings,
   service: read Service?,
   calendar: read Calendar,
+  chosen: Chosen,
 }
 
 fn Reporter.station(self, station: Station?) -> Text {
@@ -57,9 +59,11 @@ fn Reporter.each_set_aside<E>(self, emit: fn([Text]) fails E) {
 
 // A year has millions of these rows, so they're worked out a station at a time, as they're written.
 fn Reporter.each_stock<E>(self, emit: fn([Text]) fails E) {
-  labels = @findings.period.hours.map(hour => @calendar.show(hour.start))
+  hours = @findings.period.hours
+  labels = hours.map(hour => @calendar.show(hour.start))
   for station in @fleet.stations.in_order() {
     for at, bounds in @findings.stock_at(station) {
+      if not @chosen.covers(hours[at]) { continue }
       emit([@station(station), labels[at], "{bounds.lowest}", "{bounds.highest}"])
     }
   }
@@ -89,7 +93,7 @@ fn Reporter.each_outage<E>(self, emit: fn([Text]) fails E) {
 }
 
 fn Reporter.each_day<E>(self, emit: fn([Text]) fails E) {
-  covered = @findings.period.days_outside_lulls()
+  covered = @findings.period.days_outside_lulls().filter(day => @chosen.covers(day.span))
   labels = covered.map(day => "{day.date}")
   spans = covered.map(day => day.span)
   for station in @fleet.stations.in_order() {

@@ -1,6 +1,7 @@
 // Works out what --service reports for each station.
 import parallel
 import ./bounds { Bounds, Visit, highest_by, lowest_by, real_stock }
+import ./chosen { Chosen }
 import ./contests { Demand }
 import ./days { Passage }
 import ./findings { Findings }
@@ -97,13 +98,19 @@ fn partly_contested_hours(found: Findings) -> Map<Station, List<Size>> {
 }
 
 // Returns the station's levels for all the time that the reports cover.
-fn levels_at(found: Findings, station: Station, partly_contested: [Size]) -> List<Level> {
+fn levels_at(
+  found: Findings,
+  chosen: Chosen,
+  station: Station,
+  partly_contested: [Size],
+) -> List<Level> {
   require Int(station) < found.histories.size
 
   spec history = found.histories[Int(station)]
   claim every level in result { history.allows(level) }
   claim every at: Moment {
-    covers(found.period, found.period.hours, at) == any level in result { level.span.has(at) }
+    covers(found.period, chosen, found.period.hours, at)
+      == any level in result { level.span.has(at) }
   }
 
   var by_hour = levels_by_hour(found, station), levels = List<Level>()
@@ -118,32 +125,38 @@ fn levels_at(found: Findings, station: Station, partly_contested: [Size]) -> Lis
 
   for done, in_hour in by_hour {
     invariant every at: Moment {
-      covers(found.period, found.period.hours[..done], at)
+      covers(found.period, chosen, found.period.hours[..done], at)
         == any level in levels { level.span.has(at) }
     }
 
-    if not found.period.is_in_lull(found.period.hours[done].start) { levels.extend(in_hour) }
+    hour = found.period.hours[done]
+    if chosen.covers(hour) and not found.period.is_in_lull(hour.start) { levels.extend(in_hour) }
   }
 
   levels
 }
 
-fn outages_at(found: Findings, station: Station, partly_contested: [Size]) -> List<Outage> {
+fn outages_at(
+  found: Findings,
+  chosen: Chosen,
+  station: Station,
+  partly_contested: [Size],
+) -> List<Outage> {
   require Int(station) < found.histories.size
 
-  claim follow_from(result, found.histories[Int(station)], found.period)
+  claim follow_from(result, found.histories[Int(station)], found.period, chosen)
 
-  outages.find(levels_at(found, station, partly_contested))
+  outages.find(levels_at(found, chosen, station, partly_contested))
 }
 
 fn passage_of(move: Move) -> Passage {
   Passage { window: move.window, is_doubtful: move.is_doubtful }
 }
 
-pub fn Service.new(found: Findings) -> Service {
+pub fn Service.new(found: Findings, chosen: Chosen) -> Service {
   claim result.outages.size == found.histories.size
   claim every at, history in found.histories {
-    follow_from(result.outages[at], history, found.period)
+    follow_from(result.outages[at], history, found.period, chosen)
   }
 
   // Each move is counted once at each of its ends.
@@ -165,7 +178,7 @@ pub fn Service.new(found: Findings) -> Service {
   Service {
     outages: parallel.filled_by(stations, at => {
       station = Station(u32(at))
-      outages_at(found, station, contested.get(station) else [])
+      outages_at(found, chosen, station, contested.get(station) else [])
     }),
     moves_in,
     moves_out,

@@ -11,6 +11,7 @@ pub proof fn outages_are_true(
   capacities: [Capacity],
   history: History,
   covered: Period,
+  chosen: Chosen,
   found: [Outage],
   at: Moment,
   docks: Int,
@@ -24,13 +25,19 @@ pub proof fn outages_are_true(
       and any count in capacities { count.is_nearest(capacities, at) and docks <= count.docks }
   }
 
-  require history.is_made_of(stays, counts, capacities), follow_from(found, history, covered)
+  require history.is_made_of(stays, counts, capacities),
+    follow_from(found, history, covered, chosen)
+
+  // No outage has any time outside the chosen days.
+  claim every state: State {
+    if is_in(found, state, at) { chosen.has(at) }
+  }
 
   spec bikes = real_stock(visits, at)
   claim if is_in(found, :surely_empty, at) { bikes == 0 }
   claim if is_in(found, :surely_full, at) { is_counted and bikes >= docks }
 
-  spec is_open = covers(covered, covered.hours, at) and (not is_counted or docks > 0)
+  spec is_open = covers(covered, chosen, covered.hours, at) and (not is_counted or docks > 0)
   claim if is_open and bikes == 0 { is_in(found, :possibly_empty, at) }
   claim if is_open and is_counted and bikes >= docks { is_in(found, :possibly_full, at) }
 
@@ -49,21 +56,23 @@ pub proof fn outages_are_true(
   }
 }
 
-// True if the moment is in one of the hours, and that isn't in a lull.
-spec fn covers(covered: Period, hours: [Span], at: Moment) -> Bool {
-  any hour in hours { hour.has(at) and not covered.is_in_lull(hour.start) }
+// True if the moment is in one of the hours, and that's chosen and isn't in a lull.
+spec fn covers(covered: Period, chosen: Chosen, hours: [Span], at: Moment) -> Bool {
+  any hour in hours {
+    hour.has(at) and chosen.covers(hour) and not covered.is_in_lull(hour.start)
+  }
 }
 
 // True if the outages have just the covered moments, and go by levels that the history allows.
-spec fn follow_from(found: [Outage], history: History, covered: Period) -> Bool {
+spec fn follow_from(found: [Outage], history: History, covered: Period, chosen: Chosen) -> Bool {
   every state: State {
     every at: Moment {
       if is_in(found, state, at) {
-        covers(covered, covered.hours, at) and any level: Level {
+        covers(covered, chosen, covered.hours, at) and any level: Level {
           history.allows(level) and level.span.has(at) and state.holds(level)
         }
       } else {
-        not covers(covered, covered.hours, at) or any level: Level {
+        not covers(covered, chosen, covered.hours, at) or any level: Level {
           history.allows(level) and level.span.has(at) and not state.holds(level)
         }
       }
