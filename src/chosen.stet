@@ -1,7 +1,9 @@
 // The days that the reports are about.
 import time { Date }
+import ./chain { Overlap }
 import ./period { Span }
 import ./times { Calendar }
+import ./trips { Trip, Window }
 
 // The time from `start` until just before `end`. Either is none if it's left open.
 pub data Chosen { start: Moment? = none, end: Moment? = none }
@@ -27,3 +29,29 @@ pub fn Chosen.covers(self, span: Span) -> Bool {
 
   @has(span.start) and @has(span.end - 1us)
 }
+
+pub fn Chosen.touches(self, window: Window) -> Bool {
+  claim result == any at: Moment { window.has(at) and @has(at) }
+
+  first = max(window.earliest, @start else window.earliest)
+  window.has(first) and @has(first)
+}
+
+// What has no known time may belong to any day.
+pub fn Chosen.may_have(self, when: Window?) -> Bool { @touches(when else return true) }
+
+pub fn Chosen.has_trip(self, trip: Trip) -> Bool { @touches(trip.start) }
+
+pub fn Chosen.has_overlap(self, overlap: Overlap) -> Bool {
+  claim result
+    == (@has_trip(overlap.first) or @has_trip(overlap.second) or any at: Moment {
+      @has(at) and is_under_way(overlap.first, at) and is_under_way(overlap.second, at)
+    })
+
+  Overlap { first, second } = overlap
+  if @has_trip(first) or @has_trip(second) { return true }
+  start = @start else return false
+  @has(start) and is_under_way(first, start) and is_under_way(second, start)
+}
+
+fn is_under_way(trip: Trip, at: Moment) -> Bool { trip.start.earliest <= at < trip.end.latest }

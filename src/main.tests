@@ -1672,7 +1672,9 @@ test "outages are cut at the chosen days, and the minutes total what's left" wit
       "1,2024-05-02 09:00:00,2024-05-02 09:20:00,2,1",
       "3,2024-05-03 08:00:00,2024-05-03 08:10:00,,",
     ])
-    expect service_line("t --from 2024-05-02 --to 2024-05-02") == "minutes empty: 1,470 to 2,830"
+    expect succeed("t --service --from 2024-05-02 --to 2024-05-02")
+      == "2 trips by 1 bike: 0 moves, 0 overlaps, 0 false starts, 0 duplicates, 0 bad rows, 0 warnings\n"
+        + "minutes empty: 1,470 to 2,830\n"
     expect rows_of(:outages)[0] == "1,possibly_empty,2024-05-02 00:00:00,2024-05-03 00:00:00,1440"
     expect rows_of(:days) == ["1,2024-05-02,80,1440,,,0,0,0,0", "2,2024-05-02,1390,1390,,,0,0,0,0"]
     expect rows_of(:stock).size == 2 * 24
@@ -1717,5 +1719,152 @@ test "a wrong date is refused, and nothing is written" with scenarios {
     expect result.exit_code == 2 and result.stdout == ""
     expect result.stderr.lines()[0].contains(option)
     expect saved_reports().all(text => text is none)
+  })
+}
+
+test "the other days' trips and moves are left out" with scenarios {
+  with_tool(() => {
+    write_trips("t", [
+      "1,2024-05-01 08:00:00,2024-05-01 08:10:00,1,2",
+      "1,2024-05-01 23:50:00,2024-05-01 23:59:59,1,2",
+      "2,2024-05-02 00:00:00,2024-05-02 00:10:00,3,4",
+      "2,2024-05-02 12:00:00,2024-05-02 12:10:00,3,4",
+      "2,2024-05-02 23:50:00,2024-05-02 23:59:59,4,3",
+      "3,2024-05-03 00:00:00,2024-05-03 00:10:00,5,6",
+      "3,2024-05-03 12:00:00,2024-05-03 12:10:00,5,6",
+    ])
+    expect succeed("t --from 2024-05-02 --to 2024-05-02")
+      == "3 trips by 1 bike: 1 move, 0 overlaps, 0 false starts, 0 duplicates, 0 bad rows, 0 warnings\n"
+    expect rows_of(:moves) == ["2,4,3,2024-05-02 00:10:00,2024-05-02 12:00:00,no,t:4,t:5"]
+    expect cells_of(:stock).map(row => row[1][..10]) == List.filled(6 * 24, "2024-05-02")
+  })
+}
+
+test "--from alone leaves the end open, and goes by the zone" with scenarios {
+  with_tool(() => {
+    write_trips("t", [
+      "1,2024-05-02T01:00:00Z,2024-05-02T01:10:00Z,1,2",
+      "1,2024-05-02T03:00:00Z,2024-05-02T03:10:00Z,1,2",
+      "2,2024-05-02T04:00:00Z,2024-05-02T04:10:00Z,3,4",
+      "2,2024-05-02T12:00:00Z,2024-05-02T12:10:00Z,3,4",
+      "3,2024-05-04T12:00:00Z,2024-05-04T12:10:00Z,5,6",
+    ])
+    expect succeed("t --zone America/New_York --from 2024-05-02")
+      == "3 trips by 2 bikes: 1 move, 0 overlaps, 0 false starts, 0 duplicates, 0 bad rows, 0 warnings\n"
+  })
+}
+
+test "--to alone leaves the start open, and is written the same with --day-first" with scenarios {
+  with_tool(() => {
+    rows = [(1, "2/5/2024"), (2, "3/5/2024")].flat_map(((bike, date)) => [
+      "{bike},{date} 08:00,{date} 08:30,1,2",
+      "{bike},{date} 08:20,{date} 08:40,1,2",
+      "{bike},{date} 10:00,{date} 10:00,2,2",
+      "{bike},{date} 11:00,{date} 11:10,2,1",
+      "{bike},{date} 11:00,{date} 11:10,2,1",
+    ])
+    write_trips("t", rows.map(row => row[..]))
+    expect succeed("t --day-first --to 2024-05-02")
+      == "5 trips by 1 bike: 0 moves, 1 overlap, 1 false start, 1 duplicate, 0 bad rows, 0 warnings\n"
+    expect cells_of(:overlaps).map(row => row[1]) == ["t:2"]
+    expect cells_of(:set_aside).map(row => row[2]) == ["t:4", "t:6"]
+  })
+}
+
+test "days without trips may be chosen" with scenarios {
+  with_tool(() => {
+    write_trips("t", ["1,2024-05-01 08:00:00,2024-05-01 08:10:00,1,2"])
+    expect succeed("t --service --from 2024-06-01 --to 2024-06-30")
+      == "0 trips by 0 bikes: 0 moves, 0 overlaps, 0 false starts, 0 duplicates, 0 bad rows, 0 warnings\n"
+        + "minutes empty: 0 to 0\n"
+    for report in Report.all { expect rows_of(report).is_empty() }
+  })
+}
+
+test "a move keeps its whole window on every day that it touches" with scenarios {
+  with_tool(() => {
+    write_trips("t", [
+      "1,2024-05-01 23:00:00,2024-05-02 00:00:00,1,2",
+      "1,2024-05-04 00:00:00,2024-05-05 08:10:00,3,1",
+    ])
+    date = each(1..=5)
+    _ = succeed("t --from 2024-05-0{date} --to 2024-05-0{date}")
+    move = "1,2,3,2024-05-02 00:00:00,2024-05-04 00:00:00,no,t:2,t:3"
+    expect rows_of(:moves) == if date is 2..=4 { [move] } else { [] }
+  })
+}
+
+test "an overlap is listed on the days when either trip starts, or both are under way"
+    with scenarios {
+  with_tool(() => {
+    write_trips("t", [
+      "1,2024-05-01 08:00:00,2024-05-06 08:00:00,1,2",
+      "1,2024-05-03 08:00:00,2024-05-05 00:00:00,3,1",
+    ])
+    date = each(1..=6)
+    _ = succeed("t --from 2024-05-0{date} --to 2024-05-0{date}")
+    expect rows_of(:overlaps).size == Int(date is 1 | 3 | 4)
+  })
+}
+
+test "a bad row goes by its start, and stays if that can't be read" with scenarios {
+  with_tool(() => {
+    write_trips("t", [
+      "1,2024-05-01 23:59,,1,2",
+      ",2024-05-01 08:00,2024-05-01 08:10,1,2",
+      ",2024-05-02 08:00,2024-05-02 08:10,1,2",
+      "1,2024-05-02 00:00",
+      "1,soon,2024-05-01 08:10,1,2",
+    ])
+    expect succeed("t --skip-bad-rows --from 2024-05-02").contains("3 bad rows")
+    expect cells_of(:set_aside).map(row => row[2]) == ["t:4", "t:5", "t:6"]
+    expect run_command("t --from 2024-06-01 -o out").exit_code == 1
+  })
+}
+
+test "a start in a midnight that the clocks skipped is on the day of either reading"
+    with scenarios {
+  with_tool(() => {
+    write_trips("t", ["1,2024-09-08 00:30,2024-09-08 02:00,1,2"])
+    dates = each("--from 2024-09-08", "--to 2024-09-07")
+    expect succeed("t --zone America/Santiago {dates}").starts_with("1 trip by 1 bike")
+  })
+}
+
+test "a warning stays if it's about a column, or any of the chosen days" with scenarios {
+  with_tool(() => {
+    write_trips("t", [
+      "7,2024-05-01 08:00,2024-05-01 08:10,1,2",
+      "8,2024-05-01 09:00,2024-05-01 09:00,4,4",
+      "7,2024-05-04 08:00,2024-05-04 08:10,3,1",
+      "8,2024-05-30 08:00,2024-05-30 08:10,5,6",
+      "8,2024-07-02 08:00,2024-07-02 08:10,6,5",
+    ])
+    write_lines("c", [
+      "station,time,bikes,note",
+      "1,2024-04-30 23:59:59,0,x",
+      "3,2024-05-01 22:00,1,",
+      "2,2024-05-03 00:00,1,",
+      "6,2024-05-04 00:00,9,",
+    ])
+    (date, expected) = each(
+      ("04-30", "unused_count"),
+      ("05-01", "stray_false_start contested_bikes contested_bikes"),
+      ("05-02", "contested_bikes contested_bikes"),
+      ("05-03", ""),
+      ("05-04", "unexplained_count"),
+      ("05-05", "days_without_trips"),
+      ("05-29", "days_without_trips"),
+      ("05-31", ""),
+      ("06-01", "months_without_trips"),
+      ("06-30", "months_without_trips"),
+      ("07-01", ""),
+    )
+    _ = succeed("t --counts c")
+    all = rows_of(:warnings)
+    output = succeed("t --counts c --from 2024-{date} --to 2024-{date}")
+    kinds = expected.words().list() + ["ignored_column"]
+    expect rows_of(:warnings) == all.filter(row => kinds.any(kind => row.starts_with(kind)))
+    expect rows_of(:warnings).size == kinds.size and output.contains(" {kinds.size} warning")
   })
 }

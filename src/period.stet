@@ -49,7 +49,7 @@ pub fn joined(spans: [Span]) -> List<Span> {
 }
 
 // Months in which no trip starts, between two that have trips.
-pub data Break { first: YearMonth, last: YearMonth }
+pub data Break { first: YearMonth, last: YearMonth, window: Window }
 
 const shortest_lull_days = 21
 
@@ -109,9 +109,19 @@ fn Period.add_day(edit self, date: Date, calendar: Calendar) {
   @hours.extend(hours)
 }
 
-fn break_between(earlier: YearMonth, later: YearMonth) -> Break? {
+// Returns the moments from the start of `first` until just before that of `next`.
+fn window_of(first: Date, next: Date, calendar: Calendar) -> Window {
+  Window { earliest: calendar.start_of_day(first), latest: calendar.start_of_day(next) - 1us }
+}
+
+fn break_between(earlier: YearMonth, later: YearMonth, calendar: Calendar) -> Break? {
   if earlier.months_until(later) <= 1 { return none }
-  Break { first: try earlier.plus_months(1), last: try later.plus_months(-1) }
+  first = try earlier.plus_months(1)
+  Break {
+    first,
+    last: try later.plus_months(-1),
+    window: window_of(first.first_day(), later.first_day(), calendar),
+  }
 }
 
 fn lull_between(earlier: Date, later: Date, calendar: Calendar) -> Lull? {
@@ -120,11 +130,8 @@ fn lull_between(earlier: Date, later: Date, calendar: Calendar) -> Lull? {
   Lull {
     first,
     last: try later.plus_days(-1),
-    window: Window {
-      earliest: calendar.start_of_day(first),
-      latest: calendar.start_of_day(later) - 1us,
-    },
-    has_break: break_between(earlier.year_month(), later.year_month()) is not none,
+    window: window_of(first, later, calendar),
+    has_break: break_between(earlier.year_month(), later.year_month(), calendar) is not none,
   }
 }
 
@@ -136,7 +143,10 @@ pub fn Period.new(days: Set<Date>, calendar: Calendar) -> Period {
   var months = in_order.map(day => day.year_month()), period = Period {}
   months.dedup()
   for at, month in months {
-    if at > 0 and break_between(months[at - 1], month) is some(found) { period.breaks.push(found) }
+    if at > 0 and break_between(months[at - 1], month, calendar) is some(found) {
+      period.breaks.push(found)
+    }
+
     for day in month.first_day().through(month.last_day()) {
       if first <= day <= last { period.add_day(day, calendar) }
     }

@@ -9,7 +9,7 @@ import ./service { Service }
 import ./stock { Conflict }
 import ./times { Calendar }
 import ./trip_files { Fleet }
-import ./trips { Source, Station, Trip }
+import ./trips { Source, Station, Trip, Window }
 
 pub table Report | needs_service: Bool | header: Str {
   moves          | false               | "bike,from_station,to_station,earliest,latest,doubtful,trip_before,trip_after"
@@ -47,12 +47,18 @@ fn Reporter.trip(self, trip: Trip) -> List<Text> {
 }
 
 fn Reporter.each_set_aside<E>(self, emit: fn([Text]) fails E) {
-  for (source, flaw) in @fleet.bad_rows {
-    emit(["bad_row", "", @place(source), "", "", "", "", flaw.message])
+  for row in @fleet.bad_rows {
+    if not @chosen.may_have(row.start) { continue }
+    emit(["bad_row", "", @place(row.source), "", "", "", "", row.flaw.message])
   }
 
-  for (bike, trip) in @findings.false_starts { emit(["false_start", bike] + @trip(trip) + [""]) }
+  for (bike, trip) in @findings.false_starts {
+    if not @chosen.has_trip(trip) { continue }
+    emit(["false_start", bike] + @trip(trip) + [""])
+  }
+
   for (bike, duplicate) in @findings.duplicates {
+    if not @chosen.has_trip(duplicate.trip) { continue }
     emit(["duplicate", bike] + @trip(duplicate.trip) + ["repeats {@place(duplicate.original)}"])
   }
 }
@@ -121,7 +127,8 @@ fn minutes_cell(state: State, outages: [Outage]) -> Text {
   "{state.minutes(state.micros(outages))}"
 }
 
-data Warning { kind: Text, place: Text, message: Text }
+// `time` is what the warning is about, and is none if that's a column.
+data Warning { kind: Text, place: Text, time: Window?, message: Text }
 
 const missing_file = "if a file is missing, its rides look like moves"
 
@@ -135,6 +142,7 @@ fn Reporter.conflict_warning(self, conflict: Conflict) -> Warning {
   Warning {
     kind: "unexplained_count",
     place: "{@counts.file}:{conflict.count.line}",
+    time: Window.at(conflict.count.at),
     message: "the count is {conflict.count.bikes} where {evidence} allow {conflict.expected.lowest} to {conflict.expected.highest}",
   }
 }
@@ -144,6 +152,7 @@ fn Reporter.contest_warnings(self, station: Station) -> List<Warning> {
   @findings.period.spans_of(hours).map(span => Warning {
     kind: "contested_bikes",
     place: "station {@station(station)}",
+    time: Window { earliest: span.start, latest: span.end - 1us },
     message: "its counts and another station's need the same bikes from {@calendar.show(span.start)} until {@calendar.show(span.end)}",
   })
 }
@@ -152,24 +161,28 @@ fn Reporter.warnings(self) -> List<Warning> {
   breaks = @findings.period.breaks.map(months => Warning {
     kind: "months_without_trips",
     place: "{months.first} to {months.last}",
+    time: months.window,
     message: missing_file,
   })
 
   lulls = @findings.period.lulls.filter(lull => not lull.has_break).map(days => Warning {
     kind: "days_without_trips",
     place: "{days.first} to {days.last}",
+    time: days.window,
     message: missing_file,
   })
 
   strays = @findings.strays.map(((bike, trip)) => Warning {
     kind: "stray_false_start",
     place: @place(trip.source),
+    time: trip.start,
     message: "the trips of bike {bike} don't put it at station {@station(trip.from)} then",
   })
 
   ignored = @counts.ignored_headings.map(heading => Warning {
     kind: "ignored_column",
     place: "{@counts.file}:1",
+    time: none,
     message: "the column \"{heading}\" isn't read, and the file lacks a bikes or a docks column",
   })
 
@@ -179,6 +192,7 @@ fn Reporter.warnings(self) -> List<Warning> {
   unused = @findings.unused_counts.map(count => Warning {
     kind: "unused_count",
     place: "{@counts.file}:{count.line}",
+    time: Window.at(count.at),
     message: if @findings.period.has(count.at) {
       "a bike was out on a false start just then"
     } else {
@@ -187,18 +201,20 @@ fn Reporter.warnings(self) -> List<Warning> {
   })
 
   contests = @fleet.stations.in_order().flat_map(station => @contest_warnings(station))
-  breaks
+  all = breaks
     + lulls
     + strays
     + ignored
     + conflicts.map(conflict => @conflict_warning(conflict))
     + contests
     + unused
+  all.filter(warning => @chosen.may_have(warning.time))
 }
 
 pub fn Reporter.each_row<E>(self, report: Report, emit: fn([Text]) fails E) {
   match report {
     :moves => for (bike, move) in @findings.moves {
+      if not @chosen.touches(move.window) { continue }
       emit([
         bike,
         @station(move.from),
@@ -211,6 +227,7 @@ pub fn Reporter.each_row<E>(self, report: Report, emit: fn([Text]) fails E) {
       ])
     }
     :overlaps => for (bike, overlap) in @findings.overlaps {
+      if not @chosen.has_overlap(overlap) { continue }
       emit([bike] + @trip(overlap.first) + @trip(overlap.second))
     }
     :set_aside => @each_set_aside(emit)
@@ -222,14 +239,19 @@ pub fn Reporter.each_row<E>(self, report: Report, emit: fn([Text]) fails E) {
 }
 
 pub fn Reporter.summary(self) -> Text {
-  trips = @fleet.trips_by_bike.map((_, trips) => trips.size).sum()
-  bikes = @fleet.trips_by_bike.size
+  by_bike = @fleet.trips_by_bike.map((_, trips) => trips.count(trip => @chosen.has_trip(trip)))
+  (trips, bikes) = (by_bike.sum(), by_bike.count(count => count > 0))
+  moves = @findings.moves.count(((_, move)) => @chosen.touches(move.window))
+  overlaps = @findings.overlaps.count(((_, overlap)) => @chosen.has_overlap(overlap))
+  false_starts = @findings.false_starts.count(((_, trip)) => @chosen.has_trip(trip))
+  duplicates = @findings.duplicates.count(((_, duplicate)) => @chosen.has_trip(duplicate.trip))
+  bad_rows = @fleet.bad_rows.count(row => @chosen.may_have(row.start))
   counts = [
-    @findings.moves.size.with_noun("move", "moves"),
-    @findings.overlaps.size.with_noun("overlap", "overlaps"),
-    @findings.false_starts.size.with_noun("false start", "false starts"),
-    @findings.duplicates.size.with_noun("duplicate", "duplicates"),
-    @fleet.bad_rows.size.with_noun("bad row", "bad rows"),
+    moves.with_noun("move", "moves"),
+    overlaps.with_noun("overlap", "overlaps"),
+    false_starts.with_noun("false start", "false starts"),
+    duplicates.with_noun("duplicate", "duplicates"),
+    bad_rows.with_noun("bad row", "bad rows"),
     @warnings().size.with_noun("warning", "warnings"),
   ]
   "{trips.with_noun("trip", "trips")} by {bikes.with_noun("bike", "bikes")}: {counts.join(", ")}"

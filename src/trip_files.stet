@@ -78,11 +78,14 @@ pub fn columns(headings: [Heading]) -> List<Column> {
   })
 }
 
+// `start` is none if it can't be read.
+pub data BadRow { source: Source, flaw: Flaw, start: Window? }
+
 pub data Fleet {
   files: List<Text> = [],
   stations: Stations,
   trips_by_bike: Map<Text, List<Trip>> = Map(),
-  bad_rows: List<(Source, Flaw)> = [],
+  bad_rows: List<BadRow> = [],
   skipped_starts: Map<Text, List<Window>> = Map(),  // by bike, where both can be read
 }
 
@@ -162,12 +165,20 @@ fn Fleet.add_row(edit self, row: Row, source: Source, calendar: Calendar) {
   })
 }
 
-fn Fleet.add_skipped_start(edit self, row: Row, calendar: Calendar) {
-  bike_cell = row.salvaged_cell(Int(Field.bike)) else return
-  bike = ids.parse(bike_cell) else return
-  text = row.salvaged_cell(Int(Field.start_time)) else return
-  written = calendar.read(text) catch _ { return }
-  @skipped_starts.get_or_insert(bike, []).push(times.precision(text).moments(written))
+fn salvaged_start(row: Row, calendar: Calendar) -> Window? {
+  text = try row.salvaged_cell(Int(Field.start_time))
+  written = calendar.read(text) catch _ { return none }
+  times.precision(text).moments(written)
+}
+
+fn Fleet.skip_row(edit self, row: Row, source: Source, flaw: Flaw, calendar: Calendar) {
+  start = salvaged_start(row, calendar)
+  @bad_rows.push(BadRow { source, flaw, start })
+  if start is some(moments)
+      and row.salvaged_cell(Int(Field.bike)) is some(cell)
+      and ids.parse(cell) is some(bike) {
+    @skipped_starts.get_or_insert(bike, []).push(moments)
+  }
 }
 
 pub fn Fleet.read_file(
@@ -185,8 +196,7 @@ pub fn Fleet.read_file(
     @add_row(row, source, calendar) catch flaw {
       // A row of several lines may be good rows that a stray quote has swallowed.
       if not skips_bad_rows or row.last_line > row.line { fail flaw }
-      @bad_rows.push((source, flaw))
-      @add_skipped_start(row, calendar)
+      @skip_row(row, source, flaw, calendar)
     }
   })
 }
