@@ -5,6 +5,7 @@ import server/scenarios { CommandResult, read_file, run_command, write_file }
 import ./city { Bike, City, Step, clock }
 import ./plain { Morning, Record, telling_minutes }
 import ./rush { Rush, Seconds }
+import ./scissors { Rows, Scissors }
 
 fn with_tool(scene: fn()) { scenarios.run(main, autostart: false, scene) }
 
@@ -1866,5 +1867,90 @@ test "a warning stays if it's about a column, or any of the chosen days" with sc
     kinds = expected.words().list() + ["ignored_column"]
     expect rows_of(:warnings) == all.filter(row => kinds.any(kind => row.starts_with(kind)))
     expect rows_of(:warnings).size == kinds.size and output.contains(" {kinds.size} warning")
+  })
+}
+
+// Writes messy trips and counts for May 1 to 7, at times that are often midnight. Returns the time
+// at each place, and each trip's bike and start.
+fn write_messy_days(edit rng: random.Rng) -> (Map<Text, Text>, List<(Int, Text)>) {
+  var inputs = Map<Text, Text>(), starts = List<(Int, Text)>(), rows = List<Text>()
+  for line in 2..2 + rng.below(25) {
+    (bike, start) = (rng.below(4), (4 + rng.below(16)) * 360 - rng.below(2))
+    cells = [start, start + [0, 1, 360, 1800][rng.below(1 + rng.below(4))]].map(at => clock(at))
+    written = if rng.below(2) == 0 { cells } else { cells.map(cell => Text(cell[..16])) }
+    (from, until) = match rng.below(12) {
+      0 => (Text(""), written[1])
+      1 => (written[0], Text(""))
+      else => (written[0], written[1])
+    }
+
+    row = "{bike},{from},{until},{1 + rng.below(3)},{1 + rng.below(3)}"
+    for _ in 0..if line % 8 == 0 { 2 } else { 1 } {
+      inputs["t:{rows.size + 2}"] = from
+      rows.push(row)
+      if from != "" and until != "" { starts.push((bike, from)) }
+    }
+  }
+
+  var counts: List<Text> = ["station,time,bikes,docks"]
+  for site in 1..=3 {
+    for quarter in 4..24 {
+      if rng.below(5) > 0 { continue }
+      inputs["c:{counts.size + 1}"] = clock(quarter * 360)
+      counts.push("{site},{clock(quarter * 360)},{rng.below(3)},{rng.below(3)}")
+    }
+  }
+
+  write_trips("t", rows.map(row => row[..]))
+  write_file("c", counts.join("\n"))
+  (inputs, starts)
+}
+
+fn Scissors.cut(self, report: Report, rows: Rows) -> Rows {
+  match report {
+    :moves => @moves(rows)
+    :overlaps => @overlaps(rows)
+    :set_aside => @set_aside(rows)
+    :stock | :days => @hours_or_days(rows)
+    :warnings => @warnings(rows)
+    :outages => @outages(rows)
+  }
+}
+
+// Returns the numbers that the output should have, by the reports.
+fn totals_of(starts: [(Int, Text)], has_docks: Bool) -> List<Int> {
+  set_aside = ["false_start", "duplicate", "bad_row"].map(
+    reason => cells_of(:set_aside).count(row => row[0] == reason)
+  )
+  minutes = ["surely_empty", "possibly_empty", "surely_full", "possibly_full"].map(
+    state => cells_of(:outages)
+      .filter(row => row[1] == state)
+      .filter_map(row => row[4].to_int())
+      .sum()
+  )
+  trips: List<Int> = [starts.size, Set.of(starts.map(start => start.0)).size]
+  trips
+    + [rows_of(:moves).size, rows_of(:overlaps).size]
+    + set_aside
+    + [rows_of(:warnings).size]
+    + minutes[..if has_docks { 4 } else { 2 }]
+}
+
+test "dates give what cutting the whole reports by hand does" (seed: u16) with scenarios {
+  with_tool(() => {
+    var rng = random.new(seed)
+    (inputs, starts) = write_messy_days(edit rng)
+    command = "t --counts c --skip-bad-rows --service"
+    output = succeed(command)
+    (whole, saved) = (Report.all.map(report => cells_of(report)), saved_reports())
+    expect succeed("{command} --from 2024-05-01 --to 2024-05-07") == output
+    expect saved_reports() == saved
+
+    may = 121 + rng.below(7)
+    scissors = Scissors { first: day(may), last: day(may + rng.below(3)), inputs }
+    cut_output = succeed("{command} --from {scissors.first} --to {scissors.last}")
+    for at, report in Report.all { expect cells_of(report) == scissors.cut(report, whole[at]) }
+    expect cut_output.replace(",", "").replace(";", "").words().filter_map(word => word.to_int())
+      == totals_of(starts.filter(start => scissors.has(start.1)), output.contains("full"))
   })
 }

@@ -71,3 +71,13 @@ FILENAME ~ /stock/ {
     exit 1
   }
 }' service/outages.csv service/stock.csv
+
+# One week's reports are the month's rows for those days.
+"$PROGRAM" trips.csv --renumbered renumbered.csv --counts counts.csv --zone America/New_York \
+  -o week --service --from 2024-05-13 --to 2024-05-19 > summary
+in_week='^[^,]*,2024-05-1[3-9]'
+tr -d , < summary | grep -q "^$(grep -c "$in_week" trips.csv) trips by "
+for report in stock.csv days.csv; do sed -n "1p; /$in_week/p" "service/$report" | cmp - "week/$report"; done
+awk -F, 'NR == 1 || ($4 < "2024-05-20" && $5 > "2024-05-13")' service/moves.csv | cmp - week/moves.csv
+awk -F, 'NR > 1 && ($3 < "2024-05-13" || $4 > "2024-05-20 00:00:00-04:00") { print "outside the week: " $0; exit 1 }' \
+  week/outages.csv
