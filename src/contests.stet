@@ -11,10 +11,28 @@ pub data Chance { bike: Size, station: Station, from: Moment, until: Moment }
 
 fn Chance.has(self, at: Moment) -> Bool { @from <= at < @until }
 
+spec fn is_elsewhere(stays: [Stay], station: Station, at: Moment) -> Bool {
+  any stay in stays { stay.station != station and stay.is_certain(at) }
+}
+
+// True if each stay is certain for some time, and that's over before the next one is.
+fn follow_one_another(stays: [Stay]) -> Bool {
+  stays.all(stay => stay.arrival.latest < stay.departure.earliest)
+    and every i in 1..stays.size { stays[i - 1].departure.earliest <= stays[i].arrival.latest }
+}
+
 // Splits a stay around the times when the bike is certain elsewhere. After a ride without seconds,
 // a later one that has them can make it so while the stay is still possible. `parked` has the
 // bike's stays that are ever certain, in order.
 fn split_stay(bike: Size, stay: Stay, parked: [Stay]) -> List<Chance> {
+  proved require follow_one_another(parked)
+
+  claim every chance in result { chance.bike == bike and chance.station == stay.station }
+  claim every at: Moment {
+    (any chance in result { chance.has(at) })
+      == (stay.is_possible(at) and not is_elsewhere(parked, stay.station, at))
+  }
+
   var chances = List<Chance>()
   var rest = Chance {
     bike,
@@ -24,7 +42,24 @@ fn split_stay(bike: Size, stay: Stay, parked: [Stay]) -> List<Chance> {
   }
 
   first = parked.partition_point(other => other.departure.earliest <= stay.arrival.earliest)
-  for other in parked[first..] {
+  for next in first..parked.size {
+    invariant every chance in chances { chance.bike == bike and chance.station == stay.station }
+    invariant rest.bike == bike
+      and rest.station == stay.station
+      and rest.until == stay.departure.latest
+    invariant rest.from == stay.arrival.earliest
+      or any i in first..next { rest.from == parked[i].departure.earliest }
+    invariant every at: Moment {
+      (rest.has(at) or any chance in chances { chance.has(at) })
+        == (stay.is_possible(at) and not is_elsewhere(parked[..next], stay.station, at))
+    }
+
+    invariant every chance in chances {
+      chance.until <= rest.from
+        and any i in first..next { chance.until == parked[i].arrival.latest }
+    }
+
+    other = parked[next]
     if rest.until <= other.arrival.latest { break }
     if other.station != stay.station {
       chances.push(Chance { ..rest, until: other.arrival.latest })
@@ -38,9 +73,28 @@ fn split_stay(bike: Size, stay: Stay, parked: [Stay]) -> List<Chance> {
 
 // Takes all of a bike's stays, and returns its chances at the `counted` stations.
 pub fn chances_of(bike: Size, stays: [Stay], counted: Set<Station>) -> List<Chance> {
+  // A count can take the bike wherever it's possible, unless it's certain elsewhere.
+  claim every chance in result { chance.bike == bike }
+  claim every chance in result {
+    every at: Moment {
+      if chance.has(at) { not is_elsewhere(stays, chance.station, at) }
+    }
+  }
+
+  claim every stay in stays {
+    every at: Moment {
+      if counted.has(stay.station)
+          and stay.is_possible(at)
+          and not is_elsewhere(stays, stay.station, at) {
+        any chance in result { chance.station == stay.station and chance.has(at) }
+      }
+    }
+  }
+
   if counted.is_empty() { return [] }
   var parked = stays.filter(stay => stay.arrival.latest < stay.departure.earliest)
   parked.sort_by_int(stay => stay.arrival.latest.micros())
+  if not follow_one_another(parked) { panic("a bike is never certain in two places") }
   var chances = List<Chance>()
   for stay in stays {
     if counted.has(stay.station) { chances.append(split_stay(bike, stay, parked)) }

@@ -20,6 +20,9 @@ pub fn close(rides: [Trip]) -> List<Trip> {
     result[at] == if is_left_open(ride, rides) { ride.closed() } else { ride }
   }
 
+  // An open ride's end was too late to narrow its start.
+  claim every at, ride in rides { result[at].departure() == ride.departure() }
+
   starts = rides.map(ride => ride.start.earliest).sorted()
   rides.map(ride => {
     next_start = starts.get(starts.partition_point(start => start <= ride.start.latest))
@@ -38,7 +41,9 @@ pub fn split(run: Run) -> List<Run> {
   claim result == if has_one(run) { Chain(close(run.trips)).runs } else { [run] }
   claim every piece in result {
     every trip in piece.trips {
-      any ride in run.trips { trip == ride or trip == ride.closed() }
+      any ride in run.trips {
+        (trip == ride or trip == ride.closed()) and trip.departure() == ride.departure()
+      }
     }
   }
 
