@@ -124,6 +124,7 @@ fn levels_at(
   }
 
   for done, in_hour in by_hour {
+    // The levels have just the covered moments of the hours so far.
     invariant every at: Moment {
       covers(found.period, chosen, found.period.hours[..done], at)
         == any level in levels { level.span.has(at) }
