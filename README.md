@@ -26,6 +26,7 @@ That prints `8 trips by 3 bikes: 1 move, 1 overlap, 1 false start, …`, and tmp
 | `--column bike=Velo` | Adds a heading for `bike`, `start_time`, `end_time`, `start_station` or `end_station`. It can be repeated. |
 | `--skip-bad-rows` | Lists the trips that can't be read, and carries on. A skipped ride can look like a doubtful move. |
 | `--service` | Also writes outages.csv and days.csv, and prints the minutes that stations were empty or full. |
+| `--from 2024-06-01`, `--to 2024-06-30` | Report on just those days, both included. Either may be given alone. |
 
 It exits with 1 for bad data, naming the file and line, with 2 for a wrong option or an unreadable
 file, and with 3 if a report couldn't be saved. It holds all the trips in memory: 4.5 million took 5
@@ -36,7 +37,7 @@ fifth to the time, or doubles it if stations are so small that most trips begin 
 ## What it reads
 Every input is UTF-8 CSV with a header. Times look like `2024-05-31 18:05:00` or `5/31/2024 18:05`.
 A trip's time without seconds means any moment of that minute, so the bounds allow for any seconds, and
-a move before it runs to the minute's end.
+a move before it runs to the minute's end. But a ride starts no later than an end that has seconds.
 
 **Trip files** can come in any order, each with its own headings. The usual ones are known (`bikeid`,
 `Bike number`, `starttime`, `started_at`, `from_station_id` and so on). A trip's station may be empty.
@@ -128,6 +129,33 @@ counts toward the lowest only if it isn't doubtful, and touches just one day.
 
 Broken bikes and docks count like any others, so riders may have met longer outages than these.
 
+## Reporting on a week or a month
+    tmp/bikemoves example/2024-05.csv example/2024-06.csv \
+      --renumbered example/renumbered.csv --counts example/counts.csv --out tmp/june \
+      --service --from 2024-06-01 --to 2024-06-30
+
+That prints June's totals, and the reports leave out May:
+
+    2 trips by 2 bikes: 1 move, 0 overlaps, 0 false starts, 0 duplicates, 0 bad rows, 0 warnings
+    minutes empty: 0 to 3,315; minutes full: 0 to 0
+
+A date is always written `2024-06-01`, even with `--day-first`, and goes by the same clocks as the
+reports. The other days' trips and counts still tell where the bikes were, so give all the files that you
+have. They're all read and checked, so a week takes about as long as the whole.
+
+| Output | What's left |
+|-|-|
+| stock.csv, days.csv | the rows for the chosen days. They gain none, so here there's just June 1. |
+| outages.csv | each stretch, cut at the first day's start and the last day's end |
+| moves.csv | each move whose window touches those days, with its whole window |
+| overlaps.csv | each pair in which either trip starts on those days, or both are under way at once on them |
+| set_aside.csv | each row that starts on those days, or whose start can't be read |
+| warnings.csv | each warning about a column, or about a trip, a count or any part of a stretch on those days |
+| The printed lines | the trips that start on those days, their bikes, and what the reports list |
+
+The example's move was made in the night of May 31, so it's in both May's report and June's. Adding up
+several reports' moves, overlaps, bad rows or warnings can count one more than once.
+
 ## Limits
 **The bounds assume that bikes only made the moves that the records imply.** No record shows a van that
 brings a bike back to where it was, a stop at a third station, or a bike that's never ridden. If a
@@ -147,8 +175,8 @@ though its overlaps are listed. A longer one with no ride under it is taken as r
 
 **Order goes by the times as they're written.** So without seconds, two rides with the same stations in
 the same minutes count as one, a false start that crosses into the next minute counts as a ride, and
-an overlap of a few seconds can go unseen. If times with and without seconds are mixed within one minute
-of a bike's trips, a wrong count can make it fill two stations for the rest of that minute.
+an overlap of a few seconds can go unseen. A ride without seconds leaves its bike possible at its first
+station for the whole minute, even if a later ride's seconds show that it had gone.
 
 **Stations are only as good as the table.**
 - If two stations merged, earlier moves between them are missed.
@@ -196,8 +224,12 @@ If a ride without seconds ends in the minute when it starts, the bike's stays ar
 counts once. It's proved that this adds no certainty, and leaves out no place where it could have been.
 That it takes away no more certainty than it must is only tested.
 
+A ride has surely started by an end that has seconds. When counts are checked for clashes, a bike is
+offered to a station just while it's possible there and isn't certain at another.
+
 That a bike is possible nowhere else, and counts only once at a station, is only tested. So is which
-false starts get a warning, and that counts never put one bike in the `lowest` of two stations.
+false starts get a warning, and that counts never put one bike in the `lowest` of two stations, or make it
+fill both.
 
 **Stock.** Each bike's stays go to their stations, just once. A station's real stock is within its
 hour's bounds at every moment, as long as each bike came and went within its stay's windows, the counts
@@ -224,9 +256,15 @@ These are only tested: that the outages agree with stock.csv, that full and clos
 nearest counts of docks, that two stations' outages don't need the same bike, which days are covered,
 adding up the minutes, which way each state is rounded, the blank cells and the order of the rows.
 
+**Chosen days.** No outage has any time before the first day's start, or from the last day's end on. The
+rules for whether an hour is within those days, and whether a window or an overlap belongs to them, are
+as described above. These are only tested: turning the dates into moments, that the other reports and the printed
+totals go by those rules, and that wide enough dates change nothing.
+
 It's also proved that nothing is written until the inputs have been read. Reading files and times,
 telling which times have seconds, noticing unread columns, handing what was read to the proved code, and
 writing the reports are only tested. The tests compare all seven reports with a plain model on messy
 records, and the bounds with every possible history of small stations, and with the real stock when the
-seconds are dropped. They also run the command on generated cities where each bike's real place is
-known, on a failing disk, on a million trips, and on ten years of three bikes.
+seconds are dropped. They compare the chosen days' reports with whole ones that are cut down by hand.
+They also run the command on generated cities where each bike's real place is known, on a failing disk,
+on a million trips, and on ten years of three bikes.

@@ -32,3 +32,4 @@ expect_line reports/days.csv '112,2024-05-31,85,565,,,0,0,0,0'
 expect_line summary '2 trips by 2 bikes: 1 move, 0 overlaps, 0 false starts, 0 duplicates, 0 bad rows, 0 warnings'
 expect_line reports/moves.csv \
   '501,7,31,2024-05-31 18:05:00,2024-06-01 07:46:00,no,example/2024-05.csv:5,example/2024-06.csv:2'
+expect_line summary 'minutes empty: 0 to 3,315; minutes full: 0 to 0'
