@@ -185,86 +185,105 @@ station for the whole minute, even if a later ride's seconds show that it had go
   month that has just names, or 5329.1 for 5329.10, unless the table lists them.
 
 ## What's proved, and what's tested
-The proofs start from the cells that have been read, and stop before the reports are written. They
-cover runs that finish: that the command never crashes is only tested.
+The proofs start from the cells that have been read, and stop before the reports are written. It's also
+proved that nothing is written until the inputs have been read. Reading files, times and headings, telling
+which times have seconds, handing all that to the proved code, writing the reports and never crashing are
+only tested.
 
-**Renumbering.** For any table that's accepted, a row's old and new numbers mean one station, so no
-move joins them. That holds whether the trip files switch early or late, unless a reuse of that number
-comes in between. A number means itself if no row changes it, or once it's been given out again. A
-trip that's kept has the same stations on both passes of an hour that the clocks repeated. Which
-tables are accepted is only tested.
+Below, a ride is a trip that isn't set aside. Order and overlaps go by the times as they're written.
+Except under Chosen days, the rules are about a run without `--from` and `--to`.
 
-**Setting aside.** Each of a bike's records is just one of a ride, a false start and a duplicate. A
-duplicate repeats the record that it names, which is kept, and no repeat is kept. A false start ends
-where it began. Such a trip is one if it was surely under the limit, and isn't if it surely wasn't.
+### Renumbering
+- A row's old and new numbers mean one station, so no move joins them. The trip files may switch early
+  or late, unless that number is reused in between.
+- A number means itself if no row changes it, or once it's been given out again.
+- In an hour that the clocks repeated, a trip is kept only if its stations are the same both times.
 
-**Overlaps and moves.**
+Only tested: which tables are accepted.
+
+### Setting aside
+- Each trip is just one of a ride, a false start and a duplicate.
+- A duplicate repeats the trip that it names. That trip is kept, and no repeat is.
+- A false start ends where it began. A trip that does so is a false start if it was surely under the
+  limit, and isn't if it surely wasn't.
+
+### Overlaps and moves
 - Every ride that overlaps another is listed, and each pair that's listed does overlap.
-- Between consecutive rides that overlap nothing, a move is found just when both name a station and
-  the stations differ. It's doubtful just when a hole is between them. Beside an overlap with no open
-  ride, the stations have to differ for every ride involved. No move beside an overlap is sure, and none
-  goes from a station to itself.
-- Just the rides that were left open are closed. Two of the rides that overlap one, or are linked to it
-  by overlaps, get their move if they're then consecutive and overlap nothing.
-- Away from open rides, a move's window runs from the earliest that a ride just before it could have
-  ended to the latest that one just after it could have started, whatever the seconds were.
+- Between two rides in a row that overlap nothing, there's a move just when both name a station and the
+  stations differ. It's doubtful just when a hole is between them.
+- A move beside an overlap is always doubtful. Unless a ride was left open, it's only found if the bike
+  moved whichever of the overlapping rides is right.
+- No move goes from a station to itself.
+- Just the rides that were left open are taken as ending when they began. If two rides under one are then
+  in a row and overlap nothing, their move is found.
+- Away from open rides, a move's window runs from the earliest that the ride before could have ended to
+  the latest that the ride after could have started, whatever the seconds were.
+- A ride starts no later than an end that has seconds.
 
-The other moves beside an open ride, and their windows, are only tested. So is finding the skipped rows'
-starts and the days without trips that make the holes.
+Only tested: the other moves beside an open ride and their windows, and finding the holes.
 
-**Where a bike was.**
-- Its trips never make it certain in two places at once, or during one of its rides as that's written.
-- It's certain between two rides at one station, unless one of them overlaps another, a false start
-  disagrees or there's a hole, and it's certain nowhere else. That stay allows for any seconds.
-- For the whole of a move's window, it's possible at both ends. (Under an open ride, it's possible at
-  the first only until a ride after all those overlaps has surely started.) It's also possible where its
-  first ride starts until then, and where its last one ends from then on.
+### Where a bike was, by its trips alone
+A bike counts toward a station's `lowest` while it's **certain** there, and toward its `highest` while
+it's **possible** there.
+- It's never certain in two places at once, or during one of its rides as that's written.
+- It's certain between two rides at one station, allowing for any seconds, and nowhere else. Even there it
+  isn't if either ride overlaps another, a false start disagrees or there's a hole.
+- It's possible at both ends of a move for the whole window. Under an open ride, it may stop being
+  possible at the first end sooner, once a later ride has surely started.
+- It's possible at its first station until its first ride, and at its last station after its last.
 
-If a ride without seconds ends in the minute when it starts, the bike's stays are then trimmed so that it
-counts once. It's proved that this adds no certainty, and leaves out no place where it could have been.
-That it takes away no more certainty than it must is only tested.
+Only tested: that it's possible nowhere else, that it counts only once at a station, and which false
+starts get a warning. If a bike has a ride without seconds that ends in the minute when it starts, then
+it's also only tested that the bike is certain wherever it should be.
 
-A ride has surely started by an end that has seconds. When counts are checked for clashes, a bike is
-offered to a station just while it's possible there and isn't certain at another.
+### Stock and outages
+Every bike's time at a station goes into that station's bounds, just once. Every count of bikes is used,
+unless the trips don't cover its day or it's during a false start there, and then it's listed as unused.
+If the trips rule out a count that's used, it's always called unexplained.
 
-That a bike is possible nowhere else, and counts only once at a station, is only tested. So is which
-false starts get a warning, and that counts never put one bike in the `lowest` of two stations, or make it
-fill both.
+These rules are proved **if the records tell the whole story:** bikes came and went only when their trips
+allow, the counts are true, and a station's docks were between their counts on either side and had room.
+[Limits](#limits) says how that can fail.
+- A station's real stock is within its hour's bounds at every moment.
+- No count is called unexplained, and a station's counts don't widen the bounds that its trips give.
+- A station really was empty or full throughout a sure stretch.
+- Whenever an open station really was empty, or full once its docks were counted, a possible stretch
+  says so, if the report covers that time.
+- An open station is surely empty whenever its trips alone show that. One with a bike that's certain by
+  its trips isn't possibly empty.
 
-**Stock.** Each bike's stays go to their stations, just once. A station's real stock is within its
-hour's bounds at every moment, as long as each bike came and went within its stay's windows, the counts
-are true, and the count of docks before or after that moment had room. The bounds that its own trips and
-counts give are then no wider than the trips alone make them, and no count is called unexplained. Every
-count of bikes is used unless it's outside the period or during a false start there, and then it's
-listed as unused. One that's used, and that the trips rule out, is always called unexplained.
-
-These are only tested: that real bikes keep to those windows, how a count that doesn't fit widens the
-bounds, which stations' counts need the same bikes, when docks lower `highest`, and which hours the
-period has. That those hours are in order is checked as the command runs.
-
-**Outages.** On the same terms, and if a station's docks were between their counts on either side, it
-really was empty or full throughout a sure stretch. Whenever an open station really was empty, or full
-once its docks were counted, at a time that the report covers, a possible stretch says so. An open
-station is surely empty whenever its trips alone show that, and one where they make a bike certain isn't
-possibly empty. Two stretches of one state never touch. Each day gets just its own parts of them, and
+On any records, two stretches of one state never touch, each day gets just its own parts of them, and
 rounding takes a length to the whole minute below or above.
 
-**Each day's moves.** Each move goes to its two stations, just once. However the moves fell within their
-windows, and whether or not the doubtful ones were made, each day's totals are within its bounds.
+**That counts never put one bike in two stations' `lowest`, or make it fill both, is only tested.** Just
+one step of that check is proved: its list of where each bike could be leaves out the times when the bike
+is certain elsewhere. Nor is it proved that counts never make a bike certain during one of its rides. If
+only some times have seconds, a wrong count can do that for under a minute, as REVIEWS.md shows.
 
-These are only tested: that the outages agree with stock.csv, that full and closed go by just the two
-nearest counts of docks, that two stations' outages don't need the same bike, which days are covered,
-adding up the minutes, which way each state is rounded, the blank cells and the order of the rows.
+Also only tested:
+- how far a count that doesn't fit widens the bounds, and when docks lower `highest`;
+- that full and closed go by just the two nearest counts of docks;
+- that the outages agree with stock.csv;
+- which hours and days are covered (that the hours are in order is checked as the command runs);
+- adding up the minutes, which way each state is rounded, the blank cells and the order of the rows.
 
-**Chosen days.** No outage has any time before the first day's start, or from the last day's end on. The
-rules for whether an hour is within those days, and whether a window or an overlap belongs to them, are
-as described above. These are only tested: turning the dates into moments, that the other reports and the printed
-totals go by those rules, and that wide enough dates change nothing.
+### Each day's moves
+- Each move is counted just once at each of its two stations.
+- Each day's totals are within its bounds, however the moves fell within their windows, and whether or
+  not the doubtful ones were made.
 
-It's also proved that nothing is written until the inputs have been read. Reading files and times,
-telling which times have seconds, noticing unread columns, handing what was read to the proved code, and
-writing the reports are only tested. The tests compare all seven reports with a plain model on messy
-records, and the bounds with every possible history of small stations, and with the real stock when the
-seconds are dropped. They compare the chosen days' reports with whole ones that are cut down by hand.
-They also run the command on generated cities where each bike's real place is known, on a failing disk,
-on a million trips, and on ten years of three bikes.
+### Chosen days
+Telling whether a moment is on one of the chosen days is only tested. If that's right, then:
+- No outage has any time outside those days.
+- The rules that pick the hours, moves and overlaps for those days are as described under
+  [Reporting on a week or a month](#reporting-on-a-week-or-a-month).
+
+Only tested: that the other reports and the printed totals go by those rules, and that wide enough dates
+change nothing.
+
+### The tests
+They compare all seven reports with a plain model on messy records, and the chosen days' reports with
+whole ones that are cut down by hand. They compare the bounds with every possible history of small
+stations, and with the real stock when the seconds are dropped. They also run the command on generated
+cities where each bike's real place is known, on a failing disk, on a million trips, and on ten years of
+three bikes.
