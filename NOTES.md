@@ -1,16 +1,7 @@
 # Notes
 
 ## Open questions about the spec
-1. **Which days does a move or an overlap belong to, if it crosses midnight?** A move belongs to every day
-   that its window touches, as in days.csv, and keeps its whole window. An overlap belongs to the days on
-   which either trip starts, and those on which both are under way. So one row can be in two weeks'
-   reports, and their printed moves and overlaps can add up to more than the fortnight's.
-2. **Which days does a bad row belong to?** That of its start. If that can't be read, it may belong to any,
-   so it's listed and counted whatever days are chosen. Leaving it out would break rule 6.
-3. **Should a later ride's seconds narrow an earlier ride that has none?** They don't, since only a ride's own
-   end was agreed. After rides from 9:00 to 9:00 and from 9:00:20 to 9:00:40, the bike still counts toward
-   the first station's `highest` until 9:01. But for rule 11, a count there can't take it while it's certain
-   elsewhere. One that needs it is treated like any other clash of counts.
+None.
 
 ## Rules that must always hold
 1. A station that only changed its number never creates a move.
@@ -62,6 +53,9 @@
   with or without seconds. Times of counts and renumberings are always exact.
 - A ride starts no later than its end, if that has seconds. So one from 9:00 to 9:00:20 has left by 9:00:20,
   and the move or hole before it ends then.
+- A later ride's seconds don't narrow an earlier ride that has none. After rides from 9:00 to 9:00 and from
+  9:00:20 to 9:00:40, the bike still counts toward the first station's `highest` until 9:01. But a count
+  there can't take it while it's certain elsewhere. One that needs it is treated like any other clash of counts.
 - Records with the same bike, stations and times count as one trip, even in a repeated hour. The
   one that's read first says whether its times have seconds.
 - A trip may start at the moment when the last one ends. Two trips that both start and end at one
@@ -119,6 +113,10 @@
   cells are blank.
 - Choosing days never changes what's found on them. Every trip and count is still read, checked and used,
   and every station keeps its rows.
+- A move belongs to every day that its window touches, as in days.csv. An overlap belongs to the days on
+  which either trip starts, and those on which both are under way. So one row can be in two weeks' reports.
+- A bad row belongs to the day of its start. If that can't be read, it's listed and counted whatever days
+  are chosen.
 - A false start, a duplicate and a stray false start's warning belong to the day of their start, and a
   count's warning to the day of that count. A start that the clocks left unclear belongs to the day of
   either reading.
