@@ -740,6 +740,32 @@ test "nor is the table or the file of counts, by any report" with scenarios {
   })
 }
 
+test "a second table of numbers is refused, so that the first isn't dropped" with scenarios {
+  with_tool(() => {
+    write_trips("t", [
+      "1,2024-05-01 08:00:00,2024-05-01 08:10:00,1,2",
+      "1,2024-05-01 09:00:00,2024-05-01 09:10:00,12,3",
+    ])
+    write_lines("may", ["old,new", "2,12"])
+    write_lines("june", ["old,new", "3,13"])
+    result = run_command("t -o out --renumbered may --renumbered june")
+    expect result.exit_code == 2 and result.stdout == "" and result.stderr.contains("--renumbered")
+    expect saved_reports().all(text => text is none)
+  })
+}
+
+test "so is a second file of counts, and the first isn't overwritten" with scenarios {
+  with_tool(() => {
+    first = "station,time,bikes\n1,2024-05-01 12:00,5\n"
+    write_trips("t", ["1,2024-05-01 08:00:00,2024-05-01 08:10:00,1,2"])
+    write_file("out/stock.csv", first)
+    write_lines("c", ["station,time,bikes", "2,2024-05-01 12:00,1"])
+    result = run_command("t -o out --counts out/stock.csv --counts c")
+    expect result.exit_code == 2 and result.stdout == "" and result.stderr.contains("--counts")
+    expect saved_reports().filter_map(text => text) == [first]
+  })
+}
+
 test "a cell that looks like a formula is made harmless" with scenarios {
   with_tool(() => {
     write_trips("t", ["7,2024-05-01 08:00,2024-05-01 08:10,=A1,=A1"])
