@@ -766,6 +766,39 @@ test "so is a second file of counts, and the first isn't overwritten" with scena
   })
 }
 
+// `#` stands for a station that only this file names.
+table Input  | option: Str    | text: Str {
+  trips      | ""             | "bike,start,end,from,to\n#,2024-05-01 08:00,2024-05-01 08:10,#,#"
+  renumbered | "--renumbered" | "old,new\n1,#"
+  counts     | "--counts"     | "station,time,bikes\n#,2024-05-01 12:00,0"
+}
+
+data Mention { input: Input, is_joined: Bool }
+type Mentions = List<Mention> where it.size <= 4
+
+test "every file that's named is used, or else the run is refused" (mentions: Mentions)
+    with scenarios {
+  with_tool(() => {
+    write_trips("t", ["1,2024-05-01 08:00,2024-05-01 08:10,1,2"])
+    var command = "t -o out"
+    for at, Mention { input, is_joined } in mentions {
+      write_file("f{at}", input.text.replace("#", "{100 + at}"))
+      command.add(" {input.option}{if is_joined and input != :trips { "=" } else { " " }}f{at}")
+    }
+
+    result = run_command(command)
+    repeated =
+      Input.all.first_where(input => input != :trips and mentions.count(m => m.input == input) > 1)
+    if repeated is some(input) {
+      expect result == refusal(2, "{input.option} can only be given once")
+      expect saved_reports().all(text => text is none)
+    } else {
+      expect result.exit_code == 0
+      for at in 0..mentions.size { expect cells_of(:stock).any(row => row[0] == "{100 + at}") }
+    }
+  })
+}
+
 test "a cell that looks like a formula is made harmless" with scenarios {
   with_tool(() => {
     write_trips("t", ["7,2024-05-01 08:00,2024-05-01 08:10,=A1,=A1"])
