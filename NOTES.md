@@ -27,6 +27,7 @@ None.
 11. No count makes one bike fill two stations, even if only some times have seconds.
 12. stock.csv, outages.csv and days.csv cover no time outside the chosen days.
 13. Dates that take in every time in the input give the same reports as no dates.
+14. No input file that's named is ignored or overwritten.
 
 ## Other rules that a user would notice
 - Station and bike numbers 72, 072 and 72.0 are the same. Other ids are compared as they're written.
@@ -123,6 +124,8 @@ None.
 - A warning about a stretch of months, days or hours is kept whole if the stretch that it names has any
   part of the chosen days. So days without trips that are beside a whole such month get no warning alone.
 - Outages that are cut at the first day's start begin together, so they go by state.
+- `--renumbered` or `--counts` is refused if it's given twice, even with the same file. Any other option
+  that takes one value goes by its last.
 - Without `--service`, an earlier run's outages.csv and days.csv are left as they are.
 - Reports are replaced one at a time, each of them whole, and only after all the input has been read.
-  An input is never overwritten. A cell that a spreadsheet would run as a formula gets a ' in front.
+  A cell that a spreadsheet would run as a formula gets a ' in front.

@@ -19,7 +19,7 @@ That prints `8 trips by 3 bikes: 1 move, 1 overlap, 1 false start, …`, and tmp
 | Option | What it does |
 |-|-|
 | `-o`, `--out FOLDER` | Says where the reports go. It's required. |
-| `--renumbered FILE`, `--counts FILE` | Name the table of renumbered stations and the dock counts. |
+| `--renumbered FILE`, `--counts FILE` | Name the table of renumbered stations and the dock counts. Each can only be given once. |
 | `--zone America/New_York` | Names the clocks' time zone. Give it if the clocks change during your files, or if times have offsets. |
 | `--day-first` | Reads 3/5/2024 as 3 May, and not as March 5. |
 | `--false-start 90s` | Sets aside shorter trips that end where they began. The default is 60s, and 0s keeps them all. |

@@ -48,6 +48,18 @@ Options is cli.Cli {
 data BadUsage { message: Text }
 data NotSaved { message: Text }
 
+// The parser keeps just an option's last value, and its help offers to repeat any that's a list. It
+// lets nothing before `--` look like an option unless it is one.
+fn refuse_repeated_inputs() {
+  names = Env.args().map(argument => Text(argument.cut('=').0))
+  end = names.find("--") else names.size
+  for option in ["--renumbered", "--counts"] {
+    if names[..end].count(name => name == option) > 1 {
+      fail BadUsage { message: "{option} can only be given once" }
+    }
+  }
+}
+
 fn Options.calendar(self) -> Calendar {
   name = @zone else return Calendar { is_day_first: @day_first }
   zone = tzdata.load(name) else fail BadUsage { message: "--zone: no time zone is called {name}" }
@@ -108,12 +120,15 @@ fn save_reports(folder: Path, wanted: [Report], reporter: Reporter) {
 fn run(options: Options) {
   // Nothing is written before the inputs have been protected and read, or by any other route.
   claim before save_reports(_, _, _) {
-    Options.refuse_to_overwrite_input returned _ and findings.examine returned _
+    refuse_repeated_inputs returned _
+      and Options.refuse_to_overwrite_input returned _
+      and findings.examine returned _
   }
 
   claim before sheets.each_row(_, _, _, _) { not save_reports called }
   claim never uses files except [files.read, save_reports]
 
+  refuse_repeated_inputs()
   calendar = options.calendar()
   chosen = options.chosen(calendar)
   columns = trip_files.columns(options.columns.map(option => parse_heading(option)))

@@ -766,6 +766,15 @@ test "so is a second file of counts, and the first isn't overwritten" with scena
   })
 }
 
+test "other options may be repeated, and a trip file may have an option's name" with scenarios {
+  with_tool(() => {
+    write_trips("--counts", ["1,2024-05-01 08:00,2024-05-01 08:10,1,2"])
+    write_lines("c", ["station,time,bikes"])
+    result = run_command("--counts c -o other -o out --to 2024-04-01 --to 2024-05-01 -- --counts")
+    expect result.exit_code == 0 and rows_of(:stock).size == 2 * 24
+  })
+}
+
 // `#` stands for a station that only this file names.
 table Input  | option: Str    | text: Str {
   trips      | ""             | "bike,start,end,from,to\n#,2024-05-01 08:00,2024-05-01 08:10,#,#"
