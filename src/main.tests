@@ -1938,6 +1938,25 @@ test "a warning stays if it's about a column, or any of the chosen days" with sc
   })
 }
 
+test "chosen days without trips get a warning, even beside a whole month that isn't chosen"
+    with scenarios {
+  with_tool(() => {
+    write_trips("t", [
+      "1,2024-05-01 08:00:00,2024-05-01 08:10:00,1,2",
+      "1,2024-07-28 08:00:00,2024-07-28 08:10:00,2,1",
+    ])
+    summary = "0 trips by 0 bikes: 0 moves, 0 overlaps, 0 false starts, 0 duplicates, 0 bad rows, 1 warning\n"
+    expect succeed("t --service --from 2024-07-08 --to 2024-07-14")
+      == summary + "minutes empty: 0 to 0\n"
+    expect stretches_without_trips() == ["days_without_trips,2024-05-02 to 2024-07-27"]
+
+    expect succeed("t --from 2024-06-25 --to 2024-07-05") == summary
+    expect stretches_without_trips() == ["months_without_trips,2024-06 to 2024-06"]
+  })
+}
+
+fn stretches_without_trips() -> List<Text> { cells_of(:warnings).map(row => row[..2].join(",")) }
+
 // Writes messy trips and counts for May 1 to 7, at times that are often midnight. Returns the time
 // at each place, and each trip's bike and start.
 fn write_messy_days(edit rng: random.Rng) -> (Map<Text, Text>, List<(Int, Text)>) {
