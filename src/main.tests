@@ -1957,6 +1957,44 @@ test "chosen days without trips get a warning, even beside a whole month that is
 
 fn stretches_without_trips() -> List<Text> { cells_of(:warnings).map(row => row[..2].join(",")) }
 
+// Takes the days that have trips, and returns the warnings that the chosen days should get.
+fn plain_stretches(ridden: [Int], first: Date, last: Date) -> List<Text> {
+  var expected = List<Text>()
+  for at in 1..ridden.size {
+    quiet = List.filled_by(ridden[at] - ridden[at - 1] - 1, days => day(ridden[at - 1] + 1 + days))
+    chosen = quiet.filter(date => first <= date <= last)
+    months = quiet
+      .filter(date => date.day == 1 and quiet.has(date.year_month().last_day()))
+      .map(date => date.year_month())
+    if chosen.any(date => months.has(date.year_month())) {
+      expected.push("months_without_trips,{months[0]} to {months[months.size - 1]}")
+    } else if quiet.size >= 21 and not chosen.is_empty() {
+      expected.push("days_without_trips,{quiet[0]} to {quiet[quiet.size - 1]}")
+    }
+  }
+
+  expected
+}
+
+test "each stretch of 21 days without trips gets one warning, just if it has a chosen day" (
+  seed: u16,
+) with scenarios {
+  var rng = random.new(seed), ridden: List<Int> = [rng.below(31)]
+  for at in 0..3 { ridden.push(ridden[at] + [21, 22, 45, 60, 90][rng.below(5)]) }
+  rows = ridden.map(number => "1,{day(number)} 08:00,{day(number)} 08:10,1,1")
+  zone = ["", " --zone Asia/Tokyo"][rng.below(2)]
+  with_tool(() => {
+    write_trips("t", rows.map(row => row[..]))
+    for near in ridden {
+      first = near + (rng.below(3) - 1) * rng.below(1 + rng.below(40))
+      last = first + rng.below(1 + rng.below(60))
+      _ = succeed("t --from {day(first)} --to {day(last)}{zone}")
+      expect stretches_without_trips().sorted()
+        == plain_stretches(ridden, day(first), day(last)).sorted()
+    }
+  })
+}
+
 // Writes messy trips and counts for May 1 to 7, at times that are often midnight. Returns the time
 // at each place, and each trip's bike and start.
 fn write_messy_days(edit rng: random.Rng) -> (Map<Text, Text>, List<(Int, Text)>) {
