@@ -28,6 +28,7 @@ None.
 12. stock.csv, outages.csv and days.csv cover no time outside the chosen days.
 13. Dates that take in every time in the input give the same reports as no dates.
 14. No input file that's named is ignored or overwritten.
+15. If a chosen day is in a stretch of 21 or more days without trips, that stretch gets a warning.
 
 ## Other rules that a user would notice
 - Station and bike numbers 72, 072 and 72.0 are the same. Other ids are compared as they're written.
@@ -122,7 +123,7 @@ None.
   count's warning to the day of that count. A start that the clocks left unclear belongs to the day of
   either reading.
 - A warning about a stretch of months, days or hours is kept whole if the stretch that it names has any
-  part of the chosen days. So days without trips that are beside a whole such month get no warning alone.
+  part of the chosen days. Days before the first trip or after the last get no warning.
 - Outages that are cut at the first day's start begin together, so they go by state.
 - `--renumbered` or `--counts` is refused if it's given twice, even with the same file. Any other option
   that takes one value goes by its last.

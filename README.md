@@ -150,7 +150,7 @@ have. They're all read and checked, so a week takes about as long as the whole.
 | moves.csv | each move whose window touches those days, with its whole window |
 | overlaps.csv | each pair in which either trip starts on those days, or both are under way at once on them |
 | set_aside.csv | each row that starts on those days, or whose start can't be read |
-| warnings.csv | each warning about a column, or about a trip, a count or any part of a stretch on those days |
+| warnings.csv | each warning about a column, or about a trip, a count or any part of a stretch on those days. A stretch without trips is named by its whole months if one of them has a chosen day, and otherwise by all its days. |
 | The printed lines | the trips that start on those days, their bikes, and what the reports list |
 
 The example's move was made in the night of May 31, so it's in both May's report and June's. Adding up

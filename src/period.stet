@@ -53,8 +53,9 @@ pub data Break { first: YearMonth, last: YearMonth, window: Window }
 
 const shortest_lull_days = 21
 
-// So many days without a trip, between two that have trips, that a file may be missing.
-pub data Lull { first: Date, last: Date, window: Window, has_break: Bool }
+// So many days without a trip, between two that have trips, that a file may be missing. `months`
+// has the whole months among them.
+pub data Lull { first: Date, last: Date, window: Window, months: Break? }
 
 pub data Day { date: Date, span: Span }
 
@@ -131,7 +132,7 @@ fn lull_between(earlier: Date, later: Date, calendar: Calendar) -> Lull? {
     first,
     last: try later.plus_days(-1),
     window: window_of(first, later, calendar),
-    has_break: break_between(earlier.year_month(), later.year_month(), calendar) is not none,
+    months: break_between(earlier.year_month(), later.year_month(), calendar),
   }
 }
 

@@ -165,7 +165,11 @@ fn Reporter.warnings(self) -> List<Warning> {
     message: missing_file,
   })
 
-  lulls = @findings.period.lulls.filter(lull => not lull.has_break).map(days => Warning {
+  // The warning for a lull's whole months stands for all of it, but only if it's listed.
+  unwarned = @findings.period.lulls.filter(
+    lull => lull.months is not some(months) or not @chosen.touches(months.window)
+  )
+  lulls = unwarned.map(days => Warning {
     kind: "days_without_trips",
     place: "{days.first} to {days.last}",
     time: days.window,
