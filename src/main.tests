@@ -621,6 +621,35 @@ test "a skipped row makes a hole if its bike is the same, and it may start betwe
   })
 }
 
+test "a skipped row with a wrong start belongs to its end's day, and makes a move doubtful"
+    with scenarios {
+  with_tool(() => {
+    write_trips("t", [
+      "1,2024-05-01 08:00:00,2024-05-01 08:10:00,1,2",
+      "1,2042-05-01 10:00:00,2024-05-01 10:10:00,2,3",
+      "1,2024-05-01 12:00:00,2024-05-01 12:10:00,3,1",
+    ])
+    expect succeed("t --skip-bad-rows --from 2024-05-01 --to 2024-05-01")
+      == "2 trips by 1 bike: 1 move, 0 overlaps, 0 false starts, 0 duplicates, 1 bad row, 0 warnings\n"
+    expect cells_of(:set_aside).map(row => row[2]) == ["t:3"]
+    expect rows_of(:moves) == ["1,2,3,2024-05-01 08:10:00,2024-05-01 12:00:00,yes,t:2,t:4"]
+  })
+}
+
+test "a bike isn't certain across a skipped row with no start" with scenarios {
+  with_tool(() => {
+    write_trips("t", [
+      "1,2024-05-01 08:00:00,2024-05-01 08:10:00,1,2",
+      "1,,2024-05-01 10:10:00,2,2",
+      "1,2024-05-01 12:00:00,2024-05-01 12:10:00,2,1",
+    ])
+    expect succeed("t --skip-bad-rows --service")
+      == "2 trips by 1 bike: 0 moves, 0 overlaps, 0 false starts, 0 duplicates, 1 bad row, 0 warnings\n"
+        + "minutes empty: 1,460 to 2,880\n"
+    expect stock_of("2", 9, 11) == "0-1 0-1 0-1"
+  })
+}
+
 test "across a hole, a count doesn't show that a bike has gone for good" with scenarios {
   with_tool(() => {
     write_trips("t", [
