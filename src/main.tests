@@ -1075,7 +1075,7 @@ fn busy_morning(edit rng: random.Rng) -> List<Record> {
     to: rng.below(4),
     start: rng.below(30),
     length: rng.below(1 + rng.below(5)),
-    oddity: if rng.below(12) == 0 { 1 + rng.below(2) } else { 0 },
+    oddity: if rng.below(6) == 0 { 1 + rng.below(4) } else { 0 },
   })
 }
 
@@ -2029,25 +2029,29 @@ test "each stretch of 21 days without trips gets one warning, just if it has a c
   })
 }
 
-// Writes messy trips and counts for May 1 to 7, at times that are often midnight. Returns the time
-// at each place, and each trip's bike and start.
-fn write_messy_days(edit rng: random.Rng) -> (Map<Text, Text>, List<(Int, Text)>) {
-  var inputs = Map<Text, Text>(), starts = List<(Int, Text)>(), rows = List<Text>()
+// Writes messy trips and counts for May 1 to 7, at times that are often midnight. Returns the times
+// that place each row, and each trip's bike and start.
+fn write_messy_days(edit rng: random.Rng) -> (Map<Text, List<Text>>, List<(Int, Text)>) {
+  var inputs = Map<Text, List<Text>>(), starts = List<(Int, Text)>(), rows = List<Text>()
   for line in 2..2 + rng.below(25) {
     (bike, start) = (rng.below(4), (4 + rng.below(16)) * 360 - rng.below(2))
     cells = [start, start + [0, 1, 360, 1800][rng.below(1 + rng.below(4))]].map(at => clock(at))
     written = if rng.below(2) == 0 { cells } else { cells.map(cell => Text(cell[..16])) }
-    (from, until) = match rng.below(12) {
+    damage = rng.below(16)
+    (from, until) = match damage {
       0 => (Text(""), written[1])
       1 => (written[0], Text(""))
+      2 => (written[0].replace("2024", "2042"), written[1])
       else => (written[0], written[1])
     }
 
-    row = "{bike},{from},{until},{1 + rng.below(3)},{1 + rng.below(3)}"
+    extra_cell = if damage == 3 { ",x" } else { "" }
+    is_skipped = damage <= 3
+    row = "{bike},{from},{until},{1 + rng.below(3)},{1 + rng.below(3)}{extra_cell}"
     for _ in 0..if line % 8 == 0 { 2 } else { 1 } {
-      inputs["t:{rows.size + 2}"] = from
+      inputs["t:{rows.size + 2}"] = if is_skipped { [from, until] } else { [from] }
       rows.push(row)
-      if from != "" and until != "" { starts.push((bike, from)) }
+      if not is_skipped { starts.push((bike, from)) }
     }
   }
 
@@ -2055,7 +2059,7 @@ fn write_messy_days(edit rng: random.Rng) -> (Map<Text, Text>, List<(Int, Text)>
   for site in 1..=3 {
     for quarter in 4..24 {
       if rng.below(5) > 0 { continue }
-      inputs["c:{counts.size + 1}"] = clock(quarter * 360)
+      inputs["c:{counts.size + 1}"] = [clock(quarter * 360)]
       counts.push("{site},{clock(quarter * 360)},{rng.below(3)},{rng.below(3)}")
     }
   }

@@ -9,10 +9,12 @@ pub type Tick = Int where 0 <= it < 30
 pub type Length = Int where 0 <= it <= 4
 
 // Most records are ordinary, with an oddity of 0 or less.
-pub type Oddity = Int where -6 <= it <= 2
+pub type Oddity = Int where -6 <= it <= 4
 
 const ends_a_day_later = 1
 const has_no_end = 2
+const has_no_start = 3
+const is_backward = 4
 
 pub data Record {
   bike: Bike,
@@ -34,16 +36,38 @@ pub fn telling_minutes(first_hour: Int, hours: Int) -> List<Int> {
   List.filled_by(hours * 6, at => first_hour * 60 + at / 2 * 20 + at % 2)
 }
 
+// Returns the ticks in the row's cells for its start and its end.
+fn Record.written(self) -> [Int?; 2] {
+  if @oddity == has_no_end { return [@start, none] }
+  if @oddity == has_no_start { return [none, @end()] }
+  if @oddity == is_backward { [@end() + 1, @start] } else { [@start, @end()] }
+}
+
 fn Record.row(self, has_seconds: Bool) -> Text {
-  times = [@start, @end()].map(tick => Text(clock(tick * 20)[..if has_seconds { 19 } else { 16 }]))
-  "{@bike},{times[0]},{if @is_skipped() { "" } else { times[1] }},{cell(@from)},{cell(@to)}"
+  size = if has_seconds { 19 } else { 16 }
+  times = @written().map(time => time.map(tick => Text(clock(tick * 20)[..size])) else "")
+  "{@bike},{times[0]},{times[1]},{cell(@from)},{cell(@to)}"
 }
 
 fn Record.end(self) -> Int {
   @start + @length + if @oddity == ends_a_day_later { ticks_in_a_day } else { 0 }
 }
 
-fn Record.is_skipped(self) -> Bool { @oddity == has_no_end }
+fn Record.is_skipped(self) -> Bool { @oddity >= has_no_end }
+
+fn Record.makes_hole(self, first: Int, last: Int) -> Bool {
+  @is_skipped() and @written().any(time => time is some(tick) and first <= tick <= last)
+}
+
+// Returns a skipped row's reason, place and detail, as far as the detail's first comma.
+fn Record.as_bad_row(self, place: Str) -> Text {
+  if @oddity == is_backward {
+    return "\"bad_row\",\"{place}\",\"the trip ends before it starts (if the clocks went back"
+  }
+
+  field = if @oddity == has_no_end { "end_time" } else { "start_time" }
+  "bad_row,{place},\"{field} \"\"\"\" isn't a date and time\""
+}
 
 fn Record.is_false_start(self) -> Bool { @from != 0 and @from == @to and @start == @end() }
 
@@ -116,7 +140,7 @@ fn gaps_of(records: [Record]) -> List<Gap> {
   }
 
   for edit gap in gaps {
-    gap.has_hole = records.any(row => row.is_skipped() and gap.start() <= row.start <= gap.end())
+    gap.has_hole = records.any(row => row.makes_hole(gap.start(), gap.end()))
   }
 
   gaps
@@ -190,9 +214,7 @@ fn Morning.move_between(self, before: [Leg], after: [Leg]) -> (Int, Text)? {
   latest = try after.map(leg => Int(leg.ride.start)).max()
   window = "{clock(earliest * 20)},{clock(latest * 20 + @blur())}"
   is_doubtful = (before + after).any(leg => @rides().any(other => other.overlaps(leg.ride)))
-    or @records.any(
-      row => row.is_skipped() and row.bike == next.bike and earliest <= row.start <= latest
-    )
+    or @records.any(row => row.bike == next.bike and row.makes_hole(earliest, latest))
   doubtful = if is_doubtful { "yes" } else { "no" }
   (
     earliest,
@@ -246,7 +268,7 @@ pub fn Morning.set_aside(self) -> List<Text> {
   var rows = List<Text>()
   for at, record in @records {
     if record.is_skipped() {
-      rows.push("bad_row,t:{at + 2},\"end_time \"\"\"\" isn't a date and time\"")
+      rows.push(record.as_bad_row("t:{at + 2}"))
     } else if @records[..at].has(record) {
       rows.push("duplicate,t:{at + 2},repeats {@place(record)}")
     } else if record.is_false_start() {

@@ -4,8 +4,9 @@ import time { Date }
 
 pub type Rows = List<List<Text>>
 
-// `inputs` has the time that's written at each place in the input, such as t:2.
-pub data Scissors { first: Date, last: Date, inputs: Map<Text, Text> }
+// `inputs` has the time that's written at each place in the input, such as t:2. For a skipped
+// row, it has the start and the end.
+pub data Scissors { first: Date, last: Date, inputs: Map<Text, List<Text>> }
 
 fn Scissors.start(self) -> Text { "{@first} 00:00:00" }
 
@@ -17,8 +18,8 @@ pub fn Scissors.has(self, at: Str) -> Bool { "{@first}" <= at[..10] <= "{@last}"
 fn Scissors.shares(self, from: Str, until: Str) -> Bool { from < @end() and @start() < until }
 
 fn Scissors.has_input(self, place: Str) -> Bool {
-  at = @inputs.get(place) else panic("that's a row of the input")
-  at.is_empty() or @has(at)
+  times = @inputs.get(place) else panic("that's a row of the input")
+  times[0].is_empty() or times.any(at => not at.is_empty() and @has(at))
 }
 
 pub fn Scissors.hours_or_days(self, rows: Rows) -> Rows { rows.filter(row => @has(row[1])) }
