@@ -40,11 +40,11 @@ None.
 - `--skip-bad-rows` applies only to trip files, and never to a row of several lines, which may be good
   rows behind a stray quote. For that reason, a row of any file is also refused if a cell of several
   lines has as many separators as a whole row.
-- A skipped row makes a hole if any moment that its start could mean could be between the two rides. It
-  isn't a trip, so it doesn't end a stretch of days without trips. A false start does.
+- A skipped row makes a hole if any moment that its start or its end could mean could be between the two
+  rides. It isn't a trip, so it doesn't end a stretch of days without trips. A false start does.
 - A skipped row's own stations don't count toward `highest`. So if its ride stopped at a third station,
   or came before the bike's first ride or after its last, the real stock can be outside the bounds.
-- A damaged row's bike and start are read from their columns' places, even if the row has too few or too
+- A damaged row's bike and times are read from their columns' places, even if the row has too few or too
   many cells, or a stray quote. If the cells have shifted, that can doubt another bike's move.
 - A false start goes back to the same station in under 60 seconds, unless the user gives another length.
 - A false start never makes a move or narrows a window. One at a station where the bike shouldn't have
@@ -117,8 +117,8 @@ None.
   and every station keeps its rows.
 - A move belongs to every day that its window touches, as in days.csv. An overlap belongs to the days on
   which either trip starts, and those on which both are under way. So one row can be in two weeks' reports.
-- A bad row belongs to the day of its start. If that can't be read, it's listed and counted whatever days
-  are chosen.
+- A bad row belongs to the day of its start and to that of its end, but not to those between. If its start
+  can't be read, it's listed and counted whatever days are chosen.
 - A false start, a duplicate and a stray false start's warning belong to the day of their start, and a
   count's warning to the day of that count. A start that the clocks left unclear belongs to the day of
   either reading.

@@ -77,8 +77,8 @@ A ride was **left open** if it lasts over 24 hours, and another of the bike's ri
 and before it ends. For finding moves alone, it's taken as ending when it began, at no station. It still
 overlaps those rides, so the moves beside them are doubtful.
 
-There's a **hole** between two of a bike's rides if that time, with both ends, has the start of a skipped
-row of that bike, or any part of 21 or more whole days in a row on which no trip of any bike starts.
+There's a **hole** between two of a bike's rides if that time, with both ends, has the start or the end of
+a skipped row of that bike, or any part of 21 or more whole days in a row on which no trip of any bike starts.
 
 A bike counts toward `lowest` between two trips at the same station, unless there's a hole between
 them. During a move or a hole it counts toward `highest` at both ends, and so it does before its first
@@ -149,7 +149,7 @@ have. They're all read and checked, so a week takes about as long as the whole.
 | outages.csv | each stretch, cut at the first day's start and the last day's end |
 | moves.csv | each move whose window touches those days, with its whole window |
 | overlaps.csv | each pair in which either trip starts on those days, or both are under way at once on them |
-| set_aside.csv | each row that starts on those days, or whose start can't be read |
+| set_aside.csv | each row that starts on those days, and each skipped row that ends on them or whose start can't be read |
 | warnings.csv | each warning about a column, or about a trip, a count or any part of a stretch on those days. A stretch without trips is named by its whole months if one of them has a chosen day, and otherwise by all its days. |
 | The printed lines | the trips that start on those days, their bikes, and what the reports list |
 
@@ -163,12 +163,19 @@ count reveals such a thing, it gets a warning, and the bounds around it widen to
 bounds also count a bike that's out on a false start as still at its station.
 
 **Some missing records make no hole,** so their rides can still pass as sure moves:
-- a skipped row whose bike or start time can't be read, which is only listed in set_aside.csv;
+- a skipped row whose bike can't be read, or neither of whose times can, which is only listed in
+  set_aside.csv;
+- a skipped row whose times are both wrong, or that has one wrong and one that can't be read. A wrong time
+  makes its hole where it's written, so it can also make another move doubtful;
+- a skipped row that starts before one ride ends and ends after the next one starts, since the time between
+  its start and its end isn't a hole;
 - a row that was never in the files, or a missing file, if that leaves fewer than 21 whole days in a
   row without trips.
 
 Even across a hole, the bike doesn't count toward `highest` at stations that only its missing rides went
-to. A skipped row before a bike's first ride, or after its last, changes nothing.
+to. A skipped row before a bike's first ride, or after its last, changes nothing. With `--from` or `--to`,
+a skipped row isn't listed if its start is written on another day, and its end is too or can't be read. So
+run once without dates to see them all.
 
 **A wrong end time isn't always noticed.** A ride of 24 hours or less still hides the moves under it,
 though its overlaps are listed. A longer one with no ride under it is taken as real.

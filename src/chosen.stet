@@ -3,6 +3,7 @@ import time { Date }
 import ./chain { Overlap }
 import ./period { Span }
 import ./times { Calendar }
+import ./trip_files { BadRow }
 import ./trips { Trip, Window }
 
 // The time from `start` until just before `end`. Either is none if it's left open.
@@ -41,6 +42,10 @@ pub fn Chosen.touches(self, window: Window) -> Bool {
 pub fn Chosen.may_have(self, when: Window?) -> Bool { @touches(when else return true) }
 
 pub fn Chosen.has_trip(self, trip: Trip) -> Bool { @touches(trip.start) }
+
+pub fn Chosen.has_bad_row(self, row: BadRow) -> Bool {
+  @may_have(row.start) or (row.end is some(end) and @touches(end))
+}
 
 pub fn Chosen.has_overlap(self, overlap: Overlap) -> Bool {
   claim result

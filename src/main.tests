@@ -593,7 +593,7 @@ test "a move across a skipped row is doubtful, and the bike isn't certain across
   })
 }
 
-test "a skipped row makes a hole if its bike is the same, and it may start between the rides"
+test "a skipped row makes a hole if its bike is the same, and it may start or end between the rides"
     with scenarios {
   with_tool(() => {
     (row, doubtful) = each(
@@ -604,12 +604,19 @@ test "a skipped row makes a hole if its bike is the same, and it may start betwe
       ("7,2024-05-01 10:00", "yes"),
       ("7,2024-05-01 10:00,2024-05-01 10:10,Pier, north,3", "yes"),
       (`"7",2024-05-01 10:00,2024-05-01 10:10,The "Pier",3`, "yes"),
+      ("7,soon,2024-05-01 10:10,2,3", "yes"),
+      ("7,,2024-05-01 08:10,2,3", "yes"),
+      ("7,,2024-05-01 12:00:59,2,3", "yes"),
+      ("7,2024-05-01 07:00,2024-05-01 10:10,Pier, north,3", "yes"),
+      ("7,,2024-05-01 08:10:29,2,3", "no"),
+      ("7,,2024-05-01 12:01,2,3", "no"),
+      ("7,2024-05-01 07:00,2024-05-01 13:00,Pier, north,3", "no"),
       ("7,2024-05-01 08:10:29,,2,3", "no"),
       ("7,2024-05-01 08:09,,2,3", "no"),
       ("7,2024-05-01 12:01,,2,3", "no"),
       ("8,2024-05-01 10:00,,2,3", "no"),
       (",2024-05-01 10:00,2024-05-01 10:10,2,3", "no"),
-      ("7,soon,2024-05-01 10:10,2,3", "no"),
+      ("7,soon,later,2,3", "no"),
     )
     write_trips("t", [
       "7,2024-05-01 08:00,2024-05-01 08:10:30,1,2",
@@ -631,7 +638,7 @@ test "a skipped row with a wrong start belongs to its end's day, and makes a mov
     ])
     expect succeed("t --skip-bad-rows --from 2024-05-01 --to 2024-05-01")
       == "2 trips by 1 bike: 1 move, 0 overlaps, 0 false starts, 0 duplicates, 1 bad row, 0 warnings\n"
-    expect cells_of(:set_aside).map(row => row[2]) == ["t:3"]
+    expect cells_of(:set_aside).map(row => row[2]) == [`"t:3"`]
     expect rows_of(:moves) == ["1,2,3,2024-05-01 08:10:00,2024-05-01 12:00:00,yes,t:2,t:4"]
   })
 }
@@ -1905,7 +1912,8 @@ test "an overlap is listed on the days when either trip starts, or both are unde
   })
 }
 
-test "a bad row goes by its start, and stays if that can't be read" with scenarios {
+test "a bad row goes by its start and its end, and stays if its start can't be read"
+    with scenarios {
   with_tool(() => {
     write_trips("t", [
       "1,2024-05-01 23:59,,1,2",
@@ -1913,9 +1921,10 @@ test "a bad row goes by its start, and stays if that can't be read" with scenari
       ",2024-05-02 08:00,2024-05-02 08:10,1,2",
       "1,2024-05-02 00:00",
       "1,soon,2024-05-01 08:10,1,2",
+      ",2024-05-01 23:50,2024-05-02 00:00,1,2",
     ])
-    expect succeed("t --skip-bad-rows --from 2024-05-02").contains("3 bad rows")
-    expect cells_of(:set_aside).map(row => row[2]) == ["t:4", "t:5", "t:6"]
+    expect succeed("t --skip-bad-rows --from 2024-05-02").contains("4 bad rows")
+    expect cells_of(:set_aside).map(row => row[2]) == ["t:4", "t:5", "t:6", "t:7"]
     expect run_command("t --from 2024-06-01 -o out").exit_code == 1
   })
 }
@@ -2083,7 +2092,7 @@ fn Scissors.cut(self, report: Report, rows: Rows) -> Rows {
 // Returns the numbers that the output should have, by the reports.
 fn totals_of(starts: [(Int, Text)], has_docks: Bool) -> List<Int> {
   set_aside = ["false_start", "duplicate", "bad_row"].map(
-    reason => cells_of(:set_aside).count(row => row[0] == reason)
+    reason => cells_of(:set_aside).count(row => row[0].trim_chars("\"") == reason)
   )
   minutes = ["surely_empty", "possibly_empty", "surely_full", "possibly_full"].map(
     state => cells_of(:outages)

@@ -48,7 +48,7 @@ fn Reporter.trip(self, trip: Trip) -> List<Text> {
 
 fn Reporter.each_set_aside<E>(self, emit: fn([Text]) fails E) {
   for row in @fleet.bad_rows {
-    if not @chosen.may_have(row.start) { continue }
+    if not @chosen.has_bad_row(row) { continue }
     emit(["bad_row", "", @place(row.source), "", "", "", "", row.flaw.message])
   }
 
@@ -249,7 +249,7 @@ pub fn Reporter.summary(self) -> Text {
   overlaps = @findings.overlaps.count(((_, overlap)) => @chosen.has_overlap(overlap))
   false_starts = @findings.false_starts.count(((_, trip)) => @chosen.has_trip(trip))
   duplicates = @findings.duplicates.count(((_, duplicate)) => @chosen.has_trip(duplicate.trip))
-  bad_rows = @fleet.bad_rows.count(row => @chosen.may_have(row.start))
+  bad_rows = @fleet.bad_rows.count(row => @chosen.has_bad_row(row))
   counts = [
     moves.with_noun("move", "moves"),
     overlaps.with_noun("overlap", "overlaps"),

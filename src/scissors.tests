@@ -18,7 +18,7 @@ pub fn Scissors.has(self, at: Str) -> Bool { "{@first}" <= at[..10] <= "{@last}"
 fn Scissors.shares(self, from: Str, until: Str) -> Bool { from < @end() and @start() < until }
 
 fn Scissors.has_input(self, place: Str) -> Bool {
-  times = @inputs.get(place) else panic("that's a row of the input")
+  times = @inputs.get(place.trim_chars("\"")) else panic("that's a row of the input")
   times[0].is_empty() or times.any(at => not at.is_empty() and @has(at))
 }
 

@@ -78,15 +78,15 @@ pub fn columns(headings: [Heading]) -> List<Column> {
   })
 }
 
-// `start` is none if it can't be read.
-pub data BadRow { source: Source, flaw: Flaw, start: Window? }
+// A time is none if it can't be read.
+pub data BadRow { source: Source, flaw: Flaw, start: Window?, end: Window? }
 
 pub data Fleet {
   files: List<Text> = [],
   stations: Stations,
   trips_by_bike: Map<Text, List<Trip>> = Map(),
   bad_rows: List<BadRow> = [],
-  skipped_starts: Map<Text, List<Window>> = Map(),  // by bike, where both can be read
+  skipped_times: Map<Text, List<Window>> = Map(),  // the bad rows' starts and ends, by bike
 }
 
 // True if the station is the one that the number meant at both of those moments, or neither is
@@ -165,19 +165,18 @@ fn Fleet.add_row(edit self, row: Row, source: Source, calendar: Calendar) {
   })
 }
 
-fn salvaged_start(row: Row, calendar: Calendar) -> Window? {
-  text = try row.salvaged_cell(Int(Field.start_time))
+fn salvaged_time(row: Row, field: Field, calendar: Calendar) -> Window? {
+  text = try row.salvaged_cell(Int(field))
   written = calendar.read(text) catch _ { return none }
   times.precision(text).moments(written)
 }
 
 fn Fleet.skip_row(edit self, row: Row, source: Source, flaw: Flaw, calendar: Calendar) {
-  start = salvaged_start(row, calendar)
-  @bad_rows.push(BadRow { source, flaw, start })
-  if start is some(moments)
-      and row.salvaged_cell(Int(Field.bike)) is some(cell)
-      and ids.parse(cell) is some(bike) {
-    @skipped_starts.get_or_insert(bike, []).push(moments)
+  start = salvaged_time(row, :start_time, calendar)
+  end = salvaged_time(row, :end_time, calendar)
+  @bad_rows.push(BadRow { source, flaw, start, end })
+  if row.salvaged_cell(Int(Field.bike)) is some(cell) and ids.parse(cell) is some(bike) {
+    @skipped_times.get_or_insert(bike, []).append([start, end].filter_map(time => time))
   }
 }
 
