@@ -1724,6 +1724,31 @@ test "a count can't take a bike that a later ride's seconds make certain elsewhe
   })
 }
 
+test "nor one that's surely on a ride, unless that overlaps another" with scenarios {
+  with_tool(() => {
+    (counted, other_ride, full_until, minutes_full) = each(
+      ("09:00:50", "", "09:00:00", "49 to 51"),
+      ("09:00:05", "", "09:00:05", "49 to 51"),  // This count could be true.
+      ("09:00:50", "1,2024-05-01 09:20:00,2024-05-01 09:30:00,2,3", "09:00:50", "50 to 51"),
+    )
+    write_trips("t", [
+      "1,2024-05-01 08:00:00,2024-05-01 08:10:30,3,1",
+      "1,2024-05-01 09:00,2024-05-01 09:00,1,2",
+      "1,2024-05-01 09:00:10,2024-05-01 09:30:00,2,3",
+      other_ride,
+    ])
+    write_lines("c", [
+      "station,time,bikes,docks",
+      "1,2024-05-01 00:00,,1",
+      "1,2024-05-01 {counted},1,",
+    ])
+    expect service_line("t --counts c").ends_with("; minutes full: {minutes_full}")
+    expect cells_of(:outages).filter(row => row[1] == "surely_full").map(row => row[3][11..])
+      == [full_until]
+    expect rows_of(:warnings).is_empty()
+  })
+}
+
 // Takes tens of seconds after 09:00.
 fn soon_after_nine(tens: Int, has_seconds: Bool = true) -> Text {
   "2024-05-01 09:0{tens / 6}{if has_seconds { ":{tens % 6}0" } else { "" }}"
