@@ -1770,18 +1770,25 @@ fn hurried_rides(bike: Int, sites: [Int], edit rng: random.Rng) -> List<Text> {
   rows + ["{bike},2024-05-01 10:00,2024-05-01 10:10,{site},"]
 }
 
-test "no count makes one bike fill two stations, whichever times have seconds" (seed: u16)
-    with scenarios {
+// Writes hurried rides, and a count of one bike at each of a bike's first few sites. Returns the
+// rides, and each bike's sites.
+fn write_hurried_bikes(seed: u16, counted_sites: Size) -> (List<Text>, List<List<Int>>) {
   var rng = random.new(seed), rows = List<Text>(), counts = "station,time,bikes\n"
   sites_by_bike = List.filled_by(20, bike => List.filled_by(3, at => bike * 3 + at))
   for bike, sites in sites_by_bike {
     rows.append(hurried_rides(bike, sites, edit rng))
-    for site in sites { counts.add("{site},{soon_after_nine(rng.below(8))},1\n") }
+    for site in sites[..counted_sites] { counts.add("{site},{soon_after_nine(rng.below(8))},1\n") }
   }
 
+  write_trips("t", rows.map(row => row[..]))
+  write_file("c", with_docks(counts, sites_by_bike.flat_map(sites => sites), 1))
+  (rows, sites_by_bike)
+}
+
+test "no count makes one bike fill two stations, whichever times have seconds" (seed: u16)
+    with scenarios {
   with_tool(() => {
-    write_trips("t", rows.map(row => row[..]))
-    write_file("c", with_docks(counts, sites_by_bike.flat_map(sites => sites), 1))
+    (_, sites_by_bike) = write_hurried_bikes(seed, counted_sites: 3)
     _ = service_line("t --counts c --skip-bad-rows --false-start {each(0, 60)}s")
     found = Outages.read()
     for tens in 0..18 {
@@ -1789,6 +1796,32 @@ test "no count makes one bike fill two stations, whichever times have seconds" (
       for sites in sites_by_bike {
         expect sites.count(site => found.has("{site}", "surely_full", at)) <= 1
         expect sites.count(site => not found.has("{site}", "possibly_empty", at)) <= 1
+      }
+    }
+  })
+}
+
+test "nor be certain anywhere during a ride that overlaps no other" (seed: u16) with scenarios {
+  with_tool(() => {
+    // With more counts, most would be given up for clashing with each other.
+    (rows, sites_by_bike) = write_hurried_bikes(seed, counted_sites: 1 + Int(seed) % 2)
+    _ = service_line("t --counts c --skip-bad-rows --false-start {each(0, 60)}s")
+    found = Outages.read()
+    listed = (cells_of(:overlaps) + cells_of(:set_aside)).flat_map(
+      row => row.map(cell => Text(cell.trim_chars("\"")))
+    )
+    for line, row in rows {
+      if listed.has("t:{line + 2}") { continue }
+      [bike, start, end, ..] = row.split(',').list() else panic("it has five cells")
+      for tens in 0..18 {
+        // A ride without seconds has only surely started once its minute is over.
+        at = soon_after_nine(tens)
+        has_started = if start.size == at.size { start <= at } else { start < at[..start.size] }
+        if not has_started or end <= at { continue }
+        for site in sites_by_bike[bike.to_int() else panic("a number")] {
+          expect found.has("{site}", "possibly_empty", at)
+            and not found.has("{site}", "surely_full", at)
+        }
       }
     }
   })
