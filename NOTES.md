@@ -5,8 +5,8 @@ None.
 
 ## Rules that must always hold
 1. A station that only changed its number never creates a move.
-2. No bike is counted as certainly present in two places at once, even by way of counts, or during one
-   of its rides.
+2. No bike is counted as certainly present in two places at once, even by way of counts. The trips never make
+   it certain during one of its rides, and no count does while it's surely on one that overlaps no other.
 3. If a bike ends one trip at one station and starts its next at another, that move is written, and
    its window has every moment at which it could have happened, even if the trip files drop their
    seconds. Overlapping trips have no known order, so a move beside them is only written if none of
@@ -57,7 +57,10 @@ None.
   and the move or hole before it ends then.
 - A later ride's seconds don't narrow an earlier ride that has none. After rides from 9:00 to 9:00 and from
   9:00:20 to 9:00:40, the bike still counts toward the first station's `highest` until 9:01. But a count
-  there can't take it while it's certain elsewhere. One that needs it is treated like any other clash of counts.
+  there can't take it while it's certain elsewhere, or surely on a ride that overlaps no other. One that needs
+  it is treated like any other clash of counts, so it gets no warning unless it clashes for a whole hour.
+- A bike is surely on a ride from the latest that it could have started until the earliest that it could
+  have ended.
 - Records with the same bike, stations and times count as one trip, even in a repeated hour. The
   one that's read first says whether its times have seconds.
 - A trip may start at the moment when the last one ends. Two trips that both start and end at one

@@ -2,6 +2,7 @@
 //
 // A count raises a station's lowest stock by taking bikes that may have been there as present. A
 // bike that was moved may have been at either end, so two stations' counts can both take it.
+import ./chain { Chain }
 import ./period { Span }
 import ./stays { Stay }
 import ./trips { Station }
@@ -15,22 +16,60 @@ spec fn is_elsewhere(stays: [Stay], station: Station, at: Moment) -> Bool {
   any stay in stays { stay.station != station and stay.is_certain(at) }
 }
 
-// True if each stay is certain for some time, and that's over before the next one is.
-fn follow_one_another(stays: [Stay]) -> Bool {
-  stays.all(stay => stay.arrival.latest < stay.departure.earliest)
-    and every i in 1..stays.size { stays[i - 1].departure.earliest <= stays[i].arrival.latest }
+// True if the bike is surely on a ride that overlaps no other. Of two that overlap, one is wrong.
+spec fn is_riding(chain: Chain, at: Moment) -> Bool {
+  any run in chain.runs {
+    run.trips is [ride] and ride.departure().latest <= at < ride.end.earliest
+  }
 }
 
-// Splits a stay around the times when the bike is certain elsewhere. After a ride without seconds,
-// a later one that has them can make it so while the stay is still possible. `parked` has the
-// bike's stays that are ever certain, in order.
-fn split_stay(bike: Size, stay: Stay, parked: [Stay]) -> List<Chance> {
-  proved require follow_one_another(parked)
+// From `from` until just before `until`, the bike is surely at the station, or on a ride if there's
+// none.
+data Alibi { station: Station?, from: Moment, until: Moment }
+
+spec fn has_alibi(alibis: [Alibi], station: Station, at: Moment) -> Bool {
+  any alibi in alibis { alibi.station != station and alibi.from <= at < alibi.until }
+}
+
+// True if each alibi lasts for some time, and that's over before the next one begins.
+fn follow_one_another(alibis: [Alibi]) -> Bool {
+  alibis.all(alibi => alibi.from < alibi.until)
+    and every i in 1..alibis.size { alibis[i - 1].until <= alibis[i].from }
+}
+
+// Returns a bike's alibis in order.
+fn alibis_of(stays: [Stay], chain: Chain) -> List<Alibi> {
+  claim every station: Station {
+    every at: Moment {
+      has_alibi(result, station, at) == (is_elsewhere(stays, station, at) or is_riding(chain, at))
+    }
+  }
+
+  parked = stays.map(stay => Alibi {
+    station: stay.station,
+    from: stay.arrival.latest,
+    until: stay.departure.earliest,
+  })
+
+  riding = chain.runs.filter_map(run => {
+    [ride] = run.trips else return none
+    Alibi { station: none, from: ride.departure().latest, until: ride.end.earliest }
+  })
+
+  var alibis = (parked + riding).filter(alibi => alibi.from < alibi.until)
+  alibis.sort_by_int(alibi => alibi.from.micros())
+  alibis
+}
+
+// Splits a stay around the times when the bike is surely somewhere else. After a ride without
+// seconds, a later one that has them can make it so while the stay is still possible.
+fn split_stay(bike: Size, stay: Stay, alibis: [Alibi]) -> List<Chance> {
+  proved require follow_one_another(alibis)
 
   claim every chance in result { chance.bike == bike and chance.station == stay.station }
   claim every at: Moment {
     (any chance in result { chance.has(at) })
-      == (stay.is_possible(at) and not is_elsewhere(parked, stay.station, at))
+      == (stay.is_possible(at) and not has_alibi(alibis, stay.station, at))
   }
 
   var chances = List<Chance>()
@@ -41,29 +80,28 @@ fn split_stay(bike: Size, stay: Stay, parked: [Stay]) -> List<Chance> {
     until: stay.departure.latest,
   }
 
-  first = parked.partition_point(other => other.departure.earliest <= stay.arrival.earliest)
-  for next in first..parked.size {
+  first = alibis.partition_point(alibi => alibi.until <= stay.arrival.earliest)
+  for next in first..alibis.size {
     invariant every chance in chances { chance.bike == bike and chance.station == stay.station }
     invariant rest.bike == bike
       and rest.station == stay.station
       and rest.until == stay.departure.latest
     invariant rest.from == stay.arrival.earliest
-      or any i in first..next { rest.from == parked[i].departure.earliest }
+      or any i in first..next { rest.from == alibis[i].until }
     invariant every at: Moment {
       (rest.has(at) or any chance in chances { chance.has(at) })
-        == (stay.is_possible(at) and not is_elsewhere(parked[..next], stay.station, at))
+        == (stay.is_possible(at) and not has_alibi(alibis[..next], stay.station, at))
     }
 
     invariant every chance in chances {
-      chance.until <= rest.from
-        and any i in first..next { chance.until == parked[i].arrival.latest }
+      chance.until <= rest.from and any i in first..next { chance.until == alibis[i].from }
     }
 
-    other = parked[next]
-    if rest.until <= other.arrival.latest { break }
-    if other.station != stay.station {
-      chances.push(Chance { ..rest, until: other.arrival.latest })
-      rest.from = other.departure.earliest
+    alibi = alibis[next]
+    if rest.until <= alibi.from { break }
+    if alibi.station != stay.station {
+      chances.push(Chance { ..rest, until: alibi.from })
+      rest.from = alibi.until
     }
   }
 
@@ -71,13 +109,15 @@ fn split_stay(bike: Size, stay: Stay, parked: [Stay]) -> List<Chance> {
   chances
 }
 
-// Takes all of a bike's stays, and returns its chances at the `counted` stations.
-pub fn chances_of(bike: Size, stays: [Stay], counted: Set<Station>) -> List<Chance> {
-  // A count can take the bike wherever it's possible, unless it's certain elsewhere.
+// Takes all of a bike's stays and rides, and returns its chances at the `counted` stations.
+pub fn chances_of(bike: Size, stays: [Stay], chain: Chain, counted: Set<Station>) -> List<Chance> {
+  // A count can take the bike wherever it's possible, unless it's certain elsewhere or on a ride.
   claim every chance in result { chance.bike == bike }
   claim every chance in result {
     every at: Moment {
-      if chance.has(at) { not is_elsewhere(stays, chance.station, at) }
+      if chance.has(at) {
+        not is_elsewhere(stays, chance.station, at) and not is_riding(chain, at)
+      }
     }
   }
 
@@ -85,19 +125,19 @@ pub fn chances_of(bike: Size, stays: [Stay], counted: Set<Station>) -> List<Chan
     every at: Moment {
       if counted.has(stay.station)
           and stay.is_possible(at)
-          and not is_elsewhere(stays, stay.station, at) {
+          and not is_elsewhere(stays, stay.station, at)
+          and not is_riding(chain, at) {
         any chance in result { chance.station == stay.station and chance.has(at) }
       }
     }
   }
 
   if counted.is_empty() { return [] }
-  var parked = stays.filter(stay => stay.arrival.latest < stay.departure.earliest)
-  parked.sort_by_int(stay => stay.arrival.latest.micros())
-  if not follow_one_another(parked) { panic("a bike is never certain in two places") }
+  alibis = alibis_of(stays, chain)
+  if not follow_one_another(alibis) { panic("a bike is never surely in two places") }
   var chances = List<Chance>()
   for stay in stays {
-    if counted.has(stay.station) { chances.append(split_stay(bike, stay, parked)) }
+    if counted.has(stay.station) { chances.append(split_stay(bike, stay, alibis)) }
   }
 
   chances

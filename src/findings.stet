@@ -52,14 +52,14 @@ spec fn is_added<T: Exact + Equal>(
   now == before + items.map(item => (bike, item))
 }
 
-// Returns the bike's stays.
+// Returns the bike's stays, and its rides.
 fn Findings.add_bike(
   edit self,
   bike: Str,
   records: [Trip],
   holes: Holes,
   false_start_limit: Duration,
-) -> List<Stay> {
+) -> (List<Stay>, Chain) {
   spec kinds = screening.screen(records, false_start_limit)
   spec rides = Chain(kinds.rides)
   spec places = stays.find(rides, kinds.false_starts, holes)
@@ -68,7 +68,7 @@ fn Findings.add_bike(
   claim is_added(@moves, old @moves, bike, moves.find(rides, holes))
   claim is_added(@overlaps, old @overlaps, bike, rides.overlaps())
   claim is_added(@strays, old @strays, bike, places.strays)
-  claim result == stays.counted_once(places.stays, kinds.rides)
+  claim result == (stays.counted_once(places.stays, kinds.rides), rides)
 
   screened = screening.screen(records, false_start_limit)
   for trip in screened.false_starts { @false_starts.push((bike, trip)) }
@@ -80,7 +80,7 @@ fn Findings.add_bike(
 
   whereabouts = stays.find(chain, screened.false_starts, holes)
   for trip in whereabouts.strays { @strays.push((bike, trip)) }
-  stays.counted_once(whereabouts.stays, screened.rides)
+  (stays.counted_once(whereabouts.stays, screened.rides), chain)
 }
 
 // Returns each station's stays. Those at the `counted` stations are also added to `chances`.
@@ -115,7 +115,7 @@ fn Findings.add_bikes(
     invariant every station, found in stays_by_station { found == at_station(earlier, station) }
 
     records = fleet.trips_by_bike.get(bike) else panic("the bike is one of the keys")
-    bike_stays = @add_bike(bike, records, holes_of(fleet, bike, lulls), false_start_limit)
+    (bike_stays, chain) = @add_bike(bike, records, holes_of(fleet, bike, lulls), false_start_limit)
     prove stays_of(fleet, bike, lulls, false_start_limit) == bike_stays
     for at, stay in bike_stays {
       invariant every station, found in stays_by_station {
@@ -127,7 +127,7 @@ fn Findings.add_bikes(
       stays_by_station[Int(stay.station)].push(stay)
     }
 
-    chances.append(contests.chances_of(done, bike_stays, counted))
+    chances.append(contests.chances_of(done, bike_stays, chain, counted))
   }
 
   stays_by_station

@@ -1742,7 +1742,9 @@ test "nor one that's surely on a ride, unless that overlaps another" with scenar
       "1,2024-05-01 00:00,,1",
       "1,2024-05-01 {counted},1,",
     ])
-    expect service_line("t --counts c").ends_with("; minutes full: {minutes_full}")
+    minutes = service_line("t --counts c")
+    expect minutes.ends_with("; minutes full: {minutes_full}")
+    if full_until == "09:00:00" { expect minutes.starts_with("minutes empty: 2,919 to 4,271;") }
     expect cells_of(:outages).filter(row => row[1] == "surely_full").map(row => row[3][11..])
       == [full_until]
     expect rows_of(:warnings).is_empty()
