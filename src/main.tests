@@ -387,6 +387,26 @@ test "a bike that's back within the minute counts once, and may have been out" w
   })
 }
 
+test "so does one whose ride is in an hour that the clocks repeated or skipped" with scenarios {
+  with_tool(() => {
+    (date, hour, minutes_empty) =
+      each(("2024-11-03", "01", "2,890 to 6,000"), ("2024-03-10", "02", "2,650 to 5,520"))
+    write_trips("t", [
+      "1,{date} {hour}:10:00,{date} {hour}:30:00,1,1",
+      "2,{date} 00:00:00,{date} 00:10:00,4,2",
+      "2,{date} {hour}:10:00,{date} {hour}:30:00,3,2",
+    ])
+    write_lines("c", ["station,time,docks", "1,{date} 00:00,2", "2,{date} 00:00,2"])
+    expect succeed("t --service --counts c --zone America/New_York")
+      == "3 trips by 2 bikes: 1 move, 0 overlaps, 0 false starts, 0 duplicates, 0 bad rows, 0 warnings\n"
+        + "minutes empty: {minutes_empty}; minutes full: 0 to 0\n"
+    expect stock_of("1", 0, 3) == "0-1 0-1 0-1 0-1" and stock_of("2", 0, 3) == "0-1 0-1 0-1 0-1"
+    expect cells_of(:moves).map(row => "{row[3][11..]} {row[4][11..]}") == [
+      if hour == "01" { "00:10:00-04:00 01:10:00-05:00" } else { "00:10:00-05:00 03:10:00-04:00" },
+    ]
+  })
+}
+
 test "a missing month and a stray false start get warnings" with scenarios {
   with_tool(() => {
     write_trips("t", [
