@@ -69,6 +69,7 @@ fn Findings.add_bike(
   claim is_added(@overlaps, old @overlaps, bike, rides.overlaps())
   claim is_added(@strays, old @strays, bike, places.strays)
   claim result == (stays.counted_once(places.stays, kinds.rides), rides)
+  claim stays.count_once(result.0)
 
   screened = screening.screen(records, false_start_limit)
   for trip in screened.false_starts { @false_starts.push((bike, trip)) }

@@ -1849,6 +1849,33 @@ test "nor be certain anywhere during a ride that overlaps no other" (seed: u16) 
   })
 }
 
+test "a bike counts at most once at a station, whatever the clocks do" (seed: u16) with scenarios {
+  var rng = random.new(seed), rows = List<Text>()
+  (zone, date) = each(
+    ("America/New_York", "2024-11-03"),
+    ("America/New_York", "2024-03-10"),
+    ("Australia/Lord_Howe", "2024-04-07"),
+  )
+
+  // Each bike has two stations of its own.
+  for bike in 0..20 {
+    var now = rng.below(180)
+    for _ in 0..1 + rng.below(4) {
+      start = now + rng.below(1 + rng.below(40))
+      now = start + rng.below(1 + rng.below(40))
+      times =
+        [start, now].map(at => "{date}{clock(at)[10..if rng.below(4) == 0 { 16 } else { 19 }]}")
+      rows.push("{bike},{times.join(",")},{bike * 2 + rng.below(2)},{bike * 2 + rng.below(2)}")
+    }
+  }
+
+  with_tool(() => {
+    write_trips("t", rows.map(row => row[..]))
+    _ = succeed("t --zone {zone} --skip-bad-rows --false-start {60 * rng.below(2)}s")
+    for row in cells_of(:stock) { expect row[3] is "0" | "1" }
+  })
+}
+
 test "outages are cut at the chosen days, and the minutes total what's left" with scenarios {
   with_tool(() => {
     write_trips("t", [

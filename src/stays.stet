@@ -20,6 +20,17 @@ pub fn Stay.is_certain(self, at: Moment) -> Bool { @arrival.latest <= at < @depa
 
 pub fn Stay.is_possible(self, at: Moment) -> Bool { @arrival.earliest <= at < @departure.latest }
 
+spec fn are_apart(a: Stay, b: Stay) -> Bool {
+  a.station != b.station or every at: Moment { not (a.is_possible(at) and b.is_possible(at)) }
+}
+
+// True if a bike with these stays never counts twice at a station.
+pub spec fn count_once(stays: [Stay]) -> Bool {
+  every j in 0..stays.size {
+    every i in 0..j { are_apart(stays[i], stays[j]) }
+  }
+}
+
 // These are beyond the years 0 to 9999, so they're before and after anything in a file.
 const distant_past = Moment.from_seconds(-500_000_000_000)
 const distant_future = Moment.from_seconds(500_000_000_000)
