@@ -29,6 +29,7 @@ None.
 13. Dates that take in every time in the input give the same reports as no dates.
 14. No input file that's named is ignored or overwritten.
 15. If a chosen day is in a stretch of 21 or more days without trips, that stretch gets a warning.
+16. A bike counts at most once at a station, even when the clocks change.
 
 ## Other rules that a user would notice
 - Station and bike numbers 72, 072 and 72.0 are the same. Other ids are compared as they're written.

@@ -363,12 +363,14 @@ spec fn certain_stays(stays: [Stay], station: Station, at: Moment) -> Int {
   stays.count(stay => stay.station == station and stay.is_certain(at))
 }
 
-// After a ride that ends in the minute when it starts, the bike may be back at a station before it
-// has surely left. This makes one doubtful stay of the time that two share, so that it counts once.
-// Joining the two would hide from the counts that the bike may have been out in between.
+// After a ride that ends in the minute when it starts, or in the same repeated or skipped hour, the
+// bike may be back at a station before it has surely left. This makes one doubtful stay of the time
+// that two share, so that it counts once. Joining the two would hide from the counts that the bike
+// may have been out in between.
 pub fn counted_once(take stays: List<Stay>, rides: [Trip]) -> List<Stay> {
   claim result == old stays or any ride in rides {
-    ride.start_precision == :to_the_minute and ride.end.earliest < ride.start.latest + 1m
+    ride.end.earliest < ride.start.latest
+      or (ride.start_precision == :to_the_minute and ride.end.earliest < ride.start.latest + 1m)
   }
 
   // It leaves out no place where the bike may have been, and makes it no more certain anywhere.
@@ -384,11 +386,7 @@ pub fn counted_once(take stays: List<Stay>, rides: [Trip]) -> List<Stay> {
     }
   }
 
-  if not rides.any(
-    ride => ride.start_precision == :to_the_minute and ride.end.earliest < ride.departure().latest
-  ) {
-    return stays
-  }
+  if not rides.any(ride => ride.end.earliest < ride.departure().latest) { return stays }
 
   stays.sort_by(stay => (Int(stay.station), stay.arrival.earliest, stay.departure.latest))
   var apart = List<Stay>()
