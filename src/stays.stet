@@ -31,6 +31,9 @@ pub spec fn count_once(stays: [Stay]) -> Bool {
   }
 }
 
+// True if the ride had surely started by the time that it may have ended.
+pub spec fn is_clear(ride: Trip) -> Bool { ride.departure().latest <= ride.end.earliest }
+
 // These are beyond the years 0 to 9999, so they're before and after anything in a file.
 const distant_past = Moment.from_seconds(-500_000_000_000)
 const distant_future = Moment.from_seconds(500_000_000_000)
@@ -159,11 +162,22 @@ fn Gap.doubts(self, false_starts: [Trip]) -> List<Doubt> {
   named.filter_map(station => Doubt { station: try station, window: @window })
 }
 
+spec fn is_in_doubt(doubts: [Doubt], at: Moment) -> Bool {
+  any doubt in doubts { doubt.window.earliest <= at < doubt.window.latest }
+}
+
 // Joins the doubts that overlap at a station, so that the bike counts only once there.
 fn doubtful_stays(take doubts: List<Doubt>) -> List<Stay> {
   claim every stay in result { stay.departure.earliest <= stay.arrival.latest }
   claim every doubt in old doubts {
     may_be_at(result, doubt.station, doubt.window.earliest, doubt.window.latest)
+  }
+
+  claim count_once(result)
+  claim every stay in result {
+    every at: Moment {
+      if stay.is_possible(at) { is_in_doubt(old doubts, at) }
+    }
   }
 
   doubts.sort_by(doubt => (Int(doubt.station), doubt.window.earliest))
@@ -172,6 +186,26 @@ fn doubtful_stays(take doubts: List<Doubt>) -> List<Stay> {
     invariant every i in 0..at {
       any wider in joined {
         wider.station == doubts[i].station and wider.window.covers(doubts[i].window)
+      }
+    }
+
+    invariant every wider in joined {
+      every moment: Moment {
+        if wider.window.earliest <= moment < wider.window.latest { is_in_doubt(doubts, moment) }
+      }
+    }
+
+    invariant if joined.last() is some(last) {
+      at > 0
+        and last.station == doubts[at - 1].station
+        and last.window.earliest <= doubts[at - 1].window.earliest
+    }
+
+    invariant every j in 0..joined.size {
+      every i in 0..j {
+        Int(joined[i].station) < Int(joined[j].station)
+          or (joined[i].station == joined[j].station
+            and joined[i].window.latest <= joined[j].window.earliest)
       }
     }
 
@@ -282,6 +316,9 @@ pub fn find(chain: Chain, false_starts: [Trip], holes: Holes) -> Whereabouts {
   // For the whole of each gap, it may be wherever the trips on either side say.
   claim every at in 0..chain.runs.size + 1 { cover_gap(result.stays, chain, at) }
 
+  // It counts just once at a station, unless a ride may end before it has surely started.
+  claim if has_clear_rides(chain) { count_once(result.stays) }
+
   in_order = false_starts.sorted_by(trip => trip.start.earliest)
   var settled = List<Stay>()
   var unsettled = List<Stay>()
@@ -308,6 +345,11 @@ pub fn find(chain: Chain, false_starts: [Trip], holes: Holes) -> Whereabouts {
     }
 
     invariant every i in 0..at { gap_is_allowed_for(chain, i, settled, unsettled, doubts) }
+    invariant if has_clear_rides(chain) { are_all_apart(settled, unsettled, doubts) }
+    invariant if has_clear_rides(chain) and at <= chain.runs.size {
+      are_over_before(chain, at, settled, unsettled, doubts)
+    }
+
     invariant 0 <= placed <= in_order.size
     invariant if at <= chain.runs.size {
       every i, trip in in_order {
@@ -315,6 +357,7 @@ pub fn find(chain: Chain, false_starts: [Trip], holes: Holes) -> Whereabouts {
       }
     }
 
+    proof gaps_follow_one_another(chain, at)
     gap = gap_before(chain, at)
     count = in_order[placed..].partition_point(
       trip => gap.after.is_empty() or trip.start.earliest <= gap.after[0].start.earliest
@@ -338,6 +381,7 @@ pub fn find(chain: Chain, false_starts: [Trip], holes: Holes) -> Whereabouts {
   spec all_doubts = doubts
   doubtful = doubtful_stays(doubts)
   proof all_are_allowed_for(settled, unsettled, all_doubts, doubtful)
+  proof all_count_once(settled, unsettled, all_doubts, doubtful)
   prove every stay in settled {
     every run in chain.runs {
       run.end.latest <= stay.arrival.latest or stay.departure.earliest <= run.start.earliest
@@ -372,6 +416,8 @@ pub fn counted_once(take stays: List<Stay>, rides: [Trip]) -> List<Stay> {
     ride.end.earliest < ride.start.latest
       or (ride.start_precision == :to_the_minute and ride.end.earliest < ride.start.latest + 1m)
   }
+
+  claim count_once(result) or (result == old stays and every ride in rides { is_clear(ride) })
 
   // It leaves out no place where the bike may have been, and makes it no more certain anywhere.
   claim every at: Moment {
@@ -408,6 +454,14 @@ pub fn counted_once(take stays: List<Stay>, rides: [Trip]) -> List<Stay> {
     invariant every at: Moment {
       every station: Station {
         certain_stays(apart, station, at) <= certain_stays(stays[..done], station, at)
+      }
+    }
+
+    invariant every j in 0..apart.size {
+      every i in 0..j {
+        Int(apart[i].station) < Int(apart[j].station)
+          or (apart[i].station == apart[j].station
+            and apart[i].departure.latest <= apart[j].arrival.earliest)
       }
     }
 

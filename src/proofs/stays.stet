@@ -168,3 +168,59 @@ proof fn all_are_allowed_for(
     }
   }
 }
+
+spec fn has_clear_rides(chain: Chain) -> Bool {
+  every run in chain.runs {
+    every ride in run.trips { is_clear(ride) }
+  }
+}
+
+// Only the gaps on either side of an overlap can share any time, and those are both in doubt.
+proof fn gaps_follow_one_another(chain: Chain, at: Int) {
+  claim if has_clear_rides(chain) and 0 <= at < chain.runs.size {
+    (chain.runs[at].has_overlap() or gap_end(chain, at) <= gap_start(chain, at + 1))
+      and (at == 0
+        or (gap_start(chain, at) <= gap_start(chain, at + 1)
+          and gap_end(chain, at - 1) <= gap_end(chain, at)))
+  }
+}
+
+spec fn avoids(stay: Stay, doubts: [Doubt]) -> Bool {
+  every doubt in doubts {
+    stay.departure.latest <= doubt.window.earliest or doubt.window.latest <= stay.arrival.earliest
+  }
+}
+
+// What `count_once` will say, while the stays are still being gathered.
+spec fn are_all_apart(settled: [Stay], unsettled: [Stay], doubts: [Doubt]) -> Bool {
+  count_once(settled)
+    and count_once(unsettled)
+    and every a in settled {
+      every b in unsettled { are_apart(a, b) }
+    }
+    and every stay in settled { avoids(stay, doubts) }
+    and every stay in unsettled { avoids(stay, doubts) }
+}
+
+spec fn are_over_before(
+  chain: Chain,
+  at: Int,
+  settled: [Stay],
+  unsettled: [Stay],
+  doubts: [Doubt],
+) -> Bool {
+  every stay in settled { at > 0 and stay.departure.latest <= gap_start(chain, at) }
+    and every stay in unsettled { at > 0 and stay.departure.latest <= gap_start(chain, at) }
+    and every doubt in doubts { at > 0 and doubt.window.latest <= gap_end(chain, at - 1) }
+}
+
+proof fn all_count_once(settled: [Stay], unsettled: [Stay], doubts: [Doubt], doubtful: [Stay]) {
+  require count_once(doubtful)
+  require every stay in doubtful {
+    every at: Moment {
+      if stay.is_possible(at) { is_in_doubt(doubts, at) }
+    }
+  }
+
+  claim if are_all_apart(settled, unsettled, doubts) { count_once(settled + unsettled + doubtful) }
+}
