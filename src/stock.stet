@@ -162,13 +162,14 @@ fn Stretch.levels(self, stays: [Stay], span: Span, docks: Docks? = none) -> List
   points = turning_points(stays, span)
   var levels = List<Level>(), now = span.start
   levels.reserve(points.size + 1)
-  proof first_shares_hold(self, shares, stays, points, span)
   for done, point in points {
     invariant now == if done == 0 { span.start } else { points[done - 1].0 }
     invariant shares.size == stays.size and adds_up(total, @offsets(), shares)
 
-    // The shares are right until the next point, and the levels reach as far as this one.
+    // The shares are right until the next point.
     invariant @shares_hold(shares, stays, points, done, now, span.end)
+
+    // The levels reach as far as this one.
     invariant fill(levels, span.start, now)
     invariant every level in levels { @has_level(level, stays) and level.docks == docks }
 
@@ -600,8 +601,10 @@ fn History.levels(self, stays: [Stay], hour: Span) -> List<Level> {
   } by {
     only_possible_stays_count(@stretch_at(at), stays, @stays, at)
 
-    // Both sums come down to the same possible stays.
+    // The sum over the hour's stays comes down to those that are possible.
     others_have_no_share(none, stays, at)
+
+    // So does the sum over all of them.
     others_have_no_share(none, @stays, at)
   }
 

@@ -102,19 +102,6 @@ spec fn Stretch.shares_hold(
   }
 }
 
-proof fn first_shares_hold(
-  stretch: Stretch,
-  shares: [Tally],
-  stays: [Stay],
-  points: [(Moment, Size)],
-  span: Span,
-) {
-  require stretch.contains(span), shares == stays.map(stay => stretch.share(stay, span.start))
-  require every index, stay in stays { lists_turns(points, index, stay, span) }
-
-  claim stretch.shares_hold(shares, stays, points, 0, span.start, span.end)
-}
-
 proof fn next_shares_hold(
   stretch: Stretch,
   shares: [Tally],
