@@ -59,7 +59,8 @@ None.
 - A later ride's seconds don't narrow an earlier ride that has none. After rides from 9:00 to 9:00 and from
   9:00:20 to 9:00:40, the bike still counts toward the first station's `highest` until 9:01. But a count
   there can't take it while it's certain elsewhere, or surely on a ride that overlaps no other. One that needs
-  it is treated like any other clash of counts, so it gets no warning unless it clashes for a whole hour.
+  it is treated like any other clash of counts, so it only gets a warning if an hour's `lowest` needs the
+  bike. A count at the very moment when that begins still holds until then.
 - A bike is surely on a ride from the latest that it could have started until the earliest that it could
   have ended.
 - Records with the same bike, stations and times count as one trip, even in a repeated hour. The

@@ -159,8 +159,10 @@ several reports' moves, overlaps, bad rows or warnings can count one more than o
 ## Limits
 **The bounds assume that bikes only made the moves that the records imply.** No record shows a van that
 brings a bike back to where it was, a stop at a third station, or a bike that's never ridden. If a
-count reveals such a thing, it gets a warning, and the bounds around it widen to include it. The
-bounds also count a bike that's out on a false start as still at its station.
+count reveals such a thing, it gets a warning, and the bounds around it widen to include it. But a count
+is only checked against the trips and the count before it, so two that can't both be true get no warning
+if one between them fits each. The bounds also count a bike that's out on a false start as still at its
+station.
 
 **Some missing records make no hole,** so their rides can still pass as sure moves:
 - a skipped row whose bike can't be read, or neither of whose times can, which is only listed in
@@ -183,7 +185,8 @@ though its overlaps are listed. A longer one with no ride under it is taken as r
 **Order goes by the times as they're written.** So without seconds, two rides with the same stations in
 the same minutes count as one, a false start that crosses into the next minute counts as a ride, and
 an overlap of a few seconds can go unseen. A ride without seconds leaves its bike possible at its first
-station for the whole minute, even if a later ride's seconds show that it had gone.
+station for the whole minute, even if a later ride's seconds show that it had gone. A count can't make it
+certain there once it's certain elsewhere, or surely on a ride that overlaps no other.
 
 **Stations are only as good as the table.**
 - If two stations merged, earlier moves between them are missed.
@@ -194,8 +197,8 @@ station for the whole minute, even if a later ride's seconds show that it had go
 ## What's proved, and what's tested
 The proofs start from the cells that have been read, and stop before the reports are written. It's also
 proved that nothing is written until the inputs have been read. Reading files, times and headings, telling
-which times have seconds, handing all that to the proved code, writing the reports and never crashing are
-only tested.
+which times have seconds, handing all that to the proved code, refusing a repeated option, writing the
+reports and never crashing are only tested.
 
 Below, a ride is a trip that isn't set aside. Order and overlaps go by the times as they're written.
 Except under Chosen days, the rules are about a run without `--from` and `--to`.
@@ -232,6 +235,7 @@ Only tested: the other moves beside an open ride and their windows, and finding 
 ### Where a bike was, by its trips alone
 A bike counts toward a station's `lowest` while it's **certain** there, and toward its `highest` while
 it's **possible** there.
+- It counts at most once at a station.
 - It's never certain in two places at once, or during one of its rides as that's written.
 - It's certain between two rides at one station, allowing for any seconds, and nowhere else. Even there it
   isn't if either ride overlaps another, a false start disagrees or there's a hole.
@@ -239,9 +243,9 @@ it's **possible** there.
   possible at the first end sooner, once a later ride has surely started.
 - It's possible at its first station until its first ride, and at its last station after its last.
 
-Only tested: that it's possible nowhere else, that it counts only once at a station, and which false
-starts get a warning. If a bike has a ride without seconds that ends in the minute when it starts, then
-it's also only tested that the bike is certain wherever it should be.
+Only tested: that it's possible nowhere else, and which false starts get a warning. If a bike has a ride
+without seconds that ends in the minute when it starts, or one that starts and ends in a repeated or
+skipped hour, then it's also only tested that the bike is certain wherever it should be.
 
 ### Stock and outages
 Every bike's time at a station goes into that station's bounds, just once. Every count of bikes is used,
@@ -262,10 +266,9 @@ allow, the counts are true, and a station's docks were between their counts on e
 On any records, two stretches of one state never touch, each day gets just its own parts of them, and
 rounding takes a length to the whole minute below or above.
 
-**That counts never put one bike in two stations' `lowest`, or make it fill both, is only tested.** Just
-one step of that check is proved: its list of where each bike could be leaves out the times when the bike
-is certain elsewhere. Nor is it proved that counts never make a bike certain during one of its rides. If
-only some times have seconds, a wrong count can do that for under a minute, as REVIEWS.md shows.
+**It's only tested that counts never put one bike in two stations' `lowest`, make it fill both, or make it
+certain while it's surely on a ride that overlaps no other.** Just one step of that check is proved: its
+list of where each bike could be leaves out the times when the bike is certain elsewhere or on such a ride.
 
 Also only tested:
 - how far a count that doesn't fit widens the bounds, and when docks lower `highest`;
@@ -285,8 +288,8 @@ Telling whether a moment is on one of the chosen days is only tested. If that's 
 - The rules that pick the hours, moves and overlaps for those days are as described under
   [Reporting on a week or a month](#reporting-on-a-week-or-a-month).
 
-Only tested: that the other reports and the printed totals go by those rules, and that wide enough dates
-change nothing.
+Only tested: that the other reports and the printed totals go by those rules, that a stretch without trips
+gets its warning, and that wide enough dates change nothing.
 
 ### The tests
 They compare all seven reports with a plain model on messy records, and the chosen days' reports with

@@ -155,3 +155,7 @@ Each was seen in a run, and no rule forbids it. The likeliest harm is first.
    it looks. `0` and `-1`, which an export may use for no station, make sure moves too.
 9. **Should two counts be used together?** With bug 3's trips and counts of 2 at 16:00 and 18:00, both bikes
    must have stood there in between, but `lowest` is 1. The bound is true, but looser than it need be.
+
+## 2027-01-08, what has been fixed since
+From the first review, the bug, gap 1, and gap 3 where the row's end can be read. The owner chose no warning
+for the bug's count. From the second, bugs 1 and 2. Bug 3 and the other gaps still stand.
