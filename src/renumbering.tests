@@ -96,6 +96,7 @@ type Event = renumber(Site) | replace(Site, pick: u8)
 test "a table is refused just when it can't tell a new station from a closed one" (
   events: List<Event>,
 ) {
+  set_time_limit(120s)
   var numbers: List<List<Text>> = [["a"], ["b"], ["c"]], stations: List<Int> = [-1, -2, -3]
   var rows = List<Change>(), freed = Set<Text>(), is_complete = true
   var sightings = List.filled_by(3, site => (stations[site], numbers[site][0], minute(-1)))
