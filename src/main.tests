@@ -154,7 +154,7 @@ test "a swap in an hour that the clocks repeated needs offsets, and then creates
   })
 }
 
-test "a swap on a day whose first hour was repeated needs none" with scenarios {
+test "a swap on a day whose first hour was repeated needs no offsets" with scenarios {
   with_tool(() => {
     write_trips("t", [
       "7,2024-11-02 23:00,2024-11-02 23:10,3,1",
@@ -192,7 +192,7 @@ test "dates under an unknown heading aren't ignored if they could matter" with s
   })
 }
 
-test "nor are dates that can't be read" with scenarios {
+test "dates under an unknown heading aren't ignored even if they can't be read" with scenarios {
   with_tool(() => {
     write_trips("t", [
       "1,2024-05-01 08:00:00,2024-05-01 08:10:00,9,1",
@@ -333,7 +333,7 @@ test "a trip's time without seconds is any moment of that minute" with scenarios
   })
 }
 
-test "so a count in that minute may come before the bike arrives" with scenarios {
+test "a count may come before a bike arrives, if the trip's end has no seconds" with scenarios {
   with_tool(() => {
     write_trips("t", [
       "1,2024-05-01 08:00,2024-05-01 08:10,1,2",
@@ -345,7 +345,7 @@ test "so a count in that minute may come before the bike arrives" with scenarios
   })
 }
 
-test "or while the bike is out on a false start" with scenarios {
+test "a count isn't used in the last minute of a false start without seconds" with scenarios {
   with_tool(() => {
     write_trips("t", [
       "7,2024-05-01 08:00,2024-05-01 08:10,1,2",
@@ -387,7 +387,8 @@ test "a bike that's back within the minute counts once, and may have been out" w
   })
 }
 
-test "so does one whose ride is in an hour that the clocks repeated or skipped" with scenarios {
+test "a bike counts once if its ride is in an hour that the clocks repeated or skipped"
+    with scenarios {
   with_tool(() => {
     (date, hour, minutes_empty) =
       each(("2024-11-03", "01", "2,890 to 6,000"), ("2024-03-10", "02", "2,650 to 5,520"))
@@ -493,7 +494,7 @@ test "a count of docks limits the highest stock" with scenarios {
   })
 }
 
-test "but not below the bikes that were taken or left at one moment" with scenarios {
+test "docks don't hide the bikes that were taken or left at one moment" with scenarios {
   with_tool(() => {
     write_trips("t", [
       "7,2024-05-01 08:20,2024-05-01 08:30,1,2",
@@ -690,8 +691,7 @@ test "across a hole, a count doesn't show that a bike has gone for good" with sc
   })
 }
 
-test "but the bike was still there as a rider left it or took it, whatever the docks"
-    with scenarios {
+test "across a hole, docks don't hide a bike as a rider leaves it or takes it" with scenarios {
   with_tool(() => {
     write_trips("t", [
       "7,2024-05-01 08:00,2024-05-01 08:10,1,2",
@@ -757,7 +757,7 @@ test "two stray quotes in one column don't hide the trips between them" with sce
   })
 }
 
-test "nor do two ditto marks hide a renumbering or a count" with scenarios {
+test "two ditto marks don't hide a renumbering or a count" with scenarios {
   with_tool(() => {
     write_trips("t", [])
     write_lines("r", ["old,new,note", `2,102,"`, `3,103,"`])
@@ -778,14 +778,14 @@ test "a trip may have a note of several lines" with scenarios {
   })
 }
 
-test "an input is never overwritten" with scenarios {
+test "a trip file is never overwritten" with scenarios {
   with_tool(() => {
     write_trips("moves.csv", [])
     expect run_command("moves.csv -o .") == refusal(2, "moves.csv would be overwritten by a report")
   })
 }
 
-test "nor is the table or the file of counts, by any report" with scenarios {
+test "no report overwrites the table of numbers or the file of counts" with scenarios {
   with_tool(() => {
     name = "{each(Report.all).name}.csv"
     write_trips("t", [])
@@ -810,7 +810,7 @@ test "a second table of numbers is refused, so that the first isn't dropped" wit
   })
 }
 
-test "so is a second file of counts, and the first isn't overwritten" with scenarios {
+test "a second file of counts is refused, and the first isn't overwritten" with scenarios {
   with_tool(() => {
     first = "station,time,bikes\n1,2024-05-01 12:00,5\n"
     write_trips("t", ["1,2024-05-01 08:00:00,2024-05-01 08:10:00,1,2"])
@@ -822,7 +822,7 @@ test "so is a second file of counts, and the first isn't overwritten" with scena
   })
 }
 
-test "other options may be repeated, and a trip file may have an option's name" with scenarios {
+test "-o and --to may be repeated, and a trip file may have an option's name" with scenarios {
   with_tool(() => {
     write_trips("--counts", ["1,2024-05-01 08:00,2024-05-01 08:10,1,2"])
     write_lines("c", ["station,time,bikes"])
@@ -1106,7 +1106,8 @@ fn busy_morning(edit rng: random.Rng) -> List<Record> {
   })
 }
 
-test "so does a busy morning, with some rows repeated" (seed: u16) with scenarios {
+test "a busy morning with some rows repeated gives the plain model's reports" (seed: u16)
+    with scenarios {
   var rng = random.new(seed)
   records = busy_morning(edit rng)
   expect_plain_reports(records + records[..3], has_seconds: each(true, false))
@@ -1525,7 +1526,8 @@ test "one bike never fills two stations, even if their counts clash for only par
   })
 }
 
-test "such a clash leaves a station the bikes that stock.csv gives it" with scenarios {
+test "a clash for part of an hour leaves a station the bikes that stock.csv gives it"
+    with scenarios {
   with_tool(() => {
     write_trips("t", [
       "7,2024-05-01 00:00:00,2024-05-01 00:10:00,1,2",
@@ -1637,8 +1639,11 @@ test "a made-up city really was as its outages and days say" (steps: Day, has_tw
   })
 }
 
-test "so was a rush, whatever the seconds were" (seed: u16, seconds: Seconds, has_two_docks: Bool)
-    with scenarios {
+test "a rush really was as its outages say, whatever the seconds were" (
+  seed: u16,
+  seconds: Seconds,
+  has_two_docks: Bool,
+) with scenarios {
   var rng = random.new(seed)
   rush = Rush(seconds, 60, edit rng)
   docks = if has_two_docks { 2 } else { 1 }
@@ -1701,7 +1706,7 @@ test "a ride starts no later than its exact end" with scenarios {
   })
 }
 
-test "so the move before it ends then, and a later skipped row or count can't be before it"
+test "a ride's exact end limits the move, the skipped rows and the counts before it"
     with scenarios {
   with_tool(() => {
     (skipped, doubtful) = each(("09:00:20", "yes"), ("09:00:21", "no"))
@@ -1744,7 +1749,8 @@ test "a count can't take a bike that a later ride's seconds make certain elsewhe
   })
 }
 
-test "nor one that's surely on a ride, unless that overlaps another" with scenarios {
+test "a count can't take a bike that's surely on a ride, unless that overlaps another"
+    with scenarios {
   with_tool(() => {
     (counted, other_ride, full_until, minutes_full) = each(
       ("09:00:50", "", "09:00:00", "49 to 51"),
@@ -1823,7 +1829,8 @@ test "no count makes one bike fill two stations, whichever times have seconds" (
   })
 }
 
-test "nor be certain anywhere during a ride that overlaps no other" (seed: u16) with scenarios {
+test "no count makes a bike certain anywhere during a ride that overlaps no other" (seed: u16)
+    with scenarios {
   with_tool(() => {
     // With more counts, most would be given up for clashing with each other.
     (rows, sites_by_bike) = write_hurried_bikes(seed, counted_sites: 1 + Int(seed) % 2)
@@ -1934,7 +1941,7 @@ test "a wrong date is refused, and nothing is written" with scenarios {
   })
 }
 
-test "the other days' trips and moves are left out" with scenarios {
+test "trips and moves outside the chosen days are left out" with scenarios {
   with_tool(() => {
     write_trips("t", [
       "1,2024-05-01 08:00:00,2024-05-01 08:10:00,1,2",

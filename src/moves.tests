@@ -9,7 +9,7 @@ test "a bike that starts somewhere else was moved" {
     == [(park, museum, between(10, 500), false)]
 }
 
-test "a bike that starts where it ended wasn't" {
+test "a bike that starts where it ended wasn't moved" {
   expect moves_of([ride(harbor, 0, park, 10), ride(park, 500, harbor, 510)]).is_empty()
 }
 
