@@ -11,7 +11,7 @@ fn with_tool(scene: fn()) { scenarios.run(main, autostart: false, scene) }
 
 fn write_lines(path: Str, lines: [Str]) { write_file(path, lines.join("\n")) }
 
-fn write_trips(path: Str, rows: [Str]) {
+fn write_trips(path: Str, rows: [Text]) {
   write_file(path, "bike,start,end,from,to\n{rows.join("\n")}")
 }
 
@@ -902,8 +902,8 @@ test "a made-up city's moves are all found, and its real stock is within the bou
   city = City.after(steps)
   with_tool(() => {
     half = city.trips.size / 2
-    write_trips("early", city.trips[..half].map(row => row[..]))
-    write_trips("late", city.trips[half..].reversed().map(row => row[..]))
+    write_trips("early", city.trips[..half])
+    write_trips("late", city.trips[half..].reversed())
     write_file("r", city.changes)
     write_file("c", city.counts)
     _ = succeed("late early --renumbered r --counts c --false-start 2m")
@@ -934,7 +934,7 @@ test "a record that's left open all day makes a city's moves doubtful, and hides
   city = City.after(steps)
   with_tool(() => {
     open = "{bike},2024-04-30 23:00:00,2024-05-02 08:00:00,1,2"
-    write_trips("t", (city.trips + [open]).map(row => row[..]))
+    write_trips("t", city.trips + [open])
     write_file("r", city.changes)
     _ = succeed("t --renumbered r --false-start 2m")
     found = cells_of(:moves).map(row => [row[0], row[3], row[4], row[5]].join(","))
@@ -956,7 +956,7 @@ test "whatever the seconds were, windows are whole, true counts fit and the boun
   rush = Rush(seconds, limit, edit rng)
   counts = rush.counts(edit rng)
   with_tool(() => {
-    write_trips("t", rush.trips.map(row => row[..]))
+    write_trips("t", rush.trips)
     write_file("c", counts)
     _ = succeed("t --false-start {limit}s{if has_counts { " --counts c" } else { "" }}")
     expect cells_of(:warnings).all(row => row[0] is "unused_count" | "stray_false_start")
@@ -989,7 +989,7 @@ test "the heading of a city's dates may get its table refused, but never changes
 ) with scenarios {
   city = City.after(steps)
   with_tool(() => {
-    write_trips("t", city.trips.map(row => row[..]))
+    write_trips("t", city.trips)
 
     // After the last trip, every station takes the next one's number.
     last = city.numbers + [9999]
@@ -1074,9 +1074,8 @@ fn cells_of(report: Report) -> List<List<Text>> {
 
 fn expect_plain_reports(records: [Record], has_seconds: Bool) {
   morning = Morning(records, has_seconds)
-  rows = morning.rows()
   with_tool(() => {
-    write_trips("t", rows.map(row => row[..]))
+    write_trips("t", morning.rows())
     _ = succeed("t --skip-bad-rows")
     expect rows_of(:moves) == morning.moves()
     expect rows_of(:stock) == morning.stock()
@@ -1115,8 +1114,7 @@ test "a busy morning with some rows repeated gives the plain model's reports" (s
 
 // Returns the rows of stock.csv for sites that each have this many docks.
 fn stock_with_docks(morning: Morning, docks: Int) -> List<List<Text>> {
-  rows = morning.rows()
-  write_trips("t", rows.map(row => row[..]))
+  write_trips("t", morning.rows())
   counts = [1, 2, 3].map(site => "{site},{clock(0)},{docks}\n")
   write_file("c", "station,time,docks\n{counts.join("")}")
   _ = succeed("t --counts c --skip-bad-rows")
@@ -1178,7 +1176,7 @@ test "nothing is sure across 21 days without trips, and each such stretch gets o
   }
 
   with_tool(() => {
-    write_trips("t", rows.map(row => row[..]))
+    write_trips("t", rows)
     _ = succeed("t")
     expect cells_of(:moves).map(row => "{row[3][..10]} {row[4][..10]} {row[5]}") == moves.sorted()
     expect cells_of(:warnings)
@@ -1225,9 +1223,8 @@ test "whatever is counted, no stations' lowest stocks need more bikes than could
 ) with scenarios {
   var rng = random.new(seed)
   (morning, counts) = greedy_counts(edit rng)
-  rows = morning.rows()
   with_tool(() => {
-    write_trips("t", rows.map(row => row[..]))
+    write_trips("t", morning.rows())
     write_file("c", counts)
     _ = succeed("t --counts c")
     stock = cells_of(:stock)
@@ -1555,7 +1552,6 @@ test "messy records give the plain model's outages and days, and the other repor
 ) with scenarios {
   var rng = random.new(seed)
   morning = Morning(busy_morning(edit rng)[..rng.below(31)], has_seconds)
-  rows = morning.rows()
   docks = [-20, 0, 100, 180, 200, 400, 2000].filter_map(minute => if rng.below(3) == 0 {
     (minute, rng.below(3))
   } else {
@@ -1566,7 +1562,7 @@ test "messy records give the plain model's outages and days, and the other repor
     .flat_map(site => docks.map(((minute, size)) => "{site},{clock(minute)},{size}\n"))
   (expected_outages, expected_days) = morning.service(docks)
   with_tool(() => {
-    write_trips("t", rows.map(row => row[..]))
+    write_trips("t", morning.rows())
     write_file("c", "station,time,docks\n{counts.join("")}")
     summary = succeed("t --counts c --skip-bad-rows")
     before = saved_reports()
@@ -1617,7 +1613,7 @@ test "a made-up city really was as its outages and days say" (steps: Day, has_tw
   city = City.after(steps)
   docks = if has_two_docks { 2 } else { 1 }
   with_tool(() => {
-    write_trips("t", city.trips.map(row => row[..]))
+    write_trips("t", city.trips)
     write_file("r", city.changes)
     write_file("c", with_docks(city.counts, [1, 2, 3], docks))
     _ = service_line("t --renumbered r --counts c --false-start 2m")
@@ -1649,7 +1645,7 @@ test "a rush really was as its outages say, whatever the seconds were" (
   docks = if has_two_docks { 2 } else { 1 }
   counts = with_docks(rush.counts(edit rng), [1, 2], docks)
   with_tool(() => {
-    write_trips("t", rush.trips.map(row => row[..]))
+    write_trips("t", rush.trips)
     write_file("c", counts)
     _ = service_line("t --counts c")
     found = Outages.read()
@@ -1665,10 +1661,9 @@ test "whatever is counted, outages agree with stock.csv, and need no more bikes 
 ) with scenarios {
   var rng = random.new(seed)
   (morning, counts) = greedy_counts(edit rng)
-  rows = morning.rows()
   docks = if has_two_docks { 2 } else { 1 }
   with_tool(() => {
-    write_trips("t", rows.map(row => row[..]))
+    write_trips("t", morning.rows())
     write_file("c", with_docks(counts, [1, 2, 3], docks))
     _ = service_line("t --counts c")
     (found, stock) = (Outages.read(), cells_of(:stock))
@@ -1808,7 +1803,7 @@ fn write_hurried_bikes(seed: u16, counted_sites: Size) -> (List<Text>, List<List
     for site in sites[..counted_sites] { counts.add("{site},{soon_after_nine(rng.below(8))},1\n") }
   }
 
-  write_trips("t", rows.map(row => row[..]))
+  write_trips("t", rows)
   write_file("c", with_docks(counts, sites_by_bike.flat_map(sites => sites), 1))
   (rows, sites_by_bike)
 }
@@ -1877,7 +1872,7 @@ test "a bike counts at most once at a station, whatever the clocks do" (seed: u1
   }
 
   with_tool(() => {
-    write_trips("t", rows.map(row => row[..]))
+    write_trips("t", rows)
     _ = succeed("t --zone {zone} --skip-bad-rows --false-start {60 * rng.below(2)}s")
     for row in cells_of(:stock) { expect row[3] is "0" | "1" }
   })
@@ -1982,7 +1977,7 @@ test "--to alone leaves the start open, and is written the same with --day-first
       "{bike},{date} 11:00,{date} 11:10,2,1",
       "{bike},{date} 11:00,{date} 11:10,2,1",
     ])
-    write_trips("t", rows.map(row => row[..]))
+    write_trips("t", rows)
     expect succeed("t --day-first --to 2024-05-02")
       == "5 trips by 1 bike: 0 moves, 1 overlap, 1 false start, 1 duplicate, 0 bad rows, 0 warnings\n"
     expect cells_of(:overlaps).map(row => row[1]) == ["t:2"]
@@ -2141,7 +2136,7 @@ test "each stretch of 21 days without trips gets one warning, just if it has a c
   rows = ridden.map(number => "1,{day(number)} 08:00,{day(number)} 08:10,1,1")
   zone = ["", " --zone Asia/Tokyo"][rng.below(2)]
   with_tool(() => {
-    write_trips("t", rows.map(row => row[..]))
+    write_trips("t", rows)
     for near in ridden {
       first = near + (rng.below(3) - 1) * rng.below(1 + rng.below(40))
       last = first + rng.below(1 + rng.below(60))
@@ -2187,7 +2182,7 @@ fn write_messy_days(edit rng: random.Rng) -> (Map<Text, List<Text>>, List<(Int, 
     }
   }
 
-  write_trips("t", rows.map(row => row[..]))
+  write_trips("t", rows)
   write_file("c", counts.join("\n"))
   (inputs, starts)
 }
