@@ -34,6 +34,30 @@ fn succeed(arguments: Str) -> Text {
   result.stdout
 }
 
+fn amount(number: Int, noun: Str) -> Text { "{number} {noun}{if number == 1 { "" } else { "s" }}" }
+
+// Returns the whole of the first line that the command prints.
+fn summary(
+  trips: Int,
+  bikes: Int,
+  moves: Int = 0,
+  overlaps: Int = 0,
+  false_starts: Int = 0,
+  duplicates: Int = 0,
+  bad_rows: Int = 0,
+  warnings: Int = 0,
+) -> Text {
+  listed = [
+    amount(moves, "move"),
+    amount(overlaps, "overlap"),
+    amount(false_starts, "false start"),
+    amount(duplicates, "duplicate"),
+    amount(bad_rows, "bad row"),
+    amount(warnings, "warning"),
+  ]
+  "{amount(trips, "trip")} by {amount(bikes, "bike")}: {listed.join(", ")}\n"
+}
+
 fn refusal(exit_code: Int, message: Str) -> CommandResult {
   CommandResult { exit_code, stderr: "bikemoves: {message}\n" }
 }
@@ -240,8 +264,7 @@ test "a ride that's left open doesn't hide the moves under it" with scenarios {
       "1,2024-05-04 08:00:00,2024-05-04 08:20:00,6,7",
       "1,2024-05-21 08:00:00,2024-05-21 08:20:00,8,9",
     ])
-    expect succeed("t")
-      == "5 trips by 1 bike: 2 moves, 3 overlaps, 0 false starts, 0 duplicates, 0 bad rows, 0 warnings\n"
+    expect succeed("t") == summary(trips: 5, bikes: 1, moves: 2, overlaps: 3)
     expect rows_of(:moves) == [
       "1,4,5,2024-05-02 08:20:00,2024-05-03 08:00:00,yes,t:3,t:4",
       "1,7,8,2024-05-04 08:20:00,2024-05-21 08:00:00,yes,t:5,t:6",
@@ -256,8 +279,7 @@ test "a ride of just 24 hours isn't left open" with scenarios {
       "1,2024-05-01 10:00:00,2024-05-01 10:20:00,3,4",
       "1,2024-05-01 12:00:00,2024-05-01 12:20:00,5,6",
     ])
-    expect succeed("t")
-      == "3 trips by 1 bike: 0 moves, 2 overlaps, 0 false starts, 0 duplicates, 0 bad rows, 0 warnings\n"
+    expect succeed("t") == summary(trips: 3, bikes: 1, overlaps: 2)
   })
 }
 
@@ -284,8 +306,7 @@ test "a trip that's in two months' files counts once" with scenarios {
       write_trips(name, ["7,2024-05-31 23:55,2024-06-01 00:05,1,2"])
     }
 
-    expect succeed("may june")
-      == "2 trips by 1 bike: 0 moves, 0 overlaps, 0 false starts, 1 duplicate, 0 bad rows, 0 warnings\n"
+    expect succeed("may june") == summary(trips: 2, bikes: 1, duplicates: 1)
     expect rows_of(:set_aside)
       == ["duplicate,7,june:2,2024-05-31 23:55:00,2024-06-01 00:05:00,1,2,repeats may:2"]
   })
@@ -326,8 +347,7 @@ test "a trip's time without seconds is any moment of that minute" with scenarios
       "2,5/1/2024 8:00,5/1/2024 8:10,9,1",
       "2,5/1/2024 9:30,5/1/2024 9:40,1,2",
     ])
-    expect succeed("t")
-      == "5 trips by 2 bikes: 1 move, 0 overlaps, 0 false starts, 0 duplicates, 0 bad rows, 0 warnings\n"
+    expect succeed("t") == summary(trips: 5, bikes: 2, moves: 1)
     expect stock_of("1", 8, 8) == "0-2"
     expect rows_of(:moves) == ["1,2,3,2024-05-01 08:20:00,2024-05-01 08:21:00,no,t:3,t:4"]
   })
@@ -340,8 +360,7 @@ test "a count may come before a bike arrives, if the trip's end has no seconds" 
       "1,2024-05-01 09:00,2024-05-01 09:10,2,3",
     ])
     write_lines("c", ["station,time,bikes", "2,2024-05-01 08:10:30,0"])
-    expect succeed("t --counts c")
-      == "2 trips by 1 bike: 0 moves, 0 overlaps, 0 false starts, 0 duplicates, 0 bad rows, 0 warnings\n"
+    expect succeed("t --counts c") == summary(trips: 2, bikes: 1)
   })
 }
 
@@ -367,8 +386,7 @@ test "overlaps, duplicates and false starts go by the times as they're written" 
       "7,2024-05-01 08:20,2024-05-01 08:21,2,2",
       "7,2024-05-01 09:00,2024-05-01 09:00,2,2",
     ])
-    expect succeed("t")
-      == "5 trips by 1 bike: 0 moves, 0 overlaps, 1 false start, 1 duplicate, 0 bad rows, 0 warnings\n"
+    expect succeed("t") == summary(trips: 5, bikes: 1, false_starts: 1, duplicates: 1)
     expect rows_of(:set_aside)[0]
       == "false_start,7,t:6,2024-05-01 09:00:00,2024-05-01 09:00:00,2,2,"
   })
@@ -399,7 +417,7 @@ test "a bike counts once if its ride is in an hour that the clocks repeated or s
     ])
     write_lines("c", ["station,time,docks", "1,{date} 00:00,2", "2,{date} 00:00,2"])
     expect succeed("t --service --counts c --zone America/New_York")
-      == "3 trips by 2 bikes: 1 move, 0 overlaps, 0 false starts, 0 duplicates, 0 bad rows, 0 warnings\n"
+      == summary(trips: 3, bikes: 2, moves: 1)
         + "minutes empty: {minutes_empty}; minutes full: 0 to 0\n"
     expect stock_of("1", 0, 3) == "0-1 0-1 0-1 0-1" and stock_of("2", 0, 3) == "0-1 0-1 0-1 0-1"
     expect cells_of(:moves).map(row => "{row[3][11..]} {row[4][11..]}") == [
@@ -520,8 +538,7 @@ test "a column that may have the missing bikes or docks gets a warning" with sce
   with_tool(() => {
     write_trips("t", ["1,2024-05-01 08:00:00,2024-05-01 08:10:00,1,2"])
     write_lines("c", ["station,time,velos,docks,note", "2,2024-05-01 09:00:00,5,10,"])
-    expect succeed("t --counts c")
-      == "1 trip by 1 bike: 0 moves, 0 overlaps, 0 false starts, 0 duplicates, 0 bad rows, 1 warning\n"
+    expect succeed("t --counts c") == summary(trips: 1, bikes: 1, warnings: 1)
     expect rows_of(:warnings) == [
       `ignored_column,c:1,"the column ""velos"" isn't read, and the file lacks a bikes or a docks column"`,
     ]
@@ -607,8 +624,7 @@ test "a move across a skipped row is doubtful, and the bike isn't certain across
       "1,2024-05-01 14:00:00,,2,2",
       "1,2024-05-01 16:00:00,2024-05-01 16:10:00,2,4",
     ])
-    expect succeed("t --skip-bad-rows")
-      == "3 trips by 1 bike: 1 move, 0 overlaps, 0 false starts, 0 duplicates, 2 bad rows, 0 warnings\n"
+    expect succeed("t --skip-bad-rows") == summary(trips: 3, bikes: 1, moves: 1, bad_rows: 2)
     expect rows_of(:moves) == ["1,2,3,2024-05-01 08:10:00,2024-05-01 12:00:00,yes,t:2,t:4"]
     expect stock_of("2", 13, 13) == "0-1"
   })
@@ -658,7 +674,7 @@ test "a skipped row with a wrong start belongs to its end's day, and makes a mov
       "1,2024-05-01 12:00:00,2024-05-01 12:10:00,3,1",
     ])
     expect succeed("t --skip-bad-rows --from 2024-05-01 --to 2024-05-01")
-      == "2 trips by 1 bike: 1 move, 0 overlaps, 0 false starts, 0 duplicates, 1 bad row, 0 warnings\n"
+      == summary(trips: 2, bikes: 1, moves: 1, bad_rows: 1)
     expect cells_of(:set_aside).map(row => row[2]) == [`"t:3"`]
     expect rows_of(:moves) == ["1,2,3,2024-05-01 08:10:00,2024-05-01 12:00:00,yes,t:2,t:4"]
   })
@@ -672,8 +688,7 @@ test "a bike isn't certain across a skipped row with no start" with scenarios {
       "1,2024-05-01 12:00:00,2024-05-01 12:10:00,2,1",
     ])
     expect succeed("t --skip-bad-rows --service")
-      == "2 trips by 1 bike: 0 moves, 0 overlaps, 0 false starts, 0 duplicates, 1 bad row, 0 warnings\n"
-        + "minutes empty: 1,460 to 2,880\n"
+      == summary(trips: 2, bikes: 1, bad_rows: 1) + "minutes empty: 1,460 to 2,880\n"
     expect stock_of("2", 9, 11) == "0-1 0-1 0-1"
   })
 }
@@ -722,8 +737,7 @@ test "a move across 21 days without trips is doubtful, and those days get a warn
       "1,2024-05-23 08:00:00,2024-05-23 08:10:00,3,4",
       "1,2024-06-13 08:00:00,2024-06-13 08:10:00,5,6",
     ])
-    expect succeed("t")
-      == "3 trips by 1 bike: 2 moves, 0 overlaps, 0 false starts, 0 duplicates, 0 bad rows, 1 warning\n"
+    expect succeed("t") == summary(trips: 3, bikes: 1, moves: 2, warnings: 1)
     expect rows_of(:moves) == [
       "1,2,3,2024-05-01 08:10:00,2024-05-23 08:00:00,yes,t:2,t:3",
       "1,4,5,2024-05-23 08:10:00,2024-06-13 08:00:00,no,t:3,t:4",
@@ -1294,8 +1308,7 @@ test "--service says when each station was empty or full" with scenarios {
     write_there_and_back()
     write_lines("c", ["station,time,docks", "2,2024-05-01 00:00:00,1"])
     expect succeed("t --service --counts c")
-      == "2 trips by 1 bike: 0 moves, 0 overlaps, 0 false starts, 0 duplicates, 0 bad rows, 0 warnings\n"
-        + "minutes empty: 1,470 to 2,830; minutes full: 50 to 50\n"
+      == summary(trips: 2, bikes: 1) + "minutes empty: 1,470 to 2,830; minutes full: 50 to 50\n"
     expect rows_of(:outages) == [
       "1,possibly_empty,2024-05-01 00:00:00,2024-05-02 00:00:00,1440",
       "1,surely_empty,2024-05-01 08:00:00,2024-05-01 09:20:00,80",
@@ -1564,9 +1577,9 @@ test "messy records give the plain model's outages and days, and the other repor
   with_tool(() => {
     write_trips("t", morning.rows())
     write_file("c", "station,time,docks\n{counts.join("")}")
-    summary = succeed("t --counts c --skip-bad-rows")
+    output = succeed("t --counts c --skip-bad-rows")
     before = saved_reports()
-    expect succeed("t --counts c --skip-bad-rows --service").starts_with(summary)
+    expect succeed("t --counts c --skip-bad-rows --service").starts_with(output)
     expect rows_of(:outages) == expected_outages
     expect rows_of(:days) == expected_days
     for at, text in saved_reports() { expect Report.all[at].needs_service or text == before[at] }
@@ -1694,9 +1707,7 @@ test "whatever is counted, outages agree with stock.csv, and need no more bikes 
 test "a ride starts no later than its exact end" with scenarios {
   with_tool(() => {
     write_trips("t", ["1,2024-05-01 09:00,2024-05-01 09:00:20,1,2"])
-    expect succeed("t --service")
-      == "1 trip by 1 bike: 0 moves, 0 overlaps, 0 false starts, 0 duplicates, 0 bad rows, 0 warnings\n"
-        + "minutes empty: 1,440 to 2,880\n"
+    expect succeed("t --service") == summary(trips: 1, bikes: 1) + "minutes empty: 1,440 to 2,880\n"
     expect outages_of("1").has("surely_empty 09:00:20 00:00:00 899")
   })
 }
@@ -1887,8 +1898,7 @@ test "outages are cut at the chosen days, and the minutes total what's left" wit
       "3,2024-05-03 08:00:00,2024-05-03 08:10:00,,",
     ])
     expect succeed("t --service --from 2024-05-02 --to 2024-05-02")
-      == "2 trips by 1 bike: 0 moves, 0 overlaps, 0 false starts, 0 duplicates, 0 bad rows, 0 warnings\n"
-        + "minutes empty: 1,470 to 2,830\n"
+      == summary(trips: 2, bikes: 1) + "minutes empty: 1,470 to 2,830\n"
     expect rows_of(:outages)[0] == "1,possibly_empty,2024-05-02 00:00:00,2024-05-03 00:00:00,1440"
     expect rows_of(:days) == ["1,2024-05-02,80,1440,,,0,0,0,0", "2,2024-05-02,1390,1390,,,0,0,0,0"]
     expect rows_of(:stock).size == 2 * 24
@@ -1947,8 +1957,7 @@ test "trips and moves outside the chosen days are left out" with scenarios {
       "3,2024-05-03 00:00:00,2024-05-03 00:10:00,5,6",
       "3,2024-05-03 12:00:00,2024-05-03 12:10:00,5,6",
     ])
-    expect succeed("t --from 2024-05-02 --to 2024-05-02")
-      == "3 trips by 1 bike: 1 move, 0 overlaps, 0 false starts, 0 duplicates, 0 bad rows, 0 warnings\n"
+    expect succeed("t --from 2024-05-02 --to 2024-05-02") == summary(trips: 3, bikes: 1, moves: 1)
     expect rows_of(:moves) == ["2,4,3,2024-05-02 00:10:00,2024-05-02 12:00:00,no,t:4,t:5"]
     expect cells_of(:stock).map(row => row[1][..10]) == List.filled(6 * 24, "2024-05-02")
   })
@@ -1964,7 +1973,7 @@ test "--from alone leaves the end open, and goes by the zone" with scenarios {
       "3,2024-05-04T12:00:00Z,2024-05-04T12:10:00Z,5,6",
     ])
     expect succeed("t --zone America/New_York --from 2024-05-02")
-      == "3 trips by 2 bikes: 1 move, 0 overlaps, 0 false starts, 0 duplicates, 0 bad rows, 0 warnings\n"
+      == summary(trips: 3, bikes: 2, moves: 1)
   })
 }
 
@@ -1979,7 +1988,7 @@ test "--to alone leaves the start open, and is written the same with --day-first
     ])
     write_trips("t", rows)
     expect succeed("t --day-first --to 2024-05-02")
-      == "5 trips by 1 bike: 0 moves, 1 overlap, 1 false start, 1 duplicate, 0 bad rows, 0 warnings\n"
+      == summary(trips: 5, bikes: 1, overlaps: 1, false_starts: 1, duplicates: 1)
     expect cells_of(:overlaps).map(row => row[1]) == ["t:2"]
     expect cells_of(:set_aside).map(row => row[2]) == ["t:4", "t:6"]
   })
@@ -1989,8 +1998,7 @@ test "days without trips may be chosen" with scenarios {
   with_tool(() => {
     write_trips("t", ["1,2024-05-01 08:00:00,2024-05-01 08:10:00,1,2"])
     expect succeed("t --service --from 2024-06-01 --to 2024-06-30")
-      == "0 trips by 0 bikes: 0 moves, 0 overlaps, 0 false starts, 0 duplicates, 0 bad rows, 0 warnings\n"
-        + "minutes empty: 0 to 0\n"
+      == summary(trips: 0, bikes: 0) + "minutes empty: 0 to 0\n"
     for report in Report.all { expect rows_of(report).is_empty() }
   })
 }
@@ -2097,12 +2105,12 @@ test "chosen days without trips get a warning, even beside a whole month that is
       "1,2024-05-01 08:00:00,2024-05-01 08:10:00,1,2",
       "1,2024-07-28 08:00:00,2024-07-28 08:10:00,2,1",
     ])
-    summary = "0 trips by 0 bikes: 0 moves, 0 overlaps, 0 false starts, 0 duplicates, 0 bad rows, 1 warning\n"
+    warned = summary(trips: 0, bikes: 0, warnings: 1)
     expect succeed("t --service --from 2024-07-08 --to 2024-07-14")
-      == summary + "minutes empty: 0 to 0\n"
+      == warned + "minutes empty: 0 to 0\n"
     expect stretches_without_trips() == ["days_without_trips,2024-05-02 to 2024-07-27"]
 
-    expect succeed("t --from 2024-06-25 --to 2024-07-05") == summary
+    expect succeed("t --from 2024-06-25 --to 2024-07-05") == warned
     expect stretches_without_trips() == ["months_without_trips,2024-06 to 2024-06"]
   })
 }
