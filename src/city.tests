@@ -14,6 +14,9 @@ pub type Step =
   | swap_numbers(Site, Site)
   | count(Site)
 
+// A day has room for 72 steps, and the city adds three.
+pub type Day = List<Step> where it.size <= 69
+
 // Where and when a bike's last ride ended.
 data Arrival { site: Site, minute: Int }
 

@@ -2,64 +2,13 @@
 import random
 import time { Date }
 import server/scenarios { CommandResult, read_file, run_command, write_file }
-import ./city { Bike, City, Step, clock }
+import ./city { Bike, City, Day, clock }
 import ./plain { Morning, Record, telling_minutes }
 import ./rush { Rush, Seconds }
 import ./scissors { Rows, Scissors }
-
-fn with_tool(scene: fn()) { scenarios.run(main, autostart: false, scene) }
-
-fn write_lines(path: Str, lines: [Str]) { write_file(path, lines.join("\n")) }
-
-fn write_trips(path: Str, rows: [Text]) {
-  write_file(path, "bike,start,end,from,to\n{rows.join("\n")}")
-}
-
-// Returns a report's rows, without its header.
-fn rows_of(report: Report) -> List<Text> {
-  text = read_file("out/{report.name}.csv") else panic("the report is missing")
-  expect text.lines()[0] == report.header
-  text.lines()[1..].map(line => Text(line))
-}
-
-// Returns a station's bounds for these hours of the period, as in "0-1 1-1".
-fn stock_of(station: Str, first_hour: Size, last_hour: Size) -> Text {
-  rows = rows_of(:stock).filter(row => row.starts_with("{station},"))
-  rows[first_hour..last_hour + 1].map(row => row.split(',').list()[2..].join("-")).join(" ")
-}
-
-fn succeed(arguments: Str) -> Text {
-  result = run_command("{arguments} -o out")
-  expect result.stderr == "" and result.exit_code == 0
-  result.stdout
-}
-
-fn amount(number: Int, noun: Str) -> Text { "{number} {noun}{if number == 1 { "" } else { "s" }}" }
-
-// Returns the whole of the first line that the command prints.
-fn summary(
-  trips: Int,
-  bikes: Int,
-  moves: Int = 0,
-  overlaps: Int = 0,
-  false_starts: Int = 0,
-  duplicates: Int = 0,
-  bad_rows: Int = 0,
-  warnings: Int = 0,
-) -> Text {
-  listed = [
-    amount(moves, "move"),
-    amount(overlaps, "overlap"),
-    amount(false_starts, "false start"),
-    amount(duplicates, "duplicate"),
-    amount(bad_rows, "bad row"),
-    amount(warnings, "warning"),
-  ]
-  "{amount(trips, "trip")} by {amount(bikes, "bike")}: {listed.join(", ")}\n"
-}
-
-fn refusal(exit_code: Int, message: Str) -> CommandResult {
-  CommandResult { exit_code, stderr: "bikemoves: {message}\n" }
+import ./end_to_end/tool {
+  Outages, cells_of, day, outages_of, refusal, rows_of, saved_reports, service_line, stock_of,
+  succeed, summary, with_docks, with_tool, write_lines, write_there_and_back, write_trips,
 }
 
 test "a move is found between two months with different columns" with scenarios {
@@ -886,8 +835,6 @@ test "a cell that looks like a formula is made harmless" with scenarios {
   })
 }
 
-fn saved_reports() -> List<Text?> { Report.all.map(report => read_file("out/{report.name}.csv")) }
-
 test "each report is the old one or the new one, whatever goes wrong" with scenarios {
   with_tool(() => {
     write_trips("old", [])
@@ -907,9 +854,6 @@ test "each report is the old one or the new one, whatever goes wrong" with scena
     }
   })
 }
-
-// A day has room for 72 steps, and the city adds three.
-type Day = List<Step> where it.size <= 69
 
 test "a made-up city's moves are all found, and its real stock is within the bounds" (steps: Day)
     with scenarios {
@@ -1082,10 +1026,6 @@ test "each unread column that could be a count's bikes or docks gets one warning
   })
 }
 
-fn cells_of(report: Report) -> List<List<Text>> {
-  rows_of(report).map(row => row.split(',').map(cell => Text(cell)))
-}
-
 fn expect_plain_reports(records: [Record], has_seconds: Bool) {
   morning = Morning(records, has_seconds)
   with_tool(() => {
@@ -1156,8 +1096,6 @@ table Wait    | days: Int {
 
 data DailyRide { wait: Wait, is_first_bike: Bool, is_moved: Bool }
 type DailyRides = List<DailyRide> where it.size <= 4
-
-fn day(number: Int) -> Date { Date.from_day_number(19_723 + number) }  // Day 0 is 2024-01-01.
 
 test "nothing is sure across 21 days without trips, and each such stretch gets one warning" (
   rides: DailyRides,
@@ -1280,27 +1218,6 @@ test "a damaged file is read or refused, and never crashes the command" (
     for at, name in ["t", "r", "c"] { write_file(name, inputs[at]) }
     expect run_command("t --renumbered r --counts c --false-start 2m -o out").exit_code is 0 | 1
   })
-}
-
-// Returns the line that --service adds to the output.
-fn service_line(arguments: Str) -> Text {
-  output = succeed("{arguments} --service")
-  [_, line] = output.lines() else panic("there are two lines")
-  line
-}
-
-// Returns a station's outages without their dates, as in "surely_full 09:00:00 10:00:00 60".
-fn outages_of(station: Str) -> List<Text> {
-  cells_of(:outages)
-    .filter(row => row[0] == station)
-    .map(row => "{row[1]} {row[2][11..]} {row[3][11..]} {row[4]}")
-}
-
-fn write_there_and_back() {
-  write_trips("t", [
-    "1,2024-05-01 08:00:00,2024-05-01 08:10:00,1,2",
-    "1,2024-05-01 09:00:00,2024-05-01 09:20:00,2,1",
-  ])
 }
 
 test "--service says when each station was empty or full" with scenarios {
@@ -1586,39 +1503,10 @@ test "messy records give the plain model's outages and days, and the other repor
   })
 }
 
-// The rows of outages.csv, with times as they're written.
-data Outages { rows: List<List<Text>> }
-
-fn Outages.read() -> Outages { Outages { rows: cells_of(:outages) } }
-
-fn Outages.has(self, station: Str, state: Str, at: Str) -> Bool {
-  @rows.any(row => row[0] == station and row[1] == state and row[2][..] <= at < row[3][..])
-}
-
-fn Outages.expect_truth(self, station: Str, at: Str, stock: Int, docks: Int) {
-  expect if stock == 0 {
-    @has(station, "possibly_empty", at)
-  } else {
-    not @has(station, "surely_empty", at)
-  }
-
-  expect if stock >= docks {
-    @has(station, "possibly_full", at)
-  } else {
-    not @has(station, "surely_full", at)
-  }
-}
-
 fn expect_within(row: [Text], column: Size, real: Int) {
   (some(lowest), some(highest)) =
     (row[column].to_int(), row[column + 1].to_int()) else panic("numbers")
   expect lowest <= real <= highest
-}
-
-// Gives each of the stations this many docks, in a file of counts that has no column for them.
-fn with_docks(counts: Str, stations: [Int], docks: Int) -> Text {
-  rows = stations.map(station => "{station},2024-01-01 00:00,,{docks}\n")
-  counts.replace("\n", ",\n").replace("bikes,", "bikes,docks") + rows.join("")
 }
 
 test "a made-up city really was as its outages and days say" (steps: Day, has_two_docks: Bool)
