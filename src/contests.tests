@@ -5,6 +5,14 @@ fn chance_of(bike: Size, station: Station, from: Int = 0, until: Int = 60) -> Ch
   Chance { bike, station, from: minute(from), until: minute(until) }
 }
 
+// Returns chances of seven bikes at four stations, in and around the first hour.
+fn drawn_chances(edit rng: random.Rng) -> List<Chance> {
+  List.filled_by(24, _ => {
+    (bike, station) = (rng.below(7), Station(u32(rng.below(4))))
+    chance_of(bike, station, 10 * rng.below(8) - 40, 30 + 10 * rng.below(8))
+  })
+}
+
 // Returns the stations that are contested in the first hour.
 fn contested_stations(chances: [Chance], wanted: [(Station, Int)]) -> List<Station> {
   hour = Span { start: minute(0), end: minute(60) }
@@ -45,15 +53,7 @@ test "there's a contest just when bikes are too few, and the other stations have
   seed: u16,
 ) {
   var rng = random.new(seed)
-  chances = List.filled_by(
-    24,
-    _ => chance_of(
-      rng.below(7),
-      Station(u32(rng.below(4))),
-      10 * rng.below(8) - 40,
-      30 + 10 * rng.below(8),
-    ),
-  )
+  chances = drawn_chances(edit rng)
   wanted = List.filled_by(4, station => (Station(u32(station)), 1 + rng.below(2)))
   found = contested_stations(chances, wanted)
   expect found.is_empty() == are_enough(chances, wanted)
@@ -61,7 +61,7 @@ test "there's a contest just when bikes are too few, and the other stations have
   expect contested_stations(chances.reversed(), wanted.reversed()) == found
 }
 
-// The same, for demands that may overlap and have any spans.
+// Returns true if there are enough bikes for demands that may overlap and have any spans.
 fn can_all_be_met(chances: [Chance], demands: [Demand]) -> Bool {
   List.filled_by(6, tens => tens * 10).all(at => {
     there = chances
@@ -77,15 +77,7 @@ test "demands for parts of an hour give way to firm ones, and only if bikes are 
 ) {
   var rng = random.new(seed)
   hour = Span { start: minute(0), end: minute(60) }
-  chances = List.filled_by(
-    24,
-    _ => chance_of(
-      rng.below(7),
-      Station(u32(rng.below(4))),
-      10 * rng.below(8) - 40,
-      30 + 10 * rng.below(8),
-    ),
-  )
+  chances = drawn_chances(edit rng)
 
   var demands = List<Demand>()
   for station in List.filled_by(4, at => Station(u32(at))) {

@@ -1,8 +1,18 @@
-// These tests run the real command on a simulated machine.
+// The command line, and the files that it names. The command's other tests are in end_to_end/.
 import server/scenarios { read_file, run_command, write_file }
 import ./end_to_end/tool {
   cells_of, refusal, rows_of, saved_reports, succeed, with_tool, write_lines, write_trips,
 }
+
+// `#` stands for a station that only this file names.
+table Input  | option: Str    | text: Str {
+  trips      | ""             | "bike,start,end,from,to\n#,2024-05-01 08:00,2024-05-01 08:10,#,#"
+  renumbered | "--renumbered" | "old,new\n1,#"
+  counts     | "--counts"     | "station,time,bikes\n#,2024-05-01 12:00,0"
+}
+
+data Mention { input: Input, is_joined: Bool }
+type Mentions = List<Mention> where it.size <= 4
 
 test "a move is found between two months with different columns" with scenarios {
   with_tool(() => {
@@ -88,16 +98,6 @@ test "-o and --to may be repeated, and a trip file may have an option's name" wi
     expect result.exit_code == 0 and rows_of(:stock).size == 2 * 24
   })
 }
-
-// `#` stands for a station that only this file names.
-table Input  | option: Str    | text: Str {
-  trips      | ""             | "bike,start,end,from,to\n#,2024-05-01 08:00,2024-05-01 08:10,#,#"
-  renumbered | "--renumbered" | "old,new\n1,#"
-  counts     | "--counts"     | "station,time,bikes\n#,2024-05-01 12:00,0"
-}
-
-data Mention { input: Input, is_joined: Bool }
-type Mentions = List<Mention> where it.size <= 4
 
 test "every file that's named is used, or else the run is refused" (mentions: Mentions)
     with scenarios {
