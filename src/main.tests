@@ -53,6 +53,17 @@ test "a trip file is never overwritten" with scenarios {
   })
 }
 
+test "a trip file with the name of a report of --service stops that run before it writes"
+    with scenarios {
+  with_tool(() => {
+    write_trips("out/days.csv", ["1,2024-05-01 08:00:00,2024-05-01 08:10:00,1,2"])
+    before = saved_reports()
+    expect run_command("out/days.csv -o out --service")
+      == refusal(2, "out/days.csv would be overwritten by a report")
+    expect saved_reports() == before
+  })
+}
+
 test "no report overwrites the table of numbers or the file of counts" with scenarios {
   with_tool(() => {
     name = "{each(Report.all).name}.csv"

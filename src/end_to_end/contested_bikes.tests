@@ -4,8 +4,8 @@ import server/scenarios { write_file }
 import ../city { clock }
 import ../plain { Morning, Record, telling_minutes }
 import ./tool {
-  Outages, cells_of, outages_of, rows_of, service_line, stock_of, succeed, with_docks, with_tool,
-  write_lines, write_trips,
+  Outages, cells_of, outages_of, rows_of, service_line, stock_of, succeed, summary, with_docks,
+  with_tool, write_lines, write_trips,
 }
 
 // Bike 7 is moved from 2 to 3, which have one dock each, and is counted at both.
@@ -118,6 +118,18 @@ test "one bike never fills two stations, even if their counts clash for only par
       == ["2 00:10 {until}", "3 {from} 06:30"]
     expect outages_of("2").any(row => row.starts_with("possibly_empty {until}"))
     expect outages_of("3").any(row => row.starts_with("possibly_empty 00:00:00 {from}"))
+  })
+}
+
+test "the printed minutes leave out the time for which a bike is contested" with scenarios {
+  with_tool(() => {
+    (at_new_station, at_old_station, warnings, minutes) = each(
+      ("02:00", "04:00", 2, "minutes empty: 2,520 to 4,060; minutes full: 260 to 760\n"),
+      ("02:30", "03:30", 0, "minutes empty: 2,520 to 3,940; minutes full: 380 to 760\n"),
+    )
+    write_counts_at_both_ends(at_new_station, at_old_station)
+    expect succeed("t --service --counts c")
+      == summary(trips: 2, bikes: 1, moves: 1, warnings: warnings) + minutes
   })
 }
 

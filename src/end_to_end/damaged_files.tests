@@ -1,9 +1,21 @@
 // Rows and files that can't be read.
 import server/scenarios { run_command, write_file }
 import ../city { City }
-import ./tool { refusal, rows_of, succeed, with_tool, write_lines, write_trips }
+import ./tool { refusal, rows_of, saved_reports, succeed, with_tool, write_lines, write_trips }
 
 type InputFile = Int where 0 <= it < 3
+
+test "a trip that ends before it starts stops the run, and nothing is written" with scenarios {
+  with_tool(() => {
+    write_trips("t", [
+      "1,2024-05-01 08:00:00,2024-05-01 08:10:00,1,2",
+      "1,2024-05-01 09:10:00,2024-05-01 09:00:00,2,3",
+    ])
+    expect run_command("t -o out")
+      == refusal(1, "t:3: the trip ends before it starts (if the clocks went back, give --zone)")
+    expect saved_reports().all(text => text is none)
+  })
+}
 
 test "bad rows can be set aside" with scenarios {
   with_tool(() => {

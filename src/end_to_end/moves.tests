@@ -80,6 +80,19 @@ test "a false start is set aside, and doesn't narrow a window" with scenarios {
   })
 }
 
+test "a round trip that lasts just as long as --false-start is a ride" with scenarios {
+  with_tool(() => {
+    write_trips("t", [
+      "1,2024-05-01 08:00:00,2024-05-01 08:10:00,1,2",
+      "1,2024-05-01 09:00:00,2024-05-01 09:01:29,2,2",
+      "1,2024-05-01 10:00:00,2024-05-01 10:01:30,3,3",
+      "1,2024-05-01 11:00:00,2024-05-01 11:10:00,3,1",
+    ])
+    expect succeed("t --false-start 90s") == summary(trips: 4, bikes: 1, moves: 1, false_starts: 1)
+    expect rows_of(:moves) == ["1,2,3,2024-05-01 08:10:00,2024-05-01 10:00:00,no,t:2,t:4"]
+  })
+}
+
 test "a trip that's in two months' files counts once" with scenarios {
   with_tool(() => {
     for name in ["may", "june"] {

@@ -1,6 +1,6 @@
 // Stations that changed their numbers.
 import server/scenarios { run_command, write_file }
-import ./tool { refusal, rows_of, stock_of, succeed, with_tool, write_lines, write_trips }
+import ./tool { refusal, rows_of, stock_of, succeed, summary, with_tool, write_lines, write_trips }
 
 test "a station that only changed its number creates no move" with scenarios {
   with_tool(() => {
@@ -50,6 +50,28 @@ test "a new station isn't taken for the closed one whose number it has" with sce
     write_lines("r", ["old,new,date", ",8,2024-06-01", "8,8-closed,2024-06-01"])
     _ = succeed("t --renumbered r")
     expect rows_of(:moves) == ["7,8-closed,8,2024-05-31 20:10:00,2024-06-02 08:01:00,no,t:2,t:3"]
+  })
+}
+
+test "across a swap and two layouts, only the bike that changed stations has a move"
+    with scenarios {
+  with_tool(() => {
+    write_lines("may", [
+      "bikeid,starttime,stoptime,start station id,end station id",
+      "1,2024-05-31 20:00:00,2024-05-31 20:10:00,3,4",
+      "2,2024-05-31 21:00:00,2024-05-31 21:10:00,3,4",
+      "3,2024-05-31 23:55:00,2024-06-01 00:05:00,3,6",
+    ])
+    write_lines("june", [
+      "Velo;Start Time;End Time;From Station ID;To Station ID",
+      "03;2024-05-31 23:55:00;2024-06-01 00:05:00;3;6",
+      "1;2024-06-01 08:00:00;2024-06-01 08:10:00;5;3",
+      "2;2024-06-01 09:00:00;2024-06-01 09:10:00;4.0;3",
+    ])
+    write_lines("r", ["old,new,date", "4,5,2024-06-01", "5,4,2024-06-01"])
+    expect succeed("may june --column bike=Velo --renumbered r")
+      == summary(trips: 6, bikes: 3, moves: 1, duplicates: 1)
+    expect rows_of(:moves) == ["2,5,4,2024-05-31 21:10:00,2024-06-01 09:00:00,no,may:3,june:4"]
   })
 }
 

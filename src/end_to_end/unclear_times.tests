@@ -83,6 +83,20 @@ test "a bike that's back within the minute counts once, and may have been out" w
   })
 }
 
+test "a bike that's back within the minute can't fill two docks" with scenarios {
+  with_tool(() => {
+    write_trips("t", [
+      "1,2024-05-01 07:00:00,2024-05-01 07:10:00,1,2",
+      "1,2024-05-01 09:00,2024-05-01 09:00,2,2",
+      "1,2024-05-01 11:00:00,2024-05-01 11:10:00,2,1",
+    ])
+    write_lines("c", ["station,time,docks", "2,2024-05-01 00:00:00,2"])
+    expect succeed("t --service --counts c --false-start 0s")
+      == summary(trips: 3, bikes: 1) + "minutes empty: 1,460 to 2,651; minutes full: 0 to 0\n"
+    for row in cells_of(:stock) { expect row[3] is "0" | "1" }
+  })
+}
+
 test "docks never hide a bike because the seconds were dropped" (records: List<Record>)
     with scenarios {
   docks = each(0..3)

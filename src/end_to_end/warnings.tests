@@ -43,6 +43,35 @@ test "a missing month and a stray false start get warnings" with scenarios {
   })
 }
 
+test "warnings are listed kind by kind, whenever they happened" with scenarios {
+  with_tool(() => {
+    write_trips("t", [
+      "1,2024-05-01 08:00:00,2024-05-01 08:10:00,1,2",
+      "1,2024-05-01 09:00:00,2024-05-01 09:00:20,3,3",
+      "1,2024-05-01 12:00:00,2024-05-01 12:10:00,2,1",
+      "2,2024-05-30 08:00:00,2024-05-30 08:10:00,4,5",
+      "2,2024-07-02 08:00:00,2024-07-02 08:10:00,6,4",
+    ])
+    write_lines("c", [
+      "station,time,bikes,note",
+      "1,2024-04-30 12:00:00,0,rain",
+      "3,2024-05-01 09:00:10,0,",
+      "2,2024-05-01 10:00:00,5,",
+    ])
+    expect succeed("t --counts c")
+      == summary(trips: 5, bikes: 2, moves: 1, false_starts: 1, warnings: 7)
+    expect cells_of(:warnings).map(row => row[0]) == [
+      "months_without_trips",
+      "days_without_trips",
+      "stray_false_start",
+      "ignored_column",
+      "unexplained_count",
+      "unused_count",
+      "unused_count",
+    ]
+  })
+}
+
 test "a warning stays if it's about a column, or any of the chosen days" with scenarios {
   with_tool(() => {
     write_trips("t", [
