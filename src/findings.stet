@@ -68,8 +68,8 @@ fn Findings.add_bike(
   claim is_added(@moves, old @moves, bike, moves.find(rides, holes))
   claim is_added(@overlaps, old @overlaps, bike, rides.overlaps())
   claim is_added(@strays, old @strays, bike, places.strays)
-  claim result == (stays.counted_once(places.stays, kinds.rides), rides)
-  claim stays.count_once(result.0)
+  claim result == (stays.merge_shared_time(places.stays, kinds.rides), rides)
+  claim stays.never_counts_twice(result.0)
 
   screened = screening.screen(records, false_start_limit)
   for trip in screened.false_starts { @false_starts.push((bike, trip)) }
@@ -81,7 +81,7 @@ fn Findings.add_bike(
 
   whereabouts = stays.find(chain, screened.false_starts, holes)
   for trip in whereabouts.strays { @strays.push((bike, trip)) }
-  (stays.counted_once(whereabouts.stays, screened.rides), chain)
+  (stays.merge_shared_time(whereabouts.stays, screened.rides), chain)
 }
 
 // Returns each station's stays. Those at the `counted` stations are also added to `chances`.
@@ -312,7 +312,7 @@ fn screened_of(records: [Trip], limit: Duration) -> Screened? { screening.screen
 fn stays_of(fleet: Fleet, bike: Str, lulls: [Lull], limit: Duration) -> List<Stay>? {
   screened = screening.screen(try fleet.trips_by_bike.get(bike), limit)
   places = stays.find(Chain(screened.rides), screened.false_starts, holes_of(fleet, bike, lulls))
-  stays.counted_once(places.stays, screened.rides)
+  stays.merge_shared_time(places.stays, screened.rides)
 }
 
 spec fn all_moves(fleet: Fleet, bikes: [Text], lulls: [Lull], limit: Duration) -> [(Text, Move)] {

@@ -15,14 +15,14 @@ pub data Move {
   is_doubtful: Bool,
 }
 
-spec fn is_apart(before: Trip, after: Trip) -> Bool {
+spec fn is_taken_elsewhere(before: Trip, after: Trip) -> Bool {
   before.to is not none and after.from is not none and before.to != after.from
 }
 
 // Returns true if the bike can't have stayed put, whichever trips of the two runs are right.
 fn must_have_moved(before: Run, after: Run) -> Bool {
   claim result == every a in before.trips {
-    every b in after.trips { is_apart(a, b) }
+    every b in after.trips { is_taken_elsewhere(a, b) }
   }
 
   ends = Set.of(before.trips.map(trip => trip.to))
@@ -33,7 +33,7 @@ pub fn move_between(before: Run, after: Run, holes: Holes) -> Move? {
   require before.end.latest <= after.start.earliest
 
   claim (result is not none) == every a in before.trips {
-    every b in after.trips { is_apart(a, b) }
+    every b in after.trips { is_taken_elsewhere(a, b) }
   }
 
   claim if result is some(move) {
@@ -205,7 +205,7 @@ spec fn has_whole_window(move: Move) -> Bool {
 
 // If a bike ends one trip at one station and starts the next at another, that move is found.
 pub proof fn no_move_is_missed(trips: [Trip], holes: Holes, before: Trip, after: Trip) {
-  require are_consecutive(trips, before, after), is_apart(before, after)
+  require are_consecutive(trips, before, after), is_taken_elsewhere(before, after)
 
   claim any move in find(Chain(trips), holes) {
     move.before == before
@@ -221,7 +221,8 @@ pub proof fn no_move_is_missed(trips: [Trip], holes: Holes, before: Trip, after:
 // Nor is one hidden by a ride that's left open, if its trips are consecutive once that's closed.
 pub proof fn no_move_is_hidden(chain: Chain, holes: Holes, run: Run, before: Trip, after: Trip) {
   require chain.runs.has(run), open_rides.has_one(run), open_rides.close(run.trips) returns _
-  require are_consecutive(open_rides.close(run.trips), before, after), is_apart(before, after)
+  require are_consecutive(open_rides.close(run.trips), before, after),
+    is_taken_elsewhere(before, after)
 
   claim any move in find(chain, holes) {
     move.before == before

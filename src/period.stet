@@ -19,7 +19,7 @@ pub spec fn have(spans: [Span], at: Moment) -> Bool {
 }
 
 // True if each span ends some time before any later one starts.
-pub spec fn are_apart(spans: [Span]) -> Bool {
+pub spec fn never_touch(spans: [Span]) -> Bool {
   every later in 0..spans.size {
     every earlier in 0..later { spans[earlier].end < spans[later].start }
   }
@@ -30,12 +30,12 @@ pub fn joined(spans: [Span]) -> List<Span> {
   require are_in_order(spans)
 
   claim every at: Moment { have(result, at) == have(spans, at) }
-  claim are_apart(result)
+  claim never_touch(result)
 
   var found = List<Span>()
   for done, span in spans {
     invariant every at: Moment { have(found, at) == have(spans[..done], at) }
-    invariant are_apart(found)
+    invariant never_touch(found)
     invariant if found.last() is some(last) { done > 0 and last.end == spans[done - 1].end }
 
     if edit found.last() is some(last) and last.end == span.start {

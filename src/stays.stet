@@ -20,14 +20,14 @@ pub fn Stay.is_certain(self, at: Moment) -> Bool { @arrival.latest <= at < @depa
 
 pub fn Stay.is_possible(self, at: Moment) -> Bool { @arrival.earliest <= at < @departure.latest }
 
-spec fn are_apart(a: Stay, b: Stay) -> Bool {
+spec fn never_coincide(a: Stay, b: Stay) -> Bool {
   a.station != b.station or every at: Moment { not (a.is_possible(at) and b.is_possible(at)) }
 }
 
 // True if a bike with these stays never counts twice at a station.
-pub spec fn count_once(stays: [Stay]) -> Bool {
+pub spec fn never_counts_twice(stays: [Stay]) -> Bool {
   every j in 0..stays.size {
-    every i in 0..j { are_apart(stays[i], stays[j]) }
+    every i in 0..j { never_coincide(stays[i], stays[j]) }
   }
 }
 
@@ -173,7 +173,7 @@ fn doubtful_stays(take doubts: List<Doubt>) -> List<Stay> {
     may_be_at(result, doubt.station, doubt.window.earliest, doubt.window.latest)
   }
 
-  claim count_once(result)
+  claim never_counts_twice(result)
   claim every stay in result {
     every at: Moment {
       if stay.is_possible(at) { is_in_doubt(old doubts, at) }
@@ -317,7 +317,7 @@ pub fn find(chain: Chain, false_starts: [Trip], holes: Holes) -> Whereabouts {
   claim every at in 0..chain.runs.size + 1 { cover_gap(result.stays, chain, at) }
 
   // It counts just once at a station, unless a ride may end before it has surely started.
-  claim if has_clear_rides(chain) { count_once(result.stays) }
+  claim if has_clear_rides(chain) { never_counts_twice(result.stays) }
 
   in_order = false_starts.sorted_by(trip => trip.start.earliest)
   var settled = List<Stay>()
@@ -345,7 +345,7 @@ pub fn find(chain: Chain, false_starts: [Trip], holes: Holes) -> Whereabouts {
     }
 
     invariant every i in 0..at { gap_is_allowed_for(chain, i, settled, unsettled, doubts) }
-    invariant if has_clear_rides(chain) { are_all_apart(settled, unsettled, doubts) }
+    invariant if has_clear_rides(chain) { none_coincide(settled, unsettled, doubts) }
     invariant if has_clear_rides(chain) and at <= chain.runs.size {
       are_over_before(chain, at, settled, unsettled, doubts)
     }
@@ -381,7 +381,7 @@ pub fn find(chain: Chain, false_starts: [Trip], holes: Holes) -> Whereabouts {
   spec all_doubts = doubts
   doubtful = doubtful_stays(doubts)
   proof all_are_allowed_for(settled, unsettled, all_doubts, doubtful)
-  proof all_count_once(settled, unsettled, all_doubts, doubtful)
+  proof joining_counts_nothing_twice(settled, unsettled, all_doubts, doubtful)
   prove every stay in settled {
     every run in chain.runs {
       run.end.latest <= stay.arrival.latest or stay.departure.earliest <= run.start.earliest
@@ -411,13 +411,14 @@ spec fn certain_stays(stays: [Stay], station: Station, at: Moment) -> Int {
 // bike may be back at a station before it has surely left. This makes one doubtful stay of the time
 // that two share, so that it counts once. Joining the two would hide from the counts that the bike
 // may have been out in between.
-pub fn counted_once(take stays: List<Stay>, rides: [Trip]) -> List<Stay> {
+pub fn merge_shared_time(take stays: List<Stay>, rides: [Trip]) -> List<Stay> {
   claim result == old stays or any ride in rides {
     ride.end.earliest < ride.start.latest
       or (ride.start_precision == :to_the_minute and ride.end.earliest < ride.start.latest + 1m)
   }
 
-  claim count_once(result) or (result == old stays and every ride in rides { is_clear(ride) })
+  claim never_counts_twice(result)
+    or (result == old stays and every ride in rides { is_clear(ride) })
 
   // It leaves out no place where the bike may have been, and makes it no more certain anywhere.
   claim every at: Moment {

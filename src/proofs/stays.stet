@@ -191,12 +191,12 @@ spec fn avoids(stay: Stay, doubts: [Doubt]) -> Bool {
   }
 }
 
-// What `count_once` will say, while the stays are still being gathered.
-spec fn are_all_apart(settled: [Stay], unsettled: [Stay], doubts: [Doubt]) -> Bool {
-  count_once(settled)
-    and count_once(unsettled)
+// What `never_counts_twice` will say, while the stays are still being gathered.
+spec fn none_coincide(settled: [Stay], unsettled: [Stay], doubts: [Doubt]) -> Bool {
+  never_counts_twice(settled)
+    and never_counts_twice(unsettled)
     and every a in settled {
-      every b in unsettled { are_apart(a, b) }
+      every b in unsettled { never_coincide(a, b) }
     }
     and every stay in settled { avoids(stay, doubts) }
     and every stay in unsettled { avoids(stay, doubts) }
@@ -214,13 +214,20 @@ spec fn are_over_before(
     and every doubt in doubts { at > 0 and doubt.window.latest <= gap_end(chain, at - 1) }
 }
 
-proof fn all_count_once(settled: [Stay], unsettled: [Stay], doubts: [Doubt], doubtful: [Stay]) {
-  require count_once(doubtful)
+proof fn joining_counts_nothing_twice(
+  settled: [Stay],
+  unsettled: [Stay],
+  doubts: [Doubt],
+  doubtful: [Stay],
+) {
+  require never_counts_twice(doubtful)
   require every stay in doubtful {
     every at: Moment {
       if stay.is_possible(at) { is_in_doubt(doubts, at) }
     }
   }
 
-  claim if are_all_apart(settled, unsettled, doubts) { count_once(settled + unsettled + doubtful) }
+  claim if none_coincide(settled, unsettled, doubts) {
+    never_counts_twice(settled + unsettled + doubtful)
+  }
 }
