@@ -1,7 +1,7 @@
 // The days that the reports are about.
 import time { Date }
 import ./chain { Overlap }
-import ./period { Span }
+import ./spans { Span }
 import ./times { Calendar }
 import ./trip_files { BadRow }
 import ./trips { Trip, Window }
@@ -28,7 +28,7 @@ pub fn Chosen.covers(self, span: Span) -> Bool {
     if span.has(at) { @has(at) }
   }
 
-  @has(span.start) and @has(span.end - 1us)
+  @has(span.start) and @has(span.moments().latest)
 }
 
 pub fn Chosen.touches(self, window: Window) -> Bool {

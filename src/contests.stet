@@ -3,7 +3,7 @@
 // A count raises a station's lowest stock by taking bikes that may have been there as present. A
 // bike that was moved may have been at either end, so two stations' counts can both take it.
 import ./chain { Chain }
-import ./period { Span }
+import ./spans { Span }
 import ./stays { Stay }
 import ./trips { Station }
 

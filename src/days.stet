@@ -1,7 +1,7 @@
 // Shares a station's outages and moves out among the days.
 import ./bounds { Bounds }
 import ./outages { Outage, State, is_in }
-import ./period { Span, are_in_order }
+import ./spans { Span, are_in_order }
 import ./trips { Window }
 
 // A move to or from a station.
@@ -89,7 +89,7 @@ pub fn split_outages(outages: [Outage], days: [Span]) -> List<List<Outage>> {
     invariant every i, day in days { are_parts(parts[i], outages[..done], day) }
 
     span = outage.span
-    (first, end) = touched(days, Window { earliest: span.start, latest: span.end - 1us })
+    (first, end) = touched(days, span.moments())
     for at in first..end {
       shared = Span { start: max(span.start, days[at].start), end: min(span.end, days[at].end) }
       parts[at].push(Outage { ..outage, span: shared })

@@ -40,7 +40,7 @@ fn period_of(fleet: Fleet, calendar: Calendar) -> Period {
 }
 
 fn holes_of(fleet: Fleet, bike: Str, lulls: [Lull]) -> Holes {
-  Holes(lulls.map(lull => lull.window) + (fleet.skipped_times.get(bike) else []))
+  Holes(lulls.map(lull => lull.span.moments()) + (fleet.skipped_times.get(bike) else []))
 }
 
 spec fn is_added<T: Exact + Equal>(

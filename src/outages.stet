@@ -1,5 +1,5 @@
 // Finds the stretches of time in which a station may have been, or surely was, empty or full.
-import ./period { Span }
+import ./spans { Span, joined }
 import ./stock { Level }
 
 // Outages that begin together are written in this order.
@@ -53,7 +53,7 @@ fn State.outages(self, levels: [Level]) -> List<Outage> {
   claim are_unbroken(result)
 
   spans = levels.filter_map(level => if @holds(level) { level.span } else { none })
-  period.joined(spans).map(span => Outage { state: self, span })
+  joined(spans).map(span => Outage { state: self, span })
 }
 
 // Takes a station's levels in order of time, and returns its outages in the order that they begin.

@@ -1,61 +1,16 @@
 // The hours that the trip files cover.
 import time { Date, YearMonth }
+import ./spans { Span, are_in_order, joined }
 import ./times { Calendar }
-import ./trips { Window }
-
-// The time from `start` until just before `end`.
-pub data Span { start: Moment, end: Moment } where start < end
-
-pub fn Span.has(self, at: Moment) -> Bool { @start <= at < @end }
-
-pub fn Span.micros(self) -> Int { (@end - @start).micros() }
-
-pub fn are_in_order(spans: [Span]) -> Bool {
-  every i in 1..spans.size { spans[i - 1].end <= spans[i].start }
-}
-
-pub spec fn have(spans: [Span], at: Moment) -> Bool {
-  any span in spans { span.has(at) }
-}
-
-// True if each span ends some time before any later one starts.
-pub spec fn never_touch(spans: [Span]) -> Bool {
-  every later in 0..spans.size {
-    every earlier in 0..later { spans[earlier].end < spans[later].start }
-  }
-}
-
-// Makes one span of those that touch.
-pub fn joined(spans: [Span]) -> List<Span> {
-  require are_in_order(spans)
-
-  claim every at: Moment { have(result, at) == have(spans, at) }
-  claim never_touch(result)
-
-  var found = List<Span>()
-  for done, span in spans {
-    invariant every at: Moment { have(found, at) == have(spans[..done], at) }
-    invariant never_touch(found)
-    invariant if found.last() is some(last) { done > 0 and last.end == spans[done - 1].end }
-
-    if edit found.last() is some(last) and last.end == span.start {
-      last.end = span.end
-    } else {
-      found.push(span)
-    }
-  }
-
-  found
-}
 
 // Months in which no trip starts, between two that have trips.
-pub data Break { first: YearMonth, last: YearMonth, window: Window }
+pub data Break { first: YearMonth, last: YearMonth, span: Span }
 
 const shortest_lull_days = 21
 
 // So many days without a trip, between two that have trips, that a file may be missing. `months`
 // has the whole months among them.
-pub data Lull { first: Date, last: Date, window: Window, months: Break? }
+pub data Lull { first: Date, last: Date, span: Span, months: Break? }
 
 pub data Day { date: Date, span: Span }
 
@@ -77,8 +32,8 @@ pub fn Period.has(self, at: Moment) -> Bool {
 }
 
 pub fn Period.is_in_lull(self, at: Moment) -> Bool {
-  next = @lulls.get(@lulls.partition_point(lull => lull.window.latest < at))
-  next is some(lull) and lull.window.has(at)
+  next = @lulls.get(@lulls.partition_point(lull => lull.span.end <= at))
+  next is some(lull) and lull.span.has(at)
 }
 
 pub fn Period.days_outside_lulls(self) -> List<Day> {
@@ -110,9 +65,8 @@ fn Period.add_day(edit self, date: Date, calendar: Calendar) {
   @hours.extend(hours)
 }
 
-// Returns the moments from the start of `first` until just before that of `next`.
-fn window_of(first: Date, next: Date, calendar: Calendar) -> Window {
-  Window { earliest: calendar.start_of_day(first), latest: calendar.start_of_day(next) - 1us }
+fn span_of(first: Date, next: Date, calendar: Calendar) -> Span {
+  Span { start: calendar.start_of_day(first), end: calendar.start_of_day(next) }
 }
 
 fn break_between(earlier: YearMonth, later: YearMonth, calendar: Calendar) -> Break? {
@@ -121,7 +75,7 @@ fn break_between(earlier: YearMonth, later: YearMonth, calendar: Calendar) -> Br
   Break {
     first,
     last: try later.plus_months(-1),
-    window: window_of(first.first_day(), later.first_day(), calendar),
+    span: span_of(first.first_day(), later.first_day(), calendar),
   }
 }
 
@@ -131,7 +85,7 @@ fn lull_between(earlier: Date, later: Date, calendar: Calendar) -> Lull? {
   Lull {
     first,
     last: try later.plus_days(-1),
-    window: window_of(first, later, calendar),
+    span: span_of(first, later, calendar),
     months: break_between(earlier.year_month(), later.year_month(), calendar),
   }
 }

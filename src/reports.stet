@@ -152,7 +152,7 @@ fn Reporter.contest_warnings(self, station: Station) -> List<Warning> {
   @findings.period.spans_of(hours).map(span => Warning {
     kind: "contested_bikes",
     place: "station {@station(station)}",
-    time: Window { earliest: span.start, latest: span.end - 1us },
+    time: span.moments(),
     message: "its counts and another station's need the same bikes from {@calendar.show(span.start)} until {@calendar.show(span.end)}",
   })
 }
@@ -161,18 +161,18 @@ fn Reporter.warnings(self) -> List<Warning> {
   breaks = @findings.period.breaks.map(months => Warning {
     kind: "months_without_trips",
     place: "{months.first} to {months.last}",
-    time: months.window,
+    time: months.span.moments(),
     message: missing_file,
   })
 
   // The warning for a lull's whole months stands for all of it, but only if it's listed.
   unwarned = @findings.period.lulls.filter(
-    lull => lull.months is not some(months) or not @chosen.touches(months.window)
+    lull => lull.months is not some(months) or not @chosen.touches(months.span.moments())
   )
   lulls = unwarned.map(days => Warning {
     kind: "days_without_trips",
     place: "{days.first} to {days.last}",
-    time: days.window,
+    time: days.span.moments(),
     message: missing_file,
   })
 

@@ -7,7 +7,8 @@ import ./days { Passage }
 import ./findings { Findings }
 import ./moves { Move }
 import ./outages { Outage, State, is_in }
-import ./period { Period, Span }
+import ./period { Period }
+import ./spans { Span }
 import ./stays { Stay }
 import ./stock { Capacity, Count, History, Level, fill }
 import ./trips { Station }

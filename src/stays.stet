@@ -436,37 +436,37 @@ pub fn merge_shared_time(take stays: List<Stay>, rides: [Trip]) -> List<Stay> {
   if not rides.any(ride => ride.end.earliest < ride.departure().latest) { return stays }
 
   stays.sort_by(stay => (Int(stay.station), stay.arrival.earliest, stay.departure.latest))
-  var apart = List<Stay>()
+  var merged = List<Stay>()
   for done, stay in stays {
     invariant every at: Moment {
       every i in 0..done {
-        if stays[i].is_possible(at) { is_possible_at(apart, stays[i].station, at) }
+        if stays[i].is_possible(at) { is_possible_at(merged, stays[i].station, at) }
       }
     }
 
-    invariant if apart.last() is some(last) {
+    invariant if merged.last() is some(last) {
       done > 0 and last.station == stays[done - 1].station and every at: Moment {
         if stays[done - 1].arrival.earliest <= at < last.departure.latest {
-          is_possible_at(apart, last.station, at)
+          is_possible_at(merged, last.station, at)
         }
       }
     }
 
     invariant every at: Moment {
       every station: Station {
-        certain_stays(apart, station, at) <= certain_stays(stays[..done], station, at)
+        certain_stays(merged, station, at) <= certain_stays(stays[..done], station, at)
       }
     }
 
-    invariant every j in 0..apart.size {
+    invariant every j in 0..merged.size {
       every i in 0..j {
-        Int(apart[i].station) < Int(apart[j].station)
-          or (apart[i].station == apart[j].station
-            and apart[i].departure.latest <= apart[j].arrival.earliest)
+        Int(merged[i].station) < Int(merged[j].station)
+          or (merged[i].station == merged[j].station
+            and merged[i].departure.latest <= merged[j].arrival.earliest)
       }
     }
 
-    if apart.last() is some(last)
+    if merged.last() is some(last)
         and last.station == stay.station
         and stay.arrival.earliest < last.departure.latest {
       shared = Window {
@@ -474,13 +474,13 @@ pub fn merge_shared_time(take stays: List<Stay>, rides: [Trip]) -> List<Stay> {
         latest: last.departure.latest,
       }
 
-      apart[apart.size - 1] = last.until(shared.earliest)
-      apart.push(Stay { station: stay.station, arrival: shared, departure: shared })
-      apart.push(stay.since(shared.latest))
+      merged[merged.size - 1] = last.until(shared.earliest)
+      merged.push(Stay { station: stay.station, arrival: shared, departure: shared })
+      merged.push(stay.since(shared.latest))
     } else {
-      apart.push(stay)
+      merged.push(stay)
     }
   }
 
-  apart
+  merged
 }

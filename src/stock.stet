@@ -1,6 +1,6 @@
 // Follows one station through the hours, and bounds its stock in each.
 import ./bounds { Anchor, Bounds, Visit, highest_by, lowest_by, real_stock }
-import ./period { Span, are_in_order }
+import ./spans { Span, are_in_order }
 import ./stays { Stay }
 
 part proofs/cursor, proofs/stock, proofs/sweep
