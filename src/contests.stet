@@ -7,10 +7,8 @@ import ./spans { Span }
 import ./stays { Stay }
 import ./trips { Station }
 
-// The bike may be at the station from `from` until just before `until`.
-pub data Chance { bike: Size, station: Station, from: Moment, until: Moment }
-
-fn Chance.has(self, at: Moment) -> Bool { @from <= at < @until }
+// The bike may be at the station at any moment of the span.
+pub data Chance { bike: Size, station: Station, span: Span }
 
 spec fn is_elsewhere(stays: [Stay], station: Station, at: Moment) -> Bool {
   any stay in stays { stay.station != station and stay.is_certain(at) }
@@ -23,18 +21,16 @@ spec fn is_riding(chain: Chain, at: Moment) -> Bool {
   }
 }
 
-// From `from` until just before `until`, the bike is surely at the station, or on a ride if there's
-// none.
-data Alibi { station: Station?, from: Moment, until: Moment }
+// Throughout the span, the bike is surely at the station, or on a ride if there's none.
+data Alibi { station: Station?, span: Span }
 
 spec fn has_alibi(alibis: [Alibi], station: Station, at: Moment) -> Bool {
-  any alibi in alibis { alibi.station != station and alibi.from <= at < alibi.until }
+  any alibi in alibis { alibi.station != station and alibi.span.has(at) }
 }
 
-// True if each alibi lasts for some time, and that's over before the next one begins.
+// True if each alibi is over before the next one begins.
 fn follow_one_another(alibis: [Alibi]) -> Bool {
-  alibis.all(alibi => alibi.from < alibi.until)
-    and every i in 1..alibis.size { alibis[i - 1].until <= alibis[i].from }
+  every i in 1..alibis.size { alibis[i - 1].span.end <= alibis[i].span.start }
 }
 
 // Returns a bike's alibis in order.
@@ -45,19 +41,18 @@ fn alibis_of(stays: [Stay], chain: Chain) -> List<Alibi> {
     }
   }
 
-  parked = stays.map(stay => Alibi {
+  parked = stays.filter_map(stay => Alibi {
     station: stay.station,
-    from: stay.arrival.latest,
-    until: stay.departure.earliest,
+    span: try Span.between(stay.arrival.latest, stay.departure.earliest),
   })
 
   riding = chain.runs.filter_map(run => {
     [ride] = run.trips else return none
-    Alibi { station: none, from: ride.departure().latest, until: ride.end.earliest }
+    Alibi { station: none, span: try Span.between(ride.departure().latest, ride.end.earliest) }
   })
 
-  var alibis = (parked + riding).filter(alibi => alibi.from < alibi.until)
-  alibis.sort_by_int(alibi => alibi.from.micros())
+  var alibis = parked + riding
+  alibis.sort_by_int(alibi => alibi.span.start.micros())
   alibis
 }
 
@@ -68,44 +63,38 @@ fn split_stay(bike: Size, stay: Stay, alibis: [Alibi]) -> List<Chance> {
 
   claim every chance in result { chance.bike == bike and chance.station == stay.station }
   claim every at: Moment {
-    (any chance in result { chance.has(at) })
+    (any chance in result { chance.span.has(at) })
       == (stay.is_possible(at) and not has_alibi(alibis, stay.station, at))
   }
 
-  var chances = List<Chance>()
-  var rest = Chance {
-    bike,
-    station: stay.station,
-    from: stay.arrival.earliest,
-    until: stay.departure.latest,
-  }
-
-  first = alibis.partition_point(alibi => alibi.until <= stay.arrival.earliest)
+  var chances = List<Chance>(), start = stay.arrival.earliest
+  first = alibis.partition_point(alibi => alibi.span.end <= stay.arrival.earliest)
   for next in first..alibis.size {
     invariant every chance in chances { chance.bike == bike and chance.station == stay.station }
-    invariant rest.bike == bike
-      and rest.station == stay.station
-      and rest.until == stay.departure.latest
-    invariant rest.from == stay.arrival.earliest
-      or any i in first..next { rest.from == alibis[i].until }
+    invariant start == stay.arrival.earliest or any i in first..next { start == alibis[i].span.end }
     invariant every at: Moment {
-      (rest.has(at) or any chance in chances { chance.has(at) })
+      (start <= at < stay.departure.latest or any chance in chances { chance.span.has(at) })
         == (stay.is_possible(at) and not has_alibi(alibis[..next], stay.station, at))
     }
 
     invariant every chance in chances {
-      chance.until <= rest.from and any i in first..next { chance.until == alibis[i].from }
+      chance.span.end <= start and any i in first..next { chance.span.end == alibis[i].span.start }
     }
 
     alibi = alibis[next]
-    if rest.until <= alibi.from { break }
-    if alibi.station != stay.station {
-      chances.push(Chance { ..rest, until: alibi.from })
-      rest.from = alibi.until
+    if stay.departure.latest <= alibi.span.start { break }
+    if alibi.station == stay.station { continue }
+    if Span.between(start, alibi.span.start) is some(span) {
+      chances.push(Chance { bike, station: stay.station, span })
     }
+
+    start = alibi.span.end
   }
 
-  chances.push(rest)
+  if Span.between(start, stay.departure.latest) is some(span) {
+    chances.push(Chance { bike, station: stay.station, span })
+  }
+
   chances
 }
 
@@ -115,7 +104,7 @@ pub fn chances_of(bike: Size, stays: [Stay], chain: Chain, counted: Set<Station>
   claim every chance in result { chance.bike == bike }
   claim every chance in result {
     every at: Moment {
-      if chance.has(at) {
+      if chance.span.has(at) {
         not is_elsewhere(stays, chance.station, at) and not is_riding(chain, at)
       }
     }
@@ -127,7 +116,7 @@ pub fn chances_of(bike: Size, stays: [Stay], chain: Chain, counted: Set<Station>
           and stay.is_possible(at)
           and not is_elsewhere(stays, stay.station, at)
           and not is_riding(chain, at) {
-        any chance in result { chance.station == stay.station and chance.has(at) }
+        any chance in result { chance.station == stay.station and chance.span.has(at) }
       }
     }
   }
@@ -146,7 +135,7 @@ pub fn chances_of(bike: Size, stays: [Stay], chain: Chain, counted: Set<Station>
 pub type Chances { in_order: List<Chance> }
 
 pub fn Chances.new(take chances: List<Chance> = []) -> Chances {
-  chances.sort_by_int(chance => chance.from.micros())
+  chances.sort_by_int(chance => chance.span.start.micros())
   Chances { in_order: chances }
 }
 
@@ -172,7 +161,7 @@ fn Allotment.take_free_bikes(edit self, claimant: Size, at: Moment) {
   chances = @claimants[claimant].chances
   for chance in chances {
     if @claimants[claimant].missing == 0 { return }
-    if chance.has(at) and @holder(chance.bike, at) is none {
+    if chance.span.has(at) and @holder(chance.bike, at) is none {
       @holders[chance.bike] = claimant
       @claimants[claimant].missing -= 1
     }
@@ -189,7 +178,7 @@ fn Allotment.borrow(edit self, claimant: Size, at: Moment, edit rivals: Set<Size
     next += 1
     chances = @claimants[asker].chances
     for chance in chances {
-      if not chance.has(at) { continue }
+      if not chance.span.has(at) { continue }
       handover = Handover { bike: chance.bike, to: asker }
       holder = @holder(chance.bike, at) else return @hand_over(handover, owed)
       if holder != claimant and not owed.has(holder) and not rivals.has(holder) {
@@ -243,7 +232,9 @@ fn Allotment.follow(edit self) {
     span = claimant.demand.span
     events.push((span.start, position, none))
     for chance in claimant.chances {
-      if span.start < chance.until < span.end { events.push((chance.until, position, chance.bike)) }
+      if span.start < chance.span.end < span.end {
+        events.push((chance.span.end, position, chance.bike))
+      }
     }
   }
 
@@ -272,12 +263,12 @@ fn Allotment.follow(edit self) {
 pub fn find(chances: Chances, hours: [Span], demands: [List<Demand>]) -> Map<Station, List<Size>> {
   var contested = Map<Station, List<Size>>(), current = Map<Station, List<Chance>>(), begun = 0
   for index, hour in hours {
-    while chances.in_order.get(begun) is some(chance) and chance.from < hour.end {
+    while chances.in_order.get(begun) is some(chance) and chance.span.start < hour.end {
       current.get_or_insert(chance.station, []).push(chance)
       begun += 1
     }
 
-    for _, edit here in current { here.retain(chance => chance.until > hour.start) }
+    for _, edit here in current { here.retain(chance => chance.span.end > hour.start) }
 
     var allotment = Allotment {
       claimants: demands[index].map(demand => Claimant {

@@ -2,15 +2,19 @@ import random
 import ./samples { harbor, minute, museum, park }
 
 fn chance_of(bike: Size, station: Station, from: Int = 0, until: Int = 60) -> Chance {
-  Chance { bike, station, from: minute(from), until: minute(until) }
+  Chance { bike, station, span: Span { start: minute(from), end: minute(until) } }
 }
 
 // Returns chances of seven bikes at four stations, in and around the first hour.
 fn drawn_chances(edit rng: random.Rng) -> List<Chance> {
-  List.filled_by(24, _ => {
+  var chances = List<Chance>()
+  for _ in 0..24 {
     (bike, station) = (rng.below(7), Station(u32(rng.below(4))))
-    chance_of(bike, station, 10 * rng.below(8) - 40, 30 + 10 * rng.below(8))
-  })
+    (from, until) = (10 * rng.below(8) - 40, 30 + 10 * rng.below(8))
+    if from < until { chances.push(chance_of(bike, station, from, until)) }
+  }
+
+  chances
 }
 
 // Returns the stations that are contested in the first hour.
@@ -39,8 +43,7 @@ fn are_enough(chances: [Chance], wanted: [(Station, Int)]) -> Bool {
     group = wanted.filter(((station, _)) => (members >> Int(station)) & 1 == 1)
     for at in 0..60 by 10 {
       there = chances.filter(
-        chance => chance.from <= minute(at) < chance.until
-          and group.any(each => each.0 == chance.station)
+        chance => chance.span.has(minute(at)) and group.any(each => each.0 == chance.station)
       )
       if Set.of(there.map(chance => chance.bike)).size < group.sum(each => each.1) { return false }
     }
@@ -65,7 +68,7 @@ test "there's a contest just when bikes are too few, and the other stations have
 fn can_all_be_met(chances: [Chance], demands: [Demand]) -> Bool {
   List.filled_by(6, tens => tens * 10).all(at => {
     there = chances
-      .filter(chance => chance.has(minute(at)))
+      .filter(chance => chance.span.has(minute(at)))
       .map(chance => chance_of(chance.bike, chance.station))
     wanted = demands.filter(demand => demand.span.has(minute(at)))
     are_enough(there, wanted.map(demand => (demand.station, demand.bikes)))

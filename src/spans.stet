@@ -5,6 +5,11 @@ import ./trips { Window }
 // The time from `start` until just before `end`.
 pub data Span { start: Moment, end: Moment } where start < end
 
+// Returns none if there's no time between the two.
+pub fn Span.between(start: Moment, end: Moment) -> Span? {
+  if start < end { Span { start, end } } else { none }
+}
+
 pub fn Span.has(self, at: Moment) -> Bool { @start <= at < @end }
 
 pub fn Span.micros(self) -> Int { (@end - @start).micros() }
