@@ -143,34 +143,38 @@ fn Gap.stays_across_hole(self) -> List<Stay> {
   stays.map(stay => Stay { ..stay, arrival: @window, departure: @window })
 }
 
-// A station at which a bike may have been at any moment of the window, because its records
-// disagree.
-data Doubt { station: Station, window: Window }
+// The stay of a bike whose records disagree, so that it may have come and gone at any moments of
+// one window.
+type Doubt = Stay where it.arrival == it.departure
+
+fn doubt_at(station: Station, window: Window) -> Doubt {
+  Stay { station, arrival: window, departure: window }
+}
 
 fn Gap.doubts(self, false_starts: [Trip]) -> List<Doubt> {
   claim every trip in @before {
-    if trip.to is some(station) { result.has(Doubt { station, window: @window }) }
+    if trip.to is some(station) { result.has(doubt_at(station, @window)) }
   }
 
   claim every trip in @after {
-    if trip.from is some(station) { result.has(Doubt { station, window: @window }) }
+    if trip.from is some(station) { result.has(doubt_at(station, @window)) }
   }
 
   named = @before.map(trip => trip.to)
     + @after.map(trip => trip.from)
     + false_starts.map(trip => trip.from)
-  named.filter_map(station => Doubt { station: try station, window: @window })
+  named.filter_map(station => doubt_at(try station, @window))
 }
 
 spec fn is_in_doubt(doubts: [Doubt], at: Moment) -> Bool {
-  any doubt in doubts { doubt.window.earliest <= at < doubt.window.latest }
+  any doubt in doubts { doubt.is_possible(at) }
 }
 
 // Joins the doubts that overlap at a station, so that the bike counts only once there.
-fn doubtful_stays(take doubts: List<Doubt>) -> List<Stay> {
+fn join_doubts(take doubts: List<Doubt>) -> List<Doubt> {
   claim every stay in result { stay.departure.earliest <= stay.arrival.latest }
   claim every doubt in old doubts {
-    may_be_at(result, doubt.station, doubt.window.earliest, doubt.window.latest)
+    may_be_at(result, doubt.station, doubt.arrival.earliest, doubt.departure.latest)
   }
 
   claim never_counts_twice(result)
@@ -180,49 +184,45 @@ fn doubtful_stays(take doubts: List<Doubt>) -> List<Stay> {
     }
   }
 
-  doubts.sort_by(doubt => (Int(doubt.station), doubt.window.earliest))
+  doubts.sort_by(doubt => (Int(doubt.station), doubt.arrival.earliest))
   var joined = List<Doubt>()
   for at, doubt in doubts {
     invariant every i in 0..at {
       any wider in joined {
-        wider.station == doubts[i].station and wider.window.covers(doubts[i].window)
+        wider.station == doubts[i].station and wider.arrival.covers(doubts[i].arrival)
       }
     }
 
     invariant every wider in joined {
       every moment: Moment {
-        if wider.window.earliest <= moment < wider.window.latest { is_in_doubt(doubts, moment) }
+        if wider.is_possible(moment) { is_in_doubt(doubts, moment) }
       }
     }
 
     invariant if joined.last() is some(last) {
       at > 0
         and last.station == doubts[at - 1].station
-        and last.window.earliest <= doubts[at - 1].window.earliest
+        and last.arrival.earliest <= doubts[at - 1].arrival.earliest
     }
 
     invariant every j in 0..joined.size {
       every i in 0..j {
         Int(joined[i].station) < Int(joined[j].station)
           or (joined[i].station == joined[j].station
-            and joined[i].window.latest <= joined[j].window.earliest)
+            and joined[i].departure.latest <= joined[j].arrival.earliest)
       }
     }
 
     if edit joined.last() is some(last)
         and last.station == doubt.station
-        and doubt.window.earliest < last.window.latest {
-      last.window = last.window.joined(doubt.window)
+        and doubt.arrival.earliest < last.departure.latest {
+      last = doubt_at(last.station, last.arrival.joined(doubt.arrival))
     } else {
       joined.push(doubt)
     }
   }
 
-  joined.map(doubt => Stay {
-    station: doubt.station,
-    arrival: doubt.window,
-    departure: doubt.window,
-  })
+  joined
 }
 
 spec fn trips_of(chain: Chain, at: Int) -> [Trip] { chain.runs.get(at)?.trips else [] }
@@ -379,7 +379,7 @@ pub fn find(chain: Chain, false_starts: [Trip], holes: Holes) -> Whereabouts {
   }
 
   spec all_doubts = doubts
-  doubtful = doubtful_stays(doubts)
+  doubtful = join_doubts(doubts)
   proof all_are_allowed_for(settled, unsettled, all_doubts, doubtful)
   proof joining_counts_nothing_twice(settled, unsettled, all_doubts, doubtful)
   prove every stay in settled {
@@ -475,7 +475,7 @@ pub fn merge_shared_time(take stays: List<Stay>, rides: [Trip]) -> List<Stay> {
       }
 
       merged[merged.size - 1] = last.until(shared.earliest)
-      merged.push(Stay { station: stay.station, arrival: shared, departure: shared })
+      merged.push(doubt_at(stay.station, shared))
       merged.push(stay.since(shared.latest))
     } else {
       merged.push(stay)

@@ -128,7 +128,9 @@ spec fn is_allowed_for(
   may_be_at(settled, station, from, until)
     or may_be_at(unsettled, station, from, until)
     or any doubt in doubts {
-      doubt.station == station and doubt.window.earliest == from and doubt.window.latest == until
+      doubt.station == station
+        and doubt.arrival.earliest == from
+        and doubt.departure.latest == until
     }
 }
 
@@ -155,7 +157,7 @@ proof fn all_are_allowed_for(
   doubtful: [Stay],
 ) {
   require every doubt in doubts {
-    may_be_at(doubtful, doubt.station, doubt.window.earliest, doubt.window.latest)
+    may_be_at(doubtful, doubt.station, doubt.arrival.earliest, doubt.departure.latest)
   }
 
   claim every station: Station? {
@@ -187,7 +189,8 @@ proof fn gaps_follow_one_another(chain: Chain, at: Int) {
 
 spec fn avoids(stay: Stay, doubts: [Doubt]) -> Bool {
   every doubt in doubts {
-    stay.departure.latest <= doubt.window.earliest or doubt.window.latest <= stay.arrival.earliest
+    stay.departure.latest <= doubt.arrival.earliest
+      or doubt.departure.latest <= stay.arrival.earliest
   }
 }
 
@@ -211,7 +214,7 @@ spec fn are_over_before(
 ) -> Bool {
   every stay in settled { at > 0 and stay.departure.latest <= gap_start(chain, at) }
     and every stay in unsettled { at > 0 and stay.departure.latest <= gap_start(chain, at) }
-    and every doubt in doubts { at > 0 and doubt.window.latest <= gap_end(chain, at - 1) }
+    and every doubt in doubts { at > 0 and doubt.departure.latest <= gap_end(chain, at - 1) }
 }
 
 proof fn joining_counts_nothing_twice(
