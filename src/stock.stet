@@ -73,27 +73,28 @@ fn Tally.minus(self, other: Tally) -> Tally {
   }
 }
 
-// What the counts on either side say about the time between them. If they fit the trips and each
-// other, they're anchors. If not, `slack` widens the bounds by the bikes that nothing explains.
-data Stretch { earlier: Anchor? = none, later: Anchor? = none, slack: Bounds = Bounds {} }
+// The counts on either side of some time, as far as they bear on its stock. If they fit the trips
+// and each other, they're anchors. If not, `slack` widens the bounds by the bikes that nothing
+// explains.
+data Bracket { earlier: Anchor? = none, later: Anchor? = none, slack: Bounds = Bounds {} }
 
-spec fn Stretch.contains(self, span: Span) -> Bool {
+spec fn Bracket.contains(self, span: Span) -> Bool {
   (@earlier is not some(first) or first.counted_at <= span.start)
     and (@later is not some(last) or span.end <= last.counted_at)
 }
 
 // The plain way to work out the bounds at one moment, which the code below has to agree with.
-spec fn Stretch.lowest_at(self, stays: [Stay], at: Moment) -> Int {
+spec fn Bracket.lowest_at(self, stays: [Stay], at: Moment) -> Int {
   by_counts = max(lowest_by(@earlier, stays, at), lowest_by(@later, stays, at))
   max(max(lowest_by(none, stays, at), by_counts) + @slack.lowest, 0)
 }
 
-spec fn Stretch.highest_at(self, stays: [Stay], at: Moment) -> Int {
+spec fn Bracket.highest_at(self, stays: [Stay], at: Moment) -> Int {
   by_counts = min(highest_by(@earlier, stays, at), highest_by(@later, stays, at))
   min(highest_by(none, stays, at), by_counts) + @slack.highest
 }
 
-fn Stretch.offsets(self) -> Tally {
+fn Bracket.offsets(self) -> Tally {
   Tally {
     by_trips: Bounds {},
     by_earlier: @earlier?.offset else Bounds {},
@@ -101,7 +102,7 @@ fn Stretch.offsets(self) -> Tally {
   }
 }
 
-fn Stretch.share(self, stay: Stay, at: Moment) -> Tally {
+fn Bracket.share(self, stay: Stay, at: Moment) -> Tally {
   by_trips = bounds.share(stay, at)
   Tally {
     by_trips,
@@ -110,14 +111,14 @@ fn Stretch.share(self, stay: Stay, at: Moment) -> Tally {
   }
 }
 
-fn Stretch.bounds_of(self, tally: Tally) -> Bounds {
+fn Bracket.bounds_of(self, tally: Tally) -> Bounds {
   stock = tally.by_trips.narrowed(tally.by_earlier).narrowed(tally.by_later).plus(@slack)
 
   // The bikes that were missed may have left since.
   Bounds { ..stock, lowest: max(stock.lowest, 0) }
 }
 
-fn Stretch.bounds_at(self, stays: [Stay], at: Moment) -> Bounds {
+fn Bracket.bounds_at(self, stays: [Stay], at: Moment) -> Bounds {
   claim result.lowest == @lowest_at(stays, at) and result.highest == @highest_at(stays, at)
 
   var total = @offsets()
@@ -141,12 +142,12 @@ pub data Level {
   docks: Docks?,  // none until they've been counted
 }
 
-fn Stretch.level(self, tally: Tally, span: Span, docks: Docks?) -> Level {
+fn Bracket.level(self, tally: Tally, span: Span, docks: Docks?) -> Level {
   Level { span, stock: @bounds_of(tally), certain: tally.by_trips.lowest, docks }
 }
 
 // Splits the span wherever the bounds may change.
-fn Stretch.levels(self, stays: [Stay], span: Span, docks: Docks? = none) -> List<Level> {
+fn Bracket.levels(self, stays: [Stay], span: Span, docks: Docks? = none) -> List<Level> {
   proved require @contains(span)
 
   claim fill(result, span.start, span.end)
@@ -203,7 +204,7 @@ fn Extent.joined(self, other: Extent) -> Extent {
   Extent { widest: @widest.joined(other.widest), surely_held: max(@surely_held, other.surely_held) }
 }
 
-fn Stretch.extent(self, stays: [Stay], span: Span) -> Extent {
+fn Bracket.extent(self, stays: [Stay], span: Span) -> Extent {
   proved require @contains(span)
 
   claim @stays_within(result, stays, span.start, span.end)
@@ -224,30 +225,30 @@ pub data Capacity { at: Moment, docks: u32, line: Size }
 // A count that's outside what the trips allow, or what they and the count before it allow.
 pub data Conflict { count: Count, expected: Bounds, earlier: Count? }
 
-// All that's known about one station. Each count ends the stretch that has the same position.
+// All that's known about one station. Each count ends the bracket that has the same position.
 pub type History {
   stays: List<Stay>,
   counts: List<Count>,
-  stretches: List<Stretch>,
+  brackets: List<Bracket>,
   capacities: List<Capacity>,
   pub readonly conflicts: List<Conflict>,
 }
   claim arrive_in_order(@stays)
   claim @capacities.sorted((a, b) => a.at < b.at)
   claim @counts.sorted((a, b) => a.at < b.at)
-  claim @stretches.size == @counts.size + 1
-  claim every index, stretch in @stretches { stretch.lies_before(@counts, index) }
+  claim @brackets.size == @counts.size + 1
+  claim every index, bracket in @brackets { bracket.lies_before(@counts, index) }
   // Counts that fit are all used, and a count that the trips rule out is reported.
   claim if all_fit(@counts, @stays) {
     @conflicts.is_empty()
-      and every i, stretch in @stretches { stretch.is_anchored(@counts, i, @stays) }
+      and every i, bracket in @brackets { bracket.is_anchored(@counts, i, @stays) }
   }
   claim every count in @counts {
     count.fits(none, @stays) or any conflict in @conflicts { conflict.count == count }
   }
 
-// True if any anchors that the stretch has are at the count at this position, and the one before.
-spec fn Stretch.lies_before(self, counts: [Count], index: Int) -> Bool {
+// True if any anchors that the bracket has are at the count at this position, and the one before.
+spec fn Bracket.lies_before(self, counts: [Count], index: Int) -> Bool {
   (@earlier is not some(first) or counts.get(index - 1)?.at == first.counted_at)
     and (@later is not some(last) or counts.get(index)?.at == last.counted_at)
 }
@@ -263,13 +264,13 @@ pub spec fn History.is_made_of(
     and is_permutation(@capacities, capacities)
 }
 
-spec fn History.stretch_at(self, at: Moment) -> Stretch {
-  @stretches[@counts.find_where(count => at < count.at) else @counts.size]
+spec fn History.bracket_at(self, at: Moment) -> Bracket {
+  @brackets[@counts.find_where(count => at < count.at) else @counts.size]
 }
 
-spec fn History.lowest_at(self, at: Moment) -> Int { @stretch_at(at).lowest_at(@stays, at) }
+spec fn History.lowest_at(self, at: Moment) -> Int { @bracket_at(at).lowest_at(@stays, at) }
 
-spec fn History.highest_at(self, at: Moment) -> Int { @stretch_at(at).highest_at(@stays, at) }
+spec fn History.highest_at(self, at: Moment) -> Int { @bracket_at(at).highest_at(@stays, at) }
 
 spec fn Count.has_anchor(self, anchor: Anchor, stays: [Stay]) -> Bool {
   anchor.counted_at == @at
@@ -292,9 +293,9 @@ spec fn all_fit(counts: [Count], stays: [Stay]) -> Bool {
   }
 }
 
-// True if the stretch is narrowed by the count at this position and the one before, and not
+// True if the bracket is narrowed by the count at this position and the one before, and not
 // widened.
-spec fn Stretch.is_anchored(self, counts: [Count], index: Int, stays: [Stay]) -> Bool {
+spec fn Bracket.is_anchored(self, counts: [Count], index: Int, stays: [Stay]) -> Bool {
   @slack == Bounds {}
     and (counts.get(index - 1) is not some(before)
       or (@earlier is some(first) and before.has_anchor(first, stays)))
@@ -314,11 +315,11 @@ pub fn History.new(
   counts.sort_by(count => count.at)
   capacities.sort_by(capacity => capacity.at)
 
-  var cursor = Cursor { waiting: stays }, stretches = List<Stretch>(), conflicts = List<Conflict>()
-  var open = Stretch {}
+  var cursor = Cursor { waiting: stays }, brackets = List<Bracket>(), conflicts = List<Conflict>()
+  var open = Bracket {}
   spec do_all_fit = all_fit(counts, stays)
   for index, count in counts {
-    invariant stretches.size == index and open.later is none and open.lies_before(counts, index)
+    invariant brackets.size == index and open.later is none and open.lies_before(counts, index)
     invariant every at: Moment {
       if index == 0 or counts[index - 1].at <= at {
         cursor.possible_at(at) == possible_at(stays, at)
@@ -330,12 +331,12 @@ pub fn History.new(
     }
 
     invariant if do_all_fit {
-      every i, stretch in stretches { stretch.is_anchored(counts, i, stays) }
+      every i, bracket in brackets { bracket.is_anchored(counts, i, stays) }
     }
 
     cursor.advance(Span { start: count.at, end: count.at + 1us })
-    by_trips = Stretch {}.bounds_at(cursor.current, count.at)
-    proof only_possible_stays_count(Stretch {}, cursor.current, stays, count.at)
+    by_trips = Bracket {}.bounds_at(cursor.current, count.at)
+    proof only_possible_stays_count(Bracket {}, cursor.current, stays, count.at)
     proof only_possible_stays_count(open, cursor.current, stays, count.at)
     prove is_bounds_by(by_trips, none, stays, count.at)
     if not by_trips.has(count.bikes) {
@@ -345,8 +346,8 @@ pub fn History.new(
         highest: max(count.bikes - by_trips.highest, 0),
       }
 
-      stretches.push(Stretch { slack: slack.joined(open.slack) })
-      open = Stretch { slack }
+      brackets.push(Bracket { slack: slack.joined(open.slack) })
+      open = Bracket { slack }
       continue
     }
 
@@ -354,27 +355,27 @@ pub fn History.new(
     expected = open.bounds_at(cursor.current, count.at)
     if not expected.has(count.bikes) {
       conflicts.push(Conflict { count, expected, earlier: counts[index - 1] })
-      open = Stretch {}
+      open = Bracket {}
     } else if open.slack == Bounds {} {
       open.later = anchor
     }
 
-    stretches.push(open)
-    open = Stretch { earlier: anchor }
+    brackets.push(open)
+    open = Bracket { earlier: anchor }
   }
 
-  stretches.push(open)
-  History { stays, counts, stretches, capacities, conflicts }
+  brackets.push(open)
+  History { stays, counts, brackets, capacities, conflicts }
 }
 
-// Splits an hour at its counts, and returns each part with its stretch.
-fn History.parts_of(self, hour: Span) -> List<(Span, Stretch)> {
+// Splits an hour at its counts, and returns each part with its bracket.
+fn History.parts_of(self, hour: Span) -> List<(Span, Bracket)> {
   claim every part in result {
     hour.start <= part.0.start
       and part.0.end <= hour.end
       and part.1.contains(part.0)
       and every at: Moment {
-        if part.0.has(at) { part.1 == @stretch_at(at) }
+        if part.0.has(at) { part.1 == @bracket_at(at) }
       }
   }
 
@@ -384,17 +385,17 @@ fn History.parts_of(self, hour: Span) -> List<(Span, Stretch)> {
     }
   }
 
-  var parts = List<(Span, Stretch)>(), start = hour.start
+  var parts = List<(Span, Bracket)>(), start = hour.start
   var next = @counts.partition_point(count => count.at <= hour.start)
   while @counts.get(next) is some(count) and count.at < hour.end {
     invariant every i in 0..next { @counts[i].at <= start }
 
-    parts.push((Span { start, end: count.at }, @stretches[next]))
+    parts.push((Span { start, end: count.at }, @brackets[next]))
     start = count.at
     next += 1
   }
 
-  parts.push((Span { start, end: hour.end }, @stretches[next]))
+  parts.push((Span { start, end: hour.end }, @brackets[next]))
   parts
 }
 
@@ -478,14 +479,14 @@ fn History.extent(self, stays: [Stay], hour: Span) -> Extent {
   claim any at: Moment { hour.has(at) and @highest_at(at) == result.widest.highest }
 
   parts = @parts_of(hour)
-  extents = parts.map(((span, stretch)) => stretch.extent(stays, span))
+  extents = parts.map(((span, bracket)) => bracket.extent(stays, span))
   prove every at: Moment {
     if hour.has(at) {
-      @stretch_at(at).lowest_at(stays, at) == @lowest_at(at)
-        and @stretch_at(at).highest_at(stays, at) == @highest_at(at)
+      @bracket_at(at).lowest_at(stays, at) == @lowest_at(at)
+        and @bracket_at(at).highest_at(stays, at) == @highest_at(at)
     }
   } by {
-    only_possible_stays_count(@stretch_at(at), stays, @stays, at)
+    only_possible_stays_count(@bracket_at(at), stays, @stays, at)
   }
 
   prove every i, part in parts {
@@ -594,12 +595,12 @@ fn History.levels(self, stays: [Stay], hour: Span) -> List<Level> {
 
   prove every at: Moment {
     if hour.has(at) {
-      @stretch_at(at).lowest_at(stays, at) == @lowest_at(at)
-        and @stretch_at(at).highest_at(stays, at) == @highest_at(at)
+      @bracket_at(at).lowest_at(stays, at) == @lowest_at(at)
+        and @bracket_at(at).highest_at(stays, at) == @highest_at(at)
         and lowest_by(none, stays, at) == lowest_by(none, @stays, at)
     }
   } by {
-    only_possible_stays_count(@stretch_at(at), stays, @stays, at)
+    only_possible_stays_count(@bracket_at(at), stays, @stays, at)
 
     // The sum over the hour's stays comes down to those that are possible.
     others_have_no_share(none, stays, at)
@@ -616,7 +617,7 @@ fn History.levels(self, stays: [Stay], hour: Span) -> List<Level> {
     (docks, next_count) = @docks_at(start)
     end = min(next_count else hour.end, hour.end)
     parts = @parts_of(Span { start, end })
-    for done, (span, stretch) in parts {
+    for done, (span, bracket) in parts {
       invariant every level in levels {
         hour.start <= level.span.start and level.span.end <= end and @has_level(level)
       }
@@ -627,7 +628,7 @@ fn History.levels(self, stays: [Stay], hour: Span) -> List<Level> {
         }
       }
 
-      levels.append(stretch.levels(stays, span, docks))
+      levels.append(bracket.levels(stays, span, docks))
     }
 
     start = end

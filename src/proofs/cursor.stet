@@ -44,11 +44,11 @@ proof fn others_have_no_share(anchor: Anchor?, stays: [Stay], at: Moment) {
   claim highest_by(anchor, stays, at) == highest_by(anchor, possible_at(stays, at), at)
 }
 
-proof fn only_possible_stays_count(stretch: Stretch, few: [Stay], all: [Stay], at: Moment) {
+proof fn only_possible_stays_count(bracket: Bracket, few: [Stay], all: [Stay], at: Moment) {
   require possible_at(few, at) == possible_at(all, at)
 
-  claim stretch.lowest_at(few, at) == stretch.lowest_at(all, at)
-  claim stretch.highest_at(few, at) == stretch.highest_at(all, at)
+  claim bracket.lowest_at(few, at) == bracket.lowest_at(all, at)
+  claim bracket.highest_at(few, at) == bracket.highest_at(all, at)
 
   prove every anchor: Anchor? {
     lowest_by(anchor, few, at) == lowest_by(anchor, all, at)

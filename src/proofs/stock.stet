@@ -135,8 +135,8 @@ proof fn true_counts_fit(visits: [Visit], stays: [Stay], counts: [Count]) {
 proof fn each_moment_is_bounded(visits: [Visit], history: History, at: Moment) {
   require are_stays_of(history.stays, visits)
   require every count in history.counts { count.bikes == real_stock(visits, count.at) }
-  require every i, stretch in history.stretches {
-    stretch.is_anchored(history.counts, i, history.stays)
+  require every i, bracket in history.brackets {
+    bracket.is_anchored(history.counts, i, history.stays)
   }
 
   claim lowest_by(none, history.stays, at) <= history.lowest_at(at) <= real_stock(visits, at)
@@ -144,11 +144,11 @@ proof fn each_moment_is_bounded(visits: [Visit], history: History, at: Moment) {
 
   next = history.counts.find_where(count => at < count.at) else history.counts.size
   the_trips_bound(visits, history.stays, at)
-  if history.stretches[next].earlier is some(anchor) {
+  if history.brackets[next].earlier is some(anchor) {
     a_true_count_bounds(visits, history.stays, history.counts[next - 1], anchor, at)
   }
 
-  if history.stretches[next].later is some(anchor) {
+  if history.brackets[next].later is some(anchor) {
     a_true_count_bounds(visits, history.stays, history.counts[next], anchor, at)
   }
 }

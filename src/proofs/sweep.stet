@@ -1,7 +1,7 @@
 // Why it's enough to work out a station's bounds at the turning points of its stays.
 part of stock
 
-spec fn Stretch.stays_within(
+spec fn Bracket.stays_within(
   self,
   extent: Extent,
   stays: [Stay],
@@ -16,7 +16,7 @@ spec fn Stretch.stays_within(
   }
 }
 
-spec fn Stretch.reaches(self, extent: Extent, stays: [Stay], span: Span) -> Bool {
+spec fn Bracket.reaches(self, extent: Extent, stays: [Stay], span: Span) -> Bool {
   any at: Moment {
     span.has(at) and @lowest_at(stays, at) == extent.widest.lowest
   }
@@ -35,7 +35,7 @@ pub spec fn fill(levels: [Level], from: Moment, until: Moment) -> Bool {
     }
 }
 
-spec fn Stretch.has_level(self, level: Level, stays: [Stay]) -> Bool {
+spec fn Bracket.has_level(self, level: Level, stays: [Stay]) -> Bool {
   every at: Moment {
     if level.span.has(at) {
       level.stock.lowest == @lowest_at(stays, at)
@@ -49,7 +49,7 @@ spec fn is_bounds_by(bounds: Bounds, anchor: Anchor?, stays: [Stay], at: Moment)
   bounds.lowest == lowest_by(anchor, stays, at) and bounds.highest == highest_by(anchor, stays, at)
 }
 
-spec fn Stretch.has_tally(self, total: Tally, stays: [Stay], at: Moment) -> Bool {
+spec fn Bracket.has_tally(self, total: Tally, stays: [Stay], at: Moment) -> Bool {
   is_bounds_by(total.by_trips, none, stays, at)
     and is_bounds_by(total.by_earlier, @earlier, stays, at)
     and is_bounds_by(total.by_later, @later, stays, at)
@@ -82,7 +82,7 @@ spec fn next_turn(points: [(Moment, Size)], done: Int, end: Moment) -> Moment {
 }
 
 // True if each share is right from `now` until its stay's first point that isn't done.
-spec fn Stretch.shares_hold(
+spec fn Bracket.shares_hold(
   self,
   shares: [Tally],
   stays: [Stay],
@@ -103,7 +103,7 @@ spec fn Stretch.shares_hold(
 }
 
 proof fn next_shares_hold(
-  stretch: Stretch,
+  bracket: Bracket,
   shares: [Tally],
   stays: [Stay],
   points: [(Moment, Size)],
@@ -112,27 +112,27 @@ proof fn next_shares_hold(
   span: Span,
 ) {
   require done < points.size, points[done].1 < stays.size, shares.size == stays.size
-  require stretch.contains(span), span.start <= now <= points[done].0
+  require bracket.contains(span), span.start <= now <= points[done].0
   require every index, stay in stays { lists_turns(points, index, stay, span) }
   require every i in 0..done { points[i].0 <= points[done].0 }
-  require stretch.shares_hold(shares, stays, points, done, now, span.end)
+  require bracket.shares_hold(shares, stays, points, done, now, span.end)
 
   spec point = points[done]
-  spec next = shares.with_item_at(point.1, stretch.share(stays[point.1], point.0))
-  claim stretch.shares_hold(next, stays, points, done + 1, point.0, span.end)
+  spec next = shares.with_item_at(point.1, bracket.share(stays[point.1], point.0))
+  claim bracket.shares_hold(next, stays, points, done + 1, point.0, span.end)
 }
 
-proof fn shares_add_up(stretch: Stretch, total: Tally, shares: [Tally], stays: [Stay], at: Moment) {
-  require adds_up(total, stretch.offsets(), shares)
-  require shares == stays.map(stay => stretch.share(stay, at))
+proof fn shares_add_up(bracket: Bracket, total: Tally, shares: [Tally], stays: [Stay], at: Moment) {
+  require adds_up(total, bracket.offsets(), shares)
+  require shares == stays.map(stay => bracket.share(stay, at))
 
-  claim stretch.has_tally(total, stays, at)
+  claim bracket.has_tally(total, stays, at)
 
   prove shares.sum(each => each.by_trips.lowest) == lowest_by(none, stays, at)
   prove shares.sum(each => each.by_trips.highest) == highest_by(none, stays, at)
 
-  one_part_adds_up(stretch.earlier, shares.map(each => each.by_earlier), stays, at)
-  one_part_adds_up(stretch.later, shares.map(each => each.by_later), stays, at)
+  one_part_adds_up(bracket.earlier, shares.map(each => each.by_earlier), stays, at)
+  one_part_adds_up(bracket.later, shares.map(each => each.by_later), stays, at)
 }
 
 proof fn one_part_adds_up(anchor: Anchor?, shares: [Bounds], stays: [Stay], at: Moment) {
@@ -151,7 +151,7 @@ proof fn one_part_adds_up(anchor: Anchor?, shares: [Bounds], stays: [Stay], at: 
 }
 
 proof fn bounds_hold_until(
-  stretch: Stretch,
+  bracket: Bracket,
   total: Tally,
   shares: [Tally],
   stays: [Stay],
@@ -160,13 +160,13 @@ proof fn bounds_hold_until(
   now: Moment,
   end: Moment,
 ) {
-  require adds_up(total, stretch.offsets(), shares)
-  require stretch.shares_hold(shares, stays, points, done, now, end)
+  require adds_up(total, bracket.offsets(), shares)
+  require bracket.shares_hold(shares, stays, points, done, now, end)
   require every i in done..points.size { points[done].0 <= points[i].0 < end }
 
   claim every at: Moment {
-    if now <= at < next_turn(points, done, end) { stretch.has_tally(total, stays, at) }
+    if now <= at < next_turn(points, done, end) { bracket.has_tally(total, stays, at) }
   } by {
-    shares_add_up(stretch, total, shares, stays, at)
+    shares_add_up(bracket, total, shares, stays, at)
   }
 }
