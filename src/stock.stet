@@ -1,34 +1,10 @@
 // Follows one station through the hours, and bounds its stock in each.
 import ./bounds { Anchor, Bounds, Visit, highest_by, lowest_by, real_stock }
+import ./stay_cursor { Cursor, arrive_in_order, others_have_no_share, possible_at }
 import ./spans { Span, are_in_order }
 import ./stays { Stay }
 
-part proofs/cursor, proofs/stock, proofs/sweep
-
-// Goes forward through a station's stays, and keeps just those that matter to the span at hand.
-type Cursor { waiting: [Stay], current: List<Stay> = [] }
-  claim arrive_in_order(@waiting)
-
-fn Cursor.advance(edit self, span: Span) {
-  claim every at: Moment {
-    if span.start <= at { @possible_at(at) == (old self).possible_at(at) }
-  }
-
-  claim every at: Moment {
-    if at < span.end { @possible_at(at) == possible_at(@current, at) }
-  }
-
-  spec before = self
-  begun = @waiting.partition_point(stay => stay.arrival.earliest < span.end)
-  @current.extend(@waiting[..begun])
-  @waiting = @waiting[begun..]
-  @current.retain(stay => stay.departure.latest > span.start)
-  prove every at: Moment {
-    if span.start <= at { @possible_at(at) == before.possible_at(at) }
-  } by {
-    only_the_past_is_dropped(before.current, before.waiting, begun, span.start, at)
-  }
-}
+part proofs/stock, proofs/sweep
 
 // Lists the moments inside the span at which a stay's share may change, with that stay's position.
 fn turning_points(stays: [Stay], span: Span) -> List<(Moment, Size)> {
@@ -315,7 +291,7 @@ pub fn History.new(
   counts.sort_by(count => count.at)
   capacities.sort_by(capacity => capacity.at)
 
-  var cursor = Cursor { waiting: stays }, brackets = List<Bracket>(), conflicts = List<Conflict>()
+  var cursor = Cursor(stays), brackets = List<Bracket>(), conflicts = List<Conflict>()
   var open = Bracket {}
   spec do_all_fit = all_fit(counts, stays)
   for index, count in counts {
@@ -533,7 +509,7 @@ pub fn History.by_hour(self, hours: [Span]) -> List<Bounds> {
 
   claim result.size == hours.size and every i, hour in hours { @has_extremes(result[i], hour) }
 
-  var cursor = Cursor { waiting: @stays }, found = List<Bounds>()
+  var cursor = Cursor(@stays), found = List<Bounds>()
   for done, hour in hours {
     invariant found.size == done and every i in 0..done { @has_extremes(found[i], hours[i]) }
     invariant every at: Moment {
@@ -649,7 +625,7 @@ pub fn History.levels_by_hour(self, hours: [Span]) -> List<List<Level>> {
     every level in levels { @has_level(level) }
   }
 
-  var cursor = Cursor { waiting: @stays }, found = List<List<Level>>()
+  var cursor = Cursor(@stays), found = List<List<Level>>()
   for done, hour in hours {
     invariant found.size == done
     invariant every at: Moment {

@@ -170,3 +170,19 @@ proof fn bounds_hold_until(
     shares_add_up(bracket, total, shares, stays, at)
   }
 }
+
+proof fn only_possible_stays_count(bracket: Bracket, few: [Stay], all: [Stay], at: Moment) {
+  require possible_at(few, at) == possible_at(all, at)
+
+  claim bracket.lowest_at(few, at) == bracket.lowest_at(all, at)
+  claim bracket.highest_at(few, at) == bracket.highest_at(all, at)
+
+  prove every anchor: Anchor? {
+    lowest_by(anchor, few, at) == lowest_by(anchor, all, at)
+      and highest_by(anchor, few, at) == highest_by(anchor, all, at)
+  } by {
+    // Both sums come down to the same possible stays.
+    others_have_no_share(anchor, few, at)
+    others_have_no_share(anchor, all, at)
+  }
+}
