@@ -1,6 +1,6 @@
 // Finds the stretches of time in which a station may have been, or surely was, empty or full.
 import ./spans { Span, joined }
-import ./stock { Level }
+import ./sweep { Level }
 
 // Outages that begin together are written in this order.
 pub table State  | is_sure: Bool {

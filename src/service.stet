@@ -10,7 +10,8 @@ import ./outages { Outage, State, is_in }
 import ./period { Period }
 import ./spans { Span }
 import ./stays { Stay }
-import ./stock { Capacity, Count, History, Level, fill }
+import ./stock { Capacity, Count, History }
+import ./sweep { Level, fill }
 import ./trips { Station }
 
 part proofs/service

@@ -1,196 +1,11 @@
 // Follows one station through the hours, and bounds its stock in each.
 import ./bounds { Anchor, Bounds, Visit, highest_by, lowest_by, real_stock }
-import ./stay_cursor { Cursor, arrive_in_order, others_have_no_share, possible_at }
 import ./spans { Span, are_in_order }
+import ./stay_cursor { Cursor, arrive_in_order, others_have_no_share, possible_at }
 import ./stays { Stay }
+import ./sweep { Bracket, Docks, Extent, Level, fill, is_bounds_by, only_possible_stays_count }
 
-part proofs/stock, proofs/sweep
-
-// Lists the moments inside the span at which a stay's share may change, with that stay's position.
-fn turning_points(stays: [Stay], span: Span) -> List<(Moment, Size)> {
-  claim every point in result { span.start < point.0 < span.end and point.1 < stays.size }
-  claim every index, stay in stays { lists_turns(result, index, stay, span) }
-  claim every j in 0..result.size {
-    every i in 0..j { result[i].0 <= result[j].0 }
-  }
-
-  var points = List<(Moment, Size)>()
-  for index, stay in stays {
-    for at in [
-      stay.arrival.earliest,
-      stay.arrival.latest,
-      stay.departure.earliest,
-      stay.departure.latest,
-    ] {
-      if span.start < at < span.end { points.push((at, index)) }
-    }
-  }
-
-  points.sort()
-  points
-}
-
-// The stock's bounds by the trips alone, by the count before, and by the count after.
-data Tally { by_trips: Bounds, by_earlier: Bounds, by_later: Bounds }
-
-fn Tally.plus(self, other: Tally) -> Tally {
-  Tally {
-    by_trips: @by_trips.plus(other.by_trips),
-    by_earlier: @by_earlier.plus(other.by_earlier),
-    by_later: @by_later.plus(other.by_later),
-  }
-}
-
-fn Tally.minus(self, other: Tally) -> Tally {
-  Tally {
-    by_trips: @by_trips.minus(other.by_trips),
-    by_earlier: @by_earlier.minus(other.by_earlier),
-    by_later: @by_later.minus(other.by_later),
-  }
-}
-
-// The counts on either side of some time, as far as they bear on its stock. If they fit the trips
-// and each other, they're anchors. If not, `slack` widens the bounds by the bikes that nothing
-// explains.
-data Bracket { earlier: Anchor? = none, later: Anchor? = none, slack: Bounds = Bounds {} }
-
-spec fn Bracket.contains(self, span: Span) -> Bool {
-  (@earlier is not some(first) or first.counted_at <= span.start)
-    and (@later is not some(last) or span.end <= last.counted_at)
-}
-
-// The plain way to work out the bounds at one moment, which the code below has to agree with.
-spec fn Bracket.lowest_at(self, stays: [Stay], at: Moment) -> Int {
-  by_counts = max(lowest_by(@earlier, stays, at), lowest_by(@later, stays, at))
-  max(max(lowest_by(none, stays, at), by_counts) + @slack.lowest, 0)
-}
-
-spec fn Bracket.highest_at(self, stays: [Stay], at: Moment) -> Int {
-  by_counts = min(highest_by(@earlier, stays, at), highest_by(@later, stays, at))
-  min(highest_by(none, stays, at), by_counts) + @slack.highest
-}
-
-fn Bracket.offsets(self) -> Tally {
-  Tally {
-    by_trips: Bounds {},
-    by_earlier: @earlier?.offset else Bounds {},
-    by_later: @later?.offset else Bounds {},
-  }
-}
-
-fn Bracket.share(self, stay: Stay, at: Moment) -> Tally {
-  by_trips = bounds.share(stay, at)
-  Tally {
-    by_trips,
-    by_earlier: @earlier?.share(stay, at) else by_trips,
-    by_later: @later?.share(stay, at) else by_trips,
-  }
-}
-
-fn Bracket.bounds_of(self, tally: Tally) -> Bounds {
-  stock = tally.by_trips.narrowed(tally.by_earlier).narrowed(tally.by_later).plus(@slack)
-
-  // The bikes that were missed may have left since.
-  Bounds { ..stock, lowest: max(stock.lowest, 0) }
-}
-
-fn Bracket.bounds_at(self, stays: [Stay], at: Moment) -> Bounds {
-  claim result.lowest == @lowest_at(stays, at) and result.highest == @highest_at(stays, at)
-
-  var total = @offsets()
-  for done, stay in stays {
-    invariant @has_tally(total, stays[..done], at)
-
-    total = total.plus(@share(stay, at))
-  }
-
-  @bounds_of(total)
-}
-
-// The counts of docks on either side of some time. After the last count, both are that one.
-pub data Docks { smaller: u32, larger: u32 } where smaller <= larger
-
-// What's known of a station at every moment of a span.
-pub data Level {
-  span: Span,
-  stock: Bounds,
-  certain: Int,   // the lowest stock by the trips alone
-  docks: Docks?,  // none until they've been counted
-}
-
-fn Bracket.level(self, tally: Tally, span: Span, docks: Docks?) -> Level {
-  Level { span, stock: @bounds_of(tally), certain: tally.by_trips.lowest, docks }
-}
-
-// Splits the span wherever the bounds may change.
-fn Bracket.levels(self, stays: [Stay], span: Span, docks: Docks? = none) -> List<Level> {
-  proved require @contains(span)
-
-  claim fill(result, span.start, span.end)
-  claim every level in result { @has_level(level, stays) and level.docks == docks }
-
-  var shares = stays.map(stay => @share(stay, span.start)), total = @offsets()
-  for done, share in shares {
-    invariant adds_up(total, @offsets(), shares[..done])
-
-    total = total.plus(share)
-  }
-
-  points = turning_points(stays, span)
-  var levels = List<Level>(), now = span.start
-  levels.reserve(points.size + 1)
-  for done, point in points {
-    invariant now == if done == 0 { span.start } else { points[done - 1].0 }
-    invariant shares.size == stays.size and adds_up(total, @offsets(), shares)
-
-    // The shares are right until the next point.
-    invariant @shares_hold(shares, stays, points, done, now, span.end)
-
-    // The levels reach as far as this one.
-    invariant fill(levels, span.start, now)
-    invariant every level in levels { @has_level(level, stays) and level.docks == docks }
-
-    (at, index) = point
-    proof bounds_hold_until(self, total, shares, stays, points, done, now, span.end)
-    proof next_shares_hold(self, shares, stays, points, done, now, span)
-
-    // What happens at one moment happens all at once.
-    if now < at {
-      levels.push(@level(total, Span { start: now, end: at }, docks))
-    }
-
-    share = @share(stays[index], at)
-    total = total.plus(share).minus(shares[index])
-    shares[index] = share
-    now = at
-  }
-
-  proof bounds_hold_until(self, total, shares, stays, points, points.size, now, span.end)
-  levels.push(@level(total, Span { start: now, end: span.end }, docks))
-  levels
-}
-
-// The bounds that hold at every moment of some time, and the most bikes that were surely there at
-// once.
-data Extent { widest: Bounds, surely_held: Int }
-
-fn Extent.new(stock: Bounds) -> Extent { Extent { widest: stock, surely_held: stock.lowest } }
-
-fn Extent.joined(self, other: Extent) -> Extent {
-  Extent { widest: @widest.joined(other.widest), surely_held: max(@surely_held, other.surely_held) }
-}
-
-fn Bracket.extent(self, stays: [Stay], span: Span) -> Extent {
-  proved require @contains(span)
-
-  claim @stays_within(result, stays, span.start, span.end)
-  claim @reaches(result, stays, span)
-
-  levels = @levels(stays, span)
-  var extent = Extent(levels[0].stock)
-  for level in levels[1..] { extent = extent.joined(Extent(level.stock)) }
-  extent
-}
+part proofs/stock
 
 // The bikes that someone saw at a station, after any trips of that very moment.
 pub data Count { at: Moment, bikes: u32, line: Size }
@@ -213,21 +28,15 @@ pub type History {
   claim @capacities.sorted((a, b) => a.at < b.at)
   claim @counts.sorted((a, b) => a.at < b.at)
   claim @brackets.size == @counts.size + 1
-  claim every index, bracket in @brackets { bracket.lies_before(@counts, index) }
+  claim every index, bracket in @brackets { lies_before(bracket, @counts, index) }
   // Counts that fit are all used, and a count that the trips rule out is reported.
   claim if all_fit(@counts, @stays) {
     @conflicts.is_empty()
-      and every i, bracket in @brackets { bracket.is_anchored(@counts, i, @stays) }
+      and every i, bracket in @brackets { is_anchored(bracket, @counts, i, @stays) }
   }
   claim every count in @counts {
     count.fits(none, @stays) or any conflict in @conflicts { conflict.count == count }
   }
-
-// True if any anchors that the bracket has are at the count at this position, and the one before.
-spec fn Bracket.lies_before(self, counts: [Count], index: Int) -> Bool {
-  (@earlier is not some(first) or counts.get(index - 1)?.at == first.counted_at)
-    and (@later is not some(last) or counts.get(index)?.at == last.counted_at)
-}
 
 pub spec fn History.is_made_of(
   self,
@@ -269,14 +78,20 @@ spec fn all_fit(counts: [Count], stays: [Stay]) -> Bool {
   }
 }
 
+// True if any anchors that the bracket has are at the count at this position, and the one before.
+spec fn lies_before(bracket: Bracket, counts: [Count], index: Int) -> Bool {
+  (bracket.earlier is not some(first) or counts.get(index - 1)?.at == first.counted_at)
+    and (bracket.later is not some(last) or counts.get(index)?.at == last.counted_at)
+}
+
 // True if the bracket is narrowed by the count at this position and the one before, and not
 // widened.
-spec fn Bracket.is_anchored(self, counts: [Count], index: Int, stays: [Stay]) -> Bool {
-  @slack == Bounds {}
+spec fn is_anchored(bracket: Bracket, counts: [Count], index: Int, stays: [Stay]) -> Bool {
+  bracket.slack == Bounds {}
     and (counts.get(index - 1) is not some(before)
-      or (@earlier is some(first) and before.has_anchor(first, stays)))
+      or (bracket.earlier is some(first) and before.has_anchor(first, stays)))
     and (counts.get(index) is not some(after)
-      or (@later is some(last) and after.has_anchor(last, stays)))
+      or (bracket.later is some(last) and after.has_anchor(last, stays)))
 }
 
 // No two counts may be at the same moment.
@@ -295,7 +110,7 @@ pub fn History.new(
   var open = Bracket {}
   spec do_all_fit = all_fit(counts, stays)
   for index, count in counts {
-    invariant brackets.size == index and open.later is none and open.lies_before(counts, index)
+    invariant brackets.size == index and open.later is none and lies_before(open, counts, index)
     invariant every at: Moment {
       if index == 0 or counts[index - 1].at <= at {
         cursor.possible_at(at) == possible_at(stays, at)
@@ -303,11 +118,11 @@ pub fn History.new(
     }
 
     invariant if do_all_fit {
-      conflicts.is_empty() and open.is_anchored(counts[..index], index, stays)
+      conflicts.is_empty() and is_anchored(open, counts[..index], index, stays)
     }
 
     invariant if do_all_fit {
-      every i, bracket in brackets { bracket.is_anchored(counts, i, stays) }
+      every i, bracket in brackets { is_anchored(bracket, counts, i, stays) }
     }
 
     cursor.advance(Span { start: count.at, end: count.at + 1us })

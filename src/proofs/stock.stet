@@ -136,7 +136,7 @@ proof fn each_moment_is_bounded(visits: [Visit], history: History, at: Moment) {
   require are_stays_of(history.stays, visits)
   require every count in history.counts { count.bikes == real_stock(visits, count.at) }
   require every i, bracket in history.brackets {
-    bracket.is_anchored(history.counts, i, history.stays)
+    is_anchored(bracket, history.counts, i, history.stays)
   }
 
   claim lowest_by(none, history.stays, at) <= history.lowest_at(at) <= real_stock(visits, at)

@@ -1,7 +1,7 @@
 // Why it's enough to work out a station's bounds at the turning points of its stays.
-part of stock
+part of sweep
 
-spec fn Bracket.stays_within(
+pub spec fn Bracket.stays_within(
   self,
   extent: Extent,
   stays: [Stay],
@@ -16,7 +16,7 @@ spec fn Bracket.stays_within(
   }
 }
 
-spec fn Bracket.reaches(self, extent: Extent, stays: [Stay], span: Span) -> Bool {
+pub spec fn Bracket.reaches(self, extent: Extent, stays: [Stay], span: Span) -> Bool {
   any at: Moment {
     span.has(at) and @lowest_at(stays, at) == extent.widest.lowest
   }
@@ -35,7 +35,7 @@ pub spec fn fill(levels: [Level], from: Moment, until: Moment) -> Bool {
     }
 }
 
-spec fn Bracket.has_level(self, level: Level, stays: [Stay]) -> Bool {
+pub spec fn Bracket.has_level(self, level: Level, stays: [Stay]) -> Bool {
   every at: Moment {
     if level.span.has(at) {
       level.stock.lowest == @lowest_at(stays, at)
@@ -45,7 +45,7 @@ spec fn Bracket.has_level(self, level: Level, stays: [Stay]) -> Bool {
   }
 }
 
-spec fn is_bounds_by(bounds: Bounds, anchor: Anchor?, stays: [Stay], at: Moment) -> Bool {
+pub spec fn is_bounds_by(bounds: Bounds, anchor: Anchor?, stays: [Stay], at: Moment) -> Bool {
   bounds.lowest == lowest_by(anchor, stays, at) and bounds.highest == highest_by(anchor, stays, at)
 }
 
@@ -171,7 +171,7 @@ proof fn bounds_hold_until(
   }
 }
 
-proof fn only_possible_stays_count(bracket: Bracket, few: [Stay], all: [Stay], at: Moment) {
+pub proof fn only_possible_stays_count(bracket: Bracket, few: [Stay], all: [Stay], at: Moment) {
   require possible_at(few, at) == possible_at(all, at)
 
   claim bracket.lowest_at(few, at) == bracket.lowest_at(all, at)
