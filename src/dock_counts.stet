@@ -1,8 +1,9 @@
 // Reads the file of dock counts.
+import ./fitting { Count }
 import ./ids
 import ./sheets { Column, Flaw, Row }
 import ./stations { Stations }
-import ./stock { Capacity, Count }
+import ./stock { Capacity }
 import ./times { Calendar }
 import ./trips { Station, Trip }
 

@@ -4,13 +4,14 @@ import ./bounds { Bounds }
 import ./chain { Chain, Overlap }
 import ./contests { Chance, Chances, Demand }
 import ./dock_counts { DockCounts }
+import ./fitting { Count }
 import ./holes { Holes }
 import ./ids
 import ./moves { Move }
 import ./period { Lull, Period }
 import ./screening { Duplicate, Screened }
 import ./stays { Stay }
-import ./stock { Capacity, Count, History }
+import ./stock { Capacity, History }
 import ./times { Calendar }
 import ./trip_files { Fleet }
 import ./trips { Station, Trip }

@@ -4,9 +4,9 @@ import ./chosen { Chosen }
 import ./days
 import ./dock_counts { DockCounts }
 import ./findings { Findings }
+import ./fitting { Conflict }
 import ./outages { Outage, State }
 import ./service { Service }
-import ./stock { Conflict }
 import ./times { Calendar }
 import ./trip_files { Fleet }
 import ./trips { Source, Station, Trip, Window }

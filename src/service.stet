@@ -5,12 +5,13 @@ import ./chosen { Chosen }
 import ./contests { Demand }
 import ./days { Passage }
 import ./findings { Findings }
+import ./fitting { Count }
 import ./moves { Move }
 import ./outages { Outage, State, is_in }
 import ./period { Period }
 import ./spans { Span }
 import ./stays { Stay }
-import ./stock { Capacity, Count, History }
+import ./stock { Capacity, History }
 import ./sweep { Level, fill }
 import ./trips { Station }
 
