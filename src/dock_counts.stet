@@ -1,9 +1,9 @@
 // Reads the file of dock counts.
+import ./dock_limits { Capacity }
 import ./fitting { Count }
 import ./ids
 import ./sheets { Column, Flaw, Row }
 import ./stations { Stations }
-import ./stock { Capacity }
 import ./times { Calendar }
 import ./trips { Station, Trip }
 

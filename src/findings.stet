@@ -4,6 +4,7 @@ import ./bounds { Bounds }
 import ./chain { Chain, Overlap }
 import ./contests { Chance, Chances, Demand }
 import ./dock_counts { DockCounts }
+import ./dock_limits { Capacity }
 import ./fitting { Count }
 import ./holes { Holes }
 import ./ids
@@ -11,7 +12,7 @@ import ./moves { Move }
 import ./period { Lull, Period }
 import ./screening { Duplicate, Screened }
 import ./stays { Stay }
-import ./stock { Capacity, History }
+import ./stock { History }
 import ./times { Calendar }
 import ./trip_files { Fleet }
 import ./trips { Station, Trip }

@@ -4,6 +4,7 @@ import ./bounds { Bounds, Visit, highest_by, lowest_by, real_stock }
 import ./chosen { Chosen }
 import ./contests { Demand }
 import ./days { Passage }
+import ./dock_limits { Capacity, allow_for }
 import ./findings { Findings }
 import ./fitting { Count }
 import ./moves { Move }
@@ -11,7 +12,7 @@ import ./outages { Outage, State, is_in }
 import ./period { Period }
 import ./spans { Span }
 import ./stays { Stay }
-import ./stock { Capacity, History }
+import ./stock { History }
 import ./sweep { Level, fill }
 import ./trips { Station }
 

@@ -145,28 +145,29 @@ test "whatever is counted, the bounds include it and make sense" (
   found = History(
     drawn.map(each => each.stay()),
     counts.map((at, bikes) => count_at(at, bikes)),
-    docks.map(((at, size)) => docks_at(at, size)),
+    docks.map(((at, size)) => capacity_at(at, size)),
   ).by_hour(short_hours())
   expect found.all(hour => 0 <= hour.lowest <= hour.highest)
   for at, bikes in counts { expect found[at / hour_length].has(bikes) }
 }
 
-fn docks_at(minutes: Int, docks: Int) -> Capacity {
+fn capacity_at(minutes: Int, docks: Int) -> Capacity {
   Capacity { at: minute(minutes), docks: u32(docks), line: 0 }
 }
 
 test "docks limit the stock once they've been counted" {
   maybe = List.filled(5, Stay { station: park, arrival: between(0, 12), departure: between(0, 12) })
-  expect History(maybe, [], [docks_at(4, 2)]).text() == "0-5 0-2 0-2"
-  expect History(maybe, [], [docks_at(8, 3), docks_at(0, 2)]).text() == "0-3 0-3 0-3"
-  expect History(maybe, [], [docks_at(8, 2), docks_at(0, 3)]).text() == "0-3 0-3 0-2"
+  expect History(maybe, [], [capacity_at(4, 2)]).text() == "0-5 0-2 0-2"
+  expect History(maybe, [], [capacity_at(8, 3), capacity_at(0, 2)]).text() == "0-3 0-3 0-3"
+  expect History(maybe, [], [capacity_at(8, 2), capacity_at(0, 3)]).text() == "0-3 0-3 0-2"
 }
 
 test "docks don't limit a station that's known to have overflowed" {
   maybe = List.filled(5, Stay { station: park, arrival: between(0, 12), departure: between(0, 12) })
   parked = List.filled(3, Stay { station: park, arrival: between(5, 5), departure: between(6, 6) })
-  expect History(maybe + parked, [], [docks_at(0, 2)]).text() == "0-2 0-8 0-2"
-  expect History(maybe, [count_at(1, 3), count_at(8, 1)], [docks_at(0, 2)]).text() == "0-5 0-5 0-2"
+  expect History(maybe + parked, [], [capacity_at(0, 2)]).text() == "0-2 0-8 0-2"
+  expect History(maybe, [count_at(1, 3), count_at(8, 1)], [capacity_at(0, 2)]).text()
+    == "0-5 0-5 0-2"
 }
 
 // A bike that's taken was there just before, and one that's left was there just after.
@@ -176,7 +177,7 @@ test "docks limit just the hours that they could have had room for" (
 ) {
   stays = drawn.map(each => each.stay())
   unlimited = History(stays, []).by_hour(short_hours())
-  found = History(stays, [], [docks_at(-1, docks)]).by_hour(short_hours())
+  found = History(stays, [], [capacity_at(-1, docks)]).by_hour(short_hours())
   for index, hour in short_hours() {
     var most = 0
     for minutes in index * hour_length..(index + 1) * hour_length {
@@ -226,7 +227,7 @@ test "whatever is counted, a moment's bounds make sense, and add up to its hour'
 }
 
 test "a moment's docks are those of the counts on either side" {
-  history = History([], [], [docks_at(9, 1), docks_at(2, 2), docks_at(5, 3)])
+  history = History([], [], [capacity_at(9, 1), capacity_at(2, 2), capacity_at(5, 3)])
   found = history.level_by_minute().map(level => level.docks.map(d => "{d.smaller}-{d.larger}"))
   expect found.map(docks => docks else "?").join(" ")
     == "? ? 2-3 2-3 2-3 1-3 1-3 1-3 1-3 1-1 1-1 1-1"

@@ -49,7 +49,7 @@ pub proof fn outages_are_true(
     if history.allows(level) and level.span.has(at) {
       0 <= lowest_by(none, stays, at) <= level.stock.lowest <= bikes
         and bikes <= level.stock.highest <= highest_by(none, stays, at)
-        and stock.allow_for(level.docks, capacities, at)
+        and allow_for(level.docks, capacities, at)
     }
   } by {
     stock.a_level_bounds_the_real_stock(visits, stays, counts, capacities, history, level, at)
