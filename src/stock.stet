@@ -1,4 +1,4 @@
-// Follows one station through the hours, and bounds its stock in each.
+// One station's history: its stays, and its counts of bikes and docks. The parts bound its stock.
 import ./bounds { Anchor, Bounds, Visit, highest_by, lowest_by, real_stock }
 import ./dock_limits { Capacity, allow_for, are_counted_in_order, docks_at, has_room, within_docks }
 import ./fitting { Conflict, Count, all_fit, fit_counts, is_anchored, lies_before }
@@ -7,7 +7,7 @@ import ./stay_cursor { Cursor, arrive_in_order, others_have_no_share, possible_a
 import ./stays { Stay }
 import ./sweep { Bracket, Extent, Level, fill, only_possible_stays_count }
 
-part proofs/stock
+part stock_by_hour, stock_by_moment, proofs/stock
 
 // All that's known about one station. Each count ends the bracket that has the same position.
 pub type History {
@@ -97,186 +97,6 @@ fn History.parts_of(self, hour: Span) -> List<(Span, Bracket)> {
   parts
 }
 
-// `stays` has all of the station's that are possible during the hour.
-fn History.extent(self, stays: [Stay], hour: Span) -> Extent {
-  proved require every at: Moment {
-    if hour.has(at) { possible_at(stays, at) == possible_at(@stays, at) }
-  }
-
-  claim every at: Moment {
-    if hour.has(at) { @is_within(result.widest, at) }
-  }
-
-  claim any at: Moment { hour.has(at) and @lowest_at(at) == result.widest.lowest }
-  claim any at: Moment { hour.has(at) and @highest_at(at) == result.widest.highest }
-
-  parts = @parts_of(hour)
-  extents = parts.map(((span, bracket)) => bracket.extent(stays, span))
-  prove every at: Moment {
-    if hour.has(at) {
-      @bracket_at(at).lowest_at(stays, at) == @lowest_at(at)
-        and @bracket_at(at).highest_at(stays, at) == @highest_at(at)
-    }
-  } by {
-    only_possible_stays_count(@bracket_at(at), stays, @stays, at)
-  }
-
-  prove every i, part in parts {
-    part.1.stays_within(extents[i], stays, part.0.start, part.0.end)
-      and part.1.reaches(extents[i], stays, part.0)
-  }
-
-  var extent = extents[0]
-  for index in 1..extents.size {
-    invariant every i in 0..index {
-      extent.widest.lowest <= extents[i].widest.lowest
-        and extents[i].widest.highest <= extent.widest.highest
-    }
-
-    invariant any i in 0..index { extent.widest.lowest == extents[i].widest.lowest }
-    invariant any i in 0..index { extent.widest.highest == extents[i].widest.highest }
-
-    extent = extent.joined(extents[index])
-  }
-
-  extent
-}
-
-spec fn History.is_within(self, bounds: Bounds, at: Moment) -> Bool {
-  bounds.lowest <= @lowest_at(at) and @highest_at(at) <= bounds.highest
-}
-
-// True if `bounds` has the extremes of the hour's moments, apart from what the docks have no room
-// for.
-spec fn History.has_extremes(self, bounds: Bounds, hour: Span) -> Bool {
-  every at: Moment {
-    if hour.has(at) {
-      bounds.lowest <= @lowest_at(at)
-        and (@highest_at(at) <= bounds.highest or not has_room(@capacities, at, bounds.highest + 1))
-    }
-  }
-    and any at: Moment { hour.has(at) and bounds.lowest == @lowest_at(at) }
-    and any at: Moment { hour.has(at) and bounds.highest <= @highest_at(at) }
-}
-
-// Returns the bounds for each of the hours.
-pub fn History.by_hour(self, hours: [Span]) -> List<Bounds> {
-  require are_in_order(hours)
-
-  claim result.size == hours.size and every i, hour in hours { @has_extremes(result[i], hour) }
-
-  var cursor = Cursor(@stays), found = List<Bounds>()
-  for done, hour in hours {
-    invariant found.size == done and every i in 0..done { @has_extremes(found[i], hours[i]) }
-    invariant every at: Moment {
-      if done == 0 or hours[done - 1].start <= at {
-        cursor.possible_at(at) == possible_at(@stays, at)
-      }
-    }
-
-    cursor.advance(hour)
-    extent = @extent(cursor.current, hour)
-    found.push(within_docks(extent, hour, @capacities, cursor.current, @counts))
-  }
-
-  found
-}
-
-pub spec fn History.has_level(self, level: Level) -> Bool {
-  every at: Moment {
-    if level.span.has(at) {
-      level.stock.lowest == @lowest_at(at)
-        and level.stock.highest == @highest_at(at)
-        and level.certain == lowest_by(none, @stays, at)
-        and allow_for(level.docks, @capacities, at)
-    }
-  }
-}
-
-// `stays` has all of the station's that are possible during the hour.
-fn History.levels(self, stays: [Stay], hour: Span) -> List<Level> {
-  proved require every at: Moment {
-    if hour.has(at) { possible_at(stays, at) == possible_at(@stays, at) }
-  }
-
-  claim fill(result, hour.start, hour.end) and every level in result { @has_level(level) }
-
-  prove every at: Moment {
-    if hour.has(at) {
-      @bracket_at(at).lowest_at(stays, at) == @lowest_at(at)
-        and @bracket_at(at).highest_at(stays, at) == @highest_at(at)
-        and lowest_by(none, stays, at) == lowest_by(none, @stays, at)
-    }
-  } by {
-    only_possible_stays_count(@bracket_at(at), stays, @stays, at)
-
-    // The sum over the hour's stays comes down to those that are possible.
-    others_have_no_share(none, stays, at)
-
-    // So does the sum over all of them.
-    others_have_no_share(none, @stays, at)
-  }
-
-  var levels = List<Level>(), start = hour.start
-  while start < hour.end {
-    invariant hour.start <= start <= hour.end and fill(levels, hour.start, start)
-    invariant every level in levels { @has_level(level) }
-
-    (docks, next_count) = docks_at(@capacities, start)
-    end = min(next_count else hour.end, hour.end)
-    parts = @parts_of(Span { start, end })
-    for done, (span, bracket) in parts {
-      invariant every level in levels {
-        hour.start <= level.span.start and level.span.end <= end and @has_level(level)
-      }
-
-      invariant every at: Moment {
-        if hour.start <= at < start or any i in 0..done { parts[i].0.has(at) } {
-          any level in levels { level.span.has(at) }
-        }
-      }
-
-      levels.append(bracket.levels(stays, span, docks))
-    }
-
-    start = end
-  }
-
-  levels
-}
-
-// Returns the bounds at each moment of each of the hours. Docks don't limit these. That would only
-// lower a highest stock to the larger count or more, which leaves an open station as full as
-// before.
-pub fn History.levels_by_hour(self, hours: [Span]) -> List<List<Level>> {
-  require are_in_order(hours)
-
-  claim result.size == hours.size
-  claim every i, hour in hours { fill(result[i], hour.start, hour.end) }
-  claim every levels in result {
-    every level in levels { @has_level(level) }
-  }
-
-  var cursor = Cursor(@stays), found = List<List<Level>>()
-  for done, hour in hours {
-    invariant found.size == done
-    invariant every at: Moment {
-      if done == 0 or hours[done - 1].start <= at {
-        cursor.possible_at(at) == possible_at(@stays, at)
-      }
-    }
-
-    cursor.advance(hour)
-    found.push(@levels(cursor.current, hour))
-  }
-
-  found
-}
-
 pub fn History.has_docks_by(self, at: Moment) -> Bool { docks_at(@capacities, at).0 is not none }
 
 pub fn History.has_counts(self) -> Bool { not @counts.is_empty() }
-
-pub fn History.by_trips_alone(self, hours: [Span]) -> List<Bounds> {
-  History(@stays, []).by_hour(hours)
-}
