@@ -17,6 +17,8 @@ import ./times { Calendar }
 import ./trip_files { Fleet }
 import ./trips { Station, Trip }
 
+part proofs/findings
+
 // What was found about each bike, with its number. Moves are in order of time, and the rest by
 // bike.
 pub data Findings {
@@ -43,15 +45,6 @@ fn period_of(fleet: Fleet, calendar: Calendar) -> Period {
 
 fn holes_of(fleet: Fleet, bike: Str, lulls: [Lull]) -> Holes {
   Holes(lulls.map(lull => lull.span.moments()) + (fleet.skipped_times.get(bike) else []))
-}
-
-spec fn is_added<T: Exact + Equal>(
-  now: [(Text, T)],
-  before: [(Text, T)],
-  bike: Text,
-  items: [T],
-) -> Bool {
-  now == before + items.map(item => (bike, item))
 }
 
 // Returns the bike's stays, and its rides.
@@ -296,97 +289,4 @@ pub fn Findings.stock_at(self, station: Station) -> List<Bounds> {
   }
 
   found
-}
-
-// The rest is for claims. These are optional because a claim can only use code on each item
-// of a list if it has a value for a call that doesn't return.
-fn moves_of(fleet: Fleet, bike: Str, lulls: [Lull], limit: Duration) -> List<Move>? {
-  rides = screening.screen(try fleet.trips_by_bike.get(bike), limit).rides
-  moves.find(Chain(rides), holes_of(fleet, bike, lulls))
-}
-
-fn overlaps_of(records: [Trip], limit: Duration) -> List<Overlap>? {
-  Chain(screening.screen(records, limit).rides).overlaps()
-}
-
-fn screened_of(records: [Trip], limit: Duration) -> Screened? { screening.screen(records, limit) }
-
-fn stays_of(fleet: Fleet, bike: Str, lulls: [Lull], limit: Duration) -> List<Stay>? {
-  screened = screening.screen(try fleet.trips_by_bike.get(bike), limit)
-  places = stays.find(Chain(screened.rides), screened.false_starts, holes_of(fleet, bike, lulls))
-  stays.merge_shared_time(places.stays, screened.rides)
-}
-
-spec fn all_moves(fleet: Fleet, bikes: [Text], lulls: [Lull], limit: Duration) -> [(Text, Move)] {
-  bikes.flat_map(bike => (moves_of(fleet, bike, lulls, limit) else []).map(move => (bike, move)))
-}
-
-spec fn all_overlaps(fleet: Fleet, bikes: [Text], limit: Duration) -> [(Text, Overlap)] {
-  bikes.flat_map(
-    bike => (overlaps_of(fleet.trips_of(bike), limit) else []).map(pair => (bike, pair))
-  )
-}
-
-spec fn all_false_starts(fleet: Fleet, bikes: [Text], limit: Duration) -> [(Text, Trip)] {
-  bikes.flat_map(
-    bike => (screened_of(fleet.trips_of(bike), limit)?.false_starts else []).map(
-      trip => (bike, trip)
-    )
-  )
-}
-
-spec fn all_duplicates(fleet: Fleet, bikes: [Text], limit: Duration) -> [(Text, Duplicate)] {
-  bikes.flat_map(
-    bike => (screened_of(fleet.trips_of(bike), limit)?.duplicates else []).map(each => (bike, each))
-  )
-}
-
-spec fn all_stays(fleet: Fleet, bikes: [Text], lulls: [Lull], limit: Duration) -> [Stay] {
-  bikes.flat_map(bike => stays_of(fleet, bike, lulls, limit) else [])
-}
-
-spec fn at_station(all: [Stay], station: Int) -> [Stay] {
-  all.filter(stay => Int(stay.station) == station)
-}
-
-proof fn one_more_stay(earlier: [Stay], next: [Stay], at: Size) {
-  require at < next.size
-
-  claim every station: Int {
-    at_station(earlier + next[..at + 1], station)
-      == at_station(earlier + next[..at], station)
-        + if Int(next[at].station) == station { [next[at]] } else { [] }
-  }
-}
-
-spec fn counts_at(
-  entries: [MapEntry<(Station, Moment), Count>],
-  station: Int,
-  period: Period,
-  interrupted: Set<(Station, Moment)>,
-) -> [Count] {
-  entries
-    .filter(
-      entry => Int(entry.key.0) == station
-        and period.has(entry.key.1)
-        and not interrupted.has(entry.key)
-    )
-    .map(entry => entry.value)
-}
-
-spec fn left_out(
-  entries: [MapEntry<(Station, Moment), Count>],
-  period: Period,
-  interrupted: Set<(Station, Moment)>,
-) -> [Count] {
-  entries
-    .filter(entry => not period.has(entry.key.1) or interrupted.has(entry.key))
-    .map(entry => entry.value)
-}
-
-spec fn capacities_at(
-  entries: [MapEntry<(Station, Moment), Capacity>],
-  station: Int,
-) -> [Capacity] {
-  entries.filter(entry => Int(entry.key.0) == station).map(entry => entry.value)
 }
