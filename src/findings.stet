@@ -79,7 +79,7 @@ fn Findings.add_bike(
   (stays.merge_shared_time(whereabouts.stays, screened.rides), chain)
 }
 
-// Returns each station's stays. Those at the `counted` stations are also added to `chances`.
+// Returns each station's stays, and the bikes' chances at the `counted` stations.
 fn Findings.add_bikes(
   edit self,
   fleet: Fleet,
@@ -87,18 +87,17 @@ fn Findings.add_bikes(
   lulls: [Lull],
   false_start_limit: Duration,
   counted: Set<Station>,
-  edit chances: List<Chance>,
-) -> List<List<Stay>> {
+) -> (List<List<Stay>>, Chances) {
   claim @moves == old @moves + all_moves(fleet, bikes, lulls, false_start_limit)
   claim @overlaps == old @overlaps + all_overlaps(fleet, bikes, false_start_limit)
   claim @false_starts == old @false_starts + all_false_starts(fleet, bikes, false_start_limit)
   claim @duplicates == old @duplicates + all_duplicates(fleet, bikes, false_start_limit)
-  claim result.size == fleet.stations.count()
-  claim every station, found in result {
+  claim result.0.size == fleet.stations.count()
+  claim every station, found in result.0 {
     found == at_station(all_stays(fleet, bikes, lulls, false_start_limit), station)
   }
 
-  var stays_by_station = List.filled(fleet.stations.count(), List<Stay>())
+  var stays_by_station = List.filled(fleet.stations.count(), List<Stay>()), chances = List<Chance>()
   for done, bike in bikes {
     spec earlier = all_stays(fleet, bikes[..done], lulls, false_start_limit)
 
@@ -126,7 +125,7 @@ fn Findings.add_bikes(
     chances.append(contests.chances_of(done, bike_stays, chain, counted))
   }
 
-  stays_by_station
+  (stays_by_station, Chances(chances))
 }
 
 fn bikes_in_order(fleet: Fleet) -> List<Text> {
@@ -221,15 +220,15 @@ pub fn examine(
     dock_counts.interrupted_by(result.false_starts),
   )
 
-  var found = Findings { period: period_of(fleet, calendar) }, chances = List<Chance>()
-  stays_by_station = found.add_bikes(
+  var found = Findings { period: period_of(fleet, calendar) }
+  (stays_by_station, chances) = found.add_bikes(
     fleet,
     bikes_in_order(fleet),
     copy found.period.lulls,
     false_start_limit,
     dock_counts.counted_stations(),
-    edit chances,
   )
+  found.chances = chances
   found.moves.sort_by_int(((_, move)) => move.window.earliest.micros())
 
   interrupted = dock_counts.interrupted_by(found.false_starts)
@@ -241,7 +240,6 @@ pub fn examine(
     found.histories.push(History(station_stays, counts[station], capacities[station]))
   }
 
-  found.chances = Chances(chances)
   found.contested_hours = contests.find(found.chances, found.period.hours, found.demands())
   found
 }
