@@ -1,8 +1,9 @@
 // Goes through the fleet bike by bike, and gathers what their trips show.
 import time { Date }
+import ./allotment { Demand, shortages }
 import ./bounds { Bounds }
 import ./chain { Chain, Overlap }
-import ./contests { Chance, Chances, Demand }
+import ./chances { Chance, Chances, chances_of }
 import ./dock_counts { DockCounts }
 import ./dock_limits { Capacity }
 import ./fitting { Count }
@@ -122,7 +123,7 @@ fn Findings.add_bikes(
       stays_by_station[Int(stay.station)].push(stay)
     }
 
-    chances.append(contests.chances_of(done, bike_stays, chain, counted))
+    chances.append(chances_of(done, bike_stays, chain, counted))
   }
 
   (stays_by_station, Chances(chances))
@@ -240,7 +241,7 @@ pub fn examine(
     found.histories.push(History(station_stays, counts[station], capacities[station]))
   }
 
-  found.contested_hours = contests.find(found.chances, found.period.hours, found.demands())
+  found.contested_hours = shortages(found.chances, found.period.hours, found.demands())
   found
 }
 

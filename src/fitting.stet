@@ -1,5 +1,4 @@
-// Checks a station's counts of bikes against its trips and each other, and decides how each is
-// used.
+// Checks a station's counts of bikes against its trips and each other, and decides how to use them.
 import ./bounds { Anchor, Bounds, highest_by, lowest_by }
 import ./spans { Span }
 import ./stay_cursor { Cursor, arrive_in_order, possible_at }

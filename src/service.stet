@@ -1,8 +1,8 @@
 // Works out what --service reports for each station.
 import parallel
+import ./allotment { Demand, shortages }
 import ./bounds { Bounds, Visit, highest_by, lowest_by, real_stock }
 import ./chosen { Chosen }
-import ./contests { Demand }
 import ./days { Passage }
 import ./dock_limits { Capacity, allow_for }
 import ./findings { Findings }
@@ -98,7 +98,7 @@ fn partly_contested_hours(found: Findings) -> Map<Station, List<Size>> {
     for (hour, demand) in demands { by_hour[hour].push(demand) }
   }
 
-  contests.find(found.chances, found.period.hours, by_hour)
+  shortages(found.chances, found.period.hours, by_hour)
 }
 
 // Returns the station's levels for all the time that the reports cover.

@@ -1,5 +1,4 @@
-// Works out a station's bounds between two counts, by visiting each moment at which they may
-// change.
+// Works out a station's bounds between two counts, at each moment when they may change.
 import ./bounds { Anchor, Bounds, highest_by, lowest_by }
 import ./spans { Span }
 import ./stay_cursor { others_have_no_share, possible_at }

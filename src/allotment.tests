@@ -21,7 +21,7 @@ fn drawn_chances(edit rng: random.Rng) -> List<Chance> {
 fn contested_stations(chances: [Chance], wanted: [(Station, Int)]) -> List<Station> {
   hour = Span { start: minute(0), end: minute(60) }
   demands = wanted.map(((station, bikes)) => Demand { station, span: hour, bikes })
-  find(Chances(chances), [hour], [demands]).keys().sorted_by(station => Int(station))
+  shortages(Chances(chances), [hour], [demands]).keys().sorted_by(station => Int(station))
 }
 
 test "stations that could each have other bikes aren't contested" {
@@ -96,12 +96,12 @@ test "demands for parts of an hour give way to firm ones, and only if bikes are 
     }
   }
 
-  found = find(Chances(chances), [hour], [demands])
+  found = shortages(Chances(chances), [hour], [demands])
   expect found.is_empty() == can_all_be_met(chances, demands)
   expect found.all((_, hours) => hours == [0])
   expect can_all_be_met(
     chances,
     demands.filter(each => each.is_firm or not found.has(each.station)),
   )
-  expect find(Chances(chances.reversed()), [hour], [demands.reversed()]) == found
+  expect shortages(Chances(chances.reversed()), [hour], [demands.reversed()]) == found
 }
