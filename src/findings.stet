@@ -1,7 +1,5 @@
 // Goes through the fleet bike by bike, and gathers what their trips show.
 import time { Date }
-import ./allotment { Demand, shortages }
-import ./bounds { Bounds }
 import ./chain { Chain, Overlap }
 import ./chances { Chance, Chances, chances_of }
 import ./dock_counts { DockCounts }
@@ -29,10 +27,9 @@ pub data Findings {
   strays: List<(Text, Trip)> = [],
   duplicates: List<(Text, Duplicate)> = [],
   period: Period,
-  unused_counts: List<Count> = [],                    // outside the period, or during a false start
-  histories: List<History> = [],                      // one for each station
-  chances: Chances = Chances(),                       // at the stations that have counts of bikes
-  contested_hours: Map<Station, List<Size>> = Map(),  // as positions in the period
+  unused_counts: List<Count> = [],  // outside the period, or during a false start
+  histories: List<History> = [],    // one for each station
+  chances: Chances = Chances(),     // at the stations that have counts of bikes
 }
 
 fn period_of(fleet: Fleet, calendar: Calendar) -> Period {
@@ -239,52 +236,6 @@ pub fn examine(
   capacities = capacities_by_station(dock_counts, fleet.stations.count())
   for station, station_stays in take stays_by_station {
     found.histories.push(History(station_stays, counts[station], capacities[station]))
-  }
-
-  found.contested_hours = shortages(found.chances, found.period.hours, found.demands())
-  found
-}
-
-// Returns each hour's lowest stocks that counts have raised. The others are made of bikes that
-// can't be anywhere else.
-fn Findings.demands(self) -> List<List<Demand>> {
-  var demands = List.filled(@period.hours.size, List<Demand>())
-  for station, history in @histories {
-    if not history.has_counts() { continue }
-    by_trips = history.by_trips_alone(@period.hours)
-    for hour, stock in history.by_hour(@period.hours) {
-      if stock.lowest > by_trips[hour].lowest {
-        span = @period.hours[hour]
-        demands[hour].push(Demand { station: Station(u32(station)), span, bikes: stock.lowest })
-      }
-    }
-  }
-
-  demands
-}
-
-// Returns the station's bounds for each hour. Counts don't raise the lowest of a contested one.
-pub fn Findings.stock_at(self, station: Station) -> List<Bounds> {
-  spec alone = @histories[Int(station)].by_hour(@period.hours)
-  claim result.size == alone.size
-  claim every hour, stock in result {
-    stock.highest == alone[hour].highest
-      and stock.lowest <= alone[hour].lowest
-      and (stock == alone[hour] or (@contested_hours.get(station) else []).has(hour))
-  }
-
-  // Nor does a contest take away a bike that the trips make certain.
-  claim every hour, stock in result {
-    stock == alone[hour]
-      or stock.lowest == @histories[Int(station)].by_trips_alone(@period.hours)[hour].lowest
-  }
-
-  history = @histories[Int(station)]
-  var found = history.by_hour(@period.hours)
-  contested = @contested_hours.get(station) else return found
-  by_trips = history.by_trips_alone(@period.hours)
-  for hour in contested {
-    found[hour].lowest = min(found[hour].lowest, by_trips[hour].lowest)
   }
 
   found

@@ -6,6 +6,7 @@ import system
 import time { Date }
 import tzdata
 import ./chosen { Chosen }
+import ./contests { Contests }
 import ./dock_counts { DockCounts }
 import ./findings
 import ./renumbering { Renumbering }
@@ -152,8 +153,18 @@ fn run(options: Options) {
   }
 
   found = findings.examine(fleet, counts, calendar, options.false_start)
-  extras: Service? = if options.service { Service(found, chosen) } else { none }
-  reporter = Reporter { fleet, counts, findings: found, service: extras, calendar, chosen }
+  contests = Contests(found)
+  extras: Service? = if options.service { Service(found, contests, chosen) } else { none }
+  reporter = Reporter {
+    fleet,
+    counts,
+    findings: found,
+    contests,
+    service: extras,
+    calendar,
+    chosen,
+  }
+
   save_reports(options.out.path(), options.reports(), reporter) catch e {
     fail NotSaved { message: "{e}" }
   }

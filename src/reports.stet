@@ -1,6 +1,7 @@
 // Turns findings into the rows of the output files.
 import parallel
 import ./chosen { Chosen }
+import ./contests { Contests }
 import ./days
 import ./dock_counts { DockCounts }
 import ./findings { Findings }
@@ -25,6 +26,7 @@ pub data Reporter {
   fleet: read Fleet,
   counts: read DockCounts,
   findings: read Findings,
+  contests: read Contests,
   service: read Service?,
   calendar: read Calendar,
   chosen: Chosen,
@@ -68,7 +70,7 @@ fn Reporter.each_stock<E>(self, emit: fn([Text]) fails E) {
   hours = @findings.period.hours
   labels = hours.map(hour => @calendar.show(hour.start))
   for station in @fleet.stations.in_order() {
-    for at, bounds in @findings.stock_at(station) {
+    for at, bounds in @contests.stock_at(@findings, station) {
       if not @chosen.covers(hours[at]) { continue }
       emit([@station(station), labels[at], "{bounds.lowest}", "{bounds.highest}"])
     }
@@ -148,8 +150,7 @@ fn Reporter.conflict_warning(self, conflict: Conflict) -> Warning {
 }
 
 fn Reporter.contest_warnings(self, station: Station) -> List<Warning> {
-  hours = @findings.contested_hours.get(station) else return []
-  @findings.period.spans_of(hours).map(span => Warning {
+  @findings.period.spans_of(@contests.hours_at(station)).map(span => Warning {
     kind: "contested_bikes",
     place: "station {@station(station)}",
     time: span.moments(),

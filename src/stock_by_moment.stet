@@ -1,4 +1,4 @@
-// A station's bounds at each moment, from which its outages are found.
+// A station's bounds at each moment, from which its outages and contested hours are found.
 part of stock
 
 pub spec fn History.has_level(self, level: Level) -> Bool {
