@@ -3,25 +3,19 @@ import time { Date, YearMonth }
 import ./spans { Span, are_in_order, joined }
 import ./times { Calendar }
 
-// Months in which no trip starts, between two that have trips.
-pub data Break { first: YearMonth, last: YearMonth, span: Span }
+// The whole calendar months in a lull.
+pub data Months { first: YearMonth, last: YearMonth, span: Span }
 
 const shortest_lull_days = 21
 
-// So many days without a trip, between two that have trips, that a file may be missing. `months`
-// has the whole months among them.
-pub data Lull { first: Date, last: Date, span: Span, months: Break? }
+// So many days without a trip, between two that have trips, that a file may be missing.
+pub data Lull { first: Date, last: Date, span: Span, months: Months? }
 
 pub data Day { date: Date, span: Span }
 
-// Whole days, from the first trip's to the last one's, without the breaks. Nothing is known about
-// those, and one mistyped year would otherwise add centuries of hours.
-pub data Period {
-  hours: List<Span> = [],
-  days: List<Day> = [],
-  breaks: List<Break> = [],
-  lulls: List<Lull> = [],
-}
+// Whole days, from the first trip's to the last one's, without the lulls' whole months. Nothing is
+// known about those, and one mistyped year would otherwise add centuries of hours.
+pub data Period { hours: List<Span> = [], days: List<Day> = [], lulls: List<Lull> = [] }
 
 pub fn Period.has(self, at: Moment) -> Bool {
   claim if are_in_order(@hours) {
@@ -69,10 +63,10 @@ fn span_of(first: Date, next: Date, calendar: Calendar) -> Span {
   Span { start: calendar.start_of_day(first), end: calendar.start_of_day(next) }
 }
 
-fn break_between(earlier: YearMonth, later: YearMonth, calendar: Calendar) -> Break? {
+fn months_between(earlier: YearMonth, later: YearMonth, calendar: Calendar) -> Months? {
   if earlier.months_until(later) <= 1 { return none }
   first = try earlier.plus_months(1)
-  Break {
+  Months {
     first,
     last: try later.plus_months(-1),
     span: span_of(first.first_day(), later.first_day(), calendar),
@@ -86,7 +80,7 @@ fn lull_between(earlier: Date, later: Date, calendar: Calendar) -> Lull? {
     first,
     last: try later.plus_days(-1),
     span: span_of(first, later, calendar),
-    months: break_between(earlier.year_month(), later.year_month(), calendar),
+    months: months_between(earlier.year_month(), later.year_month(), calendar),
   }
 }
 
@@ -97,11 +91,7 @@ pub fn Period.new(days: Set<Date>, calendar: Calendar) -> Period {
   last = in_order[in_order.size - 1]
   var months = in_order.map(day => day.year_month()), period = Period {}
   months.dedup()
-  for at, month in months {
-    if at > 0 and break_between(months[at - 1], month, calendar) is some(found) {
-      period.breaks.push(found)
-    }
-
+  for month in months {
     for day in month.first_day().through(month.last_day()) {
       if first <= day <= last { period.add_day(day, calendar) }
     }

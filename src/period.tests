@@ -21,7 +21,8 @@ test "months without trips are left out" {
   period = period_of(["1970-01-31", "2024-05-01"])
   expect period.hours.size == 2 * 24
   expect period.has(period.hours[0].start) and not period.has(period.hours[23].end)
-  expect period.breaks.map(each => "{each.first} {each.last}") == ["1970-02 2024-04"]
+  expect period.lulls.filter_map(lull => lull.months).map(each => "{each.first} {each.last}")
+    == ["1970-02 2024-04"]
 }
 
 test "hours follow one another, even where the clocks changed at midnight or by a whole day" {

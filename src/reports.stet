@@ -5,12 +5,15 @@ import ./contests { Contests }
 import ./days
 import ./dock_counts { DockCounts }
 import ./findings { Findings }
-import ./fitting { Conflict }
+import ./fitting { Conflict, Count }
 import ./outages { Outage, State }
+import ./period { Lull }
 import ./service { Service }
 import ./times { Calendar }
 import ./trip_files { Fleet }
 import ./trips { Source, Station, Trip, Window }
+
+part warnings
 
 pub table Report | needs_service: Bool | header: Str {
   moves          | false               | "bike,from_station,to_station,earliest,latest,doubtful,trip_before,trip_after"
@@ -129,93 +132,6 @@ fn minutes_cell(state: State, outages: [Outage]) -> Text {
   "{state.minutes(state.micros(outages))}"
 }
 
-// `time` is what the warning is about, and is none if that's a column.
-data Warning { kind: Text, place: Text, time: Window?, message: Text }
-
-const missing_file = "if a file is missing, its rides look like moves"
-
-fn Reporter.conflict_warning(self, conflict: Conflict) -> Warning {
-  evidence = if conflict.earlier is some(count) {
-    "the trips and line {count.line}"
-  } else {
-    "the trips"
-  }
-
-  Warning {
-    kind: "unexplained_count",
-    place: "{@counts.file}:{conflict.count.line}",
-    time: Window.at(conflict.count.at),
-    message: "the count is {conflict.count.bikes} where {evidence} allow {conflict.expected.lowest} to {conflict.expected.highest}",
-  }
-}
-
-fn Reporter.contest_warnings(self, station: Station) -> List<Warning> {
-  @findings.period.spans_of(@contests.hours_at(station)).map(span => Warning {
-    kind: "contested_bikes",
-    place: "station {@station(station)}",
-    time: span.moments(),
-    message: "its counts and another station's need the same bikes from {@calendar.show(span.start)} until {@calendar.show(span.end)}",
-  })
-}
-
-fn Reporter.warnings(self) -> List<Warning> {
-  breaks = @findings.period.breaks.map(months => Warning {
-    kind: "months_without_trips",
-    place: "{months.first} to {months.last}",
-    time: months.span.moments(),
-    message: missing_file,
-  })
-
-  // The warning for a lull's whole months stands for all of it, but only if it's listed.
-  unwarned = @findings.period.lulls.filter(
-    lull => lull.months is not some(months) or not @chosen.touches(months.span.moments())
-  )
-  lulls = unwarned.map(days => Warning {
-    kind: "days_without_trips",
-    place: "{days.first} to {days.last}",
-    time: days.span.moments(),
-    message: missing_file,
-  })
-
-  strays = @findings.strays.map(((bike, trip)) => Warning {
-    kind: "stray_false_start",
-    place: @place(trip.source),
-    time: trip.start,
-    message: "the trips of bike {bike} don't put it at station {@station(trip.from)} then",
-  })
-
-  ignored = @counts.ignored_headings.map(heading => Warning {
-    kind: "ignored_column",
-    place: "{@counts.file}:1",
-    time: none,
-    message: "the column \"{heading}\" isn't read, and the file lacks a bikes or a docks column",
-  })
-
-  conflicts = @findings.histories
-    .flat_map(history => history.conflicts)
-    .sorted_by(conflict => conflict.count.line)
-  unused = @findings.unused_counts.map(count => Warning {
-    kind: "unused_count",
-    place: "{@counts.file}:{count.line}",
-    time: Window.at(count.at),
-    message: if @findings.period.has(count.at) {
-      "a bike was out on a false start just then"
-    } else {
-      "the trips don't cover that day"
-    },
-  })
-
-  contests = @fleet.stations.in_order().flat_map(station => @contest_warnings(station))
-  all = breaks
-    + lulls
-    + strays
-    + ignored
-    + conflicts.map(conflict => @conflict_warning(conflict))
-    + contests
-    + unused
-  all.filter(warning => @chosen.may_have(warning.time))
-}
-
 pub fn Reporter.each_row<E>(self, report: Report, emit: fn([Text]) fails E) {
   match report {
     :moves => for (bike, move) in @findings.moves {
@@ -237,7 +153,9 @@ pub fn Reporter.each_row<E>(self, report: Report, emit: fn([Text]) fails E) {
     }
     :set_aside => @each_set_aside(emit)
     :stock => @each_stock(emit)
-    :warnings => for warning in @warnings() { emit([warning.kind, warning.place, warning.message]) }
+    :warnings => for warning in @warnings() {
+      emit([warning.kind.name, warning.place, warning.message])
+    }
     :outages => @each_outage(emit)
     :days => @each_day(emit)
   }
