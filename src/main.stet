@@ -9,6 +9,7 @@ import ./chosen { Chosen }
 import ./contests { Contests }
 import ./dock_counts { DockCounts }
 import ./findings
+import ./listed { Listed }
 import ./renumbering { Renumbering }
 import ./reports { Report, Reporter }
 import ./service { Service }
@@ -163,6 +164,7 @@ fn run(options: Options) {
     service: extras,
     calendar,
     chosen,
+    listed: Listed(fleet, found, chosen),
   }
 
   save_reports(options.out.path(), options.reports(), reporter) catch e {

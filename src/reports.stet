@@ -6,6 +6,7 @@ import ./days
 import ./dock_counts { DockCounts }
 import ./findings { Findings }
 import ./fitting { Conflict, Count }
+import ./listed { Listed }
 import ./outages { Outage, State }
 import ./period { Lull }
 import ./service { Service }
@@ -33,6 +34,7 @@ pub data Reporter {
   service: read Service?,
   calendar: read Calendar,
   chosen: Chosen,
+  listed: Listed,
 }
 
 fn Reporter.station(self, station: Station?) -> Text {
@@ -52,18 +54,13 @@ fn Reporter.trip(self, trip: Trip) -> List<Text> {
 }
 
 fn Reporter.each_set_aside<E>(self, emit: fn([Text]) fails E) {
-  for row in @fleet.bad_rows {
-    if not @chosen.has_bad_row(row) { continue }
+  for row in @listed.bad_rows {
     emit(["bad_row", "", @place(row.source), "", "", "", "", row.flaw.message])
   }
 
-  for (bike, trip) in @findings.false_starts {
-    if not @chosen.has_trip(trip) { continue }
-    emit(["false_start", bike] + @trip(trip) + [""])
-  }
+  for (bike, trip) in @listed.false_starts { emit(["false_start", bike] + @trip(trip) + [""]) }
 
-  for (bike, duplicate) in @findings.duplicates {
-    if not @chosen.has_trip(duplicate.trip) { continue }
+  for (bike, duplicate) in @listed.duplicates {
     emit(["duplicate", bike] + @trip(duplicate.trip) + ["repeats {@place(duplicate.original)}"])
   }
 }
@@ -134,8 +131,7 @@ fn minutes_cell(state: State, outages: [Outage]) -> Text {
 
 pub fn Reporter.each_row<E>(self, report: Report, emit: fn([Text]) fails E) {
   match report {
-    :moves => for (bike, move) in @findings.moves {
-      if not @chosen.touches(move.window) { continue }
+    :moves => for (bike, move) in @listed.moves {
       emit([
         bike,
         @station(move.from),
@@ -147,8 +143,7 @@ pub fn Reporter.each_row<E>(self, report: Report, emit: fn([Text]) fails E) {
         @place(move.after.source),
       ])
     }
-    :overlaps => for (bike, overlap) in @findings.overlaps {
-      if not @chosen.has_overlap(overlap) { continue }
+    :overlaps => for (bike, overlap) in @listed.overlaps {
       emit([bike] + @trip(overlap.first) + @trip(overlap.second))
     }
     :set_aside => @each_set_aside(emit)
@@ -164,17 +159,12 @@ pub fn Reporter.each_row<E>(self, report: Report, emit: fn([Text]) fails E) {
 pub fn Reporter.summary(self) -> Text {
   by_bike = @fleet.trips_by_bike.map((_, trips) => trips.count(trip => @chosen.has_trip(trip)))
   (trips, bikes) = (by_bike.sum(), by_bike.count(count => count > 0))
-  moves = @findings.moves.count(((_, move)) => @chosen.touches(move.window))
-  overlaps = @findings.overlaps.count(((_, overlap)) => @chosen.has_overlap(overlap))
-  false_starts = @findings.false_starts.count(((_, trip)) => @chosen.has_trip(trip))
-  duplicates = @findings.duplicates.count(((_, duplicate)) => @chosen.has_trip(duplicate.trip))
-  bad_rows = @fleet.bad_rows.count(row => @chosen.has_bad_row(row))
   counts = [
-    moves.with_noun("move", "moves"),
-    overlaps.with_noun("overlap", "overlaps"),
-    false_starts.with_noun("false start", "false starts"),
-    duplicates.with_noun("duplicate", "duplicates"),
-    bad_rows.with_noun("bad row", "bad rows"),
+    @listed.moves.size.with_noun("move", "moves"),
+    @listed.overlaps.size.with_noun("overlap", "overlaps"),
+    @listed.false_starts.size.with_noun("false start", "false starts"),
+    @listed.duplicates.size.with_noun("duplicate", "duplicates"),
+    @listed.bad_rows.size.with_noun("bad row", "bad rows"),
     @warnings().size.with_noun("warning", "warnings"),
   ]
   "{trips.with_noun("trip", "trips")} by {bikes.with_noun("bike", "bikes")}: {counts.join(", ")}"
