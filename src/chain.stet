@@ -102,19 +102,24 @@ fn comes_first(a: Trip, b: Trip) -> Bool {
 }
 
 pub fn Chain.new(trips: [Trip]) -> Chain {
-  // No trip is lost, and trips that overlap are never in different runs.
-  claim every trip in trips {
-    any run in result.runs { run.trips.has(trip) }
-  }
-
+  // Trips that overlap are never in different runs.
   claim every later in 0..result.runs.size {
     every earlier in 0..later {
       every trip in result.runs[later].trips { result.runs[earlier].precedes(trip) }
     }
   }
 
-  // None is made up or repeated.
+  // No trip is lost, made up or repeated.
   claim is_permutation(result.runs.flat_map(run => run.trips), trips)
+
+  // The next two follow from that. But without this one, every_overlap_is_reported and
+  // consecutive_trips_are_neighbors each take a long search.
+  claim every trip in trips {
+    any run in result.runs { run.trips.has(trip) }
+  }
+
+  // Without this one, the proofs of no_overlap_is_made_up, moves.no_move_is_made_up,
+  // open_rides.split and Findings.add_bike aren't found.
   claim every run in result.runs {
     every trip in run.trips { trips.has(trip) }
   }

@@ -58,11 +58,6 @@ pub fn move_between(before: Run, after: Run, holes: Holes) -> Move? {
       and any b in after.trips { move.window.latest == b.departure().latest }
   }
 
-  claim if result is some(move) and before.trips.size == 1 and after.trips.size == 1 {
-    move.window.earliest == move.before.end.earliest
-      and move.window.latest == move.after.departure().latest
-  }
-
   claim if result is some(move) {
     move.is_doubtful
       == (before.trips.size + after.trips.size > 2

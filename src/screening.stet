@@ -43,7 +43,6 @@ pub fn screen(trips: [Trip], false_start_limit: Duration) -> Screened {
     result.rides + result.false_starts + result.duplicates.map(each => each.trip),
     trips,
   )
-  claim result.rides.size + result.false_starts.size + result.duplicates.size == trips.size
   claim every trip in result.false_starts { is_false_start(trip, false_start_limit) }
   claim every trip in result.rides { not is_false_start(trip, false_start_limit) }
 

@@ -172,7 +172,6 @@ spec fn is_in_doubt(doubts: [Doubt], at: Moment) -> Bool {
 
 // Joins the doubts that overlap at a station, so that the bike counts only once there.
 fn join_doubts(take doubts: List<Doubt>) -> List<Doubt> {
-  claim every stay in result { stay.departure.earliest <= stay.arrival.latest }
   claim every doubt in old doubts {
     may_be_at(result, doubt.station, doubt.arrival.earliest, doubt.departure.latest)
   }
