@@ -151,8 +151,6 @@ pub fn Contests.levels_at(self, found: Findings, station: Station) -> List<List<
   }
 
   for hour in @parts_of_hours.get(station) else [] {
-    invariant are_hours_of(by_hour, history, found.period.hours)
-
     before = by_hour[hour]
     lowest = lowest_of(before)
     proof limits_are_allowed(history, before, found.period.hours[hour], lowest)

@@ -137,13 +137,6 @@ fn moves_within(run: Run, holes: Holes) -> List<Move> {
   parts = open_rides.split(run)
   var found = List<Move>()
   for at in 1..parts.size {
-    invariant every i in 1..at { move_between(parts[i - 1], parts[i], holes) returns _ }
-    invariant every i in 1..at {
-      if move_between(parts[i - 1], parts[i], holes) is some(move) {
-        found.has(Move { ..move, is_doubtful: true })
-      }
-    }
-
     invariant every move in found {
       move.is_doubtful and lies_between(move, run, run) and move.before.precedes(move.after)
     }

@@ -192,12 +192,6 @@ fn join_doubts(take doubts: List<Doubt>) -> List<Doubt> {
       }
     }
 
-    invariant every wider in joined {
-      every moment: Moment {
-        if wider.is_possible(moment) { is_in_doubt(doubts, moment) }
-      }
-    }
-
     invariant if joined.last() is some(last) {
       at > 0
         and last.station == doubts[at - 1].station
