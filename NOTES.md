@@ -55,7 +55,8 @@ These are the ones that neither SPEC.md nor README.md gives.
 - No move is implied inside a group of trips that overlap even with open rides closed. The bike is certain
   nowhere from the trip before any overlapping group to the trip after it.
 - A false start never makes a move or narrows a window. If it's at a station where the bike shouldn't have
-  been, the bike isn't certain anywhere between the rides on either side.
+  been, the bike isn't certain anywhere between the rides on either side. If the clocks leave a round trip's
+  length unclear, the shorter reading decides whether it's a false start.
 - Whether a ride is left open goes by its times as they're written, and by the time that really passed if the
   clocks changed. A false start or a skipped row under it doesn't make it open. It comes after a trip that
   took no time at the moment when it began, unless a third trip overlaps that one.
