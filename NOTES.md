@@ -24,7 +24,7 @@ None.
 8. However the moves fell within their windows, each day's totals are within its bounds.
 9. No input file that's named is ignored or overwritten, and no row of a trip file is dropped in silence.
 10. stock.csv, outages.csv and days.csv cover no time outside the chosen days. Dates that take in every time
-    in the input leave nothing out of any report.
+    in the input give the same reports as no dates.
 11. If a chosen day is in a stretch of 21 or more days without trips, that stretch gets a warning.
 
 ## Other rules that a user would notice

@@ -191,7 +191,7 @@ the reports are written from.
 - **Each day's moves are within its bounds,** however they fell within their windows.
 - **Nothing is written until the inputs have been read.**
 
-These are only tested:
+Take everything else as only tested, including:
 - reading files, headings, times and options, handing them to the proved code, writing the reports, and
   never crashing;
 - which renumbering tables are accepted, finding the holes, and most moves beside a ride that was left open;
